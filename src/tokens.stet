@@ -1,0 +1,105 @@
+// Splits text into words, numbers and symbols. The report, the glossary and the tables all go
+// through here, so a name matches whatever its case, spacing and hyphens.
+import unicode
+
+// `text` is in lower case. `start` and `end` are byte offsets in the source.
+pub data Token { text: Text, start: Size, end: Size }
+
+// The token for any dash that divides a sentence. A minus sign or a range's dash is "-".
+pub const dash = "—"
+
+pub fn is_currency(c: Char) -> Bool { c is '$' | '£' | '€' | '¥' | '₹' }
+
+fn is_word_char(c: Char) -> Bool { unicode.is_letter(c) or c is '\u{300}'..='\u{36f}' }
+
+// Spaces, quotes, full stops and Markdown's emphasis say nothing about a claim.
+fn is_silent(c: Char) -> Bool {
+  c.is_space()
+    or unicode.is_default_ignorable(c)
+    or c is '\u{a0}' | '\u{2009}' | '\u{202f}' | '.' | '!' | '*' | '_' | '`'
+    or c is '"' | '\'' | '“' | '”' | '‘' | '’'
+}
+
+// Returns none for a hyphen that only joins words, as in "year-on-year" or "2-point".
+fn dash_token(before: Char, after: Char) -> Str? {
+  if is_word_char(before) and (is_word_char(after) or after.is_digit()) { return none }
+  if before.is_digit() and is_word_char(after) { return none }
+  if after.is_digit() or is_currency(after) { "-" } else { dash }
+}
+
+// Letters and digits go in separate tokens, so "Q3" and "12m" have two each.
+pub fn split(source: Str) -> List<Token> {
+  // The spaces at each end let every character look at its neighbors.
+  var chars: List<Char> = [' '], offsets: List<Size> = [0]
+  for (offset, c) in unicode.char_indices(source) {
+    chars.push(c)
+    offsets.push(offset)
+  }
+
+  chars.extend([' ', ' '])
+  offsets.push(source.size)
+
+  var tokens = List<Token>(), at = 1
+  while at < chars.size - 2 {
+    end = token_end(chars, at)
+    written = source[offsets[at]..offsets[end]]
+    if token_text(written, chars[at - 1], chars[at], chars[end]) is some(text) {
+      tokens.push(Token { text, start: offsets[at], end: offsets[end] })
+    }
+
+    at = end
+  }
+
+  tokens
+}
+
+fn token_end(chars: [Char], start: Int) -> Int {
+  (before, first, second) = (chars[start - 1], chars[start], chars[start + 1])
+  var end = start + 1
+  if is_word_char(first) {
+    while is_word_char(chars[end]) { end += 1 }
+  } else if first.is_digit() or (first == '.' and second.is_digit() and not is_word_char(before)) {
+    while chars[end].is_digit() or (chars[end] is '.' | ',' and chars[end + 1].is_digit()) {
+      end += 1
+    }
+  } else if first is '\'' | '’' and second is 's' | 'S' and not is_word_char(chars[end + 1]) {
+    end += 1  // A possessive is dropped along with its apostrophe.
+  }
+
+  end
+}
+
+fn token_text(written: Str, before: Char, first: Char, after: Char) -> Text? {
+  if first == '.' and written.size > 1 { return written }
+  if is_silent(first) { return none }
+
+  match first {
+    '-' | '‐' | '‑' | '–' | '−' => try dash_token(before, after)
+    '&' => "and"
+    // In capitals these are names, and in lower case they are everyday words.
+    _ if written == "IT" or written == "US" => written
+    else => unicode.nfc(unicode.lower(written))
+  }
+}
+
+pub fn words(source: Str) -> List<Text> { split(source).map(token => token.text) }
+
+// Two spellings of a name have the same key.
+pub fn key(name: Str) -> Text { words(name).join(" ") }
+
+expect key("Retail’s Q3 sales rose **4.5%** to £1,200.5m.")
+  == "retail q 3 sales rose 4.5 % to £ 1,200.5 m"
+
+expect key("Year-on-year, a 2-point fall") == "year on year , a 2 point fall"
+expect key("was -£2m or −3% - or 5-6%") == "was - £ 2 m or - 3 % — or 5 - 6 %"
+expect key("rose .5%") == "rose .5 %"
+expect key("R&D") == key("r and d") and key("Café") == key("CAFE\u{301}")
+expect key("IT") != key("It")
+
+test "tokens are in order, and inside their source" (source: Text) {
+  var end = 0
+  for token in split(source) {
+    expect end <= token.start < token.end and source.slice(token.start, token.end) is not none
+    end = token.end
+  }
+}
