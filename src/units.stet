@@ -1,0 +1,137 @@
+// What a measure is counted in, and how a sentence or a cell writes a quantity of it.
+import ./exact { Printed }
+import ./tokens
+
+// A label is a currency's symbol, a word such as "days", or empty. A scale is a power of ten.
+pub type Unit = rate | amount(label: Text, scale: Scale)
+pub type Notation = percent | percentage_points | basis_points | amount(label: Text, scale: Scale)
+pub type Scale = Int where 0 <= it <= 9
+
+pub data Quantity { number: Printed, notation: Notation }
+
+table scale_of(word: Str) -> Scale? {
+  "k" or "thousand" or "thousands"       => 3
+  "m" or "mn" or "million" or "millions" => 6
+  "b" or "bn" or "billion" or "billions" => 9
+  else                                   => none
+}
+
+table currency_of(word: Str) -> Str? {
+  "£" or "gbp" or "pounds"  => "£"
+  "$" or "usd" or "dollars" => "$"
+  "€" or "eur" or "euros"   => "€"
+  "¥" or "jpy" or "yen"     => "¥"
+  "₹" or "inr" or "rupees"  => "₹"
+  else                      => none
+}
+
+pub fn is_currency(label: Str) -> Bool { currency_of(label) is not none }
+pub fn is_same_label(a: Str, b: Str) -> Bool { a.trim_suffix("s") == b.trim_suffix("s") }
+
+// Reads a glossary's unit, such as %, £m, $000, days, "thousand tonnes" or count.
+pub fn Unit.parse(text: Str) -> Unit? {
+  words = tokens.words(text)
+  if words is ["%" | "percent"] or words is ["per", "cent"] { return :rate }
+
+  var label = "", scale: Scale = 0
+  for word in words {
+    if word == "count" or word == "number" { continue }
+    if (if word == "000" { 3 } else { scale_of(word) }) is some(found) {
+      if scale != 0 { return none }
+      scale = found
+    } else if label.is_empty() and (is_currency(word) or word.bytes.all(b => b.is_letter())) {
+      label = currency_of(word) else word
+    } else {
+      return none
+    }
+  }
+
+  :amount(label, scale)
+}
+
+pub fn Unit.show(self, number: Printed) -> Text {
+  :amount(label, scale) = self else return "{number}%"
+  suffix = match scale {
+    3 => "k"
+    6 => "m"
+    9 => "bn"
+    else => ""
+  }
+
+  if not is_currency(label) { return "{number}{suffix} {label}".trim() }
+  if number.digits.negative {
+    "-{label}{number.negated()}{suffix}"
+  } else {
+    "{label}{number}{suffix}"
+  }
+}
+
+const small_numbers: List<Text> = [
+  "zero", "one", "two", "three", "four", "five", "six", "seven", "eight", "nine", "ten", "eleven",
+  "twelve", "thirteen", "fourteen", "fifteen", "sixteen", "seventeen", "eighteen", "nineteen",
+  "twenty",
+]
+
+fn number_of(word: Str) -> Printed? {
+  if small_numbers.find_where(name => name == word) is some(n) {
+    Printed.read("{n}")
+  } else {
+    Printed.read(word)
+  }
+}
+
+fn proportion_at(words: [Text]) -> (Notation, Int)? {
+  match words {
+    ["percentage" | "%", "point" | "points" | "pt" | "pts", ..] => (:percentage_points, 2)
+    ["pp" | "ppt" | "ppts", ..] => (:percentage_points, 1)
+    ["basis", "point" | "points", ..] => (:basis_points, 2)
+    ["bp" | "bps", ..] => (:basis_points, 1)
+    ["point" | "points" | "pt" | "pts", ..] => (:amount("points", 0), 1)
+    ["per", "cent", ..] => (:percent, 2)
+    ["%" | "percent", ..] => (:percent, 1)
+    else => none
+  }
+}
+
+// Reads a quantity at the start of `words`, and returns it with the number of words that it takes.
+// `labels` are the words, such as "days", that count as part of a quantity if they follow it.
+pub fn quantity_at(words: [Text], labels: [Text]) -> (Quantity, Int)? {
+  var at = 0, is_negative = false, label = ""
+  if words is ["-", ..] {
+    is_negative = true
+    at += 1
+  }
+
+  if currency_of(try words.get(at)) is some(currency) {
+    label = currency
+    at += 1
+  }
+
+  if not is_negative and words[at..] is ["-", ..] {
+    is_negative = true
+    at += 1
+  }
+
+  unsigned = try number_of(try words.get(at))
+  number = if is_negative { unsigned.negated() } else { unsigned }
+  at += 1
+
+  if label.is_empty() and proportion_at(words[at..]) is some((notation, size)) {
+    return (Quantity { number, notation }, at + size)
+  }
+
+  var scale: Scale = 0
+  if words.get(at) is some(word) and scale_of(word) is some(found) {
+    scale = found
+    at += 1
+  }
+
+  if label.is_empty()
+      and words.get(at) is some(word)
+      and (is_currency(word) or labels.any(known => is_same_label(known, word))) {
+    label = currency_of(word) else word
+    at += 1
+  }
+
+  (Quantity { number, notation: :amount(label, scale) }, at)
+}

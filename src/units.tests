@@ -1,0 +1,33 @@
+fn quantity(text: Str) -> (Text, Notation)? {
+  words = tokens.words(text)
+  (found, size) = try quantity_at(words, ["days"])
+  if size == words.size { ("{found.number}", found.notation) } else { none }
+}
+
+fn shown(unit: Str, number: Str) -> Text? {
+  (found, _) = try quantity_at(tokens.words(number), [])
+  (try Unit.parse(unit)).show(found.number)
+}
+
+test "percents and points are read apart" {
+  expect quantity(each("2%", "2 per cent", "two percent")) == ("2", :percent)
+  expect quantity(each("2pp", "2 percentage points", "2% points")) == ("2", :percentage_points)
+  expect quantity(each("50bps", "50 basis points")) == ("50", :basis_points)
+  expect quantity("2 pts") == ("2", :amount("points", 0))
+}
+
+test "an amount has a label and a scale" {
+  expect quantity(each("£1.50m", "GBP 1.50 million", "1.50m pounds")) == ("1.50", :amount("£", 6))
+  expect quantity(each("-$3k", "$-3k")) == ("-3", :amount("$", 3))
+  expect quantity("1 day") == ("1", :amount("day", 0))
+  expect quantity(each("£5%", "3 weeks", "--3", "£", "")) is none
+}
+
+test "a figure is shown in its unit" {
+  expect shown("%", "4.0") == "4.0%"
+  expect shown("£m", "-4.0") == "-£4.0m"
+  expect shown(each("$000", "$'000", "USD thousands"), "1200") == "$1,200k"
+  expect shown("thousand tonnes", "3") == "3k tonnes"
+  expect shown(each("", "count"), "3") == "3"
+  expect Unit.parse(each("£ $", "k m", "% of sales", "5")) is none
+}
