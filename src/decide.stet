@@ -1,0 +1,111 @@
+// The decisions behind every verdict, as pure functions on exact numbers.
+import ./exact { Fraction, Printed, is_less, prints_as }
+import ./glossary { Better }
+import ./statements { Bound, Direction, Relation }
+import ./units { Notation, Unit }
+
+pub type Side = higher | lower
+
+// Returns none if it takes an opinion that the glossary doesn't give.
+pub table side_of(direction: Direction, better: Better) -> Side? {
+  :up     | _        => :higher
+  :down   | _        => :lower
+  _       | :neither => none
+  :better | :higher  => :higher
+  :better | :lower   => :lower
+  :worse  | :higher  => :lower
+  :worse  | :lower   => :higher
+}
+
+pub spec fn lies_beyond(a: Fraction, side: Side, b: Fraction) -> Bool {
+  if side is :higher { is_less(b, a) } else { is_less(a, b) }
+}
+
+pub fn is_beyond(a: Fraction, side: Side, b: Fraction) -> Bool {
+  claim result == lies_beyond(a, side, b)
+
+  a.compare(b) == if side is :higher { 1 } else { -1 }
+}
+
+// What each relation means, in the spec's terms.
+pub spec fn is_related(now: Fraction, relation: Relation, base: Fraction, better: Better) -> Bool {
+  rose = is_less(base, now)
+  fell = is_less(now, base)
+  improved = (rose and better is :higher) or (fell and better is :lower)
+  worsened = (fell and better is :higher) or (rose and better is :lower)
+  match relation {
+    :moved(:up) => rose
+    :moved(:down) => fell
+    :moved(:better) => improved
+    :moved(:worse) => worsened
+    :equal => not rose and not fell
+    :met => not worsened
+  }
+}
+
+pub fn relates(now: Fraction, relation: Relation, base: Fraction, better: Better) -> Bool? {
+  claim (result is none) == (better is :neither and relation is :moved(:better | :worse) | :met)
+  claim if result is some(holds) { holds == is_related(now, relation, base, better) }
+
+  match relation {
+    :moved(direction) => is_beyond(now, try side_of(direction, better), base)
+    :equal => now.compare(base) == 0
+    :met => not is_beyond(now, try side_of(:worse, better), base)
+  }
+}
+
+// Whether a printed number, with the word that bounds it, is true of the exact figure.
+pub fn fits(actual: Fraction, bound: Bound, printed: Printed) -> Bool {
+  claim result == match bound {
+    :exactly => prints_as(actual, printed)
+    :more_than => is_less(printed.value(), actual)
+    :at_least => not is_less(actual, printed.value())
+    :less_than => is_less(actual, printed.value())
+    :just_over => prints_as(actual, printed) and is_less(printed.value(), actual)
+    :just_under => prints_as(actual, printed) and is_less(actual, printed.value())
+  }
+
+  order = actual.compare(printed.value())
+  match bound {
+    :exactly => actual.rounds_to(printed)
+    :more_than => order > 0
+    :at_least => order >= 0
+    :less_than => order < 0
+    :just_over => order > 0 and actual.rounds_to(printed)
+    :just_under => order < 0 and actual.rounds_to(printed)
+  }
+}
+
+// Why a figure can't be put in a sentence's notation.
+pub type Mismatch = not_a_rate | no_base | other_unit
+
+// The power of ten that takes an amount from its table's unit to a sentence's.
+fn amount_shift(notation: Notation, unit: Unit) -> Int? {
+  (:amount(label, scale), :amount(unit_label, unit_scale)) = (notation, unit) else return none
+  if not label.is_empty() and not units.is_same_label(label, unit_label) { return none }
+
+  // A bare "48.2" for a table in £m could mean either pounds or millions.
+  if label.is_empty() and scale == 0 and unit_scale > 0 and units.is_currency(unit_label) {
+    return none
+  }
+
+  unit_scale - scale
+}
+
+// Puts a figure from a table in a sentence's notation.
+pub fn level_in(notation: Notation, unit: Unit, value: Fraction) -> Fraction? {
+  if unit is :rate and notation is :percent { return value }
+  value.shifted(try amount_shift(notation, unit))
+}
+
+// The size of a change, without its sign, as a sentence with this notation counts it.
+pub fn change_in(notation: Notation, unit: Unit, now: Fraction, base: Fraction) -> Fraction {
+  gap = now.minus(base).abs()
+  match (notation, unit) {
+    (:percent, _) => gap.percent_of(base) else fail Mismatch.no_base
+    (:percentage_points | :amount("points", 0), :rate) => gap
+    (:basis_points, :rate) => gap.shifted(2)
+    (:percentage_points | :basis_points, :amount(_, _)) => fail Mismatch.not_a_rate
+    (:amount(_, _), _) => gap.shifted(amount_shift(notation, unit) else fail Mismatch.other_unit)
+  }
+}

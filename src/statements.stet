@@ -1,0 +1,25 @@
+// What a phrase in the report says, once its measure, division and period are settled.
+import ./figures { Basis }
+import ./glossary { Measure }
+import ./periods { Period }
+import ./units { Quantity }
+
+pub data Subject { measure: Measure, division: Text, period: Period }
+pub data Statement { subject: Subject, assertion: Assertion }
+
+pub type Assertion =
+  | level(Extent, at: Reference?)  // "was £12m". With a reference, "from £11m"
+  | comparison(Comparison)         // "rose 5%", "ahead of budget"
+
+// Up and down are literal. Better and worse depend on the glossary.
+pub type Direction = up | down | better | worse
+
+// `met` is equal or better, as in "met its target".
+pub type Relation = moved(Direction) | equal | met
+
+// What the subject's figure is set beside: its own some periods before, or a planned one.
+pub type Reference = earlier(lag: Int) | planned(Basis)
+
+pub type Bound = exactly | more_than | at_least | less_than | just_over | just_under
+pub data Extent { bound: Bound, quantity: Quantity }
+pub data Comparison { relation: Relation, extent: Extent?, reference: Reference }
