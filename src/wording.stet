@@ -1,0 +1,87 @@
+// Says what the figures show, in words that could go back into the report.
+import ./decide
+import ./exact { Fraction, Printed }
+import ./statements { Direction, Extent, Reference, Relation, Subject }
+import ./units { Notation, Unit }
+
+pub fn series_name(subject: Subject) -> Text { "{subject.measure.name} ({subject.division})" }
+
+// A change in a rate is given both ways, so that the reader can see which the writer meant.
+fn change_size(unit: Unit, now: Printed, base: Printed) -> Text {
+  gap = now.value().minus(base.value()).abs()
+  difference = gap.rounded(max(now.places, base.places))
+  size = if unit is :rate { "{difference} percentage points" } else { unit.show(difference) }
+  percent = gap.percent_of(base.value()) else return size
+  "{size} ({percent.rounded(1)}%{if unit is :rate { " in relative terms" } else { "" }})"
+}
+
+pub fn movement(subject: Subject, reference: Reference, now: Printed, base: Printed) -> Text {
+  order = now.value().compare(base.value())
+  size = change_size(subject.measure.unit, now, base)
+  what = match reference {
+    :earlier(lag) => {
+      how = if order == 0 {
+        "was unchanged"
+      } else if order > 0 {
+        "rose {size}"
+      } else {
+        "fell {size}"
+      }
+
+      "{how} from {subject.period.back(lag)} to {subject.period}"
+    }
+    :planned(basis) => {
+      how = if order == 0 {
+        "equal to"
+      } else if order > 0 {
+        "{size} above"
+      } else {
+        "{size} below"
+      }
+
+      "was {how} {basis.name} in {subject.period}"
+    }
+  }
+
+  "{series_name(subject)} {what}"
+}
+
+// The glossary's opinion is only worth giving if the claim depended on it.
+pub fn preference(subject: Subject, relation: Relation) -> Text {
+  if relation is :equal | :moved(:up | :down) { return "" }
+  ", and {subject.measure.better.name} is better"
+}
+
+pub fn no_preference(subject: Subject) -> Text {
+  "the glossary doesn't say whether higher or lower {subject.measure.name} is better"
+}
+
+pub fn mismatch(subject: Subject, reason: decide.Mismatch) -> Text {
+  match reason {
+    :not_a_rate => "{subject.measure.name} isn't a percentage, so it has no percentage points"
+    :no_base => "a percent change needs a base above zero"
+    :other_unit => "the number isn't in {subject.measure.name}'s unit"
+  }
+}
+
+// Gives the number that the sentence should have. Beside a bound, such as "at least 5%", it gets
+// enough places to show which side it's on.
+pub fn as_printed(actual: Fraction, extent: Extent) -> Text {
+  claimed = extent.quantity.number
+  var places = claimed.places
+  if extent.bound is not :exactly and actual.compare(claimed.value()) != 0 {
+    places += 1
+    while actual.rounded(places).value().compare(claimed.value()) == 0 { places += 1 }
+  }
+
+  "in the sentence's terms, that's {quantity(actual.rounded(places), extent.quantity.notation)}"
+}
+
+fn quantity(number: Printed, notation: Notation) -> Text {
+  match notation {
+    :percent => "{number}%"
+    :percentage_points => "{number} percentage points"
+    :basis_points => "{number} basis points"
+    :amount(label, scale) => Unit.amount(label, scale).show(number)
+  }
+}
