@@ -1,0 +1,97 @@
+// Divides a report, in plain text or Markdown, into headings, paragraphs and their sentences.
+import unicode
+
+pub type Kind = heading(level: Int) | paragraph | list_item
+pub data Sentence { line: Int, text: Text }
+pub data Block { kind: Kind, sentences: List<Sentence> }
+
+// A heading without Markdown's marks goes below any that has them.
+const plain_heading_level = 7
+const max_plain_heading_words = 4
+
+data Word { line: Int, text: Str }
+data Draft { kind: Kind, words: List<Word> }
+
+pub fn parse(text: Str) -> List<Block> {
+  lines = text.trim_prefix("\u{feff}")
+    .lines()
+    .map(line => unicode.words(line.trim_start_chars(quote_marks)))
+  var drafts = List<Draft>(), is_open = false
+  for index, words in lines {
+    if words.all(word => word.bytes.all(b => b is '-' | '=' | '*' | '_')) {
+      is_open = false
+      continue
+    }
+
+    is_between_sentences = not is_open or ends_sentence(lines[index - 1].last() else "")
+    next_word = lines.get(index + 1)?.first() else ""
+    marked = marked_kind(words[0])
+    kind: Kind = marked
+      else if is_between_sentences and is_plain_heading(words, next_word) {
+        :heading(plain_heading_level)
+      } else {
+        :paragraph
+      }
+
+    if not is_open or kind is not :paragraph { drafts.push(Draft { kind, words: [] }) }
+    for word in words[if marked is none { 0 } else { 1 }..] {
+      drafts[drafts.size - 1].words.push(Word { line: index + 1, text: word })
+    }
+
+    is_open = kind is not :heading(_)
+  }
+
+  drafts.map(draft => Block { kind: draft.kind, sentences: sentences(draft.words) })
+}
+
+const quote_marks = ascii_set("> \t")
+
+fn marked_kind(word: Str) -> Kind? {
+  if word.size <= 6 and word.bytes.all(b => b == '#') { return :heading(word.size) }
+  if word is "-" | "*" | "+" | "•" { return :list_item }
+  digits = try (word.strip_suffix(".") else word.strip_suffix(")"))
+  if digits.size <= 2 and digits.parse_digits(10) is not none { :list_item } else { none }
+}
+
+// A few words on a line of their own, such as "Retail", which the next line doesn't continue.
+fn is_plain_heading(words: [Str], next_word: Str) -> Bool {
+  last = without_closers(words[words.size - 1])
+  words.size <= max_plain_heading_words
+    and not words.any(word => word.has('%'))
+    and not [".", "!", "?", ",", ";", ":"].any(mark => last.ends_with(mark))
+    and not starts_in_lower_case(next_word)
+    and not (next_word.get(0) is some(b) and b.is_digit())
+}
+
+fn without_closers(word: Str) -> Str {
+  unicode.split_suffix_where(word, c => c is '"' | '\'' | '”' | '’' | ')' | '*' | '_').0
+}
+
+fn starts_in_lower_case(word: Str) -> Bool {
+  word.first_chars(1).char_list().any(c => unicode.is_lower(c))
+}
+
+fn ends_sentence(word: Str) -> Bool {
+  bare = without_closers(word)
+  if bare.ends_with("!") or bare.ends_with("?") { return true }
+  stem = bare.strip_suffix(".") else return false
+  stem.trim_prefix("(").lower_ascii() is not "vs" | "v" | "approx" | "c" | "e.g" | "i.e" | "excl"
+    | "incl" | "mr" | "mrs" | "ms" | "dr" | "jan" | "feb" | "mar" | "apr" | "jun" | "jul" | "aug"
+    | "sep" | "sept" | "oct" | "nov" | "dec"
+}
+
+fn sentences(words: [Word]) -> List<Sentence> {
+  var found = List<Sentence>(), start = 0
+  for at, word in words {
+    if words.get(at + 1) is some(next)
+        and (not ends_sentence(word.text) or starts_in_lower_case(next.text)) {
+      continue
+    }
+
+    text = words[start..at + 1].map(each => each.text).join(" ")
+    found.push(Sentence { line: words[start].line, text })
+    start = at + 1
+  }
+
+  found
+}
