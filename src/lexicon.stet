@@ -1,0 +1,131 @@
+// Turns a sentence into terms, by the vocabulary, the glossary and the tables' divisions.
+import ./figures { Figures }
+import ./glossary { Glossary }
+import ./periods { Length }
+import ./tokens
+import ./units
+import ./vocabulary { Term }
+
+// `start` and `end` are byte offsets in the sentence.
+pub data Word { term: Term, start: Size, end: Size }
+
+// `prefixes` has each key's first token, its first two, and so on.
+pub type Lexicon { terms: Map<Text, Term>, prefixes: Set<Text>, unit_labels: List<Text> }
+
+pub fn Lexicon.new(measures: Glossary, tables: Figures) -> Lexicon {
+  var terms = Map<Text, Term>(), unit_labels = List<Text>()
+  terms[","] = :pause
+  for (spellings, term) in vocabulary.entries {
+    for spelling in spellings.split(',') { terms[tokens.key(spelling)] = term }
+  }
+
+  // The business's own names take the place of any vocabulary that's spelled the same.
+  for key, name in tables.divisions { terms[key] = :division(name) }
+  for key, found in measures.by_name {
+    var meanings = found.map(measure => measure.name)
+    if tables.divisions.get(key) is some(name) { meanings.push("the {name} division") }
+    terms[key] = if meanings.size == 1 { :measure(found[0]) } else { :ambiguous(meanings) }
+    if found[0].unit is :amount(label, _) { unit_labels.push_unique(label) }
+  }
+
+  var prefixes = Set<Text>()
+  for key, _ in terms {
+    for at, byte in key.bytes {
+      if byte == ' ' { prefixes.add(key[..at]) }
+    }
+  }
+
+  Lexicon { terms, prefixes, unit_labels }
+}
+
+// Takes the longest term at each point, and leaves out fillers.
+pub fn Lexicon.words(self, sentence: Str) -> List<Word> {
+  found = tokens.split(sentence)
+  texts = found.map(token => token.text)
+  var words = List<Word>(), at = 0
+  while at < found.size {
+    rest = texts[at..]
+    start = found[at].start
+    expects_number = words.last()?.term is some(:link(:was | :at | :of | :to | :by) | :bound(_))
+    is_month_may = rest[0] != "may" or sentence[start] == 'M'
+
+    // A tie goes to the first, so a bare 2026 is a year unless a number is expected.
+    readings = [
+      @name_at(rest),
+      if expects_number { @quantity_at(rest) } else { none },
+      if is_month_may { period_at(rest) } else { none },
+      ordinal_at(rest).map(((n, size)) => (Term.ordinal(n), size)),
+      @quantity_at(rest),
+    ]
+
+    (term, size) =
+      readings.filter_map(each => each).min_by(((_, length)) => -length) else (Term.unknown, 1)
+    if term is not :filler {
+      words.push(Word { term, start, end: found[at + size - 1].end })
+    }
+
+    at += size
+  }
+
+  words
+}
+
+fn Lexicon.name_at(self, texts: [Text]) -> (Term, Int)? {
+  var key = "", longest: (Term, Int)? = none
+  for at, text in texts {
+    if at > 0 { key += " " }
+    key += text
+    if @terms.get(key) is some(term) { longest = (term, at + 1) }
+    if not @prefixes.has(key) { break }
+  }
+
+  longest
+}
+
+fn Lexicon.quantity_at(self, texts: [Text]) -> (Term, Int)? {
+  (quantity, size) = try units.quantity_at(texts, @unit_labels)
+  (:quantity(quantity), size)
+}
+
+const ordinals: List<Text> = [
+  "first", "second", "third", "fourth", "fifth", "sixth", "seventh", "eighth", "ninth", "tenth",
+  "eleventh", "twelfth", "thirteenth", "fourteenth", "fifteenth", "sixteenth", "seventeenth",
+  "eighteenth", "nineteenth", "twentieth",
+]
+
+fn ordinal_at(texts: [Text]) -> (Int, Int)? {
+  if texts is [digits, "st" | "nd" | "rd" | "th", ..] and digits.size <= 4 {
+    n = try digits.to_int()
+    return if n > 0 { (n, 2) } else { none }
+  }
+
+  first = try texts.first()
+  (1 + try ordinals.find_where(name => name == first), 1)
+}
+
+fn period_at(texts: [Text]) -> (Term, Int)? {
+  (name, size) = try (periods.name_at(texts) else spelled_period_at(texts))
+  (:period(name), size)
+}
+
+// "The third quarter" is Q3, but "the third quarter in a row" and "of growth" count a streak.
+fn spelled_period_at(texts: [Text]) -> (periods.Name, Int)? {
+  (position, ordinal_size) = try ordinal_at(texts)
+  length: Length = match try texts.get(ordinal_size) {
+    "quarter" => :quarter
+    "half" => :half
+    else => return none
+  }
+
+  if position > length.per_year { return none }
+  size = ordinal_size + 1
+  year_start = if texts[size..] is ["of", ..] { size + 1 } else { size }
+  if periods.year_at(texts[year_start..]) is some((year, more)) {
+    return (periods.Name { length, position, year }, year_start + more)
+  }
+
+  match texts[size..] {
+    ["of" | "running", ..] | ["in", "a" | "succession", ..] => none
+    else => (periods.Name { length, position, year: none }, size)
+  }
+}

@@ -1,0 +1,37 @@
+import ./samples
+
+fn terms(sentence: Str) -> List<Term> {
+  Lexicon.new(samples.measures(), samples.tables()).words(sentence).map(word => word.term)
+}
+
+test "the longest name wins, and fillers are dropped" {
+  expect terms("Retail's gross margin also fell short of the target.")[..]
+    is [:division("Retail"), :measure(_), :compared(:moved(:worse)), :planned(:target)]
+}
+
+test "a shared alias is ambiguous" {
+  expect terms("margin") == [:ambiguous(["Gross margin", "Net margin"])]
+  tables = samples.tables("measure,division,2026\nRevenue,Sales,1")
+  expect Lexicon.new(samples.measures(), tables).words("sales").map(word => word.term)
+    == [:ambiguous(["Revenue", "the Sales division"])]
+}
+
+test "a number may be a year, a quantity or a count" {
+  expect terms("in 2010")[..] is [_, :period(_)]
+  expect terms("to 2010")[..] is [_, :quantity(_)]
+  expect terms("3 days")[..] is [:quantity(_)]
+  expect terms("the third quarter of 2026") == terms("Q3 2026")
+  expect terms("3rd quarter in a row")[..] is [:ordinal(3), :span(:quarter), ..]
+}
+
+test "may is a month only with a capital" {
+  expect terms("May")[..] is [:period(_)]
+  expect terms("may") == [:unknown]
+}
+
+test "no spelling is in the vocabulary twice" {
+  keys = vocabulary.entries.flat_map(
+    ((spellings, _)) => spellings.split(',').map(each => tokens.key(each))
+  )
+  expect Set.of(keys).size == keys.size and not keys.has("")
+}

@@ -1,0 +1,154 @@
+// The fixed set of words that the checker knows, and what each does in a sentence.
+import ./figures { Basis }
+import ./glossary { Measure }
+import ./periods { Length }
+import ./statements { Bound, Direction, Relation }
+import ./units { Quantity }
+
+// The earlier period that a change is measured from.
+pub type Baseline = previous | back(Length) | named(periods.Name)
+
+pub type Term =
+  | measure(Measure)
+  | ambiguous(List<Text>)  // a name that several measures or divisions go by
+  | division(Text)
+  | period(periods.Name)
+  | span(Length)  // says how long the claim's period is
+  | quantity(Quantity)
+  | ordinal(Int)
+  | verb(Relation)
+  | adjective(Relation)  // works as a verb does, but is common in other prose too
+  | noun(Direction)
+  | multiple(Direction, percent: Int)
+  | compared(Relation)  // has to be followed by what it's compared with
+  | planned(Basis)
+  | earlier(Baseline)  // is a baseline only after a word such as "on"
+  | baseline(Baseline)
+  | bound(Bound)
+  | link(Link)
+  | total
+  | pause
+  | join  // "and", which may join clauses or the items of a list
+  | conjunction
+  | aside   // starts an explanation
+  | caveat  // means that the tables may not be what the sentence speaks of
+  | filler
+  | unknown
+
+pub type Link = was | at | of | to | by | during | on | from | against | since
+
+// Commas divide each entry's spellings. A word may only be a filler if dropping it can't change
+// which figure is meant. That rules out "new", "net", "almost" and "broadly", among others.
+pub const entries: List<(Text, Term)> = [
+  (
+    "rose, risen, rising, grew, grown, growing, increased, increasing, climbed, jumped, surged, "
+      + "soared, went up, edged up, edged higher",
+    :verb(:moved(:up)),
+  ),
+  (
+    "fell, fallen, falling, declined, declining, decreased, decreasing, dropped, dipped, slipped, "
+      + "shrank, shrunk, plunged, reduced, went down, came down, edged down, edged lower",
+    :verb(:moved(:down)),
+  ),
+  ("improved, improving, strengthened", :verb(:moved(:better))),
+  ("worsened, worsening, deteriorated, weakened", :verb(:moved(:worse))),
+  ("unchanged, held steady", :verb(:equal)),
+  ("up, higher", :adjective(:moved(:up))),
+  ("down, lower", :adjective(:moved(:down))),
+  ("better, stronger", :adjective(:moved(:better))),
+  ("worse, weaker", :adjective(:moved(:worse))),
+  ("flat", :adjective(:equal)),
+  ("rise, rises, increase, increases, growth, jump", :noun(:up)),
+  ("fall, falls, decline, declines, decrease, decreases, drop, drops, reduction", :noun(:down)),
+  ("improvement, improvements", :noun(:better)),
+  ("deterioration", :noun(:worse)),
+  ("doubled", :multiple(:up, 100)),
+  ("tripled, trebled", :multiple(:up, 200)),
+  ("halved", :multiple(:down, 50)),
+
+  ("above, exceeded, exceeding", :compared(:moved(:up))),
+  ("below, under", :compared(:moved(:down))),
+  (
+    "ahead of, beat, beating, outperformed, favourable to, favorable to",
+    :compared(:moved(:better)),
+  ),
+  (
+    "behind, missed, missing, short of, fell short of, fell behind, underperformed, adverse to",
+    :compared(:moved(:worse)),
+  ),
+  ("in line with, level with, equal to, matched", :compared(:equal)),
+  ("met, meeting", :compared(:met)),
+  ("budget", :planned(:budget)),
+  ("plan", :planned(:plan)),
+  ("target", :planned(:target)),
+  ("forecast", :planned(:forecast)),
+
+  ("year on year, year over year, yoy, y/y", :baseline(:back(:year))),
+  ("quarter on quarter, quarter over quarter, qoq, q/q", :baseline(:back(:quarter))),
+  ("month on month, month over month, m/m", :baseline(:back(:month))),
+  ("sequentially", :baseline(:previous)),
+  (
+    "last year, prior year, previous year, a year ago, a year earlier, same quarter last year, "
+      + "same month last year, same period last year, same quarter a year ago",
+    :earlier(:back(:year)),
+  ),
+  ("last quarter, prior quarter, previous quarter", :earlier(:back(:quarter))),
+  ("last month, prior month, previous month", :earlier(:back(:month))),
+  ("prior period, previous period", :earlier(:previous)),
+
+  ("month, months, monthly, over the month, on the month", :span(:month)),
+  ("quarter, quarters, quarterly, over the quarter, on the quarter", :span(:quarter)),
+  ("half year, half years, half yearly", :span(:half)),
+  ("year, years, annual, full year", :span(:year)),
+
+  ("about, around, approximately, approx, roughly, some, ~", :bound(:exactly)),
+  ("more than, over, in excess of", :bound(:more_than)),
+  ("at least", :bound(:at_least)),
+  ("less than, fewer than", :bound(:less_than)),
+  ("just over", :bound(:just_over)),
+  ("nearly, almost, just under", :bound(:just_under)),
+
+  (
+    "is, are, was, were, been, reached, reaching, hit, totalled, totaled, came in, came to, stood, "
+      + "stands, ended, finished",
+    :link(:was),
+  ),
+  ("at", :link(:at)),
+  ("of", :link(:of)),
+  ("to", :link(:to)),
+  ("by", :link(:by)),
+  ("in, for, during, across", :link(:during)),
+  ("on", :link(:on)),
+  ("from", :link(:from)),
+  ("against, versus, vs, than, compared with, compared to, relative to", :link(:against)),
+  ("since", :link(:since)),
+
+  ("group, company, consolidated", :division(figures.group)),
+  ("total, overall", :total),
+  ("(, ), :, —", :pause),
+  ("and", :join),
+  (";, but, while, whilst, whereas, although, though, yet, as, with", :conjunction),
+  (
+    "driven by, led by, helped by, supported by, boosted by, hurt by, thanks to, due to, owing to, "
+      + "because, because of, reflecting, following, despite, as a result of, on the back of",
+    :aside,
+  ),
+  (
+    "?, not, never, nor, neither, if, unless, will, would, should, could, might, expect, expects, "
+      + "expected, outlook, guidance, projected, aim, aims, excluding, excl, except, underlying, "
+      + "adjusted, organic, organically, like for like, constant currency, pro forma, real terms, "
+      + "year to date, ytd, annualised, annualized",
+    :caveat,
+  ),
+  (
+    "the, a, an, our, its, their, we, it, this, that, which, has, have, had, also, now, however, "
+      + "meanwhile, posted, recorded, reported, delivered, saw, showed, marking, making, "
+      + "sharply, slightly, strongly, modestly, marginally, significantly, comfortably, well, "
+      + "strong, sharp, slight, modest, healthy, solid, pleasingly, mainly, "
+      + "division, segment, business, period",
+    :filler,
+  ),
+
+  // These are listed so that their parts aren't taken for the terms above.
+  ("a month, a quarter, a year, set up, follow up", :unknown),
+]
