@@ -1,0 +1,81 @@
+// Divides a sentence into clauses, each of which speaks of one measure.
+import ./lexicon { Word }
+import ./vocabulary { Term }
+
+// An aside explains a main clause, as "driven by pricing" does.
+pub data Clause { words: List<Word>, is_aside: Bool }
+
+// The words up to the next comma or conjunction. `opening` has those marks that came before it.
+data Piece { opening: List<Word> = [], words: List<Word> = [] }
+
+// Whether these terms assert something, and don't only say where, when or against what.
+pub fn asserts(terms: [Term]) -> Bool {
+  for at in 0..terms.size {
+    match terms[at..] {
+      [:verb(_) | :adjective(_) | :noun(_) | :multiple(_, _) | :compared(_), ..]
+        | [:link(:on) | :bound(:more_than), :planned(_), ..]
+        | [:link(:was), :quantity(_) | :bound(_) | :link(:at), ..]
+        | [:measure(_), :link(:of), :quantity(_) | :bound(_), ..] => return true
+      else => {}
+    }
+  }
+
+  false
+}
+
+fn pieces(words: [Word]) -> List<Piece> {
+  var found: List<Piece> = [Piece {}]
+  for word in words {
+    is_mark = word.term is :pause | :join | :conjunction | :aside
+    if is_mark and not found[found.size - 1].words.is_empty() { found.push(Piece {}) }
+    edit last = found[found.size - 1]
+    if is_mark { last.opening.push(word) } else { last.words.push(word) }
+  }
+
+  found.filter(piece => not piece.words.is_empty())
+}
+
+// A piece that asserts nothing goes with the clause before it, or with the one after if it follows
+// a conjunction. It keeps its marks, so that "in Retail and Online" can't pass for one division.
+// An aside always comes after its main clause, even if it was written first.
+pub fn split(words: [Word]) -> List<Clause> {
+  var clauses = List<Clause>(), waiting = List<Word>(), waiting_asides = List<Clause>()
+  var last_main: Size? = none, is_in_aside = false
+  for piece in pieces(words) {
+    marks = piece.opening.map(word => word.term)
+    is_assertion = asserts(piece.words.map(word => word.term))
+    is_new_start = marks.has(:conjunction) or (marks.has(:join) and marks.has(:pause))
+    is_in_aside = marks.has(:aside) or (is_in_aside and marks == [:join] and not is_assertion)
+    if is_in_aside {
+      aside = Clause { words: piece.words, is_aside: true }
+      if last_main is none or not waiting.is_empty() {
+        waiting_asides.push(aside)
+      } else {
+        clauses.push(aside)
+      }
+    } else if is_assertion {
+      if not waiting.is_empty() { waiting.extend(piece.opening) }
+      waiting.extend(piece.words)
+      last_main = clauses.size
+      clauses.push(Clause { words: without_opening(replace(edit waiting, [])), is_aside: false })
+      clauses.append(replace(edit waiting_asides, []))
+    } else if last_main is some(at) and waiting.is_empty() and not is_new_start {
+      clauses[at].words.extend(piece.opening + piece.words)
+    } else {
+      waiting.extend(piece.opening + piece.words)
+    }
+  }
+
+  if last_main is some(at) {
+    clauses[at].words.append(waiting)
+  } else if not waiting.is_empty() {
+    clauses.push(Clause { words: without_opening(waiting), is_aside: false })
+  }
+
+  clauses + waiting_asides
+}
+
+fn without_opening(words: [Word]) -> List<Word> {
+  start = words.find_where(word => word.term is not :pause | :join | :conjunction) else words.size
+  words[start..]
+}
