@@ -1,0 +1,299 @@
+// Finds the phrases in one clause. Every word has to have a place, and any that doesn't is a stray,
+// since it may change the meaning, as "in Asia" or "per store" would.
+import big
+import ./exact { Printed }
+import ./figures { Basis }
+import ./lexicon { Word }
+import ./periods { Length }
+import ./statements { Bound, Extent, Relation }
+import ./units { Quantity }
+import ./vocabulary { Baseline, Term }
+
+// What a figure is set beside. The baseline may be named elsewhere, so it's settled later.
+pub type Counterpart = baseline | planned(Basis)
+
+pub data Change { relation: Relation, extent: Extent? = none, against: Counterpart = :baseline }
+pub type Form = level(Extent, at: Counterpart?) | change(Change)
+
+// `start` and `end` are byte offsets in the sentence.
+pub data Phrase { form: Form, start: Size, end: Size }
+
+// Where and when a claim applies, as far as some words have said.
+pub data Scope {
+  division: Text? = none,
+  period: periods.Name? = none,
+  baseline: Baseline? = none,
+  strays: List<Word> = [],
+}
+
+pub data Parsed {
+  phrases: List<Phrase> = [],
+  measures: List<Word> = [],
+  spans: List<Length> = [],
+  named: Scope = Scope {},
+  trailing: Scope = Scope {},  // Named after the first phrase, so earlier clauses may share it.
+  is_total: Bool = false,
+  has_noun: Bool = false,  // The clause speaks of a change itself, as "growth" does.
+  conflict: Text? = none,  // Why no claim can be made of the phrases.
+}
+
+type Parser { words: [Word], terms: [Term], at: Size = 0, parsed: Parsed = Parsed {} }
+
+pub fn parse(words: [Word]) -> Parsed {
+  terms = words.map(word => word.term)
+  var parser = Parser { words, terms }
+  while parser.at < terms.size {
+    if not (parser.read_level() or parser.read_change() or parser.read_reference()) {
+      parser.read_word()
+    }
+  }
+
+  parser.finish()
+  parser.parsed
+}
+
+fn Parser.finish(edit self) {
+  // "Growth improved" and "growth was ahead of budget" are about the growth and not the measure.
+  if @parsed.has_noun and @parsed.phrases.count(phrase => phrase.form is not :level(_, _)) > 1 {
+    @parsed.conflict = "it makes a claim about a change, and not about a figure"
+  }
+
+  if @parsed.named.baseline is not none and not @parsed.phrases.any(uses_baseline) {
+    @parsed.conflict = "it's unclear what is compared with the earlier period"
+  }
+}
+
+pub fn uses_baseline(phrase: Phrase) -> Bool {
+  phrase.form is :level(_, some(:baseline)) | :change(Change { against: :baseline, .. })
+}
+
+// Adds a phrase that runs from the current word up to `end`, and moves past it.
+fn Parser.add(edit self, form: Form, end: Size) {
+  @parsed.phrases.push(Phrase { form, start: @words[@at].start, end: @words[end - 1].end })
+  @at = end
+}
+
+// Reads a quantity and the word that bounds it, and returns where they end.
+fn Parser.extent_at(self, at: Size) -> (Extent, Size)? {
+  match @terms[at..] {
+    [:quantity(quantity), ..] => (Extent { bound: :exactly, quantity }, at + 1)
+    // It's unclear which way "nearly -5" leans.
+    [:bound(bound), :quantity(quantity), ..] if not quantity.number.digits.negative =>
+      (Extent { bound, quantity }, at + 2)
+    else => none
+  }
+}
+
+fn Parser.after(self, at: Size, optional: Term) -> Size {
+  if @terms.get(at) == optional { at + 1 } else { at }
+}
+
+// Reads "was £5m" or "to £5m", or the size of a noun that came earlier, as in "growth was 5%".
+fn Parser.read_level(edit self) -> Bool {
+  :link(link) = @terms[@at] else return false
+  if link is not :was | :at | :of | :to { return false }
+  (extent, end) = @extent_at(@at + 1) else return false
+  if link is :was and @is_size_of_next(end) { return false }
+
+  if @parsed.has_noun
+      and link is not :to
+      and edit @parsed.phrases.last() is some(phrase)
+      and edit phrase.form is :change(change)
+      and change.extent is none {
+    change.extent = extent
+    phrase.end = @words[end - 1].end
+    @at = end
+  } else {
+    @add(:level(extent, none), end)
+  }
+
+  true
+}
+
+// In "was £2m higher" the number is a size, and in "was £50m up 4%" it isn't.
+fn Parser.is_size_of_next(self, at: Size) -> Bool {
+  match @terms[at..] {
+    [:adjective(_), ..] => @extent_at(@after(at + 1, :link(:by))) is none
+    [:compared(_) | :noun(_), ..] | [:bound(:more_than), :planned(_), ..] => true
+    else => false
+  }
+}
+
+fn Parser.read_change(edit self) -> Bool {
+  before = @extent_at(@at)
+  size = before?.0
+  at = before?.1 else @at
+  match @terms[at..] {
+    [:verb(relation), ..] if size is none => @read_movement(relation, size, at + 1)
+    [:adjective(relation), ..] => @read_movement(relation, size, at + 1)
+    [:noun(direction), ..] => {
+      @parsed.has_noun = true
+      @add(:change(Change { relation: :moved(direction), extent: size }), at + 1)
+    }
+    [:compared(relation), ..] => return @read_comparison(relation, size, at + 1)
+    [:bound(:more_than), :planned(_), ..] => return @read_comparison(:moved(:up), size, at + 1)
+    [:link(:on), :planned(_), ..] if size is none => return @read_comparison(:equal, none, at + 1)
+    [:multiple(direction, percent), ..] if size is none => @add(
+      :change(Change { relation: :moved(direction), extent: percent_extent(:exactly, percent) }),
+      at + 1,
+    )
+    [:bound(bound), :multiple(direction, percent), ..] if size is none => @add(
+      :change(Change { relation: :moved(direction), extent: percent_extent(bound, percent) }),
+      at + 2,
+    )
+    else => return false
+  }
+
+  true
+}
+
+fn percent_extent(bound: Bound, percent: Int) -> Extent {
+  number = Printed { digits: big.Integer.from_int(percent), places: 0 }
+  Extent { bound, quantity: Quantity { number, notation: :percent } }
+}
+
+// Reads what follows a word such as "rose": perhaps a size, and perhaps "on budget".
+fn Parser.read_movement(edit self, relation: Relation, size: Extent?, start: Size) {
+  var change = Change { relation, extent: size }, end = start
+  if size is none
+      and relation is :moved(_)
+      and @extent_at(@after(end, :link(:by))) is some((extent, next)) {
+    change.extent = extent
+    end = next
+  }
+
+  if @terms[end..] is [:link(:on | :against), :planned(basis), ..] {
+    change.against = :planned(basis)
+    end += 2
+  }
+
+  @add_change(change, end)
+}
+
+// Reads what follows words such as "ahead of": a plan, an earlier period or an amount.
+fn Parser.read_comparison(edit self, relation: Relation, size: Extent?, start: Size) -> Bool {
+  var change = Change { relation, extent: size }, end = start + 1
+  match @terms[start..] {
+    [:planned(basis), ..] => change.against = :planned(basis)
+    [:quantity(quantity), ..] if size is none and relation is :moved(:up | :down) => {
+      bound: Bound = if relation is :moved(:up) { :more_than } else { :less_than }
+      @add(:level(Extent { bound, quantity }, none), end)
+      return true
+    }
+    else => @name_baseline(@baseline_at(start) else return false)
+  }
+
+  if size is none
+      and relation is :moved(_)
+      and @terms.get(end) == :link(:by)
+      and @extent_at(end + 1) is some((extent, next)) {
+    change.extent = extent
+    end = next
+  }
+
+  @add_change(change, end)
+  true
+}
+
+// In "ahead of the budget of £5m", the amount is the budget's and not the actual figure.
+fn Parser.add_change(edit self, change: Change, end: Size) {
+  @add(:change(change), end)
+  if @terms[end - 1..] is [:planned(basis), :link(:of), ..]
+      and @extent_at(end + 1) is some((extent, next)) {
+    @at = end - 1
+    @add(:level(extent, some(:planned(basis))), next)
+  }
+}
+
+// In "on Q2 revenue of £5m" the words that follow are about the earlier period, so it isn't read.
+fn Parser.baseline_at(self, at: Size) -> Baseline? {
+  match @terms[at..] {
+    [_, :measure(_) | :division(_) | :link(:of), ..] => none
+    [:earlier(baseline), ..] => baseline
+    [:period(name), ..] => :named(name)
+    else => none
+  }
+}
+
+// Reads "on last year", "from £5m in Q2", "from Q1 to Q2" or "against a budget of £5m".
+fn Parser.read_reference(edit self) -> Bool {
+  :link(link) = @terms[@at] else return false
+  if link is not :on | :from | :against | :since { return false }
+  if @terms[@at..] is [:link(:against), :planned(basis), :link(:of), ..] {
+    (extent, end) = @extent_at(@at + 3) else return false
+    @add(:level(extent, some(:planned(basis))), end)
+    return true
+  }
+
+  earlier_level = if link is :from | :against { @extent_at(@at + 1) } else { none }
+  if earlier_level is some((extent, end)) {
+    @add(:level(extent, some(:baseline)), end)
+  } else {
+    @at += 1
+  }
+
+  at = @after(@at, :link(:during))
+  if @baseline_at(at) is some(baseline) {
+    @name_baseline(baseline)
+    @at = if link is :from and @terms[at + 1..] is [:link(:to), :period(_), ..] {
+      at + 2
+    } else {
+      at + 1
+    }
+  } else if earlier_level is none {
+    @add_stray(@words[@at - 1])
+  }
+
+  true
+}
+
+// Reads a word that stands alone, wherever it is in the clause.
+fn Parser.read_word(edit self) {
+  word = @words[@at]
+  match word.term {
+    :measure(_) | :ambiguous(_) => @parsed.measures.push(word)
+    :division(name) => @name_division(name)
+    :period(name) => @name_period(name)
+    :baseline(baseline) => @name_baseline(baseline)
+    :span(length) => @parsed.spans.push(length)
+    :total => @parsed.is_total = true
+    :pause | :link(:was | :at | :of | :during) => {}
+    else => @add_stray(word)
+  }
+
+  @at += 1
+}
+
+fn Parser.is_trailing(self) -> Bool { not @parsed.phrases.is_empty() }
+
+fn Parser.add_stray(edit self, word: Word) {
+  @parsed.named.strays.push(word)
+  if @is_trailing() { @parsed.trailing.strays.push(word) }
+}
+
+fn Parser.name_division(edit self, name: Text) {
+  if @parsed.named.division is some(other) and other != name {
+    @parsed.conflict = "it names both {other} and {name}"
+  }
+
+  @parsed.named.division = name
+  if @is_trailing() { @parsed.trailing.division = name }
+}
+
+fn Parser.name_period(edit self, name: periods.Name) {
+  if @parsed.named.period is some(other) and other != name {
+    @parsed.conflict = "it names more than one period"
+  }
+
+  @parsed.named.period = name
+  if @is_trailing() { @parsed.trailing.period = name }
+}
+
+fn Parser.name_baseline(edit self, baseline: Baseline) {
+  if @parsed.named.baseline is some(other) and other != baseline {
+    @parsed.conflict = "it compares with more than one earlier period"
+  }
+
+  @parsed.named.baseline = baseline
+  if @is_trailing() { @parsed.trailing.baseline = baseline }
+}
