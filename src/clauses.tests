@@ -1,8 +1,7 @@
-import ./lexicon { Lexicon }
 import ./samples
 
 fn outline(sentence: Str) -> Text {
-  words = Lexicon.new(samples.measures(), samples.tables()).words(sentence)
+  words = samples.known_words().words(sentence)
   split(words)
     .map(clause => {
       text = clause.words.map(word => sentence[word.start..word.end]).join(" ")

@@ -1,7 +1,7 @@
 // Turns a sentence into terms, by the vocabulary, the glossary and the tables' divisions.
 import ./figures { Figures }
 import ./glossary { Glossary }
-import ./periods { Length }
+import ./periods { Length, Period }
 import ./tokens
 import ./units
 import ./vocabulary { Term }
@@ -12,11 +12,16 @@ pub data Word { term: Term, start: Size, end: Size }
 // `prefixes` has each key's first token, its first two, and so on.
 pub type Lexicon { terms: Map<Text, Term>, prefixes: Set<Text>, unit_labels: List<Text> }
 
-pub fn Lexicon.new(measures: Glossary, tables: Figures) -> Lexicon {
+pub fn Lexicon.new(measures: Glossary, tables: Figures, reported: Period) -> Lexicon {
   var terms = Map<Text, Term>(), unit_labels = List<Text>()
   terms[","] = :pause
   for (spellings, term) in vocabulary.entries {
     for spelling in spellings.split(',') { terms[tokens.key(spelling)] = term }
+  }
+
+  noun = reported.length.noun
+  for spelling in ["now", "this period", "this {noun}", "current {noun}", "latest {noun}"] {
+    terms[tokens.key(spelling)] = :period(reported.name())
   }
 
   // The business's own names take the place of any vocabulary that's spelled the same.

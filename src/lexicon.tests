@@ -1,7 +1,7 @@
 import ./samples
 
 fn terms(sentence: Str) -> List<Term> {
-  Lexicon.new(samples.measures(), samples.tables()).words(sentence).map(word => word.term)
+  samples.known_words().words(sentence).map(word => word.term)
 }
 
 test "the longest name wins, and fillers are dropped" {
@@ -12,7 +12,7 @@ test "the longest name wins, and fillers are dropped" {
 test "a shared alias is ambiguous" {
   expect terms("margin") == [:ambiguous(["Gross margin", "Net margin"])]
   tables = samples.tables("measure,division,2026\nRevenue,Sales,1")
-  expect Lexicon.new(samples.measures(), tables).words("sales").map(word => word.term)
+  expect samples.known_words(tables).words("sales").map(word => word.term)
     == [:ambiguous(["Revenue", "the Sales division"])]
 }
 

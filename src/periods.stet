@@ -23,6 +23,15 @@ pub fn Period.back(self, count: Int) -> Period {
   Period { length: @length, number: @number - count }
 }
 
+pub fn Period.name(self) -> Name {
+  per_year = @length.per_year
+  Name {
+    length: @length,
+    position: @number.floor_mod(per_year) + 1,
+    year: @number.floor_div(per_year),
+  }
+}
+
 pub Period is Shown {
   fn text(self) -> Text {
     year = @number.floor_div(@length.per_year)

@@ -22,14 +22,25 @@ pub data Phrase { form: Form, start: Size, end: Size }
 pub data Scope {
   division: Text? = none,
   period: periods.Name? = none,
+  span: Length? = none,
   baseline: Baseline? = none,
   strays: List<Word> = [],
+}
+
+// Fills in from `other` whatever this scope leaves open.
+pub fn Scope.over(self, other: Scope) -> Scope {
+  Scope {
+    division: @division else other.division,
+    period: @period else other.period,
+    span: @span else other.span,
+    baseline: @baseline else other.baseline,
+    strays: if @strays.is_empty() { other.strays } else { @strays },
+  }
 }
 
 pub data Parsed {
   phrases: List<Phrase> = [],
   measures: List<Word> = [],
-  spans: List<Length> = [],
   named: Scope = Scope {},
   trailing: Scope = Scope {},  // Named after the first phrase, so earlier clauses may share it.
   is_total: Bool = false,
@@ -255,7 +266,7 @@ fn Parser.read_word(edit self) {
     :division(name) => @name_division(name)
     :period(name) => @name_period(name)
     :baseline(baseline) => @name_baseline(baseline)
-    :span(length) => @parsed.spans.push(length)
+    :span(length) => @name_span(length)
     :total => @parsed.is_total = true
     :pause | :link(:was | :at | :of | :during) => {}
     else => @add_stray(word)
@@ -287,6 +298,15 @@ fn Parser.name_period(edit self, name: periods.Name) {
 
   @parsed.named.period = name
   if @is_trailing() { @parsed.trailing.period = name }
+}
+
+fn Parser.name_span(edit self, length: Length) {
+  if @parsed.named.span is some(other) and other != length {
+    @parsed.conflict = "it speaks of both a {other.noun} and a {length.noun}"
+  }
+
+  @parsed.named.span = length
+  if @is_trailing() { @parsed.trailing.span = length }
 }
 
 fn Parser.name_baseline(edit self, baseline: Baseline) {

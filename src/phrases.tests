@@ -1,9 +1,6 @@
-import ./lexicon { Lexicon }
 import ./samples
 
-fn parsed(clause: Str) -> Parsed {
-  parse(Lexicon.new(samples.measures(), samples.tables()).words(clause))
-}
+fn parsed(clause: Str) -> Parsed { parse(samples.known_words().words(clause)) }
 
 // Shows each phrase's words and kind, and then each stray.
 fn outline(clause: Str) -> Text {

@@ -1,6 +1,7 @@
 // A small business that several modules' tests share.
 import ./figures { Figures }
 import ./glossary { Glossary }
+import ./lexicon { Lexicon }
 import ./periods { Period }
 
 pub const glossary_text = """
@@ -46,4 +47,8 @@ pub fn tables(text: Str = table_text) -> Figures {
   var loaded = Figures.new()
   loaded.add_table("t.csv", text, measures())
   loaded
+}
+
+pub fn known_words(loaded: Figures = tables()) -> Lexicon {
+  Lexicon.new(measures(), loaded, period("Q3 2026"))
 }

@@ -83,9 +83,12 @@ pub const entries: List<(Text, Term)> = [
   ("target", :planned(:target)),
   ("forecast", :planned(:forecast)),
 
-  ("year on year, year over year, yoy, y/y", :baseline(:back(:year))),
-  ("quarter on quarter, quarter over quarter, qoq, q/q", :baseline(:back(:quarter))),
-  ("month on month, month over month, m/m", :baseline(:back(:month))),
+  ("year on year, year over year, yoy, y/y, on the year", :baseline(:back(:year))),
+  (
+    "quarter on quarter, quarter over quarter, qoq, q/q, on the quarter",
+    :baseline(:back(:quarter)),
+  ),
+  ("month on month, month over month, m/m, on the month", :baseline(:back(:month))),
   ("sequentially", :baseline(:previous)),
   (
     "last year, prior year, previous year, a year ago, a year earlier, same quarter last year, "
@@ -96,8 +99,8 @@ pub const entries: List<(Text, Term)> = [
   ("last month, prior month, previous month", :earlier(:back(:month))),
   ("prior period, previous period", :earlier(:previous)),
 
-  ("month, months, monthly, over the month, on the month", :span(:month)),
-  ("quarter, quarters, quarterly, over the quarter, on the quarter", :span(:quarter)),
+  ("month, months, monthly, over the month", :span(:month)),
+  ("quarter, quarters, quarterly, over the quarter", :span(:quarter)),
   ("half year, half years, half yearly", :span(:half)),
   ("year, years, annual, full year", :span(:year)),
 
@@ -141,7 +144,7 @@ pub const entries: List<(Text, Term)> = [
     :caveat,
   ),
   (
-    "the, a, an, our, its, their, we, it, this, that, which, has, have, had, also, now, however, "
+    "the, a, an, our, its, their, we, it, that, which, has, have, had, also, however, "
       + "meanwhile, posted, recorded, reported, delivered, saw, showed, marking, making, "
       + "sharply, slightly, strongly, modestly, marginally, significantly, comfortably, well, "
       + "strong, sharp, slight, modest, healthy, solid, pleasingly, mainly, "

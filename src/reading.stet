@@ -1,0 +1,244 @@
+// Works out which measure, division and period each phrase of a sentence is about. Where a reader
+// could take it two ways, the claim is in doubt, and so can't be confirmed.
+import ./clauses
+import ./figures
+import ./glossary { Measure }
+import ./lexicon { Word }
+import ./periods { Period }
+import ./phrases { Counterpart, Parsed, Phrase, Scope }
+import ./statements { Assertion, Comparison, Reference, Statement, Subject }
+import ./vocabulary { Baseline, Term }
+
+// What applies to a sentence that doesn't say.
+pub data Setting { division: Text, period: Period, baseline: Baseline }
+
+// A doubtful claim keeps its likeliest reading, so that its cells can still be shown.
+pub type Meaning = clear(Statement) | doubtful(Statement, why: Text) | unclear(why: Text)
+pub data Claim { words: Text, meaning: Meaning }
+
+data Unclear { why: Text }
+
+// What the clauses so far hand on to the next.
+data Carried { measure: Measure? = none, stated: Scope = Scope {}, aside_division: Text? = none }
+
+// All that one clause's phrases are read with. `rival` is a scope that it may or may not share.
+data Frame {
+  sentence: Str,
+  parsed: read Parsed,
+  carried: read Carried,
+  setting: read Setting,
+  stated: Scope,
+  rival: Scope,
+  caveat: Word?,
+}
+
+pub fn read_sentence(sentence: Str, words: [Word], setting: Setting) -> List<Claim> {
+  if not is_about_figures(words.map(word => word.term)) { return [] }
+  parts = clauses.split(words)
+  all_parsed = parts.map(clause => phrases.parse(clause.words))
+  later = later_scopes(parts, all_parsed)
+  caveat = words.first_where(word => word.term is :caveat)
+
+  var claims = List<Claim>(), carried = Carried {}
+  for at, clause in parts {
+    parsed = all_parsed[at]
+    stated = parsed.named.over(carried.stated)
+    frame = Frame { sentence, parsed, carried, setting, stated, rival: later[at], caveat }
+    for phrase in parsed.phrases {
+      meaning = frame.meaning(phrase) catch e { Meaning.unclear(e.why) }
+      claims.push(Claim { words: sentence[phrase.start..phrase.end], meaning })
+    }
+
+    if parsed.phrases.is_empty() and is_claim_like(clause.words.map(word => word.term)) {
+      claims.push(Claim {
+        words: sentence[clause.words[0].start..clause.words[clause.words.size - 1].end],
+        meaning: :unclear("this isn't a phrase that the checker knows"),
+      })
+    }
+
+    carried = if clause.is_aside { frame.after_aside() } else { frame.after_main_clause() }
+  }
+
+  claims
+}
+
+fn is_claim_like(terms: [Term]) -> Bool {
+  clauses.asserts(terms)
+    or (terms.any(term => term is :measure(_) | :ambiguous(_))
+      and terms.any(term => term is :quantity(_) | :planned(_)))
+}
+
+// Words such as "up" and "behind" are everywhere, so something else has to point to the figures.
+fn is_about_figures(terms: [Term]) -> Bool {
+  is_claim_like(terms) and terms.any(term => match term {
+    :measure(_) | :ambiguous(_) | :planned(_) | :earlier(_) | :baseline(_) => true
+    :verb(_) | :multiple(_, _) => true
+    :division(name) => name != figures.group
+    :quantity(quantity) => quantity.notation is not :amount("", 0)
+    else => false
+  })
+}
+
+// In "sales rose and costs fell in Retail", the last words may be meant for both clauses.
+fn later_scopes(parts: [clauses.Clause], all_parsed: [Parsed]) -> List<Scope> {
+  var scopes = List.filled(parts.size, Scope {})
+  for at in reverse 1..parts.size {
+    parsed = all_parsed[at]
+    trailing = if parts[at].is_aside {
+      Scope { baseline: parsed.named.baseline }
+    } else {
+      parsed.trailing
+    }
+
+    scopes[at - 1] = trailing.over(scopes[at])
+  }
+
+  scopes
+}
+
+// In "sales rose, led by Online, up 9%", what's up is no longer clear.
+fn Frame.after_aside(self) -> Carried {
+  Carried {
+    stated: @carried.stated,
+    aside_division: @parsed.named.division else @carried.aside_division,
+  }
+}
+
+// In "growth was 5%, ahead of budget", it may be the growth that's ahead.
+fn Frame.after_main_clause(self) -> Carried {
+  is_about_change = @parsed.has_noun and not @parsed.measures.is_empty()
+  Carried {
+    measure: if is_about_change {
+      none
+    } else {
+      @measure() catch _ { none }
+    },
+    stated: @stated,
+    aside_division: if @parsed.named.division is none { @carried.aside_division } else { none },
+  }
+}
+
+fn Frame.meaning(self, phrase: Phrase) -> Meaning {
+  measure = @measure()
+  if @parsed.conflict is some(why) { fail Unclear { why } }
+  subject = Subject { measure, division: @division(), period: @period() }
+  if @stated.span is some(length) and length != subject.period.length {
+    fail Unclear { why: "it speaks of a {length.noun}, and its period is {subject.period}" }
+  }
+
+  statement = Statement { subject, assertion: @assertion(phrase) }
+  if @doubt(phrase) is some(why) { :doubtful(statement, why) } else { :clear(statement) }
+}
+
+fn Frame.measure(self) -> Measure {
+  match @parsed.measures.map(word => word.term) {
+    [:measure(measure)] => measure
+    [:ambiguous(names)] => fail Unclear {
+      why: "the measure is unclear: {@quote(@parsed.measures)} could be {names.join(" or ")}",
+    }
+    // A word that the checker doesn't know may be this clause's own measure.
+    [] if @parsed.named.strays.is_empty() and @carried.measure is some(measure) => measure
+    [] => fail Unclear { why: "the measure is unclear: it names none from the glossary" }
+    else => fail Unclear { why: "the measure is unclear: it names {@quote(@parsed.measures)}" }
+  }
+}
+
+fn Frame.division(self) -> Text { @stated.division else @setting.division }
+
+fn Frame.period(self) -> Period {
+  @stated.period?.resolve(@setting.period) else @setting.period
+}
+
+fn Frame.baseline(self) -> Baseline { @stated.baseline else @setting.baseline }
+
+fn Frame.assertion(self, phrase: Phrase) -> Assertion {
+  match phrase.form {
+    :level(extent, none) => :level(extent, none)
+    :level(extent, some(counterpart)) => :level(extent, @reference(counterpart))
+    :change(change) => :comparison(@comparison(change))
+  }
+}
+
+fn Frame.comparison(self, change: phrases.Change) -> Comparison {
+  Comparison {
+    relation: change.relation,
+    extent: change.extent,
+    reference: @reference(change.against),
+  }
+}
+
+fn Frame.reference(self, counterpart: Counterpart) -> Reference {
+  match counterpart {
+    :planned(basis) => :planned(basis)
+    :baseline => :earlier(lag(@baseline(), @period()) else fail Unclear {
+      why: "{@period()} can only be compared with an earlier {@period().length.noun}",
+    })
+  }
+}
+
+// How many periods before `period` the baseline is.
+fn lag(baseline: Baseline, period: Period) -> Int? {
+  match baseline {
+    :previous => 1
+    :back(:year) => period.length.per_year
+    :back(length) => if length == period.length { 1 } else { none }
+    :named(name) => {
+      base = name.resolve(period.back(1))
+      if base.length == period.length and base.number < period.number {
+        period.number - base.number
+      } else {
+        none
+      }
+    }
+  }
+}
+
+fn Frame.doubt(self, phrase: Phrase) -> Text? {
+  if @caveat is some(word) { return "{@quote([word])} may change what is claimed" }
+  strays = @stated.over(@rival).strays
+  if not strays.is_empty() { return "the checker can't account for {@quote(strays)}" }
+
+  if @rival_division() is some(other) and other != @division() {
+    return "it could be about {@division()} or {other}"
+  }
+
+  if @stated.period is none
+      and @rival.period?.resolve(@setting.period) is some(other)
+      and other != @period() {
+    return "it could be about {@period()} or {other}"
+  }
+
+  if @stated.period is none and @rival.span is some(length) and length != @period().length {
+    return "it could be about {@period()} or a {length.noun}"
+  }
+
+  if phrases.uses_baseline(phrase)
+      and @stated.baseline is none
+      and @rival.baseline is some(other)
+      and lag(other, @period()) != lag(@baseline(), @period()) {
+    return "it's unclear which earlier period it compares with"
+  }
+
+  none
+}
+
+fn Frame.rival_division(self) -> Text? {
+  if @parsed.named.division is not none { return none }
+  if @parsed.is_total and @division() != figures.group { return figures.group }
+  @carried.aside_division else if @stated.division is none { @rival.division } else { none }
+}
+
+// Words that are side by side are quoted together.
+fn Frame.quote(self, words: [Word]) -> Text {
+  var text = "\""
+  for at, word in words {
+    if at > 0 {
+      gap = @sentence.slice(words[at - 1].end, word.start)
+      text += if gap is some(between) and between.size <= 1 { between } else { "\", \"" }
+    }
+
+    text += @sentence[word.start..word.end]
+  }
+
+  text + "\""
+}
