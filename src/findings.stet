@@ -26,3 +26,8 @@ pub fn Finding.decided(holds: Bool, shows: Str, cells: [Cell]) -> Finding {
 
   Finding { verdict: if holds { :confirmed } else { :unsupported }, shows, cells }
 }
+
+pub fn worst(verdicts: [Verdict]) -> Verdict {
+  if verdicts.has(:unsupported) { return :unsupported }
+  if verdicts.has(:unchecked) { :unchecked } else { :confirmed }
+}

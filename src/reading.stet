@@ -29,7 +29,7 @@ data Frame {
   setting: read Setting,
   stated: Scope,
   rival: Scope,
-  caveat: Word?,
+  caveat: read Word?,
 }
 
 pub fn read_sentence(sentence: Str, words: [Word], setting: Setting) -> List<Claim> {

@@ -1,0 +1,61 @@
+// Writes up the reviews for the chief of staff, the unsupported sentences first.
+import printf
+import unicode
+import ./audit { Checked, Review }
+import ./figures { Cell }
+import ./findings { Verdict }
+
+pub fn render(file: Str, reviews: [Review], shows_all: Bool) -> Text {
+  var text = ""
+  for review in listed(reviews, shows_all) {
+    text += line("{file}:{review.sentence.line}: {review.verdict().name.upper_ascii()}")
+    text += line("  {review.sentence.text}")
+    for each in review.claims { text += claim_text(each, shows_all) }
+    text += "\n"
+  }
+
+  text + summary(reviews)
+}
+
+fn listed(reviews: [Review], shows_all: Bool) -> List<Review> {
+  var found = with_verdict(reviews, :unsupported) + with_verdict(reviews, :unchecked)
+  if shows_all { found += with_verdict(reviews, :confirmed) }
+  found
+}
+
+fn with_verdict(reviews: [Review], verdict: Verdict) -> List<Review> {
+  reviews.filter(review => review.verdict() == verdict)
+}
+
+// The inputs may hold escape codes, which mustn't reach the terminal.
+fn line(text: Str) -> Text { printf.replace_control_chars(text) + "\n" }
+
+fn claim_text(checked: Checked, shows_all: Bool) -> Text {
+  finding = checked.finding
+  if finding.verdict is :confirmed and not shows_all {
+    return line("  - \"{checked.words}\" is confirmed.")
+  }
+
+  var text = line("  - \"{checked.words}\" is {finding.verdict.name}: {finding.shows}.")
+  for row in unicode.format_table(finding.cells.map(cell_row), [:left, :left, :left, :right])
+      .lines() {
+    text += "      {row}\n"
+  }
+
+  text
+}
+
+fn cell_row(cell: Cell) -> List<Text> {
+  series = cell.series
+  when = if series.basis is :actual { "{cell.period}" } else { "{cell.period} {series.basis.name}" }
+  entry = cell.entry else return [series.measure, series.division, when, "missing"]
+  [series.measure, series.division, when, entry.unit.show(entry.number), entry.place]
+}
+
+fn summary(reviews: [Review]) -> Text {
+  if reviews.is_empty() { return "No claims were found, so nothing was checked.\n" }
+  counts = [Verdict.unsupported, :unchecked, :confirmed].map(
+    verdict => "{reviews.count(review => review.verdict() == verdict)} {verdict.name}"
+  )
+  "{reviews.size.with_noun("sentence", "sentences")} with claims: {counts.join(", ")}.\n"
+}
