@@ -2,7 +2,7 @@
 import ./decide
 import ./figures { Cell, Figures, Series }
 import ./findings { Finding }
-import ./statements { Comparison, Extent, Reference, Statement, Subject }
+import ./statements { Comparison, Extent, Reference, Statement, Streak, Subject }
 import ./wording
 
 pub fn judge(statement: Statement, tables: Figures) -> Finding {
@@ -10,6 +10,7 @@ pub fn judge(statement: Statement, tables: Figures) -> Finding {
   match statement.assertion {
     :level(extent, at) => judge_level(subject, extent, at, tables)
     :comparison(comparison) => judge_comparison(subject, comparison, tables)
+    :streak(streak) => judge_streak(subject, streak, tables)
   }
 }
 
@@ -74,4 +75,61 @@ fn judge_comparison(subject: Subject, comparison: Comparison, tables: Figures) -
   }
 
   Finding.decided(false, "{shows}; {wording.as_printed(size, extent)}", cells)
+}
+
+// The two cells that decide one step of a streak, `back` periods before the subject's.
+fn step_cells(subject: Subject, streak: Streak, back: Int, tables: Figures) -> (Cell, Cell) {
+  then = Subject { ..subject, period: subject.period.back(back) }
+  (reference_cell(then, streak.reference, tables), own_cell(then, tables))
+}
+
+// Returns none if the step can't be decided.
+fn step_holds(subject: Subject, streak: Streak, back: Int, tables: Figures) -> Bool? {
+  (base, now) = step_cells(subject, streak, back, tables)
+  now_value = (try now.entry).number.value()
+  decide.relates(
+    now_value,
+    streak.relation,
+    (try base.entry).number.value(),
+    subject.measure.better,
+  )
+}
+
+// The cells of the latest `steps` steps, oldest first.
+fn streak_cells(subject: Subject, streak: Streak, steps: Int, tables: Figures) -> List<Cell> {
+  var cells = List<Cell>()
+  for back in 0..steps {
+    (base, now) = step_cells(subject, streak, back, tables)
+    cells.extend([base, now])
+  }
+
+  cells.sort_by(cell => (cell.period.number, cell.series.basis is :actual))
+  cells.dedup()
+  cells
+}
+
+fn judge_streak(subject: Subject, streak: Streak, tables: Figures) -> Finding {
+  count = streak.run.count
+  claimed_cells = streak_cells(subject, streak, count, tables)
+  if claimed_cells.any(cell => cell.entry is none) { return Finding.missing(claimed_cells) }
+  if step_holds(subject, streak, 0, tables) is none {
+    return Finding.unchecked(wording.no_preference(subject), claimed_cells)
+  }
+
+  var length = 0
+  while step_holds(subject, streak, length, tables) == true { length += 1 }
+  is_start_known = step_holds(subject, streak, length, tables) is not none
+  shows = wording.run(subject, streak, length, is_start_known)
+  if length < count { return Finding.decided(false, shows, claimed_cells) }
+  if not streak.run.is_exact { return Finding.decided(true, shows, claimed_cells) }
+  if length > count {
+    return Finding.decided(false, shows, streak_cells(subject, streak, length, tables))
+  }
+
+  cells = streak_cells(subject, streak, count + 1, tables)
+  if not is_start_known {
+    return Finding.unchecked("{shows}, and the tables don't show where the run began", cells)
+  }
+
+  Finding.decided(true, shows, cells)
 }

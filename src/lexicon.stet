@@ -2,6 +2,7 @@
 import ./figures { Figures }
 import ./glossary { Glossary }
 import ./periods { Length, Period }
+import ./statements { Count }
 import ./tokens
 import ./units
 import ./vocabulary { Term }
@@ -98,10 +99,9 @@ const ordinals: List<Text> = [
   "eighteenth", "nineteenth", "twentieth",
 ]
 
-fn ordinal_at(texts: [Text]) -> (Int, Int)? {
-  if texts is [digits, "st" | "nd" | "rd" | "th", ..] and digits.size <= 4 {
-    n = try digits.to_int()
-    return if n > 0 { (n, 2) } else { none }
+fn ordinal_at(texts: [Text]) -> (Count, Int)? {
+  if texts is [digits, "st" | "nd" | "rd" | "th", ..] {
+    return (try Count.of(try digits.to_int()), 2)
   }
 
   first = try texts.first()

@@ -5,7 +5,7 @@ import ./exact { Printed }
 import ./figures { Basis }
 import ./lexicon { Word }
 import ./periods { Length }
-import ./statements { Bound, Extent, Relation }
+import ./statements { Bound, Count, Extent, Relation, Run }
 import ./units { Quantity }
 import ./vocabulary { Baseline, Term }
 
@@ -13,7 +13,7 @@ import ./vocabulary { Baseline, Term }
 pub type Counterpart = baseline | planned(Basis)
 
 pub data Change { relation: Relation, extent: Extent? = none, against: Counterpart = :baseline }
-pub type Form = level(Extent, at: Counterpart?) | change(Change)
+pub type Form = level(Extent, at: Counterpart?) | change(Change) | streak(Run, Change)
 
 // `start` and `end` are byte offsets in the sentence.
 pub data Phrase { form: Form, start: Size, end: Size }
@@ -48,13 +48,25 @@ pub data Parsed {
   conflict: Text? = none,  // Why no claim can be made of the phrases.
 }
 
-type Parser { words: [Word], terms: [Term], at: Size = 0, parsed: Parsed = Parsed {} }
+// Words such as "third straight", which wait for the change that they count.
+data Counted { run: Run, start: Size, end: Size }
+
+type Parser {
+  words: [Word],
+  terms: [Term],
+  at: Size = 0,
+  runs: List<Counted> = [],
+  parsed: Parsed = Parsed {},
+}
 
 pub fn parse(words: [Word]) -> Parsed {
   terms = words.map(word => word.term)
   var parser = Parser { words, terms }
   while parser.at < terms.size {
-    if not (parser.read_level() or parser.read_change() or parser.read_reference()) {
+    if not (parser.read_run()
+        or parser.read_level()
+        or parser.read_change()
+        or parser.read_reference()) {
       parser.read_word()
     }
   }
@@ -64,6 +76,8 @@ pub fn parse(words: [Word]) -> Parsed {
 }
 
 fn Parser.finish(edit self) {
+  for counted in replace(edit @runs, []) { @make_streak(counted) }
+
   // "Growth improved" and "growth was ahead of budget" are about the growth and not the measure.
   if @parsed.has_noun and @parsed.phrases.count(phrase => phrase.form is not :level(_, _)) > 1 {
     @parsed.conflict = "it makes a claim about a change, and not about a figure"
@@ -75,7 +89,9 @@ fn Parser.finish(edit self) {
 }
 
 pub fn uses_baseline(phrase: Phrase) -> Bool {
-  phrase.form is :level(_, some(:baseline)) | :change(Change { against: :baseline, .. })
+  phrase.form is :level(_, some(:baseline))
+    | :change(Change { against: :baseline, .. })
+    | :streak(_, Change { against: :baseline, .. })
 }
 
 // Adds a phrase that runs from the current word up to `end`, and moves past it.
@@ -223,6 +239,58 @@ fn Parser.baseline_at(self, at: Size) -> Baseline? {
     [:earlier(baseline), ..] => baseline
     [:period(name), ..] => :named(name)
     else => none
+  }
+}
+
+// Reads "third straight", "three consecutive", "third quarter in a row" or "third rise in a row".
+fn Parser.read_run(edit self) -> Bool {
+  run = match @terms[@at] {
+    :ordinal(count) => Run { count, is_exact: true }
+    :quantity(quantity) => Run { count: count_of(quantity) else return false, is_exact: false }
+    else => return false
+  }
+
+  rest = @terms[@at + 1..]
+  size = match rest {
+    [:straight, :span(_) | :time, ..] | [:span(_) | :time | :noun(_), :in_a_row, ..] => 2
+    [:span(_), :link(:of), :noun(_), :in_a_row, ..] => 4
+    [:straight, ..] => 1
+    else => return false
+  }
+
+  @runs.push(Counted { run, start: @words[@at].start, end: @words[@at + size].end })
+  for offset, term in rest[..size] {
+    if term is :span(length) { @name_span(length) }
+    if term is :noun(direction) {
+      word = @words[@at + 1 + offset]
+      @parsed.has_noun = true
+      form = Form.change(Change { relation: :moved(direction) })
+      @parsed.phrases.push(Phrase { form, start: word.start, end: word.end })
+    }
+  }
+
+  @at += 1 + size
+  true
+}
+
+fn count_of(quantity: Quantity) -> Count? {
+  if quantity.notation is not :amount("", 0) or quantity.number.places > 0 { return none }
+  Count.of(try quantity.number.digits.to_int())
+}
+
+// "Rose 5% for the third straight quarter" may or may not say that each rise was 5%.
+fn Parser.make_streak(edit self, counted: Counted) {
+  if @parsed.phrases.count(phrase => phrase.form is not :level(_, _)) == 1
+      and edit @parsed.phrases.first_where(phrase => phrase.form is :change(_)) is some(phrase)
+      and phrase.form is :change(change)
+      and change.extent is none {
+    phrase = Phrase {
+      form: :streak(counted.run, change),
+      start: min(phrase.start, counted.start),
+      end: max(phrase.end, counted.end),
+    }
+  } else {
+    @parsed.conflict = "it's unclear what the streak is made of"
   }
 }
 

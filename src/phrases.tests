@@ -7,6 +7,7 @@ fn outline(clause: Str) -> Text {
   found = parsed(clause)
   phrases = found.phrases.map(phrase => {
     kind = match phrase.form {
+      :streak(run, _) => "streak of {run.count}"
       :level(_, at) => if at is some(counterpart) { "level at {counterpart}" } else { "level" }
       :change(change) =>
         "{if change.extent is none { "change" } else { "size" }} from {change.against}"

@@ -6,7 +6,7 @@ import ./glossary { Measure }
 import ./lexicon { Word }
 import ./periods { Period }
 import ./phrases { Counterpart, Parsed, Phrase, Scope }
-import ./statements { Assertion, Comparison, Reference, Statement, Subject }
+import ./statements { Assertion, Comparison, Reference, Statement, Streak, Subject }
 import ./vocabulary { Baseline, Term }
 
 // What applies to a sentence that doesn't say.
@@ -64,6 +64,8 @@ pub fn read_sentence(sentence: Str, words: [Word], setting: Setting) -> List<Cla
 
 fn is_claim_like(terms: [Term]) -> Bool {
   clauses.asserts(terms)
+    or terms.has(:in_a_row)
+    or terms.has(:straight)
     or (terms.any(term => term is :measure(_) | :ambiguous(_))
       and terms.any(term => term is :quantity(_) | :planned(_)))
 }
@@ -72,7 +74,8 @@ fn is_claim_like(terms: [Term]) -> Bool {
 fn is_about_figures(terms: [Term]) -> Bool {
   is_claim_like(terms) and terms.any(term => match term {
     :measure(_) | :ambiguous(_) | :planned(_) | :earlier(_) | :baseline(_) => true
-    :verb(_) | :multiple(_, _) => true
+    :verb(_) | :multiple(_, _) | :straight => true
+    :in_a_row => terms.any(other => other is :span(_) | :noun(_))
     :division(name) => name != figures.group
     :quantity(quantity) => quantity.notation is not :amount("", 0)
     else => false
@@ -106,7 +109,9 @@ fn Frame.after_aside(self) -> Carried {
 
 // In "growth was 5%, ahead of budget", it may be the growth that's ahead.
 fn Frame.after_main_clause(self) -> Carried {
-  is_about_change = @parsed.has_noun and not @parsed.measures.is_empty()
+  is_about_change = @parsed.has_noun
+    and not @parsed.measures.is_empty()
+    and @parsed.phrases.any(phrase => phrase.form is :change(_))
   Carried {
     measure: if is_about_change {
       none
@@ -156,6 +161,8 @@ fn Frame.assertion(self, phrase: Phrase) -> Assertion {
     :level(extent, none) => :level(extent, none)
     :level(extent, some(counterpart)) => :level(extent, @reference(counterpart))
     :change(change) => :comparison(@comparison(change))
+    :streak(run, change) =>
+      :streak(Streak { run, relation: change.relation, reference: @reference(change.against) })
   }
 }
 

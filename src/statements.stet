@@ -10,6 +10,7 @@ pub data Statement { subject: Subject, assertion: Assertion }
 pub type Assertion =
   | level(Extent, at: Reference?)  // "was £12m". With a reference, "from £11m"
   | comparison(Comparison)         // "rose 5%", "ahead of budget"
+  | streak(Streak)                 // "third straight rise"
 
 // Up and down are literal. Better and worse depend on the glossary.
 pub type Direction = up | down | better | worse
@@ -23,3 +24,9 @@ pub type Reference = earlier(lag: Int) | planned(Basis)
 pub type Bound = exactly | more_than | at_least | less_than | just_over | just_under
 pub data Extent { bound: Bound, quantity: Quantity }
 pub data Comparison { relation: Relation, extent: Extent?, reference: Reference }
+
+// "The third straight rise" is exact, and so is false of a fourth. "For three quarters in a row"
+// isn't.
+pub data Run { count: Count, is_exact: Bool }
+pub type Count = Int where 1 <= it <= 9999
+pub data Streak { run: Run, relation: Relation, reference: Reference }

@@ -2,7 +2,7 @@
 import ./figures { Basis }
 import ./glossary { Measure }
 import ./periods { Length }
-import ./statements { Bound, Direction, Relation }
+import ./statements { Bound, Count, Direction, Relation }
 import ./units { Quantity }
 
 // The earlier period that a change is measured from.
@@ -15,7 +15,10 @@ pub type Term =
   | period(periods.Name)
   | span(Length)  // says how long the claim's period is
   | quantity(Quantity)
-  | ordinal(Int)
+  | ordinal(Count)
+  | straight  // comes before the period, as in "third straight quarter"
+  | in_a_row
+  | time
   | verb(Relation)
   | adjective(Relation)  // works as a verb does, but is common in other prose too
   | noun(Direction)
@@ -65,6 +68,10 @@ pub const entries: List<(Text, Term)> = [
   ("doubled", :multiple(:up, 100)),
   ("tripled, trebled", :multiple(:up, 200)),
   ("halved", :multiple(:down, 50)),
+
+  ("straight, consecutive, successive", :straight),
+  ("in a row, running, in succession", :in_a_row),
+  ("time, times", :time),
 
   ("above, exceeded, exceeding", :compared(:moved(:up))),
   ("below, under", :compared(:moved(:down))),

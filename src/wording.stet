@@ -1,7 +1,7 @@
 // Says what the figures show, in words that could go back into the report.
 import ./decide
 import ./exact { Fraction, Printed }
-import ./statements { Direction, Extent, Reference, Relation, Subject }
+import ./statements { Direction, Extent, Reference, Relation, Streak, Subject }
 import ./units { Notation, Unit }
 
 pub fn series_name(subject: Subject) -> Text { "{subject.measure.name} ({subject.division})" }
@@ -44,6 +44,38 @@ pub fn movement(subject: Subject, reference: Reference, now: Printed, base: Prin
   }
 
   "{series_name(subject)} {what}"
+}
+
+table relation_words(relation: Relation) -> Str {
+  :moved(:up)     => "above"
+  :moved(:down)   => "below"
+  :moved(:better) => "better than"
+  :moved(:worse)  => "worse than"
+  :equal          => "equal to"
+  :met            => "at least as good as"
+}
+
+fn reference_name(subject: Subject, reference: Reference) -> Text {
+  noun = subject.period.length.noun
+  match reference {
+    :earlier(1) => "the {noun} before"
+    :earlier(lag) if lag == subject.period.length.per_year => "a year before"
+    :earlier(lag) => "{lag} {noun}s before"
+    :planned(basis) => basis.name
+  }
+}
+
+pub fn run(subject: Subject, streak: Streak, length: Int, is_start_known: Bool) -> Text {
+  what = "{relation_words(streak.relation)} {reference_name(subject, streak.reference)}"
+  noun = subject.period.length.noun
+  text = if length == 0 {
+    "was not {what} in {subject.period}"
+  } else {
+    at_least = if is_start_known { "" } else { "at least " }
+    "was {what} for {at_least}{length.with_noun(noun, "straight {noun}s")} to {subject.period}"
+  }
+
+  "{series_name(subject)} {text}{preference(subject, streak.relation)}"
 }
 
 // The glossary's opinion is only worth giving if the claim depended on it.

@@ -1,0 +1,101 @@
+// Whole sentences, checked against the sample tables for Q3 2026.
+import ./samples
+
+fn reviews(report: Str, table: Str = samples.table_text) -> List<Review> {
+  setting = Setting { division: "Group", period: samples.period("Q3 2026"), baseline: :previous }
+  audit(report, samples.measures(), samples.tables(table), setting)
+}
+
+fn verdicts(report: Str, table: Str = samples.table_text) -> List<Verdict> {
+  reviews(report, table).map(review => review.verdict())
+}
+
+fn shows(sentence: Str) -> Text { reviews(sentence)[0].claims[0].finding.shows }
+
+test "streaks that the figures bear out" {
+  sentence = each(
+    "Revenue posted its third straight rise.",
+    "Revenue rose 4.5% to £104.5m, its third consecutive quarter of growth.",
+    "Revenue rose for the 3rd quarter in a row.",
+    "Revenue rose, for the third time running.",
+    "It was the third rise in a row for revenue.",
+    "Revenue has grown for two consecutive quarters.",
+    "Churn has improved for five quarters in a row.",
+    "Revenue beat budget for the second straight quarter.",
+    "Online sales have risen year on year for two straight quarters.",
+  )
+
+  expect verdicts(sentence) == [:confirmed]
+}
+
+test "a streak that's too long or too short is unsupported" {
+  expect verdicts("Revenue posted its {each("second", "fourth")} straight rise.") == [:unsupported]
+  expect shows("Revenue posted its second straight rise.")
+    == "Revenue (Group) was above the quarter before for 3 straight quarters to Q3 2026"
+  expect shows("Churn worsened for the second straight quarter.")
+    == "Churn (Group) was not worse than the quarter before in Q3 2026, and lower is better"
+}
+
+test "a streak needs all its periods, and the one that shows where it began" {
+  sentence = each(
+    "Costs posted their fifth straight fall.",
+    "Costs have fallen for six straight quarters.",
+    "Profit posted its fourth straight rise.",
+    "Revenue posted its 9999th straight rise.",
+    "Revenue rose for the third straight month.",
+    "Revenue rose 4.5% for the third straight quarter.",
+    "Headcount improved for the second straight quarter.",
+    "It was the third straight rise.",
+  )
+
+  expect verdicts(sentence) == [:unchecked]
+}
+
+// Few values, so that ties are common.
+type Figure = Int where 1 <= it <= 3
+
+// A table of one row, whose last figure is for Q3 2026.
+fn history_table(measure: Str, history: [Figure?]) -> Text {
+  last = samples.period("Q3 2026")
+  headings = List.filled_by(history.size, at => ",{last.back(history.size - 1 - at)}")
+  cells = history.map(figure => if figure is some(n) { ",{n}" } else { "," })
+  "measure{headings.join("")}\n{measure}{cells.join("")}"
+}
+
+// The figure from `back` quarters ago.
+fn ago(history: [Figure?], back: Int) -> Int? { try try history.get(history.size - 1 - back) }
+
+// Every history of up to `longest` quarters, with gaps.
+fn all_histories(longest: Int) -> List<List<Figure?>> {
+  var histories: List<List<Figure?>> = [[]], at = 0
+  choices: List<Figure?> = [none, 1, 2, 3]
+  while histories[at].size < longest {
+    for choice in choices { histories.push(histories[at] + [choice]) }
+    at += 1
+  }
+
+  histories
+}
+
+fn model_streak(history: [Figure?], count: Int) -> Verdict {
+  for back in 0..=count {
+    if ago(history, back) is none { return :unchecked }
+  }
+
+  latest = history.reversed().filter_map(figure => figure)
+  for back in 0..count {
+    if latest[back] >= latest[back + 1] { return :unsupported }
+  }
+
+  before = ago(history, count + 1) else return :unchecked
+  if latest[count] < before { :unsupported } else { :confirmed }
+}
+
+test "a streak agrees with a plain model, on every short history" {
+  for history in all_histories(4) {
+    report =
+      "Churn posted its first straight improvement. Churn posted its second straight improvement."
+    expect verdicts(report, history_table("Churn", history))
+      == [model_streak(history, 1), model_streak(history, 2)]
+  }
+}
