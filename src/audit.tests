@@ -99,3 +99,11 @@ test "a streak agrees with a plain model, on every short history" {
       == [model_streak(history, 1), model_streak(history, 2)]
   }
 }
+
+test "a run that has ended, or a fall that came earlier, isn't taken for this quarter's" {
+  sentence = each(
+    "Costs ended three straight quarters of decline.",
+    "Profit rose following a fall in costs.",
+  )
+  expect verdicts(sentence) == [:unchecked]
+}

@@ -120,7 +120,7 @@ pub const entries: List<(Text, Term)> = [
 
   (
     "is, are, was, were, been, reached, reaching, hit, totalled, totaled, came in, came to, stood, "
-      + "stands, ended, finished",
+      + "stands, ended at, finished at",
     :link(:was),
   ),
   ("at", :link(:at)),
@@ -140,7 +140,7 @@ pub const entries: List<(Text, Term)> = [
   (";, but, while, whilst, whereas, although, though, yet, as, with", :conjunction),
   (
     "driven by, led by, helped by, supported by, boosted by, hurt by, thanks to, due to, owing to, "
-      + "because, because of, reflecting, following, despite, as a result of, on the back of",
+      + "because, because of, reflecting, despite, as a result of, on the back of",
     :aside,
   ),
   (
