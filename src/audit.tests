@@ -107,3 +107,73 @@ test "a run that has ended, or a fall that came earlier, isn't taken for this qu
   )
   expect verdicts(sentence) == [:unchecked]
 }
+
+test "records that the figures bear out" {
+  sentence = each(
+    "It was a record quarter for revenue.",
+    "Revenue rose 4.5% to a record £104.5m.",
+    "Record revenue of £104.5m was 2.5% ahead of budget.",
+    "Online had its best quarter ever for sales.",
+    "Churn fell to an all-time low of 4%.",
+    "Churn was the best on record.",
+    "Wholesale revenue was the third-highest ever.",
+    "Gross margin rose to its highest level since Q2 2025.",
+    "Gross margin is at a five-quarter high.",
+    "Costs were the lowest in six quarters.",
+    "In Q3 2025 Retail sales set a new record.",
+  )
+
+  expect verdicts(sentence) == [:confirmed]
+}
+
+test "a record that's beaten, tied or understated is unsupported" {
+  expect verdicts(
+    each(
+      "Retail had a record quarter for sales.",
+      "Gross margin hit a record high.",
+      "Churn was the worst ever.",
+      "Gross margin was the highest since Q4 2025.",
+    )
+  ) == [:unsupported]
+
+  expect shows("Gross margin hit a record high.")
+    == "Gross margin (Group) in Q3 2026 was the joint highest of the 6 quarters from Q2 2025"
+  expect reviews("Retail sales were a record.")[0].claims[0].finding.cells
+      .map(cell => "{cell.period}")
+    == ["Q3 2025", "Q4 2025", "Q1 2026", "Q2 2026", "Q3 2026"]
+}
+
+test "a record that's unclear or has gaps is unchecked" {
+  sentence = each(
+    "It was a record quarter.",
+    "Profit hit a record.",
+    "Revenue is at a two-year high.",
+    "It was a record quarter for churn.",
+    "It was a record year for revenue.",
+    "It was a record Q3 for revenue.",
+    "Revenue was the highest.",
+    "Revenue growth was a record.",
+    "Revenue rose a record 4.5%.",
+    "Revenue was a record £2.5m above budget.",
+    "Revenue rose 4.5%, the highest ever.",
+    "Revenue was near its record.",
+    "Revenue was the highest since 2025.",
+    "Revenue was the highest in six months.",
+  )
+
+  expect verdicts(sentence) == [:unchecked]
+}
+
+fn model_record(history: [Figure?]) -> Verdict {
+  known = history.filter_map(figure => figure)
+  if known.size < 2 or known.size < history.size { return :unchecked }
+  now = known[known.size - 1]
+  if known.count(figure => figure >= now) == 1 { :confirmed } else { :unsupported }
+}
+
+test "a record agrees with a plain model, on every short history" {
+  for history in all_histories(4) {
+    expect verdicts("Revenue was a record.", history_table("Revenue", history))
+      == [model_record(history)]
+  }
+}

@@ -13,6 +13,8 @@ pub fn asserts(terms: [Term]) -> Bool {
   for at in 0..terms.size {
     match terms[at..] {
       [:verb(_) | :adjective(_) | :noun(_) | :multiple(_, _) | :compared(_), ..]
+        | [:record(_) | :superlative(_), ..]
+        | [:span(_), :extreme(_), ..]
         | [:link(:on) | :bound(:more_than), :planned(_), ..]
         | [:link(:was), :quantity(_) | :bound(_) | :link(:at), ..]
         | [:measure(_), :link(:of), :quantity(_) | :bound(_), ..] => return true

@@ -109,3 +109,13 @@ pub fn change_in(notation: Notation, unit: Unit, now: Fraction, base: Fraction) 
     (:amount(_, _), _) => gap.shifted(amount_shift(notation, unit) else fail Mismatch.other_unit)
   }
 }
+
+// A shared place doesn't count: a figure that only equals the best isn't a record.
+pub fn has_place(value: Fraction, side: Side, rivals: [Fraction], place: Int) -> Bool {
+  claim result
+    == (rivals.count(rival => lies_beyond(rival, side, value)) == place - 1
+      and every rival in rivals { is_less(rival, value) or is_less(value, rival) })
+
+  rivals.count(rival => is_beyond(rival, side, value)) + 1 == place
+    and rivals.all(rival => rival.compare(value) != 0)
+}

@@ -1,8 +1,11 @@
 // Recomputes a statement from the tables.
-import ./decide
+part standings
+
+import ./decide { Side }
+import ./exact { Fraction }
 import ./figures { Cell, Figures, Series }
 import ./findings { Finding }
-import ./statements { Comparison, Extent, Reference, Statement, Streak, Subject }
+import ./statements { Comparison, Extent, Place, Reference, Statement, Streak, Subject, Window }
 import ./wording
 
 pub fn judge(statement: Statement, tables: Figures) -> Finding {
@@ -11,6 +14,7 @@ pub fn judge(statement: Statement, tables: Figures) -> Finding {
     :level(extent, at) => judge_level(subject, extent, at, tables)
     :comparison(comparison) => judge_comparison(subject, comparison, tables)
     :streak(streak) => judge_streak(subject, streak, tables)
+    :record(place, window) => judge_record(subject, place, window, tables)
   }
 }
 

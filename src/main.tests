@@ -57,6 +57,13 @@ test "the options choose the period and the baseline" with scenarios {
   })
 }
 
+test "only the latest of many missing cells are listed" with scenarios {
+  with_report("Revenue is at a ten-year high.", () => {
+    stdout = run_command(arguments).stdout
+    expect stdout.contains("the tables lack 34 figures") and stdout.count("missing") == 6
+  })
+}
+
 test "a report without claims says so" with scenarios {
   with_report(each("", "The board met."), () => {
     expect run_command(arguments)

@@ -37,12 +37,25 @@ fn claim_text(checked: Checked, shows_all: Bool) -> Text {
   }
 
   var text = line("  - \"{checked.words}\" is {finding.verdict.name}: {finding.shows}.")
-  for row in unicode.format_table(finding.cells.map(cell_row), [:left, :left, :left, :right])
-      .lines() {
+  for row in unicode.format_table(cell_rows(finding.cells), [:left, :left, :left, :right]).lines() {
     text += "      {row}\n"
   }
 
   text
+}
+
+const max_missing_rows = 6
+
+// A long history may be missing altogether, and the latest few gaps make the point.
+fn cell_rows(cells: [Cell]) -> List<List<Text>> {
+  var rows = List<List<Text>>()
+  var to_skip = cells.count(cell => cell.entry is none) - max_missing_rows
+  if to_skip > 0 { rows.push(["…"]) }
+  for cell in cells {
+    if cell.entry is none and to_skip > 0 { to_skip -= 1 } else { rows.push(cell_row(cell)) }
+  }
+
+  rows
 }
 
 fn cell_row(cell: Cell) -> List<Text> {

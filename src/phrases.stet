@@ -1,11 +1,13 @@
 // Finds the phrases in one clause. Every word has to have a place, and any that doesn't is a stray,
 // since it may change the meaning, as "in Asia" or "per store" would.
+part places
+
 import big
 import ./exact { Printed }
 import ./figures { Basis }
 import ./lexicon { Word }
 import ./periods { Length }
-import ./statements { Bound, Count, Extent, Relation, Run }
+import ./statements { Bound, Count, Direction, Extent, Relation, Run }
 import ./units { Quantity }
 import ./vocabulary { Baseline, Term }
 
@@ -13,7 +15,12 @@ import ./vocabulary { Baseline, Term }
 pub type Counterpart = baseline | planned(Basis)
 
 pub data Change { relation: Relation, extent: Extent? = none, against: Counterpart = :baseline }
-pub type Form = level(Extent, at: Counterpart?) | change(Change) | streak(Run, Change)
+
+pub type Form =
+  | level(Extent, at: Counterpart?)
+  | change(Change)
+  | streak(Run, Change)
+  | place(Placing, Field)
 
 // `start` and `end` are byte offsets in the sentence.
 pub data Phrase { form: Form, start: Size, end: Size }
@@ -48,14 +55,16 @@ pub data Parsed {
   conflict: Text? = none,  // Why no claim can be made of the phrases.
 }
 
-// Words such as "third straight", which wait for the change that they count.
-data Counted { run: Run, start: Size, end: Size }
+// A part of a phrase, such as "third straight", which waits until the rest has been read.
+data Located<T> { value: T, start: Size, end: Size }
 
 type Parser {
   words: [Word],
   terms: [Term],
   at: Size = 0,
-  runs: List<Counted> = [],
+  runs: List<Located<Run>> = [],
+  placings: List<Located<Placing>> = [],
+  fields: List<Located<Field>> = [],
   parsed: Parsed = Parsed {},
 }
 
@@ -63,24 +72,28 @@ pub fn parse(words: [Word]) -> Parsed {
   terms = words.map(word => word.term)
   var parser = Parser { words, terms }
   while parser.at < terms.size {
-    if not (parser.read_run()
-        or parser.read_level()
-        or parser.read_change()
-        or parser.read_reference()) {
-      parser.read_word()
-    }
+    is_read = parser.read_run()
+      or parser.read_placing()
+      or parser.read_field()
+      or parser.read_level()
+      or parser.read_change()
+      or parser.read_reference()
+    if not is_read { parser.read_word() }
   }
 
   parser.finish()
   parser.parsed
 }
 
+const about_a_change = "it makes a claim about a change, and not about a figure"
+
 fn Parser.finish(edit self) {
+  @make_place()
   for counted in replace(edit @runs, []) { @make_streak(counted) }
 
   // "Growth improved" and "growth was ahead of budget" are about the growth and not the measure.
   if @parsed.has_noun and @parsed.phrases.count(phrase => phrase.form is not :level(_, _)) > 1 {
-    @parsed.conflict = "it makes a claim about a change, and not about a figure"
+    @parsed.conflict = about_a_change
   }
 
   if @parsed.named.baseline is not none and not @parsed.phrases.any(uses_baseline) {
@@ -118,7 +131,7 @@ fn Parser.after(self, at: Size, optional: Term) -> Size {
 // Reads "was £5m" or "to £5m", or the size of a noun that came earlier, as in "growth was 5%".
 fn Parser.read_level(edit self) -> Bool {
   :link(link) = @terms[@at] else return false
-  if link is not :was | :at | :of | :to { return false }
+  if link is not :was | :at | :of | :to or @placing_at(@at + 1) is not none { return false }
   (extent, end) = @extent_at(@at + 1) else return false
   if link is :was and @is_size_of_next(end) { return false }
 
@@ -258,7 +271,7 @@ fn Parser.read_run(edit self) -> Bool {
     else => return false
   }
 
-  @runs.push(Counted { run, start: @words[@at].start, end: @words[@at + size].end })
+  @runs.push(Located { value: run, start: @words[@at].start, end: @words[@at + size].end })
   for offset, term in rest[..size] {
     if term is :span(length) { @name_span(length) }
     if term is :noun(direction) {
@@ -279,13 +292,13 @@ fn count_of(quantity: Quantity) -> Count? {
 }
 
 // "Rose 5% for the third straight quarter" may or may not say that each rise was 5%.
-fn Parser.make_streak(edit self, counted: Counted) {
+fn Parser.make_streak(edit self, counted: Located<Run>) {
   if @parsed.phrases.count(phrase => phrase.form is not :level(_, _)) == 1
       and edit @parsed.phrases.first_where(phrase => phrase.form is :change(_)) is some(phrase)
       and phrase.form is :change(change)
       and change.extent is none {
     phrase = Phrase {
-      form: :streak(counted.run, change),
+      form: :streak(counted.value, change),
       start: min(phrase.start, counted.start),
       end: max(phrase.end, counted.end),
     }
@@ -336,6 +349,7 @@ fn Parser.read_word(edit self) {
     :baseline(baseline) => @name_baseline(baseline)
     :span(length) => @name_span(length)
     :total => @parsed.is_total = true
+    :link(:to) if @placing_at(@at + 1) is not none => {}
     :pause | :link(:was | :at | :of | :during) => {}
     else => @add_stray(word)
   }
@@ -343,7 +357,7 @@ fn Parser.read_word(edit self) {
   @at += 1
 }
 
-fn Parser.is_trailing(self) -> Bool { not @parsed.phrases.is_empty() }
+fn Parser.is_trailing(self) -> Bool { not @parsed.phrases.is_empty() or not @placings.is_empty() }
 
 fn Parser.add_stray(edit self, word: Word) {
   @parsed.named.strays.push(word)

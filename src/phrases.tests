@@ -8,6 +8,7 @@ fn outline(clause: Str) -> Text {
   phrases = found.phrases.map(phrase => {
     kind = match phrase.form {
       :streak(run, _) => "streak of {run.count}"
+      :place(placing, field) => "place {placing.number} of {field}"
       :level(_, at) => if at is some(counterpart) { "level at {counterpart}" } else { "level" }
       :change(change) =>
         "{if change.extent is none { "change" } else { "size" }} from {change.against}"

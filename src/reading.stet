@@ -5,8 +5,10 @@ import ./figures
 import ./glossary { Measure }
 import ./lexicon { Word }
 import ./periods { Period }
-import ./phrases { Counterpart, Parsed, Phrase, Scope }
-import ./statements { Assertion, Comparison, Reference, Statement, Streak, Subject }
+import ./phrases { Counterpart, Field, Parsed, Phrase, Scope }
+import ./statements {
+  Assertion, Comparison, Direction, Place, Reference, Statement, Streak, Subject, Window,
+}
 import ./vocabulary { Baseline, Term }
 
 // What applies to a sentence that doesn't say.
@@ -19,7 +21,12 @@ pub data Claim { words: Text, meaning: Meaning }
 data Unclear { why: Text }
 
 // What the clauses so far hand on to the next.
-data Carried { measure: Measure? = none, stated: Scope = Scope {}, aside_division: Text? = none }
+data Carried {
+  measure: Measure? = none,
+  stated: Scope = Scope {},
+  aside_division: Text? = none,
+  ends_on_change: Bool = false,
+}
 
 // All that one clause's phrases are read with. `rival` is a scope that it may or may not share.
 data Frame {
@@ -74,7 +81,7 @@ fn is_claim_like(terms: [Term]) -> Bool {
 fn is_about_figures(terms: [Term]) -> Bool {
   is_claim_like(terms) and terms.any(term => match term {
     :measure(_) | :ambiguous(_) | :planned(_) | :earlier(_) | :baseline(_) => true
-    :verb(_) | :multiple(_, _) | :straight => true
+    :verb(_) | :multiple(_, _) | :straight | :record(_) | :ever | :extreme(_) => true
     :in_a_row => terms.any(other => other is :span(_) | :noun(_))
     :division(name) => name != figures.group
     :quantity(quantity) => quantity.notation is not :amount("", 0)
@@ -119,6 +126,7 @@ fn Frame.after_main_clause(self) -> Carried {
       @measure() catch _ { none }
     },
     stated: @stated,
+    ends_on_change: @parsed.phrases.last()?.form is some(:change(_) | :streak(_, _)),
     aside_division: if @parsed.named.division is none { @carried.aside_division } else { none },
   }
 }
@@ -131,7 +139,7 @@ fn Frame.meaning(self, phrase: Phrase) -> Meaning {
     fail Unclear { why: "it speaks of a {length.noun}, and its period is {subject.period}" }
   }
 
-  statement = Statement { subject, assertion: @assertion(phrase) }
+  statement = Statement { subject, assertion: @assertion(phrase, measure) }
   if @doubt(phrase) is some(why) { :doubtful(statement, why) } else { :clear(statement) }
 }
 
@@ -156,13 +164,42 @@ fn Frame.period(self) -> Period {
 
 fn Frame.baseline(self) -> Baseline { @stated.baseline else @setting.baseline }
 
-fn Frame.assertion(self, phrase: Phrase) -> Assertion {
+fn Frame.assertion(self, phrase: Phrase, measure: Measure) -> Assertion {
   match phrase.form {
     :level(extent, none) => :level(extent, none)
     :level(extent, some(counterpart)) => :level(extent, @reference(counterpart))
+    :place(placing, field) => {
+      place = Place {
+        number: placing.number,
+        direction: placing.direction else record_direction(measure),
+      }
+
+      :record(place, @window(field))
+    }
     :change(change) => :comparison(@comparison(change))
     :streak(run, change) =>
       :streak(Streak { run, relation: change.relation, reference: @reference(change.against) })
+  }
+}
+
+// "Record costs" are usually the highest, and "a record quarter for costs" usually the lowest.
+fn record_direction(measure: Measure) -> Direction {
+  if measure.better is not :lower { return :up }
+  fail Unclear {
+    why: "lower {measure.name} is better, so it could be a record high or a record low",
+  }
+}
+
+fn Frame.window(self, field: Field) -> Window {
+  period = @period()
+  per_year = period.length.per_year
+  match field {
+    :ever => :ever
+    :since(baseline) => :since(period.back(@lag(baseline)))
+    :last(count, length)
+      if per_year % length.per_year == 0 and count * per_year > length.per_year =>
+        :last(count * per_year / length.per_year)
+    :last(_, _) => fail Unclear { why: "its span isn't several whole {period.length.noun}s" }
   }
 }
 
@@ -177,10 +214,14 @@ fn Frame.comparison(self, change: phrases.Change) -> Comparison {
 fn Frame.reference(self, counterpart: Counterpart) -> Reference {
   match counterpart {
     :planned(basis) => :planned(basis)
-    :baseline => :earlier(lag(@baseline(), @period()) else fail Unclear {
-      why: "{@period()} can only be compared with an earlier {@period().length.noun}",
-    })
+    :baseline => :earlier(@lag(@baseline()))
   }
+}
+
+fn Frame.lag(self, baseline: Baseline) -> Int {
+  period = @period()
+  lag(baseline, period)
+    else fail Unclear { why: "{period} can only be compared with an earlier {period.length.noun}" }
 }
 
 // How many periods before `period` the baseline is.
@@ -204,6 +245,11 @@ fn Frame.doubt(self, phrase: Phrase) -> Text? {
   if @caveat is some(word) { return "{@quote([word])} may change what is claimed" }
   strays = @stated.over(@rival).strays
   if not strays.is_empty() { return "the checker can't account for {@quote(strays)}" }
+
+  // In "sales rose 5%, the highest ever", it may be the 5% that's highest.
+  if phrase.form is :place(_, _) and @parsed.measures.is_empty() and @carried.ends_on_change {
+    return "it could be about the figure or about its change"
+  }
 
   if @rival_division() is some(other) and other != @division() {
     return "it could be about {@division()} or {other}"

@@ -11,6 +11,7 @@ pub type Assertion =
   | level(Extent, at: Reference?)  // "was £12m". With a reference, "from £11m"
   | comparison(Comparison)         // "rose 5%", "ahead of budget"
   | streak(Streak)                 // "third straight rise"
+  | record(Place, Window)          // "record high", "second-best quarter ever"
 
 // Up and down are literal. Better and worse depend on the glossary.
 pub type Direction = up | down | better | worse
@@ -30,3 +31,9 @@ pub data Comparison { relation: Relation, extent: Extent?, reference: Reference 
 pub data Run { count: Count, is_exact: Bool }
 pub type Count = Int where 1 <= it <= 9999
 pub data Streak { run: Run, relation: Relation, reference: Reference }
+
+// The first place upward is the highest, and the second downward is the lowest but one.
+pub data Place { number: Count, direction: Direction }
+
+// The periods that a record is among. Each window ends with the subject's period.
+pub type Window = ever | since(Period) | last(periods: Int)

@@ -19,6 +19,10 @@ pub type Term =
   | straight  // comes before the period, as in "third straight quarter"
   | in_a_row
   | time
+  | record(Direction?)
+  | superlative(Direction)
+  | extreme(Direction)  // as in "a five-year high"
+  | ever
   | verb(Relation)
   | adjective(Relation)  // works as a verb does, but is common in other prose too
   | noun(Direction)
@@ -72,6 +76,17 @@ pub const entries: List<(Text, Term)> = [
   ("straight, consecutive, successive", :straight),
   ("in a row, running, in succession", :in_a_row),
   ("time, times", :time),
+
+  ("record, new record, set a record, set a new record, all time record", :record(none)),
+  ("record high, new record high, all time high, new all time high", :record(:up)),
+  ("record low, new record low, all time low, new all time low", :record(:down)),
+  ("highest, largest, biggest", :superlative(:up)),
+  ("lowest, smallest", :superlative(:down)),
+  ("best, strongest, best performing", :superlative(:better)),
+  ("worst, weakest, worst performing", :superlative(:worse)),
+  ("high", :extreme(:up)),
+  ("low", :extreme(:down)),
+  ("ever, on record, of all time, in our history", :ever),
 
   ("above, exceeded, exceeding", :compared(:moved(:up))),
   ("below, under", :compared(:moved(:down))),
@@ -155,10 +170,10 @@ pub const entries: List<(Text, Term)> = [
       + "meanwhile, posted, recorded, reported, delivered, saw, showed, marking, making, "
       + "sharply, slightly, strongly, modestly, marginally, significantly, comfortably, well, "
       + "strong, sharp, slight, modest, healthy, solid, pleasingly, mainly, "
-      + "division, segment, business, period",
+      + "division, segment, business, period, level, levels",
     :filler,
   ),
 
   // These are listed so that their parts aren't taken for the terms above.
-  ("a month, a quarter, a year, set up, follow up", :unknown),
+  ("a month, a quarter, a year, set up, follow up, track record", :unknown),
 ]

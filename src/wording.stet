@@ -117,3 +117,23 @@ fn quantity(number: Printed, notation: Notation) -> Text {
     :amount(label, scale) => Unit.amount(label, scale).show(number)
   }
 }
+
+fn ordinal(n: Int) -> Text {
+  suffix = match n % 10 {
+    _ if 11 <= n % 100 <= 13 => "th"
+    1 => "st"
+    2 => "nd"
+    3 => "rd"
+    else => "th"
+  }
+
+  "{n}{suffix}"
+}
+
+// Such as "the joint 2nd highest".
+pub fn standing(value: Fraction, side: decide.Side, rivals: [Fraction]) -> Text {
+  ahead = rivals.count(rival => decide.is_beyond(rival, side, value))
+  joint = if rivals.any(rival => rival.compare(value) == 0) { "joint " } else { "" }
+  number = if ahead > 0 { "{ordinal(ahead + 1)} " } else { "" }
+  "the {joint}{number}{if side is :higher { "highest" } else { "lowest" }}"
+}
