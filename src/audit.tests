@@ -177,3 +177,64 @@ test "a record agrees with a plain model, on every short history" {
       == [model_record(history)]
   }
 }
+
+test "rankings that the figures bear out" {
+  sentence = each(
+    "Retail is the Group's largest division by revenue.",
+    "The Wholesale division was the second-largest division by sales.",
+    "Online had the lowest revenue of any division.",
+    "Wholesale was the best-performing division by churn.",
+    "Wholesale is the lowest-churn division.",
+    "Online was our fastest-growing division by revenue.",
+    "Retail sales were £51m, the highest of the divisions.",
+    "Wholesale was the second fastest-growing division by sales year on year.",
+  )
+
+  expect verdicts(sentence) == [:confirmed]
+}
+
+test "a wrong or shared place is unsupported" {
+  sentence = each(
+    "Online is the largest division by revenue.",
+    "Retail had the worst churn of any division.",
+    "Wholesale was the slowest-growing division by revenue.",
+  )
+
+  expect verdicts(sentence) == [:unsupported]
+  expect shows("Retail had the best churn of any division.")
+    == "Churn (Retail) in Q3 2026 was the joint 2nd lowest of the 3 divisions, and lower is better"
+  expect shows("Retail was the fastest-growing division by sales.")
+    == "the change in Revenue (Retail) from Q2 2026 to Q3 2026 was the 2nd highest of the divisions: "
+      + "Retail 2.0%, Online 25.0%, Wholesale -5.0%"
+}
+
+test "a ranking needs a measure, a division and every rival's figure" {
+  sentence = each(
+    "Retail is the largest division.",
+    "Revenue was the highest of any division.",
+    "Retail had the highest costs of any division.",
+    "Retail is one of the largest divisions by revenue.",
+    "Retail had the highest revenue in the division.",
+    "Online sales rose 25%, the highest of any division.",
+    "Online sales saw their fastest growth ever.",
+    "Revenue rose in all divisions.",
+  )
+
+  expect verdicts(sentence) == [:unchecked]
+  expect verdicts(
+    "Retail is the largest division by sales.",
+    "measure,division,Q3 2026\nsales,Retail,1",
+  ) == [:unchecked]
+}
+
+test "a ranking agrees with a plain model" (own: Figure?, second: Figure?, third: Figure?) {
+  cells = [own, second, third].map(figure => if figure is some(n) { "{n}" } else { "" })
+  table =
+    "measure,division,Q3 2026\nChurn,East,{cells[1]}\nChurn,North,{cells[0]}\nChurn,West,{cells[2]}"
+  expected: Verdict = match (own, second, third) {
+    (some(a), some(b), some(c)) => if b < a < c or c < a < b { :confirmed } else { :unsupported }
+    else => :unchecked
+  }
+
+  expect verdicts("North had the second-best churn of any division.", table) == [expected]
+}

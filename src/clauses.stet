@@ -13,7 +13,7 @@ pub fn asserts(terms: [Term]) -> Bool {
   for at in 0..terms.size {
     match terms[at..] {
       [:verb(_) | :adjective(_) | :noun(_) | :multiple(_, _) | :compared(_), ..]
-        | [:record(_) | :superlative(_), ..]
+        | [:record(_) | :superlative(_) | :fastest(_), ..]
         | [:span(_), :extreme(_), ..]
         | [:link(:on) | :bound(:more_than), :planned(_), ..]
         | [:link(:was), :quantity(_) | :bound(_) | :link(:at), ..]

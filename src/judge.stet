@@ -15,6 +15,8 @@ pub fn judge(statement: Statement, tables: Figures) -> Finding {
     :comparison(comparison) => judge_comparison(subject, comparison, tables)
     :streak(streak) => judge_streak(subject, streak, tables)
     :record(place, window) => judge_record(subject, place, window, tables)
+    :ranking(place, none) => judge_ranking(subject, place, tables)
+    :ranking(place, some(reference)) => judge_growth_ranking(subject, place, reference, tables)
   }
 }
 

@@ -61,6 +61,7 @@ data Located<T> { value: T, start: Size, end: Size }
 type Parser {
   words: [Word],
   terms: [Term],
+  is_ranking: Bool,
   at: Size = 0,
   runs: List<Located<Run>> = [],
   placings: List<Located<Placing>> = [],
@@ -70,7 +71,7 @@ type Parser {
 
 pub fn parse(words: [Word]) -> Parsed {
   terms = words.map(word => word.term)
-  var parser = Parser { words, terms }
+  var parser = Parser { words, terms, is_ranking: ranks_divisions(terms) }
   while parser.at < terms.size {
     is_read = parser.read_run()
       or parser.read_placing()
@@ -105,6 +106,7 @@ pub fn uses_baseline(phrase: Phrase) -> Bool {
   phrase.form is :level(_, some(:baseline))
     | :change(Change { against: :baseline, .. })
     | :streak(_, Change { against: :baseline, .. })
+    | :place(Placing { is_by_growth: true, .. }, _)
 }
 
 // Adds a phrase that runs from the current word up to `end`, and moves past it.
@@ -344,13 +346,16 @@ fn Parser.read_word(edit self) {
   word = @words[@at]
   match word.term {
     :measure(_) | :ambiguous(_) => @parsed.measures.push(word)
+    // "The Group's largest division" is about a division, and not the group.
+    :division(name) if name == figures.group and @is_ranking => {}
     :division(name) => @name_division(name)
     :period(name) => @name_period(name)
     :baseline(baseline) => @name_baseline(baseline)
     :span(length) => @name_span(length)
     :total => @parsed.is_total = true
     :link(:to) if @placing_at(@at + 1) is not none => {}
-    :pause | :link(:was | :at | :of | :during) => {}
+    :link(:by) if @is_ranking and @terms.get(@at + 1) is some(:measure(_) | :ambiguous(_)) => {}
+    :pause | :division_noun | :link(:was | :at | :of | :during) => {}
     else => @add_stray(word)
   }
 

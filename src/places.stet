@@ -2,10 +2,31 @@
 part of phrases
 
 // A bare "record" has no direction.
-pub data Placing { number: Count = 1, direction: Direction?, is_record: Bool = false }
+pub data Placing {
+  number: Count = 1,
+  direction: Direction?,
+  is_record: Bool = false,
+  is_by_growth: Bool = false,
+}
 
 // What the figure has its place among.
-pub type Field = ever | since(Baseline) | last(Count, Length)
+pub type Field = ever | since(Baseline) | last(Count, Length) | divisions
+
+fn ranks_divisions(terms: [Term]) -> Bool {
+  for at in 0..terms.size {
+    if terms[at] is :among_divisions or is_ranked_noun(terms, at) { return true }
+  }
+
+  false
+}
+
+// True in "the largest division" and "the highest-margin division", but not "the Retail division".
+fn is_ranked_noun(terms: [Term], at: Size) -> Bool {
+  terms[at] is :division_noun and match terms[..at] {
+    [.., :superlative(_) | :fastest(_)] | [.., :superlative(_), :measure(_) | :ambiguous(_)] => true
+    else => false
+  }
+}
 
 // Reads "record", "second highest" or "five year high", and returns where it ends.
 fn Parser.placing_at(self, at: Size) -> (Placing, Size)? {
@@ -13,6 +34,9 @@ fn Parser.placing_at(self, at: Size) -> (Placing, Size)? {
     [:record(direction), ..] => (Placing { direction, is_record: true }, at + 1)
     [:superlative(direction), ..] => (Placing { direction }, at + 1)
     [:ordinal(number), :superlative(direction), ..] => (Placing { number, direction }, at + 2)
+    [:fastest(direction), ..] => (Placing { direction, is_by_growth: true }, at + 1)
+    [:ordinal(number), :fastest(direction), ..] =>
+      (Placing { number, direction, is_by_growth: true }, at + 2)
     [:quantity(_), :span(_), :extreme(direction), ..] => (Placing { direction }, at + 3)
     else => none
   }
@@ -46,11 +70,13 @@ fn Parser.read_placing(edit self) -> Bool {
   true
 }
 
-// Reads "ever", "since Q1" or "in two years", which only have these meanings after a placing.
+// Reads "ever", "since Q1", "in two years" or "of any division", once there is a placing.
 fn Parser.read_field(edit self) -> Bool {
   if @placings.is_empty() { return false }
   (field, size): (Field, Size) = match @terms[@at..] {
     [:ever, ..] => (:ever, 1)
+    [:among_divisions, ..] => (:divisions, 1)
+    [:division_noun, ..] if is_ranked_noun(@terms, @at) => (:divisions, 1)
     [:link(:since), ..] => (:since(@baseline_at(@at + 1) else return false), 2)
     [:link(:during), :quantity(quantity), :span(length), ..] =>
       (:last(count_of(quantity) else return false, length), 3)
@@ -68,8 +94,13 @@ fn Parser.make_place(edit self) {
   if @placings.size > 1
       or @fields.size > 1
       or (@fields.is_empty() and not placing.value.is_record)
+      or (placing.value.is_record and field.value is :divisions)
       or (field.value is :since(_) and placing.value.number > 1) {
     @parsed.conflict = "it's unclear what the figure is ranked among"
+  }
+
+  if placing.value.is_by_growth and field.value is not :divisions {
+    @parsed.conflict = about_a_change
   }
 
   form = Form.place(placing.value, field.value)

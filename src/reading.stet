@@ -81,7 +81,14 @@ fn is_claim_like(terms: [Term]) -> Bool {
 fn is_about_figures(terms: [Term]) -> Bool {
   is_claim_like(terms) and terms.any(term => match term {
     :measure(_) | :ambiguous(_) | :planned(_) | :earlier(_) | :baseline(_) => true
-    :verb(_) | :multiple(_, _) | :straight | :record(_) | :ever | :extreme(_) => true
+    :verb(_)
+      | :multiple(_, _)
+      | :straight
+      | :record(_)
+      | :ever
+      | :extreme(_)
+      | :fastest(_)
+      | :among_divisions => true
     :in_a_row => terms.any(other => other is :span(_) | :noun(_))
     :division(name) => name != figures.group
     :quantity(quantity) => quantity.notation is not :amount("", 0)
@@ -168,14 +175,7 @@ fn Frame.assertion(self, phrase: Phrase, measure: Measure) -> Assertion {
   match phrase.form {
     :level(extent, none) => :level(extent, none)
     :level(extent, some(counterpart)) => :level(extent, @reference(counterpart))
-    :place(placing, field) => {
-      place = Place {
-        number: placing.number,
-        direction: placing.direction else record_direction(measure),
-      }
-
-      :record(place, @window(field))
-    }
+    :place(placing, field) => @place(placing, field, measure)
     :change(change) => :comparison(@comparison(change))
     :streak(run, change) =>
       :streak(Streak { run, relation: change.relation, reference: @reference(change.against) })
@@ -190,16 +190,25 @@ fn record_direction(measure: Measure) -> Direction {
   }
 }
 
-fn Frame.window(self, field: Field) -> Window {
+fn Frame.place(self, placing: phrases.Placing, field: Field, measure: Measure) -> Assertion {
+  place = Place {
+    number: placing.number,
+    direction: placing.direction else record_direction(measure),
+  }
+
   period = @period()
   per_year = period.length.per_year
   match field {
-    :ever => :ever
-    :since(baseline) => :since(period.back(@lag(baseline)))
+    :ever => :record(place, :ever)
+    :since(baseline) => :record(place, :since(period.back(@lag(baseline))))
     :last(count, length)
       if per_year % length.per_year == 0 and count * per_year > length.per_year =>
-        :last(count * per_year / length.per_year)
+        :record(place, :last(count * per_year / length.per_year))
     :last(_, _) => fail Unclear { why: "its span isn't several whole {period.length.noun}s" }
+    :divisions if @division() == figures.group => fail Unclear {
+      why: "it's unclear which division is ranked",
+    }
+    :divisions => :ranking(place, if placing.is_by_growth { @reference(:baseline) } else { none })
   }
 }
 

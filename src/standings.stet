@@ -70,3 +70,59 @@ fn contenders(cells: [Cell], value: Fraction, side: Side, keeps_first: Bool) -> 
       or (keeps_first and cell == cells[0])
   )
 }
+
+// The subject, and then the same measure and period for each other division in any table.
+fn with_peers(subject: Subject, tables: Figures) -> List<Subject> {
+  others = tables.divisions.values().filter(name => name != subject.division)
+  [subject] + others.map(division => Subject { ..subject, division })
+}
+
+const no_peers = "the tables have no other division to rank it against"
+
+fn judge_ranking(subject: Subject, place: Place, tables: Figures) -> Finding {
+  cells = with_peers(subject, tables).map(each => own_cell(each, tables))
+  values = values_of(cells) else return Finding.missing(cells)
+  if cells.size == 1 { return Finding.unchecked(no_peers, cells) }
+  side = decide.side_of(place.direction, subject.measure.better)
+    else return Finding.unchecked(wording.no_preference(subject), cells)
+
+  standing = wording.standing(values[0], side, values[1..])
+  shows = "{wording.series_name(subject)} in {subject.period} was {standing} "
+    + "of the {cells.size} divisions{wording.preference(subject, :moved(place.direction))}"
+  Finding.decided(decide.has_place(values[0], side, values[1..], place.number), shows, cells)
+}
+
+// Growth is the percent change, and a division that didn't grow isn't even the slowest-growing.
+fn judge_growth_ranking(
+  subject: Subject,
+  place: Place,
+  reference: Reference,
+  tables: Figures,
+) -> Finding {
+  subjects = with_peers(subject, tables)
+  cells =
+    subjects.flat_map(each => [reference_cell(each, reference, tables), own_cell(each, tables)])
+  values = values_of(cells) else return Finding.missing(cells)
+  if subjects.size == 1 { return Finding.unchecked(no_peers, cells) }
+  if subject.measure.unit is :rate {
+    return Finding.unchecked("a rate's growth could be in percent or in points", cells)
+  }
+
+  var growths = List<Fraction>(), listed = List<Text>()
+  for at, each in subjects {
+    (base, now) = (values[2 * at], values[2 * at + 1])
+    growth = now.minus(base).percent_of(base)
+      else return Finding.unchecked(wording.mismatch(subject, :no_base), cells)
+    listed.push("{each.division} {growth.rounded(1)}%")
+    growths.push(growth)
+  }
+
+  side = decide.side_of(place.direction, subject.measure.better)
+    else return Finding.unchecked(wording.no_preference(subject), cells)
+  holds = decide.has_place(growths[0], side, growths[1..], place.number)
+    and growths[0].compare(Fraction.whole(0)) > 0
+  standing = wording.standing(growths[0], side, growths[1..])
+  shows = "the change in {wording.series_name(subject)} from {cells[0].period} to {subject.period} "
+    + "was {standing} of the divisions: {listed.join(", ")}"
+  Finding.decided(holds, shows, cells)
+}

@@ -8,10 +8,11 @@ pub data Subject { measure: Measure, division: Text, period: Period }
 pub data Statement { subject: Subject, assertion: Assertion }
 
 pub type Assertion =
-  | level(Extent, at: Reference?)  // "was £12m". With a reference, "from £11m"
-  | comparison(Comparison)         // "rose 5%", "ahead of budget"
-  | streak(Streak)                 // "third straight rise"
-  | record(Place, Window)          // "record high", "second-best quarter ever"
+  | level(Extent, at: Reference?)            // "was £12m". With a reference, "from £11m"
+  | comparison(Comparison)                   // "rose 5%", "ahead of budget"
+  | streak(Streak)                           // "third straight rise"
+  | record(Place, Window)                    // "record high", "second-best quarter ever"
+  | ranking(Place, growth_from: Reference?)  // "largest division", "fastest-growing division"
 
 // Up and down are literal. Better and worse depend on the glossary.
 pub type Direction = up | down | better | worse

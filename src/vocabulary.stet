@@ -23,6 +23,9 @@ pub type Term =
   | superlative(Direction)
   | extreme(Direction)  // as in "a five-year high"
   | ever
+  | fastest(Direction)  // ranks by growth
+  | division_noun
+  | among_divisions
   | verb(Relation)
   | adjective(Relation)  // works as a verb does, but is common in other prose too
   | noun(Direction)
@@ -82,11 +85,19 @@ pub const entries: List<(Text, Term)> = [
   ("record low, new record low, all time low, new all time low", :record(:down)),
   ("highest, largest, biggest", :superlative(:up)),
   ("lowest, smallest", :superlative(:down)),
-  ("best, strongest, best performing", :superlative(:better)),
+  ("best, strongest, top, top performing, best performing", :superlative(:better)),
   ("worst, weakest, worst performing", :superlative(:worse)),
   ("high", :extreme(:up)),
   ("low", :extreme(:down)),
   ("ever, on record, of all time, in our history", :ever),
+  ("fastest growing, fastest growth", :fastest(:up)),
+  ("slowest growing, slowest growth", :fastest(:down)),
+  ("division, segment, business, business unit", :division_noun),
+  (
+    "of any division, of all divisions, of all the divisions, of the divisions, of our divisions, "
+      + "among the divisions, among our divisions, among divisions",
+    :among_divisions,
+  ),
 
   ("above, exceeded, exceeding", :compared(:moved(:up))),
   ("below, under", :compared(:moved(:down))),
@@ -170,7 +181,7 @@ pub const entries: List<(Text, Term)> = [
       + "meanwhile, posted, recorded, reported, delivered, saw, showed, marking, making, "
       + "sharply, slightly, strongly, modestly, marginally, significantly, comfortably, well, "
       + "strong, sharp, slight, modest, healthy, solid, pleasingly, mainly, "
-      + "division, segment, business, period, level, levels",
+      + "period, level, levels",
     :filler,
   ),
 
