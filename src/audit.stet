@@ -5,7 +5,9 @@ import ./findings { Finding, Verdict }
 import ./glossary { Glossary }
 import ./judge
 import ./lexicon { Lexicon }
+import ./phrases { Scope }
 import ./reading { Meaning, Setting }
+import ./sections { Outline }
 
 pub data Checked { words: Text, finding: Finding }
 
@@ -14,12 +16,35 @@ pub data Review { sentence: Sentence, claims: List<Checked> }
 
 pub fn audit(report: Str, measures: Glossary, tables: Figures, setting: Setting) -> List<Review> {
   known = Lexicon.new(measures, tables, setting.period)
-  var reviews = List<Review>()
-  for block in document.parse(report) {
+  blocks = document.parse(report)
+  var reviews = List<Review>(), outline = Outline.new(setting), topic = Scope {}
+  for at, block in blocks {
+    is_led_in = at > 0 and blocks[at - 1].lead_in() is not none
+    if block.kind is :heading(level) { outline.close(level) }
+    if block.kind is :heading(_) or (block.kind is :paragraph and not is_led_in) {
+      outline.close(sections.lead_in_level)
+      topic = Scope {}
+    }
+
     for sentence in block.sentences {
-      claims = reading.read_sentence(sentence.text, known.words(sentence.text), setting)
+      words = known.words(sentence.text)
+      claims = reading.read_sentence(sentence.text, words, outline.setting(), edit topic)
         .map(each => Checked { words: each.words, finding: check(each.meaning, tables) })
       if not claims.is_empty() { reviews.push(Review { sentence, claims }) }
+    }
+
+    if block.kind is :heading(level) {
+      heading = block.text()
+      if document.is_title(blocks, at) {
+        outline.enter_title(level, known.words(heading))
+      } else {
+        outline.enter(level, heading, known.words(heading))
+      }
+
+      topic = Scope {}
+    } else if block.lead_in() is some(lead_in) {
+      outline.close(sections.lead_in_level)
+      outline.enter(sections.lead_in_level, lead_in, known.words(lead_in))
     }
   }
 

@@ -238,3 +238,49 @@ test "a ranking agrees with a plain model" (own: Figure?, second: Figure?, third
 
   expect verdicts("North had the second-best churn of any division.", table) == [expected]
 }
+
+test "a heading gives its section a division, a period or a baseline" {
+  report = """
+    # Retail: board meeting of October 2026
+
+    Sales rose 2%.
+
+    ## Online
+
+    Sales rose 25%. Group sales rose 4.5%.
+
+    ### Q2 2026
+
+    Sales were £20m.
+
+    ### Year on year
+
+    Sales more than doubled.
+
+    ## How did we do?
+
+    Sales rose 2%.
+    """
+
+  expect verdicts(report) == List.filled(6, Verdict.confirmed)
+  expect verdicts("# Acme Retail, October 2026\n\nSales rose 4.5%.") == [:confirmed]
+}
+
+test "a lead-in covers its list and no more" {
+  expect verdicts("In Online:\n\n- sales rose 25%\n- costs fell 5%\n\nSales rose 4.5%.")
+    == [:confirmed, :confirmed, :confirmed]
+}
+
+test "nothing is confirmed under a heading that may change its meaning" {
+  heading = each("## Outlook", "## Retail and Online", "## Last year", "## Full year", "We expect:")
+  expect verdicts("{heading}\n\nSales are up.\n\n## Results\n\nSales are up.")
+    == [:unchecked, :confirmed]
+}
+
+test "a sentence is in doubt if its paragraph has turned to something else" {
+  opening = each("Online did well.", "Q2 was hard.", "- Online did well.\n-")
+  expect verdicts("{opening} Sales rose.") == [:unchecked]
+  expect verdicts("{opening} Group sales rose in Q3.") == [:confirmed]
+  expect verdicts("Online did well.\n\nSales rose 4.5%, led by Online. Costs fell.")
+    == [:confirmed, :confirmed]
+}

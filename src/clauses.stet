@@ -12,6 +12,8 @@ data Piece { opening: List<Word> = [], words: List<Word> = [] }
 pub fn asserts(terms: [Term]) -> Bool {
   for at in 0..terms.size {
     match terms[at..] {
+      // On their own, "met" and "meeting" are more likely to be about the board.
+      [:compared(:met), ..] => if terms.get(at + 1) is some(:planned(_)) { return true }
       [:verb(_) | :adjective(_) | :noun(_) | :multiple(_, _) | :compared(_), ..]
         | [:record(_) | :superlative(_) | :fastest(_), ..]
         | [:span(_), :extreme(_), ..]

@@ -44,6 +44,22 @@ pub fn parse(text: Str) -> List<Block> {
   drafts.map(draft => Block { kind: draft.kind, sentences: sentences(draft.words) })
 }
 
+pub fn Block.text(self) -> Text { @sentences.map(sentence => sentence.text).join(" ") }
+
+// The sentence with which a paragraph introduces what follows, such as "In Retail:".
+pub fn Block.lead_in(self) -> Text? {
+  last = try @sentences.last()
+  if @kind is :paragraph and without_closers(last.text).ends_with(":") { last.text } else { none }
+}
+
+// A title comes first, and is either unmarked or the only heading of the top level.
+pub fn is_title(blocks: [Block], at: Int) -> Bool {
+  at == 0 and match blocks[0].kind {
+    :heading(1) => blocks.count(block => block.kind is :heading(1)) == 1
+    else => blocks[0].kind == :heading(plain_heading_level)
+  }
+}
+
 const quote_marks = ascii_set("> \t")
 
 fn marked_kind(word: Str) -> Kind? {

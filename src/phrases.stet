@@ -41,7 +41,7 @@ pub fn Scope.over(self, other: Scope) -> Scope {
     period: @period else other.period,
     span: @span else other.span,
     baseline: @baseline else other.baseline,
-    strays: if @strays.is_empty() { other.strays } else { @strays },
+    strays: if @strays.is_empty() { copy other.strays } else { @strays },
   }
 }
 

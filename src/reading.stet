@@ -12,7 +12,12 @@ import ./statements {
 import ./vocabulary { Baseline, Term }
 
 // What applies to a sentence that doesn't say.
-pub data Setting { division: Text, period: Period, baseline: Baseline }
+pub data Setting {
+  division: Text,
+  period: Period,
+  baseline: Baseline,
+  unclear_heading: Text? = none,
+}
 
 // A doubtful claim keeps its likeliest reading, so that its cells can still be shown.
 pub type Meaning = clear(Statement) | doubtful(Statement, why: Text) | unclear(why: Text)
@@ -39,10 +44,26 @@ data Frame {
   caveat: read Word?,
 }
 
-pub fn read_sentence(sentence: Str, words: [Word], setting: Setting) -> List<Claim> {
-  if not is_about_figures(words.map(word => word.term)) { return [] }
+// `topic` is what the paragraph has been about. After "Retail did well", "sales rose" may be
+// Retail's sales or the group's.
+pub fn read_sentence(
+  sentence: Str,
+  words: [Word],
+  setting: Setting,
+  edit topic: Scope,
+) -> List<Claim> {
   parts = clauses.split(words)
   all_parsed = parts.map(clause => phrases.parse(clause.words))
+  has_claims = is_about_figures(words.map(word => word.term))
+  earlier_topic = copy topic
+  for at, clause in parts {
+    if clause.is_aside { continue }
+    named = all_parsed[at].named
+    span = if has_claims { named.span } else { none }
+    topic = Scope { division: named.division, period: named.period, span }.over(topic)
+  }
+
+  if not has_claims { return [] }
   later = later_scopes(parts, all_parsed)
   caveat = words.first_where(word => word.term is :caveat)
 
@@ -50,7 +71,8 @@ pub fn read_sentence(sentence: Str, words: [Word], setting: Setting) -> List<Cla
   for at, clause in parts {
     parsed = all_parsed[at]
     stated = parsed.named.over(carried.stated)
-    frame = Frame { sentence, parsed, carried, setting, stated, rival: later[at], caveat }
+    rival = later[at].over(earlier_topic)
+    frame = Frame { sentence, parsed, carried, setting, stated, rival, caveat }
     for phrase in parsed.phrases {
       meaning = frame.meaning(phrase) catch e { Meaning.unclear(e.why) }
       claims.push(Claim { words: sentence[phrase.start..phrase.end], meaning })
@@ -251,6 +273,10 @@ fn lag(baseline: Baseline, period: Period) -> Int? {
 }
 
 fn Frame.doubt(self, phrase: Phrase) -> Text? {
+  if @setting.unclear_heading is some(heading) {
+    return "it comes under \"{heading}\", which may change what is claimed"
+  }
+
   if @caveat is some(word) { return "{@quote([word])} may change what is claimed" }
   strays = @stated.over(@rival).strays
   if not strays.is_empty() { return "the checker can't account for {@quote(strays)}" }

@@ -2,7 +2,8 @@ import ./samples
 
 fn claims(sentence: Str) -> List<Claim> {
   setting = Setting { division: "Group", period: samples.period("Q3 2026"), baseline: :previous }
-  read_sentence(sentence, samples.known_words().words(sentence), setting)
+  var topic = Scope {}
+  read_sentence(sentence, samples.known_words().words(sentence), setting, edit topic)
 }
 
 // Shows what each claim is about, or why that's in doubt.
