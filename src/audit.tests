@@ -284,3 +284,23 @@ test "a sentence is in doubt if its paragraph has turned to something else" {
   expect verdicts("Online did well.\n\nSales rose 4.5%, led by Online. Costs fell.")
     == [:confirmed, :confirmed]
 }
+
+test "near misses of a known phrase are unchecked" {
+  sentence = each(
+    "Revenue did not rise.",
+    "Revenue failed to beat budget.",
+    "Revenue almost beat budget.",
+    "Revenue was higher than £100m.",
+    "Revenue rose by up to 5%.",
+    "Revenue rose a quarter.",
+    "Revenue rose 4.5% on average.",
+    "Revenue was broadly flat.",
+    "Revenue is set to rise.",
+    "Revenue is ahead of budget for a record.",
+    "Underlying revenue rose 4.5%.",
+    "Costs fell as a share of revenue.",
+    "Did revenue rise?",
+  )
+
+  expect verdicts(sentence) == [:unchecked]
+}

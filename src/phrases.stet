@@ -319,6 +319,9 @@ fn Parser.read_reference(edit self) -> Bool {
     return true
   }
 
+  // "Higher than £5m" only gives an earlier figure if a period follows.
+  follows_adjective = @at > 0 and @terms[@at - 1] is :adjective(_)
+  word = @words[@at]
   earlier_level = if link is :from | :against { @extent_at(@at + 1) } else { none }
   if earlier_level is some((extent, end)) {
     @add(:level(extent, some(:baseline)), end)
@@ -334,8 +337,8 @@ fn Parser.read_reference(edit self) -> Bool {
     } else {
       at + 1
     }
-  } else if earlier_level is none {
-    @add_stray(@words[@at - 1])
+  } else if earlier_level is none or (link is :against and follows_adjective) {
+    @add_stray(word)
   }
 
   true
@@ -355,6 +358,8 @@ fn Parser.read_word(edit self) {
     :total => @parsed.is_total = true
     :link(:to) if @placing_at(@at + 1) is not none => {}
     :link(:by) if @is_ranking and @terms.get(@at + 1) is some(:measure(_) | :ambiguous(_)) => {}
+    // "On target for a record" is yet to come.
+    :link(:during) if @placing_at(@at + 1) is not none => @add_stray(word)
     :pause | :division_noun | :link(:was | :at | :of | :during) => {}
     else => @add_stray(word)
   }

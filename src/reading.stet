@@ -29,6 +29,7 @@ data Unclear { why: Text }
 data Carried {
   measure: Measure? = none,
   stated: Scope = Scope {},
+  loose: Scope = Scope {},  // The part of `stated` that came after a phrase, and may be its alone.
   aside_division: Text? = none,
   ends_on_change: Bool = false,
 }
@@ -139,12 +140,14 @@ fn later_scopes(parts: [clauses.Clause], all_parsed: [Parsed]) -> List<Scope> {
 fn Frame.after_aside(self) -> Carried {
   Carried {
     stated: @carried.stated,
+    loose: @carried.loose,
     aside_division: @parsed.named.division else @carried.aside_division,
   }
 }
 
 // In "growth was 5%, ahead of budget", it may be the growth that's ahead.
 fn Frame.after_main_clause(self) -> Carried {
+  (named, trailing, loose) = (@parsed.named, @parsed.trailing, @carried.loose)
   is_about_change = @parsed.has_noun
     and not @parsed.measures.is_empty()
     and @parsed.phrases.any(phrase => phrase.form is :change(_))
@@ -155,6 +158,11 @@ fn Frame.after_main_clause(self) -> Carried {
       @measure() catch _ { none }
     },
     stated: @stated,
+    loose: Scope {
+      division: if named.division is none { loose.division } else { trailing.division },
+      period: if named.period is none { loose.period } else { trailing.period },
+      baseline: if named.baseline is none { loose.baseline } else { trailing.baseline },
+    },
     ends_on_change: @parsed.phrases.last()?.form is some(:change(_) | :streak(_, _)),
     aside_division: if @parsed.named.division is none { @carried.aside_division } else { none },
   }
@@ -290,9 +298,7 @@ fn Frame.doubt(self, phrase: Phrase) -> Text? {
     return "it could be about {@division()} or {other}"
   }
 
-  if @stated.period is none
-      and @rival.period?.resolve(@setting.period) is some(other)
-      and other != @period() {
+  if @rival_period() is some(other) and other != @period() {
     return "it could be about {@period()} or {other}"
   }
 
@@ -301,8 +307,7 @@ fn Frame.doubt(self, phrase: Phrase) -> Text? {
   }
 
   if phrases.uses_baseline(phrase)
-      and @stated.baseline is none
-      and @rival.baseline is some(other)
+      and @rival_baseline() is some(other)
       and lag(other, @period()) != lag(@baseline(), @period()) {
     return "it's unclear which earlier period it compares with"
   }
@@ -313,7 +318,31 @@ fn Frame.doubt(self, phrase: Phrase) -> Text? {
 fn Frame.rival_division(self) -> Text? {
   if @parsed.named.division is not none { return none }
   if @parsed.is_total and @division() != figures.group { return figures.group }
-  @carried.aside_division else if @stated.division is none { @rival.division } else { none }
+  if @carried.aside_division is some(name) { return name }
+  if @stated.division is none { return @rival.division }
+  if @carried.loose.division is none or @parsed.measures.is_empty() {
+    none
+  } else {
+    @setting.division
+  }
+}
+
+// In "sales, which fell in Q2, rose 2%", Q2 doesn't reach the rise.
+fn Frame.rival_period(self) -> Period? {
+  if @stated.period is none { return @rival.period?.resolve(@setting.period) }
+  if @parsed.named.period is none and @carried.loose.period is not none {
+    @setting.period
+  } else {
+    none
+  }
+}
+
+// "Up 9%" shares the baseline of "sales were £5m against £4m last year", but a second change may
+// not.
+fn Frame.rival_baseline(self) -> Baseline? {
+  if @stated.baseline is none { return @rival.baseline }
+  if @parsed.named.baseline is not none or @carried.loose.baseline is none { return none }
+  if @parsed.measures.is_empty() and not @carried.ends_on_change { none } else { @setting.baseline }
 }
 
 // Words that are side by side are quoted together.

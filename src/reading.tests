@@ -25,7 +25,7 @@ fn outline(sentence: Str) -> Text {
 }
 
 test "a clause takes what it leaves out from the one before" {
-  expect outline("Retail sales rose year on year, while Online fell.")
+  expect outline("Year on year, Retail sales rose, while Online fell.")
     == "[Retail Revenue Q3 2026 earlier(4)][Online Revenue Q3 2026 earlier(4)]"
   expect outline("In Q2 costs were up on Q4, but are now below budget.")
     == "[Group Costs Q2 2026 earlier(2)][Group Costs Q3 2026 planned(budget)]"
@@ -53,6 +53,17 @@ test "words that may reach another clause put it in doubt" {
     each("In South Asia, sales rose and costs fell.", "Sales rose and costs fell in South Asia.")
   ) == `(the checker can't account for "South Asia")`.repeat(2)
   expect outline("Sales rose, thanks to price, if you like.") == `("if" may change what is claimed)`
+}
+
+test "words that end one clause may not be meant for the next" {
+  expect outline("Retail sales, which fell in Q2, rose 2%.")
+    == "[Retail Revenue Q2 2026 earlier(1)](it could be about Q2 2026 or Q3 2026)"
+  expect outline("Sales rose in Retail and costs fell.")
+    .ends_with("(it could be about Retail or Group)")
+  expect outline("Retail sales rose year on year, while Online fell.")
+    == "[Retail Revenue Q3 2026 earlier(4)](it's unclear which earlier period it compares with)"
+  expect outline("Sales were £5m in Retail, against £4m last year, up 25%.")
+    .ends_with("[Retail Revenue Q3 2026 earlier(4)]")
 }
 
 test "periods of different lengths aren't compared" {
