@@ -304,3 +304,37 @@ test "near misses of a known phrase are unchecked" {
 
   expect verdicts(sentence) == [:unchecked]
 }
+
+test "each number in a board report's usual forms is checked" {
+  form = each(
+    "Revenue rose £4.5m (#%).|4.5|4.6",
+    "Revenue of £104.5m was £#m (2.5%) ahead of budget.|2.5|2.4",
+    "Revenue was £104.5m (Q2: £#m).|100.0|99.0",
+    "Revenue rose 9% to £104.5m (last year: £#m).|96|100",
+    "Revenue was £104.5m (budget: £#m).|102|104.5",
+    "Online grew sales by #%.|25|5",
+    "Revenue rose from £#m to £104.5m.|100|101",
+    "Gross margin expanded #bps.|200|1,000",
+    "Gross margin was up # points.|2|10",
+    "Gross margin was up #%.|10|2",
+    "Debtor days improved by # days.|3|4",
+    "NPS rose # points.|3|10",
+    "Costs came in £#k under budget.|1,000|100",
+    "Retail ranked # for revenue.|first|second",
+  )
+
+  [sentence, right, wrong] = form.split('|').list() else panic("three parts")
+  expect verdicts(sentence.replace("#", right)) == [:confirmed]
+  expect verdicts(sentence.replace("#", wrong)) == [:unsupported]
+}
+
+test "a claim that the checker has no test for is listed" {
+  sentence = each(
+    "Online overtook Wholesale on revenue.",
+    "Churn was stable.",
+    "Revenue rose 4.5% (2%).",
+    "Revenue was £104.5m (£100m).",
+  )
+
+  expect verdicts(sentence) == [:unchecked]
+}

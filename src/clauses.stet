@@ -15,7 +15,7 @@ pub fn asserts(terms: [Term]) -> Bool {
       // On their own, "met" and "meeting" are more likely to be about the board.
       [:compared(:met), ..] => if terms.get(at + 1) is some(:planned(_)) { return true }
       [:verb(_) | :adjective(_) | :noun(_) | :multiple(_, _) | :compared(_), ..]
-        | [:record(_) | :superlative(_) | :fastest(_), ..]
+        | [:record(_) | :superlative(_) | :fastest(_) | :ranked | :vague, ..]
         | [:span(_), :extreme(_), ..]
         | [:link(:on) | :bound(:more_than), :planned(_), ..]
         | [:link(:was), :quantity(_) | :bound(_) | :link(:at), ..]

@@ -58,6 +58,7 @@ pub fn Lexicon.words(self, sentence: Str) -> List<Word> {
     // A tie goes to the first, so a bare 2026 is a year unless a number is expected.
     readings = [
       @name_at(rest),
+      if words.last()?.term is some(:quantity(_)) { @restated_at(rest) } else { none },
       if expects_number { @quantity_at(rest) } else { none },
       if is_month_may { period_at(rest) } else { none },
       ordinal_at(rest).map(((n, size)) => (Term.ordinal(n), size)),
@@ -91,6 +92,12 @@ fn Lexicon.name_at(self, texts: [Text]) -> (Term, Int)? {
 fn Lexicon.quantity_at(self, texts: [Text]) -> (Term, Int)? {
   (quantity, size) = try units.quantity_at(texts, @unit_labels)
   (:quantity(quantity), size)
+}
+
+fn Lexicon.restated_at(self, texts: [Text]) -> (Term, Int)? {
+  if texts is not ["(", ..] { return none }
+  (quantity, size) = try units.quantity_at(texts[1..], @unit_labels)
+  if texts[1 + size..] is [")", ..] { (:restated(quantity), size + 2) } else { none }
 }
 
 const ordinals: List<Text> = [

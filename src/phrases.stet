@@ -79,6 +79,7 @@ pub fn parse(words: [Word]) -> Parsed {
       or parser.read_level()
       or parser.read_change()
       or parser.read_reference()
+      or parser.read_comparative()
     if not is_read { parser.read_word() }
   }
 
@@ -111,19 +112,41 @@ pub fn uses_baseline(phrase: Phrase) -> Bool {
 
 // Adds a phrase that runs from the current word up to `end`, and moves past it.
 fn Parser.add(edit self, form: Form, end: Size) {
-  @parsed.phrases.push(Phrase { form, start: @words[@at].start, end: @words[end - 1].end })
+  phrase = Phrase { form, start: @words[@at].start, end: @words[end - 1].end }
+  @parsed.phrases.push(phrase)
+  @pass(phrase, end)
+}
+
+// Moves past a phrase. If it gives a change's size twice, as "£2m (4%)" does, both are claims. Two
+// numbers of one kind, as in "5% (3%)", are more likely to be for different periods.
+fn Parser.pass(edit self, phrase: Phrase, end: Size) {
+  for at in @at..end {
+    word = @words[at]
+    :restated(quantity) = word.term else continue
+    if phrase.form is :change(change)
+        and change.extent is some(first)
+        and (first.quantity.notation is :percent) != (quantity.notation is :percent) {
+      form = Form.change(Change { ..change, extent: Extent { bound: :exactly, quantity } })
+      @parsed.phrases.push(Phrase { form, start: word.start, end: word.end })
+    } else {
+      @add_stray(word)
+    }
+  }
+
   @at = end
 }
 
 // Reads a quantity and the word that bounds it, and returns where they end.
 fn Parser.extent_at(self, at: Size) -> (Extent, Size)? {
-  match @terms[at..] {
+  (extent, end): (Extent, Size) = match @terms[at..] {
     [:quantity(quantity), ..] => (Extent { bound: :exactly, quantity }, at + 1)
     // It's unclear which way "nearly -5" leans.
     [:bound(bound), :quantity(quantity), ..] if not quantity.number.digits.negative =>
       (Extent { bound, quantity }, at + 2)
-    else => none
+    else => return none
   }
+
+  (extent, if @terms.get(end) is some(:restated(_)) { end + 1 } else { end })
 }
 
 fn Parser.after(self, at: Size, optional: Term) -> Size {
@@ -144,7 +167,7 @@ fn Parser.read_level(edit self) -> Bool {
       and change.extent is none {
     change.extent = extent
     phrase.end = @words[end - 1].end
-    @at = end
+    @pass(copy phrase, end)
   } else {
     @add(:level(extent, none), end)
   }
@@ -197,6 +220,11 @@ fn percent_extent(bound: Bound, percent: Int) -> Extent {
 // Reads what follows a word such as "rose": perhaps a size, and perhaps "on budget".
 fn Parser.read_movement(edit self, relation: Relation, size: Extent?, start: Size) {
   var change = Change { relation, extent: size }, end = start
+  if @terms[start..] is [:measure(_), :link(:by) | :quantity(_), ..] {  // As in "grew sales by 5%".
+    @parsed.measures.push(@words[start])
+    end += 1
+  }
+
   if size is none
       and relation is :moved(_)
       and @extent_at(@after(end, :link(:by))) is some((extent, next)) {
@@ -341,6 +369,21 @@ fn Parser.read_reference(edit self) -> Bool {
     @add_stray(word)
   }
 
+  true
+}
+
+// Reads "(Q2: £5m)" or "(budget: £5m)".
+fn Parser.read_comparative(edit self) -> Bool {
+  [:pause, label, :pause, :quantity(quantity), ..] = @terms[@at..] else return false
+  var counterpart = Counterpart.baseline
+  if label is :planned(basis) {
+    counterpart = :planned(basis)
+  } else {
+    @name_baseline(@baseline_at(@at + 1) else return false)
+  }
+
+  @at += 1
+  @add(:level(Extent { bound: :exactly, quantity }, some(counterpart)), @at + 3)
   true
 }
 

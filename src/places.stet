@@ -14,7 +14,7 @@ pub type Field = ever | since(Baseline) | last(Count, Length) | divisions
 
 fn ranks_divisions(terms: [Term]) -> Bool {
   for at in 0..terms.size {
-    if terms[at] is :among_divisions or is_ranked_noun(terms, at) { return true }
+    if terms[at] is :among_divisions | :ranked or is_ranked_noun(terms, at) { return true }
   }
 
   false
@@ -37,6 +37,7 @@ fn Parser.placing_at(self, at: Size) -> (Placing, Size)? {
     [:fastest(direction), ..] => (Placing { direction, is_by_growth: true }, at + 1)
     [:ordinal(number), :fastest(direction), ..] =>
       (Placing { number, direction, is_by_growth: true }, at + 2)
+    [:ranked, :ordinal(number), ..] => (Placing { number, direction: :better }, at + 2)
     [:quantity(_), :span(_), :extreme(direction), ..] => (Placing { direction }, at + 3)
     else => none
   }
@@ -51,6 +52,10 @@ fn Parser.read_placing(edit self) -> Bool {
       start,
       end: stop,
     })
+  }
+
+  if @terms[@at] is :ranked and not @terms.has(:among_divisions) {
+    @fields.push(Located { value: :divisions, start, end: stop })
   }
 
   follows_link = @at > 0 and @terms[@at - 1] is :link(:was | :at | :to)

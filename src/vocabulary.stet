@@ -15,6 +15,7 @@ pub type Term =
   | period(periods.Name)
   | span(Length)  // says how long the claim's period is
   | quantity(Quantity)
+  | restated(Quantity)  // in parentheses after another, as in "£2m (4%)"
   | ordinal(Count)
   | straight  // comes before the period, as in "third straight quarter"
   | in_a_row
@@ -24,6 +25,7 @@ pub type Term =
   | extreme(Direction)  // as in "a five-year high"
   | ever
   | fastest(Direction)  // ranks by growth
+  | ranked
   | division_noun
   | among_divisions
   | verb(Relation)
@@ -42,6 +44,7 @@ pub type Term =
   | conjunction
   | aside   // starts an explanation
   | caveat  // means that the tables may not be what the sentence speaks of
+  | vague   // claims something that the checker has no test for
   | filler
   | unknown
 
@@ -52,12 +55,12 @@ pub type Link = was | at | of | to | by | during | on | from | against | since
 pub const entries: List<(Text, Term)> = [
   (
     "rose, risen, rising, grew, grown, growing, increased, increasing, climbed, jumped, surged, "
-      + "soared, went up, edged up, edged higher",
+      + "soared, expanded, went up, edged up, edged higher",
     :verb(:moved(:up)),
   ),
   (
     "fell, fallen, falling, declined, declining, decreased, decreasing, dropped, dipped, slipped, "
-      + "shrank, shrunk, plunged, reduced, went down, came down, edged down, edged lower",
+      + "shrank, shrunk, plunged, contracted, reduced, went down, came down, edged down, edged lower",
     :verb(:moved(:down)),
   ),
   ("improved, improving, strengthened", :verb(:moved(:better))),
@@ -91,6 +94,7 @@ pub const entries: List<(Text, Term)> = [
   ("low", :extreme(:down)),
   ("ever, on record, of all time, in our history", :ever),
   ("fastest growing, fastest growth", :fastest(:up)),
+  ("ranked, ranks", :ranked),
   ("slowest growing, slowest growth", :fastest(:down)),
   ("division, segment, business, business unit", :division_noun),
   (
@@ -177,12 +181,18 @@ pub const entries: List<(Text, Term)> = [
     :caveat,
   ),
   (
-    "the, a, an, our, its, their, we, it, that, which, has, have, had, also, however, "
+    "the, a, an, our, its, their, we, it, this, that, which, has, have, had, also, however, "
       + "meanwhile, posted, recorded, reported, delivered, saw, showed, marking, making, "
       + "sharply, slightly, strongly, modestly, marginally, significantly, comfortably, well, "
       + "strong, sharp, slight, modest, healthy, solid, pleasingly, mainly, "
       + "period, level, levels",
     :filler,
+  ),
+
+  (
+    "overtook, outpaced, outgrew, peaked, recovered, rebounded, stable, steady, slowed, accelerated, "
+      + "narrowed, widened, fastest, slowest, on track",
+    :vague,
   ),
 
   // These are listed so that their parts aren't taken for the terms above.
