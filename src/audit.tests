@@ -1,5 +1,6 @@
 // Whole sentences, checked against the sample tables for Q3 2026.
 import ./samples
+import ./sheets
 
 fn reviews(report: Str, table: Str = samples.table_text) -> List<Review> {
   setting = Setting { division: "Group", period: samples.period("Q3 2026"), baseline: :previous }
@@ -337,4 +338,86 @@ test "a claim that the checker has no test for is listed" {
   )
 
   expect verdicts(sentence) == [:unchecked]
+}
+
+type Tenths = Int where 1 <= it <= 2000
+type Places = Int where 0 <= it <= 2
+
+fn decimal(digits: Int, places: Int) -> Text {
+  scale = 10.pow(places)
+  if places == 0 { "{digits}" } else { "{digits / scale}.{(digits % scale).zero_pad(places)}" }
+}
+
+test "only the rounded size is confirmed, in percent and in points" (
+  before: Tenths,
+  now: Tenths,
+  places: Places,
+) {
+  if before == now { return }
+  table = "measure,Q2 2026,Q3 2026\nChurn,{decimal(before, 1)},{decimal(now, 1)}"
+  verb = if now < before { each("fell", "improved") } else { each("rose", "worsened") }
+  gap = (now - before).abs() * 10.pow(places)
+  for (notation, digits) in [("%", (200 * gap + before) / (2 * before)), ("pp", (gap + 5) / 10)] {
+    for claimed in max(digits - 1, 0)..=digits + 1 {
+      expect verdicts("Churn {verb} {decimal(claimed, places)}{notation}.", table)
+        == [if claimed == digits { Verdict.confirmed } else { :unsupported }]
+    }
+  }
+}
+
+const true_sentences: List<Text> = [
+  "Revenue rose 4.5% to a record £104.5m",
+  "In Q3 , Online sales were up 25% and costs fell",
+  "Revenue posted its third straight rise",
+  "Costs were £1m ahead of budget",
+  "Online was the fastest-growing division by revenue",
+  "Retail had the highest sales of any division",
+]
+
+test "a word that the checker doesn't know stops a confirmation, wherever it is" {
+  for sentence in true_sentences {
+    expect verdicts("{sentence}.") == [:confirmed]
+    words = sentence.split(' ').list()
+    for at in 0..=words.size {
+      changed = "{words[..at].join(" ")} xyzzy {words[at..].join(" ")}."
+      expect verdicts(changed) == [:unchecked]
+    }
+  }
+}
+
+// Blanks a cell such as "t.csv H2".
+fn without_cell(place: Str) -> Text {
+  column = Int(place[6] - 'A')
+  row = place[7..].to_int() else panic("a row")
+  var rows = samples.table_text.lines().map(line => line.split(',').list())
+  rows[row - 1][column] = ""
+  rows.map(cells => cells.join(",")).join("\n")
+}
+
+test "blanking any cell behind a confirmed sentence leaves it unchecked" {
+  for sentence in true_sentences {
+    for cell in reviews("{sentence}.")[0].claims.flat_map(each => each.finding.cells) {
+      place = cell.entry?.place else panic("a confirmed claim has its cells")
+      expect verdicts("{sentence}.", without_cell(place)) == [:unchecked]
+    }
+  }
+}
+
+const fragments: List<Text> = [
+  "Revenue", "churn", "Retail", "Group", "rose", "up", "growth", "doubled", "ahead of", "budget",
+  "was", "to", "of", "by", "in", "on", "from", "than", "since", "5%", "£2m", "(4%)", "-3", "two",
+  "third", "straight", "quarter", "in a row", "record", "highest", "high", "ever", "division",
+  "fastest-growing", "ranked", "Q1", "2025", "last year", "over", "and", "but", "driven by", ",",
+  ":", ".", "\n\n", "\n# ", "\n- ",
+]
+
+test "no jumble of known words stops the checker" (picks: List<u8>) {
+  report = picks.map(pick => fragments[Int(pick) % fragments.size]).join(" ")
+  for review in reviews(report) { expect not review.claims.is_empty() }
+}
+
+test "no text stops the checker" (report: Text, row: Text) {
+  _ = reviews(report, "{samples.table_text}\nProfit,Retail,actual,{row}") catch sheets.Mistake(_) {
+    reviews(report)
+  }
 }
