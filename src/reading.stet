@@ -73,6 +73,9 @@ pub fn read_sentence(
     parsed = all_parsed[at]
     stated = parsed.named.over(carried.stated)
     rival = later[at].over(earlier_topic)
+
+    // In "profit rose, driven by growth in Online", what grew needn't be the profit.
+    if clause.is_aside { carried.measure = none }
     frame = Frame { sentence, parsed, carried, setting, stated, rival, caveat }
     for phrase in parsed.phrases {
       meaning = frame.meaning(phrase) catch e { Meaning.unclear(e.why) }

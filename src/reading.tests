@@ -37,7 +37,9 @@ test "an unclear measure is never guessed" {
   expect outline("Sales and profit rose.") == `(the measure is unclear: it names "Sales", "profit")`
   expect outline("Sales rose and morale improved.")
     == "[Group Revenue Q3 2026 earlier(1)](the measure is unclear: it names none from the glossary)"
-  expect outline("Sales rose, led by Online, up 9%.").ends_with("it names none from the glossary)")
+  expect outline(
+    each("Sales rose, led by Online, up 9%.", "Profit rose, driven by growth in Online.")
+  ).ends_with("it names none from the glossary)")
 }
 
 test "words that may reach another clause put it in doubt" {
