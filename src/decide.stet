@@ -1,5 +1,5 @@
 // The decisions behind every verdict, as pure functions on exact numbers.
-import ./exact { Fraction, Printed, is_less, prints_as }
+import ./exact { Fraction, Printed, is_less, is_ratio, prints_as }
 import ./glossary { Better }
 import ./statements { Bound, Direction, Relation }
 import ./units { Notation, Unit }
@@ -98,8 +98,33 @@ pub fn level_in(notation: Notation, unit: Unit, value: Fraction) -> Fraction? {
   value.shifted(try amount_shift(notation, unit))
 }
 
+// The distance between two figures, times both their bottoms.
+spec fn scaled_gap(a: Fraction, b: Fraction) -> Int {
+  difference = a.top.value() * b.bottom.value() - b.top.value() * a.bottom.value()
+  max(difference, -difference)
+}
+
 // The size of a change, without its sign, as a sentence with this notation counts it.
 pub fn change_in(notation: Notation, unit: Unit, now: Fraction, base: Fraction) -> Fraction {
+  // A percent is always a share of the base, even for a rate.
+  claim if notation is :percent {
+    succeeds == (base.top.value() > 0)
+      and if succeeds {
+        is_ratio(result, 100 * scaled_gap(now, base), now.bottom.value() * base.top.value())
+      }
+  }
+
+  // Points are always a plain difference, and only a rate has percentage or basis points.
+  claim if notation is :percentage_points | :basis_points { succeeds == (unit is :rate) }
+  claim if unit is :rate and notation is :percentage_points | :amount("points", 0) {
+    succeeds and is_ratio(result, scaled_gap(now, base), now.bottom.value() * base.bottom.value())
+  }
+
+  claim if unit is :rate and notation is :basis_points {
+    succeeds
+      and is_ratio(result, 100 * scaled_gap(now, base), now.bottom.value() * base.bottom.value())
+  }
+
   gap = now.minus(base).abs()
   match (notation, unit) {
     (:percent, _) => gap.percent_of(base) else fail Mismatch.no_base
@@ -115,7 +140,29 @@ pub fn has_place(value: Fraction, side: Side, rivals: [Fraction], place: Int) ->
   claim result
     == (rivals.count(rival => lies_beyond(rival, side, value)) == place - 1
       and every rival in rivals { is_less(rival, value) or is_less(value, rival) })
+  claim if result and place == 1 {
+    every rival in rivals { lies_beyond(value, side, rival) }
+  }
 
   rivals.count(rival => is_beyond(rival, side, value)) + 1 == place
     and rivals.all(rival => rival.compare(value) != 0)
+}
+
+// No two figures can both be confirmed as the best.
+pub proof fn first_place_is_unshared(
+  a: Fraction,
+  b: Fraction,
+  side: Side,
+  a_rivals: [Fraction],
+  b_rivals: [Fraction],
+) {
+  require a_rivals.has(b), b_rivals.has(a)
+
+  claim not (has_place(a, side, a_rivals, 1) and has_place(b, side, b_rivals, 1))
+}
+
+// However the glossary is set, one change is never both an improvement and a worsening.
+pub proof fn no_change_is_both_better_and_worse(now: Fraction, base: Fraction, better: Better) {
+  claim not (relates(now, :moved(:better), base, better) == true
+    and relates(now, :moved(:worse), base, better) == true)
 }

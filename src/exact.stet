@@ -19,6 +19,11 @@ pub spec fn prints_as(x: Fraction, printed: Printed) -> Bool {
   if x.top.value() < 0 { -bottom < gap <= bottom } else { -bottom <= gap < bottom }
 }
 
+// Whether `x` equals `top / bottom`.
+pub spec fn is_ratio(x: Fraction, top: Int, bottom: Int) -> Bool {
+  x.top.value() * bottom == top * x.bottom.value()
+}
+
 fn power_of_ten(exponent: Size) -> Integer { Integer.from_int(10).pow(exponent) }
 
 pub fn Fraction.whole(n: Int) -> Fraction {
@@ -68,7 +73,11 @@ pub fn Fraction.rounds_to(self, printed: Printed) -> Bool {
   @rounded(printed.places).digits.compare(printed.digits) == 0
 }
 
-pub fn Printed.value(self) -> Fraction { Fraction { top: @digits, bottom: power_of_ten(@places) } }
+pub fn Printed.value(self) -> Fraction {
+  claim is_ratio(result, @digits.value(), big.power(10, @places))
+
+  Fraction { top: @digits, bottom: power_of_ten(@places) }
+}
 
 pub fn Printed.negated(self) -> Printed { Printed { digits: @digits.neg(), places: @places } }
 

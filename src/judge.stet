@@ -5,6 +5,7 @@ import ./decide { Side }
 import ./exact { Fraction }
 import ./figures { Cell, Figures, Series }
 import ./findings { Finding }
+import ./glossary { Measure }
 import ./statements { Comparison, Extent, Place, Reference, Statement, Streak, Subject, Window }
 import ./wording
 
@@ -57,7 +58,28 @@ fn judge_level(subject: Subject, extent: Extent, at: Reference?, tables: Figures
   Finding.decided(holds, shows, [cell])
 }
 
+// Whether the figures went the way that a comparison says, and by as much.
+fn is_borne_out(comparison: Comparison, measure: Measure, now: Fraction, base: Fraction) -> Bool {
+  if decide.relates(now, comparison.relation, base, measure.better) != true { return false }
+  extent = comparison.extent else return true
+  size = decide.change_in(extent.quantity.notation, measure.unit, now, base) catch _ {
+    return false
+  }
+
+  decide.fits(size, extent.bound, extent.quantity.number)
+}
+
 fn judge_comparison(subject: Subject, comparison: Comparison, tables: Figures) -> Finding {
+  spec base_entry = reference_cell(subject, comparison.reference, tables).entry
+  spec now_entry = own_cell(subject, tables).entry
+  claim if base_entry is none or now_entry is none { result.verdict is :unchecked }
+  claim if base_entry is some(base)
+      and now_entry is some(now)
+      and result.verdict is not :unchecked {
+    (result.verdict is :confirmed)
+      == is_borne_out(comparison, subject.measure, now.number.value(), base.number.value())
+  }
+
   cells = [reference_cell(subject, comparison.reference, tables), own_cell(subject, tables)]
   (some(base), some(now)) = (cells[0].entry, cells[1].entry) else return Finding.missing(cells)
   (base_value, now_value) = (base.number.value(), now.number.value())
@@ -115,6 +137,13 @@ fn streak_cells(subject: Subject, streak: Streak, steps: Int, tables: Figures) -
 }
 
 fn judge_streak(subject: Subject, streak: Streak, tables: Figures) -> Finding {
+  // Every step holds, and so has both its cells. An exact run is known to go no further.
+  claim if result.verdict is :confirmed {
+    (every back in 0..streak.run.count { step_holds(subject, streak, back, tables) == true })
+      and (not streak.run.is_exact
+        or step_holds(subject, streak, streak.run.count, tables) == false)
+  }
+
   count = streak.run.count
   claimed_cells = streak_cells(subject, streak, count, tables)
   if claimed_cells.any(cell => cell.entry is none) { return Finding.missing(claimed_cells) }
@@ -123,7 +152,13 @@ fn judge_streak(subject: Subject, streak: Streak, tables: Figures) -> Finding {
   }
 
   var length = 0
-  while step_holds(subject, streak, length, tables) == true { length += 1 }
+  while step_holds(subject, streak, length, tables) == true {
+    invariant length >= 0
+      and every back in 0..length { step_holds(subject, streak, back, tables) == true }
+
+    length += 1
+  }
+
   is_start_known = step_holds(subject, streak, length, tables) is not none
   shows = wording.run(subject, streak, length, is_start_known)
   if length < count { return Finding.decided(false, shows, claimed_cells) }

@@ -18,6 +18,9 @@ pub fn render(file: Str, reviews: [Review], shows_all: Bool) -> Text {
 }
 
 fn listed(reviews: [Review], shows_all: Bool) -> List<Review> {
+  // Only a confirmed sentence is ever left out.
+  claim every review in reviews { review.verdict() is :confirmed or result.has(review) }
+
   var found = with_verdict(reviews, :unsupported) + with_verdict(reviews, :unchecked)
   if shows_all { found += with_verdict(reviews, :confirmed) }
   found

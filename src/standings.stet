@@ -3,6 +3,11 @@ part of judge
 
 // Returns none if any cell is missing.
 fn values_of(cells: [Cell]) -> List<Fraction>? {
+  claim (result is none) == cells.any(cell => cell.entry is none)
+  claim if result is some(values) {
+    values.size == cells.size and every at in 0..cells.size { values[at] == value_of(cells[at]) }
+  }
+
   if cells.any(cell => cell.entry is none) { return none }
   cells.map(value_of)
 }
@@ -25,12 +30,36 @@ fn reach(subject: Subject, window: Window, tables: Figures) -> Int {
   }
 }
 
-fn judge_record(subject: Subject, place: Place, window: Window, tables: Figures) -> Finding {
-  earlier = reach(subject, window, tables)
-  cells = List.filled_by(
+// The subject's cell and the `earlier` ones before it, oldest first.
+fn history(subject: Subject, earlier: Int, tables: Figures) -> List<Cell> {
+  claim result.size == earlier + 1
+  claim every at in 0..result.size {
+    result[at] == tables.cell(actuals(subject), subject.period.back(earlier - at))
+  }
+
+  List.filled_by(
     earlier + 1,
     at => tables.cell(actuals(subject), subject.period.back(earlier - at)),
   )
+}
+
+// Whether the cell at `own` is strictly better than every other.
+spec fn stands_first(cells: [Cell], own: Int, side: Side) -> Bool {
+  every at in 0..cells.size {
+    at == own or decide.lies_beyond(value_of(cells[own]), side, value_of(cells[at]))
+  }
+}
+
+fn judge_record(subject: Subject, place: Place, window: Window, tables: Figures) -> Finding {
+  spec covered = history(subject, reach(subject, window, tables), tables)
+  claim result.verdict is :unchecked or every cell in covered { cell.entry is not none }
+  claim if result.verdict is :confirmed and place.number == 1 and window is not :since(_) {
+    decide.side_of(place.direction, subject.measure.better) is some(side)
+      and stands_first(covered, covered.size - 1, side)
+  }
+
+  earlier = reach(subject, window, tables)
+  cells = history(subject, earlier, tables)
   values = values_of(cells) else return Finding.missing(cells)
   side = decide.side_of(place.direction, subject.measure.better)
     else return Finding.unchecked(wording.no_preference(subject), [cells[earlier]])
@@ -80,6 +109,13 @@ fn with_peers(subject: Subject, tables: Figures) -> List<Subject> {
 const no_peers = "the tables have no other division to rank it against"
 
 fn judge_ranking(subject: Subject, place: Place, tables: Figures) -> Finding {
+  spec ranked = with_peers(subject, tables).map(each => own_cell(each, tables))
+  claim result.verdict is :unchecked or every cell in ranked { cell.entry is not none }
+  claim if result.verdict is :confirmed and place.number == 1 {
+    decide.side_of(place.direction, subject.measure.better) is some(side)
+      and stands_first(ranked, 0, side)
+  }
+
   cells = with_peers(subject, tables).map(each => own_cell(each, tables))
   values = values_of(cells) else return Finding.missing(cells)
   if cells.size == 1 { return Finding.unchecked(no_peers, cells) }
