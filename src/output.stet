@@ -71,7 +71,7 @@ fn cell_row(cell: Cell) -> List<Text> {
 fn summary(reviews: [Review]) -> Text {
   if reviews.is_empty() { return "No claims were found, so nothing was checked.\n" }
   counts = [Verdict.unsupported, :unchecked, :confirmed].map(
-    verdict => "{reviews.count(review => review.verdict() == verdict)} {verdict.name}"
+    verdict => "{reviews.count(review => review.verdict() == verdict).with_commas()} {verdict.name}"
   )
   "{reviews.size.with_noun("sentence", "sentences")} with claims: {counts.join(", ")}.\n"
 }

@@ -348,10 +348,13 @@ fn Frame.rival_baseline(self) -> Baseline? {
   if @parsed.measures.is_empty() and not @carried.ends_on_change { none } else { @setting.baseline }
 }
 
-// Words that are side by side are quoted together.
+const max_quoted_words = 8
+
+// Words that are side by side are quoted together. Each claim repeats the quote, so it's kept
+// short.
 fn Frame.quote(self, words: [Word]) -> Text {
   var text = "\""
-  for at, word in words {
+  for at, word in words.first_items(max_quoted_words) {
     if at > 0 {
       gap = @sentence.slice(words[at - 1].end, word.start)
       text += if gap is some(between) and between.size <= 1 { between } else { "\", \"" }
@@ -360,5 +363,5 @@ fn Frame.quote(self, words: [Word]) -> Text {
     text += @sentence[word.start..word.end]
   }
 
-  text + "\""
+  text + if words.size > max_quoted_words { "…\"" } else { "\"" }
 }

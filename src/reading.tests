@@ -68,6 +68,11 @@ test "words that end one clause may not be meant for the next" {
     .ends_with("[Retail Revenue Q3 2026 earlier(4)]")
 }
 
+test "a long run of unknown words is quoted in part" {
+  expect outline("Sales rose {"x ".repeat(50)}")
+    == `(the checker can't account for "x x x x x x x x…")`
+}
+
 test "periods of different lengths aren't compared" {
   expect outline("Annual sales rose and costs fell.")
     == "(it speaks of a year, and its period is Q3 2026)".repeat(2)
