@@ -278,6 +278,14 @@ test "nothing is confirmed under a heading that may change its meaning" {
     == [:unchecked, :confirmed]
 }
 
+test "a heading that may be an unknown division isn't taken for the group" {
+  heading = each("## North America", "## Retail Europe", "In Asia:")
+  expect verdicts("{heading}\n\n- Sales rose.\n- Group sales rose.") == [:unchecked, :confirmed]
+  expect verdicts("## Asia\n\n### Highlights\n\nSales rose.") == [:unchecked]
+  expect verdicts("## {each("1. Executive summary", "Retail: key figures")}\n\nSales rose.")
+    == [:confirmed]
+}
+
 test "a sentence is in doubt if its paragraph has turned to something else" {
   opening = each("Online did well.", "Q2 was hard.", "- Online did well.\n-")
   expect verdicts("{opening} Sales rose.") == [:unchecked]

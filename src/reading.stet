@@ -16,7 +16,8 @@ pub data Setting {
   division: Text,
   period: Period,
   baseline: Baseline,
-  unclear_heading: Text? = none,
+  unclear_heading: Text? = none,  // Puts every claim in doubt.
+  unknown_heading: Text? = none,  // May name a division that the tables lack.
 }
 
 // A doubtful claim keeps its likeliest reading, so that its cells can still be shown.
@@ -295,6 +296,10 @@ fn Frame.doubt(self, phrase: Phrase) -> Text? {
   // In "sales rose 5%, the highest ever", it may be the 5% that's highest.
   if phrase.form is :place(_, _) and @parsed.measures.is_empty() and @carried.ends_on_change {
     return "it could be about the figure or about its change"
+  }
+
+  if @stated.division is none and @setting.unknown_heading is some(heading) {
+    return "it names no division, and \"{heading}\" may be one that the tables lack"
   }
 
   if @rival_division() is some(other) and other != @division() {

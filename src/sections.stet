@@ -1,8 +1,10 @@
 // Follows a report's headings, which may give a division, a period or a baseline to all below them.
+import ./clauses
 import ./lexicon { Word }
 import ./periods
 import ./phrases
 import ./reading { Setting }
+import ./tokens
 
 data Section { level: Int, setting: Setting }
 pub type Outline { whole: Setting, open: List<Section> = [] }
@@ -31,6 +33,13 @@ pub fn Outline.enter(edit self, level: Int, heading: Str, words: [Word]) {
     division: named.division else outer.division,
     period,
     baseline: named.baseline else outer.baseline,
+    unknown_heading: if may_name_a_division(heading, words) {
+      heading
+    } else if named.division is none {
+      outer.unknown_heading
+    } else {
+      none
+    },
     unclear_heading: if is_unclear(heading, words, named, period) {
       heading
     } else {
@@ -51,4 +60,26 @@ fn is_unclear(heading: Str, words: [Word], named: phrases.Scope, period: periods
     :span(length) => length != period.length
     else => false
   })
+}
+
+const max_name_words = 3
+
+const everyday_headings: List<Text> = [
+  "analysis", "appendix", "background", "board", "ceo", "cfo", "chair", "chief", "commentary",
+  "conclusion", "conclusions", "customer", "customers", "divisional", "divisions", "executive",
+  "figures", "finance", "financial", "financials", "headlines", "highlights", "introduction", "key",
+  "kpis", "metrics", "operating", "operational", "operations", "overview", "people", "performance",
+  "points", "profitability", "progress", "report", "results", "review", "short", "statement",
+  "summary", "trading", "update",
+]
+
+// Sales under "North America" mustn't be taken for the group's because its table was left out.
+fn may_name_a_division(heading: Str, words: [Word]) -> Bool {
+  names = words
+    .filter(word => word.term is :unknown)
+    .map(word => tokens.key(heading[word.start..word.end]))
+  names.size <= max_name_words
+    and names.any(name => not everyday_headings.has(name) and name.bytes.any(b => b.is_letter()))
+    and not heading.ends_with("?")
+    and not clauses.asserts(words.map(word => word.term))
 }
