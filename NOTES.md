@@ -9,6 +9,8 @@ The spec is a short brief. These are the readings that the program takes, and th
 - **Is a claim with a missing period unchecked even if the other periods refute it?** Yes, as the spec says.
 - **Whose printed precision counts?** The sentence's. Cells are taken as exact, so 12.43 is above a budget of 12.4, and "flat" and "in line with" need equal cells.
 - **Are costs "ahead of budget" when they're higher or lower?** Whichever the glossary calls better.
+- **What is "a record quarter" for a measure where lower is better?** Unclear, so unchecked. "Record low" and "best ever" are checked.
+- **Who is a division ranked against?** Every division in any table, so one that has no figure for the measure leaves the ranking unchecked.
 
 ## Rules that must always hold
 1. A claim is confirmed only if the figures bear it out, and a sentence only if all its claims are.
@@ -17,3 +19,34 @@ The spec is a short brief. These are the readings that the program takes, and th
 4. A number in the text is right only if the exact figure rounds to it, at the precision that it's printed with.
 5. Whether a fall is an improvement is the glossary's decision alone.
 6. I see every unsupported sentence, beside its cells and what they show.
+
+## Other rules
+### Numbers
+- An exact half rounds away from zero.
+- "About 5%" gets no slack. "Nearly 5%" and "just over 5%" have to round to 5, from that side. "Doubled" is "rose 100%", and "halved" is "fell 50%".
+- "Margin rose 2%" is a relative change. Percentage points of a measure that isn't a rate are unsupported.
+- A percent change from zero or a loss is unchecked, and so is an amount in another currency, or a bare number for a table in £m.
+- A figure with more than 5,000 digits isn't read as a number.
+
+### Phrases
+- "Above", "below", "over", "under" and "exceeded" are literal. "Ahead of", "behind", "beat", "missed" and "met" follow the glossary.
+- A tie is neither a record nor a place in a ranking.
+- "Highest since Q1" also says that Q1 was at least as high. "Highest in two years" covers eight quarters, including the current one.
+- "For three quarters in a row" is true of a longer run too.
+- Divisions' growth is ranked by percent change, and not for rates. A division that didn't grow is never the fastest- or slowest-growing.
+- A claim about a change itself, such as "record growth" or "growth improved", is unchecked.
+
+### What a sentence is about
+- The measure has to be named in the sentence. The division and period come from the sentence, then its headings, and then are the group and `--period`.
+- A period without a year is the latest one that has ended. FY26 and 2026 are the same label. "Last year" is the same period a year earlier.
+- A sentence that names no division or period is unchecked if its paragraph or list has turned to another one.
+- Words that end one clause leave its neighbors unchecked if they might apply to them too, as in "sales rose and costs fell in Retail".
+- A word such as "not", "expect" or "like-for-like" leaves its whole sentence unchecked, or in a heading its whole section.
+- Under a short heading that may be a division that the tables lack, such as "Asia", a sentence has to name its division.
+- An explanation, such as "driven by pricing", is ignored unless it makes a claim of its own.
+- A line of up to four words with no closing punctuation is a heading, and a paragraph that ends in a colon is one for what follows. The title sets only a division, and only if it begins with one.
+
+### Tables
+- Nothing is summed or derived: the group and each length of period need their own figures. Budget, plan, target and forecast never stand in for each other.
+- A blank, a dash, n/a or tbc is missing. A number in parentheses is negative.
+- The run stops at a row that isn't in the glossary, a cell that isn't a figure in its unit, or two tables that disagree.

@@ -102,3 +102,25 @@ test "a reader that goes away ends the tool with 141" with scenarios {
     expect process.wait_for_exit(1m) == 141
   })
 }
+
+const example_report: [u8] = embed "../example/report.md"
+const example_glossary: [u8] = embed "../example/glossary.csv"
+const example_figures: [u8] = embed "../example/figures.csv"
+
+test "the README's example" with scenarios {
+  with_report("", () => {
+    write_file("r.md", example_report)
+    write_file("g.csv", example_glossary)
+    write_file("t.csv", example_figures)
+    result = run_command(arguments)
+    expect result.exit_code == 1
+    expect result.stdout.lines()
+        .filter(line => line.starts_with("r.md") or line.contains("with claims"))
+      == [
+        "r.md:6: UNSUPPORTED",
+        "r.md:6: UNSUPPORTED",
+        "r.md:12: UNCHECKED",
+        "7 sentences with claims: 2 unsupported, 1 unchecked, 4 confirmed.",
+      ]
+  })
+}
