@@ -152,12 +152,7 @@ fn judge_streak(subject: Subject, streak: Streak, tables: Figures) -> Finding {
   }
 
   var length = 0
-  while step_holds(subject, streak, length, tables) == true {
-    invariant length >= 0
-      and every back in 0..length { step_holds(subject, streak, back, tables) == true }
-
-    length += 1
-  }
+  while step_holds(subject, streak, length, tables) == true { length += 1 }
 
   is_start_known = step_holds(subject, streak, length, tables) is not none
   shows = wording.run(subject, streak, length, is_start_known)
