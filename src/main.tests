@@ -124,3 +124,83 @@ test "the README's example" with scenarios {
       ]
   })
 }
+
+// A business whose revenue, EBITDA and churn all fell in the quarter.
+fn with_falling_figures(report: Str, scene: fn()) {
+  with_report(report, () => {
+    write_file(
+      "g.csv",
+      """
+        measure,aliases,unit,better
+        Revenue,sales,£m,higher
+        EBITDA,,£m,higher
+        Churn,,%,lower
+        """,
+    )
+    write_file(
+      "t.csv",
+      """
+        measure,division,basis,Q1 2026,Q2 2026,Q3 2026
+        Revenue,Group,actual,28.0,30.0,28.5
+        EBITDA,Group,actual,11.8,12.6,12.4
+        Churn,Group,actual,5.1,5.0,4.6
+        Revenue,Retail,actual,20.0,20.0,18.0
+        Revenue,Online,actual,8.0,10.0,10.5
+        """,
+    )
+    scene()
+  })
+}
+
+fn without_measure(line: Int, sentence: Str, phrase: Str) -> Text {
+  "r.md:{line}: UNCHECKED\n  {sentence}\n"
+    + "  - \"{phrase}\" is unchecked: the measure is unclear: it names none from the glossary.\n\n"
+}
+
+test "a record with no measure is listed" with scenarios {
+  best = "It was the best quarter since Q1 2025."
+  highest = "This is the highest level in two years."
+  with_falling_figures("EBITDA was £12.4m. {best} {highest}\n", () => {
+    expect run_command(arguments) == CommandResult {
+      exit_code: 3,
+      stdout: without_measure(1, best, "best quarter since Q1 2025")
+        + without_measure(1, highest, "highest level in two years")
+        + "3 sentences with claims: 0 unsupported, 2 unchecked, 1 confirmed.\n",
+    }
+  })
+}
+
+test "a ranking with no measure is listed" with scenarios {
+  report = "# Board report\n\n## Online\n\nSales rose 5%. It is our largest division.\n\nIt ranked first.\n"
+  with_falling_figures(report, () => {
+    expect run_command(arguments) == CommandResult {
+      exit_code: 3,
+      stdout: without_measure(5, "It is our largest division.", "largest division")
+        + without_measure(7, "It ranked first.", "ranked first")
+        + "3 sentences with claims: 0 unsupported, 2 unchecked, 1 confirmed.\n",
+    }
+  })
+}
+
+test "an everyday word that makes a claim is listed" with scenarios {
+  report = "This was our strongest quarter.\n\nBookings were flat.\n\nOrders were down.\n"
+  with_falling_figures(report, () => {
+    expect run_command(arguments) == CommandResult {
+      exit_code: 3,
+      stdout: without_measure(1, "This was our strongest quarter.", "strongest")
+        + without_measure(3, "Bookings were flat.", "flat")
+        + without_measure(5, "Orders were down.", "down")
+        + "3 sentences with claims: 0 unsupported, 3 unchecked, 0 confirmed.\n",
+    }
+  })
+}
+
+test "an everyday word that makes no claim isn't listed" with scenarios {
+  report = "Safety is our top priority. We did our best. The board signed up to the code. "
+    + "The largest risk is cyber. We moved to a flat structure. EBITDA was £12.4m.\n"
+  with_falling_figures(report, () => {
+    expect run_command(arguments) == CommandResult {
+      stdout: "1 sentence with claims: 0 unsupported, 0 unchecked, 1 confirmed.\n",
+    }
+  })
+}
