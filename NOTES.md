@@ -11,6 +11,8 @@ The spec is a short brief. These are the readings that the program takes, and th
 - **Are costs "ahead of budget" when they're higher or lower?** Whichever the glossary calls better.
 - **What is "a record quarter" for a measure where lower is better?** Unclear, so unchecked. "Record low" and "best ever" are checked.
 - **Who is a division ranked against?** Every division in any table, so one that has no figure for the measure leaves the ranking unchecked.
+- **Is "the highest order intake since Q1" a claim, if the glossary lacks that measure?** It isn't noticed, since the span doesn't come next. Looking further would also list "safety has been our top priority since Q1".
+- **Are "growth", "an increase" and "of £5m" claims with no measure?** Yes, since the rule for everyday words doesn't name them. So "our growth strategy" and "a donation of £5,000" are listed.
 
 ## Rules that must always hold
 1. A claim is confirmed only if the figures bear it out, and a sentence only if all its claims are.
@@ -19,6 +21,7 @@ The spec is a short brief. These are the readings that the program takes, and th
 4. A number in the text is right only if the exact figure rounds to it, at the precision that it's printed with.
 5. Whether a fall is an improvement is the glossary's decision alone.
 6. I see every unsupported sentence, beside its cells and what they show.
+7. A sentence that uses one of the checker's phrases is either confirmed from the figures or on my list. Taking the measure's name out never makes it vanish, within the limit that README.md gives.
 
 ## Other rules
 ### Numbers
@@ -39,7 +42,7 @@ The spec is a short brief. These are the readings that the program takes, and th
 ### What a sentence is about
 - The measure has to be named in the sentence. The division and period come from the sentence, then its headings, and then are the group and `--period`.
 - A period without a year is the latest one that has ended. FY26 and 2026 are the same label. "Last year" is the same period a year earlier.
-- A sentence that names no division or period is unchecked if its paragraph or list has turned to another one.
+- A sentence that names no division or period is unchecked if its paragraph or list has turned to another one. A claim with no measure can turn it too, as "it was our best year" does.
 - Words that end one clause leave its neighbors unchecked if they might apply to them too, as in "sales rose and costs fell in Retail".
 - A word such as "not", "expect" or "like-for-like" leaves its whole sentence unchecked, or in a heading its whole section.
 - Under a short heading that may be a division that the tables lack, such as "Asia", a sentence has to name its division.

@@ -36,6 +36,13 @@ src/vocabulary.stet has every word. A claim with a word that the checker can't p
 | Records | record quarter, all-time low, second-best ever, highest since Q1 2025, a two-year high |
 | Rankings | largest division by revenue, lowest churn of any division, ranked second, fastest-growing division |
 
+Each of these is a claim even if its sentence names no measure, and is then unchecked. But some words are everyday English too. If nothing else in the sentence points to the figures, such as a measure or a division, this is the limit of what's noticed:
+
+- "Best", "highest", "largest" and their like are claims if what comes next is a length of period ("quarter"), "division" or a synonym, or a span ("since Q1", "in two years"). So is "ranked" with a place. Words such as "level" and "the" are skipped, but "our top priority" isn't noticed, and nor is "the highest order intake since Q1".
+- "Up", "down", "flat", "higher", "lower" and their like are claims straight after "is", "are", "was", "were" or "been", or with only an adverb from the vocabulary between, such as "slightly". So "the lease is up for renewal" is listed, and "orders were broadly flat" isn't.
+- A number with no unit isn't taken for a figure if it reads as a date or as a count of something else, as in "the end of 2027", "one of our aims" or "to 3 new sites". In digits after a word such as "was", it always is.
+- Words that have no test, such as "stable" and "recovered", aren't noticed, and nor is "met" with a period, as in "the board met last month".
+
 ## How sure you can be
 These are proved, for any figures:
 

@@ -516,6 +516,8 @@ test "a span, a place or a figure is noticed in its other usual forms" {
     "It was the lowest in over two years.",
     "It was the best in the last five quarters.",
     "It was the strongest since the merger.",
+    "This was our best half.",
+    "It was the highest in a decade.",
     "These were our best six months.",
     "Our top team had its best quarter.",
     "Orders were also sharply lower.",

@@ -4,6 +4,7 @@ import ./clauses
 import ./figures
 import ./glossary { Measure }
 import ./lexicon { Word }
+import ./noticing
 import ./periods { Period }
 import ./phrases { Counterpart, Field, Parsed, Phrase, Scope }
 import ./statements {
@@ -25,6 +26,8 @@ pub type Meaning = clear(Statement) | doubtful(Statement, why: Text) | unclear(w
 pub data Claim { words: Text, meaning: Meaning }
 
 data Unclear { why: Text }
+
+const no_measure = "the measure is unclear: it names none from the glossary"
 
 // What the clauses so far hand on to the next.
 data Carried {
@@ -56,7 +59,8 @@ pub fn read_sentence(
 ) -> List<Claim> {
   parts = clauses.split(words)
   all_parsed = parts.map(clause => phrases.parse(clause.words))
-  has_claims = is_about_figures(words.map(word => word.term))
+  has_claims =
+    is_about_figures(words.map(word => word.term)) or noticing.makes_a_claim(sentence, words)
   earlier_topic = copy topic
   for at, clause in parts {
     if clause.is_aside { continue }
@@ -93,7 +97,13 @@ pub fn read_sentence(
     carried = if clause.is_aside { frame.after_aside() } else { frame.after_main_clause() }
   }
 
-  claims
+  if not claims.is_empty() { return claims }
+
+  // With no measure before it, a phrase such as "(last year: £96m)" is cut up between clauses.
+  phrases.parse(words).phrases.map(phrase => Claim {
+    words: sentence[phrase.start..phrase.end],
+    meaning: :unclear(no_measure),
+  })
 }
 
 fn is_claim_like(terms: [Term]) -> Bool {
@@ -104,7 +114,8 @@ fn is_claim_like(terms: [Term]) -> Bool {
       and terms.any(term => term is :quantity(_) | :planned(_)))
 }
 
-// Words such as "up" and "behind" are everywhere, so something else has to point to the figures.
+// Words such as "up" and "behind" are everywhere, but make a claim if something else in the
+// sentence points to the figures.
 fn is_about_figures(terms: [Term]) -> Bool {
   is_claim_like(terms) and terms.any(term => match term {
     :measure(_) | :ambiguous(_) | :planned(_) | :earlier(_) | :baseline(_) => true
@@ -192,7 +203,7 @@ fn Frame.measure(self) -> Measure {
     }
     // A word that the checker doesn't know may be this clause's own measure.
     [] if @parsed.named.strays.is_empty() and @carried.measure is some(measure) => measure
-    [] => fail Unclear { why: "the measure is unclear: it names none from the glossary" }
+    [] => fail Unclear { why: no_measure }
     else => fail Unclear { why: "the measure is unclear: it names {@quote(@parsed.measures)}" }
   }
 }

@@ -14,6 +14,7 @@ pub type Term =
   | division(Text)
   | period(periods.Name)
   | span(Length)  // says how long the claim's period is
+  | other_span    // can't be checked, since "a year" may mean "per year", and "half" a fraction
   | quantity(Quantity)
   | restated(Quantity)  // in parentheses after another, as in "£2m (4%)"
   | ordinal(Count)
@@ -49,6 +50,13 @@ pub type Term =
   | unknown
 
 pub type Link = was | at | of | to | by | during | on | from | against | since
+
+pub const forms_of_be: List<Text> = ["is", "are", "was", "were", "been"]
+
+pub const adverbs: List<Text> = [
+  "also", "however", "meanwhile", "sharply", "slightly", "strongly", "modestly", "marginally",
+  "significantly", "comfortably", "well", "pleasingly", "mainly",
+]
 
 // Commas divide each entry's spellings. A word may only be a filler if dropping it can't change
 // which figure is meant. That rules out "new", "net", "almost" and "broadly", among others.
@@ -140,6 +148,7 @@ pub const entries: List<(Text, Term)> = [
   ("quarter, quarters, quarterly, over the quarter", :span(:quarter)),
   ("half year, half years, half yearly", :span(:half)),
   ("year, years, annual, full year", :span(:year)),
+  ("a month, a quarter, a year, half, week, weeks, decade, decades", :other_span),
 
   ("about, around, approximately, approx, roughly, some, ~", :bound(:exactly)),
   ("more than, over, in excess of", :bound(:more_than)),
@@ -148,9 +157,10 @@ pub const entries: List<(Text, Term)> = [
   ("just over", :bound(:just_over)),
   ("nearly, almost, just under", :bound(:just_under)),
 
+  (forms_of_be.join(", "), :link(:was)),
   (
-    "is, are, was, were, been, reached, reaching, hit, totalled, totaled, came in, came to, stood, "
-      + "stands, ended at, finished at",
+    "reached, reaching, hit, totalled, totaled, came in, came to, stood, stands, ended at, "
+      + "finished at",
     :link(:was),
   ),
   ("at", :link(:at)),
@@ -180,12 +190,11 @@ pub const entries: List<(Text, Term)> = [
       + "year to date, ytd, annualised, annualized",
     :caveat,
   ),
+  (adverbs.join(", "), :filler),
   (
-    "the, a, an, our, its, their, we, it, this, that, which, has, have, had, also, however, "
-      + "meanwhile, posted, recorded, reported, delivered, saw, showed, marking, making, "
-      + "sharply, slightly, strongly, modestly, marginally, significantly, comfortably, well, "
-      + "strong, sharp, slight, modest, healthy, solid, pleasingly, mainly, "
-      + "period, level, levels",
+    "the, a, an, our, its, their, we, it, this, that, which, has, have, had, "
+      + "posted, recorded, reported, delivered, saw, showed, marking, making, "
+      + "strong, sharp, slight, modest, healthy, solid, period, level, levels",
     :filler,
   ),
 
@@ -196,5 +205,5 @@ pub const entries: List<(Text, Term)> = [
   ),
 
   // These are listed so that their parts aren't taken for the terms above.
-  ("a month, a quarter, a year, set up, follow up, track record", :unknown),
+  ("set up, follow up, track record", :unknown),
 ]
