@@ -547,3 +547,118 @@ test "everyday English stays off the list" {
 
   expect verdicts(sentence) == []
 }
+
+// Checks sizes with a minus sign against plain arithmetic. The budget equals the quarter before.
+fn expect_signed_sizes(before: Tenths, now: Tenths, places: Places) {
+  (was, is_now) = (decimal(before, 1), decimal(now, 1))
+  rows = ["Churn", "Revenue"].map(name => "\n{name},actual,{was},{is_now}\n{name},budget,,{was}")
+  table = "measure,basis,Q2 2026,Q3 2026{rows.join("")}"
+
+  gap = (now - before).abs() * 10.pow(places)
+  (percent, difference) = ((200 * gap + before) / (2 * before), (gap + 5) / 10)
+  for (form, size, digits) in [
+    ("Churn growth was @", "#%", percent),
+    ("Churn was down @ on budget", "#%", percent),
+    ("Churn rose by about @", "# percentage points", difference),
+    ("Revenue fell @", "£#m", difference),
+    ("Revenue was @ higher than budget", "£#m", difference),
+  ] {
+    for claimed in Set.of([0, max(digits - 1, 0), digits, digits + 1, percent, difference]) {
+      sentence = form.replace("@", "-{size.replace("#", decimal(claimed, places))}")
+      review = reviews("{sentence}.", table)[0]
+      is_true = now < before and claimed == digits
+      expect review.verdict() == if is_true { Verdict.confirmed } else { :unsupported }
+      expect review.claims[0].finding.shows.cut_text("terms, that's ").1
+        == if now < before and not is_true {
+          "-{size.replace("#", decimal(digits, places))}"
+        } else {
+          none
+        }
+    }
+  }
+}
+
+test "a size with a minus sign is true only of a fall of that size" (
+  before: Tenths,
+  now: Tenths,
+  places: Places,
+) {
+  expect_signed_sizes(before, now, places)
+}
+
+test "a minus sign counts even on a size that rounds to zero" {
+  expect_signed_sizes(1000, each(999, 1000, 1001), 0)
+}
+
+// Wholesale's sales fell 5%, and Online's rose 25%.
+fn signed_verdicts(form: Str) -> List<Verdict> {
+  verdicts("Wholesale {form.replace("@", "5%")}.\n\nOnline {form.replace("@", "25%")}.")
+}
+
+// The ways to give a word a negative size, with # for the word and @ for the digits.
+fn signed_forms(term: vocabulary.Term) -> List<Text> {
+  match term {
+    :verb(:moved(_)) => ["sales # -@", "sales # by −@", "sales #−@"]
+    :adjective(:moved(_)) => ["sales were # -@", "sales were -@ #"]
+    :noun(_) => ["sales # was -@", "sales saw a # of -@", "sales saw a -@ #"]
+    :compared(_) => ["sales were -@ # Q2"]
+    :bound(_) => ["sales grew # -@", "sales growth was # -@", "sales were # -@ lower"]
+    else => []
+  }
+}
+
+test "a negative size is a fall after each word for a rise or a fall, and else is unchecked" {
+  for (spellings, term) in vocabulary.entries {
+    is_fall = term is :verb(:moved(:up | :down))
+      | :adjective(:moved(:up | :down))
+      | :noun(:up | :down)
+      | :bound(:exactly)
+    expected: List<Verdict> = if is_fall {
+      [:confirmed, :unsupported]
+    } else {
+      [:unchecked, :unchecked]
+    }
+
+    for spelling in spellings.split(',') {
+      for form in signed_forms(term).map(each => each.replace("#", spelling.trim())) {
+        expect (form, signed_verdicts(form)) == (form, expected)
+      }
+    }
+  }
+}
+
+test "a negative size that can be read two ways is unchecked, beside its cells" {
+  sentence = each(
+    "Costs improved by -£2m.",
+    "Costs worsened by -£2m (2.5%).",
+    "Costs were -£1m below budget.",
+    "Costs were -£1m over budget.",
+    "Costs beat budget by about -£1m.",
+    "Costs fell -£2m below budget.",
+    "Costs were £78m, down more than -2%.",
+    "Costs grew more than -£3m (2.5%).",
+    "Costs growth was below -2%.",
+    "Churn growth was above -30%.",
+    "Headcount improved by -10.",
+  )
+
+  expect verdicts(sentence) == [:unchecked]
+  for each in reviews(sentence)[0].claims.filter(each => each.finding.verdict is :unchecked) {
+    expect each.finding.shows.starts_with("a negative size can be read two ways")
+    expect each.finding.cells.size == 2
+  }
+}
+
+test "a minus sign on either of two sizes makes that a fall" {
+  expect verdicts("Costs {each("grew -£2m (-2.5%)", "grew -£2m (2.5%)", "fell £2m (-2.5%)")}.")
+    == [:confirmed]
+  expect verdicts("Revenue rose {each("£4.5m (-4.5%)", "-£4.5m (4.5%)")}.") == [:unsupported]
+}
+
+test "a plain negative figure isn't a fall" {
+  expect verdicts("In Q2 profit {each("was -£2m", "fell to -£2.0m", "fell below -£1m")}.")
+    == [:confirmed]
+  expect verdicts("In Q2 profit saw a fall below -£1m.") == [:confirmed]
+  expect verdicts("In Q2 profit was -£5m.") == [:unsupported]
+  expect verdicts("In Q2 profit was {each("about", "nearly")} -£2m.") == [:unchecked]
+}
