@@ -22,6 +22,7 @@ The spec is a short brief. These are the readings that the program takes, and th
 5. Whether a fall is an improvement is the glossary's decision alone.
 6. I see every unsupported sentence, beside its cells and what they show.
 7. A sentence that uses one of the checker's phrases is either confirmed from the figures or on my list. Taking the measure's name out never makes it vanish, within the limit that README.md gives.
+8. A size with a minus sign is never confirmed of a figure that rose or stayed level.
 
 ## Other rules
 ### Numbers
@@ -29,6 +30,9 @@ The spec is a short brief. These are the readings that the program takes, and th
 - "About 5%" gets no slack. "Nearly 5%" and "just over 5%" have to round to 5, from that side. "Doubled" is "rose 100%", and "halved" is "fell 50%".
 - "Margin rose 2%" is a relative change. Percentage points of a measure that isn't a rate are unsupported.
 - A percent change from zero or a loss is unchecked, and so is an amount in another currency, or a bare number for a table in £m.
+- "-0.0%" claims a fall too small to show. A wrong size with a minus sign is put right with one, if the figure fell.
+- In "grew -£2m (4%)", the minus sign covers both sizes. A hyphen that joins a word to a number, as in "up-5%", isn't a minus sign.
+- A plain negative figure with a word such as "about" or "nearly" is unchecked.
 - A figure with more than 5,000 digits isn't read as a number.
 
 ### Phrases

@@ -43,6 +43,8 @@ Each of these is a claim even if its sentence names no measure, and is then unch
 - A number with no unit isn't taken for a figure if it reads as a date or as a count of something else, as in "the end of 2027", "one of our aims" or "to 3 new sites". In digits after a word such as "was", it always is.
 - Words that have no test, such as "stable" and "recovered", aren't noticed, and nor is "met" with a period, as in "the board met last month".
 
+After a word for a rise or a fall, a size with a minus sign (- or −) claims a fall of that size, so "growth was -5.0%" and "down -5.0%" both mean "fell 5.0%". With "improved", "ahead of", "below" and their like, or a bound such as "more than", it can be read two ways, and is unchecked. "About" isn't such a bound.
+
 ## How sure you can be
 These are proved, for any figures:
 
@@ -50,10 +52,11 @@ These are proved, for any figures:
 - The size of a change in percent is a share of the base, and in points it's a plain difference. Only a rate has percentage points.
 - "Improved", "worsened", "ahead of" and "behind" follow the glossary, and can't be decided where it says `neither`.
 - A comparison with an earlier period or a target is confirmed only if both cells are there, and bear out its direction and its size.
+- A size with a minus sign is confirmed only of a figure that fell by that much, and never of one that rose or stayed level.
 - A confirmed streak holds at every step, and a "third straight" is known not to be a fourth.
 - A record or a ranking by a figure is unchecked if any cell that it's among is missing, and a confirmed first place beats all the others. For "highest since", only the first half of that is proved.
 - A claim that was found unclear or in doubt is unchecked. A sentence is confirmed only if all its claims are, only confirmed sentences are left off the list, and the exit code follows the verdicts.
 
-These are only tested: reading the English (finding the claims, and whether their measure, division and period are clear), reading the files, choosing the cells, converting between scales such as £k and £m, plain figures ("was £5m"), lower places, rankings by growth, and the printed text. A claim in words that the checker has never met may not be noticed at all. Whenever a claim is confirmed or unsupported, it's checked at run time that none of the cells shown is missing.
+These are only tested: reading the English (finding the claims and their minus signs, which wordings can be read two ways, and whether their measure, division and period are clear), reading the files, choosing the cells, converting between scales such as £k and £m, plain figures ("was £5m"), lower places, rankings by growth, and the printed text. A claim in words that the checker has never met may not be noticed at all. Whenever a claim is confirmed or unsupported, it's checked at run time that none of the cells shown is missing.
 
 NOTES.md has the finer rules and the open questions.

@@ -6,7 +6,9 @@ import ./exact { Fraction }
 import ./figures { Cell, Figures, Series }
 import ./findings { Finding }
 import ./glossary { Measure }
-import ./statements { Comparison, Extent, Place, Reference, Statement, Streak, Subject, Window }
+import ./statements {
+  Comparison, Extent, Place, Reference, Relation, Statement, Streak, Subject, Window,
+}
 import ./wording
 
 pub fn judge(statement: Statement, tables: Figures) -> Finding {
@@ -60,34 +62,62 @@ fn judge_level(subject: Subject, extent: Extent, at: Reference?, tables: Figures
 
 // Whether the figures went the way that a comparison says, and by as much.
 fn is_borne_out(comparison: Comparison, measure: Measure, now: Fraction, base: Fraction) -> Bool {
-  if decide.relates(now, comparison.relation, base, measure.better) != true { return false }
+  is_related = if comparison.has_minus() {
+    now.compare(base) < 0
+  } else {
+    decide.relates(now, comparison.relation, base, measure.better) == true
+  }
+
+  if not is_related { return false }
   extent = comparison.extent else return true
   size = decide.change_in(extent.quantity.notation, measure.unit, now, base) catch _ {
     return false
   }
 
-  decide.fits(size, extent.bound, extent.quantity.number)
+  number = extent.quantity.number
+  decide.fits(size, extent.bound, if comparison.has_minus() { number.negated() } else { number })
+}
+
+// "Improved by -2%", "-2% below" and "fell more than -2%" could each mean either direction.
+fn reads_two_ways(comparison: Comparison) -> Bool {
+  extent = comparison.extent else return false
+  extent.quantity.has_minus
+    and (comparison.relation is not :moved(:up | :down)
+      or comparison.is_position
+      or extent.bound is not :exactly)
 }
 
 fn judge_comparison(subject: Subject, comparison: Comparison, tables: Figures) -> Finding {
   spec base_entry = reference_cell(subject, comparison.reference, tables).entry
   spec now_entry = own_cell(subject, tables).entry
   claim if base_entry is none or now_entry is none { result.verdict is :unchecked }
-  claim if base_entry is some(base)
-      and now_entry is some(now)
-      and result.verdict is not :unchecked {
+  claim if reads_two_ways(comparison) { result.verdict is :unchecked }
+  claim if base_entry is some(base) and now_entry is some(now) and not reads_two_ways(comparison) {
     (result.verdict is :confirmed)
       == is_borne_out(comparison, subject.measure, now.number.value(), base.number.value())
   }
 
+  // A size with a minus sign is never confirmed of a figure that rose or stayed level.
+  claim if comparison.has_minus() and result.verdict is :confirmed {
+    base_entry is some(base)
+      and now_entry is some(now)
+      and exact.is_less(now.number.value(), base.number.value())
+  }
+
   cells = [reference_cell(subject, comparison.reference, tables), own_cell(subject, tables)]
   (some(base), some(now)) = (cells[0].entry, cells[1].entry) else return Finding.missing(cells)
+  movement = wording.movement(subject, comparison.reference, now.number, base.number)
+  if reads_two_ways(comparison) {
+    return Finding.unchecked("{wording.two_ways}; {movement}", cells)
+  }
+
+  // "Grew -5%" and "fell -5%" both mean "fell 5%".
+  relation = if comparison.has_minus() { Relation.moved(:down) } else { comparison.relation }
   (base_value, now_value) = (base.number.value(), now.number.value())
-  is_related = decide.relates(now_value, comparison.relation, base_value, subject.measure.better)
+  is_related = decide.relates(now_value, relation, base_value, subject.measure.better)
     else return Finding.unchecked(wording.no_preference(subject), cells)
 
-  shows = wording.movement(subject, comparison.reference, now.number, base.number)
-    + wording.preference(subject, comparison.relation)
+  shows = movement + wording.preference(subject, relation)
   if not is_related { return Finding.decided(false, shows, cells) }
   extent = comparison.extent else return Finding.decided(true, shows, cells)
 
@@ -98,11 +128,12 @@ fn judge_comparison(subject: Subject, comparison: Comparison, tables: Figures) -
     return Finding.unchecked(why, cells)
   }
 
-  if decide.fits(size, extent.bound, extent.quantity.number) {
+  if decide.fits(size, extent.bound, extent.quantity.unsigned()) {
     return Finding.decided(true, shows, cells)
   }
 
-  Finding.decided(false, "{shows}; {wording.as_printed(size, extent)}", cells)
+  sign = if comparison.has_minus() { "-" } else { "" }
+  Finding.decided(false, "{shows}; {wording.as_printed(size, extent, sign)}", cells)
 }
 
 // The two cells that decide one step of a streak, `back` periods before the subject's.

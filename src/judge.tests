@@ -1,5 +1,5 @@
 import ./samples
-import ./statements { Assertion, Bound, Relation }
+import ./statements { Assertion, Bound }
 import ./tokens
 import ./units
 

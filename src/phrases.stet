@@ -14,7 +14,12 @@ import ./vocabulary { Baseline, Term }
 // What a figure is set beside. The baseline may be named elsewhere, so it's settled later.
 pub type Counterpart = baseline | planned(Basis)
 
-pub data Change { relation: Relation, extent: Extent? = none, against: Counterpart = :baseline }
+pub data Change {
+  relation: Relation,
+  extent: Extent? = none,
+  against: Counterpart = :baseline,
+  is_position: Bool = false,
+}
 
 pub type Form =
   | level(Extent, at: Counterpart?)
@@ -126,7 +131,14 @@ fn Parser.pass(edit self, phrase: Phrase, end: Size) {
     if phrase.form is :change(change)
         and change.extent is some(first)
         and (first.quantity.notation is :percent) != (quantity.notation is :percent) {
-      form = Form.change(Change { ..change, extent: Extent { bound: :exactly, quantity } })
+      // In "grew -£2m (4%)", the minus sign is meant for both.
+      extent = if first.quantity.has_minus {
+        Extent { ..first, quantity: quantity.with_minus() }
+      } else {
+        Extent { bound: :exactly, quantity }
+      }
+
+      form = Form.change(Change { ..change, extent })
       @parsed.phrases.push(Phrase { form, start: word.start, end: word.end })
     } else {
       @add_stray(word)
@@ -140,13 +152,18 @@ fn Parser.pass(edit self, phrase: Phrase, end: Size) {
 fn Parser.extent_at(self, at: Size) -> (Extent, Size)? {
   (extent, end): (Extent, Size) = match @terms[at..] {
     [:quantity(quantity), ..] => (Extent { bound: :exactly, quantity }, at + 1)
-    // It's unclear which way "nearly -5" leans.
-    [:bound(bound), :quantity(quantity), ..] if not quantity.number.digits.negative =>
-      (Extent { bound, quantity }, at + 2)
+    [:bound(bound), :quantity(quantity), ..] => (Extent { bound, quantity }, at + 2)
     else => return none
   }
 
   (extent, if @terms.get(end) is some(:restated(_)) { end + 1 } else { end })
+}
+
+// Reads an extent that's a figure and not a size. It's unclear which way "nearly -5" leans.
+fn Parser.figure_at(self, at: Size) -> (Extent, Size)? {
+  (extent, end) = try @extent_at(at)
+  if @terms[at] is :bound(_) and extent.quantity.number.digits.negative { return none }
+  (extent, end)
 }
 
 fn Parser.after(self, at: Size, optional: Term) -> Size {
@@ -159,20 +176,26 @@ fn Parser.read_level(edit self) -> Bool {
   if link is not :was | :at | :of | :to or @placing_at(@at + 1) is not none { return false }
   (extent, end) = @extent_at(@at + 1) else return false
   if link is :was and @is_size_of_next(end) { return false }
+  if link is not :to and @size_noun(extent, end) { return true }
+  if @figure_at(@at + 1) is none { return false }
 
+  @add(:level(extent, none), end)
+  true
+}
+
+// Gives a size to a noun such as "growth", if there's one that has none yet.
+fn Parser.size_noun(edit self, extent: Extent, end: Size) -> Bool {
   if @parsed.has_noun
-      and link is not :to
       and edit @parsed.phrases.last() is some(phrase)
       and edit phrase.form is :change(change)
       and change.extent is none {
     change.extent = extent
     phrase.end = @words[end - 1].end
     @pass(copy phrase, end)
-  } else {
-    @add(:level(extent, none), end)
+    return true
   }
 
-  true
+  false
 }
 
 // In "was £2m higher" the number is a size, and in "was £50m up 4%" it isn't.
@@ -232,6 +255,8 @@ fn Parser.read_movement(edit self, relation: Relation, size: Extent?, start: Siz
     end = next
   }
 
+  // In "fell 5% below budget", the size may be the next phrase's.
+  change.is_position = @terms[end..] is [:compared(_), ..]
   if @terms[end..] is [:link(:on | :against), :planned(basis), ..] {
     change.against = :planned(basis)
     end += 2
@@ -242,12 +267,16 @@ fn Parser.read_movement(edit self, relation: Relation, size: Extent?, start: Siz
 
 // Reads what follows words such as "ahead of": a plan, an earlier period or an amount.
 fn Parser.read_comparison(edit self, relation: Relation, size: Extent?, start: Size) -> Bool {
-  var change = Change { relation, extent: size }, end = start + 1
+  var change = Change { relation, extent: size, is_position: true }, end = start + 1
   match @terms[start..] {
     [:planned(basis), ..] => change.against = :planned(basis)
     [:quantity(quantity), ..] if size is none and relation is :moved(:up | :down) => {
       bound: Bound = if relation is :moved(:up) { :more_than } else { :less_than }
-      @add(:level(Extent { bound, quantity }, none), end)
+      extent = Extent { bound, quantity }
+
+      // "Growth was below -2%" bounds a size, while "a fall below -£2m" bounds a figure.
+      may_be_size = quantity.has_minus and @terms[..@at] is [.., :link(:was | :of)]
+      if not (may_be_size and @size_noun(extent, end)) { @add(:level(extent, none), end) }
       return true
     }
     else => @name_baseline(@baseline_at(start) else return false)
@@ -269,7 +298,7 @@ fn Parser.read_comparison(edit self, relation: Relation, size: Extent?, start: S
 fn Parser.add_change(edit self, change: Change, end: Size) {
   @add(:change(change), end)
   if @terms[end - 1..] is [:planned(basis), :link(:of), ..]
-      and @extent_at(end + 1) is some((extent, next)) {
+      and @figure_at(end + 1) is some((extent, next)) {
     @at = end - 1
     @add(:level(extent, some(:planned(basis))), next)
   }
@@ -342,7 +371,7 @@ fn Parser.read_reference(edit self) -> Bool {
   :link(link) = @terms[@at] else return false
   if link is not :on | :from | :against | :since { return false }
   if @terms[@at..] is [:link(:against), :planned(basis), :link(:of), ..] {
-    (extent, end) = @extent_at(@at + 3) else return false
+    (extent, end) = @figure_at(@at + 3) else return false
     @add(:level(extent, some(:planned(basis))), end)
     return true
   }
@@ -350,7 +379,7 @@ fn Parser.read_reference(edit self) -> Bool {
   // "Higher than £5m" only gives an earlier figure if a period follows.
   follows_adjective = @at > 0 and @terms[@at - 1] is :adjective(_)
   word = @words[@at]
-  earlier_level = if link is :from | :against { @extent_at(@at + 1) } else { none }
+  earlier_level = if link is :from | :against { @figure_at(@at + 1) } else { none }
   if earlier_level is some((extent, end)) {
     @add(:level(extent, some(:baseline)), end)
   } else {

@@ -63,7 +63,7 @@ fn Parser.read_placing(edit self) -> Bool {
   @at = end
   if @terms.get(end) is some(:period(_)) {
     @parsed.conflict = "it may compare only with the same period of other years"
-  } else if @extent_at(end) is some((extent, next)) {
+  } else if @figure_at(end) is some((extent, next)) {
     // "To a record £5m" gives the figure, but "rose a record £5m" gives a change.
     if follows_link and not @is_size_of_next(next) {
       @add(:level(extent, none), next)

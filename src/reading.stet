@@ -262,6 +262,7 @@ fn Frame.comparison(self, change: phrases.Change) -> Comparison {
     relation: change.relation,
     extent: change.extent,
     reference: @reference(change.against),
+    is_position: change.is_position,
   }
 }
 

@@ -25,7 +25,15 @@ pub type Reference = earlier(lag: Int) | planned(Basis)
 
 pub type Bound = exactly | more_than | at_least | less_than | just_over | just_under
 pub data Extent { bound: Bound, quantity: Quantity }
-pub data Comparison { relation: Relation, extent: Extent?, reference: Reference }
+
+pub data Comparison {
+  relation: Relation,
+  extent: Extent?,
+  reference: Reference,
+  is_position: Bool = false,  // It's worded as "below" is, and not as a rise or a fall.
+}
+
+pub fn Comparison.has_minus(self) -> Bool { @extent is some(extent) and extent.quantity.has_minus }
 
 // "The third straight rise" is exact, and so is false of a fourth. "For three quarters in a row"
 // isn't.

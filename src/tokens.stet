@@ -74,6 +74,7 @@ fn token_text(written: Str, before: Char, first: Char, after: Char) -> Text? {
   if is_silent(first) { return none }
 
   match first {
+    '−' if after.is_digit() => "-"  // A true minus sign never joins a word to a number.
     '-' | '‐' | '‑' | '–' | '−' => try dash_token(before, after)
     '&' => "and"
     // In capitals these are names, and in lower case they are everyday words.

@@ -7,7 +7,16 @@ pub type Unit = rate | amount(label: Text, scale: Scale)
 pub type Notation = percent | percentage_points | basis_points | amount(label: Text, scale: Scale)
 pub type Scale = Int where 0 <= it <= 9
 
-pub data Quantity { number: Printed, notation: Notation }
+// `has_minus` tells -0.0% from 0.0%, which have the same number.
+pub data Quantity { number: Printed, notation: Notation, has_minus: Bool = false }
+
+pub fn Quantity.unsigned(self) -> Printed {
+  if @has_minus { @number.negated() } else { @number }
+}
+
+pub fn Quantity.with_minus(self) -> Quantity {
+  Quantity { number: @unsigned().negated(), notation: @notation, has_minus: true }
+}
 
 table scale_of(word: Str) -> Scale? {
   "k" or "thousand" or "thousands"       => 3
@@ -117,7 +126,7 @@ pub fn quantity_at(words: [Text], labels: [Text]) -> (Quantity, Int)? {
   at += 1
 
   if label.is_empty() and proportion_at(words[at..]) is some((notation, size)) {
-    return (Quantity { number, notation }, at + size)
+    return (Quantity { number, notation, has_minus: is_negative }, at + size)
   }
 
   var scale: Scale = 0
@@ -133,5 +142,5 @@ pub fn quantity_at(words: [Text], labels: [Text]) -> (Quantity, Int)? {
     at += 1
   }
 
-  (Quantity { number, notation: :amount(label, scale) }, at)
+  (Quantity { number, notation: :amount(label, scale), has_minus: is_negative }, at)
 }

@@ -88,6 +88,8 @@ pub fn no_preference(subject: Subject) -> Text {
   "the glossary doesn't say whether higher or lower {subject.measure.name} is better"
 }
 
+pub const two_ways = "a negative size can be read two ways with these words"
+
 pub fn mismatch(subject: Subject, reason: decide.Mismatch) -> Text {
   match reason {
     :not_a_rate => "{subject.measure.name} isn't a percentage, so it has no percentage points"
@@ -97,8 +99,8 @@ pub fn mismatch(subject: Subject, reason: decide.Mismatch) -> Text {
 }
 
 // Gives the number that the sentence should have. Beside a bound, such as "at least 5%", it gets
-// enough places to show which side it's on.
-pub fn as_printed(actual: Fraction, extent: Extent) -> Text {
+// enough places to show which side it's on. `sign` goes before a size, even one that rounds to 0.
+pub fn as_printed(actual: Fraction, extent: Extent, sign: Str = "") -> Text {
   claimed = extent.quantity.number
   var places = claimed.places
   if extent.bound is not :exactly and actual.compare(claimed.value()) != 0 {
@@ -106,7 +108,7 @@ pub fn as_printed(actual: Fraction, extent: Extent) -> Text {
     while actual.rounded(places).value().compare(claimed.value()) == 0 { places += 1 }
   }
 
-  "in the sentence's terms, that's {quantity(actual.rounded(places), extent.quantity.notation)}"
+  "in the sentence's terms, that's {sign}{quantity(actual.rounded(places), extent.quantity.notation)}"
 }
 
 fn quantity(number: Printed, notation: Notation) -> Text {
