@@ -1,18 +1,7 @@
 # Notes
 
 ## Open questions
-The spec is a short brief. These are the readings that the program takes, and the owner may want others.
-
-- **What is "rose 5%" compared with, if the sentence doesn't say?** The period before, unless the command is told to use the year before.
-- **How far back does a record go?** To the first column of the tables that hold its row. The checker can't know of anything earlier.
-- **Is "third straight rise" true of a fourth?** No, since that's how stale commentary looks. So confirming it takes five periods, the first of which shows where the run began.
-- **Is a claim with a missing period unchecked even if the other periods refute it?** Yes, as the spec says.
-- **Whose printed precision counts?** The sentence's. Cells are taken as exact, so 12.43 is above a budget of 12.4, and "flat" and "in line with" need equal cells.
-- **Are costs "ahead of budget" when they're higher or lower?** Whichever the glossary calls better.
-- **What is "a record quarter" for a measure where lower is better?** Unclear, so unchecked. "Record low" and "best ever" are checked.
-- **Who is a division ranked against?** Every division in any table, so one that has no figure for the measure leaves the ranking unchecked.
-- **Is "the highest order intake since Q1" a claim, if the glossary lacks that measure?** It isn't noticed, since the span doesn't come next. Looking further would also list "safety has been our top priority since Q1".
-- **Are "growth", "an increase" and "of £5m" claims with no measure?** Yes, since the rule for everyday words doesn't name them. So "our growth strategy" and "a donation of £5,000" are listed.
+None.
 
 ## Rules that must always hold
 1. A claim is confirmed only if the figures bear it out, and a sentence only if all its claims are.
@@ -26,6 +15,7 @@ The spec is a short brief. These are the readings that the program takes, and th
 
 ## Other rules
 ### Numbers
+- The printed precision that counts is the sentence's. Cells are taken as exact, so 12.43 is above a budget of 12.4, and "flat" and "in line with" need equal cells.
 - An exact half rounds away from zero.
 - "About 5%" gets no slack. "Nearly 5%" and "just over 5%" have to round to 5, from that side. "Doubled" is "rose 100%", and "halved" is "fell 50%".
 - "Margin rose 2%" is a relative change. Percentage points of a measure that isn't a rate are unsupported.
@@ -37,14 +27,22 @@ The spec is a short brief. These are the readings that the program takes, and th
 
 ### Phrases
 - "Above", "below", "over", "under" and "exceeded" are literal. "Ahead of", "behind", "beat", "missed" and "met" follow the glossary.
+- Costs are "ahead of budget" on whichever side the glossary calls better.
+- A record goes back to the first column of the tables that hold its row.
+- "A record quarter" is unchecked for a measure where lower is better. "Record low" and "best ever" are checked.
+- A division is ranked against every division in any table, so one that has no figure for the measure leaves the ranking unchecked.
 - A tie is neither a record nor a place in a ranking.
 - "Highest since Q1" also says that Q1 was at least as high. "Highest in two years" covers eight quarters, including the current one.
+- "Third straight rise" is false of a fourth. So confirming it takes five periods, the first of which shows where the run began.
 - "For three quarters in a row" is true of a longer run too.
 - Divisions' growth is ranked by percent change, and not for rates. A division that didn't grow is never the fastest- or slowest-growing.
 - A claim about a change itself, such as "record growth" or "growth improved", is unchecked.
+- "The highest order intake since Q1" isn't noticed if the glossary lacks that measure, since the span doesn't come next.
+- "Growth", "an increase" and "of £5m" are claims even with no measure, so "our growth strategy" and "a donation of £5,000" are listed.
 
 ### What a sentence is about
 - The measure has to be named in the sentence. The division and period come from the sentence, then its headings, and then are the group and `--period`.
+- A change that doesn't say what it's compared with, as in "rose 5%", is from the period before, unless the command is told to use the year before.
 - A period without a year is the latest one that has ended. FY26 and 2026 are the same label. "Last year" is the same period a year earlier.
 - A sentence that names no division or period is unchecked if its paragraph or list has turned to another one. A claim with no measure can turn it too, as "it was our best year" does.
 - Words that end one clause leave its neighbors unchecked if they might apply to them too, as in "sales rose and costs fell in Retail".
@@ -56,4 +54,5 @@ The spec is a short brief. These are the readings that the program takes, and th
 ### Tables
 - Nothing is summed or derived: the group and each length of period need their own figures. Budget, plan, target and forecast never stand in for each other.
 - A blank, a dash, n/a or tbc is missing. A number in parentheses is negative.
+- A claim with a missing period is unchecked even if the other periods refute it.
 - The run stops at a row that isn't in the glossary, a cell that isn't a figure in its unit, or two tables that disagree.
