@@ -662,3 +662,163 @@ test "a plain negative figure isn't a fall" {
   expect verdicts("In Q2 profit was -£5m.") == [:unsupported]
   expect verdicts("In Q2 profit was {each("about", "nearly")} -£2m.") == [:unchecked]
 }
+
+// Tables for Revenue, where higher is better, and Churn, where lower is, with the same figures.
+fn gap_table(before: Tenths, now: Tenths, planned: Tenths, basis: Str = "budget") -> Text {
+  rows = ["Revenue", "Churn"].map(
+    name => "\n{name},actual,{decimal(before, 1)},{decimal(now, 1)}"
+      + "\n{name},{basis},,{decimal(planned, 1)}"
+  )
+  "measure,basis,Q2 2026,Q3 2026{rows.join("")}"
+}
+
+// Those of the sentences whose verdict isn't the one beside them.
+fn misjudged(cases: [(Text, Verdict)], table: Str) -> List<Text> {
+  found = verdicts(cases.map(((sentence, _)) => sentence).join("\n\n"), table)
+  expect found.size == cases.size
+  var wrong = List<Text>()
+  for at, (sentence, expected) in cases {
+    if found[at] != expected { wrong.push("{sentence} is {found[at]}") }
+  }
+
+  wrong
+}
+
+fn decided(is_true: Bool) -> Verdict {
+  if is_true { :confirmed } else { :unsupported }
+}
+
+// The distance from `base` to `now`, rounded to tenths of a percent.
+fn percent_from(base: Tenths, now: Tenths) -> Int {
+  (2000 * (now - base).abs() + base) / (2 * base)
+}
+
+test "a size before a target is true only of the gap to it, whatever came before" (
+  before: Tenths,
+  now: Tenths,
+  planned: Tenths,
+) {
+  basis = each("budget", "plan", "target", "forecast")
+  percents = [percent_from(planned, now), percent_from(before, now)]
+  differences = [(now - planned).abs(), (now - before).abs()]
+  var cases = List<(Text, Verdict)>()
+  for (form, sizes, are_words_true) in [
+    ("Revenue fell £#m short of", differences, now < planned),
+    ("Revenue fell by #% behind", percents, now < planned),
+    ("Churn fell # points short of", differences, now > planned),
+    ("Revenue rose #% above", percents, now > before and now > planned),
+    ("Revenue fell by about £#m below", differences, now < before and now < planned),
+    ("Revenue was up £#m more than", differences, now > before and now > planned),
+    ("Churn improved #pp ahead of", differences, now < before and now < planned),
+    ("Churn dropped #% higher than", percents, now < before and now > planned),
+  ] {
+    for claimed in [sizes[0], sizes[0] + 1, sizes[1]] {
+      sentence = "{form.replace("#", decimal(claimed, 1))} {basis}."
+      cases.push((sentence, decided(are_words_true and claimed == sizes[0])))
+    }
+  }
+
+  expect misjudged(cases, gap_table(before, now, planned, basis)) == []
+}
+
+fn spellings_where(is_wanted: fn(vocabulary.Term) -> Bool) -> List<Text> {
+  vocabulary.entries
+    .filter(((_, term)) => is_wanted(term))
+    .flat_map(((spellings, _)) => spellings.split(',').map(spelling => "{spelling.trim()}"))
+}
+
+fn change_words() -> List<Text> {
+  spellings_where(term => term is :verb(:moved(_)) | :adjective(:moved(_)))
+}
+
+const sized_comparisons: List<Text> = [
+  "short of", "behind", "below", "under", "ahead of", "above", "over", "more than", "in excess of",
+  "favourable to", "favorable to", "adverse to", "higher than", "lower than", "better than",
+  "worse than", "up on", "down against",
+]
+
+// Revenue rose or fell, to above or below its budget. The gap is always £2m, which is 4%.
+fn gap_tables() -> List<Text> {
+  [(400, 520), (600, 520), (400, 480), (600, 480)].map(
+    ((before, now)) => gap_table(before, now, 500)
+  )
+}
+
+// `form` has # for the size, and @ where it goes once it's moved.
+fn changed_by_moving(forms: [Text], size: Str, table: Str) -> List<Text> {
+  moved = forms.map(form => form.replace(" by #", "").replace(" #", "").replace("@", " by {size}"))
+  expected = verdicts(moved.join("\n\n"), table)
+  cases =
+    List.filled_by(forms.size, at => (forms[at].replace("#", size).replace("@", ""), expected[at]))
+  misjudged(cases, table)
+}
+
+test "moving a gap to the end keeps the verdict, after every word for a change" {
+  forms = change_words().flat_map(
+    word => ["short of", "above"].map(comparison => "Revenue {word} # {comparison} budget@.")
+  )
+  expect changed_by_moving(forms, "£2m", each(gap_tables())) == []
+}
+
+test "moving a gap to the end keeps the verdict, for every comparison and size" {
+  forms = ["fell", "rose by", "was up"].flat_map(
+    word => sized_comparisons.map(comparison => "Revenue {word} # {comparison} the budget@.")
+  )
+  size = each("4%", "over £1m", "£2m (4%)", "£2m (5%)", "-4%")
+  expect changed_by_moving(forms, size, each(gap_tables())) == []
+}
+
+test "moving a gap to the end keeps the verdict, whatever is around it" {
+  forms: List<Text> = [
+    "Revenue fell # short of the budget of £50m@.",
+    "Revenue rose # above a budget of £51m@.",
+    "Revenue rose # higher than the budget of £50m@.",
+    "Revenue fell sharply by # short of budget@.",
+    "Revenue fell sharply # behind budget@.",
+    "Revenue has fallen # short of budget@.",
+    "We grew revenue by # ahead of budget@.",
+    "Revenue rose # above budget@ to £52m.",
+    "Revenue rose # above budget@ on Q2.",
+    "Revenue was £52m up # above budget@.",
+    "Revenue was £52m, up # above budget@, and churn rose.",
+    "Revenue was # higher than budget@.",
+    "Revenue was up # on budget@.",
+    "Revenue was # ahead of the budget of £50m@.",
+    "Revenue growth was # above budget@.",
+    "Revenue rose # above budget@ for the second straight quarter.",
+  ]
+
+  expect changed_by_moving(forms, each("£2m", "£2m (4%)", "-4%"), each(gap_tables())) == []
+}
+
+test "a shortfall is one claim, even with words that soften its size" {
+  sentence = "Revenue fell {each("well over £1m", "a modest £2m")} short of budget."
+  expect verdicts(sentence, gap_table(400, 480, 500)) == [:confirmed]
+}
+
+test "a gap that looks like a year is a number" {
+  table = "measure,basis,Q2 2026,Q3 2026\nHeadcount,actual,8000,9000\nHeadcount,plan,,7000"
+  expect verdicts("Headcount rose 2000 above the plan.", table) == [:confirmed]
+  expect verdicts("Headcount rose 2026 above the plan.", table) == [:unsupported]
+}
+
+test "a size stays with its change unless a comparison that takes one follows directly" {
+  others = spellings_where(term => term is :compared(_))
+    .filter(spelling => not sized_comparisons.has(spelling))
+    .map(spelling => "{spelling} budget")
+  endings = others
+    + ["above Q2", "higher than Q2", ", above budget", "and above budget", "well above budget"]
+  for review in reviews(endings.map(ending => "Revenue rose 4.5% {ending}.").join("\n\n")) {
+    first = review.claims[0]
+    expect (first.words, first.finding.verdict) == ("rose 4.5%", :confirmed)
+  }
+
+  expect verdicts("Revenue beat the budget of £102m by 2.5%.") == [:unchecked]
+}
+
+test "a gap with a minus sign, or with a second size, is unchecked" {
+  expect verdicts("Costs fell -£1m {each("below", "lower than", "down on")} budget.")
+    == [:unchecked]
+  expect verdicts("Revenue rose -2.5% over budget.") == [:unchecked]
+  expect verdicts("Revenue rose 4.5% ahead of budget by 2.5%.") == [:unchecked]
+}
