@@ -1,7 +1,8 @@
 # Notes
 
 ## Open questions
-None.
+- **Does a comparison follow a size "directly" if an adverb comes between?** No. "Grew 4.5% well ahead of budget" claims growth of 4.5%.
+- **What of a size on both sides, as in "rose 4.5% ahead of budget by 2.5%"?** The first is the gap, which leaves the second with no place, so it's unchecked.
 
 ## Rules that must always hold
 1. A claim is confirmed only if the figures bear it out, and a sentence only if all its claims are.
@@ -12,6 +13,8 @@ None.
 6. I see every unsupported sentence, beside its cells and what they show.
 7. A sentence that uses one of the checker's phrases is either confirmed from the figures or on my list. Taking the measure's name out never makes it vanish, within the limit that README.md gives.
 8. A size with a minus sign is never confirmed of a figure that rose or stayed level.
+9. A size that's written as a gap to a target is confirmed only if it's the gap to that target, whatever the earlier periods hold.
+10. Moving that size to the end of the comparison, after "by", never changes a sentence's verdict.
 
 ## Other rules
 ### Numbers
@@ -27,6 +30,9 @@ None.
 
 ### Phrases
 - "Above", "below", "over", "under" and "exceeded" are literal. "Ahead of", "behind", "beat", "missed" and "met" follow the glossary.
+- "Higher than budget", "better than budget" and "up on budget" take a gap as "above budget" does. "Exceeding", "beating", "missing", "meeting" and "in line with" take none before them.
+- A gap may come after the target's amount, as in "short of the budget of £13.0m by £0.6m".
+- Only "fell short of" and "fell behind" say nothing of the period before. "Dropped £0.6m short of budget" and "fell sharply behind budget" also claim a fall.
 - Costs are "ahead of budget" on whichever side the glossary calls better.
 - A record goes back to the first column of the tables that hold its row.
 - "A record quarter" is unchecked for a measure where lower is better. "Record low" and "best ever" are checked.

@@ -31,7 +31,7 @@ src/vocabulary.stet has every word. A claim with a word that the checker can't p
 |-|-|
 | Growth | rose 4.5%, fell by £2m, up 2 points on last year, improved, growth of at least 5%, flat, more than doubled |
 | Figures | was £104.5m, to 32%, from £100m in Q2, (last year: £96m), against a budget of £102m |
-| Targets | ahead of budget, 2% behind plan, beat forecast by £1m, under budget, met its target, in line with budget |
+| Targets | ahead of budget, 2% behind plan, fell £0.6m short of budget, beat forecast by £1m, under budget, met its target, in line with budget |
 | Streaks | third straight rise, fell for two quarters in a row, beat budget for the second consecutive quarter |
 | Records | record quarter, all-time low, second-best ever, highest since Q1 2025, a two-year high |
 | Rankings | largest division by revenue, lowest churn of any division, ranked second, fastest-growing division |
@@ -42,6 +42,8 @@ Each of these is a claim even if its sentence names no measure, and is then unch
 - "Up", "down", "flat", "higher", "lower" and their like are claims straight after "is", "are", "was", "were" or "been", or with only an adverb from the vocabulary between, such as "slightly". So "the lease is up for renewal" is listed, and "orders were broadly flat" isn't.
 - A number with no unit isn't taken for a figure if it reads as a date or as a count of something else, as in "the end of 2027", "one of our aims" or "to 3 new sites". In digits after a word such as "was", it always is.
 - Words that have no test, such as "stable" and "recovered", aren't noticed, and nor is "met" with a period, as in "the board met last month".
+
+A size straight before a comparison with a budget, plan, target or forecast is the gap to it, even after a word for a change. So "fell £0.6m short of budget" is one claim, as "fell short of budget by £0.6m" is, and "rose 2.5% above budget" is two: that it rose, and that it's 2.5% above budget. A comma keeps them apart. "Grew 4.5%, ahead of budget" claims growth of 4.5%, but without its comma it claims a gap of 4.5%.
 
 After a word for a rise or a fall, a size with a minus sign (- or −) claims a fall of that size, so "growth was -5.0%" and "down -5.0%" both mean "fell 5.0%". With "improved", "ahead of", "below" and their like, or a bound such as "more than", it can be read two ways, and is unchecked. "About" isn't such a bound.
 
@@ -57,6 +59,6 @@ These are proved, for any figures:
 - A record or a ranking by a figure is unchecked if any cell that it's among is missing, and a confirmed first place beats all the others. For "highest since", only the first half of that is proved.
 - A claim that was found unclear or in doubt is unchecked. A sentence is confirmed only if all its claims are, only confirmed sentences are left off the list, and the exit code follows the verdicts.
 
-These are only tested: reading the English (finding the claims and their minus signs, which wordings can be read two ways, and whether their measure, division and period are clear), reading the files, choosing the cells, converting between scales such as £k and £m, plain figures ("was £5m"), lower places, rankings by growth, and the printed text. A claim in words that the checker has never met may not be noticed at all. Whenever a claim is confirmed or unsupported, it's checked at run time that none of the cells shown is missing.
+These are only tested: reading the English (finding the claims and their minus signs, whether a size is a change or a gap to a target, which wordings can be read two ways, and whether their measure, division and period are clear), reading the files, choosing the cells, converting between scales such as £k and £m, plain figures ("was £5m"), lower places, rankings by growth, and the printed text. A claim in words that the checker has never met may not be noticed at all. Whenever a claim is confirmed or unsupported, it's checked at run time that none of the cells shown is missing.
 
 NOTES.md has the finer rules and the open questions.

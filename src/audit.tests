@@ -820,5 +820,6 @@ test "a gap with a minus sign, or with a second size, is unchecked" {
   expect verdicts("Costs fell -£1m {each("below", "lower than", "down on")} budget.")
     == [:unchecked]
   expect verdicts("Revenue rose -2.5% over budget.") == [:unchecked]
+  expect verdicts("Falling costs were -£1m lower than budget.") == [:confirmed]
   expect verdicts("Revenue rose 4.5% ahead of budget by 2.5%.") == [:unchecked]
 }

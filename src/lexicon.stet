@@ -53,6 +53,7 @@ pub fn Lexicon.words(self, sentence: Str) -> List<Word> {
     rest = texts[at..]
     start = found[at].start
     expects_number = words.last()?.term is some(:link(:was | :at | :of | :to | :by) | :bound(_))
+      or (words.last()?.term is some(:verb(_) | :adjective(_)) and @compares_with_target(rest[1..]))
     is_month_may = rest[0] != "may" or sentence[start] == 'M'
 
     // A tie goes to the first, so a bare 2026 is a year unless a number is expected.
@@ -87,6 +88,22 @@ fn Lexicon.name_at(self, texts: [Text]) -> (Term, Int)? {
   }
 
   longest
+}
+
+// Whether words such as "above the budget" come first, which make the 2000 in "rose 2000" a size.
+fn Lexicon.compares_with_target(self, texts: [Text]) -> Bool {
+  var at = 0, is_compared = false
+  while @name_at(texts[at..]) is some((term, size)) {
+    match term {
+      :compared(_) | :bound(:more_than) | :adjective(_) if not is_compared => is_compared = true
+      :filler | :link(:on | :against) => {}
+      else => return is_compared and term is :planned(_)
+    }
+
+    at += size
+  }
+
+  false
 }
 
 fn Lexicon.quantity_at(self, texts: [Text]) -> (Term, Int)? {

@@ -19,7 +19,7 @@ pub fn makes_a_claim(sentence: Str, words: [Word]) -> Bool {
     }
   }
 
-  phrases.parse(words).phrases.any(phrase => not is_everyday(sentence, words, phrase))
+  phrases.parse(sentence, words).phrases.any(phrase => not is_everyday(sentence, words, phrase))
 }
 
 // Whether it takes more than this phrase to make a claim.

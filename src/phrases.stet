@@ -1,6 +1,6 @@
 // Finds the phrases in one clause. Every word has to have a place, and any that doesn't is a stray,
 // since it may change the meaning, as "in Asia" or "per store" would.
-part places
+part gaps, places
 
 import big
 import ./exact { Printed }
@@ -8,6 +8,7 @@ import ./figures { Basis }
 import ./lexicon { Word }
 import ./periods { Length }
 import ./statements { Bound, Count, Direction, Extent, Relation, Run }
+import ./tokens
 import ./units { Quantity }
 import ./vocabulary { Baseline, Term }
 
@@ -20,6 +21,8 @@ pub data Change {
   against: Counterpart = :baseline,
   is_position: Bool = false,
 }
+
+fn Change.lacks_size(self) -> Bool { @extent is none and @relation is :moved(_) }
 
 pub type Form =
   | level(Extent, at: Counterpart?)
@@ -64,6 +67,7 @@ pub data Parsed {
 data Located<T> { value: T, start: Size, end: Size }
 
 type Parser {
+  sentence: Str,
   words: [Word],
   terms: [Term],
   is_ranking: Bool,
@@ -74,9 +78,9 @@ type Parser {
   parsed: Parsed = Parsed {},
 }
 
-pub fn parse(words: [Word]) -> Parsed {
+pub fn parse(sentence: Str, words: [Word]) -> Parsed {
   terms = words.map(word => word.term)
-  var parser = Parser { words, terms, is_ranking: ranks_divisions(terms) }
+  var parser = Parser { sentence, words, terms, is_ranking: ranks_divisions(terms) }
   while parser.at < terms.size {
     is_read = parser.read_run()
       or parser.read_placing()
@@ -198,10 +202,12 @@ fn Parser.size_noun(edit self, extent: Extent, end: Size) -> Bool {
   false
 }
 
-// In "was £2m higher" the number is a size, and in "was £50m up 4%" it isn't.
+// In "was £2m higher" the number is a size. In "was £50m up 4%" it isn't, and nor is it in "was
+// £50m up above budget by 4%".
 fn Parser.is_size_of_next(self, at: Size) -> Bool {
   match @terms[at..] {
     [:adjective(_), ..] => @extent_at(@after(at + 1, :link(:by))) is none
+      and not (@gap_target(at + 1) is some(target) and @size_after_target(target) is not none)
     [:compared(_) | :noun(_), ..] | [:bound(:more_than), :planned(_), ..] => true
     else => false
   }
@@ -248,21 +254,22 @@ fn Parser.read_movement(edit self, relation: Relation, size: Extent?, start: Siz
     end += 1
   }
 
-  if size is none
-      and relation is :moved(_)
-      and @extent_at(@after(end, :link(:by))) is some((extent, next)) {
+  size_at = @after(end, :link(:by))
+  if change.lacks_size() and @extent_at(size_at) is some((extent, next)) {
+    if @read_gap(change, start, size_at) { return }
     change.extent = extent
     end = next
   }
 
-  // In "fell 5% below budget", the size may be the next phrase's.
-  change.is_position = @terms[end..] is [:compared(_), ..]
   if @terms[end..] is [:link(:on | :against), :planned(basis), ..] {
     change.against = :planned(basis)
-    end += 2
+    change.is_position = @change_before() is not none  // As in "fell 5% lower than budget".
+    @add_gap(:change(change), end + 1, change.lacks_size())
+  } else {
+    // In "fell 5% below Q2", the size may be the next phrase's.
+    change.is_position = @terms[end..] is [:compared(_), ..]
+    @add(:change(change), end)
   }
-
-  @add_change(change, end)
 }
 
 // Reads what follows words such as "ahead of": a plan, an earlier period or an amount.
@@ -282,26 +289,19 @@ fn Parser.read_comparison(edit self, relation: Relation, size: Extent?, start: S
     else => @name_baseline(@baseline_at(start) else return false)
   }
 
-  if size is none
-      and relation is :moved(_)
+  if change.lacks_size()
       and @terms.get(end) == :link(:by)
       and @extent_at(end + 1) is some((extent, next)) {
-    change.extent = extent
-    end = next
+    @add(:change(Change { ..change, extent }), next)
+  } else if change.against is :planned(_) {
+    may_end_in_size = change.lacks_size()
+      and (@gap_target(start - 1) is not none or vocabulary.shortfalls.has(@spelling(start - 1)))
+    @add_gap(:change(change), start, may_end_in_size)
+  } else {
+    @add(:change(change), end)
   }
 
-  @add_change(change, end)
   true
-}
-
-// In "ahead of the budget of £5m", the amount is the budget's and not the actual figure.
-fn Parser.add_change(edit self, change: Change, end: Size) {
-  @add(:change(change), end)
-  if @terms[end - 1..] is [:planned(basis), :link(:of), ..]
-      and @figure_at(end + 1) is some((extent, next)) {
-    @at = end - 1
-    @add(:level(extent, some(:planned(basis))), next)
-  }
 }
 
 // In "on Q2 revenue of £5m" the words that follow are about the earlier period, so it isn't read.

@@ -1,6 +1,6 @@
 import ./samples
 
-fn parsed(clause: Str) -> Parsed { parse(samples.known_words().words(clause)) }
+fn parsed(clause: Str) -> Parsed { parse(clause, samples.known_words().words(clause)) }
 
 // Shows each phrase's words and kind, and then each stray.
 fn outline(clause: Str) -> Text {

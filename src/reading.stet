@@ -58,7 +58,7 @@ pub fn read_sentence(
   edit topic: Scope,
 ) -> List<Claim> {
   parts = clauses.split(words)
-  all_parsed = parts.map(clause => phrases.parse(clause.words))
+  all_parsed = parts.map(clause => phrases.parse(sentence, clause.words))
   has_claims =
     is_about_figures(words.map(word => word.term)) or noticing.makes_a_claim(sentence, words)
   earlier_topic = copy topic
@@ -100,7 +100,7 @@ pub fn read_sentence(
   if not claims.is_empty() { return claims }
 
   // With no measure before it, a phrase such as "(last year: £96m)" is cut up between clauses.
-  phrases.parse(words).phrases.map(phrase => Claim {
+  phrases.parse(sentence, words).phrases.map(phrase => Claim {
     words: sentence[phrase.start..phrase.end],
     meaning: :unclear(no_measure),
   })

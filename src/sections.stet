@@ -27,7 +27,7 @@ pub fn Outline.enter_title(edit self, level: Int, words: [Word]) {
 
 pub fn Outline.enter(edit self, level: Int, heading: Str, words: [Word]) {
   outer = @setting()
-  named = phrases.parse(words).named
+  named = phrases.parse(heading, words).named
   period = named.period?.resolve(outer.period) else outer.period
   setting = Setting {
     division: named.division else outer.division,

@@ -58,6 +58,15 @@ pub const adverbs: List<Text> = [
   "significantly", "comfortably", "well", "pleasingly", "mainly",
 ]
 
+// The comparisons that take a size before them, as "2% above" does and "2% beating" doesn't.
+pub const gap_words: List<Text> = [
+  "above", "below", "over", "under", "more than", "in excess of", "ahead of", "behind", "short of",
+  "favourable to", "favorable to", "adverse to",
+]
+
+// In these, "fell" doesn't say that the figure went down.
+pub const shortfalls: List<Text> = ["fell short of", "fell behind"]
+
 // Commas divide each entry's spellings. A word may only be a filler if dropping it can't change
 // which figure is meant. That rules out "new", "net", "almost" and "broadly", among others.
 pub const entries: List<(Text, Term)> = [
@@ -117,10 +126,8 @@ pub const entries: List<(Text, Term)> = [
     "ahead of, beat, beating, outperformed, favourable to, favorable to",
     :compared(:moved(:better)),
   ),
-  (
-    "behind, missed, missing, short of, fell short of, fell behind, underperformed, adverse to",
-    :compared(:moved(:worse)),
-  ),
+  ("behind, missed, missing, short of, underperformed, adverse to", :compared(:moved(:worse))),
+  (shortfalls.join(", "), :compared(:moved(:worse))),
   ("in line with, level with, equal to, matched", :compared(:equal)),
   ("met, meeting", :compared(:met)),
   ("budget", :planned(:budget)),

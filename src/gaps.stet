@@ -1,0 +1,89 @@
+// The gap between a figure and its target, whose size may come before the comparison or after it.
+part of phrases
+
+fn Parser.spelling(self, at: Size) -> Text {
+  tokens.key(@sentence[@words[at].start..@words[at].end])
+}
+
+// The fillers between the word at `at` and the one before it, which the terms leave out.
+fn Parser.fillers_before(self, at: Size) -> List<Text> {
+  tokens.words(@sentence[@words[at - 1].end..@words[at].start])
+}
+
+// Returns where the target is, if a comparison with one starts here that takes a size before it.
+fn Parser.gap_target(self, at: Size) -> Size? {
+  match @terms[at..] {
+    [:compared(_) | :bound(:more_than), :planned(_), ..]
+      if vocabulary.gap_words.has(@spelling(at)) => at + 1
+    [:adjective(:moved(_)), :link(:on | :against), :planned(_), ..] => at + 2
+    else => none
+  }
+}
+
+// Reads the size in "rose 2% above budget" as the gap, and "rose" as a claim of its own. The word
+// for the change ends at `start`, and the size is at `size_at`.
+fn Parser.read_gap(edit self, change: Change, start: Size, size_at: Size) -> Bool {
+  (extent, end) = @extent_at(size_at) else return false
+  if @gap_target(end) is none or not @fillers_before(end).is_empty() { return false }
+
+  // "Fell £2m short of" is one comparison, as "fell short of" is and "fell sharply short of" isn't.
+  has_adverb = @terms[start] is not :bound(_)
+    and @fillers_before(start).any(word => vocabulary.adverbs.has(word))
+  if vocabulary.shortfalls.has("{@spelling(start - 1)} {@spelling(end)}") and not has_adverb {
+    return @read_comparison(:moved(:worse), extent, end + 1)
+  }
+
+  @add(:change(change), start)
+  @at = size_at
+  true
+}
+
+// Returns where the word for a change is, if the current word follows one with nothing between but
+// what changed, where, when and by how much.
+fn Parser.change_before(self) -> Size? {
+  at = try @terms[..@at].find_last_where(
+    term => term is not :measure(_)
+      | :ambiguous(_)
+      | :division(_)
+      | :period(_)
+      | :span(_)
+      | :earlier(_)
+      | :baseline(_)
+      | :quantity(_)
+      | :restated(_)
+      | :bound(_)
+      | :link(:by | :during | :on)
+  )
+  if @terms[at] is :verb(:moved(_)) | :adjective(:moved(_)) | :multiple(_, _) { at } else { none }
+}
+
+// Reads the amount in "the budget of £5m", given where the target is.
+fn Parser.target_amount(self, target: Size) -> (Form, Size)? {
+  [:planned(basis), :link(:of), ..] = @terms[target..] else return none
+  (extent, end) = try @figure_at(target + 2)
+  (:level(extent, some(:planned(basis))), end)
+}
+
+// Reads the size in "budget by 2%" or "the budget of £5m by 2%", given where the target is.
+fn Parser.size_after_target(self, target: Size) -> (Extent, Size)? {
+  at = @target_amount(target)?.1 else (target + 1)
+  if @terms.get(at) == :link(:by) { @extent_at(at + 1) } else { none }
+}
+
+// Adds a comparison that ends at `target`, with what follows it. In "ahead of the budget of £5m",
+// the amount is the budget's and not the actual figure.
+fn Parser.add_gap(edit self, form: Form, target: Size, may_end_in_size: Bool) {
+  index = @parsed.phrases.size
+  @add(form, target + 1)
+  if @target_amount(target) is some((amount, end)) {
+    @at = target
+    @add(amount, end)
+  }
+
+  if not may_end_in_size { return }
+  (extent, end) = @size_after_target(target) else return
+  edit phrase = @parsed.phrases[index]
+  if edit phrase.form is :change(change) { change.extent = extent }
+  phrase.end = @words[end - 1].end
+  @pass(copy phrase, end)
+}
