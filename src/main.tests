@@ -392,3 +392,25 @@ test "the word for a change is a claim of its own, beside the gap" with scenario
     }
   })
 }
+
+test "a fall of more than budget is one unchecked claim" with scenarios {
+  sentences: List<Text> = ["Costs fell more than budget.", "Costs fell £0.4m more than budget."]
+
+  with_budgets(sentences, () => {
+    expect run_command(arguments) == CommandResult {
+      exit_code: 3,
+      stdout: """
+        r.md:1: UNCHECKED
+          Costs fell more than budget.
+          - "fell more than budget" is unchecked: it makes a claim about a change, and not about a figure.
+
+        r.md:3: UNCHECKED
+          Costs fell £0.4m more than budget.
+          - "fell £0.4m more than budget" is unchecked: it makes a claim about a change, and not about a figure.
+
+        2 sentences with claims: 0 unsupported, 2 unchecked, 0 confirmed.
+
+        """,
+    }
+  })
+}
