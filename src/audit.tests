@@ -823,3 +823,64 @@ test "a gap with a minus sign, or with a second size, is unchecked" {
   expect verdicts("Falling costs were -£1m lower than budget.") == [:confirmed]
   expect verdicts("Revenue rose 4.5% ahead of budget by 2.5%.") == [:unchecked]
 }
+
+test "\"more than\" a target counts after a rise, and after any other change is one unchecked claim" {
+  rises = spellings_where(term => term is :verb(:moved(:up)) | :adjective(:moved(:up)))
+  form = each(
+    "# more than budget",
+    "# £2m more than the budget",
+    "# by about £2m (4%) more than budget",
+    "# more than budget by £2m (4%)",
+    "# in Q3 more than budget",
+    "# slightly more than budget",
+  )
+
+  phrases = change_words().map(word => form.replace("#", word))
+  report = phrases.map(phrase => "Revenue {phrase}.").join("\n\n")
+  found = reviews(report, gap_table(400, 520, 500))
+  for at, word in change_words() {
+    if rises.has(word) {
+      expect (word, found[at].verdict()) == (word, :confirmed)
+    } else {
+      expect found[at].claims == [about_a_change(phrases[at])]
+    }
+  }
+}
+
+fn about_a_change(words: Str) -> Checked {
+  Checked {
+    words,
+    finding: Finding.unchecked("it makes a claim about a change, and not about a figure"),
+  }
+}
+
+test "a change of more than a target is unchecked however it's put" {
+  phrase = each(
+    "reduced churn more than budget",
+    "reduced churn by 4% more than budget",
+    "saw churn #halved more than budget",
+    "saw churn #fell by more than budget",
+    "saw churn #fell 13% on Q2 more than budget",
+    "saw churn #fell -4% more than budget",
+  )
+
+  words = phrase.cut('#').1 else phrase
+  expect reviews("We {phrase.replace("#", "")}.", gap_table(600, 520, 500))[0].claims
+    == [about_a_change(words)]
+}
+
+test "a fall of more than a target leaves other claims and other comparisons alone" {
+  expect misjudged(
+    [
+      ("Revenue fell more than budget to £52m.", :unchecked),
+      ("Revenue fell more than budget to £53m.", :unsupported),
+      ("Revenue fell more than the budget of £51m by £2m.", :unsupported),
+      ("Revenue fell £2m over budget.", :confirmed),
+      ("Revenue fell £2m in excess of budget.", :confirmed),
+      ("Revenue fell, £2m more than budget.", :confirmed),
+      ("Revenue fell to £52m more than budget.", :confirmed),
+      ("Falling revenue was £2m more than budget.", :confirmed),
+    ],
+    gap_table(600, 520, 500),
+  ) == []
+}
