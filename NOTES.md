@@ -3,6 +3,7 @@
 ## Open questions
 - **Does a comparison follow a size "directly" if an adverb comes between?** No. "Grew 4.5% well ahead of budget" claims growth of 4.5%.
 - **What of a size on both sides, as in "rose 4.5% ahead of budget by 2.5%"?** The first is the gap, which leaves the second with no place, so it's unchecked.
+- **Is "in excess of budget" like "more than budget", or like "over budget"?** Like "over". So "costs fell in excess of budget" claims that they fell, and that they're over budget.
 
 ## Rules that must always hold
 1. A claim is confirmed only if the figures bear it out, and a sentence only if all its claims are.
@@ -32,6 +33,7 @@
 - "Above", "below", "over", "under" and "exceeded" are literal. "Ahead of", "behind", "beat", "missed" and "met" follow the glossary.
 - "Higher than budget", "better than budget" and "up on budget" take a gap as "above budget" does. "Exceeding", "beating", "missing", "meeting" and "in line with" take none before them.
 - A gap may come after the target's amount, as in "short of the budget of £13.0m by £0.6m".
+- "Fell more than budget" is unchecked even with a measure, a division or a period between, as in "reduced costs more than budget". A comma or a figure divides them.
 - Only "fell short of" and "fell behind" say nothing of the period before. "Dropped £0.6m short of budget" and "fell sharply behind budget" also claim a fall.
 - Costs are "ahead of budget" on whichever side the glossary calls better.
 - A record goes back to the first column of the tables that hold its row.

@@ -57,6 +57,27 @@ fn Parser.change_before(self) -> Size? {
   if @terms[at] is :verb(:moved(_)) | :adjective(:moved(_)) | :multiple(_, _) { at } else { none }
 }
 
+// Reads "more than budget" or "over budget", which starts at `at`. After a change that isn't a
+// rise, "more than" may be about that change, so the two become one phrase.
+fn Parser.read_excess(edit self, size: Extent?, at: Size) -> Bool {
+  if @change_before() is some(change_at)
+      and @terms[change_at] is not :verb(:moved(:up)) | :adjective(:moved(:up)) | :multiple(:up, _)
+      and @spelling(at) == "more than" {
+    var start = @words[change_at].start
+    while @parsed.phrases.last() is some(phrase) and phrase.end > start {
+      start = min(start, phrase.start)
+      _ = @parsed.phrases.pop()
+    }
+
+    index = @parsed.phrases.size
+    @add_gap(:excess_change, at + 1, size is none)
+    @parsed.phrases[index].start = start
+    return true
+  }
+
+  @read_comparison(:moved(:up), size, at + 1)
+}
+
 // Reads the amount in "the budget of £5m", given where the target is.
 fn Parser.target_amount(self, target: Size) -> (Form, Size)? {
   [:planned(basis), :link(:of), ..] = @terms[target..] else return none

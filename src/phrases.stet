@@ -27,6 +27,7 @@ fn Change.lacks_size(self) -> Bool { @extent is none and @relation is :moved(_) 
 pub type Form =
   | level(Extent, at: Counterpart?)
   | change(Change)
+  | excess_change  // "fell more than budget", for which the tables have no figure
   | streak(Run, Change)
   | place(Placing, Field)
 
@@ -96,7 +97,7 @@ pub fn parse(sentence: Str, words: [Word]) -> Parsed {
   parser.parsed
 }
 
-const about_a_change = "it makes a claim about a change, and not about a figure"
+pub const about_a_change = "it makes a claim about a change, and not about a figure"
 
 fn Parser.finish(edit self) {
   @make_place()
@@ -115,6 +116,7 @@ fn Parser.finish(edit self) {
 pub fn uses_baseline(phrase: Phrase) -> Bool {
   phrase.form is :level(_, some(:baseline))
     | :change(Change { against: :baseline, .. })
+    | :excess_change
     | :streak(_, Change { against: :baseline, .. })
     | :place(Placing { is_by_growth: true, .. }, _)
 }
@@ -144,7 +146,7 @@ fn Parser.pass(edit self, phrase: Phrase, end: Size) {
 
       form = Form.change(Change { ..change, extent })
       @parsed.phrases.push(Phrase { form, start: word.start, end: word.end })
-    } else {
+    } else if phrase.form is not :excess_change {
       @add_stray(word)
     }
   }
@@ -225,7 +227,7 @@ fn Parser.read_change(edit self) -> Bool {
       @add(:change(Change { relation: :moved(direction), extent: size }), at + 1)
     }
     [:compared(relation), ..] => return @read_comparison(relation, size, at + 1)
-    [:bound(:more_than), :planned(_), ..] => return @read_comparison(:moved(:up), size, at + 1)
+    [:bound(:more_than), :planned(_), ..] => return @read_excess(size, at)
     [:link(:on), :planned(_), ..] if size is none => return @read_comparison(:equal, none, at + 1)
     [:multiple(direction, percent), ..] if size is none => @add(
       :change(Change { relation: :moved(direction), extent: percent_extent(:exactly, percent) }),

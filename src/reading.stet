@@ -178,7 +178,8 @@ fn Frame.after_main_clause(self) -> Carried {
       period: if named.period is none { loose.period } else { trailing.period },
       baseline: if named.baseline is none { loose.baseline } else { trailing.baseline },
     },
-    ends_on_change: @parsed.phrases.last()?.form is some(:change(_) | :streak(_, _)),
+    ends_on_change: @parsed.phrases.last()?.form
+      is some(:change(_) | :excess_change | :streak(_, _)),
     aside_division: if @parsed.named.division is none { @carried.aside_division } else { none },
   }
 }
@@ -222,6 +223,7 @@ fn Frame.assertion(self, phrase: Phrase, measure: Measure) -> Assertion {
     :level(extent, some(counterpart)) => :level(extent, @reference(counterpart))
     :place(placing, field) => @place(placing, field, measure)
     :change(change) => :comparison(@comparison(change))
+    :excess_change => fail Unclear { why: phrases.about_a_change }
     :streak(run, change) =>
       :streak(Streak { run, relation: change.relation, reference: @reference(change.against) })
   }
