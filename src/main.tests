@@ -414,3 +414,51 @@ test "a fall of more than budget is one unchecked claim" with scenarios {
     }
   })
 }
+
+test "a change after the budget's amount is left to the reader" with scenarios {
+  sentences: List<Text> = [
+    "Revenue was £104.5m against a budget of £102.0m, up 2.5%.",
+    "Revenue of £104.5m (budget: £102.0m) was up 4.5%.",
+  ]
+
+  with_budgets(sentences, () => {
+    expect run_command("{arguments} --all") == CommandResult {
+      exit_code: 3,
+      stdout: """
+        r.md:1: UNCHECKED
+          Revenue was £104.5m against a budget of £102.0m, up 2.5%.
+          - "was £104.5m" is confirmed: Revenue (Group) was £104.5m in Q3 2026.
+              Revenue  Group  Q3 2026  £104.5m  t.csv E2
+          - "against a budget of £102.0m" is confirmed: the budget for Revenue (Group) was £102.0m in Q3 2026.
+              Revenue  Group  Q3 2026 budget  £102.0m  t.csv E3
+          - "up 2.5%" is unchecked: it may be compared with the budget or with an earlier period.
+
+        r.md:3: UNCHECKED
+          Revenue of £104.5m (budget: £102.0m) was up 4.5%.
+          - "of £104.5m" is confirmed: Revenue (Group) was £104.5m in Q3 2026.
+              Revenue  Group  Q3 2026  £104.5m  t.csv E2
+          - "budget: £102.0m" is confirmed: the budget for Revenue (Group) was £102.0m in Q3 2026.
+              Revenue  Group  Q3 2026 budget  £102.0m  t.csv E3
+          - "up 4.5%" is unchecked: it may be compared with the budget or with an earlier period.
+
+        2 sentences with claims: 0 unsupported, 2 unchecked, 0 confirmed.
+
+        """,
+    }
+  })
+}
+
+test "a change beside the budget's amount is checked if its comparison is clear" with scenarios {
+  sentences: List<Text> = [
+    "Revenue was £104.5m against a budget of £102.0m, up 8.9% on last year.",
+    "Revenue was £104.5m against a budget of £102.0m, up 2.5% on budget.",
+    "Revenue rose 4.5% to £104.5m (budget: £102.0m).",
+    "Revenue was £104.5m against a budget of £102.0m, and costs fell 2.7%.",
+  ]
+
+  with_budgets(sentences, () => {
+    expect run_command(arguments) == CommandResult {
+      stdout: "4 sentences with claims: 0 unsupported, 0 unchecked, 4 confirmed.\n",
+    }
+  })
+}
