@@ -884,3 +884,99 @@ test "a fall of more than a target leaves other claims and other comparisons alo
     gap_table(600, 520, 500),
   ) == []
 }
+
+fn either_way(basis: Str) -> Finding {
+  Finding.unchecked("it may be compared with the {basis} or with an earlier period")
+}
+
+table Named | word: Str {
+  revenue   | "revenue"
+  sales     | "sales"
+  churn     | "churn"
+}
+
+type Step = gives(Named, figures.Basis) | changes(Named)
+
+// In each measure the figure rose from 50 to 55, and each kind of target was 52.
+fn all_targets_table() -> Text {
+  rows = ["Revenue", "Churn"].flat_map(
+    name => figures.Basis.all.map(
+      basis => "\n{name},{basis.name},50,{if basis is :actual { 55 } else { 52 }}"
+    )
+  )
+  "measure,basis,Q2 2026,Q3 2026{rows.join("")}"
+}
+
+test "a sized change is open to doubt just after its own measure's target" (steps: List<Step>) {
+  var clauses = List<Text>(), expected = List<Finding?>(), last = Map<Bool, Text>()
+  for step in steps {
+    match step {
+      :gives(subject, basis) => {
+        (now, planned) = if subject is :churn { ("55%", "52%") } else { ("£55m", "£52m") }
+        clauses.push("{subject.word} was {now}")
+        expected.push(none)
+        if basis is :actual { continue }
+        clauses[clauses.size - 1] += " against a {basis.name} of {planned}"
+        expected.push(none)
+        last[subject is :churn] = basis.name
+      }
+      :changes(subject) => {
+        clauses.push("{subject.word} rose 10%")
+        expected.push(last.get(subject is :churn).map(basis => either_way(basis)))
+      }
+    }
+  }
+
+  found = reviews("{clauses.join(", and ")}.", all_targets_table())
+    .flat_map(review => review.claims)
+    .map(each => if each.finding.verdict is :confirmed { none } else { some(each.finding) })
+  expect found == expected
+}
+
+test "every wording of a sized change is unchecked after every wording of a target" {
+  opening = each(
+    "Revenue was £55m against a plan of £52m,",
+    "Revenue was £55m against a plan of £52m",
+    "Revenue was £55m (budget: £52m) (plan: £52m) and",
+    "Revenue of £55m beat the plan of £52m,",
+    "Against a plan of £52m, revenue",
+    "Despite revenue of £55m against a plan of £52m, sales",
+    "Revenue was £55m in Asia against a plan of £52m, and revenue",
+    "## Year on year\n\nRevenue was £55m (plan: £52m),",
+  )
+
+  changes = change_words().map(word => "{word} 10%") + [
+    "rose by over £1m", "up £5m (10%)", "was 10% higher", "saw growth of 10%", "down -2%",
+    "doubled",
+  ]
+  report = changes.map(change => "{opening} {change}.").join("\n\n")
+  found = reviews(report, all_targets_table())
+  for at, change in changes {
+    sized = found[at].claims.filter(each => change.contains(each.words))
+    expect not sized.is_empty()
+    for each in sized {
+      expect (each.words, each.finding) == (each.words, either_way("plan"))
+    }
+  }
+}
+
+test "a change beside a target's amount is checked if something says what it's compared with" {
+  form = each(
+    "Revenue was £55m against a plan of £52m, up # on Q2.",
+    "Revenue was £55m (Q2: £50m) against a plan of £52m, up #.",
+    "Revenue was £55m against a plan of £52m, up #, and churn rose on Q2.",
+    "Revenue was £55m against a plan of £52m, up # from £50m.",
+    "Revenue was £55m, ahead of plan, up #.",
+    "Revenue was up #, against a plan of £52m.",
+    "Revenue rose, driven by sales growth of #, against a plan of £52m.",
+  )
+
+  expect verdicts(form.replace("#", "10%"), all_targets_table()) == [:confirmed]
+  expect verdicts(form.replace("#", "5.8%"), all_targets_table()) == [:unsupported]
+}
+
+test "a target's amount doesn't reach a gap, a change with no size or the next sentence" {
+  ending = each(", up 5.8% on plan", ", up 5.8% above plan", " and rose", ". Revenue rose 10%")
+  found = verdicts("Revenue was £55m against a plan of £52m{ending}.", all_targets_table())
+  expect findings.worst(found) is :confirmed
+}
