@@ -4,6 +4,7 @@
 - **Does a comparison follow a size "directly" if an adverb comes between?** No. "Grew 4.5% well ahead of budget" claims growth of 4.5%.
 - **What of a size on both sides, as in "rose 4.5% ahead of budget by 2.5%"?** The first is the gap, which leaves the second with no place, so it's unchecked.
 - **Is "in excess of budget" like "more than budget", or like "over budget"?** Like "over". So "costs fell in excess of budget" claims that they fell, and that they're over budget.
+- **After a target's amount, what else can say what a change is compared with?** A figure that follows it, as in "up 4.5% from £100.0m", does. A heading such as "Year on year" doesn't, and nor does `--against year`.
 
 ## Rules that must always hold
 1. A claim is confirmed only if the figures bear it out, and a sentence only if all its claims are.
@@ -51,6 +52,7 @@
 ### What a sentence is about
 - The measure has to be named in the sentence. The division and period come from the sentence, then its headings, and then are the group and `--period`.
 - A change that doesn't say what it's compared with, as in "rose 5%", is from the period before, unless the command is told to use the year before.
+- A target's amount leaves its measure's later changes unchecked in every division and period that the sentence speaks of. "Doubled" and "halved" count as having a size.
 - A period without a year is the latest one that has ended. FY26 and 2026 are the same label. "Last year" is the same period a year earlier.
 - A sentence that names no division or period is unchecked if its paragraph or list has turned to another one. A claim with no measure can turn it too, as "it was our best year" does.
 - Words that end one clause leave its neighbors unchecked if they might apply to them too, as in "sales rose and costs fell in Retail".

@@ -45,6 +45,8 @@ Each of these is a claim even if its sentence names no measure, and is then unch
 
 A size straight before a comparison with a budget, plan, target or forecast is the gap to it, even after a word for a change. So "fell £0.6m short of budget" is one claim, as "fell short of budget by £0.6m" is, and "rose 2.5% above budget" is two: that it rose, and that it's 2.5% above budget. A comma keeps them apart. "Grew 4.5%, ahead of budget" claims growth of 4.5%, but without its comma it claims a gap of 4.5%. "More than budget" counts only after a word for a rise. After any other change, as in "costs fell more than budget", it's about the change itself, and is unchecked.
 
+Once a sentence has given the amount of a measure's budget, plan, target or forecast, a later change in that measure is unchecked if it has a size and nothing says what it's compared with. In "revenue was £104.5m against a budget of £102.0m, up 2.5%", it could be up on the budget or on an earlier period. To have it checked, write "up 2.5% on budget", name an earlier period to compare with, or put the change before the budget's amount.
+
 After a word for a rise or a fall, a size with a minus sign (- or −) claims a fall of that size, so "growth was -5.0%" and "down -5.0%" both mean "fell 5.0%". With "improved", "ahead of", "below" and their like, or a bound such as "more than", it can be read two ways, and is unchecked. "About" isn't such a bound.
 
 ## How sure you can be
@@ -59,6 +61,6 @@ These are proved, for any figures:
 - A record or a ranking by a figure is unchecked if any cell that it's among is missing, and a confirmed first place beats all the others. For "highest since", only the first half of that is proved.
 - A claim that was found unclear or in doubt is unchecked. A sentence is confirmed only if all its claims are, only confirmed sentences are left off the list, and the exit code follows the verdicts.
 
-These are only tested: reading the English (finding the claims and their minus signs, whether a size is a change or a gap to a target, which wordings can be read two ways, and whether their measure, division and period are clear), reading the files, choosing the cells, converting between scales such as £k and £m, plain figures ("was £5m"), lower places, rankings by growth, and the printed text. A claim in words that the checker has never met may not be noticed at all. Whenever a claim is confirmed or unsupported, it's checked at run time that none of the cells shown is missing.
+These are only tested: reading the English (finding the claims and their minus signs, whether a size is a change or a gap to a target, which wordings can be read two ways, and whether their measure, division, period and comparison are clear), reading the files, choosing the cells, converting between scales such as £k and £m, plain figures ("was £5m"), lower places, rankings by growth, and the printed text. A claim in words that the checker has never met may not be noticed at all. Whenever a claim is confirmed or unsupported, it's checked at run time that none of the cells shown is missing.
 
 NOTES.md has the finer rules and the open questions.

@@ -1,7 +1,7 @@
 // Works out which measure, division and period each phrase of a sentence is about. Where a reader
 // could take it two ways, the claim is in doubt, and so can't be confirmed.
 import ./clauses
-import ./figures
+import ./figures { Basis }
 import ./glossary { Measure }
 import ./lexicon { Word }
 import ./noticing
@@ -37,6 +37,9 @@ data Carried {
   aside_division: Text? = none,
   ends_on_change: Bool = false,
 }
+
+// A target whose amount the sentence gives. `start` is a byte offset, as a phrase's is.
+data Target { measure: Measure, basis: Basis, start: Size }
 
 // All that one clause's phrases are read with. `rival` is a scope that it may or may not share.
 data Frame {
@@ -74,6 +77,7 @@ pub fn read_sentence(
   caveat = words.first_where(word => word.term is :caveat)
 
   var claims = List<Claim>(), carried = Carried {}
+  var targets = List<Target>(), open_changes = List<(Size, Size)>()
   for at, clause in parts {
     parsed = all_parsed[at]
     stated = parsed.named.over(carried.stated)
@@ -83,6 +87,8 @@ pub fn read_sentence(
     if clause.is_aside { carried.measure = none }
     frame = Frame { sentence, parsed, carried, setting, stated, rival, caveat }
     for phrase in parsed.phrases {
+      if frame.target(phrase) is some(target) { targets.push(target) }
+      if is_open_change(phrase, parsed) { open_changes.push((claims.size, phrase.start)) }
       meaning = frame.meaning(phrase) catch e { Meaning.unclear(e.why) }
       claims.push(Claim { words: sentence[phrase.start..phrase.end], meaning })
     }
@@ -97,6 +103,12 @@ pub fn read_sentence(
     carried = if clause.is_aside { frame.after_aside() } else { frame.after_main_clause() }
   }
 
+  // An aside may have been written before its clause, so this waits until all have been read.
+  if not targets.is_empty() and all_parsed.all(parsed => parsed.named.baseline is none) {
+    targets.sort_by(target => target.start)
+    for (at, start) in open_changes { doubt_after_target(edit claims[at].meaning, start, targets) }
+  }
+
   if not claims.is_empty() { return claims }
 
   // With no measure before it, a phrase such as "(last year: £96m)" is cut up between clauses.
@@ -104,6 +116,23 @@ pub fn read_sentence(
     words: sentence[phrase.start..phrase.end],
     meaning: :unclear(no_measure),
   })
+}
+
+// Whether a change has a size, and neither a target nor a figure such as "from £5m" to go with it.
+fn is_open_change(phrase: Phrase, parsed: Parsed) -> Bool {
+  phrase.form is :change(phrases.Change { extent: some(_), against: :baseline, .. })
+    and not parsed.phrases.any(
+      other => other.form is :level(_, some(:baseline)) and other.start > phrase.start
+    )
+}
+
+// In "sales were £5m against a budget of £4m, up 25%", it's unclear what they're up on.
+fn doubt_after_target(edit meaning: Meaning, start: Size, targets: [Target]) {
+  (:clear(statement) | :doubtful(statement, _)) = meaning else return
+  target = targets.last_where(
+    each => each.start < start and each.measure == statement.subject.measure
+  ) else return
+  meaning = :unclear("it may be compared with the {target.basis.name} or with an earlier period")
 }
 
 fn is_claim_like(terms: [Term]) -> Bool {
@@ -207,6 +236,12 @@ fn Frame.measure(self) -> Measure {
     [] => fail Unclear { why: no_measure }
     else => fail Unclear { why: "the measure is unclear: it names {@quote(@parsed.measures)}" }
   }
+}
+
+fn Frame.target(self, phrase: Phrase) -> Target? {
+  :level(_, some(:planned(basis))) = phrase.form else return none
+  measure = @measure() catch _ { return none }
+  Target { measure, basis, start: phrase.start }
 }
 
 fn Frame.division(self) -> Text { @stated.division else @setting.division }
