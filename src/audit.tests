@@ -780,6 +780,7 @@ test "moving a gap to the end keeps the verdict, whatever is around it" {
     "Revenue rose # above budget@ to £52m.",
     "Revenue rose # above budget@ on Q2.",
     "Revenue was £52m up # above budget@.",
+    "Revenue that was £48m fell # short of budget@.",
     "Revenue was £52m, up # above budget@, and churn rose.",
     "Revenue was # higher than budget@.",
     "Revenue was up # on budget@.",

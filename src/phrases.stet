@@ -205,11 +205,13 @@ fn Parser.size_noun(edit self, extent: Extent, end: Size) -> Bool {
 }
 
 // In "was £2m higher" the number is a size. In "was £50m up 4%" it isn't, and nor is it in "was
-// £50m up above budget by 4%".
+// £50m up above budget by 4%" or "was £50m fell short of budget by 4%".
 fn Parser.is_size_of_next(self, at: Size) -> Bool {
   match @terms[at..] {
     [:adjective(_), ..] => @extent_at(@after(at + 1, :link(:by))) is none
       and not (@gap_target(at + 1) is some(target) and @size_after_target(target) is not none)
+    [:compared(_), :planned(_), ..] if vocabulary.shortfalls.has(@spelling(at)) =>
+      @size_after_target(at + 1) is none
     [:compared(_) | :noun(_), ..] | [:bound(:more_than), :planned(_), ..] => true
     else => false
   }
