@@ -86,9 +86,10 @@ pub fn read_sentence(
     // In "profit rose, driven by growth in Online", what grew needn't be the profit.
     if clause.is_aside { carried.measure = none }
     frame = Frame { sentence, parsed, carried, setting, stated, rival, caveat }
+    earlier_figure = parsed.phrases.last_where(phrase => phrase.form is :level(_, some(:baseline)))
     for phrase in parsed.phrases {
       if frame.target(phrase) is some(target) { targets.push(target) }
-      if is_open_change(phrase, parsed) { open_changes.push((claims.size, phrase.start)) }
+      if is_open_change(phrase, earlier_figure) { open_changes.push((claims.size, phrase.start)) }
       meaning = frame.meaning(phrase) catch e { Meaning.unclear(e.why) }
       claims.push(Claim { words: sentence[phrase.start..phrase.end], meaning })
     }
@@ -118,12 +119,10 @@ pub fn read_sentence(
   })
 }
 
-// Whether a change has a size, and neither a target nor a figure such as "from £5m" to go with it.
-fn is_open_change(phrase: Phrase, parsed: Parsed) -> Bool {
+// Whether a change has a size, and neither a target nor a figure such as "from £5m" after it.
+fn is_open_change(phrase: Phrase, earlier_figure: read Phrase?) -> Bool {
   phrase.form is :change(phrases.Change { extent: some(_), against: :baseline, .. })
-    and not parsed.phrases.any(
-      other => other.form is :level(_, some(:baseline)) and other.start > phrase.start
-    )
+    and not (earlier_figure is some(figure) and figure.start > phrase.start)
 }
 
 // In "sales were £5m against a budget of £4m, up 25%", it's unclear what they're up on.
