@@ -1,4 +1,5 @@
 // The decisions behind every verdict, as pure functions on exact numbers.
+import big
 import ./exact { Fraction, Printed, is_less, is_ratio, prints_as }
 import ./glossary { Better }
 import ./statements { Bound, Direction, Relation }
@@ -79,8 +80,31 @@ pub fn fits(actual: Fraction, bound: Bound, printed: Printed) -> Bool {
 // Why a figure can't be put in a sentence's notation.
 pub type Mismatch = not_a_rate | no_base | other_unit
 
-// The power of ten that takes an amount from its table's unit to a sentence's.
-fn amount_shift(notation: Notation, unit: Unit) -> Int? {
+// Whether a sentence's amount is in its table's unit, at any scale. It may leave out the label,
+// unless it's a bare number and the table has thousands or millions of a currency.
+spec fn is_same_kind(notation: Notation, unit: Unit) -> Bool {
+  (:amount(label, scale), :amount(unit_label, unit_scale)) = (notation, unit) else return false
+  if label.is_empty() {
+    scale > 0 or unit_scale == 0 or not units.is_currency(unit_label)
+  } else {
+    units.is_same_label(label, unit_label)
+  }
+}
+
+// Whether `x` in a sentence's notation is as much as `top / bottom` in a table's unit, as 2,500 in
+// £k is as much as 2.5 in £m.
+spec fn is_same_amount(x: Fraction, notation: Notation, top: Int, bottom: Int, unit: Unit) -> Bool {
+  (:amount(_, scale), :amount(_, unit_scale)) = (notation, unit) else return false
+  is_ratio(x, top * big.power(10, unit_scale), bottom * big.power(10, scale))
+}
+
+// Puts an amount from a table at a sentence's scale.
+fn amount_in(notation: Notation, unit: Unit, value: Fraction) -> Fraction? {
+  claim (result is not none) == is_same_kind(notation, unit)
+  claim if result is some(amount) {
+    is_same_amount(amount, notation, value.top.value(), value.bottom.value(), unit)
+  }
+
   (:amount(label, scale), :amount(unit_label, unit_scale)) = (notation, unit) else return none
   if not label.is_empty() and not units.is_same_label(label, unit_label) { return none }
 
@@ -89,13 +113,24 @@ fn amount_shift(notation: Notation, unit: Unit) -> Int? {
     return none
   }
 
-  unit_scale - scale
+  proof big.exponents_add(10, min(scale, unit_scale), (unit_scale - scale).abs())
+  value.shifted(unit_scale - scale)
 }
 
 // Puts a figure from a table in a sentence's notation.
 pub fn level_in(notation: Notation, unit: Unit, value: Fraction) -> Fraction? {
+  // A rate's figure is only ever a percent, and an amount's never is.
+  claim if unit is :rate {
+    result == if notation is :percent { some(value) } else { none }
+  }
+
+  claim if unit is :amount(_, _) { (result is not none) == is_same_kind(notation, unit) }
+  claim if unit is :amount(_, _) and result is some(level) {
+    is_same_amount(level, notation, value.top.value(), value.bottom.value(), unit)
+  }
+
   if unit is :rate and notation is :percent { return value }
-  value.shifted(try amount_shift(notation, unit))
+  amount_in(notation, unit, value)
 }
 
 // The distance between two figures, times both their bottoms.
@@ -125,13 +160,29 @@ pub fn change_in(notation: Notation, unit: Unit, now: Fraction, base: Fraction) 
       and is_ratio(result, 100 * scaled_gap(now, base), now.bottom.value() * base.bottom.value())
   }
 
+  // An amount is a plain difference too, at the sentence's scale.
+  claim if notation is :amount(_, _) {
+    succeeds
+      == (is_same_kind(notation, unit) or (unit is :rate and notation is :amount("points", 0)))
+  }
+
+  claim if succeeds and is_same_kind(notation, unit) {
+    is_same_amount(
+      result,
+      notation,
+      scaled_gap(now, base),
+      now.bottom.value() * base.bottom.value(),
+      unit,
+    )
+  }
+
   gap = now.minus(base).abs()
   match (notation, unit) {
     (:percent, _) => gap.percent_of(base) else fail Mismatch.no_base
     (:percentage_points | :amount("points", 0), :rate) => gap
     (:basis_points, :rate) => gap.shifted(2)
     (:percentage_points | :basis_points, :amount(_, _)) => fail Mismatch.not_a_rate
-    (:amount(_, _), _) => gap.shifted(amount_shift(notation, unit) else fail Mismatch.other_unit)
+    (:amount(_, _), _) => amount_in(notation, unit, gap) else fail Mismatch.other_unit
   }
 }
 

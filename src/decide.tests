@@ -34,6 +34,19 @@ test "an amount is converted between scales, but not between units" {
   expect level_in(:percent, millions, number("2")) is none
 }
 
+test "a figure is converted between scales, both ways" {
+  shown = [0, 3, 6, 9].map(
+    scale => level_in(:amount("£", scale), :amount("£", 6), number("2.5"))
+      .map(x => "{x.rounded(4)}")
+  )
+  expect shown == ["2,500,000.0000", "2,500.0000", "2.5000", "0.0025"]
+}
+
+test "a label matches its plural, and no other" {
+  expect level_in(:amount(each("day", "days", ""), 0), :amount("days", 0), number("3")) is not none
+  expect level_in(:amount(each("weeks", "£"), 0), :amount("days", 0), number("3")) is none
+}
+
 test "each bound is exact" {
   fitting = ["4.4", "4.5", "5", "5.1", "5.5"].map(
     actual => Bound.all.filter(bound => fits(number(actual), bound, printed("5")))

@@ -46,6 +46,9 @@ pub fn Fraction.abs(self) -> Fraction { Fraction { top: @top.abs(), bottom: @bot
 
 // Multiplies by 10 to the power `exponent`, which may be negative.
 pub fn Fraction.shifted(self, exponent: Int) -> Fraction {
+  claim result.top.value() == @top.value() * big.power(10, max(exponent, 0))
+  claim result.bottom.value() == @bottom.value() * big.power(10, max(-exponent, 0))
+
   if exponent >= 0 {
     Fraction { top: @top.mul(power_of_ten(exponent)), bottom: @bottom }
   } else {
