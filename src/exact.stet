@@ -82,7 +82,11 @@ pub fn Printed.value(self) -> Fraction {
   Fraction { top: @digits, bottom: power_of_ten(@places) }
 }
 
-pub fn Printed.negated(self) -> Printed { Printed { digits: @digits.neg(), places: @places } }
+pub fn Printed.negated(self) -> Printed {
+  claim result.digits.value() == -@digits.value() and result.places == @places
+
+  Printed { digits: @digits.neg(), places: @places }
+}
 
 // Reads an unsigned number such as 1,234.50. Commas have to come every three digits, so that a
 // decimal comma, as in 12,5, is refused and not taken for 125.

@@ -26,6 +26,10 @@ pub type Figures {
 
 pub fn Figures.new() -> Figures { Figures {} }
 
+pub spec fn Figures.entry(self, series: Series, period: Period) -> Entry? {
+  @entries.get((series, period))
+}
+
 pub fn Figures.cell(self, series: Series, period: Period) -> Cell {
   Cell { series, period, entry: @entries.get((series, period)) }
 }

@@ -5,10 +5,10 @@ import ./decide { Side }
 import ./exact { Fraction }
 import ./figures { Cell, Figures, Series }
 import ./findings { Finding }
-import ./glossary { Measure }
 import ./statements {
   Comparison, Extent, Place, Reference, Relation, Statement, Streak, Subject, Window,
 }
+import ./truth
 import ./wording
 
 pub fn judge(statement: Statement, tables: Figures) -> Finding {
@@ -39,6 +39,10 @@ fn reference_cell(subject: Subject, reference: Reference, tables: Figures) -> Ce
 }
 
 fn judge_level(subject: Subject, extent: Extent, at: Reference?, tables: Figures) -> Finding {
+  claim result.verdict == truth.of_level(subject, extent, at, tables)
+  claim result.cells.size == 1
+    and truth.is_cell(result.cells[0], subject, truth.level_spot(at), tables)
+
   cell = if at is some(reference) {
     reference_cell(subject, reference, tables)
   } else {
@@ -60,24 +64,6 @@ fn judge_level(subject: Subject, extent: Extent, at: Reference?, tables: Figures
   Finding.decided(holds, shows, [cell])
 }
 
-// Whether the figures went the way that a comparison says, and by as much.
-fn is_borne_out(comparison: Comparison, measure: Measure, now: Fraction, base: Fraction) -> Bool {
-  is_related = if comparison.has_minus() {
-    now.compare(base) < 0
-  } else {
-    decide.relates(now, comparison.relation, base, measure.better) == true
-  }
-
-  if not is_related { return false }
-  extent = comparison.extent else return true
-  size = decide.change_in(extent.quantity.notation, measure.unit, now, base) catch _ {
-    return false
-  }
-
-  number = extent.quantity.number
-  decide.fits(size, extent.bound, if comparison.has_minus() { number.negated() } else { number })
-}
-
 // "Improved by -2%", "-2% below" and "fell more than -2%" could each mean either direction.
 fn reads_two_ways(comparison: Comparison) -> Bool {
   extent = comparison.extent else return false
@@ -88,20 +74,17 @@ fn reads_two_ways(comparison: Comparison) -> Bool {
 }
 
 fn judge_comparison(subject: Subject, comparison: Comparison, tables: Figures) -> Finding {
-  spec base_entry = reference_cell(subject, comparison.reference, tables).entry
-  spec now_entry = own_cell(subject, tables).entry
-  claim if base_entry is none or now_entry is none { result.verdict is :unchecked }
-  claim if reads_two_ways(comparison) { result.verdict is :unchecked }
-  claim if base_entry is some(base) and now_entry is some(now) and not reads_two_ways(comparison) {
-    (result.verdict is :confirmed)
-      == is_borne_out(comparison, subject.measure, now.number.value(), base.number.value())
-  }
+  spec base_spot = truth.counterpart(comparison.reference, 0)
+  claim result.verdict == truth.of_comparison(subject, comparison, tables)
+  claim result.cells.size == 2
+    and truth.is_cell(result.cells[0], subject, base_spot, tables)
+    and truth.is_cell(result.cells[1], subject, truth.actual(0), tables)
 
   // A size with a minus sign is never confirmed of a figure that rose or stayed level.
   claim if comparison.has_minus() and result.verdict is :confirmed {
-    base_entry is some(base)
-      and now_entry is some(now)
-      and exact.is_less(now.number.value(), base.number.value())
+    truth.figure(subject, base_spot, tables) is some(base)
+      and truth.figure(subject, truth.actual(0), tables) is some(now)
+      and exact.is_less(now, base)
   }
 
   cells = [reference_cell(subject, comparison.reference, tables), own_cell(subject, tables)]

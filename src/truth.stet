@@ -1,0 +1,89 @@
+// The verdict that each kind of statement deserves, straight from the tables' figures. The judge is
+// proved to agree with it. Nothing here runs, and nothing may call the judge's own helpers, or a
+// slip in choosing a cell would be made in both.
+import ./decide
+import ./exact { Fraction }
+import ./figures { Basis, Cell, Entry, Figures, Series }
+import ./findings { Verdict }
+import ./periods { Period }
+import ./statements { Comparison, Extent, Reference, Relation, Subject }
+
+// Where a figure is among the subject's own: its row, and how many periods before the subject's.
+pub spec data Spot { basis: Basis, back: Int }
+
+pub spec fn actual(back: Int) -> Spot { Spot { basis: :actual, back } }
+
+// What the actual figure from `back` periods ago is compared with.
+pub spec fn counterpart(reference: Reference, back: Int) -> Spot {
+  match reference {
+    :earlier(lag) => Spot { basis: :actual, back: back + lag }
+    :planned(basis) => Spot { basis, back }
+  }
+}
+
+pub spec fn entry(subject: Subject, spot: Spot, tables: Figures) -> Entry? {
+  number = subject.period.number - spot.back
+  if not Int.min_value() <= number <= Int.max_value() { return none }
+  series = Series { measure: subject.measure.name, division: subject.division, basis: spot.basis }
+  tables.entry(series, Period { length: subject.period.length, number })
+}
+
+pub spec fn figure(subject: Subject, spot: Spot, tables: Figures) -> Fraction? {
+  (try entry(subject, spot, tables)).number.value()
+}
+
+// Whether a cell that's shown is the one at this spot, by both its labels and its figure.
+pub spec fn is_cell(cell: Cell, subject: Subject, spot: Spot, tables: Figures) -> Bool {
+  cell.series.measure == subject.measure.name
+    and cell.series.division == subject.division
+    and cell.series.basis == spot.basis
+    and cell.period.length == subject.period.length
+    and cell.period.number == subject.period.number - spot.back
+    and cell.entry == entry(subject, spot, tables)
+}
+
+spec fn decided(is_true: Bool) -> Verdict {
+  if is_true { :confirmed } else { :unsupported }
+}
+
+// Whether it takes an opinion that the glossary doesn't give.
+spec fn lacks_opinion(subject: Subject, relation: Relation) -> Bool {
+  subject.measure.better is :neither and relation is :moved(:better | :worse) | :met
+}
+
+pub spec fn level_spot(at: Reference?) -> Spot {
+  if at is some(reference) { counterpart(reference, 0) } else { actual(0) }
+}
+
+pub spec fn of_level(subject: Subject, extent: Extent, at: Reference?, tables: Figures) -> Verdict {
+  value = figure(subject, level_spot(at), tables) else return :unchecked
+  level =
+    decide.level_in(extent.quantity.notation, subject.measure.unit, value) else return :unchecked
+  decided(decide.fits(level, extent.bound, extent.quantity.number))
+}
+
+pub spec fn of_comparison(subject: Subject, comparison: Comparison, tables: Figures) -> Verdict {
+  now = figure(subject, actual(0), tables) else return :unchecked
+  base = figure(subject, counterpart(comparison.reference, 0), tables) else return :unchecked
+
+  // A size with a minus sign claims a fall of that size, if it can only be read one way.
+  var relation = comparison.relation
+  if comparison.extent is some(signed) and signed.quantity.has_minus {
+    is_plain_change = relation is :moved(:up | :down) and not comparison.is_position
+    if not is_plain_change or signed.bound is not :exactly { return :unchecked }
+    relation = :moved(:down)
+  }
+
+  if lacks_opinion(subject, relation) { return :unchecked }
+  if not decide.is_related(now, relation, base, subject.measure.better) { return :unsupported }
+  Extent { bound, quantity } = comparison.extent else return :confirmed
+
+  unit = subject.measure.unit
+  if quantity.notation is :percentage_points | :basis_points and unit is not :rate {
+    return :unsupported
+  }
+
+  size = decide.change_in(quantity.notation, unit, now, base) catch _ { return :unchecked }
+  number = if quantity.has_minus { quantity.number.negated() } else { quantity.number }
+  decided(decide.fits(size, bound, number))
+}
