@@ -121,12 +121,22 @@ fn judge_comparison(subject: Subject, comparison: Comparison, tables: Figures) -
 
 // The two cells that decide one step of a streak, `back` periods before the subject's.
 fn step_cells(subject: Subject, streak: Streak, back: Int, tables: Figures) -> (Cell, Cell) {
+  claim truth.is_cell(result.0, subject, truth.counterpart(streak.reference, back), tables)
+  claim truth.is_cell(result.1, subject, truth.actual(back), tables)
+
   then = Subject { ..subject, period: subject.period.back(back) }
   (reference_cell(then, streak.reference, tables), own_cell(then, tables))
 }
 
 // Returns none if the step can't be decided.
 fn step_holds(subject: Subject, streak: Streak, back: Int, tables: Figures) -> Bool? {
+  claim result
+    == if truth.lacks_opinion(subject, streak.relation) {
+      none
+    } else {
+      truth.step(subject, streak, back, tables)
+    }
+
   (base, now) = step_cells(subject, streak, back, tables)
   now_value = (try now.entry).number.value()
   decide.relates(
@@ -139,11 +149,26 @@ fn step_holds(subject: Subject, streak: Streak, back: Int, tables: Figures) -> B
 
 // The cells of the latest `steps` steps, oldest first.
 fn streak_cells(subject: Subject, streak: Streak, steps: Int, tables: Figures) -> List<Cell> {
+  spec is_complete = every back in 0..steps { truth.has_step(subject, streak, back, tables) }
+  claim every back in 0..steps { truth.shows_step(result, subject, streak, back, tables) }
+  claim result.all(cell => cell.entry is not none) == is_complete
+
   var cells = List<Cell>()
   for back in 0..steps {
+    invariant every done in 0..back { truth.shows_step(cells, subject, streak, done, tables) }
+    invariant every cell in cells { cell.entry is not none or not is_complete }
+
     (base, now) = step_cells(subject, streak, back, tables)
     cells.extend([base, now])
   }
+
+  oldest_first(cells)
+}
+
+// Leaves out the repeats too.
+fn oldest_first(take cells: List<Cell>) -> List<Cell> {
+  claim every cell in result { (old cells).has(cell) }
+  claim every cell in old cells { result.has(cell) }
 
   cells.sort_by(cell => (cell.period.number, cell.series.basis is :actual))
   cells.dedup()
@@ -151,11 +176,16 @@ fn streak_cells(subject: Subject, streak: Streak, steps: Int, tables: Figures) -
 }
 
 fn judge_streak(subject: Subject, streak: Streak, tables: Figures) -> Finding {
-  // Every step holds, and so has both its cells. An exact run is known to go no further.
-  claim if result.verdict is :confirmed {
-    (every back in 0..streak.run.count { step_holds(subject, streak, back, tables) == true })
-      and (not streak.run.is_exact
-        or step_holds(subject, streak, streak.run.count, tables) == false)
+  claim result.verdict == truth.of_streak(subject, streak, tables)
+  claim every back in 0..streak.run.count {
+    truth.shows_step(result.cells, subject, streak, back, tables)
+  }
+
+  // The step before an exact run is shown too, if that's what the verdict turns on.
+  claim if streak.run.is_exact
+      and not truth.lacks_opinion(subject, streak.relation)
+      and every back in 0..streak.run.count { truth.step(subject, streak, back, tables) == true } {
+    truth.shows_step(result.cells, subject, streak, streak.run.count, tables)
   }
 
   count = streak.run.count
@@ -166,7 +196,11 @@ fn judge_streak(subject: Subject, streak: Streak, tables: Figures) -> Finding {
   }
 
   var length = 0
-  while step_holds(subject, streak, length, tables) == true { length += 1 }
+  while step_holds(subject, streak, length, tables) == true {
+    invariant every back in 0..length { truth.step(subject, streak, back, tables) == true }
+
+    length += 1
+  }
 
   is_start_known = step_holds(subject, streak, length, tables) is not none
   shows = wording.run(subject, streak, length, is_start_known)

@@ -6,7 +6,7 @@ import ./exact { Fraction }
 import ./figures { Basis, Cell, Entry, Figures, Series }
 import ./findings { Verdict }
 import ./periods { Period }
-import ./statements { Comparison, Extent, Reference, Relation, Subject }
+import ./statements { Comparison, Extent, Reference, Relation, Streak, Subject }
 
 // Where a figure is among the subject's own: its row, and how many periods before the subject's.
 pub spec data Spot { basis: Basis, back: Int }
@@ -47,7 +47,7 @@ spec fn decided(is_true: Bool) -> Verdict {
 }
 
 // Whether it takes an opinion that the glossary doesn't give.
-spec fn lacks_opinion(subject: Subject, relation: Relation) -> Bool {
+pub spec fn lacks_opinion(subject: Subject, relation: Relation) -> Bool {
   subject.measure.better is :neither and relation is :moved(:better | :worse) | :met
 }
 
@@ -86,4 +86,41 @@ pub spec fn of_comparison(subject: Subject, comparison: Comparison, tables: Figu
   size = decide.change_in(quantity.notation, unit, now, base) catch _ { return :unchecked }
   number = if quantity.has_minus { quantity.number.negated() } else { quantity.number }
   decided(decide.fits(size, bound, number))
+}
+
+pub spec fn has_step(subject: Subject, streak: Streak, back: Int, tables: Figures) -> Bool {
+  entry(subject, actual(back), tables) is not none
+    and entry(subject, counterpart(streak.reference, back), tables) is not none
+}
+
+// Whether the step from `back` periods ago is as the streak says, or none if it lacks a figure.
+pub spec fn step(subject: Subject, streak: Streak, back: Int, tables: Figures) -> Bool? {
+  now = try figure(subject, actual(back), tables)
+  base = try figure(subject, counterpart(streak.reference, back), tables)
+  decide.is_related(now, streak.relation, base, subject.measure.better)
+}
+
+pub spec fn of_streak(subject: Subject, streak: Streak, tables: Figures) -> Verdict {
+  count = streak.run.count
+  if lacks_opinion(subject, streak.relation) { return :unchecked }
+  if any back in 0..count { not has_step(subject, streak, back, tables) } { return :unchecked }
+  if any back in 0..count { step(subject, streak, back, tables) == false } { return :unsupported }
+  if not streak.run.is_exact { return :confirmed }
+
+  // A "third straight" rise mustn't be a fourth.
+  goes_further = step(subject, streak, count, tables) else return :unchecked
+  decided(not goes_further)
+}
+
+// Whether both cells of the step from `back` periods ago are among those that are shown.
+pub spec fn shows_step(
+  cells: [Cell],
+  subject: Subject,
+  streak: Streak,
+  back: Int,
+  tables: Figures,
+) -> Bool {
+  (any cell in cells { is_cell(cell, subject, actual(back), tables) }) and any cell in cells {
+    is_cell(cell, subject, counterpart(streak.reference, back), tables)
+  }
 }
