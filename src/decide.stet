@@ -187,10 +187,13 @@ pub fn change_in(notation: Notation, unit: Unit, now: Fraction, base: Fraction) 
 }
 
 // A shared place doesn't count: a figure that only equals the best isn't a record.
+pub spec fn stands_at(value: Fraction, side: Side, rivals: [Fraction], place: Int) -> Bool {
+  rivals.count(rival => lies_beyond(rival, side, value)) == place - 1
+    and every rival in rivals { is_less(rival, value) or is_less(value, rival) }
+}
+
 pub fn has_place(value: Fraction, side: Side, rivals: [Fraction], place: Int) -> Bool {
-  claim result
-    == (rivals.count(rival => lies_beyond(rival, side, value)) == place - 1
-      and every rival in rivals { is_less(rival, value) or is_less(value, rival) })
+  claim result == stands_at(value, side, rivals, place)
   claim if result and place == 1 {
     every rival in rivals { lies_beyond(value, side, rival) }
   }

@@ -77,7 +77,7 @@ pub fn Fraction.rounds_to(self, printed: Printed) -> Bool {
 }
 
 pub fn Printed.value(self) -> Fraction {
-  claim is_ratio(result, @digits.value(), big.power(10, @places))
+  claim result.top == @digits and result.bottom.value() == big.power(10, @places)
 
   Fraction { top: @digits, bottom: power_of_ten(@places) }
 }

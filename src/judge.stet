@@ -1,10 +1,11 @@
 // Recomputes a statement from the tables.
-part standings
+part proofs/scores, standings
 
 import ./decide { Side }
 import ./exact { Fraction }
 import ./figures { Cell, Figures, Series }
 import ./findings { Finding }
+import ./glossary { Better }
 import ./statements {
   Comparison, Extent, Place, Reference, Relation, Statement, Streak, Subject, Window,
 }

@@ -19,6 +19,8 @@ fn value_of(cell: Cell) -> Fraction {
 
 // How many periods before the subject's the window covers. A record needs something to beat.
 fn reach(subject: Subject, window: Window, tables: Figures) -> Int {
+  claim result == truth.reach(subject, window, tables)
+
   period = subject.period
   match window {
     :ever => {
@@ -34,7 +36,7 @@ fn reach(subject: Subject, window: Window, tables: Figures) -> Int {
 fn history(subject: Subject, earlier: Int, tables: Figures) -> List<Cell> {
   claim result.size == earlier + 1
   claim every at in 0..result.size {
-    result[at] == tables.cell(actuals(subject), subject.period.back(earlier - at))
+    truth.is_cell(result[at], subject, truth.actual(earlier - at), tables)
   }
 
   List.filled_by(
@@ -50,13 +52,22 @@ spec fn stands_first(cells: [Cell], own: Int, side: Side) -> Bool {
   }
 }
 
+fn is_record(value: Fraction, side: Side, rivals: [Fraction], place: Int, window: Window) -> Bool {
+  claim result
+    == if window is :since(_) {
+      every at, rival in rivals { decide.lies_beyond(value, side, rival) == (at > 0) }
+    } else {
+      decide.stands_at(value, side, rivals, place)
+    }
+
+  if window is not :since(_) { return decide.has_place(value, side, rivals, place) }
+
+  // "The highest since Q1" also says that Q1 was at least as high.
+  decide.has_place(value, side, rivals[1..], 1) and not decide.is_beyond(value, side, rivals[0])
+}
+
 fn judge_record(subject: Subject, place: Place, window: Window, tables: Figures) -> Finding {
-  spec covered = history(subject, reach(subject, window, tables), tables)
-  claim result.verdict is :unchecked or every cell in covered { cell.entry is not none }
-  claim if result.verdict is :confirmed and place.number == 1 and window is not :since(_) {
-    decide.side_of(place.direction, subject.measure.better) is some(side)
-      and stands_first(covered, covered.size - 1, side)
-  }
+  claim result.verdict == truth.of_record(subject, place, window, tables)
 
   earlier = reach(subject, window, tables)
   cells = history(subject, earlier, tables)
@@ -65,12 +76,12 @@ fn judge_record(subject: Subject, place: Place, window: Window, tables: Figures)
     else return Finding.unchecked(wording.no_preference(subject), [cells[earlier]])
 
   (value, rivals) = (values[earlier], values[..earlier])
-  holds = if window is :since(_) {
-    // "The highest since Q1" also says that Q1 was at least as high.
-    decide.has_place(value, side, rivals[1..], 1) and not decide.is_beyond(value, side, rivals[0])
-  } else {
-    decide.has_place(value, side, rivals, place.number)
-  }
+  spec own = truth.score(subject, truth.actual(0), tables)
+  spec scores = truth.earlier_scores(subject, earlier, tables)
+  prove is_score(value, own) and are_scores(rivals, scores)
+  proof places_agree(value, rivals, own, scores, place, subject.measure.better, side)
+  holds = is_record(value, side, rivals, place.number, window)
+  prove holds == truth.is_record(own, scores, place, window, subject.measure.better)
 
   var shows = "{wording.series_name(subject)} in {subject.period} was {wording.standing(value, side, rivals)} "
     + "of the {cells.size} {subject.period.length.noun}s from {cells[0].period}"

@@ -1,12 +1,16 @@
 // The verdict that each kind of statement deserves, straight from the tables' figures. The judge is
 // proved to agree with it. Nothing here runs, and nothing may call the judge's own helpers, or a
 // slip in choosing a cell would be made in both.
+import big
 import ./decide
 import ./exact { Fraction }
 import ./figures { Basis, Cell, Entry, Figures, Series }
 import ./findings { Verdict }
+import ./glossary { Better }
 import ./periods { Period }
-import ./statements { Comparison, Extent, Reference, Relation, Streak, Subject }
+import ./statements {
+  Comparison, Direction, Extent, Place, Reference, Relation, Streak, Subject, Window,
+}
 
 // Where a figure is among the subject's own: its row, and how many periods before the subject's.
 pub spec data Spot { basis: Basis, back: Int }
@@ -123,4 +127,72 @@ pub spec fn shows_step(
   (any cell in cells { is_cell(cell, subject, actual(back), tables) }) and any cell in cells {
     is_cell(cell, subject, counterpart(streak.reference, back), tables)
   }
+}
+
+// What figures are ranked by. The bottom is always positive.
+pub spec data Score { top: Int, bottom: Int }
+
+pub spec fn score(subject: Subject, spot: Spot, tables: Figures) -> Score? {
+  number = (try entry(subject, spot, tables)).number
+  Score { top: number.digits.value(), bottom: big.power(10, number.places) }
+}
+
+// Whether `a` comes strictly before `b` in a ranking that goes in this direction.
+pub spec fn beats(a: Score?, b: Score?, direction: Direction, better: Better) -> Bool {
+  (some(x), some(y)) = (a, b) else return false
+  is_higher = y.top * x.bottom < x.top * y.bottom
+  is_lower = x.top * y.bottom < y.top * x.bottom
+  match direction {
+    :up => is_higher
+    :down => is_lower
+    :better => (is_higher and better is :higher) or (is_lower and better is :lower)
+    :worse => (is_lower and better is :higher) or (is_higher and better is :lower)
+  }
+}
+
+// Whether just enough rivals beat a score for it to have this place, and none ties with it.
+pub spec fn has_place(own: Score?, rivals: [Score?], place: Place, better: Better) -> Bool {
+  rivals.count(rival => beats(rival, own, place.direction, better)) == place.number - 1
+    and every rival in rivals {
+      beats(rival, own, :up, better) or beats(rival, own, :down, better)
+    }
+}
+
+// How many earlier periods a record is among. One for all time needs at least one to beat.
+pub spec fn reach(subject: Subject, window: Window, tables: Figures) -> Int {
+  match window {
+    :ever => {
+      series = Series { measure: subject.measure.name, division: subject.division, basis: :actual }
+      first = tables.first_column(series, subject.period.length) else subject.period
+      max(subject.period.number - first.number, 1)
+    }
+    :since(start) => subject.period.number - start.number
+    :last(count) => count - 1
+  }
+}
+
+// The actual figures for `count` periods before the subject's, oldest first.
+pub spec fn earlier_scores(subject: Subject, count: Int, tables: Figures) -> [Score?] {
+  range_list(0, count).map(at => score(subject, actual(count - at), tables))
+}
+
+pub spec fn is_record(
+  own: Score?,
+  earlier: [Score?],
+  place: Place,
+  window: Window,
+  better: Better,
+) -> Bool {
+  if window is not :since(_) { return has_place(own, earlier, place, better) }
+
+  // "The highest since Q1" beats every period after Q1, and not Q1 itself.
+  every at, rival in earlier { beats(own, rival, place.direction, better) == (at > 0) }
+}
+
+pub spec fn of_record(subject: Subject, place: Place, window: Window, tables: Figures) -> Verdict {
+  own = score(subject, actual(0), tables)
+  earlier = earlier_scores(subject, reach(subject, window, tables), tables)
+  if own is none or earlier.has(none) { return :unchecked }
+  if lacks_opinion(subject, :moved(place.direction)) { return :unchecked }
+  decided(is_record(own, earlier, place, window, subject.measure.better))
 }
