@@ -145,6 +145,26 @@ test "a record that's beaten, tied or understated is unsupported" {
     == ["Q3 2025", "Q4 2025", "Q1 2026", "Q2 2026", "Q3 2026"]
 }
 
+fn periods_shown(sentence: Str) -> List<Text> {
+  reviews(sentence)[0].claims[0].finding.cells.map(cell => "{cell.period}")
+}
+
+test "a record is shown beside its runner-up, and the period that it's since" {
+  expect periods_shown("Revenue was a record.") == ["Q2 2026", "Q3 2026"]
+  expect periods_shown("Revenue was the highest since Q3 2025.")
+    == ["Q3 2025", "Q2 2026", "Q3 2026"]
+}
+
+test "a record goes back to the first column of any table, even a blank one" {
+  var tables = samples.tables("measure,Q2 2026,Q3 2026\nRevenue,1,2")
+  (cell, expected) =
+    each(("1", Verdict.confirmed), ("2", Verdict.unsupported), ("", Verdict.unchecked))
+  tables.add_table("u.csv", "measure,Q1 2026,2020\nRevenue,{cell},9", samples.measures())
+  setting = Setting { division: "Group", period: samples.period("Q3 2026"), baseline: :previous }
+  expect audit("Revenue was a record.", samples.measures(), tables, setting)[0].verdict()
+    == expected
+}
+
 test "a record that's unclear or has gaps is unchecked" {
   sentence = each(
     "It was a record quarter.",

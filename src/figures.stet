@@ -23,6 +23,10 @@ pub type Figures {
   first_columns: Map<(Series, Length), Period> = Map(),
   pub readonly divisions: Map<Text, Text> = Map(),  // From key to name, without the group.
 }
+  // A record that goes back to its row's first column overlooks no figure.
+  claim every key, _ in @entries {
+    @first_columns.get((key.0, key.1.length)) is some(first) and first.number <= key.1.number
+  }
 
 pub fn Figures.new() -> Figures { Figures {} }
 

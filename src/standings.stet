@@ -67,7 +67,26 @@ fn is_record(value: Fraction, side: Side, rivals: [Fraction], place: Int, window
 }
 
 fn judge_record(subject: Subject, place: Place, window: Window, tables: Figures) -> Finding {
+  spec own = truth.score(subject, truth.actual(0), tables)
+  spec better = subject.measure.better
   claim result.verdict == truth.of_record(subject, place, window, tables)
+
+  // No table has an earlier figure that equals or beats a confirmed record, however long ago.
+  claim if result.verdict is :confirmed and window is :ever and place.number == 1 {
+    every back: Int {
+      if back > 0 and truth.score(subject, truth.actual(back), tables) is some(rival) {
+        truth.beats(own, rival, place.direction, better)
+      }
+    }
+  }
+
+  // The figure is shown, and so is each one that it fails to beat.
+  claim if result.verdict is not :unchecked {
+    every back in 0..=truth.reach(subject, window, tables) {
+      truth.beats(own, truth.score(subject, truth.actual(back), tables), place.direction, better)
+        or truth.shows(result.cells, subject, truth.actual(back), tables)
+    }
+  }
 
   earlier = reach(subject, window, tables)
   cells = history(subject, earlier, tables)
@@ -76,12 +95,14 @@ fn judge_record(subject: Subject, place: Place, window: Window, tables: Figures)
     else return Finding.unchecked(wording.no_preference(subject), [cells[earlier]])
 
   (value, rivals) = (values[earlier], values[..earlier])
-  spec own = truth.score(subject, truth.actual(0), tables)
   spec scores = truth.earlier_scores(subject, earlier, tables)
   prove is_score(value, own) and are_scores(rivals, scores)
-  proof places_agree(value, rivals, own, scores, place, subject.measure.better, side)
+  proof places_agree(value, rivals, own, scores, place, better, side)
   holds = is_record(value, side, rivals, place.number, window)
-  prove holds == truth.is_record(own, scores, place, window, subject.measure.better)
+  prove holds == truth.is_record(own, scores, place, window, better)
+  prove every back in 1..=earlier {
+    scores[earlier - back] == truth.score(subject, truth.actual(back), tables)
+  }
 
   var shows = "{wording.series_name(subject)} in {subject.period} was {wording.standing(value, side, rivals)} "
     + "of the {cells.size} {subject.period.length.noun}s from {cells[0].period}"
@@ -90,25 +111,43 @@ fn judge_record(subject: Subject, place: Place, window: Window, tables: Figures)
     shows += "; it passed {cells[0].period} too"
   }
 
-  Finding.decided(holds, shows, contenders(cells, value, side, window is :since(_)))
+  Finding.decided(holds, shows, contenders(cells, values, value, side, window is :since(_)))
 }
 
 // Keeps the cells that equal or beat the figure, and the best of the rest.
-fn contenders(cells: [Cell], value: Fraction, side: Side, keeps_first: Bool) -> List<Cell> {
-  var runner_up: Cell? = none
-  for cell in cells {
-    if decide.is_beyond(value, side, value_of(cell))
-        and not (runner_up is some(best)
-          and decide.is_beyond(value_of(best), side, value_of(cell))) {
-      runner_up = cell
+fn contenders(
+  cells: [Cell],
+  values: [Fraction],
+  value: Fraction,
+  side: Side,
+  keeps_first: Bool,
+) -> List<Cell> {
+  require cells.size == values.size
+
+  claim every at, cell in cells {
+    decide.lies_beyond(value, side, values[at]) or result.has(cell)
+  }
+
+  claim every cell in result { cells.has(cell) }
+
+  var runner_up: Size? = none
+  for at, rival in values {
+    if decide.is_beyond(value, side, rival)
+        and not (runner_up is some(best) and decide.is_beyond(values[best], side, rival)) {
+      runner_up = at
     }
   }
 
-  cells.filter(
-    cell => not decide.is_beyond(value, side, value_of(cell))
-      or cell == runner_up
-      or (keeps_first and cell == cells[0])
-  )
+  var kept = List<Cell>()
+  for at, cell in cells {
+    if not decide.is_beyond(value, side, values[at])
+        or at == runner_up
+        or (keeps_first and at == 0) {
+      kept.push(cell)
+    }
+  }
+
+  kept
 }
 
 // The subject, and then the same measure and period for each other division in any table.

@@ -46,6 +46,10 @@ pub spec fn is_cell(cell: Cell, subject: Subject, spot: Spot, tables: Figures) -
     and cell.entry == entry(subject, spot, tables)
 }
 
+pub spec fn shows(cells: [Cell], subject: Subject, spot: Spot, tables: Figures) -> Bool {
+  any cell in cells { is_cell(cell, subject, spot, tables) }
+}
+
 spec fn decided(is_true: Bool) -> Verdict {
   if is_true { :confirmed } else { :unsupported }
 }
@@ -124,9 +128,8 @@ pub spec fn shows_step(
   back: Int,
   tables: Figures,
 ) -> Bool {
-  (any cell in cells { is_cell(cell, subject, actual(back), tables) }) and any cell in cells {
-    is_cell(cell, subject, counterpart(streak.reference, back), tables)
-  }
+  shows(cells, subject, actual(back), tables)
+    and shows(cells, subject, counterpart(streak.reference, back), tables)
 }
 
 // What figures are ranked by. The bottom is always positive.
