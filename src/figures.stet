@@ -23,10 +23,19 @@ pub type Figures {
   first_columns: Map<(Series, Length), Period> = Map(),
   pub readonly divisions: Map<Text, Text> = Map(),  // From key to name, without the group.
 }
-  // A record that goes back to its row's first column overlooks no figure.
+  // A record that goes back to its row's first column overlooks no figure, and nor does a ranking
+  // against `divisions`.
   claim every key, _ in @entries {
-    @first_columns.get((key.0, key.1.length)) is some(first) and first.number <= key.1.number
+    @has_column_by(key.0, key.1) and @has_division(key.0.division)
   }
+
+spec fn Figures.has_column_by(self, series: Series, period: Period) -> Bool {
+  @first_columns.get((series, period.length)) is some(first) and first.number <= period.number
+}
+
+spec fn Figures.has_division(self, name: Str) -> Bool {
+  name == group or @divisions.values().has(name)
+}
 
 pub fn Figures.new() -> Figures { Figures {} }
 
@@ -56,9 +65,9 @@ pub fn Figures.add_table(edit self, file: Str, text: Str, glossary: Glossary) {
     division = if division_column is some(at) { @add_division(row, at) } else { group }
     series = Series { measure: measure.name, division, basis: row_basis(row, basis_column) }
     for (column, period) in columns {
-      edit first = @first_columns.get_or_insert((series, period.length), period)
-      if period.number < first.number { first = period }
+      invariant @has_division(series.division)
 
+      @add_column(series, period)
       written = row.cells[column]
       if is_blank(written) { continue }
       name = sheets.cell_name(column, row.number)
@@ -66,8 +75,7 @@ pub fn Figures.add_table(edit self, file: Str, text: Str, glossary: Glossary) {
         "{name} has \"{written}\", which isn't a figure in {measure.name}'s unit"
       )
       entry = Entry { number, unit: measure.unit, place: "{file} {name}" }
-      kept = @entries.get_or_insert((series, period), entry)
-      if kept.number.value().compare(number.value()) != 0 {
+      if @add_entry(series, period, entry) is some(kept) {
         fail row.mistake(
           "{name} has {number}, but {kept.place} has {kept.number} for the same figure"
         )
@@ -76,8 +84,29 @@ pub fn Figures.add_table(edit self, file: Str, text: Str, glossary: Glossary) {
   }
 }
 
+fn Figures.add_column(edit self, series: Series, period: Period) {
+  claim @has_column_by(series, period)
+  claim identical(self, Figures { ..old self, first_columns: @first_columns })
+
+  edit first = @first_columns.get_or_insert((series, period.length), period)
+  if period.number < first.number { first = period }
+}
+
+// Keeps the first entry for each cell, and returns it if this one disagrees.
+fn Figures.add_entry(edit self, series: Series, period: Period, take entry: Entry) -> Entry? {
+  proved require @has_column_by(series, period), @has_division(series.division)
+
+  claim identical(self, Figures { ..old self, entries: @entries })
+
+  value = entry.number.value()
+  kept = @entries.get_or_insert((series, period), entry)
+  if kept.number.value().compare(value) == 0 { none } else { kept }
+}
+
 // Returns the division's name as it was first spelled.
 fn Figures.add_division(edit self, row: sheets.Row, column: Size) -> Text {
+  claim if succeeds { @has_division(result) }
+
   key = tokens.key(row.cells[column])
   if key.is_empty() {
     fail row.mistake("the division is blank. For the whole business, write {group}")

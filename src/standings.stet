@@ -45,13 +45,6 @@ fn history(subject: Subject, earlier: Int, tables: Figures) -> List<Cell> {
   )
 }
 
-// Whether the cell at `own` is strictly better than every other.
-spec fn stands_first(cells: [Cell], own: Int, side: Side) -> Bool {
-  every at in 0..cells.size {
-    at == own or decide.lies_beyond(value_of(cells[own]), side, value_of(cells[at]))
-  }
-}
-
 fn is_record(value: Fraction, side: Side, rivals: [Fraction], place: Int, window: Window) -> Bool {
   claim result
     == if window is :since(_) {
@@ -152,6 +145,8 @@ fn contenders(
 
 // The subject, and then the same measure and period for each other division in any table.
 fn with_peers(subject: Subject, tables: Figures) -> List<Subject> {
+  claim result == [subject] + truth.peers(subject, tables)
+
   others = tables.divisions.values().filter(name => name != subject.division)
   [subject] + others.map(division => Subject { ..subject, division })
 }
@@ -159,11 +154,11 @@ fn with_peers(subject: Subject, tables: Figures) -> List<Subject> {
 const no_peers = "the tables have no other division to rank it against"
 
 fn judge_ranking(subject: Subject, place: Place, tables: Figures) -> Finding {
-  spec ranked = with_peers(subject, tables).map(each => own_cell(each, tables))
-  claim result.verdict is :unchecked or every cell in ranked { cell.entry is not none }
-  claim if result.verdict is :confirmed and place.number == 1 {
-    decide.side_of(place.direction, subject.measure.better) is some(side)
-      and stands_first(ranked, 0, side)
+  spec own = truth.score(subject, truth.actual(0), tables)
+  spec better = subject.measure.better
+  claim result.verdict == truth.of_ranking(subject, place, tables)
+  claim every each in [subject] + truth.peers(subject, tables) {
+    truth.shows(result.cells, each, truth.actual(0), tables)
   }
 
   cells = with_peers(subject, tables).map(each => own_cell(each, tables))
@@ -172,10 +167,41 @@ fn judge_ranking(subject: Subject, place: Place, tables: Figures) -> Finding {
   side = decide.side_of(place.direction, subject.measure.better)
     else return Finding.unchecked(wording.no_preference(subject), cells)
 
+  proof places_agree(
+    values[0],
+    values[1..],
+    own,
+    truth.peer_scores(subject, tables),
+    place,
+    better,
+    side,
+  )
   standing = wording.standing(values[0], side, values[1..])
   shows = "{wording.series_name(subject)} in {subject.period} was {standing} "
     + "of the {cells.size} divisions{wording.preference(subject, :moved(place.direction))}"
   Finding.decided(decide.has_place(values[0], side, values[1..], place.number), shows, cells)
+}
+
+// No other division in any table has a figure that equals or beats a confirmed first place.
+pub proof fn first_place_overlooks_no_division(
+  subject: Subject,
+  place: Place,
+  tables: Figures,
+  division: Text,
+) {
+  require place.number == 1, division != subject.division, division != figures.group
+
+  spec own = truth.score(subject, truth.actual(0), tables)
+  spec rival = truth.score(Subject { ..subject, division }, truth.actual(0), tables)
+  claim if judge_ranking(subject, place, tables).verdict is :confirmed and rival is not none {
+    truth.beats(own, rival, place.direction, subject.measure.better)
+  }
+
+  if rival is not none {
+    prove tables.divisions.values().has(division)
+    prove truth.peers(subject, tables).has(Subject { ..subject, division })
+    prove truth.peer_scores(subject, tables).has(rival)
+  }
 }
 
 // Growth is the percent change, and a division that didn't grow isn't even the slowest-growing.

@@ -199,3 +199,24 @@ pub spec fn of_record(subject: Subject, place: Place, window: Window, tables: Fi
   if lacks_opinion(subject, :moved(place.direction)) { return :unchecked }
   decided(is_record(own, earlier, place, window, subject.measure.better))
 }
+
+// The same measure and period for each other division in any table.
+pub spec fn peers(subject: Subject, tables: Figures) -> [Subject] {
+  tables.divisions.values()
+    .filter(name => name != subject.division)
+    .map(division => Subject { ..subject, division })
+}
+
+spec fn of_scores(subject: Subject, place: Place, own: Score?, rivals: [Score?]) -> Verdict {
+  if own is none or rivals.has(none) or rivals.size == 0 { return :unchecked }
+  if lacks_opinion(subject, :moved(place.direction)) { return :unchecked }
+  decided(has_place(own, rivals, place, subject.measure.better))
+}
+
+pub spec fn peer_scores(subject: Subject, tables: Figures) -> [Score?] {
+  peers(subject, tables).map(peer => score(peer, actual(0), tables))
+}
+
+pub spec fn of_ranking(subject: Subject, place: Place, tables: Figures) -> Verdict {
+  of_scores(subject, place, score(subject, actual(0), tables), peer_scores(subject, tables))
+}
