@@ -249,6 +249,21 @@ test "a ranking needs a measure, a division and every rival's figure" {
   ) == [:unchecked]
 }
 
+test "growth is ranked by percent, among divisions that all have a base above zero" {
+  (measure, north, south, expected) = each(
+    ("Revenue", "10,12", "100,110", Verdict.confirmed),
+    ("Revenue", "100,110", "10,12", Verdict.unsupported),
+    ("Revenue", "10,11", "100,110", Verdict.unsupported),
+    ("Revenue", "10,10", "100,90", Verdict.unsupported),
+    ("Revenue", "10,12", "0,110", Verdict.unchecked),
+    ("Revenue", "10,12", ",110", Verdict.unchecked),
+    ("Churn", "10,12", "10,11", Verdict.unchecked),
+  )
+
+  table = "measure,division,Q2 2026,Q3 2026\n{measure},South,{south}\n{measure},North,{north}"
+  expect verdicts("North was the fastest-growing division by {measure}.", table) == [expected]
+}
+
 test "a ranking agrees with a plain model" (own: Figure?, second: Figure?, third: Figure?) {
   cells = [own, second, third].map(figure => if figure is some(n) { "{n}" } else { "" })
   table =

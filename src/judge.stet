@@ -13,6 +13,8 @@ import ./truth
 import ./wording
 
 pub fn judge(statement: Statement, tables: Figures) -> Finding {
+  claim result.verdict == truth.of_statement(statement, tables)
+
   subject = statement.subject
   match statement.assertion {
     :level(extent, at) => judge_level(subject, extent, at, tables)

@@ -204,6 +204,32 @@ pub proof fn first_place_overlooks_no_division(
   }
 }
 
+// Each subject's base, and then its own cell.
+fn growth_cells(subjects: [Subject], reference: Reference, tables: Figures) -> List<Cell> {
+  claim result.size == 2 * subjects.size
+  claim every at, each in subjects {
+    truth.is_cell(result[2 * at], each, truth.counterpart(reference, 0), tables)
+      and truth.is_cell(result[2 * at + 1], each, truth.actual(0), tables)
+  }
+
+  var cells = List<Cell>()
+  for each in subjects {
+    cells.extend([reference_cell(each, reference, tables), own_cell(each, tables)])
+  }
+
+  cells
+}
+
+fn growth(now: Fraction, base: Fraction) -> Fraction? {
+  spec top = now.top.value() * base.bottom.value() - base.top.value() * now.bottom.value()
+  claim (result is none) == (base.top.value() <= 0)
+  claim if result is some(percent) {
+    exact.is_ratio(percent, 100 * top, now.bottom.value() * base.top.value())
+  }
+
+  now.minus(base).percent_of(base)
+}
+
 // Growth is the percent change, and a division that didn't grow isn't even the slowest-growing.
 fn judge_growth_ranking(
   subject: Subject,
@@ -211,9 +237,24 @@ fn judge_growth_ranking(
   reference: Reference,
   tables: Figures,
 ) -> Finding {
+  claim result.verdict == truth.of_growth_ranking(subject, place, reference, tables)
+  claim every each in [subject] + truth.peers(subject, tables) {
+    truth.shows(result.cells, each, truth.counterpart(reference, 0), tables)
+      and truth.shows(result.cells, each, truth.actual(0), tables)
+  }
+
   subjects = with_peers(subject, tables)
-  cells =
-    subjects.flat_map(each => [reference_cell(each, reference, tables), own_cell(each, tables)])
+  cells = growth_cells(subjects, reference, tables)
+  spec scores = truth.peer_growths(subject, reference, tables)
+  prove every at in 1..subjects.size {
+    scores[at - 1] == truth.growth(subjects[at], reference, tables)
+  }
+
+  prove every at in 0..cells.size { at == 2 * (at / 2) or at == 2 * (at / 2) + 1 }
+  prove every at in 0..cells.size {
+    cells[at].entry is not none or truth.growth(subjects[at / 2], reference, tables) is none
+  }
+
   values = values_of(cells) else return Finding.missing(cells)
   if subjects.size == 1 { return Finding.unchecked(no_peers, cells) }
   if subject.measure.unit is :rate {
@@ -222,15 +263,22 @@ fn judge_growth_ranking(
 
   var growths = List<Fraction>(), listed = List<Text>()
   for at, each in subjects {
+    invariant growths.size == at
+    invariant every done in 0..at {
+      is_score(growths[done], truth.growth(subjects[done], reference, tables))
+    }
+
     (base, now) = (values[2 * at], values[2 * at + 1])
-    growth = now.minus(base).percent_of(base)
-      else return Finding.unchecked(wording.mismatch(subject, :no_base), cells)
-    listed.push("{each.division} {growth.rounded(1)}%")
-    growths.push(growth)
+    percent =
+      growth(now, base) else return Finding.unchecked(wording.mismatch(subject, :no_base), cells)
+    listed.push("{each.division} {percent.rounded(1)}%")
+    growths.push(percent)
   }
 
   side = decide.side_of(place.direction, subject.measure.better)
     else return Finding.unchecked(wording.no_preference(subject), cells)
+  spec own = truth.growth(subject, reference, tables)
+  proof places_agree(growths[0], growths[1..], own, scores, place, subject.measure.better, side)
   holds = decide.has_place(growths[0], side, growths[1..], place.number)
     and growths[0].compare(Fraction.whole(0)) > 0
   standing = wording.standing(growths[0], side, growths[1..])

@@ -9,7 +9,7 @@ import ./findings { Verdict }
 import ./glossary { Better }
 import ./periods { Period }
 import ./statements {
-  Comparison, Direction, Extent, Place, Reference, Relation, Streak, Subject, Window,
+  Comparison, Direction, Extent, Place, Reference, Relation, Statement, Streak, Subject, Window,
 }
 
 // Where a figure is among the subject's own: its row, and how many periods before the subject's.
@@ -219,4 +219,45 @@ pub spec fn peer_scores(subject: Subject, tables: Figures) -> [Score?] {
 
 pub spec fn of_ranking(subject: Subject, place: Place, tables: Figures) -> Verdict {
   of_scores(subject, place, score(subject, actual(0), tables), peer_scores(subject, tables))
+}
+
+// The percent change, which needs a base above zero.
+pub spec fn growth(subject: Subject, reference: Reference, tables: Figures) -> Score? {
+  now = try score(subject, actual(0), tables)
+  base = try score(subject, counterpart(reference, 0), tables)
+  if base.top <= 0 { return none }
+  Score {
+    top: 100 * (now.top * base.bottom - base.top * now.bottom),
+    bottom: now.bottom * base.top,
+  }
+}
+
+pub spec fn peer_growths(subject: Subject, reference: Reference, tables: Figures) -> [Score?] {
+  peers(subject, tables).map(peer => growth(peer, reference, tables))
+}
+
+pub spec fn of_growth_ranking(
+  subject: Subject,
+  place: Place,
+  reference: Reference,
+  tables: Figures,
+) -> Verdict {
+  if subject.measure.unit is :rate { return :unchecked }
+  own = growth(subject, reference, tables) else return :unchecked
+  verdict = of_scores(subject, place, own, peer_growths(subject, reference, tables))
+
+  // A division that didn't grow isn't even the slowest-growing.
+  if verdict is :confirmed and own.top <= 0 { :unsupported } else { verdict }
+}
+
+pub spec fn of_statement(statement: Statement, tables: Figures) -> Verdict {
+  subject = statement.subject
+  match statement.assertion {
+    :level(extent, at) => of_level(subject, extent, at, tables)
+    :comparison(comparison) => of_comparison(subject, comparison, tables)
+    :streak(streak) => of_streak(subject, streak, tables)
+    :record(place, window) => of_record(subject, place, window, tables)
+    :ranking(place, none) => of_ranking(subject, place, tables)
+    :ranking(place, some(reference)) => of_growth_ranking(subject, place, reference, tables)
+  }
 }
