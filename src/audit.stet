@@ -8,6 +8,7 @@ import ./lexicon { Lexicon }
 import ./phrases { Scope }
 import ./reading { Meaning, Setting }
 import ./sections { Outline }
+import ./truth
 
 pub data Checked { words: Text, finding: Finding }
 
@@ -54,6 +55,12 @@ pub fn audit(report: Str, measures: Glossary, tables: Figures, setting: Setting)
 fn check(meaning: Meaning, tables: Figures) -> Finding {
   // A claim that's unclear or in doubt is unchecked, whatever the figures are.
   claim meaning is :clear(_) or result.verdict is :unchecked
+
+  // A clear one gets the verdict that it deserves, and keeps the judge's words and cells.
+  claim if meaning is :clear(statement) {
+    result.verdict == truth.of_statement(statement, tables)
+      and result == judge.judge(statement, tables)
+  }
 
   match meaning {
     :clear(statement) => judge.judge(statement, tables)

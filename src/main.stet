@@ -48,6 +48,14 @@ fn located(file: cli.File, mistake: sheets.Mistake) -> Failure {
 }
 
 fn run(options: Options) -> u8 {
+  // What's printed is the whole write-up of the report's reviews, and the exit code is theirs too.
+  claim if succeeds {
+    any audit.audit(_, _, _, _) returned reviews {
+      io.printed() == output.render(options.report.text(), reviews, options.all).bytes
+        and result == exit_code(reviews)
+    }
+  }
+
   period = periods.parse(options.period) else fail Failure {
     message: "--period has to be a period such as \"Q3 2026\", \"Sep 2026\" or FY26",
   }

@@ -64,6 +64,19 @@ test "only the latest of many missing cells are listed" with scenarios {
   })
 }
 
+test "no cell that has a figure is left out, however many there are" with scenarios {
+  with_report("Costs rose for five straight quarters.", () => {
+    expect run_command(arguments).stdout.lines()[3..9] == [
+      "      Costs  Group  Q2 2025  £85.0m  t.csv D7",
+      "      Costs  Group  Q3 2025  £84.0m  t.csv E7",
+      "      Costs  Group  Q4 2025  £83.0m  t.csv F7",
+      "      Costs  Group  Q1 2026  £82.0m  t.csv G7",
+      "      Costs  Group  Q2 2026  £80.0m  t.csv H7",
+      "      Costs  Group  Q3 2026  £78.0m  t.csv I7",
+    ]
+  })
+}
+
 test "a report without claims says so" with scenarios {
   with_report(each("", "The board met."), () => {
     expect run_command(arguments)

@@ -6,15 +6,42 @@ import ./figures { Cell }
 import ./findings { Verdict }
 
 pub fn render(file: Str, reviews: [Review], shows_all: Bool) -> Text {
-  var text = ""
-  for review in listed(reviews, shows_all) {
-    text += line("{file}:{review.sentence.line}: {review.verdict().name.upper_ascii()}")
-    text += line("  {review.sentence.text}")
-    for each in review.claims { text += claim_text(each, shows_all) }
-    text += "\n"
+  // Every sentence that isn't confirmed is written up, in one piece.
+  claim every review in reviews {
+    review.verdict() is :confirmed or result.contains(review_text(file, review, shows_all))
   }
 
-  text + summary(reviews)
+  var text = ""
+  for review in listed(reviews, shows_all) {
+    append(edit text, review_text(file, review, shows_all))
+  }
+
+  append(edit text, summary(reviews))
+  text
+}
+
+fn heading(file: Str, review: Review) -> Text {
+  line("{file}:{review.sentence.line}: {review.verdict().name.upper_ascii()}")
+}
+
+fn review_text(file: Str, review: Review, shows_all: Bool) -> Text {
+  claim result.starts_with(heading(file, review) + line("  {review.sentence.text}"))
+  claim every each in review.claims { result.contains(claim_text(each, shows_all)) }
+
+  var text = heading(file, review) + line("  {review.sentence.text}")
+  for each in review.claims { append(edit text, claim_text(each, shows_all)) }
+  append(edit text, "\n")
+  text
+}
+
+// `+=`, with what the proofs need to know of it.
+fn append(edit text: Text, more: Str) {
+  claim text == old text + more and text.contains(more)
+  claim every part: Text {
+    if (old text).contains(part) { text.contains(part) }
+  }
+
+  text += more
 }
 
 fn listed(reviews: [Review], shows_all: Bool) -> List<Review> {
@@ -31,26 +58,50 @@ fn with_verdict(reviews: [Review], verdict: Verdict) -> List<Review> {
 }
 
 // The inputs may hold escape codes, which mustn't reach the terminal.
-fn line(text: Str) -> Text { printf.replace_control_chars(text) + "\n" }
+fn line(text: Str) -> Text {
+  claim result == "{text}\n" or any c in text.chars { c.is_unsafe_to_print() }
+
+  printf.replace_control_chars(text) + "\n"
+}
 
 fn claim_text(checked: Checked, shows_all: Bool) -> Text {
+  // A claim that isn't confirmed comes with what its cells show, and then with the cells.
+  claim if checked.finding.verdict is not :confirmed {
+    result
+      == line("  - \"{checked.words}\" is {checked.finding.verdict.name}: {checked.finding.shows}.")
+        + cells_text(checked.finding.cells)
+  }
+
   finding = checked.finding
   if finding.verdict is :confirmed and not shows_all {
     return line("  - \"{checked.words}\" is confirmed.")
   }
 
-  var text = line("  - \"{checked.words}\" is {finding.verdict.name}: {finding.shows}.")
-  for row in unicode.format_table(cell_rows(finding.cells), [:left, :left, :left, :right]).lines() {
-    text += "      {row}\n"
-  }
+  line("  - \"{checked.words}\" is {finding.verdict.name}: {finding.shows}.")
+    + cells_text(finding.cells)
+}
 
+fn cells_text(cells: [Cell]) -> Text {
+  claim every row in aligned(cell_rows(cells)) { result.contains(indented(row)) }
+
+  var text = ""
+  for row in aligned(cell_rows(cells)) { append(edit text, indented(row)) }
   text
 }
+
+fn aligned(rows: [List<Text>]) -> List<Text> {
+  unicode.format_table(rows, [:left, :left, :left, :right]).lines().map(row => copy row)
+}
+
+fn indented(row: Str) -> Text { "      {row}\n" }
 
 const max_missing_rows = 6
 
 // A long history may be missing altogether, and the latest few gaps make the point.
 fn cell_rows(cells: [Cell]) -> List<List<Text>> {
+  // Only a missing cell is ever left out.
+  claim every cell in cells { cell.entry is none or result.has(cell_row(cell)) }
+
   var rows = List<List<Text>>()
   var to_skip = cells.count(cell => cell.entry is none) - max_missing_rows
   if to_skip > 0 { rows.push(["…"]) }
@@ -62,6 +113,14 @@ fn cell_rows(cells: [Cell]) -> List<List<Text>> {
 }
 
 fn cell_row(cell: Cell) -> List<Text> {
+  claim if cell.entry is some(entry) {
+    result is [measure, division, when, figure, place]
+      and when.starts_with("{cell.period}")
+      and (cell.series.basis is :actual or when.ends_with(cell.series.basis.name))
+      and (measure, division) == (cell.series.measure, cell.series.division)
+      and (figure, place) == (entry.unit.show(entry.number), entry.place)
+  }
+
   series = cell.series
   when = if series.basis is :actual { "{cell.period}" } else { "{cell.period} {series.basis.name}" }
   entry = cell.entry else return [series.measure, series.division, when, "missing"]
