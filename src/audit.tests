@@ -102,6 +102,39 @@ test "a streak agrees with a plain model, on every short history" {
   }
 }
 
+// Revenue fell in Q3, though each quarter was above those from two and four before.
+const dip_table = """
+  measure,Q1 2025,Q2 2025,Q3 2025,Q4 2025,Q1 2026,Q2 2026,Q3 2026
+  Revenue,70,70,80,90,98,110,100
+  """
+
+test "the period that a streak may start from isn't taken for what each step is compared with" {
+  sentence = each(
+    "Revenue has risen for two straight quarters since Q1.",
+    "Revenue has risen for two straight quarters from Q1 to Q3.",
+    "Revenue has risen for two straight quarters, from £98m in Q1.",
+    "Revenue has risen for two straight quarters (Q3 2025: £80m).",
+    "Revenue has risen for three straight quarters since last year.",
+    "Revenue has risen for two straight quarters to £100m (last year: £80m).",
+    "Revenue was £100m against £80m last year, and has risen for two straight quarters.",
+    "## Since Q1\n\nRevenue has risen for two straight quarters.",
+  )
+
+  expect verdicts(sentence, dip_table) == [:unchecked]
+}
+
+test "a streak is checked if it's clear what each step is compared with" {
+  expect misjudged(
+    [
+      ("Revenue has risen for two straight quarters.", :unsupported),
+      ("Revenue has risen for two straight quarters, from £110m in Q2.", :unsupported),
+      ("Revenue has been up on last year for two straight quarters.", :confirmed),
+      ("Revenue rose year on year for two straight quarters (last year: £80m).", :confirmed),
+    ],
+    dip_table,
+  ) == []
+}
+
 test "a run that has ended, or a fall that came earlier, isn't taken for this quarter's" {
   sentence = each(
     "Costs ended three straight quarters of decline.",

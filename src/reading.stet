@@ -50,6 +50,7 @@ data Frame {
   stated: Scope,
   rival: Scope,
   caveat: read Word?,
+  looks_back: Bool,
 }
 
 // `topic` is what the paragraph has been about. After "Retail did well", "sales rose" may be
@@ -75,6 +76,7 @@ pub fn read_sentence(
   if not has_claims { return [] }
   later = later_scopes(parts, all_parsed)
   caveat = words.first_where(word => word.term is :caveat)
+  looks_back = recalls_a_period(words, all_parsed)
 
   var claims = List<Claim>(), carried = Carried {}
   var targets = List<Target>(), open_changes = List<(Size, Size)>()
@@ -85,7 +87,7 @@ pub fn read_sentence(
 
     // In "profit rose, driven by growth in Online", what grew needn't be the profit.
     if clause.is_aside { carried.measure = none }
-    frame = Frame { sentence, parsed, carried, setting, stated, rival, caveat }
+    frame = Frame { sentence, parsed, carried, setting, stated, rival, caveat, looks_back }
     earlier_figure = parsed.phrases.last_where(phrase => phrase.form is :level(_, some(:baseline)))
     for phrase in parsed.phrases {
       if frame.target(phrase) is some(target) { targets.push(target) }
@@ -117,6 +119,16 @@ pub fn read_sentence(
     words: sentence[phrase.start..phrase.end],
     meaning: :unclear(no_measure),
   })
+}
+
+// "Since last year" and "(last year: £5m)" name an earlier period, but unlike "year on year", they
+// don't say how each step of a streak is measured.
+fn recalls_a_period(words: [Word], all_parsed: [Parsed]) -> Bool {
+  if words.any(word => word.term is :baseline(_)) { return false }
+  words.any(word => word.term is :link(:since))
+    or all_parsed.any(
+      parsed => parsed.phrases.any(phrase => phrase.form is :level(_, some(:baseline)))
+    )
 }
 
 // Whether a change has a size, and neither a target nor a figure such as "from £5m" after it.
@@ -368,7 +380,17 @@ fn Frame.doubt(self, phrase: Phrase) -> Text? {
     return "it's unclear which earlier period it compares with"
   }
 
+  if phrase.form is :streak(_, _) and phrases.uses_baseline(phrase) and @may_be_start() {
+    return "the earlier period could be where the streak began, or what each step is compared with"
+  }
+
   none
+}
+
+// In "risen for two straight quarters since Q1", each quarter isn't set beside the last but one.
+fn Frame.may_be_start(self) -> Bool {
+  lag(@baseline(), @period()) != 1
+    and (@baseline() is :named(_) or (@looks_back and @stated.baseline is not none))
 }
 
 fn Frame.rival_division(self) -> Text? {
