@@ -1049,3 +1049,31 @@ test "a target's amount doesn't reach a gap, a change with no size or the next s
   found = verdicts("Revenue was £55m against a plan of £52m{ending}.", all_targets_table())
   expect findings.worst(found) is :confirmed
 }
+
+// Revenue fell £1m to £4m, which is £16m below its budget.
+const shortfall_table = "measure,basis,Q2 2026,Q3 2026\nRevenue,actual,5,4\nRevenue,budget,,20"
+
+test "a bound that may be on a gap is never confirmed from the figure itself" {
+  bound = each("under £5m", "below £5m", "above £3m", "to less than £5m", "at over £3m")
+  forms = sized_comparisons.map(comparison => "Revenue fell {bound} {comparison} budget.")
+  expect misjudged(forms.map(form => (form, Verdict.unchecked)), shortfall_table) == []
+}
+
+test "such a bound has the same verdict once it's moved" {
+  forms = sized_comparisons.map(comparison => "Revenue fell # {comparison} budget@.")
+  expect changed_by_moving(forms, each("under £5m", "above £3m"), gap_table(50, 40, 200)) == []
+}
+
+test "a bound is on the figure, unless it may be on a change" {
+  expect misjudged(
+    [
+      ("Revenue was under £5m lower.", :unchecked),
+      ("Revenue saw under £5m decline.", :unchecked),
+      ("Revenue fell below £5m.", :confirmed),
+      ("Revenue fell below £5m, short of budget.", :confirmed),
+      ("Revenue fell below £5m missing budget.", :confirmed),
+      ("Revenue was under £5m down 20%.", :confirmed),
+    ],
+    shortfall_table,
+  ) == []
+}

@@ -185,8 +185,20 @@ fn Parser.read_level(edit self) -> Bool {
   if link is not :to and @size_noun(extent, end) { return true }
   if @figure_at(@at + 1) is none { return false }
 
-  @add(:level(extent, none), end)
+  @add_figure(extent, end)
   true
+}
+
+// In "under £5m short of budget" and "under 5% lower", the bound may be on the difference, and a
+// wide one would be true of the figure by chance.
+fn Parser.add_figure(edit self, extent: Extent, end: Size) {
+  may_be_size = @gap_target(end) is not none
+    or (@terms[end..] is [:adjective(_) | :noun(_), ..] and @is_size_of_next(end))
+  if may_be_size and extent.bound is :more_than | :at_least | :less_than {
+    @parsed.conflict = "it's unclear whether the number is the figure or a difference"
+  }
+
+  @add(:level(extent, none), end)
 }
 
 // Gives a size to a noun such as "growth", if there's one that has none yet.
@@ -287,7 +299,7 @@ fn Parser.read_comparison(edit self, relation: Relation, size: Extent?, start: S
 
       // "Growth was below -2%" bounds a size, while "a fall below -£2m" bounds a figure.
       may_be_size = quantity.has_minus and @terms[..@at] is [.., :link(:was | :of)]
-      if not (may_be_size and @size_noun(extent, end)) { @add(:level(extent, none), end) }
+      if not (may_be_size and @size_noun(extent, end)) { @add_figure(extent, end) }
       return true
     }
     else => @name_baseline(@baseline_at(start) else return false)
