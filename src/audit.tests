@@ -1077,3 +1077,19 @@ test "a bound is on the figure, unless it may be on a change" {
     shortfall_table,
   ) == []
 }
+
+test "a bound after a noun for a change is on the change, and not on the figure" {
+  // Gross margin rose 10%, from 20% to 22%.
+  (words, is_above) = each(
+    ("growth was above", true),
+    ("growth exceeded", true),
+    ("saw a rise exceeding", true),
+    ("saw growth above", true),
+    ("saw an increase of under", false),
+    ("growth in Q3 was below", false),
+  )
+
+  expect verdicts("Gross margin {words} 15%.") == [decided(not is_above)]
+  expect verdicts("Gross margin {words} 5%.") == [decided(is_above)]
+  expect verdicts("Gross margin saw a rise above 21%.") == [:confirmed]
+}

@@ -296,10 +296,7 @@ fn Parser.read_comparison(edit self, relation: Relation, size: Extent?, start: S
     [:quantity(quantity), ..] if size is none and relation is :moved(:up | :down) => {
       bound: Bound = if relation is :moved(:up) { :more_than } else { :less_than }
       extent = Extent { bound, quantity }
-
-      // "Growth was below -2%" bounds a size, while "a fall below -£2m" bounds a figure.
-      may_be_size = quantity.has_minus and @terms[..@at] is [.., :link(:was | :of)]
-      if not (may_be_size and @size_noun(extent, end)) { @add_figure(extent, end) }
+      if not (@bounds_a_size() and @size_noun(extent, end)) { @add_figure(extent, end) }
       return true
     }
     else => @name_baseline(@baseline_at(start) else return false)
@@ -318,6 +315,14 @@ fn Parser.read_comparison(edit self, relation: Relation, size: Extent?, start: S
   }
 
   true
+}
+
+// After a noun for a change, "was below 2%" and "exceeded 2%" bound its size, as "growth below 2%"
+// does. But "a fall below £2m" bounds the figure.
+fn Parser.bounds_a_size(self) -> Bool {
+  @terms[..@at] is [.., :link(:was | :of)]
+    or @spelling(@at) is "exceeded" | "exceeding"
+    or (@at > 0 and @spelling(@at - 1) == "growth")
 }
 
 // In "on Q2 revenue of £5m" the words that follow are about the earlier period, so it isn't read.
