@@ -35,6 +35,7 @@
 - "Higher than budget", "better than budget" and "up on budget" take a gap as "above budget" does. "Exceeding", "beating", "missing", "meeting" and "in line with" take none before them.
 - A bound is unchecked if it could be on the figure or on a difference, as in "under £5m short of budget", "to over £1m below budget" and "under 5% lower".
 - "Growth above 5%", "the rise exceeded 5%" and "a fall of under 5%" bound the change. "A rise above 5%" and "fell under 5%" bound the figure.
+- "5% higher in Q3 than budget" and "up 5% in Q3 on budget" are unchecked, since other words part the size from its target.
 - A gap may come after the target's amount, as in "short of the budget of £13.0m by £0.6m".
 - "Fell more than budget" is unchecked even with a measure, a division or a period between, as in "reduced costs more than budget". A comma or a figure divides them.
 - Only "fell short of" and "fell behind" say nothing of the period before. "Dropped £0.6m short of budget" and "fell sharply behind budget" also claim a fall.

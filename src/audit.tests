@@ -1093,3 +1093,13 @@ test "a bound after a noun for a change is on the change, and not on the figure"
   expect verdicts("Gross margin {words} 5%.") == [decided(is_above)]
   expect verdicts("Gross margin saw a rise above 21%.") == [:confirmed]
 }
+
+test "a gap that other words part from its target isn't confirmed from the period before" {
+  // Revenue rose 10%, to exactly its budget.
+  table = gap_table(500, 550, 550)
+  ending = each("than the budget of £55m", "than a budget of £55m", "than budget", "on budget")
+  change = each("was 10% higher", "was up £5m", "was higher")
+  between = each("in Q3", "for the Group", "in the quarter")
+  expect verdicts("Revenue {change} {between} {ending}.", table) == [:unchecked]
+  expect verdicts("Revenue {change} {between}, on budget.", table) == [:confirmed]
+}

@@ -242,7 +242,9 @@ fn Parser.read_change(edit self) -> Bool {
     }
     [:compared(relation), ..] => return @read_comparison(relation, size, at + 1)
     [:bound(:more_than), :planned(_), ..] => return @read_excess(size, at)
-    [:link(:on), :planned(_), ..] if size is none => return @read_comparison(:equal, none, at + 1)
+    // In "up 5% in Q3 on budget", the budget may be what it's up on.
+    [:link(:on), :planned(_), ..] if size is none and @change_before() is none =>
+      return @read_comparison(:equal, none, at + 1)
     [:multiple(direction, percent), ..] if size is none => @add(
       :change(Change { relation: :moved(direction), extent: percent_extent(:exactly, percent) }),
       at + 1,
@@ -393,6 +395,9 @@ fn Parser.read_reference(edit self) -> Bool {
   if link is not :on | :from | :against | :since { return false }
   if @terms[@at..] is [:link(:against), :planned(basis), :link(:of), ..] {
     (extent, end) = @figure_at(@at + 3) else return false
+
+    // In "5% higher in Q3 than the budget of £5m", the change isn't from an earlier period.
+    if @spelling(@at) == "than" { @add_stray(@words[@at]) }
     @add(:level(extent, some(:planned(basis))), end)
     return true
   }
