@@ -27,6 +27,7 @@
 - A percent change from zero or a loss is unchecked, and so is an amount in another currency, or a bare number for a table in £m.
 - "-0.0%" claims a fall too small to show. A wrong size with a minus sign is put right with one, if the figure fell.
 - In "grew -£2m (4%)", the minus sign covers both sizes. A hyphen that joins a word to a number, as in "up-5%", isn't a minus sign.
+- A hyphen with a space after it is a dash, but a true minus sign before a quantity, as in "− 5%", always counts.
 - A plain negative figure with a word such as "about" or "nearly" is unchecked.
 - A figure with more than 5,000 digits isn't read as a number.
 

@@ -717,6 +717,17 @@ test "a negative size that can be read two ways is unchecked, beside its cells" 
   }
 }
 
+test "a minus sign counts even if a digit doesn't come next" {
+  size = each("− 5%", "-**5%**", "–five percent", "-GBP 1.5m", "−GBP 1.5m", "− £1.5m")
+  table = "measure,Q2 2026,Q3 2026\nRevenue,30,31.5\nProfit,30,28.5"
+  expect verdicts("Revenue was {size} higher. Profit was {size} higher.", table)
+    == [:unsupported, :confirmed]
+}
+
+test "a dash before a size isn't a minus sign" {
+  expect verdicts("Revenue{each(" - ", " – ", "—", " —", "- ")}4.5% higher.") == [:confirmed]
+}
+
 test "a minus sign on either of two sizes makes that a fall" {
   expect verdicts("Costs {each("grew -£2m (-2.5%)", "grew -£2m (2.5%)", "fell £2m (-2.5%)")}.")
     == [:confirmed]

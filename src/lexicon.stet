@@ -47,7 +47,13 @@ pub fn Lexicon.new(measures: Glossary, tables: Figures, reported: Period) -> Lex
 // Takes the longest term at each point, and leaves out fillers.
 pub fn Lexicon.words(self, sentence: Str) -> List<Word> {
   found = tokens.split(sentence)
-  texts = found.map(token => token.text)
+  var texts = found.map(token => token.text)
+  for at, token in found {
+    if tokens.may_be_minus(sentence, token) and @quantity_at(texts[at + 1..]) is not none {
+      texts[at] = "-"
+    }
+  }
+
   var words = List<Word>(), at = 0
   while at < found.size {
     rest = texts[at..]

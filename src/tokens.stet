@@ -27,6 +27,13 @@ fn dash_token(before: Char, after: Char) -> Str? {
   if after.is_digit() or is_currency(after) { "-" } else { dash }
 }
 
+// Whether a dash is a minus sign if a quantity follows it, as in "− 5%", "-**5%**" and "-GBP 5m".
+pub fn may_be_minus(source: Str, token: Token) -> Bool {
+  written = source[token.start..token.end]
+  if token.text != dash or written == dash { return false }
+  written == "−" or (source.get(token.end) is some(next) and not next.is_space())
+}
+
 // Letters and digits go in separate tokens, so "Q3" and "12m" have two each.
 pub fn split(source: Str) -> List<Token> {
   // The spaces at each end let every character look at its neighbors.
