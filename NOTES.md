@@ -65,6 +65,7 @@
 - Under a short heading that may be a division that the tables lack, such as "Asia", a sentence has to name its division.
 - An explanation, such as "driven by pricing", is ignored unless it makes a claim of its own.
 - A line of up to four words with no closing punctuation is a heading, and a paragraph that ends in a colon is one for what follows. The title sets only a division, and only if it begins with one.
+- In the middle of a sentence, a line that starts with "43." carries it on. Only "1." starts a list there.
 
 ### Tables
 - Nothing is summed or derived: the group and each length of period need their own figures. Budget, plan, target and forecast never stand in for each other.

@@ -462,6 +462,14 @@ test "a word that the checker doesn't know stops a confirmation, wherever it is"
   }
 }
 
+test "a paragraph has the same verdicts wherever a line breaks" {
+  words = "As the team has reported, debtor days were 43. NPS was 33 (Q2: 31) in Q3. Costs were 78m.".split(
+    ' '
+  ).list()
+  at = each(5..words.size)
+  expect verdicts("{words[..at].join(" ")}\n{words[at..].join(" ")}") == verdicts(words.join(" "))
+}
+
 // Blanks a cell such as "t.csv H2".
 fn without_cell(place: Str) -> Text {
   column = Int(place[6] - 'A')

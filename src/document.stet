@@ -10,12 +10,11 @@ const plain_heading_level = 7
 const max_plain_heading_words = 4
 
 data Word { line: Int, text: Str }
-data Draft { kind: Kind, words: List<Word> }
+data Draft { kind: Kind, indent: Size, words: List<Word> }
 
 pub fn parse(text: Str) -> List<Block> {
-  lines = text.trim_prefix("\u{feff}")
-    .lines()
-    .map(line => unicode.words(line.trim_start_chars(quote_marks)))
+  written = text.trim_prefix("\u{feff}").lines()
+  lines = written.map(line => unicode.words(line.trim_start_chars(quote_marks)))
   var drafts = List<Draft>(), is_open = false
   for index, words in lines {
     if words.all(word => word.bytes.all(b => b is '-' | '=' | '*' | '_')) {
@@ -25,7 +24,10 @@ pub fn parse(text: Str) -> List<Block> {
 
     is_between_sentences = not is_open or ends_sentence(lines[index - 1].last() else "")
     next_word = lines.get(index + 1)?.first() else ""
-    marked = marked_kind(words[0])
+    indent = written[index].skip(0, quote_marks)
+    is_wrapped =
+      not is_between_sentences and is_wrapped_number(words, indent, drafts[drafts.size - 1])
+    marked = if is_wrapped { none } else { marked_kind(words[0]) }
     kind: Kind = marked
       else if is_between_sentences and is_plain_heading(words, next_word) {
         :heading(plain_heading_level)
@@ -33,7 +35,7 @@ pub fn parse(text: Str) -> List<Block> {
         :paragraph
       }
 
-    if not is_open or kind is not :paragraph { drafts.push(Draft { kind, words: [] }) }
+    if not is_open or kind is not :paragraph { drafts.push(Draft { kind, indent, words: [] }) }
     for word in words[if marked is none { 0 } else { 1 }..] {
       drafts[drafts.size - 1].words.push(Word { line: index + 1, text: word })
     }
@@ -67,6 +69,13 @@ fn marked_kind(word: Str) -> Kind? {
   if word is "-" | "*" | "+" | "•" { return :list_item }
   digits = try (word.strip_suffix(".") else word.strip_suffix(")"))
   if digits.size <= 2 and digits.parse_digits(10) is not none { :list_item } else { none }
+}
+
+// Whether a line in the middle of a sentence starts with a figure, such as "43.", and not with a
+// list's number. As in Markdown, only 1 can start a new list there.
+fn is_wrapped_number(words: [Str], indent: Size, open: Draft) -> Bool {
+  if not words[0][0].is_digit() or (words[0] is "1." | "1)" and words.size > 1) { return false }
+  open.kind is :paragraph or indent > open.indent
 }
 
 // A few words on a line of their own, such as "Retail", which the next line doesn't continue.

@@ -24,6 +24,27 @@ test "Markdown's headings and lists start blocks" {
   ]
 }
 
+test "a number that wraps to the start of a line stays in its sentence" {
+  expect outline("Debtor days were\n43. Costs fell.")
+    == ["paragraph [1 Debtor days were 43.][2 Costs fell.]"]
+  expect outline("Debtor days were\n1.") == ["paragraph [1 Debtor days were 1.]"]
+  expect outline("Days fell (Q2:\n45) again.") == ["paragraph [1 Days fell (Q2: 45) again.]"]
+  expect outline("- Debtor days were\n  43. Costs fell.")
+    == ["list_item [1 Debtor days were 43.][2 Costs fell.]"]
+}
+
+test "a numbered list needs no blank line before it, and its items no full stops" {
+  expect outline("We saw these three things\n1. one\n   1. two\n   2. three\n2. four") == [
+    "paragraph [1 We saw these three things]",
+    "list_item [2 one]",
+    "list_item [3 two]",
+    "list_item [4 three]",
+    "list_item [5 four]",
+  ]
+
+  expect outline("Sales rose.\n2. two") == ["paragraph [1 Sales rose.]", "list_item [2 two]"]
+}
+
 test "a short line of its own is a heading" {
   expect outline("Retail\n------\nSales rose.\n**Online**\nSales fell.\nRetail sales\nrose.") == [
     "heading(7) [1 Retail]",
