@@ -122,6 +122,33 @@ fn judge_comparison(subject: Subject, comparison: Comparison, tables: Figures) -
   Finding.decided(false, "{shows}; {wording.as_printed(size, extent, sign)}", cells)
 }
 
+// A gap to a target has the same verdict whatever the earlier periods, or any other cells, hold.
+pub proof fn a_gap_rests_on_two_cells(
+  subject: Subject,
+  comparison: Comparison,
+  basis: figures.Basis,
+  a: Figures,
+  b: Figures,
+) {
+  spec row = Series { measure: subject.measure.name, division: subject.division, basis: :actual }
+  spec target = Series { ..row, basis }
+
+  require comparison.reference == :planned(basis)
+  require a.entry(row, subject.period) == b.entry(row, subject.period)
+  require a.entry(target, subject.period) == b.entry(target, subject.period)
+
+  claim if judge_comparison(subject, comparison, a) returns one
+      and judge_comparison(subject, comparison, b) returns other {
+    one.verdict == other.verdict
+  }
+
+  spec (now, base) = (truth.actual(0), truth.counterpart(comparison.reference, 0))
+  prove truth.entry(subject, now, a) == truth.entry(subject, now, b)
+  prove truth.entry(subject, base, a) == truth.entry(subject, base, b)
+  prove truth.figure(subject, now, a) == truth.figure(subject, now, b)
+  prove truth.figure(subject, base, a) == truth.figure(subject, base, b)
+}
+
 // The two cells that decide one step of a streak, `back` periods before the subject's.
 fn step_cells(subject: Subject, streak: Streak, back: Int, tables: Figures) -> (Cell, Cell) {
   claim truth.is_cell(result.0, subject, truth.counterpart(streak.reference, back), tables)

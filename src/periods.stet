@@ -12,7 +12,7 @@ pub table Length | per_year: Int | noun: Str {
 pub data Period { length: Length, number: Int }
 
 // A period as prose names it, which may leave out the year. `position` counts from 1.
-pub data Name { length: Length, position: Int, year: Int? }
+pub data Name { length: Length, position: Int, year: Int? } where 1 <= position <= length.per_year
 
 const months: List<Text> = [
   "January", "February", "March", "April", "May", "June",
@@ -49,8 +49,28 @@ fn Name.in_year(self, year: Int) -> Period {
   Period { length: @length, number: year * @length.per_year + @position - 1 }
 }
 
+// Whether a period goes by this name. One without a year fits a period in every year.
+pub spec fn Name.fits(self, length: Length, number: Int) -> Bool {
+  length == @length
+    and number.floor_mod(length.per_year) + 1 == @position
+    and (@year is none or @year == number.floor_div(length.per_year))
+}
+
+// When a period ends, in months from the start of year 0.
+spec fn Period.end(self) -> Int {
+  (@number + 1) * match @length {
+    :month => 1
+    :quarter => 3
+    :half => 6
+    :year => 12
+  }
+}
+
 // Without a year, this is the last such period that ends no later than `latest` does.
 pub fn Name.resolve(self, latest: Period) -> Period {
+  claim @fits(result.length, result.number)
+  claim if @year is none { result.end() <= latest.end() < result.end() + 12 }
+
   if @year is some(year) { return @in_year(year) }
   period = @in_year(latest.number.floor_div(latest.length.per_year))
   ends_later = (period.number + 1) * latest.length.per_year > (latest.number + 1) * @length.per_year

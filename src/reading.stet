@@ -224,7 +224,83 @@ fn Frame.after_main_clause(self) -> Carried {
   }
 }
 
+// A target is of the kind that was written, and anything else is the clause's earlier period.
+spec fn Frame.refers_to(self, counterpart: Counterpart, reference: Reference) -> Bool {
+  match (counterpart, reference) {
+    (:planned(written), :planned(basis)) => basis == written
+    (:baseline, :earlier(count)) => @is_baseline(@stated.baseline else @setting.baseline, count)
+    else => false
+  }
+}
+
+spec fn Frame.is_baseline(self, baseline: Baseline, count: Int) -> Bool {
+  lag(baseline, @period()) == count
+}
+
+// Whether an assertion says just what a phrase does.
+spec fn Frame.restates(self, form: phrases.Form, assertion: Assertion) -> Bool {
+  match (form, assertion) {
+    (:level(written, none), :level(extent, none)) => extent == written
+    (:level(written, some(counterpart)), :level(extent, some(reference))) =>
+      extent == written and @refers_to(counterpart, reference)
+    (:change(change), :comparison(comparison)) => comparison.relation == change.relation
+      and comparison.extent == change.extent
+      and comparison.is_position == change.is_position
+      and @refers_to(change.against, comparison.reference)
+    (:streak(run, change), :streak(streak)) => streak.run == run
+      and streak.relation == change.relation
+      and @refers_to(change.against, streak.reference)
+    (:place(placing, field), :record(place, window)) =>
+      is_placed(placing, place) and @spans(field, window)
+    (:place(placing, :divisions), :ranking(place, growth_from)) => is_placed(placing, place)
+      and if growth_from is some(reference) {
+        placing.is_by_growth and @refers_to(:baseline, reference)
+      } else {
+        not placing.is_by_growth
+      }
+    else => false
+  }
+}
+
+// A bare "record" is a record high.
+spec fn is_placed(placing: phrases.Placing, place: Place) -> Bool {
+  place.number == placing.number and place.direction == (placing.direction else :up)
+}
+
+// Two years are eight quarters, and every window has a period before the subject's.
+spec fn Frame.spans(self, field: Field, window: Window) -> Bool {
+  period = @period()
+  match (field, window) {
+    (:ever, :ever) => true
+    (:since(baseline), :since(start)) =>
+      start.length == period.length and @is_baseline(baseline, period.number - start.number)
+    (:last(count, length), :last(total)) =>
+      total >= 2 and total * length.per_year == count * period.length.per_year
+    else => false
+  }
+}
+
 fn Frame.meaning(self, phrase: Phrase) -> Meaning {
+  // A clear claim is about the division and the period that were stated, or else its section's.
+  claim if succeeds and result is :clear(Statement { subject, assertion }) {
+    subject.division == (@stated.division else @setting.division)
+      and subject.period == @period()
+      and @restates(phrase.form, assertion)
+  }
+
+  // Its clause names just one measure, or none and carries one on, and has no word out of place.
+  claim if succeeds and result is :clear(Statement { subject, .. }) {
+    (if @parsed.measures.is_empty() {
+      @carried.measure == subject.measure
+    } else {
+      @parsed.measures.size == 1 and @parsed.measures[0].term == :measure(subject.measure)
+    })
+      and @parsed.conflict is none
+      and @caveat is none
+      and @setting.unclear_heading is none
+      and @stated.strays.is_empty()
+  }
+
   measure = @measure()
   if @parsed.conflict is some(why) { fail Unclear { why } }
   subject = Subject { measure, division: @division(), period: @period() }
@@ -258,6 +334,9 @@ fn Frame.target(self, phrase: Phrase) -> Target? {
 fn Frame.division(self) -> Text { @stated.division else @setting.division }
 
 fn Frame.period(self) -> Period {
+  claim result
+    == if @stated.period is some(name) { name.resolve(@setting.period) } else { @setting.period }
+
   @stated.period?.resolve(@setting.period) else @setting.period
 }
 
@@ -329,6 +408,31 @@ fn Frame.lag(self, baseline: Baseline) -> Int {
 
 // How many periods before `period` the baseline is.
 fn lag(baseline: Baseline, period: Period) -> Int? {
+  spec per_year = period.length.per_year
+  claim if result is some(count) {
+    match baseline {
+      :previous => count == 1
+      :back(length) => if length is :year {
+        count == per_year
+      } else {
+        count == 1 and length == period.length
+      }
+      :named(name) => count >= 1
+        and name.fits(period.length, period.number - count)
+        and (name.year is not none or count <= per_year)
+    }
+  }
+
+  // It's only unclear if the baseline is another length of period, or isn't earlier.
+  claim if result is none {
+    match baseline {
+      :previous => false
+      :back(length) => length is not :year and length != period.length
+      :named(name) => name.length != period.length
+        or (name.year is some(year) and year * per_year + name.position > period.number)
+    }
+  }
+
   match baseline {
     :previous => 1
     :back(:year) => period.length.per_year
