@@ -1122,3 +1122,89 @@ test "a gap that other words part from its target isn't confirmed from the perio
   expect verdicts("Revenue {change} {between} {ending}.", table) == [:unchecked]
   expect verdicts("Revenue {change} {between}, on budget.", table) == [:confirmed]
 }
+
+const grid_divisions: List<Text> = ["Group", "Retail", "Online"]
+const grid_measures: List<Text> = ["Revenue", "Costs"]
+
+// Each cell has its own number, so one that's shown can be told from all the rest.
+fn grid_figure(measure: Int, division: Int, basis: figures.Basis, column: Int) -> Int {
+  10_000 * (measure + 1) + 1000 * division + 100 * Int(basis) + column
+}
+
+// The headings are oldest first, but the table has them the other way round.
+fn grid_table(headings: [Text]) -> Text {
+  var text = "basis,{headings.reversed().join(",")},division,measure"
+  for m, measure in grid_measures {
+    for d, division in grid_divisions {
+      for basis in figures.Basis.all {
+        cells = List.filled_by(headings.size, column => "{grid_figure(m, d, basis, column)}")
+        text += "\n{basis.name},{cells.reversed().join(",")},{division},{measure}"
+      }
+    }
+  }
+
+  text
+}
+
+table Calendar | per_year: Int | previous: Str  | headings: Str {
+  quarters     | 4             | "last quarter" | "Q1 2025,Q2 2025,Q3 2025,Q4 2025,Q1 2026,Q2 2026"
+  halves       | 2             | "prior period" | "H2 2024,H1 2025,H2 2025,H1 2026"
+  years        | 1             | "last year"    | "FY23,FY24,FY25,FY26"
+  months       | 12            | "last month"   | "Dec 2024,Jan 2025,Feb 2025,Mar 2025,Apr 2025,May 2025,Jun 2025,Jul 2025,Aug 2025,Sep 2025,Oct 2025,Nov 2025,Dec 2025,Jan 2026"
+}
+
+// D, P, M and C stand for the division, the period, the measure and the comparison.
+const scoped_forms: List<Text> = [
+  "In <P>, <D> <M> were <C>.",
+  "<M> in <D> were <C> in <P>.",
+  "## <D>\n\n### <P>\n\n<M> were <C>.",
+  "## <P>\n\nIn <D>:\n\n- <M> were <C>.",
+  "## Online\n\n### FY20\n\n<D> <M> in <P> were <C>.",
+]
+
+test "a comparison uses the cells that its words name, in any calendar" {
+  calendar = each(Calendar.all)
+  headings: List<Text> = calendar.headings.split(',').map(heading => copy heading)
+  tables = samples.tables(grid_table(headings))
+  last = headings.size - 1
+  setting = Setting {
+    division: "Group",
+    period: samples.period(headings[last]),
+    baseline: :previous,
+  }
+
+  (m, d, now) = each((0, 0, last), (1, 1, last - 1), (0, 2, last - 1))
+  bases: List<(Text, figures.Basis, Int)> = [
+    ("up", :actual, now - 1),
+    ("up on {calendar.previous}", :actual, now - 1),
+    ("up year on year", :actual, now - calendar.per_year),
+    ("above last year", :actual, now - calendar.per_year),
+    ("higher than {headings[0]}", :actual, 0),
+    ("below budget", :budget, now),
+    ("down on plan", :plan, now),
+    ("lower than target", :target, now),
+    ("under forecast", :forecast, now),
+  ]
+
+  form = each(scoped_forms)
+    .replace("<D>", grid_divisions[d])
+    .replace("<P>", headings[now])
+    .replace("<M>", grid_measures[m])
+  report = bases.map(base => form.replace("<C>", base.0)).join("\n\n")
+  found = audit(report, samples.measures(), tables, setting)
+  expect found.size == bases.size
+  for at, (words, basis, column) in bases {
+    shown = found[at].claims
+      .flat_map(each => each.finding.cells)
+      .map(cell => cell.entry?.number.digits.to_int() else 0)
+    expect (words, found[at].verdict(), shown)
+      == (words, :confirmed, [grid_figure(m, d, basis, column), grid_figure(m, d, :actual, now)])
+  }
+}
+
+test "one kind of target never stands in for another" {
+  (written, supplied) = (each(figures.Basis.all[1..]), each(figures.Basis.all[1..]))
+  report = "Revenue beat {written.name}. Revenue was £52m ({written.name}: £50m)."
+  expected: Verdict = if written == supplied { :confirmed } else { :unchecked }
+  expect verdicts(report, gap_table(400, 520, 500, supplied.name)) == [expected, expected]
+}
