@@ -38,6 +38,14 @@ test "a streak that's too long or too short is unsupported" {
     == "Churn (Group) was not worse than the quarter before in Q3 2026, and lower is better"
 }
 
+test "a streak's write-up says what each step was compared with" {
+  expect shows("Gross margin met its target for one straight quarter.")
+    == "Gross margin (Group) was at least as good as target for at least 1 quarter to Q3 2026, "
+      + "and higher is better"
+  expect shows("Headcount was flat for two straight quarters.")
+    == "Headcount (Group) was not equal to the quarter before in Q3 2026"
+}
+
 test "a streak needs all its periods, and the one that shows where it began" {
   sentence = each(
     "Costs posted their fifth straight fall.",
@@ -336,6 +344,10 @@ test "a heading gives its section a division, a period or a baseline" {
   expect verdicts("# Acme Retail, October 2026\n\nSales rose 4.5%.") == [:confirmed]
 }
 
+test "a division's total is still the division's" {
+  expect verdicts("Total Online sales rose 25%.") == [:confirmed]
+}
+
 test "a lead-in covers its list and no more" {
   expect verdicts("In Online:\n\n- sales rose 25%\n- costs fell 5%\n\nSales rose 4.5%.")
     == [:confirmed, :confirmed, :confirmed]
@@ -378,6 +390,15 @@ test "near misses of a known phrase are unchecked" {
     "Underlying revenue rose 4.5%.",
     "Costs fell as a share of revenue.",
     "Did revenue rise?",
+    "Revenue made it three in a row.",
+    "Revenue made it three straight.",
+    "Revenue rose for 0.2 straight quarters.",
+    "Revenue rose in the fifth quarter.",
+    "Revenue rose £4.5m (or 4.5%).",
+    "Revenue rose £4.5m less 4.5%).",
+    "Revenue was the highest ever since Q1.",
+    "Revenue was the second highest since Q1.",
+    "Retail revenue was a record of any division.",
   )
 
   expect verdicts(sentence) == [:unchecked]

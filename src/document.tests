@@ -14,6 +14,11 @@ test "a sentence may span lines, and has the line that it starts on" {
     ]
 }
 
+test "a question or an exclamation ends its sentence" {
+  expect outline("Did sales rise? They did! Costs fell.")
+    == ["paragraph [1 Did sales rise?][1 They did!][1 Costs fell.]"]
+}
+
 test "Markdown's headings and lists start blocks" {
   expect outline("\u{feff}## Retail\nIn short:\n- one\n  more\n2. two\n\n> Quoted.") == [
     "heading(2) [1 Retail]",

@@ -52,6 +52,20 @@ test "a row or a column that can't be placed is refused" {
   expect load(["measure,Q3\nRevenue,1"]) fails sheets.Mistake { row: 1, .. }
 }
 
+test "a column or a row that could mean two things is refused" {
+  expect load(["measure,basis,Basis,2026\nRevenue,actual,budget,1"]) fails sheets.Mistake {
+    row: 1,
+    message: `there are two "basis" columns`,
+  }
+
+  shared = glossary.parse("measure,aliases,unit,better\nGross,margin,%,higher\nNet,margin,%,higher")
+  var figures = Figures.new()
+  expect figures.add_table("t.csv", "measure,2026\nMargin,1", shared) fails sheets.Mistake {
+    row: 2,
+    message: `"Margin" is an alias of several measures`,
+  }
+}
+
 test "two tables may repeat a figure, but not disagree" {
   _ = load(["measure,2026\nRevenue,1", "measure,division,2026\nRevenue,Total,1.0"])
   expect load(["measure,2026\nRevenue,1", "measure,2026\nsales,2"]) fails sheets.Mistake {

@@ -59,6 +59,11 @@ test "a level is compared in the sentence's unit" {
       + "in the sentence's terms, that's £102m"
 }
 
+test "a figure that misses a bound gets enough places to show it" {
+  expect judged("Revenue", :level(extent("£0.1bn", :less_than), none))
+    == "unsupported: Revenue (Group) was £104.5m in Q3 2026; in the sentence's terms, that's £0.105bn"
+}
+
 test "what can't be recomputed is unchecked" {
   expect judged("Profit", change(:moved(:up), reference: :earlier(4)))
     == "unchecked: the tables lack 1 figure that it needs"

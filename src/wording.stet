@@ -139,3 +139,6 @@ pub fn standing(value: Fraction, side: decide.Side, rivals: [Fraction]) -> Text 
   number = if ahead > 0 { "{ordinal(ahead + 1)} " } else { "" }
   "the {joint}{number}{if side is :higher { "highest" } else { "lowest" }}"
 }
+
+expect [1, 2, 3, 4, 11, 12, 13, 21, 112].map(ordinal).join(" ")
+  == "1st 2nd 3rd 4th 11th 12th 13th 21st 112th"
