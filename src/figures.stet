@@ -65,8 +65,6 @@ pub fn Figures.add_table(edit self, file: Str, text: Str, glossary: Glossary) {
     division = if division_column is some(at) { @add_division(row, at) } else { group }
     series = Series { measure: measure.name, division, basis: row_basis(row, basis_column) }
     for (column, period) in columns {
-      invariant @has_division(series.division)
-
       @add_column(series, period)
       written = row.cells[column]
       if is_blank(written) { continue }

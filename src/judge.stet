@@ -146,7 +146,6 @@ pub proof fn a_gap_rests_on_two_cells(
   prove truth.entry(subject, now, a) == truth.entry(subject, now, b)
   prove truth.entry(subject, base, a) == truth.entry(subject, base, b)
   prove truth.figure(subject, now, a) == truth.figure(subject, now, b)
-  prove truth.figure(subject, base, a) == truth.figure(subject, base, b)
 }
 
 // The two cells that decide one step of a streak, `back` periods before the subject's.

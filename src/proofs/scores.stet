@@ -10,13 +10,6 @@ spec fn are_scores(values: [Fraction], scores: [truth.Score?]) -> Bool {
   values.size == scores.size and every at in 0..values.size { is_score(values[at], scores[at]) }
 }
 
-proof fn orders_agree(a: Fraction, b: Fraction, x: truth.Score?, y: truth.Score?, better: Better) {
-  require is_score(a, x), is_score(b, y)
-
-  claim truth.beats(x, y, :down, better) == exact.is_less(a, b)
-  claim truth.beats(x, y, :up, better) == exact.is_less(b, a)
-}
-
 proof fn places_agree(
   value: Fraction,
   rivals: [Fraction],
@@ -39,7 +32,5 @@ proof fn places_agree(
   prove every at in 0..rivals.size {
     truth.beats(scores[at], own, :down, better) == exact.is_less(rivals[at], value)
       and truth.beats(scores[at], own, :up, better) == exact.is_less(value, rivals[at])
-  } by {
-    orders_agree(rivals[at], value, scores[at], own, better)
   }
 }
