@@ -5,6 +5,9 @@
 - **What of a size on both sides, as in "rose 4.5% ahead of budget by 2.5%"?** The first is the gap, which leaves the second with no place, so it's unchecked.
 - **Is "in excess of budget" like "more than budget", or like "over budget"?** Like "over". So "costs fell in excess of budget" claims that they fell, and that they're over budget.
 - **After a target's amount, what else can say what a change is compared with?** A figure that follows it, as in "up 4.5% from £100.0m", does. A heading such as "Year on year" doesn't, and nor does `--against year`.
+- **Is the £0.6m in "fell to £0.6m below budget" or "came in at £0.6m below budget" the figure or the gap?** The figure, as it is in "came in at £12.4m below budget". So a writer who meant the gap is told that it's unsupported, unless the figure happens to be £0.6m too.
+- **Under the heading "Q2 2026", in a report for Q3 2026, which quarter is "in Q3"?** Q3 2025, the latest that had ended by the heading's period.
+- **Is "the highest since Q2" true in Q3 of a figure that fell?** Yes, since no period lies between them and Q2 was at least as high.
 
 ## Rules that must always hold
 1. A claim is confirmed only if the figures bear it out, and a sentence only if all its claims are.
@@ -24,7 +27,7 @@
 - An exact half rounds away from zero.
 - "About 5%" gets no slack. "Nearly 5%" and "just over 5%" have to round to 5, from that side. "Doubled" is "rose 100%", and "halved" is "fell 50%".
 - "Margin rose 2%" is a relative change. Percentage points of a measure that isn't a rate are unsupported.
-- A percent change from zero or a loss is unchecked, and so is an amount in another currency, or a bare number for a table in £m.
+- A percent change from zero or a loss is unchecked, and so is an amount in another currency, or a bare number for a table in £m. If the figure went the other way, the claim is unsupported all the same.
 - "-0.0%" claims a fall too small to show. A wrong size with a minus sign is put right with one, if the figure fell.
 - In "grew -£2m (4%)", the minus sign covers both sizes. A hyphen that joins a word to a number, as in "up-5%", isn't a minus sign.
 - A hyphen with a space after it is a dash, but a true minus sign before a quantity, as in "− 5%", always counts.
@@ -46,7 +49,7 @@
 - A division is ranked against every division in any table, so one that has no figure for the measure leaves the ranking unchecked.
 - A tie is neither a record nor a place in a ranking.
 - "Highest since Q1" also says that Q1 was at least as high. "Highest in two years" covers eight quarters, including the current one.
-- "Third straight rise" is false of a fourth. So confirming it takes five periods, the first of which shows where the run began.
+- "Third straight rise" is false of a fourth. So confirming it takes five periods, the first of which shows where the run began. The last four can refute it.
 - "For three quarters in a row" is true of a longer run too.
 - A streak is unchecked if an earlier period could be where it began, as in "since Q1", "since last year" or "(last year: £96m)", unless that's the period before. "Year on year" and "up on last year" apply to each step.
 - Divisions' growth is ranked by percent change, and not for rates. A division that didn't grow is never the fastest- or slowest-growing.

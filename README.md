@@ -43,24 +43,32 @@ Each of these is a claim even if its sentence names no measure, and is then unch
 - A number with no unit isn't taken for a figure if it reads as a date or as a count of something else, as in "the end of 2027", "one of our aims" or "to 3 new sites". In digits after a word such as "was", it always is.
 - Words that have no test, such as "stable" and "recovered", aren't noticed, and nor is "met" with a period, as in "the board met last month".
 
-A size straight before a comparison with a budget, plan, target or forecast is the gap to it, even after a word for a change. So "fell £0.6m short of budget" is one claim, as "fell short of budget by £0.6m" is, and "rose 2.5% above budget" is two: that it rose, and that it's 2.5% above budget. A comma keeps them apart. "Grew 4.5%, ahead of budget" claims growth of 4.5%, but without its comma it claims a gap of 4.5%. Words such as "beating" and "in line with" take no size before them. "More than budget" counts only after a word for a rise. After any other change, as in "costs fell more than budget", it's about the change itself, and is unchecked.
+A size straight before a comparison with a budget, plan, target or forecast is the gap to it, even after a word for a change. So "fell £0.6m short of budget" is one claim, as "fell short of budget by £0.6m" is, and "rose 2.5% above budget" is two: that it rose, and that it's 2.5% above budget. A comma keeps them apart. "Grew 4.5%, ahead of budget" claims growth of 4.5%, but without its comma it claims a gap of 4.5%. Words such as "beating" and "in line with" take no size before them. A number after "to", "at" or "of" is the figure itself, even in "fell to £0.6m below budget". A bound that could be on either, as in "under £1m short of budget", is unchecked. "More than budget" counts only after a word for a rise. After any other change, as in "costs fell more than budget", it's about the change itself, and is unchecked.
 
 Once a sentence has given the amount of a measure's budget, plan, target or forecast, a later change in that measure is unchecked if it has a size and nothing says what it's compared with. In "revenue was £104.5m against a budget of £102.0m, up 2.5%", it could be up on the budget or on an earlier period. To have it checked, write "up 2.5% on budget", name an earlier period to compare with, or put the change before the budget's amount.
 
 After a word for a rise or a fall, a size with a minus sign (- or −) claims a fall of that size, so "growth was -5.0%" and "down -5.0%" both mean "fell 5.0%". With "improved", "ahead of", "below" and their like, or a bound such as "more than", it can be read two ways, and is unchecked. "About" isn't such a bound.
 
 ## How sure you can be
-These are proved, for any figures:
+### Proved
+Once the tables are loaded and a claim has been read, its verdict is proved for any figures. A true claim is confirmed, a false one is unsupported, and it's unchecked only for a reason given here. src/truth.stet states the rules in full.
 
-- A number passes as exact only if the figure rounds to it at the places printed. "More than", "at least" and "less than" are compared without rounding.
-- The size of a change in percent is a share of the base, and in points it's a plain difference. Only a rate has percentage points.
-- "Improved", "worsened", "ahead of" and "behind" follow the glossary, and can't be decided where it says `neither`.
-- A comparison with an earlier period or a target is confirmed only if both cells are there, and bear out its direction and its size.
-- A size with a minus sign is confirmed only of a figure that fell by that much, and never of one that rose or stayed level.
-- A confirmed streak holds at every step, and a "third straight" is known not to be a fourth.
-- A record or a ranking by a figure is unchecked if any cell that it's among is missing, and a confirmed first place beats all the others. For "highest since", only the first half of that is proved.
-- A claim that was found unclear or in doubt is unchecked. A sentence is confirmed only if all its claims are, only confirmed sentences are left off the list, and the exit code follows the verdicts.
+- **Unchecked.** A claim of any kind is unchecked if a cell that it needs is missing, or if it was found unclear or in doubt. So is one that says "improved", "ahead of", "best" or their like where the glossary says `neither`. Otherwise those words follow the glossary.
+- **Numbers.** A number passes as exact only if the figure rounds to it at the places printed. "More than", "at least" and "less than" are compared without rounding. Amounts are converted exactly between scales such as £k and £m.
+- **Plain figures** ("was £5m") are true or false of their one cell, and unchecked in another unit.
+- **Comparisons** are true if their two cells bear out the direction and the size. A size in percent is a share of the base, and in points it's a plain difference. Percentage points of anything but a rate are unsupported. If the direction is right, a size in another unit, or a percent of zero or a loss, is unchecked. No other cell affects a gap to a target.
+- **A size with a minus sign** is confirmed only of a figure that fell by that much, and never of one that rose or stayed level. It's unchecked beside the words that can be read two ways.
+- **Streaks** are true if every step holds. A "third straight" is false of a fourth, and unchecked if its three steps hold and the one before is missing.
+- **Records and rankings** are true if the figure has just that place, with no tie. "Highest since Q1" beats each period after Q1, and not Q1 itself. A confirmed all-time record beats every earlier figure that was loaded for its measure, division and length of period. A confirmed first place by a figure beats every other division's. A ranking with no other division is unchecked.
+- **Rankings by growth** go by percent change, and are false of a division that didn't grow. They're unchecked for a rate, or if any base is zero or a loss.
+- **The cells** are those of the claim's measure, division, periods and kind of target. Once a clause's words have been recognized, a clear claim keeps their size, direction and kind of target, and "last year", "Q1" and "two years" come to the right periods.
+- **The list.** A sentence is confirmed only if all its claims are. Every other sentence that was judged is printed, with each claim that isn't confirmed and its cells, and the exit code follows the verdicts. An unsupported claim's cells are all there, except that a record may leave out figures that it beats.
 
-These are only tested: reading the English (finding the claims and their minus signs, whether a size is a change or a gap to a target, which wordings can be read two ways, and whether their measure, division, period and comparison are clear), reading the files, choosing the cells, converting between scales such as £k and £m, plain figures ("was £5m"), lower places, rankings by growth, and the printed text. A claim in words that the checker has never met may not be noticed at all. Whenever a claim is confirmed or unsupported, it's checked at run time that none of the cells shown is missing.
+The proofs cover runs that finish, and don't rule out a crash. Whenever a claim is confirmed or unsupported, it's also checked at run time that none of the cells shown is missing.
+
+### Only tested
+- Reading the English: finding the sentences, their claims and their minus signs, what each word means, whether a size is a change, a figure or a gap to a target, which clause or heading a name applies to, and when that's in doubt. So rules 7 and 10 in NOTES.md are only tested, and so is recognizing the wordings of rules 3, 8 and 9. A claim in words that the checker has never met may not be noticed at all.
+- Reading the files and the options, whether two units' labels are the same, and handing each claim that was read to the judge.
+- The words that say what the cells show, how a figure or a period is written, and laying the cells out in columns.
 
 NOTES.md has the finer rules and the open questions.
