@@ -1,12 +1,8 @@
 # Notes
 
 ## Open questions
-- **Does a comparison follow a size "directly" if an adverb comes between?** No. "Grew 4.5% well ahead of budget" claims growth of 4.5%.
-- **What of a size on both sides, as in "rose 4.5% ahead of budget by 2.5%"?** The first is the gap, which leaves the second with no place, so it's unchecked.
 - **Is "in excess of budget" like "more than budget", or like "over budget"?** Like "over". So "costs fell in excess of budget" claims that they fell, and that they're over budget.
-- **After a target's amount, what else can say what a change is compared with?** A figure that follows it, as in "up 4.5% from £100.0m", does. A heading such as "Year on year" doesn't, and nor does `--against year`.
 - **Is the £0.6m in "fell to £0.6m below budget" or "came in at £0.6m below budget" the figure or the gap?** The figure, as it is in "came in at £12.4m below budget". So a writer who meant the gap is told that it's unsupported, unless the figure happens to be £0.6m too.
-- **Under the heading "Q2 2026", in a report for Q3 2026, which quarter is "in Q3"?** Q3 2025, the latest that had ended by the heading's period.
 - **Is "the highest since Q2" true in Q3 of a figure that fell?** Yes, since no period lies between them and Q2 was at least as high.
 
 ## Rules that must always hold
@@ -40,6 +36,8 @@
 - A bound is unchecked if it could be on the figure or on a difference, as in "under £5m short of budget", "to over £1m below budget" and "under 5% lower".
 - "Growth above 5%", "the rise exceeded 5%" and "a fall of under 5%" bound the change. "A rise above 5%" and "fell under 5%" bound the figure.
 - "5% higher in Q3 than budget" and "up 5% in Q3 on budget" are unchecked, since other words part the size from its target.
+- A comparison doesn't follow a size directly if an adverb comes between, so "grew 4.5% well ahead of budget" claims growth of 4.5%.
+- With a size on both sides, as in "rose 4.5% ahead of budget by 2.5%", the first is the gap. That leaves the second with no place, so it's unchecked.
 - A gap may come after the target's amount, as in "short of the budget of £13.0m by £0.6m".
 - "Fell more than budget" is unchecked even with a measure, a division or a period between, as in "reduced costs more than budget". A comma or a figure divides them.
 - Only "fell short of" and "fell behind" say nothing of the period before. "Dropped £0.6m short of budget" and "fell sharply behind budget" also claim a fall.
@@ -61,7 +59,8 @@
 - The measure has to be named in the sentence. The division and period come from the sentence, then its headings, and then are the group and `--period`.
 - A change that doesn't say what it's compared with, as in "rose 5%", is from the period before, unless the command is told to use the year before.
 - A target's amount leaves its measure's later changes unchecked in every division and period that the sentence speaks of. "Doubled" and "halved" count as having a size.
-- A period without a year is the latest one that has ended. FY26 and 2026 are the same label. "Last year" is the same period a year earlier.
+- After a target's amount, a figure that follows a change, as in "up 4.5% from £100.0m", says what it's compared with. A heading such as "Year on year" doesn't, and nor does `--against year`.
+- A period without a year is the latest one that has ended by its section's period, so under the heading "Q2 2026", "in Q3" is Q3 2025. FY26 and 2026 are the same label. "Last year" is the same period a year earlier.
 - A sentence that names no division or period is unchecked if its paragraph or list has turned to another one. A claim with no measure can turn it too, as "it was our best year" does.
 - Words that end one clause leave its neighbors unchecked if they might apply to them too, as in "sales rose and costs fell in Retail".
 - A word such as "not", "expect" or "like-for-like" leaves its whole sentence unchecked, or in a heading its whole section.
