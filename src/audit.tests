@@ -905,6 +905,86 @@ test "a shortfall is one claim, even with words that soften its size" {
   expect verdicts(sentence, gap_table(400, 480, 500)) == [:confirmed]
 }
 
+// Each form of "fall", alone and with every adverb.
+fn ways_to_fall() -> List<Text> {
+  adverbs = ["", " also well"] + vocabulary.adverbs.map(adverb => " {adverb}")
+  ["fell", "fallen", "falling"].flat_map(verb => adverbs.map(adverb => "{verb}{adverb}"))
+}
+
+test "falling short is one claim, which is true of the gap whatever came before" (
+  before: Tenths,
+  now: Tenths,
+  planned: Tenths,
+) {
+  gap = (now - planned).abs()
+  (measure, form, is_true) = each(
+    ("Revenue", "# short of budget", now < planned),
+    ("Churn", "# behind budget", now > planned),
+    ("Revenue", "# £{decimal(gap, 1)}m behind budget", now < planned),
+    ("Churn", "# by {decimal(gap + 1, 1)} points short of budget", false),
+  )
+
+  phrases = ways_to_fall().map(verb => form.replace("#", verb))
+  report = phrases.map(phrase => "{measure} {phrase}.").join("\n\n")
+  found = reviews(report, gap_table(before, now, planned)).flat_map(review => review.claims)
+  expect found.map(each => (each.words, each.finding.verdict))
+    == phrases.map(phrase => (phrase, decided(is_true)))
+}
+
+test "falling short of a target gets the verdict that being short of it gets" {
+  form = each(
+    "Revenue # @ the budget.",
+    "Revenue # @ budget by 4%.",
+    "Revenue # £2m (4%) @ budget.",
+    "Revenue # more than £1m @ budget.",
+    "Revenue # under £5m @ budget.",
+    "Revenue # -£2m @ budget.",
+    "Revenue # @ the budget of £50m by £2m.",
+    "Revenue # @ budget for one straight quarter.",
+    "Revenue # @ plan.",
+    "Revenue # @ budget in Asia.",
+    "Revenue growth # @ budget.",
+    "Revenue that was £48m # @ budget.",
+    "Revenue at £48m # @ budget.",
+    "Revenue grew -20% # @ budget.",
+    "Revenue rose 20%, # £2m @ budget.",
+    "Churn # @ budget.",
+    "It # @ budget.",
+  ).replace("@", each("short of", "behind"))
+
+  for table in gap_tables() {
+    expected = verdicts(form.replace("#", "was"), table)[0]
+    expect misjudged(ways_to_fall().map(verb => (form.replace("#", verb), expected)), table) == []
+  }
+}
+
+test "every way to fall short of an earlier period is read alike" {
+  form = each("Churn # short of Q2.", "Churn # behind Q2 by 30%.", "Revenue # £12m short of Q2.")
+  table = each(gap_tables())
+  expected = verdicts(form.replace("#", "fell"), table)[0]
+  expect misjudged(ways_to_fall().map(verb => (form.replace("#", verb), expected)), table) == []
+}
+
+test "a fall is still claimed if anything but an adverb or a size parts it from the shortfall" {
+  sentence = each(
+    "Revenue fell sharply, well short of budget.",
+    "Revenue has fallen, £2m behind budget.",
+    "Revenue fell making it short of budget.",
+    "Revenue fell in Q3 short of budget.",
+    "Revenue is falling well below budget.",
+    "Revenue dropped behind budget.",
+    "Falling revenue £2m short of budget.",
+  )
+
+  expect verdicts(sentence, gap_table(400, 480, 500)) == [:unsupported]
+  expect verdicts(sentence, gap_table(600, 480, 500)) == [:confirmed]
+}
+
+test "a shortfall with a word that has no place is unchecked" {
+  words = each("fell far", "has fallen a little", "fell very slightly", "is falling further £2m")
+  expect verdicts("Revenue {words} short of budget.", each(gap_tables())) == [:unchecked]
+}
+
 test "a gap that looks like a year is a number" {
   table = "measure,basis,Q2 2026,Q3 2026\nHeadcount,actual,8000,9000\nHeadcount,plan,,7000"
   expect verdicts("Headcount rose 2000 above the plan.", table) == [:confirmed]
