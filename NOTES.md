@@ -16,6 +16,7 @@
 8. A size with a minus sign is never confirmed of a figure that rose or stayed level.
 9. A size that's written as a gap to a target is confirmed only if it's the gap to that target, whatever the earlier periods hold.
 10. Moving that size to the end of the comparison, after "by", never changes a sentence's verdict.
+11. "Fell short of" and "fell behind" a target, in any of their forms, get the verdict that "was short of" and "was behind" it get.
 
 ## Other rules
 ### Numbers
@@ -40,7 +41,8 @@
 - With a size on both sides, as in "rose 4.5% ahead of budget by 2.5%", the first is the gap. That leaves the second with no place, so it's unchecked.
 - A gap may come after the target's amount, as in "short of the budget of £13.0m by £0.6m".
 - "Fell more than budget" is unchecked even with a measure, a division or a period between, as in "reduced costs more than budget". A comma or a figure divides them.
-- Only "fell short of" and "fell behind" say nothing of the period before. "Dropped £0.6m short of budget" and "fell sharply behind budget" also claim a fall.
+- "Fell", "fallen" or "falling" before "short of" or "behind" says nothing of the period before, if only adverbs or the gap to a target come between. "Dropped £0.6m short of budget", "fell in Q3 short of budget" and "fell £0.2m short of Q2" also claim a fall.
+- A number before such a verb is never the gap, so "was £51.0m falling short of budget" gives the figure.
 - Costs are "ahead of budget" on whichever side the glossary calls better.
 - A record goes back to the first column of the tables that hold its row.
 - "A record quarter" is unchecked for a measure where lower is better. "Record low" and "best ever" are checked.

@@ -31,7 +31,7 @@ src/vocabulary.stet has every word. A claim with a word that the checker can't p
 |-|-|
 | Growth | rose 4.5%, fell by £2m, up 2 points on last year, improved, growth of at least 5%, flat, more than doubled |
 | Figures | was £104.5m, to 32%, from £100m in Q2, (last year: £96m), against a budget of £102m |
-| Targets | ahead of budget, 2% behind plan, fell £0.6m short of budget, beat forecast by £1m, under budget, met its target, in line with budget |
+| Targets | ahead of budget, 2% behind plan, fell £0.6m short of budget, has fallen well behind plan, beat forecast by £1m, under budget, met its target, in line with budget |
 | Streaks | third straight rise, fell for two quarters in a row, beat budget for the second consecutive quarter |
 | Records | record quarter, all-time low, second-best ever, highest since Q1 2025, a two-year high |
 | Rankings | largest division by revenue, lowest churn of any division, ranked second, fastest-growing division |
@@ -42,6 +42,8 @@ Each of these is a claim even if its sentence names no measure, and is then unch
 - "Up", "down", "flat", "higher", "lower" and their like are claims straight after "is", "are", "was", "were" or "been", or with only an adverb from the vocabulary between, such as "slightly". So "the lease is up for renewal" is listed, and "orders were broadly flat" isn't.
 - A number with no unit isn't taken for a figure if it reads as a date or as a count of something else, as in "the end of 2027", "one of our aims" or "to 3 new sites". In digits after a word such as "was", it always is.
 - Words that have no test, such as "stable" and "recovered", aren't noticed, and nor is "met" with a period, as in "the board met last month".
+
+"Fell", "fallen" or "falling" before "short of" or "behind" is one claim, and says nothing of the period before. An adverb from the vocabulary may follow the verb, as in "fell well short of budget", and isn't tested. "Fell sharply, well short of budget", "fell below budget" and "dropped behind budget" claim a fall too.
 
 A size straight before a comparison with a budget, plan, target or forecast is the gap to it, even after a word for a change. So "fell £0.6m short of budget" is one claim, as "fell short of budget by £0.6m" is, and "rose 2.5% above budget" is two: that it rose, and that it's 2.5% above budget. A comma keeps them apart. "Grew 4.5%, ahead of budget" claims growth of 4.5%, but without its comma it claims a gap of 4.5%. Words such as "beating" and "in line with" take no size before them. A number after "to", "at" or "of" is the figure itself, even in "fell to £0.6m below budget". A bound that could be on either, as in "under £1m short of budget", is unchecked. "More than budget" counts only after a word for a rise. After any other change, as in "costs fell more than budget", it's about the change itself, and is unchecked.
 
@@ -67,7 +69,7 @@ Once the tables are loaded and a claim has been read, its verdict is proved for 
 The proofs cover runs that finish, and don't rule out a crash. Whenever a claim is confirmed or unsupported, it's also checked at run time that none of the cells shown is missing.
 
 ### Only tested
-- Reading the English: finding the sentences, their claims and their minus signs, what each word means, whether a size is a change, a figure or a gap to a target, which clause or heading a name applies to, and when that's in doubt. So rules 7 and 10 in NOTES.md are only tested, and so is recognizing the wordings of rules 3, 8 and 9. A claim in words that the checker has never met may not be noticed at all.
+- Reading the English: finding the sentences, their claims and their minus signs, what each word means, whether a size is a change, a figure or a gap to a target, which clause or heading a name applies to, and when that's in doubt. So rules 7, 10 and 11 in NOTES.md are only tested, and so is recognizing the wordings of rules 3, 8 and 9. A claim in words that the checker has never met may not be noticed at all.
 - Reading the files and the options, whether two units' labels are the same, and handing each claim that was read to the judge.
 - The words that say what the cells show, how a figure or a period is written, and laying the cells out in columns.
 

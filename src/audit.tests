@@ -565,7 +565,7 @@ fn barest_claims(term: vocabulary.Term) -> List<Text> {
     :straight => ["A third # rise."]
     :in_a_row => ["Up for the third time #."]
     :compared(:met) => ["It # plan."]
-    :compared(_) => ["It # plan.", "It # Q2."]
+    :compared(_) | :shortfall => ["It # plan.", "It # Q2."]
     :link(:was | :at | :of | :to | :from) => ["Bookings # £5m.", "Bookings # 2,010."]
     else => []
   }
@@ -699,6 +699,7 @@ fn signed_forms(term: vocabulary.Term) -> List<Text> {
     :adjective(:moved(_)) => ["sales were # -@", "sales were -@ #"]
     :noun(_) => ["sales # was -@", "sales saw a # of -@", "sales saw a -@ #"]
     :compared(_) => ["sales were -@ # Q2"]
+    :shortfall => ["sales # Q2 by -@"]
     :bound(_) => ["sales grew # -@", "sales growth was # -@", "sales were # -@ lower"]
     else => []
   }
@@ -992,7 +993,7 @@ test "a gap that looks like a year is a number" {
 }
 
 test "a size stays with its change unless a comparison that takes one follows directly" {
-  others = spellings_where(term => term is :compared(_))
+  others = spellings_where(term => term is :compared(_) | :shortfall)
     .filter(spelling => not sized_comparisons.has(spelling))
     .map(spelling => "{spelling} budget")
   endings = others

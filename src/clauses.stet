@@ -14,7 +14,7 @@ pub fn asserts(terms: [Term]) -> Bool {
     match terms[at..] {
       // On their own, "met" and "meeting" are more likely to be about the board.
       [:compared(:met), ..] => if terms.get(at + 1) is some(:planned(_)) { return true }
-      [:verb(_) | :adjective(_) | :noun(_) | :multiple(_, _) | :compared(_), ..]
+      [:verb(_) | :adjective(_) | :noun(_) | :multiple(_, _) | :compared(_) | :shortfall, ..]
         | [:record(_) | :superlative(_) | :fastest(_) | :ranked | :vague, ..]
         | [:span(_), :extreme(_), ..]
         | [:link(:on) | :bound(:more_than), :planned(_), ..]

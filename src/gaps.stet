@@ -26,10 +26,10 @@ fn Parser.read_gap(edit self, change: Change, start: Size, size_at: Size) -> Boo
   (extent, end) = @extent_at(size_at) else return false
   if @gap_target(end) is none or not @fillers_before(end).is_empty() { return false }
 
-  // "Fell £2m short of" is one comparison, as "fell short of" is and "fell sharply short of" isn't.
-  has_adverb = @terms[start] is not :bound(_)
-    and @fillers_before(start).any(word => vocabulary.adverbs.has(word))
-  if vocabulary.shortfalls.has("{@spelling(start - 1)} {@spelling(end)}") and not has_adverb {
+  // "Fell £2m short of" is one comparison, as "fell short of" is and "falling sales £2m short of"
+  // isn't.
+  if vocabulary.shortfalls.has("{@spelling(start - 1)} {@spelling(end)}")
+      and @terms[start] is not :measure(_) {
     return @read_comparison(:moved(:worse), extent, end + 1)
   }
 

@@ -87,6 +87,8 @@ pub fn Lexicon.words(self, sentence: Str) -> List<Word> {
 fn Lexicon.name_at(self, texts: [Text]) -> (Term, Int)? {
   var key = "", longest: (Term, Int)? = none
   for at, text in texts {
+    // "Fell well short of" is the same term as "fell short of".
+    if vocabulary.forms_of_fall.has(key) and vocabulary.adverbs.has(text) { continue }
     if at > 0 { key += " " }
     key += text
     if @terms.get(key) is some(term) { longest = (term, at + 1) }
@@ -101,7 +103,8 @@ fn Lexicon.compares_with_target(self, texts: [Text]) -> Bool {
   var at = 0, is_compared = false
   while @name_at(texts[at..]) is some((term, size)) {
     match term {
-      :compared(_) | :bound(:more_than) | :adjective(_) if not is_compared => is_compared = true
+      :compared(_) | :shortfall | :bound(:more_than) | :adjective(_) if not is_compared =>
+        is_compared = true
       :filler | :link(:on | :against) => {}
       else => return is_compared and term is :planned(_)
     }

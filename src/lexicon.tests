@@ -6,7 +6,7 @@ fn terms(sentence: Str) -> List<Term> {
 
 test "the longest name wins, and fillers are dropped" {
   expect terms("Retail's gross margin also fell short of the target.")[..]
-    is [:division("Retail"), :measure(_), :compared(:moved(:worse)), :planned(:target)]
+    is [:division("Retail"), :measure(_), :shortfall, :planned(:target)]
 }
 
 test "a shared alias is ambiguous" {

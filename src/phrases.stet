@@ -217,13 +217,11 @@ fn Parser.size_noun(edit self, extent: Extent, end: Size) -> Bool {
 }
 
 // In "was £2m higher" the number is a size. In "was £50m up 4%" it isn't, and nor is it in "was
-// £50m up above budget by 4%" or "was £50m fell short of budget by 4%".
+// £50m up above budget by 4%".
 fn Parser.is_size_of_next(self, at: Size) -> Bool {
   match @terms[at..] {
     [:adjective(_), ..] => @extent_at(@after(at + 1, :link(:by))) is none
       and not (@gap_target(at + 1) is some(target) and @size_after_target(target) is not none)
-    [:compared(_), :planned(_), ..] if vocabulary.shortfalls.has(@spelling(at)) =>
-      @size_after_target(at + 1) is none
     [:compared(_) | :noun(_), ..] | [:bound(:more_than), :planned(_), ..] => true
     else => false
   }
@@ -241,6 +239,7 @@ fn Parser.read_change(edit self) -> Bool {
       @add(:change(Change { relation: :moved(direction), extent: size }), at + 1)
     }
     [:compared(relation), ..] => return @read_comparison(relation, size, at + 1)
+    [:shortfall, ..] if size is none => return @read_comparison(:moved(:worse), none, at + 1)
     [:bound(:more_than), :planned(_), ..] => return @read_excess(size, at)
     // In "up 5% in Q3 on budget", the budget may be what it's up on.
     [:link(:on), :planned(_), ..] if size is none and @change_before() is none =>
@@ -310,7 +309,7 @@ fn Parser.read_comparison(edit self, relation: Relation, size: Extent?, start: S
     @add(:change(Change { ..change, extent }), next)
   } else if change.against is :planned(_) {
     may_end_in_size = change.lacks_size()
-      and (@gap_target(start - 1) is not none or vocabulary.shortfalls.has(@spelling(start - 1)))
+      and (@gap_target(start - 1) is not none or @terms[start - 1] is :shortfall)
     @add_gap(:change(change), start, may_end_in_size)
   } else {
     @add(:change(change), end)

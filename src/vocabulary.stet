@@ -34,6 +34,7 @@ pub type Term =
   | noun(Direction)
   | multiple(Direction, percent: Int)
   | compared(Relation)  // has to be followed by what it's compared with
+  | shortfall           // "fell short of", which says no more than "was short of" does
   | planned(Basis)
   | earlier(Baseline)  // is a baseline only after a word such as "on"
   | baseline(Baseline)
@@ -64,8 +65,11 @@ pub const gap_words: List<Text> = [
   "favourable to", "favorable to", "adverse to",
 ]
 
-// In these, "fell" doesn't say that the figure went down.
-pub const shortfalls: List<Text> = ["fell short of", "fell behind"]
+// In a shortfall, these don't say that the figure went down.
+pub const forms_of_fall: List<Text> = ["fell", "fallen", "falling"]
+
+pub const shortfalls: List<Text> =
+  forms_of_fall.flat_map(verb => ["short of", "behind"].map(words => "{verb} {words}"))
 
 // Commas divide each entry's spellings. A word may only be a filler if dropping it can't change
 // which figure is meant. That rules out "new", "net", "almost" and "broadly", among others.
@@ -127,7 +131,7 @@ pub const entries: List<(Text, Term)> = [
     :compared(:moved(:better)),
   ),
   ("behind, missed, missing, short of, underperformed, adverse to", :compared(:moved(:worse))),
-  (shortfalls.join(", "), :compared(:moved(:worse))),
+  (shortfalls.join(", "), :shortfall),
   ("in line with, level with, equal to, matched", :compared(:equal)),
   ("met, meeting", :compared(:met)),
   ("budget", :planned(:budget)),

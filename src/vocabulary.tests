@@ -46,9 +46,12 @@ test "these words, and no others, follow the glossary" {
     """)
 
   expect spelled(term => direction_of(term) == :worse) == list("""
-    adverse to, behind, deteriorated, deterioration, fell behind, fell short of, missed, missing,
-    short of, underperformed, weakened, weaker, weakest, worse, worsened, worsening, worst,
-    worst performing
+    adverse to, behind, deteriorated, deterioration, missed, missing, short of, underperformed,
+    weakened, weaker, weakest, worse, worsened, worsening, worst, worst performing
+    """)
+
+  expect spelled(term => term is :shortfall) == list("""
+    fallen behind, fallen short of, falling behind, falling short of, fell behind, fell short of
     """)
 
   expect spelled(term => term is :compared(:met)) == list("meeting, met")
