@@ -595,3 +595,63 @@ test "a comma or another comparison leaves the fall as a claim of its own" with 
     }
   })
 }
+
+test "a number after \"at\" or \"to\" that may be the gap is left to the reader" with scenarios {
+  sentences: List<Text> = [
+    "EBITDA came in at £0.6m below budget.",
+    "EBITDA fell to £12.4m below budget.",
+    "EBITDA came in at £12.4m, below budget.",
+    "EBITDA came in £0.6m below budget.",
+  ]
+
+  with_shortfalls(sentences, () => {
+    expect run_command(arguments) == CommandResult {
+      exit_code: 3,
+      stdout: """
+        r.md:1: UNCHECKED
+          EBITDA came in at £0.6m below budget.
+          - "at £0.6m" is unchecked: it's unclear whether the number is the figure or a difference.
+          - "below budget" is unchecked: it's unclear whether the number is the figure or a difference.
+
+        r.md:3: UNCHECKED
+          EBITDA fell to £12.4m below budget.
+          - "fell" is unchecked: it's unclear whether the number is the figure or a difference.
+          - "to £12.4m" is unchecked: it's unclear whether the number is the figure or a difference.
+          - "below budget" is unchecked: it's unclear whether the number is the figure or a difference.
+
+        4 sentences with claims: 0 unsupported, 2 unchecked, 2 confirmed.
+
+        """,
+    }
+  })
+}
+
+test "a number that may be the change from an earlier period is left to the reader" with scenarios {
+  sentences: List<Text> = [
+    "EBITDA fell to over £1m below Q2.",
+    "EBITDA came in at £0.2m below Q2.",
+    "Revenue rose 2.0% to £51.0m over the quarter.",
+    "Gross margin fell to 32.0% beating budget.",
+  ]
+
+  with_shortfalls(sentences, () => {
+    expect run_command(arguments) == CommandResult {
+      exit_code: 3,
+      stdout: """
+        r.md:1: UNCHECKED
+          EBITDA fell to over £1m below Q2.
+          - "fell" is unchecked: it's unclear whether the number is the figure or a difference.
+          - "to over £1m" is unchecked: it's unclear whether the number is the figure or a difference.
+          - "below Q2" is unchecked: it's unclear whether the number is the figure or a difference.
+
+        r.md:3: UNCHECKED
+          EBITDA came in at £0.2m below Q2.
+          - "at £0.2m" is unchecked: it's unclear whether the number is the figure or a difference.
+          - "below Q2" is unchecked: it's unclear whether the number is the figure or a difference.
+
+        4 sentences with claims: 0 unsupported, 2 unchecked, 2 confirmed.
+
+        """,
+    }
+  })
+}
