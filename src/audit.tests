@@ -1068,7 +1068,7 @@ test "a fall of more than a target leaves other claims and other comparisons alo
       ("Revenue fell £2m over budget.", :confirmed),
       ("Revenue fell £2m in excess of budget.", :confirmed),
       ("Revenue fell, £2m more than budget.", :confirmed),
-      ("Revenue fell to £52m more than budget.", :confirmed),
+      ("Revenue fell to £52m more than budget.", :unchecked),
       ("Falling revenue was £2m more than budget.", :confirmed),
     ],
     gap_table(600, 520, 500),
@@ -1197,6 +1197,72 @@ test "a bound is on the figure, unless it may be on a change" {
     ],
     shortfall_table,
   ) == []
+}
+
+// Each comparison that takes a size before it, with a target and with an earlier period.
+fn open_comparisons() -> List<Text> {
+  of_periods = sized_comparisons.filter(words => words is not "over" | "more than" | "in excess of")
+  sized_comparisons.map(words => "{words} the budget")
+    + of_periods.flat_map(words => ["Q2", "last year"].map(period => "{words} {period}"))
+    + ["lower", "down year on year"]
+}
+
+// Those of the sentences that have a claim that isn't unchecked for its unclear number.
+fn taken_one_way(sentences: [Text], table: Str) -> List<Text> {
+  either = Finding.unchecked("it's unclear whether the number is the figure or a difference")
+  found = reviews(sentences.join("\n\n"), table)
+  expect found.size == sentences.size
+  found
+    .filter(review => review.claims.any(each => each.finding != either))
+    .map(review => review.sentence.text)
+}
+
+test "a number after \"to\" or \"at\" is never decided if it could be the figure or a difference" {
+  links = spellings_where(term => term is :link(:was))
+    .filter(words => words.ends_with(" to") or words.ends_with(" at"))
+  opening = each(links + ["came in at", "was at", "fell to", "fell 20% to"])
+
+  // The figure, the gap and the change, and then the other ways to write a number.
+  size = each("£4m", "£16m", "£1m", "about £4m", "over £3m", "£16m (80%)", "-£1m", "about -£1m")
+  sentences = open_comparisons().map(comparison => "Revenue {opening} {size} {comparison}.")
+  expect taken_one_way(sentences, shortfall_table) == []
+}
+
+test "\"under\" or \"below\" is never decided if it could bound the figure or a difference" {
+  opening = each("came in at under", "fell to below", "was under", "fell below")
+  sentences = open_comparisons().map(comparison => "Revenue {opening} £5m {comparison}.")
+  expect taken_one_way(sentences, shortfall_table) == []
+}
+
+test "a number is the figure if the words after it can't take it for their size" {
+  form = each(
+    "Revenue came in at #, below budget.",
+    "Revenue fell to #, down on Q2.",
+    "Revenue of # below budget.",
+    "Revenue of over # below Q2.",
+    "Revenue came in at # missing budget.",
+    "Revenue ended at # missing Q2.",
+    "Revenue came in at # well below budget.",
+    "Revenue fell to # sharply lower than Q2.",
+    "Revenue fell to # falling well short of budget.",
+    "Revenue fell to # down 20% on Q2.",
+    "Revenue fell to # over the quarter.",
+  )
+
+  (right, wrong) = if form.contains("over #") { ("£3m", "£5m") } else { ("£4m", "£16m") }
+  expect verdicts(form.replace("#", right), shortfall_table) == [:confirmed]
+  expect verdicts(form.replace("#", wrong), shortfall_table) == [:unsupported]
+}
+
+test "moving a gap to the end keeps the verdict, after a figure that follows \"to\" or \"at\"" {
+  forms: List<Text> = [
+    "Revenue rose to £52m up # on budget@.",
+    "Revenue rose to £52m up # above budget@.",
+    "Revenue came in at £52m # above budget@.",
+    "Revenue ended at £52m # higher than the budget of £50m@.",
+  ]
+
+  expect changed_by_moving(forms, each("£2m", "5%"), each(gap_tables())) == []
 }
 
 test "a bound after a noun for a change is on the change, and not on the figure" {
