@@ -1,8 +1,9 @@
 # Notes
 
 ## Open questions
+- **Is the £12.4m in "at £12.4m below budget by £0.6m" unclear too?** No, it's the figure, since rule 10 gives "to £52m up on budget by 4%" the verdict of "to £52m up 4% on budget". That rule is only about targets, so "at £12.4m below Q2 by £0.2m" is unchecked.
+- **Do "ended at", "finished at" and "came to" count as "at" and "to"?** Yes, before a comparison. So "ended at £0.6m below budget" is unchecked, though "came in £0.6m below budget" gives the gap.
 - **Is "in excess of budget" like "more than budget", or like "over budget"?** Like "over". So "costs fell in excess of budget" claims that they fell, and that they're over budget.
-- **Is the £0.6m in "fell to £0.6m below budget" or "came in at £0.6m below budget" the figure or the gap?** The figure, as it is in "came in at £12.4m below budget". So a writer who meant the gap is told that it's unsupported, unless the figure happens to be £0.6m too.
 - **Is "the highest since Q2" true in Q3 of a figure that fell?** Yes, since no period lies between them and Q2 was at least as high.
 
 ## Rules that must always hold
@@ -34,7 +35,8 @@
 ### Phrases
 - "Above", "below", "over", "under" and "exceeded" are literal. "Ahead of", "behind", "beat", "missed" and "met" follow the glossary.
 - "Higher than budget", "better than budget" and "up on budget" take a gap as "above budget" does. "Exceeding", "beating", "missing", "meeting" and "in line with" take none before them.
-- A bound is unchecked if it could be on the figure or on a difference, as in "under £5m short of budget", "to over £1m below budget" and "under 5% lower".
+- A bound is unchecked if it could be on the figure or on a difference, as in "under £5m short of budget", "under £5m short of Q2" and "under 5% lower".
+- A number after "to" or "at" is unchecked before "lower" or "down" even if no period is named. With an adverb between, as in "at £12.4m well below budget", it's the figure.
 - "Growth above 5%", "the rise exceeded 5%" and "a fall of under 5%" bound the change. "A rise above 5%" and "fell under 5%" bound the figure.
 - "5% higher in Q3 than budget" and "up 5% in Q3 on budget" are unchecked, since other words part the size from its target.
 - A comparison doesn't follow a size directly if an adverb comes between, so "grew 4.5% well ahead of budget" claims growth of 4.5%.

@@ -20,6 +20,20 @@ fn Parser.gap_target(self, at: Size) -> Size? {
   }
 }
 
+// Whether a comparison with a target or an earlier period starts here, directly after a number that
+// it could take for its size. "Below budget by £1m" already has one.
+fn Parser.takes_size_before(self, at: Size) -> Bool {
+  takes_size = match @terms[at..] {
+    _ if @gap_target(at) is some(target) => @size_after_target(target) is none
+    [:compared(_), ..] =>
+      vocabulary.gap_words.has(@spelling(at)) and @baseline_at(at + 1) is not none
+    [:adjective(:moved(_)), ..] => @is_size_of_next(at)
+    else => false
+  }
+
+  takes_size and @fillers_before(at).is_empty()
+}
+
 // Reads the size in "rose 2% above budget" as the gap, and "rose" as a claim of its own. The word
 // for the change ends at `start`, and the size is at `size_at`.
 fn Parser.read_gap(edit self, change: Change, start: Size, size_at: Size) -> Bool {

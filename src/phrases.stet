@@ -181,20 +181,27 @@ fn Parser.read_level(edit self) -> Bool {
   :link(link) = @terms[@at] else return false
   if link is not :was | :at | :of | :to or @placing_at(@at + 1) is not none { return false }
   (extent, end) = @extent_at(@at + 1) else return false
-  if link is :was and @is_size_of_next(end) { return false }
-  if link is not :to and @size_noun(extent, end) { return true }
-  if @figure_at(@at + 1) is none { return false }
 
-  @add_figure(extent, end)
+  // Before a comparison, "ended at" and "came to" work as "at" does, and not as "was".
+  is_to_or_at = @spelling(@at).words().last() is some("to" | "at")
+  if link is :was and @is_size_of_next(end) and (not is_to_or_at or @terms[end] is :noun(_)) {
+    return false
+  }
+
+  if link is not :to and @size_noun(extent, end) { return true }
+  may_be_gap = is_to_or_at and @takes_size_before(end)
+  if @figure_at(@at + 1) is none and not may_be_gap { return false }
+
+  @add_figure(extent, end, may_be_gap)
   true
 }
 
-// In "under £5m short of budget" and "under 5% lower", the bound may be on the difference, and a
-// wide one would be true of the figure by chance.
-fn Parser.add_figure(edit self, extent: Extent, end: Size) {
+// In "at £5m below budget", the number may be the gap. So may the bound in "under £5m short of
+// budget" and "under 5% lower", and a wide one would be true of the figure by chance.
+fn Parser.add_figure(edit self, extent: Extent, end: Size, may_be_gap: Bool) {
   may_be_size = @gap_target(end) is not none
     or (@terms[end..] is [:adjective(_) | :noun(_), ..] and @is_size_of_next(end))
-  if may_be_size and extent.bound is :more_than | :at_least | :less_than {
+  if may_be_gap or (may_be_size and extent.bound is :more_than | :at_least | :less_than) {
     @parsed.conflict = "it's unclear whether the number is the figure or a difference"
   }
 
@@ -297,7 +304,8 @@ fn Parser.read_comparison(edit self, relation: Relation, size: Extent?, start: S
     [:quantity(quantity), ..] if size is none and relation is :moved(:up | :down) => {
       bound: Bound = if relation is :moved(:up) { :more_than } else { :less_than }
       extent = Extent { bound, quantity }
-      if not (@bounds_a_size() and @size_noun(extent, end)) { @add_figure(extent, end) }
+      if @bounds_a_size() and @size_noun(extent, end) { return true }
+      @add_figure(extent, end, @takes_size_before(end) and @terms[..@at] is not [.., :link(:of)])
       return true
     }
     else => @name_baseline(@baseline_at(start) else return false)
