@@ -1370,6 +1370,45 @@ test "a comparison uses the cells that its words name, in any calendar" {
   }
 }
 
+test "a record since the period just before is unchecked, however that period is named" {
+  calendar = each(Calendar.all)
+  headings: List<Text> = calendar.headings.split(',').map(heading => copy heading)
+  now = samples.period(headings[headings.size - 1])
+  setting = Setting { division: "Group", period: now, baseline: :previous }
+  start = each("{calendar.previous}", "the previous period", "{now.back(1)}")
+  form = each(
+    "Revenue was the highest since #.",
+    "Revenue was the lowest since #.",
+    "Revenue was a record since #.",
+    "Profit was the best since #.",
+    "Underlying revenue was the highest since #.",
+  )
+
+  tables = samples.tables(grid_table(headings))
+  found = audit(form.replace("#", start), samples.measures(), tables, setting)[0].claims
+  expect found.map(each => each.finding)
+    == [Finding.unchecked("no {now.length.noun} lies between {now.back(1)} and {now}")]
+}
+
+test "the span of a record is counted from its own period" {
+  expect shows("In Q2 revenue was the highest since Q1.")
+    == "no quarter lies between Q1 2026 and Q2 2026"
+}
+
+fn model_highest_since(history: [Figure?], back: Int) -> Verdict {
+  known = List.filled_by(back + 1, at => ago(history, at)).filter_map(figure => figure)
+  if back == 1 or known.size <= back { return :unchecked }
+  decided(known[1..back].all(figure => figure < known[0]) and known[back] >= known[0])
+}
+
+test "\"highest since\" agrees with a plain model, on every short history" {
+  report = ["Q2", "Q1", "Q4"].map(start => "Revenue was the highest since {start}.").join(" ")
+  for history in all_histories(4) {
+    expect verdicts(report, history_table("Revenue", history))
+      == [1, 2, 3].map(back => model_highest_since(history, back))[..]
+  }
+}
+
 test "one kind of target never stands in for another" {
   (written, supplied) = (each(figures.Basis.all[1..]), each(figures.Basis.all[1..]))
   report = "Revenue beat {written.name}. Revenue was £52m ({written.name}: £50m)."

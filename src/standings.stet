@@ -73,6 +73,11 @@ fn judge_record(subject: Subject, place: Place, window: Window, tables: Figures)
     }
   }
 
+  // A confirmed "highest since" beats at least one earlier figure.
+  claim if result.verdict is :confirmed and window is :since(_) {
+    truth.beats(own, truth.score(subject, truth.actual(1), tables), place.direction, better)
+  }
+
   // The figure is shown, and so is each one that it fails to beat.
   claim if result.verdict is not :unchecked {
     every back in 0..=truth.reach(subject, window, tables) {
