@@ -4,7 +4,6 @@
 - **Is the £12.4m in "at £12.4m below budget by £0.6m" unclear too?** No, it's the figure, since rule 10 gives "to £52m up on budget by 4%" the verdict of "to £52m up 4% on budget". That rule is only about targets, so "at £12.4m below Q2 by £0.2m" is unchecked.
 - **Do "ended at", "finished at" and "came to" count as "at" and "to"?** Yes, before a comparison. So "ended at £0.6m below budget" is unchecked, though "came in £0.6m below budget" gives the gap.
 - **Is "in excess of budget" like "more than budget", or like "over budget"?** Like "over". So "costs fell in excess of budget" claims that they fell, and that they're over budget.
-- **Is "the highest since Q2" true in Q3 of a figure that fell?** Yes, since no period lies between them and Q2 was at least as high.
 
 ## Rules that must always hold
 1. A claim is confirmed only if the figures bear it out, and a sentence only if all its claims are.
@@ -18,6 +17,7 @@
 9. A size that's written as a gap to a target is confirmed only if it's the gap to that target, whatever the earlier periods hold.
 10. Moving that size to the end of the comparison, after "by", never changes a sentence's verdict.
 11. "Fell short of" and "fell behind" a target, in any of their forms, get the verdict that "was short of" and "was behind" it get.
+12. A confirmed "highest since" or "lowest since" always beats at least one earlier figure.
 
 ## Other rules
 ### Numbers

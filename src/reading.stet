@@ -8,7 +8,7 @@ import ./noticing
 import ./periods { Period }
 import ./phrases { Counterpart, Field, Parsed, Phrase, Scope }
 import ./statements {
-  Assertion, Comparison, Direction, Place, Reference, Statement, Streak, Subject, Window,
+  Assertion, Comparison, Direction, Place, Reach, Reference, Statement, Streak, Subject, Window,
 }
 import ./vocabulary { Baseline, Term }
 
@@ -272,8 +272,7 @@ spec fn Frame.spans(self, field: Field, window: Window) -> Bool {
   period = @period()
   match (field, window) {
     (:ever, :ever) => true
-    (:since(baseline), :since(start)) =>
-      start.length == period.length and @is_baseline(baseline, period.number - start.number)
+    (:since(baseline), :since(back)) => @is_baseline(baseline, back)
     (:last(count, length), :last(total)) =>
       total >= 2 and total * length.per_year == count * period.length.per_year
     else => false
@@ -372,7 +371,13 @@ fn Frame.place(self, placing: phrases.Placing, field: Field, measure: Measure) -
   per_year = period.length.per_year
   match field {
     :ever => :record(place, :ever)
-    :since(baseline) => :record(place, :since(period.back(@lag(baseline))))
+    :since(baseline) => {
+      back = Reach.of(@lag(baseline)) else fail Unclear {
+        why: "no {period.length.noun} lies between {period.back(1)} and {period}",
+      }
+
+      :record(place, :since(back))
+    }
     :last(count, length)
       if per_year % length.per_year == 0 and count * per_year > length.per_year =>
         :record(place, :last(count * per_year / length.per_year))

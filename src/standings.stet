@@ -27,7 +27,7 @@ fn reach(subject: Subject, window: Window, tables: Figures) -> Int {
       first = tables.first_column(actuals(subject), period.length) else return 1
       max(period.number - first.number, 1)
     }
-    :since(start) => period.number - start.number
+    :since(back) => back
     :last(count) => count - 1
   }
 }

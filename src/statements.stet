@@ -45,4 +45,7 @@ pub data Streak { run: Run, relation: Relation, reference: Reference }
 pub data Place { number: Count, direction: Direction }
 
 // The periods that a record is among. Each window ends with the subject's period.
-pub type Window = ever | since(Period) | last(periods: Int)
+pub type Window = ever | since(back: Reach) | last(periods: Int)
+
+// How many periods back a record is "since". At least one lies between, for it to beat.
+pub type Reach = Int where it >= 2

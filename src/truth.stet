@@ -169,7 +169,7 @@ pub spec fn reach(subject: Subject, window: Window, tables: Figures) -> Int {
       first = tables.first_column(series, subject.period.length) else subject.period
       max(subject.period.number - first.number, 1)
     }
-    :since(start) => subject.period.number - start.number
+    :since(back) => back
     :last(count) => count - 1
   }
 }
