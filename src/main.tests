@@ -681,3 +681,25 @@ test "a record since the period just before is unchecked, with no cells" with sc
     }
   })
 }
+
+test "a fall in excess of budget is one unchecked claim" with scenarios {
+  sentences: List<Text> = [
+    "Costs fell in excess of budget.",
+    "Costs were in excess of budget.",
+    "Gross margin was 0.5 points in excess of budget.",
+  ]
+
+  with_shortfalls(sentences, () => {
+    expect run_command(arguments) == CommandResult {
+      exit_code: 3,
+      stdout: """
+        r.md:1: UNCHECKED
+          Costs fell in excess of budget.
+          - "fell in excess of budget" is unchecked: it makes a claim about a change, and not about a figure.
+
+        3 sentences with claims: 0 unsupported, 1 unchecked, 2 confirmed.
+
+        """,
+    }
+  })
+}
