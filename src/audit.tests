@@ -1066,13 +1066,34 @@ test "a fall of more than a target leaves other claims and other comparisons alo
       ("Revenue fell more than budget to £53m.", :unsupported),
       ("Revenue fell more than the budget of £51m by £2m.", :unsupported),
       ("Revenue fell £2m over budget.", :confirmed),
-      ("Revenue fell £2m in excess of budget.", :confirmed),
+      ("Revenue fell £2m in excess of budget.", :unchecked),
       ("Revenue fell, £2m more than budget.", :confirmed),
       ("Revenue fell to £52m more than budget.", :unchecked),
       ("Falling revenue was £2m more than budget.", :confirmed),
     ],
     gap_table(600, 520, 500),
   ) == []
+}
+
+test "\"in excess of\" a target is read as \"more than\" it is, after every word for a change" {
+  form = each(
+    "Revenue # @ budget.",
+    "Revenue # by about £2m (4%) @ the budget.",
+    "Revenue # @ the budget of £50m by £2m.",
+    "Revenue # in Q3 @ budget.",
+    "Revenue #, @ budget.",
+    "We # revenue @ budget.",
+  )
+
+  words = change_words() + spellings_where(term => term is :multiple(_, _) | :noun(_))
+  report = words.map(word => form.replace("#", word)).join("\n\n")
+  table = each(gap_tables())
+  read_as = ["in excess of", "more than"].map(
+    comparison => reviews(report.replace("@", comparison), table)
+      .flat_map(review => review.claims)
+      .map(each => (each.words.replace(comparison, "@"), each.finding))
+  )
+  expect read_as[0] == read_as[1]
 }
 
 fn either_way(basis: Str) -> Finding {
