@@ -3,7 +3,6 @@
 ## Open questions
 - **Is the £12.4m in "at £12.4m below budget by £0.6m" unclear too?** No, it's the figure, since rule 10 gives "to £52m up on budget by 4%" the verdict of "to £52m up 4% on budget". That rule is only about targets, so "at £12.4m below Q2 by £0.2m" is unchecked.
 - **Do "ended at", "finished at" and "came to" count as "at" and "to"?** Yes, before a comparison. So "ended at £0.6m below budget" is unchecked, though "came in £0.6m below budget" gives the gap.
-- **Is "in excess of budget" like "more than budget", or like "over budget"?** Like "over". So "costs fell in excess of budget" claims that they fell, and that they're over budget.
 
 ## Rules that must always hold
 1. A claim is confirmed only if the figures bear it out, and a sentence only if all its claims are.

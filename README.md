@@ -45,7 +45,7 @@ Each of these is a claim even if its sentence names no measure, and is then unch
 
 "Fell", "fallen" or "falling" before "short of" or "behind" is one claim, and says nothing of the period before. An adverb from the vocabulary may follow the verb, as in "fell well short of budget", and isn't tested. "Fell sharply, well short of budget", "fell below budget" and "dropped behind budget" claim a fall too.
 
-A size straight before a comparison with a budget, plan, target or forecast is the gap to it, even after a word for a change. So "fell £0.6m short of budget" is one claim, as "fell short of budget by £0.6m" is, and "rose 2.5% above budget" is two: that it rose, and that it's 2.5% above budget. A comma keeps them apart. "Grew 4.5%, ahead of budget" claims growth of 4.5%, but without its comma it claims a gap of 4.5%. Words such as "beating" and "in line with" take no size before them. "More than budget" counts only after a word for a rise. After any other change, as in "costs fell more than budget", it's about the change itself, and is unchecked.
+A size straight before a comparison with a budget, plan, target or forecast is the gap to it, even after a word for a change. So "fell £0.6m short of budget" is one claim, as "fell short of budget by £0.6m" is, and "rose 2.5% above budget" is two: that it rose, and that it's 2.5% above budget. A comma keeps them apart. "Grew 4.5%, ahead of budget" claims growth of 4.5%, but without its comma it claims a gap of 4.5%. Words such as "beating" and "in line with" take no size before them. "More than budget" and "in excess of budget" count only after a word for a rise. After any other change, as in "costs fell more than budget", they may be about the change itself, and are unchecked.
 
 A number after "to" or "at" could be the figure or the gap if it's directly before a comparison that takes a size, whether with a target or an earlier period. So "came in at £0.6m below budget" and "fell to over £1m below Q2" are unchecked, with the rest of their clause, and so is a bound that could be on either, as in "under £1m short of budget". The number is the figure if a comma follows it, after "of", before words such as "beating", and if the gap to a target comes later, after "by". To have it checked, write "came in at £12.4m, below budget" or "came in £0.6m below budget".
 

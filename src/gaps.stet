@@ -72,11 +72,11 @@ fn Parser.change_before(self) -> Size? {
 }
 
 // Reads "more than budget" or "over budget", which starts at `at`. After a change that isn't a
-// rise, "more than" may be about that change, so the two become one phrase.
+// rise, "more than" and "in excess of" may be about that change, so the two become one phrase.
 fn Parser.read_excess(edit self, size: Extent?, at: Size) -> Bool {
   if @change_before() is some(change_at)
       and @terms[change_at] is not :verb(:moved(:up)) | :adjective(:moved(:up)) | :multiple(:up, _)
-      and @spelling(at) == "more than" {
+      and @spelling(at) is "more than" | "in excess of" {
     var start = @words[change_at].start
     while @parsed.phrases.last() is some(phrase) and phrase.end > start {
       start = min(start, phrase.start)
