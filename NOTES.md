@@ -41,7 +41,7 @@
 - A comparison doesn't follow a size directly if an adverb comes between, so "grew 4.5% well ahead of budget" claims growth of 4.5%.
 - With a size on both sides, as in "rose 4.5% ahead of budget by 2.5%", the first is the gap. That leaves the second with no place, so it's unchecked.
 - A gap may come after the target's amount, as in "short of the budget of £13.0m by £0.6m".
-- "Fell more than budget" is unchecked even with a measure, a division or a period between, as in "reduced costs more than budget". A comma or a figure divides them.
+- "Fell more than budget" and "fell in excess of budget" are unchecked even with a measure, a division or a period between, as in "reduced costs more than budget". A comma or a figure divides them.
 - "Fell", "fallen" or "falling" before "short of" or "behind" says nothing of the period before, if only adverbs or the gap to a target come between. "Dropped £0.6m short of budget", "fell in Q3 short of budget" and "fell £0.2m short of Q2" also claim a fall.
 - A number before such a verb is never the gap, so "was £51.0m falling short of budget" gives the figure.
 - Costs are "ahead of budget" on whichever side the glossary calls better.
@@ -56,6 +56,7 @@
 - Divisions' growth is ranked by percent change, and not for rates. A division that didn't grow is never the fastest- or slowest-growing.
 - A claim about a change itself, such as "record growth" or "growth improved", is unchecked.
 - "The highest order intake since Q1" isn't noticed if the glossary lacks that measure, since the span doesn't come next.
+- A shortfall with no measure, target, period or amount, as in "hiring has fallen behind schedule", isn't noticed, just as "was behind schedule" isn't.
 - "Growth", "an increase" and "of £5m" are claims even with no measure, so "our growth strategy" and "a donation of £5,000" are listed.
 
 ### What a sentence is about

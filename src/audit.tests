@@ -636,6 +636,7 @@ test "everyday English stays off the list" {
     "The chair stood down.",
     "Ours is a flat structure.",
     "The board met last month.",
+    "Hiring has fallen behind schedule.",
     "There are three items on the agenda.",
     "We will decide by the end of 2027.",
     "The minutes of 12 March were approved.",
