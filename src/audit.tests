@@ -1437,3 +1437,8 @@ test "one kind of target never stands in for another" {
   expected: Verdict = if written == supplied { :confirmed } else { :unchecked }
   expect verdicts(report, gap_table(400, 520, 500, supplied.name)) == [expected, expected]
 }
+
+test "the number before \"beating\" is the figure, and not the gap" {
+  expect verdicts("Revenue was £104.5m beating budget.") == [:confirmed]
+  expect verdicts("Revenue was £2.5m beating budget.") == [:unsupported]
+}
