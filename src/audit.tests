@@ -1442,3 +1442,23 @@ test "the number before \"beating\" is the figure, and not the gap" {
   expect verdicts("Revenue was £104.5m beating budget.") == [:confirmed]
   expect verdicts("Revenue was £2.5m beating budget.") == [:unsupported]
 }
+
+test "a comma makes no difference before any comparison that takes no size" {
+  comparisons = spellings_where(term => term is :compared(_) | :shortfall)
+      .filter(spelling => not sized_comparisons.has(spelling))
+      .flat_map(spelling => ["{spelling} budget", "{spelling} Q2"])
+    + ["flat", "flat on Q2", "flat on budget"]
+  opening = each("was", "came in", "reached", "was at", "was a record")
+
+  // In each table the number is the figure or the gap.
+  (number, table) = each(
+    ("£52m", gap_table(500, 520, 500)),
+    ("£2m", gap_table(500, 520, 500)),
+    ("£2m", gap_table(500, 480, 500)),
+    ("£50m", gap_table(500, 500, 500)),
+    ("£0m", gap_table(500, 500, 500)),
+  )
+
+  report = comparisons.map(words => "Revenue {opening} {number}@ {words}.").join("\n\n")
+  expect verdicts(report.replace("@", ""), table) == verdicts(report.replace("@", ","), table)
+}
