@@ -33,7 +33,7 @@
 
 ### Phrases
 - "Above", "below", "over", "under" and "exceeded" are literal. "Ahead of", "behind", "beat", "missed" and "met" follow the glossary.
-- "Higher than budget", "better than budget" and "up on budget" take a gap as "above budget" does. "Exceeding", "beating", "missing", "meeting" and "in line with" take none before them.
+- "Higher than budget", "better than budget" and "up on budget" take a gap as "above budget" does. "Exceeding", "beating", "missing", "meeting" and "in line with" take none before them, and nor do "beat" and "flat". So "was £51m beating budget" gives the figure.
 - A bound is unchecked if it could be on the figure or on a difference, as in "under £5m short of budget", "under £5m short of Q2" and "under 5% lower".
 - A number after "to" or "at" is unchecked before "lower" or "down" even if no period is named. With an adverb between, as in "at £12.4m well below budget", it's the figure.
 - "Growth above 5%", "the rise exceeded 5%" and "a fall of under 5%" bound the change. "A rise above 5%" and "fell under 5%" bound the figure.

@@ -694,13 +694,16 @@ fn signed_verdicts(form: Str) -> List<Verdict> {
 }
 
 // The ways to give a word a negative size, with # for the word and @ for the digits.
-fn signed_forms(term: vocabulary.Term) -> List<Text> {
+fn signed_forms(term: vocabulary.Term, spelling: Str) -> List<Text> {
   match term {
     :verb(:moved(_)) => ["sales # -@", "sales # by −@", "sales #−@"]
     :adjective(:moved(_)) => ["sales were # -@", "sales were -@ #"]
     :noun(_) => ["sales # was -@", "sales saw a # of -@", "sales saw a -@ #"]
-    :compared(_) => ["sales were -@ # Q2"]
-    :shortfall => ["sales # Q2 by -@"]
+    :compared(_) if sized_comparisons.has(spelling) => [
+      "sales were -@ # Q2",
+      "sales were # Q2 by -@",
+    ]
+    :compared(_) | :shortfall => ["sales # Q2 by -@"]
     :bound(_) => ["sales grew # -@", "sales growth was # -@", "sales were # -@ lower"]
     else => []
   }
@@ -719,7 +722,8 @@ test "a negative size is a fall after each word for a rise or a fall, and else i
     }
 
     for spelling in spellings.split(',') {
-      for form in signed_forms(term).map(each => each.replace("#", spelling.trim())) {
+      for form in signed_forms(term, spelling.trim())
+          .map(each => each.replace("#", spelling.trim())) {
         expect (form, signed_verdicts(form)) == (form, expected)
       }
     }

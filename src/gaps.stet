@@ -10,11 +10,20 @@ fn Parser.fillers_before(self, at: Size) -> List<Text> {
   tokens.words(@sentence[@words[at - 1].end..@words[at].start])
 }
 
+// Whether the word at `at` is one that a number before it can be the size of, as with "2% above"
+// and "2% higher", but not "2% beating" or "2% flat".
+fn Parser.takes_a_size(self, at: Size) -> Bool {
+  match @terms[at..] {
+    [:compared(_) | :bound(:more_than), ..] => vocabulary.gap_words.has(@spelling(at))
+    [:adjective(:moved(_)) | :noun(_), ..] => true
+    else => false
+  }
+}
+
 // Returns where the target is, if a comparison with one starts here that takes a size before it.
 fn Parser.gap_target(self, at: Size) -> Size? {
   match @terms[at..] {
-    [:compared(_) | :bound(:more_than), :planned(_), ..]
-      if vocabulary.gap_words.has(@spelling(at)) => at + 1
+    [:compared(_) | :bound(:more_than), :planned(_), ..] if @takes_a_size(at) => at + 1
     [:adjective(:moved(_)), :link(:on | :against), :planned(_), ..] => at + 2
     else => none
   }
@@ -25,8 +34,7 @@ fn Parser.gap_target(self, at: Size) -> Size? {
 fn Parser.takes_size_before(self, at: Size) -> Bool {
   takes_size = match @terms[at..] {
     _ if @gap_target(at) is some(target) => @size_after_target(target) is none
-    [:compared(_), ..] =>
-      vocabulary.gap_words.has(@spelling(at)) and @baseline_at(at + 1) is not none
+    [:compared(_), ..] => @takes_a_size(at) and @baseline_at(at + 1) is not none
     [:adjective(:moved(_)), ..] => @is_size_of_next(at)
     else => false
   }

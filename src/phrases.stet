@@ -226,7 +226,7 @@ fn Parser.size_noun(edit self, extent: Extent, end: Size) -> Bool {
 // In "was £2m higher" the number is a size. In "was £50m up 4%" it isn't, and nor is it in "was
 // £50m up above budget by 4%".
 fn Parser.is_size_of_next(self, at: Size) -> Bool {
-  match @terms[at..] {
+  @takes_a_size(at) and match @terms[at..] {
     [:adjective(_), ..] => @extent_at(@after(at + 1, :link(:by))) is none
       and not (@gap_target(at + 1) is some(target) and @size_after_target(target) is not none)
     [:compared(_) | :noun(_), ..] | [:bound(:more_than), :planned(_), ..] => true
@@ -238,20 +238,21 @@ fn Parser.read_change(edit self) -> Bool {
   before = @extent_at(@at)
   size = before?.0
   at = before?.1 else @at
+  if size is not none and not @takes_a_size(at) { return false }
+
   match @terms[at..] {
-    [:verb(relation), ..] if size is none => @read_movement(relation, size, at + 1)
-    [:adjective(relation), ..] => @read_movement(relation, size, at + 1)
+    [:verb(relation) | :adjective(relation), ..] => @read_movement(relation, size, at + 1)
     [:noun(direction), ..] => {
       @parsed.has_noun = true
       @add(:change(Change { relation: :moved(direction), extent: size }), at + 1)
     }
     [:compared(relation), ..] => return @read_comparison(relation, size, at + 1)
-    [:shortfall, ..] if size is none => return @read_comparison(:moved(:worse), none, at + 1)
+    [:shortfall, ..] => return @read_comparison(:moved(:worse), none, at + 1)
     [:bound(:more_than), :planned(_), ..] => return @read_excess(size, at)
     // In "up 5% in Q3 on budget", the budget may be what it's up on.
-    [:link(:on), :planned(_), ..] if size is none and @change_before() is none =>
+    [:link(:on), :planned(_), ..] if @change_before() is none =>
       return @read_comparison(:equal, none, at + 1)
-    [:multiple(direction, percent), ..] if size is none => @add(
+    [:multiple(direction, percent), ..] => @add(
       :change(Change { relation: :moved(direction), extent: percent_extent(:exactly, percent) }),
       at + 1,
     )
