@@ -1466,3 +1466,7 @@ test "a comma makes no difference before any comparison that takes no size" {
   report = comparisons.map(words => "Revenue {opening} {number}@ {words}.").join("\n\n")
   expect verdicts(report.replace("@", ""), table) == verdicts(report.replace("@", ","), table)
 }
+
+test "\"falls short of budget\" is checked" {
+  expect verdicts("Revenue falls short of budget.") == [:unsupported]
+}
