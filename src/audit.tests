@@ -1470,3 +1470,32 @@ test "a comma makes no difference before any comparison that takes no size" {
 test "\"falls short of budget\" is checked" {
   expect verdicts("Revenue falls short of budget.") == [:unsupported]
 }
+
+test "a shortfall is read in the present tense as it is in the past" {
+  form = each(
+    "Revenue # @ the budget.",
+    "Revenue # well @ budget by 4%.",
+    "Revenue also # £2m (4%) @ budget.",
+    "Revenue # slightly by more than £1m @ budget.",
+    "Revenue # -£2m @ budget.",
+    "Revenue # @ the budget of £50m by £2m.",
+    "Revenue # @ budget for one straight quarter.",
+    "Revenue of £48m # @ budget.",
+    "Revenue was £48m, which # @ budget.",
+    "Revenue # £12m @ Q2.",
+    "Churn # @ Q2.",
+    "It # @ budget.",
+    "Hiring # @ schedule.",
+  ).replace("@", each("short of", "behind"))
+
+  for table in gap_tables() {
+    for verb in ["falls", "fall"] {
+      expect verdicts(form.replace("#", verb), table) == verdicts(form.replace("#", "fell"), table)
+    }
+  }
+}
+
+test "\"fall\" isn't a shortfall's verb where it's a noun" {
+  noun = each("a fall", "a sharp fall", "the falls", "a record fall", "a 4% fall", "a big fall")
+  expect verdicts("Revenue saw {noun} well short of budget.", each(gap_tables())) == [:unchecked]
+}
