@@ -43,6 +43,7 @@
 - A gap may come after the target's amount, as in "short of the budget of £13.0m by £0.6m".
 - "Fell more than budget" and "fell in excess of budget" are unchecked even with a measure, a division or a period between, as in "reduced costs more than budget". A comma or a figure divides them.
 - "Fell", "fallen" or "falling" before "short of" or "behind" says nothing of the period before, if only adverbs or the gap to a target come between. "Dropped £0.6m short of budget", "fell in Q3 short of budget" and "fell £0.2m short of Q2" also claim a fall.
+- "Fall" and "falls" count as such a verb too, but not where they're a noun, so "a fall short of budget" is unchecked.
 - A number before such a verb is never the gap, so "was £51.0m falling short of budget" gives the figure.
 - Costs are "ahead of budget" on whichever side the glossary calls better.
 - A record goes back to the first column of the tables that hold its row.

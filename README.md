@@ -43,7 +43,7 @@ Each of these is a claim even if its sentence names no measure, and is then unch
 - A number with no unit isn't taken for a figure if it reads as a date or as a count of something else, as in "the end of 2027", "one of our aims" or "to 3 new sites". In digits after a word such as "was", it always is.
 - Words that have no test, such as "stable" and "recovered", aren't noticed, and nor is "met" with a period, as in "the board met last month".
 
-"Fell", "fallen" or "falling" before "short of" or "behind" is one claim, and says nothing of the period before. An adverb from the vocabulary may follow the verb, as in "fell well short of budget", and isn't tested. "Fell sharply, well short of budget", "fell below budget" and "dropped behind budget" claim a fall too.
+"Fell", "fallen", "falling", "falls" or "fall" before "short of" or "behind" is one claim, and says nothing of the period before. An adverb from the vocabulary may follow the verb, as in "fell well short of budget", and isn't tested. "Fell sharply, well short of budget", "fell below budget" and "dropped behind budget" claim a fall too.
 
 A size straight before a comparison with a budget, plan, target or forecast is the gap to it, even after a word for a change. So "fell £0.6m short of budget" is one claim, as "fell short of budget by £0.6m" is, and "rose 2.5% above budget" is two: that it rose, and that it's 2.5% above budget. A comma keeps them apart. "Grew 4.5%, ahead of budget" claims growth of 4.5%, but without its comma it claims a gap of 4.5%. Words such as "beating" and "in line with" take no size before them. "More than budget" and "in excess of budget" count only after a word for a rise. After any other change, as in "costs fell more than budget", they may be about the change itself, and are unchecked.
 

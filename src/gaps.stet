@@ -50,7 +50,8 @@ fn Parser.read_gap(edit self, change: Change, start: Size, size_at: Size) -> Boo
 
   // "Fell £2m short of" is one comparison, as "fell short of" is and "falling sales £2m short of"
   // isn't.
-  if vocabulary.shortfalls.has("{@spelling(start - 1)} {@spelling(end)}")
+  if (vocabulary.forms_of_fall + vocabulary.present_forms_of_fall).has(@spelling(start - 1))
+      and vocabulary.shortfall_words.has(@spelling(end))
       and @terms[start] is not :measure(_) {
     return @read_comparison(:moved(:worse), extent, end + 1)
   }

@@ -56,6 +56,7 @@ pub fn Lexicon.words(self, sentence: Str) -> List<Word> {
 
   var words = List<Word>(), at = 0
   while at < found.size {
+    if @is_present_shortfall(texts, at, words) { texts[at] = "fell" }
     rest = texts[at..]
     start = found[at].start
     expects_number = words.last()?.term is some(:link(:was | :at | :of | :to | :by) | :bound(_))
@@ -96,6 +97,27 @@ fn Lexicon.name_at(self, texts: [Text]) -> (Term, Int)? {
   }
 
   longest
+}
+
+// Whether the token at `at` is the verb in "falls short of" or "fall £2m behind", and not the noun
+// in "a fall" or "a record fall". `earlier` has the words before it.
+fn Lexicon.is_present_shortfall(self, texts: [Text], at: Int, earlier: [Word]) -> Bool {
+  if not vocabulary.present_forms_of_fall.has(texts[at])
+      or (at > 0 and vocabulary.noun_openers.has(texts[at - 1]))
+      or earlier.last()?.term is some(:record(_) | :superlative(_)) {
+    return false
+  }
+
+  var next = at + 1
+  loop {
+    rest = texts[next..]
+    (term, size) = @restated_at(rest) else @quantity_at(rest) else @name_at(rest) else return false
+    if term is not :filler | :link(:by) | :bound(_) | :quantity(_) | :restated(_) {
+      return vocabulary.shortfall_words.has(rest[..size].join(" "))
+    }
+
+    next += size
+  }
 }
 
 // Whether words such as "above the budget" come first, which make the 2000 in "rose 2000" a size.

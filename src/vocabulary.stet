@@ -59,6 +59,12 @@ pub const adverbs: List<Text> = [
   "significantly", "comfortably", "well", "pleasingly", "mainly",
 ]
 
+// The fillers that can only come before a noun.
+pub const noun_openers: List<Text> = [
+  "the", "a", "an", "our", "its", "their", "strong", "sharp", "slight", "modest", "healthy",
+  "solid",
+]
+
 // The comparisons that take a size before them, as "2% above" does and "2% beating" doesn't.
 pub const gap_words: List<Text> = [
   "above", "below", "over", "under", "more than", "in excess of", "ahead of", "behind", "short of",
@@ -68,8 +74,13 @@ pub const gap_words: List<Text> = [
 // In a shortfall, these don't say that the figure went down.
 pub const forms_of_fall: List<Text> = ["fell", "fallen", "falling"]
 
-pub const shortfalls: List<Text> =
-  forms_of_fall.flat_map(verb => ["short of", "behind"].map(words => "{verb} {words}"))
+// These are nouns, except before the rest of a shortfall.
+pub const present_forms_of_fall: List<Text> = ["fall", "falls"]
+
+pub const shortfall_words: List<Text> = ["short of", "behind"]
+
+const shortfalls: List<Text> =
+  forms_of_fall.flat_map(verb => shortfall_words.map(words => "{verb} {words}"))
 
 // Commas divide each entry's spellings. A word may only be a filler if dropping it can't change
 // which figure is meant. That rules out "new", "net", "almost" and "broadly", among others.
@@ -202,10 +213,10 @@ pub const entries: List<(Text, Term)> = [
     :caveat,
   ),
   (adverbs.join(", "), :filler),
+  (noun_openers.join(", "), :filler),
   (
-    "the, a, an, our, its, their, we, it, this, that, which, has, have, had, "
-      + "posted, recorded, reported, delivered, saw, showed, marking, making, "
-      + "strong, sharp, slight, modest, healthy, solid, period, level, levels",
+    "we, it, this, that, which, has, have, had, posted, recorded, reported, delivered, saw, showed, "
+      + "marking, making, period, level, levels",
     :filler,
   ),
 
