@@ -1499,3 +1499,8 @@ test "\"fall\" isn't a shortfall's verb where it's a noun" {
   noun = each("a fall", "a sharp fall", "the falls", "a record fall", "a 4% fall", "a big fall")
   expect verdicts("Revenue saw {noun} well short of budget.", each(gap_tables())) == [:unchecked]
 }
+
+test "an increase against the budget isn't confirmed from the quarter before" {
+  // Revenue was 4.5% up on Q2, and 2.5% up on its budget.
+  expect verdicts("Revenue saw a 4.5% increase against the budget of £102m.") == [:unchecked]
+}
