@@ -1504,3 +1504,33 @@ test "an increase against the budget isn't confirmed from the quarter before" {
   // Revenue was 4.5% up on Q2, and 2.5% up on its budget.
   expect verdicts("Revenue saw a 4.5% increase against the budget of £102m.") == [:unchecked]
 }
+
+test "no change that runs on into a target is confirmed from the period before" {
+  // Revenue rose 10%, to exactly its budget.
+  table = gap_table(500, 550, 550)
+  change = each(
+    "rose 10%",
+    "was 10% higher",
+    "was higher",
+    "was up £5m (10%)",
+    "saw a 10% increase",
+    "saw growth of 10%",
+    "growth was 10%",
+    "saw an improvement",
+  )
+
+  sentences = ["", " in Q3", " for the Group"].flat_map(
+    between => spellings_where(term => term is :link(:on | :against)).flat_map(
+      link => ["budget", "the budget of £55m"].map(
+        target => "Revenue {change}{between} {link} {target}."
+      )
+    )
+  )
+  found = reviews(sentences.join("\n\n"), table)
+  expect found.size == sentences.size
+  expect found.filter(review => review.verdict() is :confirmed).map(review => review.sentence.text)
+    == []
+
+  ending = each(", against", " to £55m against", " on Q2 against", " from £50m against")
+  expect verdicts("Revenue {change}{ending} a budget of £55m.", table) == [:confirmed]
+}
