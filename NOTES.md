@@ -37,7 +37,7 @@
 - A bound is unchecked if it could be on the figure or on a difference, as in "under £5m short of budget", "under £5m short of Q2" and "under 5% lower".
 - A number after "to" or "at" is unchecked before "lower" or "down" even if no period is named. With an adverb between, as in "at £12.4m well below budget", it's the figure.
 - "Growth above 5%", "the rise exceeded 5%" and "a fall of under 5%" bound the change. "A rise above 5%" and "fell under 5%" bound the figure.
-- "5% higher in Q3 than budget" and "up 5% in Q3 on budget" are unchecked, since other words part the size from its target.
+- "5% higher in Q3 than budget" and "up 5% in Q3 on budget" are unchecked, since other words part the size from its target. So are "up 5% in Q3 against a budget of £5m" and "a 5% increase against the budget of £5m", unless a comma, a figure or an earlier period comes between.
 - A comparison doesn't follow a size directly if an adverb comes between, so "grew 4.5% well ahead of budget" claims growth of 4.5%.
 - With a size on both sides, as in "rose 4.5% ahead of budget by 2.5%", the first is the gap. That leaves the second with no place, so it's unchecked.
 - A gap may come after the target's amount, as in "short of the budget of £13.0m by £0.6m".

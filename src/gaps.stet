@@ -80,6 +80,16 @@ fn Parser.change_before(self) -> Size? {
   if @terms[at] is :verb(:moved(_)) | :adjective(:moved(_)) | :multiple(_, _) { at } else { none }
 }
 
+// Whether the last phrase is a change that has yet to say what it's compared with, and runs on to
+// the current word without a pause.
+fn Parser.follows_open_change(self) -> Bool {
+  phrase = @parsed.phrases.last() else return false
+  after = @words.partition_point(word => word.start < phrase.end)
+  phrase.form is :change(Change { against: :baseline, .. })
+    and @parsed.named.baseline is none
+    and not @terms[after..@at].has(:pause)
+}
+
 // Reads "more than budget" or "over budget", which starts at `at`. After a change that isn't a
 // rise, "more than" and "in excess of" may be about that change, so the two become one phrase.
 fn Parser.read_excess(edit self, size: Extent?, at: Size) -> Bool {

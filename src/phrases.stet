@@ -405,7 +405,7 @@ fn Parser.read_reference(edit self) -> Bool {
     (extent, end) = @figure_at(@at + 3) else return false
 
     // In "5% higher in Q3 than the budget of £5m", the change isn't from an earlier period.
-    if @spelling(@at) == "than" { @add_stray(@words[@at]) }
+    if @spelling(@at) == "than" or @follows_open_change() { @add_stray(@words[@at]) }
     @add(:level(extent, some(:planned(basis))), end)
     return true
   }
