@@ -1534,3 +1534,7 @@ test "no change that runs on into a target is confirmed from the period before" 
   ending = each(", against", " to £55m against", " on Q2 against", " from £50m against")
   expect verdicts("Revenue {change}{ending} a budget of £55m.", table) == [:confirmed]
 }
+
+test "a change under \"Against budget\" isn't confirmed from the quarter before" {
+  expect verdicts("## Against budget\n\nRevenue was up 4.5%.") == [:unchecked]
+}
