@@ -1538,3 +1538,49 @@ test "no change that runs on into a target is confirmed from the period before" 
 test "a change under \"Against budget\" isn't confirmed from the quarter before" {
   expect verdicts("## Against budget\n\nRevenue was up 4.5%.") == [:unchecked]
 }
+
+test "under a heading that compares with a target, a change has to say what it's compared with" {
+  basis = each("budget", "plan", "target", "forecast")
+  heading = each(
+    "## Against #",
+    "## Performance compared with the #",
+    "## Results to #",
+    "Changes against #:",
+    "## Versus #\n\n### Highlights",
+  ).replace(" #", " {basis}")
+
+  report = """
+    {heading}
+
+    - Group revenue was up 10%.
+    - Group revenue was 5.8% higher.
+    - Group revenue was higher.
+    - Group revenue was £55m against £50m.
+    - Group revenue was £55m.
+    - Group revenue was 5.8% above {basis}.
+    - Group revenue was up 10% on Q2.
+
+    ## Results
+
+    Revenue was up 10%.
+    """
+
+  expect verdicts(report, all_targets_table())
+    == List.filled(4, Verdict.unchecked) + List.filled(4, Verdict.confirmed)
+
+  // "On budget" is listed too, since it may be a claim.
+  expect verdicts("Changes on {basis}:\n\nGroup revenue was up 10%.", all_targets_table())
+    == [:unchecked, :unchecked]
+}
+
+test "the actual figures confirm nothing under a heading that may give a target's" {
+  heading = each("## Budget", "## The Q3 plan", "## Group target", "Our forecast:")
+  sentence = each("Revenue is £55m.", "Revenue is up 10% on Q2.", "Revenue is above budget.")
+  expect verdicts("{heading}\n\n{sentence}", all_targets_table()) == [:unchecked]
+}
+
+test "a heading's own claim about a target, or a baseline below it, leaves a change clear" {
+  expect verdicts("## Revenue beat budget\n\nRevenue rose 4.5%.") == [:confirmed, :confirmed]
+  expect verdicts("## Against budget\n\n### Quarter on quarter\n\nRevenue rose 4.5%.")
+    == [:confirmed]
+}
