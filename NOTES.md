@@ -69,6 +69,7 @@
 - A sentence that names no division or period is unchecked if its paragraph or list has turned to another one. A claim with no measure can turn it too, as "it was our best year" does.
 - Words that end one clause leave its neighbors unchecked if they might apply to them too, as in "sales rose and costs fell in Retail".
 - A word such as "not", "expect" or "like-for-like" leaves its whole sentence unchecked, or in a heading its whole section.
+- Under a heading such as "Against budget", a change is unchecked unless it names a target or an earlier period. A heading such as "Budget" or "Forecast" leaves its whole section unchecked, since the figures may be that target's.
 - Under a short heading that may be a division that the tables lack, such as "Asia", a sentence has to name its division.
 - An explanation, such as "driven by pricing", is ignored unless it makes a claim of its own.
 - A line of up to four words with no closing punctuation is a heading, and a paragraph that ends in a colon is one for what follows. The title sets only a division, and only if it begins with one.

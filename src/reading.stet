@@ -19,6 +19,7 @@ pub data Setting {
   baseline: Baseline,
   unclear_heading: Text? = none,  // Puts every claim in doubt.
   unknown_heading: Text? = none,  // May name a division that the tables lack.
+  target_heading: Text? = none,   // Compares with a target, as any change below it may.
 }
 
 // A doubtful claim keeps its likeliest reading, so that its cells can still be shown.
@@ -487,6 +488,12 @@ fn Frame.doubt(self, phrase: Phrase) -> Text? {
       and @rival_baseline() is some(other)
       and lag(other, @period()) != lag(@baseline(), @period()) {
     return "it's unclear which earlier period it compares with"
+  }
+
+  if phrases.uses_baseline(phrase)
+      and @stated.baseline is none
+      and @setting.target_heading is some(heading) {
+    return "it comes under \"{heading}\", so it may not be compared with an earlier period"
   }
 
   if phrase.form is :streak(_, _) and phrases.uses_baseline(phrase) and @may_be_start() {

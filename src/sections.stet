@@ -45,18 +45,38 @@ pub fn Outline.enter(edit self, level: Int, heading: Str, words: [Word]) {
     } else {
       outer.unclear_heading
     },
+    target_heading: if compares_with_target(words) {
+      heading
+    } else if named.baseline is none {
+      outer.target_heading
+    } else {
+      none
+    },
   }
 
   @open.push(Section { level, setting })
 }
 
-// Such as "Outlook", "Retail and Online", "Last year", or "Full year" in a quarter's report.
+// Such as "Performance against budget".
+fn compares_with_target(words: [Word]) -> Bool {
+  for at in 1..words.size {
+    if words[at - 1].term is :link(:against | :on | :to) and words[at].term is :planned(_) {
+      return true
+    }
+  }
+
+  false
+}
+
+// Such as "Outlook", "Forecast", "Retail and Online", "Last year", or "Full year" in a quarter's
+// report.
 fn is_unclear(heading: Str, words: [Word], named: phrases.Scope, period: periods.Period) -> Bool {
   words.any(word => match word.term {
     :caveat => heading[word.start..word.end] != "?"
     :division(name) => named.division != name
     :period(name) => named.period != name and named.baseline != :named(name)
     :earlier(baseline) => named.baseline != baseline
+    :planned(_) => named.strays.has(word) and not compares_with_target(words)
     :span(length) => length != period.length
     else => false
   })
