@@ -1584,3 +1584,8 @@ test "a heading's own claim about a target, or a baseline below it, leaves a cha
   expect verdicts("## Against budget\n\n### Quarter on quarter\n\nRevenue rose 4.5%.")
     == [:confirmed]
 }
+
+test "a run above £100m isn't confirmed from a run of rises" {
+  // Revenue has risen three times, but was £98m in Q1 and just £100m in Q2.
+  expect verdicts("Revenue rose above £100m for the third straight quarter.") == [:unchecked]
+}
