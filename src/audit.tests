@@ -1589,3 +1589,26 @@ test "a run above £100m isn't confirmed from a run of rises" {
   // Revenue has risen three times, but was £98m in Q1 and just £100m in Q2.
   expect verdicts("Revenue rose above £100m for the third straight quarter.") == [:unchecked]
 }
+
+test "a streak with a threshold is unchecked, and one with the latest figure isn't" {
+  form = each(
+    "Revenue rose # for the third straight quarter.",
+    "Revenue has climbed # for three quarters in a row.",
+    "For the third time running, revenue was up #.",
+    "Revenue saw its third straight rise #.",
+  )
+
+  thresholds = [
+    "above £100m",
+    "to over £100m",
+    "to more than £100m",
+    "to in excess of £100m",
+    "to at least £100m",
+    "to under £105m",
+    "to less than £105m",
+  ].map(words => (form.replace("#", words), Verdict.unchecked))
+  latest = ["to £104.5m", "to about £105m", "to nearly £105m"].map(
+    words => (form.replace("#", words), Verdict.confirmed)
+  )
+  expect misjudged(thresholds + latest, samples.table_text) == []
+}
