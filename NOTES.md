@@ -53,6 +53,7 @@
 - "Highest since Q1" also says that Q1 was at least as high. "Highest in two years" covers eight quarters, including the current one.
 - "Third straight rise" is false of a fourth. So confirming it takes five periods, the first of which shows where the run began. The last four can refute it.
 - "For three quarters in a row" is true of a longer run too.
+- A streak with a threshold, as in "rose above £100m for the third straight quarter", is unchecked.
 - A streak is unchecked if an earlier period could be where it began, as in "since Q1", "since last year" or "(last year: £96m)", unless that's the period before. "Year on year" and "up on last year" apply to each step.
 - Divisions' growth is ranked by percent change, and not for rates. A division that didn't grow is never the fastest- or slowest-growing.
 - A claim about a change itself, such as "record growth" or "growth improved", is unchecked.

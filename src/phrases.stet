@@ -201,7 +201,7 @@ fn Parser.read_level(edit self) -> Bool {
 fn Parser.add_figure(edit self, extent: Extent, end: Size, may_be_gap: Bool) {
   may_be_size = @gap_target(end) is not none
     or (@terms[end..] is [:adjective(_) | :noun(_), ..] and @is_size_of_next(end))
-  if may_be_gap or (may_be_size and extent.bound is :more_than | :at_least | :less_than) {
+  if may_be_gap or (may_be_size and extent.is_threshold()) {
     @parsed.conflict = "it's unclear whether the number is the figure or a difference"
   }
 
@@ -381,9 +381,13 @@ fn count_of(quantity: Quantity) -> Count? {
   Count.of(try quantity.number.digits.to_int())
 }
 
-// "Rose 5% for the third straight quarter" may or may not say that each rise was 5%.
+// "Rose 5% for the third straight quarter" may or may not say that each rise was 5%, and "rose
+// above £5m for the third straight quarter" may count the quarters above £5m.
 fn Parser.make_streak(edit self, counted: Located<Run>) {
   if @parsed.phrases.count(phrase => phrase.form is not :level(_, _)) == 1
+      and not @parsed.phrases.any(
+        phrase => phrase.form is :level(extent, none) and extent.is_threshold()
+      )
       and edit @parsed.phrases.first_where(phrase => phrase.form is :change(_)) is some(phrase)
       and phrase.form is :change(change)
       and change.extent is none {

@@ -26,6 +26,9 @@ pub type Reference = earlier(lag: Int) | planned(Basis)
 pub type Bound = exactly | more_than | at_least | less_than | just_over | just_under
 pub data Extent { bound: Bound, quantity: Quantity }
 
+// Whether it's true of every figure on one side of its number, and not just of those near it.
+pub fn Extent.is_threshold(self) -> Bool { @bound is :more_than | :at_least | :less_than }
+
 pub data Comparison {
   relation: Relation,
   extent: Extent?,
