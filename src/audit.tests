@@ -1612,3 +1612,7 @@ test "a streak with a threshold is unchecked, and one with the latest figure isn
   )
   expect misjudged(thresholds + latest, samples.table_text) == []
 }
+
+test "\"rose over two quarters\" isn't a rise of more than two" {
+  expect verdicts("Headcount rose over two quarters.") == [:unchecked]
+}
