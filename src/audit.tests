@@ -1616,3 +1616,32 @@ test "a streak with a threshold is unchecked, and one with the latest figure isn
 test "\"rose over two quarters\" isn't a rise of more than two" {
   expect verdicts("Headcount rose over two quarters.") == [:unchecked]
 }
+
+test "a number of periods or divisions is never taken for a size or a figure" {
+  noun = each("quarter", "quarters", "division", "segment")
+  forms = spellings_where(term => term is :bound(_)).map(bound => "rose {bound} #") + [
+    "rose #",
+    "rose by #",
+    "was up #",
+    "was #",
+    "rose to #",
+    "was above #",
+    "rose under #",
+    "saw growth of #",
+    "saw a rise in Q3 of #",
+    "was above Q2 by #",
+    "rose from #",
+  ]
+  cases = forms.flat_map(
+    form => ["two", "10"].map(
+      count => ("Headcount {form.replace("#", "{count} {noun}")}.", Verdict.unchecked)
+    )
+  )
+  expect misjudged(cases, samples.table_text) == []
+}
+
+test "a size is still one if a span only follows it" {
+  ending =
+    each("over the quarter", "in the quarter", "this quarter", "that quarter", "on the quarter")
+  expect verdicts("Headcount rose 10 {ending}.") == [:confirmed]
+}
