@@ -29,6 +29,7 @@
 - In "grew -£2m (4%)", the minus sign covers both sizes. A hyphen that joins a word to a number, as in "up-5%", isn't a minus sign.
 - A hyphen with a space after it is a dash, but a true minus sign before a quantity, as in "− 5%", always counts.
 - A plain negative figure with a word such as "about" or "nearly" is unchecked.
+- A number of periods or divisions isn't a size or a figure, so "headcount rose over two quarters" is unchecked.
 - A figure with more than 5,000 digits isn't read as a number.
 
 ### Phrases

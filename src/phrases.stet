@@ -133,6 +133,7 @@ fn Parser.add(edit self, form: Form, end: Size) {
 fn Parser.pass(edit self, phrase: Phrase, end: Size) {
   for at in @at..end {
     word = @words[at]
+    if @counts_next(at) { @add_stray(word) }
     :restated(quantity) = word.term else continue
     if phrase.form is :change(change)
         and change.extent is some(first)
@@ -152,6 +153,15 @@ fn Parser.pass(edit self, phrase: Phrase, end: Size) {
   }
 
   @at = end
+}
+
+// Whether a bare number counts what comes next, as in "rose over two quarters", and not as in "rose
+// 40 over the quarter".
+fn Parser.counts_next(self, at: Size) -> Bool {
+  @terms[at..]
+      is [:quantity(Quantity { notation: :amount("", 0), .. }), :span(_) | :division_noun, ..]
+    and @fillers_before(at + 1).is_empty()
+    and not @spelling(at + 1).starts_with("over")
 }
 
 // Reads a quantity and the word that bounds it, and returns where they end.
