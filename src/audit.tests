@@ -1645,3 +1645,8 @@ test "a size is still one if a span only follows it" {
     each("over the quarter", "in the quarter", "this quarter", "that quarter", "on the quarter")
   expect verdicts("Headcount rose 10 {ending}.") == [:confirmed]
 }
+
+test "\"fell for a second quarter\" isn't confirmed from Q2" {
+  // Retail's sales fell in Q2, and rose in Q3.
+  expect verdicts("Retail sales fell for a second quarter.") == [:unchecked]
+}
