@@ -1650,3 +1650,28 @@ test "\"fell for a second quarter\" isn't confirmed from Q2" {
   // Retail's sales fell in Q2, and rose in Q3.
   expect verdicts("Retail sales fell for a second quarter.") == [:unchecked]
 }
+
+test "a period's name isn't the claim's period where it counts periods, or means one in each year" {
+  name = each("second quarter", "2nd quarter", "third-quarter", "Q2", "Q3")
+  division = each("Retail", "Online", "Wholesale")
+  forms: List<Text> = [
+    "sales fell for a #.",
+    "sales rose for a #.",
+    "sales were a record for a #.",
+    "sales rose for the third consecutive #.",
+    "sales saw their second straight # rise.",
+    "sales hit a # record.",
+    "sales were at a # record low.",
+    "sales were a # all-time high.",
+  ]
+  cases = forms.map(form => ("{division} {form.replace("#", name)}", Verdict.unchecked))
+  expect misjudged(cases, samples.table_text) == []
+
+  plain = each(
+    "Online sales rose for the #.",
+    "Online sales saw a # rise of 25%.",
+    "In the # record Online sales rose 25%.",
+    "Online's # sales were a record.",
+  )
+  expect verdicts(plain.replace("#", name)) == [:confirmed]
+}
