@@ -68,7 +68,7 @@ pub fn Lexicon.words(self, sentence: Str) -> List<Word> {
       @name_at(rest),
       if words.last()?.term is some(:quantity(_)) { @restated_at(rest) } else { none },
       if expects_number { @quantity_at(rest) } else { none },
-      if is_month_may { period_at(rest) } else { none },
+      if is_month_may { @one_period_at(texts, at, words) } else { none },
       ordinal_at(rest).map(((n, size)) => (Term.ordinal(n), size)),
       @quantity_at(rest),
     ]
@@ -161,6 +161,19 @@ fn ordinal_at(texts: [Text]) -> (Count, Int)? {
 
   first = try texts.first()
   (1 + try ordinals.find_where(name => name == first), 1)
+}
+
+// "For a second quarter" counts quarters, and "a Q3 record" and "the third straight Q3" are about
+// the Q3 of every year. `earlier` has the words before the token at `at`.
+fn Lexicon.one_period_at(self, texts: [Text], at: Int, earlier: [Word]) -> (Term, Int)? {
+  (term, size) = try period_at(texts[at..])
+  is_one_of_many = earlier.last()?.term is some(:straight) or match texts[..at] {
+    [.., "for", "a"] => true
+    [.., "a" | "an"] => @name_at(texts[at + size..]) is some((:record(_), _))
+    else => false
+  }
+
+  if is_one_of_many { none } else { (term, size) }
 }
 
 fn period_at(texts: [Text]) -> (Term, Int)? {
