@@ -1675,3 +1675,7 @@ test "a period's name isn't the claim's period where it counts periods, or means
   )
   expect verdicts(plain.replace("#", name)) == [:confirmed]
 }
+
+test "\"has been falling since\" isn't confirmed of sales that have just risen" {
+  expect verdicts("Retail sales have been falling since Q3 2025.") == [:unchecked]
+}
