@@ -1679,3 +1679,36 @@ test "a period's name isn't the claim's period where it counts periods, or means
 test "\"has been falling since\" isn't confirmed of sales that have just risen" {
   expect verdicts("Retail sales have been falling since Q3 2025.") == [:unchecked]
 }
+
+// Revenue rose and then fell. It ends above Q1 and level with Q4.
+const uneven_table = "measure,Q3 2025,Q4 2025,Q1 2026,Q2 2026,Q3 2026\nRevenue,1,5,4,9,5"
+
+test "words for what has gone on since a period aren't confirmed from its two ends" {
+  form = each("Revenue # since @.", "Since @, revenue #.", "Since @:\n\nRevenue #.")
+  level = spellings_where(term => term is :verb(:equal) | :adjective(:equal))
+    .flat_map(word => ["is {word}", "has been {word}"])
+    .map(words => form.replace("#", words).replace("@", "Q4"))
+  rising = spellings_where(term => term is :verb(:moved(:up | :better)))
+      .filter(word => word.ends_with("ing"))
+      .flat_map(word => ["is {word}", "has been {word}"])
+    + ["has been higher", "has also been up", "has been in growth", "has had rises"]
+  sentences = level + rising.flat_map(
+    words => ["Q1", "last year"].map(start => form.replace("#", words).replace("@", start))
+  )
+  expect misjudged(sentences.map(sentence => (sentence, Verdict.unchecked)), uneven_table) == []
+}
+
+test "a net change since a period, or anything since the period before, is still checked" {
+  expect misjudged(
+    [
+      ("Revenue has risen since Q1.", :confirmed),
+      ("Revenue is up since Q1.", :confirmed),
+      ("Revenue was £5m, rising 25% since Q1.", :confirmed),
+      ("Revenue was £5m, rising from £4m in Q1.", :confirmed),
+      ("Revenue was flat on Q4.", :confirmed),
+      ("Revenue has been falling since Q2.", :confirmed),
+      ("Revenue has been flat since last quarter.", :unsupported),
+    ],
+    uneven_table,
+  ) == []
+}
