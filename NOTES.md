@@ -56,6 +56,7 @@
 - "For three quarters in a row" is true of a longer run too.
 - A streak with a threshold, as in "rose above £100m for the third straight quarter", is unchecked.
 - A streak is unchecked if an earlier period could be where it began, as in "since Q1", "since last year" or "(last year: £96m)", unless that's the period before. "Year on year" and "up on last year" apply to each step.
+- "Has risen since Q1" and "is up since Q1" compare two periods. "Has been rising", "has been higher", "flat" and "unchanged" may speak of each one between, so with "since" they're unchecked, unless there is none between.
 - Divisions' growth is ranked by percent change, and not for rates. A division that didn't grow is never the fastest- or slowest-growing.
 - A claim about a change itself, such as "record growth" or "growth improved", is unchecked.
 - "The highest order intake since Q1" isn't noticed if the glossary lacks that measure, since the span doesn't come next.

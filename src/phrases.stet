@@ -20,6 +20,7 @@ pub data Change {
   extent: Extent? = none,
   against: Counterpart = :baseline,
   is_position: Bool = false,
+  is_ongoing: Bool = false,  // It's worded as "has been falling" is, and not as "has fallen".
 }
 
 fn Change.lacks_size(self) -> Bool { @extent is none and @relation is :moved(_) }
@@ -40,6 +41,7 @@ pub data Scope {
   period: periods.Name? = none,
   span: Length? = none,
   baseline: Baseline? = none,
+  since: Baseline? = none,  // The baseline, if that's the word that it came after.
   strays: List<Word> = [],
 }
 
@@ -50,6 +52,7 @@ pub fn Scope.over(self, other: Scope) -> Scope {
     period: @period else other.period,
     span: @span else other.span,
     baseline: @baseline else other.baseline,
+    since: @since else other.since,
     strays: if @strays.is_empty() { copy other.strays } else { @strays },
   }
 }
@@ -254,7 +257,7 @@ fn Parser.read_change(edit self) -> Bool {
     [:verb(relation) | :adjective(relation), ..] => @read_movement(relation, size, at + 1)
     [:noun(direction), ..] => {
       @parsed.has_noun = true
-      @add(:change(Change { relation: :moved(direction), extent: size }), at + 1)
+      @add(:change(@change_at(at, :moved(direction), size)), at + 1)
     }
     [:compared(relation), ..] => return @read_comparison(relation, size, at + 1)
     [:shortfall, ..] => return @read_comparison(:moved(:worse), none, at + 1)
@@ -276,6 +279,17 @@ fn Parser.read_change(edit self) -> Bool {
   true
 }
 
+// "Flat", "falling", "falls", "been lower" and "in decline" may all speak of every period in a
+// span.
+fn Parser.change_at(self, at: Size, relation: Relation, size: Extent?) -> Change {
+  word = @spelling(at)
+  is_ongoing = relation is :equal
+    or word.ends_with("ing")
+    or (@terms[at] is :noun(_) and word.ends_with("s"))
+    or (at > 0 and @spelling(at - 1) is "been" | "in")
+  Change { relation, extent: size, is_ongoing }
+}
+
 fn percent_extent(bound: Bound, percent: Int) -> Extent {
   number = Printed { digits: big.Integer.from_int(percent), places: 0 }
   Extent { bound, quantity: Quantity { number, notation: :percent } }
@@ -283,7 +297,7 @@ fn percent_extent(bound: Bound, percent: Int) -> Extent {
 
 // Reads what follows a word such as "rose": perhaps a size, and perhaps "on budget".
 fn Parser.read_movement(edit self, relation: Relation, size: Extent?, start: Size) {
-  var change = Change { relation, extent: size }, end = start
+  var change = @change_at(start - 1, relation, size), end = start
   if @terms[start..] is [:measure(_), :link(:by) | :quantity(_), ..] {  // As in "grew sales by 5%".
     @parsed.measures.push(@words[start])
     end += 1
@@ -437,6 +451,7 @@ fn Parser.read_reference(edit self) -> Bool {
   at = @after(@at, :link(:during))
   if @baseline_at(at) is some(baseline) {
     @name_baseline(baseline)
+    if link is :since { @parsed.named.since = baseline }
     @at = if link is :from and @terms[at + 1..] is [:link(:to), :period(_), ..] {
       at + 2
     } else {

@@ -17,6 +17,7 @@ pub data Setting {
   division: Text,
   period: Period,
   baseline: Baseline,
+  since: Baseline? = none,
   unclear_heading: Text? = none,  // Puts every claim in doubt.
   unknown_heading: Text? = none,  // May name a division that the tables lack.
   target_heading: Text? = none,   // Compares with a target, as any change below it may.
@@ -498,6 +499,13 @@ fn Frame.doubt(self, phrase: Phrase) -> Text? {
 
   if phrase.form is :streak(_, _) and phrases.uses_baseline(phrase) and @may_be_start() {
     return "the earlier period could be where the streak began, or what each step is compared with"
+  }
+
+  if phrase.form
+        is :change(phrases.Change { is_ongoing: true, extent: none, against: :baseline, .. })
+      and (@stated.since else @setting.since) == @baseline()
+      and lag(@baseline(), @period()) != 1 {
+    return "it could be about every {@period().length.noun} since then, or only the first and the last"
   }
 
   none

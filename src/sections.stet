@@ -33,6 +33,7 @@ pub fn Outline.enter(edit self, level: Int, heading: Str, words: [Word]) {
     division: named.division else outer.division,
     period,
     baseline: named.baseline else outer.baseline,
+    since: named.since else outer.since,
     unknown_heading: if may_name_a_division(heading, words) {
       heading
     } else if named.division is none {
