@@ -1712,3 +1712,7 @@ test "a net change since a period, or anything since the period before, is still
     uneven_table,
   ) == []
 }
+
+test "\"Adj. Revenue\" isn't confirmed from the plain figures" {
+  expect verdicts("Adj. Revenue rose 4.5%.") == [:unchecked]
+}
