@@ -1716,3 +1716,29 @@ test "a net change since a period, or anything since the period before, is still
 test "\"Adj. Revenue\" isn't confirmed from the plain figures" {
   expect verdicts("Adj. Revenue rose 4.5%.") == [:unchecked]
 }
+
+test "a full stop inside one of the business's names makes no difference" {
+  (measure, alias, division) = each(
+    ("Op. Profit", "Trd. Profit", "N. America"),
+    ("Net Rec. Profit", "Und. Profit", "St. Louis"),
+  )
+
+  measures =
+    glossary.parse("measure,aliases,unit,better\nProfit,,£m,higher\n{measure},{alias},£m,higher")
+  var tables = Figures.new()
+  rows = "Profit,Group,1,2\n{measure},Group,2,1\nProfit,{division},2,1"
+  tables.add_table("t.csv", "measure,division,Q2 2026,Q3 2026\n{rows}", measures)
+  setting = Setting { division: "Group", period: samples.period("Q3 2026"), baseline: :previous }
+
+  name = each(measure, alias, "{division} profit")
+  report = each("@ rose.", "**@** rose.", "Profit rose, and @ fell.").replace("@", name)
+  found = audit(report, measures, tables, setting)
+  expect found.map(review => (review.sentence.text, review.verdict()))
+    == [(report, decided(report.ends_with("fell.")))]
+}
+
+test "an abbreviation that the business's names lack is a word with no place" {
+  word = each("Adj.", "Avg.", "Est.", "Op.", "U.S.", "U.K.", "**Adj.**", "(Ex.)")
+  expect verdicts(each("@ Revenue rose.", "Costs fell, and @ Revenue rose.").replace("@", word))
+    == [:unchecked]
+}
