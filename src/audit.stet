@@ -17,7 +17,7 @@ pub data Review { sentence: Sentence, claims: List<Checked> }
 
 pub fn audit(report: Str, measures: Glossary, tables: Figures, setting: Setting) -> List<Review> {
   known = Lexicon.new(measures, tables, setting.period)
-  blocks = document.parse(report)
+  blocks = document.parse(report, measures.spellings + tables.divisions.values())
   var reviews = List<Review>(), outline = Outline.new(setting), topic = Scope {}
   for at, block in blocks {
     is_led_in = at > 0 and blocks[at - 1].lead_in() is not none

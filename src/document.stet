@@ -12,7 +12,9 @@ const max_plain_heading_words = 4
 data Word { line: Int, text: Str }
 data Draft { kind: Kind, indent: Size, words: List<Word> }
 
-pub fn parse(text: Str) -> List<Block> {
+// `names` are the business's own, such as "Op. Profit", whose full stops don't end a sentence.
+pub fn parse(text: Str, names: [Text] = []) -> List<Block> {
+  abbreviations = abbreviations_in(names)
   written = text.trim_prefix("\u{feff}").lines()
   lines = written.map(line => unicode.words(line.trim_start_chars(quote_marks)))
   var drafts = List<Draft>(), is_open = false
@@ -22,7 +24,8 @@ pub fn parse(text: Str) -> List<Block> {
       continue
     }
 
-    is_between_sentences = not is_open or ends_sentence(lines[index - 1].last() else "")
+    is_between_sentences =
+      not is_open or ends_sentence(lines[index - 1].last() else "", abbreviations)
     next_word = lines.get(index + 1)?.first() else ""
     indent = written[index].skip(0, quote_marks)
     is_wrapped =
@@ -43,7 +46,7 @@ pub fn parse(text: Str) -> List<Block> {
     is_open = kind is not :heading(_)
   }
 
-  drafts.map(draft => Block { kind: draft.kind, sentences: sentences(draft.words) })
+  drafts.map(draft => Block { kind: draft.kind, sentences: sentences(draft.words, abbreviations) })
 }
 
 pub fn Block.text(self) -> Text { @sentences.map(sentence => sentence.text).join(" ") }
@@ -96,20 +99,48 @@ fn starts_in_lower_case(word: Str) -> Bool {
   word.first_chars(1).char_list().any(c => unicode.is_lower(c))
 }
 
-fn ends_sentence(word: Str) -> Bool {
-  bare = without_closers(word)
-  if bare.ends_with("!") or bare.ends_with("?") { return true }
-  stem = bare.strip_suffix(".") else return false
-  stem.trim_prefix("(").lower_ascii() is not "vs" | "v" | "approx" | "c" | "e.g" | "i.e" | "excl"
-    | "incl" | "mr" | "mrs" | "ms" | "dr" | "jan" | "feb" | "mar" | "apr" | "jun" | "jul" | "aug"
-    | "sep" | "sept" | "oct" | "nov" | "dec"
+const common_abbreviations: List<Text> = [
+  "vs", "v", "approx", "c", "e.g", "i.e", "excl", "incl", "ex", "adj", "avg", "est", "op", "mr",
+  "mrs", "ms", "dr", "jan", "feb", "mar", "apr", "jun", "jul", "aug", "sep", "sept", "oct", "nov",
+  "dec",
+]
+
+// The common ones, and each word that has a full stop in the middle of a name.
+fn abbreviations_in(names: [Text]) -> Set<Text> {
+  var found = Set.of(common_abbreviations)
+  for name in names {
+    words = unicode.words(name)
+    for at in 1..words.size {
+      if before_full_stop(words[at - 1]) is some(stem) { found.add(unicode.lower(stem)) }
+    }
+  }
+
+  found
 }
 
-fn sentences(words: [Word]) -> List<Sentence> {
+// A word without its full stop and the marks around it, or none if it has no full stop.
+fn before_full_stop(word: Str) -> Str? {
+  stem = try without_closers(word).strip_suffix(".")
+  unicode.split_prefix_where(stem, c => c is '"' | '\'' | '“' | '‘' | '(' | '*' | '_').1
+}
+
+// Such as the "U.S" of "U.S.".
+fn is_initials(stem: Str) -> Bool {
+  stem.has('.') and stem.split('.').all(part => part.size == 1 and part[0] is 'A'..='Z')
+}
+
+fn ends_sentence(word: Str, abbreviations: Set<Text>) -> Bool {
+  bare = without_closers(word)
+  if bare.ends_with("!") or bare.ends_with("?") { return true }
+  stem = before_full_stop(word) else return false
+  not abbreviations.has(unicode.lower(stem)) and not is_initials(stem)
+}
+
+fn sentences(words: [Word], abbreviations: Set<Text>) -> List<Sentence> {
   var found = List<Sentence>(), start = 0
   for at, word in words {
     if words.get(at + 1) is some(next)
-        and (not ends_sentence(word.text) or starts_in_lower_case(next.text)) {
+        and (not ends_sentence(word.text, abbreviations) or starts_in_lower_case(next.text)) {
       continue
     }
 

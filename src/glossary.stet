@@ -7,7 +7,10 @@ pub type Better = higher | lower | neither
 pub data Measure { name: Text, unit: Unit, better: Better }
 
 // The keys come from `tokens.key`. Measures may share an alias, which is then unclear in a report.
-pub type Glossary { pub readonly by_name: Map<Text, List<Measure>> }
+pub type Glossary {
+  pub readonly by_name: Map<Text, List<Measure>>,
+  pub readonly spellings: List<Text>,  // Each name and alias as it's written.
+}
 
 pub fn parse(text: Str) -> Glossary {
   sheet = sheets.parse(text)
@@ -16,7 +19,7 @@ pub fn parse(text: Str) -> Glossary {
   better_column = sheet.required_column("better")
   aliases_column = sheet.column("aliases")
 
-  var by_name = Map<Text, List<Measure>>(), own_names = Set<Text>()
+  var by_name = Map<Text, List<Measure>>(), own_names = Set<Text>(), spellings = List<Text>()
   for row in sheet.rows {
     name = row.cells[name_column]
     key = tokens.key(name)
@@ -32,13 +35,15 @@ pub fn parse(text: Str) -> Glossary {
 
     measure = Measure { name, unit, better }
     by_name.get_or_insert(key, []).push_unique(measure)
+    spellings.push(name)
     for alias in row.cell(aliases_column).split_in(alias_separators) {
+      spellings.push(alias)
       alias_key = tokens.key(alias)
       if not alias_key.is_empty() { by_name.get_or_insert(alias_key, []).push_unique(measure) }
     }
   }
 
-  Glossary { by_name }
+  Glossary { by_name, spellings }
 }
 
 const alias_separators = ascii_set(";|,")
