@@ -1742,3 +1742,8 @@ test "an abbreviation that the business's names lack is a word with no place" {
   expect verdicts(each("@ Revenue rose.", "Costs fell, and @ Revenue rose.").replace("@", word))
     == [:unchecked]
 }
+
+test "an underlined heading covers the lesser ones below it" {
+  report = "Costs fell.\n\nRetail\n======\n\nHighlights\n----------\n\nSales rose 4.5%."
+  expect verdicts(report) == [:confirmed, :unsupported]
+}
