@@ -1747,3 +1747,31 @@ test "an underlined heading covers the lesser ones below it" {
   report = "Costs fell.\n\nRetail\n======\n\nHighlights\n----------\n\nSales rose 4.5%."
   expect verdicts(report) == [:confirmed, :unsupported]
 }
+
+type Section = major(Topic) | minor(Topic) | text
+
+table Topic | heading: Str {
+  retail    | "Retail"
+  online    | "How the Online division has done"
+  asia      | "Asia"
+  earlier   | "Q2 2026"
+  outlook   | "The outlook for the months ahead"
+  summary   | "Summary"
+}
+
+test "an underlined heading works as one with # marks does" (sections: List<Section>) {
+  var marked = "", underlined = ""
+  for section in sections + [Section.text] {
+    (with_marks, with_line): (Text, Text) = match section {
+      :major(topic) => ("# {topic.heading}\n", "{topic.heading}\n=====\n")
+      :minor(topic) => ("## {topic.heading}\n", "{topic.heading}\n-----\n")
+      :text => ("Sales rose 2%.\n\n", "Sales rose 2%.\n-----\n")
+    }
+
+    marked += with_marks
+    underlined += with_line
+  }
+
+  expect reviews(underlined).map(review => review.claims)
+    == reviews(marked).map(review => review.claims)
+}
