@@ -26,13 +26,17 @@ pub fn parse(text: Str, names: [Text] = []) -> List<Block> {
 
     is_between_sentences =
       not is_open or ends_sentence(lines[index - 1].last() else "", abbreviations)
-    next_word = lines.get(index + 1)?.first() else ""
+    next_line: [Str] = if index + 1 < lines.size { lines[index + 1] } else { [] }
     indent = written[index].skip(0, quote_marks)
     is_wrapped =
       not is_between_sentences and is_wrapped_number(words, indent, drafts[drafts.size - 1])
     marked = if is_wrapped { none } else { marked_kind(words[0]) }
     kind: Kind = marked
-      else if is_between_sentences and is_plain_heading(words, next_word) {
+      else if not is_between_sentences {
+        :paragraph
+      } else if underlined_level(words, next_line) is some(level) {
+        :heading(level)
+      } else if is_plain_heading(words, next_line.first() else "") {
         :heading(plain_heading_level)
       } else {
         :paragraph
@@ -79,6 +83,14 @@ fn marked_kind(word: Str) -> Kind? {
 fn is_wrapped_number(words: [Str], indent: Size, open: Draft) -> Bool {
   if not words[0][0].is_digit() or (words[0] is "1." | "1)" and words.size > 1) { return false }
   open.kind is :paragraph or indent > open.indent
+}
+
+// A rule below a whole sentence only divides the text.
+fn underlined_level(words: [Str], next_line: [Str]) -> Int? {
+  [rule] = next_line else return none
+  if rule.size < 2 or without_closers(words[words.size - 1]).ends_with(".") { return none }
+  if rule.bytes.all(b => b == '=') { return 1 }
+  if rule.bytes.all(b => b == '-') { 2 } else { none }
 }
 
 // A few words on a line of their own, such as "Retail", which the next line doesn't continue.

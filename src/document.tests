@@ -52,7 +52,7 @@ test "a numbered list needs no blank line before it, and its items no full stops
 
 test "a short line of its own is a heading" {
   expect outline("Retail\n------\nSales rose.\n**Online**\nSales fell.\nRetail sales\nrose.") == [
-    "heading(7) [1 Retail]",
+    "heading(2) [1 Retail]",
     "paragraph [3 Sales rose.]",
     "heading(7) [4 **Online**]",
     "paragraph [5 Sales fell.][6 Retail sales rose.]",
