@@ -1775,3 +1775,8 @@ test "an underlined heading works as one with # marks does" (sections: List<Sect
   expect reviews(underlined).map(review => review.claims)
     == reviews(marked).map(review => review.claims)
 }
+
+test "a numbered heading gives its section a division" {
+  report = "1. Summary\n\nSales rose 4.5%.\n\n2. Retail\n\nSales rose 4.5%."
+  expect verdicts(report) == [:confirmed, :unsupported]
+}
