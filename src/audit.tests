@@ -1780,3 +1780,35 @@ test "a numbered heading gives its section a division" {
   report = "1. Summary\n\nSales rose 4.5%.\n\n2. Retail\n\nSales rose 4.5%."
   expect verdicts(report) == [:confirmed, :unsupported]
 }
+
+test "a plain heading works the same with a number" (topics: List<Topic>) {
+  body = each("\n\nSales rose 2%.", "\nSales rose 2%.\n\nCosts fell.", "\n\n- Sales rose 2%.")
+  mark = each(".", ")")
+  var plain = "Board report", numbered = "Board report"
+  for at, topic in topics.first_items(99) {
+    heading = topic.heading.words().list().first_items(4).join(" ")
+    plain += "\n\n{heading}{body}"
+    numbered += "\n\n{at + 1}{mark} {heading}{body}"
+  }
+
+  expect reviews(numbered).map(review => review.claims)
+    == reviews(plain).map(review => review.claims)
+}
+
+test "a numbered heading may be underlined" {
+  expect verdicts("1. How Retail has done so far\n---\n\nSummary\n\nSales rose 2%.")
+    == verdicts("## How Retail has done so far\n\nSummary\n\nSales rose 2%.")
+  expect verdicts("1. Retail\n---\n\nSummary\n\nSales rose 2%.") == [:confirmed]
+}
+
+test "a short item of a numbered list isn't a heading" {
+  list = each(
+    "1. Online\n2. Retail",
+    "1. Online\n\n2. Retail",
+    "We discussed:\n\n1. Retail",
+    "We discussed:\n\n1. Online\n\n- pricing\n\n2. Retail\n\n- stores",
+    "1. Online\n   - pricing\n2. Retail\n   - stores",
+  )
+
+  expect verdicts("{list}\n\nSales rose 4.5%.") == [:confirmed]
+}
