@@ -7,16 +7,17 @@ pub data Block { kind: Kind, sentences: List<Sentence> }
 
 // A heading without Markdown's marks goes below any that has them.
 const plain_heading_level = 7
+const numbered_heading_level = 8
 const max_plain_heading_words = 4
 
 data Word { line: Int, text: Str }
-data Draft { kind: Kind, indent: Size, words: List<Word> }
+data Draft { kind: Kind, indent: Size, number: Int?, words: List<Word> }
 
 // `names` are the business's own, such as "Op. Profit", whose full stops don't end a sentence.
 pub fn parse(text: Str, names: [Text] = []) -> List<Block> {
   abbreviations = abbreviations_in(names)
   written = text.trim_prefix("\u{feff}").lines()
-  lines = written.map(line => unicode.words(line.trim_start_chars(quote_marks)))
+  lines = written.map(line => words_of(line))
   var drafts = List<Draft>(), is_open = false
   for index, words in lines {
     if words.all(word => word.bytes.all(b => b is '-' | '=' | '*' | '_')) {
@@ -31,19 +32,28 @@ pub fn parse(text: Str, names: [Text] = []) -> List<Block> {
     is_wrapped =
       not is_between_sentences and is_wrapped_number(words, indent, drafts[drafts.size - 1])
     marked = if is_wrapped { none } else { marked_kind(words[0]) }
-    kind: Kind = marked
-      else if not is_between_sentences {
-        :paragraph
-      } else if underlined_level(words, next_line) is some(level) {
-        :heading(level)
-      } else if is_plain_heading(words, next_line.first() else "") {
-        :heading(plain_heading_level)
-      } else {
-        :paragraph
-      }
+    number = if marked is none { none } else { item_number(words[0]) }
+    own_words = words[if marked is none { 0 } else { 1 }..]
+    kind: Kind = if number is some(n)
+        and heading_level(own_words, next_line, numbered_heading_level) is some(level)
+        and not starts_in_lower_case(own_words[0])
+        and not continues_list(n, drafts)
+        and not has_more_items(n, indent, written[index + 1..]) {
+      :heading(level)
+    } else if marked is some(found) {
+      found
+    } else if is_between_sentences
+        and heading_level(words, next_line, plain_heading_level) is some(level) {
+      :heading(level)
+    } else {
+      :paragraph
+    }
 
-    if not is_open or kind is not :paragraph { drafts.push(Draft { kind, indent, words: [] }) }
-    for word in words[if marked is none { 0 } else { 1 }..] {
+    if not is_open or kind is not :paragraph {
+      drafts.push(Draft { kind, indent, number, words: [] })
+    }
+
+    for word in own_words {
       drafts[drafts.size - 1].words.push(Word { line: index + 1, text: word })
     }
 
@@ -71,11 +81,37 @@ pub fn is_title(blocks: [Block], at: Int) -> Bool {
 
 const quote_marks = ascii_set("> \t")
 
+fn words_of(line: Str) -> List<Str> { unicode.words(line.trim_start_chars(quote_marks)) }
+
 fn marked_kind(word: Str) -> Kind? {
   if word.size <= 6 and word.bytes.all(b => b == '#') { return :heading(word.size) }
-  if word is "-" | "*" | "+" | "•" { return :list_item }
+  if word is "-" | "*" | "+" | "•" or item_number(word) is not none { :list_item } else { none }
+}
+
+fn item_number(word: Str) -> Int? {
   digits = try (word.strip_suffix(".") else word.strip_suffix(")"))
-  if digits.size <= 2 and digits.parse_digits(10) is not none { :list_item } else { none }
+  if digits.size <= 2 { digits.parse_digits(10) } else { none }
+}
+
+// Whether a numbered line goes with what's above it: the number before in the same list, or a
+// colon.
+fn continues_list(number: Int, above: [Draft]) -> Bool {
+  for draft in reverse above {
+    if draft.kind is not :list_item { break }
+    if draft.number == number - 1 { return true }
+  }
+
+  last = above.last() else return false
+  last.kind is :paragraph and without_closers(last.words[last.words.size - 1].text).ends_with(":")
+}
+
+// Whether the next line with any words is the next item of a numbered line's list, or one inside
+// it.
+fn has_more_items(number: Int, indent: Size, below: [Str]) -> Bool {
+  line = below.first_where(each => not words_of(each).is_empty()) else return false
+  first = words_of(line)[0]
+  item_number(first) == number + 1
+    or (marked_kind(first) is some(:list_item) and line.skip(0, quote_marks) > indent)
 }
 
 // Whether a line in the middle of a sentence starts with a figure, such as "43.", and not with a
@@ -83,6 +119,13 @@ fn marked_kind(word: Str) -> Kind? {
 fn is_wrapped_number(words: [Str], indent: Size, open: Draft) -> Bool {
   if not words[0][0].is_digit() or (words[0] is "1." | "1)" and words.size > 1) { return false }
   open.kind is :paragraph or indent > open.indent
+}
+
+// Returns none unless the words are underlined, or are few enough to get `plain_level`.
+fn heading_level(words: [Str], next_line: [Str], plain_level: Int) -> Int? {
+  if words.is_empty() { return none }
+  underlined_level(words, next_line)
+    else if is_plain_heading(words, next_line.first() else "") { plain_level } else { none }
 }
 
 // A rule below a whole sentence only divides the text.
