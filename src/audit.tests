@@ -1812,3 +1812,7 @@ test "a short item of a numbered list isn't a heading" {
 
   expect verdicts("{list}\n\nSales rose 4.5%.") == [:confirmed]
 }
+
+test "a bullet below \"Asia:\" isn't confirmed from the group's figures" {
+  expect verdicts("- Asia:\n  - Sales rose 4.5%.") == [:unchecked]
+}
