@@ -1816,3 +1816,15 @@ test "a short item of a numbered list isn't a heading" {
 test "a bullet below \"Asia:\" isn't confirmed from the group's figures" {
   expect verdicts("- Asia:\n  - Sales rose 4.5%.") == [:unchecked]
 }
+
+test "an item that labels those inside it works as their heading, and covers no more" {
+  label = each("Asia", "Outlook", "Against budget", "Retail", "Q2 2026", "Year on year", "Summary")
+  item = each("- @:", "- @", "* **@:**", "1. @").replace("@", label)
+  sentence = each("Sales rose 4.5%.", "Sales rose 2%.", "Group sales were above budget.")
+  expected = verdicts("## {label}\n\n{sentence}")[0]
+  expect verdicts(
+    "{item}\n   - {sentence}\n   - Highlights:\n     - {sentence}\n\nCosts fell 2.5%."
+  ) == [expected, expected, :confirmed]
+  expect verdicts("{item}\n   - Hiring went well.\n- Group sales rose 4.5% in Q3 on Q2.")
+    == [:confirmed]
+}
