@@ -80,6 +80,7 @@
 - A full stop doesn't end a sentence after initials such as "U.S.", a common abbreviation such as "Adj.", or one inside a measure's or a division's name.
 - A line that's underlined with = or - is a heading like one with # or ##, unless it ends in a full stop.
 - A heading may have a number, as "2. Retail" does. That's a list's item instead if it starts in lower case, follows a colon or item 1, or leads straight to item 3 or an indented item.
+- A list's item is a heading for the items indented below it, if it ends in a colon or is as short as a heading.
 - In the middle of a sentence, a line that starts with "43." carries it on. Only "1." starts a list there.
 
 ### Tables

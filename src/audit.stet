@@ -22,6 +22,7 @@ pub fn audit(report: Str, measures: Glossary, tables: Figures, setting: Setting)
   for at, block in blocks {
     is_led_in = at > 0 and blocks[at - 1].lead_in() is not none
     if block.kind is :heading(level) { outline.close(level) }
+    if block.kind is :list_item { outline.close(sections.item_level(block.indent)) }
     if block.kind is :heading(_) or (block.kind is :paragraph and not is_led_in) {
       outline.close(sections.lead_in_level)
       topic = Scope {}
@@ -46,6 +47,8 @@ pub fn audit(report: Str, measures: Glossary, tables: Figures, setting: Setting)
     } else if block.lead_in() is some(lead_in) {
       outline.close(sections.lead_in_level)
       outline.enter(sections.lead_in_level, lead_in, known.words(lead_in))
+    } else if document.label(blocks, at) is some(label) {
+      outline.enter(sections.item_level(block.indent), label, known.words(label))
     }
   }
 

@@ -3,7 +3,7 @@ import unicode
 
 pub type Kind = heading(level: Int) | paragraph | list_item
 pub data Sentence { line: Int, text: Text }
-pub data Block { kind: Kind, sentences: List<Sentence> }
+pub data Block { kind: Kind, indent: Size, sentences: List<Sentence> }
 
 // A heading without Markdown's marks goes below any that has them.
 const plain_heading_level = 7
@@ -60,7 +60,11 @@ pub fn parse(text: Str, names: [Text] = []) -> List<Block> {
     is_open = kind is not :heading(_)
   }
 
-  drafts.map(draft => Block { kind: draft.kind, sentences: sentences(draft.words, abbreviations) })
+  drafts.map(draft => Block {
+    kind: draft.kind,
+    indent: draft.indent,
+    sentences: sentences(draft.words, abbreviations),
+  })
 }
 
 pub fn Block.text(self) -> Text { @sentences.map(sentence => sentence.text).join(" ") }
@@ -69,6 +73,21 @@ pub fn Block.text(self) -> Text { @sentences.map(sentence => sentence.text).join
 pub fn Block.lead_in(self) -> Text? {
   last = try @sentences.last()
   if @kind is :paragraph and without_closers(last.text).ends_with(":") { last.text } else { none }
+}
+
+// The words with which a list's item introduces those inside it, such as "Retail" or "In Asia:".
+pub fn label(blocks: [Block], at: Int) -> Text? {
+  (item, next) = (blocks[at], try blocks.get(at + 1))
+  if item.kind is not :list_item or next.kind is not :list_item or next.indent <= item.indent {
+    return none
+  }
+
+  text = (try item.sentences.last()).text
+  if without_closers(text).ends_with(":") or is_plain_heading(unicode.words(text), "") {
+    text
+  } else {
+    none
+  }
 }
 
 // A title comes first, and is either unmarked or the only heading of the top level.

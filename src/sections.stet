@@ -12,6 +12,9 @@ pub type Outline { whole: Setting, open: List<Section> = [] }
 // A sentence that ends in a colon works as a heading for what it introduces, below any real one.
 pub const lead_in_level = 100
 
+// So does the item of a list, for those that are indented further.
+pub fn item_level(indent: Size) -> Int { lead_in_level + 1 + indent }
+
 pub fn Outline.new(whole: Setting) -> Outline { Outline { whole } }
 pub fn Outline.setting(self) -> Setting { @open.last()?.setting else @whole }
 
