@@ -1828,3 +1828,7 @@ test "an item that labels those inside it works as their heading, and covers no 
   expect verdicts("{item}\n   - Hiring went well.\n- Group sales rose 4.5% in Q3 on Q2.")
     == [:confirmed]
 }
+
+test "\"the division's revenue\" isn't confirmed from the group's" {
+  expect verdicts("Online did well.\n\nThe division's revenue rose 4.5%.") == [:unchecked]
+}
