@@ -1832,3 +1832,32 @@ test "an item that labels those inside it works as their heading, and covers no 
 test "\"the division's revenue\" isn't confirmed from the group's" {
   expect verdicts("Online did well.\n\nThe division's revenue rose 4.5%.") == [:unchecked]
 }
+
+test "a division that isn't named is never the group, and is its section's if there is one" {
+  noun = each("division", "segment", "business unit")
+  sentence = each(
+    "The #'s revenue rose.",
+    "Its # revenue was a record.",
+    "Revenue in this # has risen for two straight quarters.",
+    "For the #, revenue was above £20m.",
+  ).replace("#", noun)
+
+  expect verdicts(sentence) == [:unchecked]
+  expect verdicts("## Online\n\n{sentence}") == [:confirmed]
+  expect verdicts(sentence.replace(noun, "Online {noun}")) == [:confirmed]
+  expect verdicts(sentence.replace(noun, "business")) == [:confirmed]
+}
+
+test "a division's own largest part isn't the division" {
+  noun = each(spellings_where(term => term is :division_noun))
+  form = each(
+    "Retail's largest # by revenue was up.",
+    "Retail’s second-fastest-growing # by revenue was up.",
+    "The largest # in Retail by revenue was up.",
+    "The largest # by revenue of Retail was up.",
+  )
+
+  expect verdicts(form.replace("#", noun)) == [:unchecked]
+  expect verdicts("In Retail, our largest {noun} by revenue, sales rose.") == [:confirmed]
+  expect verdicts("Retail's revenue was the highest of any division.") == [:confirmed]
+}
