@@ -63,8 +63,9 @@ pub data Parsed {
   named: Scope = Scope {},
   trailing: Scope = Scope {},  // Named after the first phrase, so earlier clauses may share it.
   is_total: Bool = false,
-  has_noun: Bool = false,  // The clause speaks of a change itself, as "growth" does.
-  conflict: Text? = none,  // Why no claim can be made of the phrases.
+  is_divisional: Bool = false,  // It says "division" or "segment", which the group isn't.
+  has_noun: Bool = false,       // The clause speaks of a change itself, as "growth" does.
+  conflict: Text? = none,       // Why no claim can be made of the phrases.
 }
 
 // A part of a phrase, such as "third straight", which waits until the rest has been read.
@@ -486,7 +487,11 @@ fn Parser.read_word(edit self) {
     :measure(_) | :ambiguous(_) => @parsed.measures.push(word)
     // "The Group's largest division" is about a division, and not the group.
     :division(name) if name == figures.group and @is_ranking => {}
-    :division(name) => @name_division(name)
+    :division(name) => {
+      @name_division(name)
+      if @owns_what_is_ranked() { @add_stray(word) }
+    }
+    :division_noun => if @spelling(@at) != "business" { @parsed.is_divisional = true }
     :period(name) => @name_period(name)
     :baseline(baseline) => @name_baseline(baseline)
     :span(length) => @name_span(length)
@@ -495,7 +500,7 @@ fn Parser.read_word(edit self) {
     :link(:by) if @is_ranking and @terms.get(@at + 1) is some(:measure(_) | :ambiguous(_)) => {}
     // "On target for a record" is yet to come.
     :link(:during) if @placing_at(@at + 1) is not none => @add_stray(word)
-    :pause | :division_noun | :link(:was | :at | :of | :during) => {}
+    :pause | :link(:was | :at | :of | :during) => {}
     else => @add_stray(word)
   }
 

@@ -28,6 +28,21 @@ fn is_ranked_noun(terms: [Term], at: Size) -> Bool {
   }
 }
 
+// Whether the current word names the division in "Retail's largest segment" or "the largest segment
+// in Retail", where it's a part of Retail that is ranked.
+fn Parser.owns_what_is_ranked(self) -> Bool {
+  if @at > 0
+      and @terms[@at - 1] is :link(:during | :of)
+      and @fields.any(field => field.value is :divisions) {
+    return not @terms.has(:among_divisions) and not @terms.has(:ranked)
+  }
+
+  after = @sentence[@words[@at].end..]
+  @is_ranking
+    and @placing_at(@at + 1) is not none
+    and (after.starts_with("'") or after.starts_with("’"))
+}
+
 // Reads "record", "second highest" or "five year high", and returns where it ends.
 fn Parser.placing_at(self, at: Size) -> (Placing, Size)? {
   match @terms[at..] {

@@ -473,6 +473,10 @@ fn Frame.doubt(self, phrase: Phrase) -> Text? {
     return "it names no division, and \"{heading}\" may be one that the tables lack"
   }
 
+  if @parsed.is_divisional and @division() == figures.group {
+    return "it speaks of a division, and doesn't say which"
+  }
+
   if @rival_division() is some(other) and other != @division() {
     return "it could be about {@division()} or {other}"
   }
