@@ -1861,3 +1861,7 @@ test "a division's own largest part isn't the division" {
   expect verdicts("In Retail, our largest {noun} by revenue, sales rose.") == [:confirmed]
   expect verdicts("Retail's revenue was the highest of any division.") == [:confirmed]
 }
+
+test "a paragraph that has turned to last quarter isn't confirmed from this one" {
+  expect verdicts("Last quarter was different. Revenue rose 4.5%.") == [:unchecked]
+}
