@@ -1865,3 +1865,27 @@ test "a division's own largest part isn't the division" {
 test "a paragraph that has turned to last quarter isn't confirmed from this one" {
   expect verdicts("Last quarter was different. Revenue rose 4.5%.") == [:unchecked]
 }
+
+test "every name for an earlier quarter turns a paragraph as its date does" {
+  for (spellings, term) in vocabulary.entries {
+    date = match term {
+      :earlier(:back(:year)) => "Q3 2025"
+      :earlier(:back(:quarter) | :previous) => "Q2 2026"
+      else => continue
+    }
+
+    for spelling in spellings.split(',') {
+      for form in [
+        "Things were different #. Revenue rose.",
+        "- Costs fell #.\n- Revenue rose.",
+        "Things were different #. Revenue rose in Q3.",
+        "Things were different #.\n\nRevenue rose.",
+        "Costs were down on #. Revenue rose.",
+      ] {
+        last =
+          [spelling.trim(), date].map(words => reviews(form.replace("#", words)).last()?.claims)
+        expect (form, last[0]) == (form, last[1])
+      }
+    }
+  }
+}
