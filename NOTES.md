@@ -70,7 +70,7 @@
 - After a target's amount, a figure that follows a change, as in "up 4.5% from £100.0m", says what it's compared with. A heading such as "Year on year" doesn't, and nor does `--against year`.
 - A period without a year is the latest one that has ended by its section's period, so under the heading "Q2 2026", "in Q3" is Q3 2025. FY26 and 2026 are the same label. "Last year" is the same period a year earlier.
 - "For a second quarter", "a Q3 record" and "the third straight Q3" don't name one period, and are unchecked.
-- A sentence that names no division or period is unchecked if its paragraph or list has turned to another one. A claim with no measure can turn it too, as "it was our best year" does.
+- A sentence that names no division or period is unchecked if its paragraph or list has turned to another one. A claim with no measure can turn it too, as "it was our best year" does, and so can "last quarter" or "last year" if nothing is compared with it.
 - "The division" and "the segment" are never the group, so they're unchecked unless the sentence or a heading names one. "Retail's largest segment" is a part of Retail, and is unchecked.
 - Words that end one clause leave its neighbors unchecked if they might apply to them too, as in "sales rose and costs fell in Retail".
 - A word such as "not", "expect" or "like-for-like" leaves its whole sentence unchecked, or in a heading its whole section.

@@ -72,7 +72,8 @@ pub fn read_sentence(
     if clause.is_aside { continue }
     named = all_parsed[at].named
     span = if has_claims { named.span } else { none }
-    topic = Scope { division: named.division, period: named.period, span }.over(topic)
+    period = named.period else recalled_period(named.strays, setting.period)
+    topic = Scope { division: named.division, period, span }.over(topic)
   }
 
   if not has_claims { return [] }
@@ -121,6 +122,17 @@ pub fn read_sentence(
     words: sentence[phrase.start..phrase.end],
     meaning: :unclear(no_measure),
   })
+}
+
+// The period in "last year was hard", where nothing is compared with it.
+fn recalled_period(strays: [Word], now: Period) -> periods.Name? {
+  for word in strays {
+    if word.term is :earlier(baseline) and lag(baseline, now) is some(count) {
+      return now.back(count).name()
+    }
+  }
+
+  none
 }
 
 // "Since last year" and "(last year: £5m)" name an earlier period, but unlike "year on year", they
