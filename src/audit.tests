@@ -1889,3 +1889,7 @@ test "every name for an earlier quarter turns a paragraph as its date does" {
     }
   }
 }
+
+test "a report titled \"Retail and Online\" isn't confirmed from Retail's figures" {
+  expect verdicts("# Retail and Online\n\nSales rose 2%.") == [:unchecked]
+}
