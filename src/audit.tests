@@ -1893,3 +1893,15 @@ test "every name for an earlier quarter turns a paragraph as its date does" {
 test "a report titled \"Retail and Online\" isn't confirmed from Retail's figures" {
   expect verdicts("# Retail and Online\n\nSales rose 2%.") == [:unchecked]
 }
+
+test "a title gives its first division only if it names no other" {
+  first = each("Retail", "Online", "Wholesale")
+  second = each("Retail", "Online", "Wholesale", "Group")
+  title = each("# @1 and @2", "# @1: report for @2, October 2026", "@1 / @2")
+    .replace("@1", first)
+    .replace("@2", second)
+
+  own = verdicts("{first} sales rose 2%.")[0]
+  expect verdicts("{title}\n\nSales rose 2%.\n\nOnline sales rose 25%.")
+    == [if second == first or second == "Group" { own } else { :unchecked }, :confirmed]
+}
