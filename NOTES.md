@@ -77,7 +77,7 @@
 - Under a heading such as "Against budget", a change is unchecked unless it names a target or an earlier period. A heading such as "Budget" or "Forecast" leaves its whole section unchecked, since the figures may be that target's.
 - Under a short heading that may be a division that the tables lack, such as "Asia", a sentence has to name its division.
 - An explanation, such as "driven by pricing", is ignored unless it makes a claim of its own.
-- A line of up to four words with no closing punctuation is a heading, and a paragraph that ends in a colon is one for what follows. The title sets only a division, and only if it begins with one.
+- A line of up to four words with no closing punctuation is a heading, and a paragraph that ends in a colon is one for what follows. The title sets only a division, and only if it begins with one. Under a title such as "Retail and Online", a sentence has to name its division.
 - A full stop doesn't end a sentence after initials such as "U.S.", a common abbreviation such as "Adj.", or one inside a measure's or a division's name.
 - A line that's underlined with = or - is a heading like one with # or ##, unless it ends in a full stop.
 - A heading may have a number, as "2. Retail" does. That's a list's item instead if it starts in lower case, follows a colon or item 1, or leads straight to item 3 or an indented item.

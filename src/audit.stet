@@ -38,7 +38,7 @@ pub fn audit(report: Str, measures: Glossary, tables: Figures, setting: Setting)
     if block.kind is :heading(level) {
       heading = block.text()
       if document.is_title(blocks, at) {
-        outline.enter_title(level, known.words(heading))
+        outline.enter_title(level, heading, known.words(heading))
       } else {
         outline.enter(level, heading, known.words(heading))
       }

@@ -1,5 +1,6 @@
 // Follows a report's headings, which may give a division, a period or a baseline to all below them.
 import ./clauses
+import ./figures
 import ./lexicon { Word }
 import ./periods
 import ./phrases
@@ -22,10 +23,16 @@ pub fn Outline.setting(self) -> Setting { @open.last()?.setting else @whole }
 pub fn Outline.close(edit self, level: Int) { @open.retain(section => section.level < level) }
 
 // A title tends to have the company's name and the meeting's date, which aren't the claims'.
-pub fn Outline.enter_title(edit self, level: Int, words: [Word]) {
-  if words.first()?.term is some(:division(division)) {
-    @open.push(Section { level, setting: Setting { ..@whole, division } })
-  }
+pub fn Outline.enter_title(edit self, level: Int, title: Str, words: [Word]) {
+  some(:division(division)) = words.first()?.term else return
+  names_another = division != figures.group
+    and words.any(
+      word => word.term is :division(name) and name != division and name != figures.group
+    )
+
+  // "Retail and Online" together are a division that the tables lack.
+  unknown_heading: Text? = if names_another { title } else { none }
+  @open.push(Section { level, setting: Setting { ..@whole, division, unknown_heading } })
 }
 
 pub fn Outline.enter(edit self, level: Int, heading: Str, words: [Word]) {
