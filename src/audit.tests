@@ -1905,3 +1905,8 @@ test "a title gives its first division only if it names no other" {
   expect verdicts("{title}\n\nSales rose 2%.\n\nOnline sales rose 25%.")
     == [if second == first or second == "Group" { own } else { :unchecked }, :confirmed]
 }
+
+test "a \"Consolidated\" row isn't ranked as a division" {
+  table = "measure,division,Q3 2026\nRevenue,Retail,3\nRevenue,Online,2\nRevenue,Consolidated,5"
+  expect verdicts("Retail is the second-largest division by revenue.", table) == [:unsupported]
+}
