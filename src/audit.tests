@@ -1910,3 +1910,10 @@ test "a \"Consolidated\" row isn't ranked as a division" {
   table = "measure,division,Q3 2026\nRevenue,Retail,3\nRevenue,Online,2\nRevenue,Consolidated,5"
   expect verdicts("Retail is the second-largest division by revenue.", table) == [:unsupported]
 }
+
+test "each of a report's words for the whole business is the group in a table too" {
+  name = each(spellings_where(term => term == :division("Group") or term is :total))
+  table = "measure,division,Q3 2026\nRevenue,Retail,3\nRevenue,Online,2\nRevenue,{name},5"
+  expect verdicts("Revenue was £5m.\n\nRetail is the largest division by revenue.", table)
+    == [:confirmed, :confirmed]
+}
