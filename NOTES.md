@@ -86,6 +86,7 @@
 
 ### Tables
 - Nothing is summed or derived: the group and each length of period need their own figures. Budget, plan, target and forecast never stand in for each other.
+- A division called "Company", "Consolidated", "Total" or "Overall", or a mix such as "Total Group", is the group.
 - A blank, a dash, n/a or tbc is missing. A number in parentheses is negative.
 - A claim with a missing period is unchecked even if the other periods refute it.
 - The run stops at a row that isn't in the glossary, a cell that isn't a figure in its unit, or two tables that disagree.

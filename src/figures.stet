@@ -110,7 +110,10 @@ fn Figures.add_division(edit self, row: sheets.Row, column: Size) -> Text {
     fail row.mistake("the division is blank. For the whole business, write {group}")
   }
 
-  if key is "group" | "total" | "company" | "total group" | "group total" { return group }
+  if key.words().all(word => word is "group" | "company" | "consolidated" | "total" | "overall") {
+    return group
+  }
+
   @divisions.get_or_insert(key, row.cells[column])
 }
 
