@@ -32,3 +32,7 @@ test "a figure is shown in its unit" {
   expect shown(each("", "count"), "3") == "3"
   expect Unit.parse(each("£ $", "k m", "% of sales", "5")) is none
 }
+
+test "a measure in \"pts\" is in the unit of a sentence's \"3 pts\"" {
+  expect Unit.parse("pts") == Unit.amount("points", 0)
+}
