@@ -36,3 +36,16 @@ test "a figure is shown in its unit" {
 test "a measure in \"pts\" is in the unit of a sentence's \"3 pts\"" {
   expect Unit.parse("pts") == Unit.amount("points", 0)
 }
+
+test "a figure can be written in any unit that a glossary gives, apart from a rate's differences" {
+  word =
+    each("%", "percent", "per cent", "points", "point", "pts", "pt", "days", "GBP", "euros", "k")
+  unit = Unit.parse(word) else panic("a unit")
+  (found, _) = quantity_at(tokens.words("3 {word}"), ["days"]) else panic("a quantity")
+  expect match (found.notation, unit) {
+    (:percent, :rate) => true
+    (:amount(label, scale), :amount(own_label, own_scale)) =>
+      is_same_label(label, own_label) and scale == own_scale
+    else => false
+  }
+}
