@@ -40,7 +40,11 @@ pub fn is_same_label(a: Str, b: Str) -> Bool { a.trim_suffix("s") == b.trim_suff
 // Reads a glossary's unit, such as %, £m, $000, days, "thousand tonnes" or count.
 pub fn Unit.parse(text: Str) -> Unit? {
   words = tokens.words(text)
-  if words is ["%" | "percent"] or words is ["per", "cent"] { return :rate }
+  match proportion_at(words) {
+    some((:percent, size)) if size == words.size => return :rate
+    some((:amount(points, _), size)) if size == words.size => return :amount(points, 0)
+    else => {}
+  }
 
   var label = "", scale: Scale = 0
   for word in words {
