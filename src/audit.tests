@@ -1917,3 +1917,8 @@ test "each of a report's words for the whole business is the group in a table to
   expect verdicts("Revenue was £5m.\n\nRetail is the largest division by revenue.", table)
     == [:confirmed, :confirmed]
 }
+
+test "a numbered section ends at the next number, even if that heading is long" {
+  report = "1. Retail\n\nSales rose 2%.\n\n2. Summary of the Group results\n\nSales rose 2%."
+  expect verdicts(report) == [:confirmed, :unsupported]
+}
