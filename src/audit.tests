@@ -1922,3 +1922,18 @@ test "a numbered section ends at the next number, even if that heading is long" 
   report = "1. Retail\n\nSales rose 2%.\n\n2. Summary of the Group results\n\nSales rose 2%."
   expect verdicts(report) == [:confirmed, :unsupported]
 }
+
+test "a numbered line's division never reaches past its section or its list" {
+  report = each(
+    "1. Retail\n\nCosts rose.\n\n2. Summary of the Group results",
+    "1. Retail\n\nCosts rose.\n\n2. the Group",
+    "1. Retail\n\nCosts rose.\n\n2. Group\n\n   - Hiring went well.",
+    "1. Retail\n\nCosts rose.\n\n2. Online\n\n3. Group",
+    "1. Retail\n\nCosts rose.\n\n1. Pricing\n2. Online\n\nThat is all.\n\n2. Group",
+    "1. Online\n1. Retail",
+    "1. Online\n\n1. Retail",
+    "1. Online\n   It did well.\n2. Retail\n   It did less well.",
+  )
+
+  expect verdicts("{report}\n\nSales rose 4.5%.").last() == :confirmed
+}
