@@ -80,7 +80,7 @@
 - A line of up to four words with no closing punctuation is a heading, and a paragraph that ends in a colon is one for what follows. The title sets only a division, and only if it begins with one. Under a title such as "Retail and Online", a sentence has to name its division.
 - A full stop doesn't end a sentence after initials such as "U.S.", a common abbreviation such as "Adj.", or one inside a measure's or a division's name.
 - A line that's underlined with = or - is a heading like one with # or ##, unless it ends in a full stop.
-- A heading may have a number, as "2. Retail" does. That's a list's item instead if it starts in lower case, follows a colon or item 1, or leads straight to item 3 or an indented item.
+- A heading may have a number, as "2. Retail" does. That's a list's item instead if it follows a colon or item 1. After a heading numbered 1 it may be of any length. Otherwise it has to be short, start with a capital, and not lead straight on to item 3 or an indented line of a list.
 - A list's item is a heading for the items indented below it, if it ends in a colon or is as short as a heading.
 - In the middle of a sentence, a line that starts with "43." carries it on. Only "1." starts a list there.
 

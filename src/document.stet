@@ -18,7 +18,7 @@ pub fn parse(text: Str, names: [Text] = []) -> List<Block> {
   abbreviations = abbreviations_in(names)
   written = text.trim_prefix("\u{feff}").lines()
   lines = written.map(line => words_of(line))
-  var drafts = List<Draft>(), is_open = false
+  var drafts = List<Draft>(), is_open = false, next_section: Int? = none
   for index, words in lines {
     if words.all(word => word.bytes.all(b => b is '-' | '=' | '*' | '_')) {
       is_open = false
@@ -28,23 +28,25 @@ pub fn parse(text: Str, names: [Text] = []) -> List<Block> {
     is_between_sentences =
       not is_open or ends_sentence(lines[index - 1].last() else "", abbreviations)
     next_line: [Str] = if index + 1 < lines.size { lines[index + 1] } else { [] }
-    indent = written[index].skip(0, quote_marks)
+    indent = indent_of(written[index])
     is_wrapped =
       not is_between_sentences and is_wrapped_number(words, indent, drafts[drafts.size - 1])
     marked = if is_wrapped { none } else { marked_kind(words[0]) }
     number = if marked is none { none } else { item_number(words[0]) }
     own_words = words[if marked is none { 0 } else { 1 }..]
     kind: Kind = if number is some(n)
-        and heading_level(own_words, next_line, numbered_heading_level) is some(level)
-        and not starts_in_lower_case(own_words[0])
         and not continues_list(n, drafts)
-        and not has_more_items(n, indent, written[index + 1..]) {
+        and numbered_level(n, own_words, next_section, written[index..]) is some(level) {
+      next_section = n + 1
       :heading(level)
     } else if marked is some(found) {
       found
-    } else if is_between_sentences
-        and heading_level(words, next_line, plain_heading_level) is some(level) {
+    } else if not is_between_sentences {
+      :paragraph
+    } else if underlined_level(words, next_line) is some(level) {
       :heading(level)
+    } else if is_plain_heading(words, next_line.first() else "") {
+      :heading(plain_heading_level)
     } else {
       :paragraph
     }
@@ -72,7 +74,7 @@ pub fn Block.text(self) -> Text { @sentences.map(sentence => sentence.text).join
 // The sentence with which a paragraph introduces what follows, such as "In Retail:".
 pub fn Block.lead_in(self) -> Text? {
   last = try @sentences.last()
-  if @kind is :paragraph and without_closers(last.text).ends_with(":") { last.text } else { none }
+  if @kind is :paragraph and ends_in_colon(last.text) { last.text } else { none }
 }
 
 // The words with which a list's item introduces those inside it, such as "Retail" or "In Asia:".
@@ -83,11 +85,7 @@ pub fn label(blocks: [Block], at: Int) -> Text? {
   }
 
   text = (try item.sentences.last()).text
-  if without_closers(text).ends_with(":") or is_plain_heading(unicode.words(text), "") {
-    text
-  } else {
-    none
-  }
+  if ends_in_colon(text) or is_plain_heading(unicode.words(text), "") { text } else { none }
 }
 
 // A title comes first, and is either unmarked or the only heading of the top level.
@@ -100,6 +98,7 @@ pub fn is_title(blocks: [Block], at: Int) -> Bool {
 
 const quote_marks = ascii_set("> \t")
 
+fn indent_of(line: Str) -> Size { line.skip(0, quote_marks) }
 fn words_of(line: Str) -> List<Str> { unicode.words(line.trim_start_chars(quote_marks)) }
 
 fn marked_kind(word: Str) -> Kind? {
@@ -112,25 +111,46 @@ fn item_number(word: Str) -> Int? {
   if digits.size <= 2 { digits.parse_digits(10) } else { none }
 }
 
-// Whether a numbered line goes with what's above it: the number before in the same list, or a
-// colon.
+// Whether a numbered line goes with a list or a colon above it. Markdown lets a list repeat its 1.
 fn continues_list(number: Int, above: [Draft]) -> Bool {
   for draft in reverse above {
     if draft.kind is not :list_item { break }
-    if draft.number == number - 1 { return true }
+    if draft.number == max(number - 1, 1) { return true }
   }
 
   last = above.last() else return false
-  last.kind is :paragraph and without_closers(last.words[last.words.size - 1].text).ends_with(":")
+  last.kind is :paragraph and ends_in_colon(last.words[last.words.size - 1].text)
 }
 
-// Whether the next line with any words is the next item of a numbered line's list, or one inside
-// it.
-fn has_more_items(number: Int, indent: Size, below: [Str]) -> Bool {
-  line = below.first_where(each => not words_of(each).is_empty()) else return false
-  first = words_of(line)[0]
+// The level of a numbered line that's a heading. `lines` start with it, and `words` follow its
+// number.
+fn numbered_level(number: Int, words: [Str], next_section: Int?, lines: [Str]) -> Int? {
+  if words.is_empty() { return none }
+  next_line = words_of(lines.get(1) else "")
+  if underlined_level(words, next_line) is some(level) { return level }
+
+  // The next section's heading ends the one before, however long it is.
+  next_word = next_line.first() else ""
+  is_heading = if number == next_section {
+    stands_alone(words, next_word)
+  } else {
+    is_plain_heading(words, next_word)
+      and not starts_in_lower_case(words[0])
+      and not starts_list(number, lines)
+  }
+
+  if is_heading { numbered_heading_level } else { none }
+}
+
+// Whether the first of `lines` leads on to another item, or to more of its own.
+fn starts_list(number: Int, lines: [Str]) -> Bool {
+  gap = lines[1..].find_where(line => not words_of(line).is_empty()) else return false
+  next = lines[1 + gap]
+  first = words_of(next)[0]
+  is_indented = indent_of(next) > indent_of(lines[0])
   item_number(first) == number + 1
-    or (marked_kind(first) is some(:list_item) and line.skip(0, quote_marks) > indent)
+    or (number == 1 and item_number(first) == 1)
+    or (is_indented and (gap == 0 or marked_kind(first) is some(:list_item)))
 }
 
 // Whether a line in the middle of a sentence starts with a figure, such as "43.", and not with a
@@ -138,13 +158,6 @@ fn has_more_items(number: Int, indent: Size, below: [Str]) -> Bool {
 fn is_wrapped_number(words: [Str], indent: Size, open: Draft) -> Bool {
   if not words[0][0].is_digit() or (words[0] is "1." | "1)" and words.size > 1) { return false }
   open.kind is :paragraph or indent > open.indent
-}
-
-// Returns none unless the words are underlined, or are few enough to get `plain_level`.
-fn heading_level(words: [Str], next_line: [Str], plain_level: Int) -> Int? {
-  if words.is_empty() { return none }
-  underlined_level(words, next_line)
-    else if is_plain_heading(words, next_line.first() else "") { plain_level } else { none }
 }
 
 // A rule below a whole sentence only divides the text.
@@ -157,9 +170,12 @@ fn underlined_level(words: [Str], next_line: [Str]) -> Int? {
 
 // A few words on a line of their own, such as "Retail", which the next line doesn't continue.
 fn is_plain_heading(words: [Str], next_word: Str) -> Bool {
+  words.size <= max_plain_heading_words and stands_alone(words, next_word)
+}
+
+fn stands_alone(words: [Str], next_word: Str) -> Bool {
   last = without_closers(words[words.size - 1])
-  words.size <= max_plain_heading_words
-    and not words.any(word => word.has('%'))
+  not words.any(word => word.has('%'))
     and not [".", "!", "?", ",", ";", ":"].any(mark => last.ends_with(mark))
     and not starts_in_lower_case(next_word)
     and not (next_word.get(0) is some(b) and b.is_digit())
@@ -168,6 +184,8 @@ fn is_plain_heading(words: [Str], next_word: Str) -> Bool {
 fn without_closers(word: Str) -> Str {
   unicode.split_suffix_where(word, c => c is '"' | '\'' | '”' | '’' | ')' | '*' | '_').0
 }
+
+fn ends_in_colon(text: Str) -> Bool { without_closers(text).ends_with(":") }
 
 fn starts_in_lower_case(word: Str) -> Bool {
   word.first_chars(1).char_list().any(c => unicode.is_lower(c))
