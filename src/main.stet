@@ -84,6 +84,7 @@ fn run(options: Options) -> u8 {
 fn exit_code(reviews: [Review]) -> u8 {
   claim (result == 0) == reviews.all(review => review.verdict() is :confirmed)
   claim (result == 1) == reviews.any(review => review.verdict() is :unsupported)
+  claim result is 0 | 1 | 3
 
   match findings.worst(reviews.map(review => review.verdict())) {
     :confirmed => 0
