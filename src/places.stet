@@ -108,15 +108,16 @@ fn Parser.read_field(edit self) -> Bool {
   true
 }
 
+pub const unclear_field = "it's unclear what the figure is ranked among"
+
 fn Parser.make_place(edit self) {
   placing = @placings.first() else return
   field = @fields.first() else Located { value: Field.ever, start: placing.start, end: placing.end }
   if @placings.size > 1
       or @fields.size > 1
       or (@fields.is_empty() and not placing.value.is_record)
-      or (placing.value.is_record and field.value is :divisions)
-      or (field.value is :since(_) and placing.value.number > 1) {
-    @parsed.conflict = "it's unclear what the figure is ranked among"
+      or (placing.value.is_record and field.value is :divisions) {
+    @parsed.conflict = unclear_field
   }
 
   if placing.value.is_by_growth and field.value is not :divisions {

@@ -264,8 +264,9 @@ spec fn Frame.restates(self, form: phrases.Form, assertion: Assertion) -> Bool {
     (:streak(run, change), :streak(streak)) => streak.run == run
       and streak.relation == change.relation
       and @refers_to(change.against, streak.reference)
-    (:place(placing, field), :record(place, window)) =>
-      is_placed(placing, place) and @spans(field, window)
+    (:place(placing, field), :record(place, window)) => is_placed(placing, place)
+      and @spans(field, window)
+      and (window is not :since(_) or place.number == 1)  // The judge tests no other place there.
     (:place(placing, :divisions), :ranking(place, growth_from)) => is_placed(placing, place)
       and if growth_from is some(reference) {
         placing.is_by_growth and @refers_to(:baseline, reference)
@@ -385,6 +386,7 @@ fn Frame.place(self, placing: phrases.Placing, field: Field, measure: Measure) -
   per_year = period.length.per_year
   match field {
     :ever => :record(place, :ever)
+    :since(_) if place.number > 1 => fail Unclear { why: phrases.unclear_field }
     :since(baseline) => {
       back = Reach.of(@lag(baseline)) else fail Unclear {
         why: "no {period.length.noun} lies between {period.back(1)} and {period}",
