@@ -1,6 +1,13 @@
 # Notes
 
 ## Open questions
+In each of the first five, a claim can be confirmed from cells that its writer didn't mean.
+- **Should a heading that the checker can't place leave more unchecked?** Today "Sales rose 4.5%" is the group's under a long heading or one with a claim ("Europe, Middle East and North Africa", "Asia is behind"), after a run-in one ("**Asia.**"), and under a title such as "Outlook". Leaving these unchecked would do the same under most headlines.
+- **Does a plain heading end the one before it?** Yes, since plain text has no levels, so "Highlights" after "Retail" is about the group. A longer line isn't a heading, so it leaves "Retail" open, and a paragraph that's indented under a list's item isn't covered by that item. The alternative is to leave a sentence unchecked in such places unless it names its division.
+- **Does the Q1 in "revenue rose thanks to pricing in Q1" date the rise?** No, the explanation is ignored, and the rise is the reported period's. It could be unchecked instead.
+- **Is the 4.5% in "ahead of budget (4.5% higher)" the gap?** No, it's a change on the period before, since the sentence doesn't give the budget's amount. It could be unchecked instead.
+- **Do months ever carry a financial year, as in "Jan FY26"?** They're taken to run from January to December, so the month before it is "Dec FY25". That's wrong if the year starts in April. Such columns could be refused, or an option could give the first month.
+- **Can a measure be kept in basis points?** The unit "bps" is accepted but isn't a rate, so "rose 5 bps" is unsupported of it even if it did. It could be refused, or be a rate of its own.
 - **Is the £12.4m in "at £12.4m below budget by £0.6m" unclear too?** No, it's the figure, since rule 10 gives "to £52m up on budget by 4%" the verdict of "to £52m up 4% on budget". That rule is only about targets, so "at £12.4m below Q2 by £0.2m" is unchecked.
 - **Do "ended at", "finished at" and "came to" count as "at" and "to"?** Yes, before a comparison. So "ended at £0.6m below budget" is unchecked, though "came in £0.6m below budget" gives the gap.
 
@@ -85,6 +92,7 @@
 - In the middle of a sentence, a line that starts with "43." carries it on. Only "1." starts a list there.
 
 ### Tables
+- Commas and | divide a glossary's aliases, as semicolons do, so an alias can't hold one.
 - Nothing is summed or derived: the group and each length of period need their own figures. Budget, plan, target and forecast never stand in for each other.
 - A division called "Company", "Consolidated", "Total" or "Overall", or a mix such as "Total Group", is the group.
 - A blank, a dash, n/a or tbc is missing. A number in parentheses is negative.

@@ -75,6 +75,6 @@ The proofs cover runs that finish, and don't rule out a crash. Whenever a claim 
 ### Only tested
 - Reading the English: finding the sentences, their claims and their minus signs, what each word means, whether a size is a change, a figure or a gap to a target, which clause or heading a name applies to, and when that's in doubt. So rules 7, 10 and 11 in NOTES.md are only tested, and so is recognizing the wordings of rules 3, 8 and 9. A claim in words that the checker has never met may not be noticed at all.
 - Reading the files and the options, whether two units' labels are the same, and handing each claim that was read to the judge.
-- The words that say what the cells show, how a figure or a period is written, and laying the cells out in columns.
+- The words that say what the cells show, how a figure or a period is written, printing a line that has control characters, and laying the cells out in columns.
 
 NOTES.md has the finer rules and the open questions.
