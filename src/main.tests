@@ -703,3 +703,86 @@ test "a fall in excess of budget is one unchecked claim" with scenarios {
     }
   })
 }
+
+fn with_divisions(sentences: [Text], scene: fn()) {
+  with_budgets(sentences, () => {
+    write_file(
+      "t.csv",
+      """
+        measure,division,basis,Q2 2026,Q3 2026
+        Revenue,Group,actual,100.0,104.5
+        Revenue,Group,budget,101.0,102.0
+        Revenue,Retail,actual,50.0,51.0
+        Revenue,Online,actual,50.0,53.5
+        EBITDA,Group,actual,12.6,12.4
+        EBITDA,Group,budget,12.5,13.0
+        """,
+    )
+    scene()
+  })
+}
+
+test "a plain subheading leaves the division above it in doubt" with scenarios {
+  sentences: List<Text> = [
+    "Board report",
+    "Retail",
+    "Highlights",
+    "Sales rose 4.5%.",
+    "Retail sales rose 2.0%.",
+    "Online",
+    "Sales rose 7.0%.",
+    "Group",
+    "Summary",
+    "Sales rose 4.5%.",
+  ]
+
+  with_divisions(sentences, () => {
+    expect run_command(arguments) == CommandResult {
+      exit_code: 3,
+      stdout: """
+        r.md:7: UNCHECKED
+          Sales rose 4.5%.
+          - "rose 4.5%" is unchecked: it could be about Group or Retail. For reference: Revenue (Group) rose £4.5m (4.5%) from Q2 2026 to Q3 2026.
+              Revenue  Group  Q2 2026  £100.0m  t.csv D2
+              Revenue  Group  Q3 2026  £104.5m  t.csv E2
+
+        4 sentences with claims: 0 unsupported, 1 unchecked, 3 confirmed.
+
+        """,
+    }
+  })
+}
+
+test "a longer line leaves a division in doubt, and the doubt about \"Asia\" carries on" with scenarios {
+  sentences: List<Text> = [
+    "Board report",
+    "Asia",
+    "Highlights",
+    "Sales rose 4.5%.",
+    "Retail",
+    "Sales rose 2.0%.",
+    "Matters for the attention of the board",
+    "Sales were £51.0m.",
+  ]
+
+  with_divisions(sentences, () => {
+    expect run_command(arguments) == CommandResult {
+      exit_code: 3,
+      stdout: """
+        r.md:7: UNCHECKED
+          Sales rose 4.5%.
+          - "rose 4.5%" is unchecked: it names no division, and "Asia" may be one that the tables lack. For reference: Revenue (Group) rose £4.5m (4.5%) from Q2 2026 to Q3 2026.
+              Revenue  Group  Q2 2026  £100.0m  t.csv D2
+              Revenue  Group  Q3 2026  £104.5m  t.csv E2
+
+        r.md:15: UNCHECKED
+          Sales were £51.0m.
+          - "were £51.0m" is unchecked: it could be about Group or Retail. For reference: Revenue (Group) was £104.5m in Q3 2026.
+              Revenue  Group  Q3 2026  £104.5m  t.csv E2
+
+        3 sentences with claims: 0 unsupported, 2 unchecked, 1 confirmed.
+
+        """,
+    }
+  })
+}
