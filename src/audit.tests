@@ -1937,3 +1937,81 @@ test "a numbered line's division never reaches past its section or its list" {
 
   expect verdicts("{report}\n\nSales rose 4.5%.").last() == :confirmed
 }
+
+// The division whose cells each sentence is judged on, or else why it's unchecked.
+fn divisions_judged(report: Str) -> List<Text> {
+  reviews(report).map(review => {
+    finding = review.claims[0].finding
+    if finding.verdict is :unchecked {
+      "{finding.shows.cut_text(". For reference").0}"
+    } else {
+      finding.cells[0].series.division
+    }
+  })
+}
+
+const asia_doubt = "it names no division, and \"Asia\" may be one that the tables lack"
+
+table Line   | text: Str {
+  retail     | "Retail"
+  online     | "Online"
+  group      | "Group"
+  asia       | "Asia"
+  highlights | "Highlights"
+  quarter    | "Q3 2026"
+  longer     | "Matters for the attention of the board"
+  prose      | "These are matters for the attention of the board."
+  marked     | "## Summary"
+  underlined | "Summary\n======="
+}
+
+test "a division is in doubt from a plain line that names none until a heading settles it" (
+  lines: List<Line>,
+) {
+  var report = "Board report", about = "Group", expected = List<Text>()
+  for line in lines {
+    about = match line {
+      :retail | :online | :group => line.text
+      :asia => asia_doubt
+      :marked | :underlined => "Group"
+      :highlights | :quarter | :longer if about is "Retail" | "Online" =>
+        "it could be about Group or {about}"
+      else => about
+    }
+
+    report += "\n\n{line.text}\n\nSales rose. Wholesale sales rose."
+    expected.extend([about, "Wholesale"])
+  }
+
+  expect divisions_judged(report) == expected
+}
+
+// Each way to write a heading, with @ for its words.
+table Style  | form: Str {
+  plain      | "@"
+  bold       | "**@**"
+  marked     | "## @"
+  underlined | "@\n====="
+  numbered   | "2. @"
+  lead_in    | "@:"
+}
+
+type Name = retail | online | group | asia | summary
+
+test "adding a plain subheading never gets a sentence judged on another division" (
+  headings: List<(Style, Name, Bool)>,
+) {
+  (subheading, body) =
+    (each("Highlights", "**Q3 2026**"), each("Sales rose.", "- Sales rose.\n\n<>- Costs rose."))
+  var report = each("", "Board report\n\n")
+  for (style, name, has_subheading) in headings {
+    words = name.name.first_bytes(1).upper_ascii() + name.name[1..]
+    section = "{style.form.replace("@", words)}\n\n<>{body}\n\n"
+    report += if has_subheading { section } else { section.replace("<>", "") }
+  }
+
+  without = divisions_judged(report.replace("<>", ""))
+  for at, judged in divisions_judged(report.replace("<>", "{subheading}\n\n")) {
+    expect judged == without[at] or judged.starts_with("it ")
+  }
+}
