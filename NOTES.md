@@ -3,7 +3,6 @@
 ## Open questions
 In each of the first five, a claim can be confirmed from cells that its writer didn't mean.
 - **Should a heading that the checker can't place leave more unchecked?** Today "Sales rose 4.5%" is the group's under a long heading or one with a claim ("Europe, Middle East and North Africa", "Asia is behind"), after a run-in one ("**Asia.**"), and under a title such as "Outlook". Leaving these unchecked would do the same under most headlines.
-- **Does a plain heading end the one before it?** Yes, since plain text has no levels, so "Highlights" after "Retail" is about the group. A longer line isn't a heading, so it leaves "Retail" open, and a paragraph that's indented under a list's item isn't covered by that item. The alternative is to leave a sentence unchecked in such places unless it names its division.
 - **Does the Q1 in "revenue rose thanks to pricing in Q1" date the rise?** No, the explanation is ignored, and the rise is the reported period's. It could be unchecked instead.
 - **Is the 4.5% in "ahead of budget (4.5% higher)" the gap?** No, it's a change on the period before, since the sentence doesn't give the budget's amount. It could be unchecked instead.
 - **Do months ever carry a financial year, as in "Jan FY26"?** They're taken to run from January to December, so the month before it is "Dec FY25". That's wrong if the year starts in April. Such columns could be refused, or an option could give the first month.
@@ -24,6 +23,7 @@ In each of the first five, a claim can be confirmed from cells that its writer d
 10. Moving that size to the end of the comparison, after "by", never changes a sentence's verdict.
 11. "Fell short of" and "fell behind" a target, in any of their forms, get the verdict that "was short of" and "was behind" it get.
 12. A confirmed "highest since" or "lowest since" always beats at least one earlier figure.
+13. Adding a plain subheading such as "Highlights" under a division's heading never gets that division's sentences confirmed from the group.
 
 ## Other rules
 ### Numbers
@@ -85,6 +85,9 @@ In each of the first five, a claim can be confirmed from cells that its writer d
 - Under a short heading that may be a division that the tables lack, such as "Asia", a sentence has to name its division.
 - An explanation, such as "driven by pricing", is ignored unless it makes a claim of its own.
 - A line of up to four words with no closing punctuation is a heading, and a paragraph that ends in a colon is one for what follows. The title sets only a division, and only if it begins with one. Under a title such as "Retail and Online", a sentence has to name its division.
+- A plain heading that names no division leaves a numbered heading's division in doubt too, until the next number, and a colon's, as far as that would have reached. Its own claim shares the doubt. Under a heading with # or an underline, it keeps that heading's division.
+- A numbered heading is a part of the plain one above it, so it doesn't end the doubt about that one's division.
+- A longer line stands alone if it starts a sentence and ends its paragraph. It leaves a plain heading's division in doubt even if it names one itself, and changes nothing else.
 - A full stop doesn't end a sentence after initials such as "U.S.", a common abbreviation such as "Adj.", or one inside a measure's or a division's name.
 - A line that's underlined with = or - is a heading like one with # or ##, unless it ends in a full stop.
 - A heading may have a number, as "2. Retail" does. That's a list's item instead if it follows a colon or item 1. After a heading numbered 1 it may be of any length. Otherwise it has to be short, start with a capital, and not lead straight on to item 3 or an indented line of a list.

@@ -24,6 +24,9 @@ All are UTF-8 ("CSV UTF-8" in Excel), and example/ has one of each.
 - **The glossary** has the columns `measure`, `aliases` (divided by semicolons), `unit` (such as `%`, `£m`, `$000`, `days` or `count`) and `better` (`higher`, `lower` or `neither`).
 - **A table** has a `measure` column and one for each period, such as `Q3 2026`, `Sep 2026`, `H1 2026` or `FY26`. It may have a `division` column, where `Group` is the whole business, and a `basis` column: `actual`, `budget`, `plan`, `target` or `forecast`.
 
+## Headings
+A plain heading is a line of up to four words with no #, underline or number. After one that names a division, a plain heading that names none leaves the division in doubt, and so does a longer line that stands alone with no claim and no closing punctuation. So under "Retail" and then "Highlights", a sentence that names no division is unchecked. The doubt about a heading that the tables may lack, such as "Asia", carries on likewise. It lasts until a heading names a division or the group, or one that isn't plain ends the section.
+
 ## The phrases
 src/vocabulary.stet has every word. A claim with a word that the checker can't place, as in "underlying revenue rose" or "revenue rose in Asia", is unchecked.
 
@@ -73,7 +76,7 @@ Once the tables are loaded and a claim has been read, its verdict is proved for 
 The proofs cover runs that finish, and don't rule out a crash. Whenever a claim is confirmed or unsupported, it's also checked at run time that none of the cells shown is missing.
 
 ### Only tested
-- Reading the English: finding the sentences, their claims and their minus signs, what each word means, whether a size is a change, a figure or a gap to a target, which clause or heading a name applies to, and when that's in doubt. So rules 7, 10 and 11 in NOTES.md are only tested, and so is recognizing the wordings of rules 3, 8 and 9. A claim in words that the checker has never met may not be noticed at all.
+- Reading the English: finding the sentences, their claims and their minus signs, what each word means, whether a size is a change, a figure or a gap to a target, which clause or heading a name applies to, and when that's in doubt. So rules 7, 10, 11 and 13 in NOTES.md are only tested, and so is recognizing the wordings of rules 3, 8 and 9. A claim in words that the checker has never met may not be noticed at all.
 - Reading the files and the options, whether two units' labels are the same, and handing each claim that was read to the judge.
 - The words that say what the cells show, how a figure or a period is written, printing a line that has control characters, and laying the cells out in columns.
 

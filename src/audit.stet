@@ -19,12 +19,16 @@ pub fn audit(report: Str, measures: Glossary, tables: Figures, setting: Setting)
   known = Lexicon.new(measures, tables, setting.period)
   blocks = document.parse(report, measures.spellings + tables.divisions.values())
   var reviews = List<Review>(), outline = Outline.new(setting), topic = Scope {}
+  var is_led_in = false
   for at, block in blocks {
-    is_led_in = at > 0 and blocks[at - 1].lead_in() is not none
-    if block.kind is :heading(level) { outline.close(level) }
-    if block.kind is :list_item { outline.close(sections.item_level(block.indent)) }
+    match block.kind {
+      :heading(_) if block.is_plain_heading() => outline.close_plain()
+      :heading(level) => outline.close(level)
+      :list_item => outline.close(sections.item_level(block.indent))
+      :paragraph => if not is_led_in { outline.close(sections.lead_in_level) }
+    }
+
     if block.kind is :heading(_) or (block.kind is :paragraph and not is_led_in) {
-      outline.close(sections.lead_in_level)
       topic = Scope {}
     }
 
@@ -33,6 +37,10 @@ pub fn audit(report: Str, measures: Glossary, tables: Figures, setting: Setting)
       claims = reading.read_sentence(sentence.text, words, outline.setting(), edit topic)
         .map(each => Checked { words: each.words, finding: check(each.meaning, tables) })
       if not claims.is_empty() { reviews.push(Review { sentence, claims }) }
+    }
+
+    if block.lone_line is some(line) and reviews.last()?.sentence.line != line {
+      outline.doubt_plain_division()
     }
 
     if block.kind is :heading(level) {
@@ -50,6 +58,8 @@ pub fn audit(report: Str, measures: Glossary, tables: Figures, setting: Setting)
     } else if document.label(blocks, at) is some(label) {
       outline.enter(sections.item_level(block.indent), label, known.words(label))
     }
+
+    is_led_in = block.lead_in() is not none or (is_led_in and block.is_plain_heading())
   }
 
   reviews

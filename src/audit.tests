@@ -1781,18 +1781,18 @@ test "a numbered heading gives its section a division" {
   expect verdicts(report) == [:confirmed, :unsupported]
 }
 
-test "a plain heading works the same with a number" (topics: List<Topic>) {
+test "a numbered heading works as one with # marks does" (topics: List<Topic>) {
   body = each("\n\nSales rose 2%.", "\nSales rose 2%.\n\nCosts fell.", "\n\n- Sales rose 2%.")
   mark = each(".", ")")
-  var plain = "Board report", numbered = "Board report"
+  var marked = "Board report", numbered = "Board report"
   for at, topic in topics.first_items(99) {
     heading = topic.heading.words().list().first_items(4).join(" ")
-    plain += "\n\n{heading}{body}"
+    marked += "\n\n## {heading}{body}"
     numbered += "\n\n{at + 1}{mark} {heading}{body}"
   }
 
   expect reviews(numbered).map(review => review.claims)
-    == reviews(plain).map(review => review.claims)
+    == reviews(marked).map(review => review.claims)
 }
 
 test "a numbered heading may be underlined" {
@@ -2014,4 +2014,48 @@ test "adding a plain subheading never gets a sentence judged on another division
   for at, judged in divisions_judged(report.replace("<>", "{subheading}\n\n")) {
     expect judged == without[at] or judged.starts_with("it ")
   }
+}
+
+const retail_doubt = "it could be about Group or Retail"
+
+test "the doubt about a division reaches as far as its section would have" {
+  (report, expected) = each(
+    ("1. Retail\n\nHighlights", retail_doubt),
+    ("1. Retail\n\nHighlights\n\n2. Summary", "Group"),
+    ("Retail\n\nHighlights\n\n1. Summary", retail_doubt),
+    ("Retail\n\nHighlights\n\n1. Online", "Online"),
+    ("Retail\n\nHighlights\n\nIn Online:", "Online"),
+    ("In Retail:\n\nHighlights", retail_doubt),
+    ("In Retail:\n\n- Hiring went well.\n\nSummary", "Group"),
+    ("## Retail\n\nHighlights\n\nMatters for the attention of the board", "Retail"),
+    ("1. Retail\n\nMatters for the attention of the board", "Retail"),
+    ("## Online\n\nRetail\n\nHighlights", "it could be about Online or Retail"),
+  )
+
+  expect divisions_judged("{report}\n\nSales rose.") == [expected]
+}
+
+test "a subheading's own claim shares the doubt, and so does a clause after another's division" {
+  expect divisions_judged("Retail\n\nSales rose") == [retail_doubt]
+  expect verdicts("Retail\n\nHighlights\n\nSales rose in the Group and costs fell.") == [:unchecked]
+}
+
+test "a longer line only counts if it stands alone, with no claim and no closing punctuation" {
+  (line, expected) = each(
+    ("**Matters for the 100% owned stores**", retail_doubt),
+    ("How the Online division has done", retail_doubt),
+    ("Costs rose.\nMatters for the attention of the board", retail_doubt),
+    ("These are the matters for\nEurope and for the board to note", "Retail"),
+    ("- Matters for the attention of the board", "Retail"),
+    ("Matters for the attention of the board?", "Retail"),
+    ("Costs rose in the third quarter", "Retail"),
+  )
+
+  expect divisions_judged("Retail\n\n{line}\n\nSales rose.").last() == expected
+}
+
+test "a longer line leaves a heading's period alone" {
+  report =
+    "Board report\n\nRetail in Q2\n\nMatters for the board to note\n\nRetail sales were £50m."
+  expect verdicts(report) == [:confirmed]
 }

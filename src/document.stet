@@ -3,10 +3,12 @@ import unicode
 
 pub type Kind = heading(level: Int) | paragraph | list_item
 pub data Sentence { line: Int, text: Text }
-pub data Block { kind: Kind, indent: Size, sentences: List<Sentence> }
+
+// `lone_line` is the number of its last line, if only its length keeps that from being a heading.
+pub data Block { kind: Kind, indent: Size, sentences: List<Sentence>, lone_line: Int? }
 
 // A heading without Markdown's marks goes below any that has them.
-const plain_heading_level = 7
+pub const plain_heading_level = 7
 const numbered_heading_level = 8
 const max_plain_heading_words = 4
 
@@ -66,8 +68,11 @@ pub fn parse(text: Str, names: [Text] = []) -> List<Block> {
     kind: draft.kind,
     indent: draft.indent,
     sentences: sentences(draft.words, abbreviations),
+    lone_line: lone_line(draft, abbreviations),
   })
 }
+
+pub fn Block.is_plain_heading(self) -> Bool { @kind == :heading(plain_heading_level) }
 
 pub fn Block.text(self) -> Text { @sentences.map(sentence => sentence.text).join(" ") }
 
@@ -92,7 +97,7 @@ pub fn label(blocks: [Block], at: Int) -> Text? {
 pub fn is_title(blocks: [Block], at: Int) -> Bool {
   at == 0 and match blocks[0].kind {
     :heading(1) => blocks.count(block => block.kind is :heading(1)) == 1
-    else => blocks[0].kind == :heading(plain_heading_level)
+    else => blocks[0].is_plain_heading()
   }
 }
 
@@ -173,16 +178,32 @@ fn is_plain_heading(words: [Str], next_word: Str) -> Bool {
   words.size <= max_plain_heading_words and stands_alone(words, next_word)
 }
 
+fn lone_line(draft: Draft, abbreviations: Set<Text>) -> Int? {
+  last = try draft.words.last()
+  start = draft.words.partition_point(word => word.line < last.line)
+  is_apart = if start == 0 {
+    draft.kind is :paragraph
+  } else {
+    is_sentence_break(draft.words[start - 1].text, draft.words[start].text, abbreviations)
+  }
+
+  is_long = draft.words.size - start > max_plain_heading_words
+  if is_apart and is_long and not ends_in_punctuation(last.text) { last.line } else { none }
+}
+
 fn stands_alone(words: [Str], next_word: Str) -> Bool {
-  last = without_closers(words[words.size - 1])
   not words.any(word => word.has('%'))
-    and not [".", "!", "?", ",", ";", ":"].any(mark => last.ends_with(mark))
+    and not ends_in_punctuation(words[words.size - 1])
     and not starts_in_lower_case(next_word)
     and not (next_word.get(0) is some(b) and b.is_digit())
 }
 
 fn without_closers(word: Str) -> Str {
   unicode.split_suffix_where(word, c => c is '"' | '\'' | '”' | '’' | ')' | '*' | '_').0
+}
+
+fn ends_in_punctuation(word: Str) -> Bool {
+  [".", "!", "?", ",", ";", ":"].any(mark => without_closers(word).ends_with(mark))
 }
 
 fn ends_in_colon(text: Str) -> Bool { without_closers(text).ends_with(":") }
@@ -228,11 +249,15 @@ fn ends_sentence(word: Str, abbreviations: Set<Text>) -> Bool {
   not abbreviations.has(unicode.lower(stem)) and not is_initials(stem)
 }
 
+fn is_sentence_break(word: Str, next_word: Str, abbreviations: Set<Text>) -> Bool {
+  ends_sentence(word, abbreviations) and not starts_in_lower_case(next_word)
+}
+
 fn sentences(words: [Word], abbreviations: Set<Text>) -> List<Sentence> {
   var found = List<Sentence>(), start = 0
   for at, word in words {
     if words.get(at + 1) is some(next)
-        and (not ends_sentence(word.text, abbreviations) or starts_in_lower_case(next.text)) {
+        and not is_sentence_break(word.text, next.text, abbreviations) {
       continue
     }
 

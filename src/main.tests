@@ -753,7 +753,7 @@ test "a plain subheading leaves the division above it in doubt" with scenarios {
   })
 }
 
-test "a longer line leaves a division in doubt, and the doubt about \"Asia\" carries on" with scenarios {
+test "the doubt follows a longer line too, and carries on from \"Asia\"" with scenarios {
   sentences: List<Text> = [
     "Board report",
     "Asia",

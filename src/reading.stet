@@ -18,6 +18,7 @@ pub data Setting {
   period: Period,
   baseline: Baseline,
   since: Baseline? = none,
+  rival_division: Text? = none,   // A heading's, whose section may not have ended.
   unclear_heading: Text? = none,  // Puts every claim in doubt.
   unknown_heading: Text? = none,  // May name a division that the tables lack.
   target_heading: Text? = none,   // Compares with a target, as any change below it may.
@@ -487,6 +488,10 @@ fn Frame.doubt(self, phrase: Phrase) -> Text? {
     return "it names no division, and \"{heading}\" may be one that the tables lack"
   }
 
+  if @stated.division is none and @setting.rival_division is some(other) {
+    return "it could be about {@division()} or {other}"
+  }
+
   if @parsed.is_divisional and @division() == figures.group {
     return "it speaks of a division, and doesn't say which"
   }
@@ -540,11 +545,8 @@ fn Frame.rival_division(self) -> Text? {
   if @parsed.is_total and @division() != figures.group { return figures.group }
   if @carried.aside_division is some(name) { return name }
   if @stated.division is none { return @rival.division }
-  if @carried.loose.division is none or @parsed.measures.is_empty() {
-    none
-  } else {
-    @setting.division
-  }
+  if @carried.loose.division is none or @parsed.measures.is_empty() { return none }
+  if @division() == @setting.division { @setting.rival_division } else { @setting.division }
 }
 
 // In "sales, which fell in Q2, rose 2%", Q2 doesn't reach the rise.

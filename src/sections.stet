@@ -1,5 +1,6 @@
 // Follows a report's headings, which may give a division, a period or a baseline to all below them.
 import ./clauses
+import ./document { plain_heading_level }
 import ./figures
 import ./lexicon { Word }
 import ./periods
@@ -8,7 +9,10 @@ import ./reading { Setting }
 import ./tokens
 
 data Section { level: Int, setting: Setting }
-pub type Outline { whole: Setting, open: List<Section> = [] }
+
+// Plain text has no levels, so "Highlights" after "Retail" may end that section or be a part of it.
+// `open` has the sections if such lines end them, and `unbroken` has them if none does.
+pub type Outline { whole: Setting, open: List<Section> = [], unbroken: List<Section> = [] }
 
 // A sentence that ends in a colon works as a heading for what it introduces, below any real one.
 pub const lead_in_level = 100
@@ -17,10 +21,37 @@ pub const lead_in_level = 100
 pub fn item_level(indent: Size) -> Int { lead_in_level + 1 + indent }
 
 pub fn Outline.new(whole: Setting) -> Outline { Outline { whole } }
-pub fn Outline.setting(self) -> Setting { @open.last()?.setting else @whole }
+fn Outline.innermost(self, sections: [Section]) -> Setting { sections.last()?.setting else @whole }
+
+// The division is in doubt wherever the two readings disagree.
+pub fn Outline.setting(self) -> Setting {
+  (own, other) = (@innermost(@open), @innermost(@unbroken))
+  Setting {
+    ..own,
+    rival_division: if other.division == own.division { none } else { other.division },
+    unknown_heading: own.unknown_heading else other.unknown_heading,
+  }
+}
 
 // Ends the sections at this level and below.
-pub fn Outline.close(edit self, level: Int) { @open.retain(section => section.level < level) }
+pub fn Outline.close(edit self, level: Int) {
+  @open.retain(section => section.level < level)
+  @unbroken.retain(section => section.level < level)
+}
+
+// Ends the sections that a plain heading may end.
+pub fn Outline.close_plain(edit self) {
+  @open.retain(section => section.level < plain_heading_level)
+}
+
+// A line that's too long for a heading may still end the division that a plain one gave.
+pub fn Outline.doubt_plain_division(edit self) {
+  at = @open.find_where(section => section.level == plain_heading_level) else return
+  (given, outer) = (@open[at].setting.division, @innermost(@open[..at]).division)
+  for edit section in @open[at..] {
+    if section.setting.division == given { section.setting.division = outer }
+  }
+}
 
 // A title tends to have the company's name and the meeting's date, which aren't the claims'.
 pub fn Outline.enter_title(edit self, level: Int, title: Str, words: [Word]) {
@@ -32,14 +63,27 @@ pub fn Outline.enter_title(edit self, level: Int, title: Str, words: [Word]) {
 
   // "Retail and Online" together are a division that the tables lack.
   unknown_heading: Text? = if names_another { title } else { none }
-  @open.push(Section { level, setting: Setting { ..@whole, division, unknown_heading } })
+  section = Section { level, setting: Setting { ..@whole, division, unknown_heading } }
+  @open.push(section)
+  @unbroken.push(section)
 }
 
 pub fn Outline.enter(edit self, level: Int, heading: Str, words: [Word]) {
-  outer = @setting()
+  @open.push(Section { level, setting: below(heading, words, @innermost(@open)) })
+  if level == plain_heading_level {
+    names_none = phrases.parse(heading, words).named.division is none
+    if names_none and not may_name_a_division(heading, words) { return }
+    @unbroken.retain(section => section.level < level)
+  }
+
+  @unbroken.push(Section { level, setting: below(heading, words, @innermost(@unbroken)) })
+}
+
+// What applies below a heading, where `outer` would apply without it.
+fn below(heading: Str, words: [Word], outer: Setting) -> Setting {
   named = phrases.parse(heading, words).named
   period = named.period?.resolve(outer.period) else outer.period
-  setting = Setting {
+  Setting {
     division: named.division else outer.division,
     period,
     baseline: named.baseline else outer.baseline,
@@ -64,8 +108,6 @@ pub fn Outline.enter(edit self, level: Int, heading: Str, words: [Word]) {
       none
     },
   }
-
-  @open.push(Section { level, setting })
 }
 
 // Such as "Performance against budget".
