@@ -786,3 +786,30 @@ test "the doubt follows a longer line too, and carries on from \"Asia\"" with sc
     }
   })
 }
+
+test "a bold label is a heading for the rest of its paragraph" with scenarios {
+  sentences: List<Text> = [
+    "# Board report",
+    "**Asia.** Sales rose 4.5%.",
+    "**Retail.** Sales rose 2.0%. Sales were £51.0m.",
+    "Sales were £104.5m.",
+    "**Revenue:** up 4.5%.",
+    "- **Online:** Sales rose 7.0%. Sales were £53.5m.",
+  ]
+
+  with_divisions(sentences, () => {
+    expect run_command(arguments) == CommandResult {
+      exit_code: 3,
+      stdout: """
+        r.md:3: UNCHECKED
+          Sales rose 4.5%.
+          - "rose 4.5%" is unchecked: it names no division, and "Asia" may be one that the tables lack. For reference: Revenue (Group) rose £4.5m (4.5%) from Q2 2026 to Q3 2026.
+              Revenue  Group  Q2 2026  £100.0m  t.csv D2
+              Revenue  Group  Q3 2026  £104.5m  t.csv E2
+
+        7 sentences with claims: 0 unsupported, 1 unchecked, 6 confirmed.
+
+        """,
+    }
+  })
+}
