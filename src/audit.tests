@@ -2059,3 +2059,29 @@ test "a longer line leaves a heading's period alone" {
     "Board report\n\nRetail in Q2\n\nMatters for the board to note\n\nRetail sales were £50m."
   expect verdicts(report) == [:confirmed]
 }
+
+test "a bold label works as a heading for the rest of its paragraph or item, and covers no more" {
+  label = each(
+    "Asia",
+    "Middle East and Africa",
+    "Retail",
+    "Group",
+    "Outlook",
+    "Against budget",
+    "Q2 2026",
+    "Year on year",
+    "Summary",
+  )
+
+  opening = each("**@.**", "**@**.", "__@.__", "***@.***", "**@:** All is well.", "**@**: Thanks.")
+  text = "Sales rose 4.5%.\nSales rose 2%. Group sales were above budget."
+  above = each("", "Online\n\nHighlights\n\n")
+  after = reviews("{above}Costs fell.")[0].claims
+
+  // The heading is numbered so that it's a part of any plain one, as a label is.
+  expected = reviews("Board report\n\n{above}2. {label}\n\n{text}").map(review => review.claims)
+  for start in ["", "- ", "1. ", "> "] {
+    found = reviews("{above}{start}{opening.replace("@", label)} {text}\n\nCosts fell.")
+    expect found.map(review => review.claims) == expected + [after]
+  }
+}
