@@ -2,7 +2,7 @@
 
 ## Open questions
 In each of the first five, a claim can be confirmed from cells that its writer didn't mean.
-- **Should a heading that the checker can't place leave more unchecked?** Today "Sales rose 4.5%" is the group's under a long heading or one with a claim ("Europe, Middle East and North Africa", "Asia is behind"), after a run-in one ("**Asia.**"), and under a title such as "Outlook". Leaving these unchecked would do the same under most headlines.
+- **Should a heading that the checker can't place leave more unchecked?** Today "Sales rose 4.5%" is the group's under a long heading or one with a claim ("Europe, Middle East and North Africa", "Asia is behind"), and under a title such as "Outlook". Leaving these unchecked would do the same under most headlines.
 - **Does the Q1 in "revenue rose thanks to pricing in Q1" date the rise?** No, the explanation is ignored, and the rise is the reported period's. It could be unchecked instead.
 - **Is the 4.5% in "ahead of budget (4.5% higher)" the gap?** No, it's a change on the period before, since the sentence doesn't give the budget's amount. It could be unchecked instead.
 - **Do months ever carry a financial year, as in "Jan FY26"?** They're taken to run from January to December, so the month before it is "Dec FY25". That's wrong if the year starts in April. Such columns could be refused, or an option could give the first month.
@@ -88,6 +88,7 @@ In each of the first five, a claim can be confirmed from cells that its writer d
 - A plain heading that names no division leaves a numbered heading's division in doubt too, until the next number, and a colon's, as far as that would have reached. Its own claim shares the doubt. Under a heading with # or an underline, it keeps that heading's division.
 - A numbered heading is a part of the plain one above it, so it doesn't end the doubt about that one's division.
 - A longer line stands alone if it starts a sentence and ends its paragraph. It leaves a plain heading's division in doubt even if it names one itself, and changes nothing else.
+- A bold label may be written with ** or __. In a list it covers the items indented below its own. In a paragraph that opens with one, a later sentence may open with another, which works as a subheading.
 - A full stop doesn't end a sentence after initials such as "U.S.", a common abbreviation such as "Adj.", or one inside a measure's or a division's name.
 - A line that's underlined with = or - is a heading like one with # or ##, unless it ends in a full stop.
 - A heading may have a number, as "2. Retail" does. That's a list's item instead if it follows a colon or item 1. After a heading numbered 1 it may be of any length. Otherwise it has to be short, start with a capital, and not lead straight on to item 3 or an indented line of a list.

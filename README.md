@@ -27,6 +27,8 @@ All are UTF-8 ("CSV UTF-8" in Excel), and example/ has one of each.
 ## Headings
 A plain heading is a line of up to four words with no #, underline or number. After one that names a division, a plain heading that names none leaves the division in doubt, and so does a longer line that stands alone with no claim and no closing punctuation. So under "Retail" and then "Highlights", a sentence that names no division is unchecked. The doubt about a heading that the tables may lack, such as "Asia", carries on likewise. It lasts until a heading names a division or the group, or one that isn't plain ends the section.
 
+A bold label that opens a paragraph or a list's item, such as `**Asia.**` or `**Retail**:`, is a heading for the rest of it, and for no later paragraph. It has up to four words, makes no claim, and ends in a full stop or a colon. One with a colon is still part of its own sentence, so `**Revenue:** up 4.5%` is checked.
+
 ## The phrases
 src/vocabulary.stet has every word. A claim with a word that the checker can't place, as in "underlying revenue rose" or "revenue rose in Asia", is unchecked.
 

@@ -1,5 +1,5 @@
 // Checks a whole report, a sentence at a time.
-import ./document { Sentence }
+import ./document { Block, Sentence }
 import ./figures { Figures }
 import ./findings { Finding, Verdict }
 import ./glossary { Glossary }
@@ -32,13 +32,7 @@ pub fn audit(report: Str, measures: Glossary, tables: Figures, setting: Setting)
       topic = Scope {}
     }
 
-    for sentence in block.sentences {
-      words = known.words(sentence.text)
-      claims = reading.read_sentence(sentence.text, words, outline.setting(), edit topic)
-        .map(each => Checked { words: each.words, finding: check(each.meaning, tables) })
-      if not claims.is_empty() { reviews.push(Review { sentence, claims }) }
-    }
-
+    reviews.append(review_block(block, known, tables, edit outline, edit topic))
     if block.lone_line is some(line) and reviews.last()?.sentence.line != line {
       outline.doubt_plain_division()
     }
@@ -62,6 +56,34 @@ pub fn audit(report: Str, measures: Glossary, tables: Figures, setting: Setting)
     is_led_in = block.lead_in() is not none or (is_led_in and block.is_plain_heading())
   }
 
+  reviews
+}
+
+// Reviews each sentence of a block, under any bold label that it opens with.
+fn review_block(
+  block: Block,
+  known: Lexicon,
+  tables: Figures,
+  edit outline: Outline,
+  edit topic: Scope,
+) -> List<Review> {
+  var reviews = List<Review>(), is_labeled = false
+  for index, sentence in block.sentences {
+    words = known.words(sentence.text)
+    claims = reading.read_sentence(sentence.text, words, outline.setting(), edit topic)
+      .map(each => Checked { words: each.words, finding: check(each.meaning, tables) })
+    if not claims.is_empty() { reviews.push(Review { sentence, claims }) }
+
+    // A later label counts after a first, which would otherwise cover that one's sentences.
+    if (is_labeled or (index == 0 and block.kind is not :heading(_)))
+        and document.bold_label(block.sentences[index..]) is some(label)
+        and not reading.has_claims(label, known.words(label)) {
+      outline.enter(sections.item_level(block.indent), label, known.words(label))
+      is_labeled = true
+    }
+  }
+
+  if block.kind is :paragraph { outline.close(sections.item_level(block.indent)) }
   reviews
 }
 

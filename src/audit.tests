@@ -514,7 +514,7 @@ const fragments: List<Text> = [
   "was", "to", "of", "by", "in", "on", "from", "than", "since", "5%", "£2m", "(4%)", "-3", "two",
   "third", "straight", "quarter", "in a row", "record", "highest", "high", "ever", "division",
   "fastest-growing", "ranked", "Q1", "2025", "last year", "over", "and", "but", "driven by", ",",
-  ":", ".", "\n\n", "\n# ", "\n- ",
+  ":", ".", "\n\n", "\n# ", "\n- ", "\n\n**", "**",
 ]
 
 test "no jumble of known words stops the checker" (picks: List<u8>) {
@@ -2084,4 +2084,40 @@ test "a bold label works as a heading for the rest of its paragraph or item, and
     found = reviews("{above}{start}{opening.replace("@", label)} {text}\n\nCosts fell.")
     expect found.map(review => review.claims) == expected + [after]
   }
+}
+
+test "bold words aren't a label if they're long, make a claim, have no stop or don't open" {
+  opening = each(
+    "**News from the Asian stores.**",
+    "**Bookings rose.**",
+    "**Asia** is new.",
+    "**Asia?**",
+    "*Asia.*",
+    "**Asia.",
+    "All is well. **Asia.**",
+  )
+
+  expect divisions_judged("{opening} Sales rose.").last() == "Group"
+}
+
+test "a label covers the items inside its own, and gives way to a later label" {
+  (opening, expected) = each(
+    ("- **Asia.** All is well.\n  -", asia_doubt),
+    ("- **Asia:**\n  -", asia_doubt),
+    ("- **Asia.** All is well.\n-", "Group"),
+    ("**Asia.** All is well.\n-", "Group"),
+    ("**Retail.** All is well.\n**Asia.**", asia_doubt),
+    ("**Retail.** All is well.\n**Online.**", "Online"),
+    ("**Retail.** All is well. **Highlights.**", "Retail"),
+    ("In Retail:\n\n**Highlights.**", "Retail"),
+    ("**2. Retail.**", "Retail"),
+  )
+
+  expect divisions_judged("{opening} Sales rose.") == [expected]
+}
+
+test "a label with a colon is a part of its own sentence" {
+  sentence =
+    "**{each("Revenue", "Asia", "Retail", "Outlook", "Q2")}:** {each("up", "sales up")} 4.5%."
+  expect reviews(sentence)[0].claims == reviews(sentence.replace("*", ""))[0].claims
 }

@@ -90,7 +90,34 @@ pub fn label(blocks: [Block], at: Int) -> Text? {
   }
 
   text = (try item.sentences.last()).text
-  if ends_in_colon(text) or is_plain_heading(unicode.words(text), "") { text } else { none }
+  words = unicode.words(text)
+  if not ends_in_colon(text) and not is_plain_heading(words, "") { return none }
+  bold = bold_label(item.sentences.last_items(1)) else return text
+  if unicode.words(bold).size == words.size { bold } else { text }
+}
+
+const emphasis_marks = ascii_set("*_")
+
+// The "Asia" of sentences that open with "**Asia.**" or "**Asia**:". A label may take several, as
+// "**N. America.**" does.
+pub fn bold_label(opening: [Sentence]) -> Text? {
+  mark = (try opening.first()).text.first_bytes(2)
+  if mark is not "**" | "__" { return none }
+  text = opening.first_items(max_plain_heading_words).map(sentence => sentence.text).join(" ")
+  (inside, after) = text[mark.size..].cut_text(mark)
+  is_stop_outside = (try after).trim_start_chars(emphasis_marks).get(0) is some('.' | ':')
+  bold = inside.trim_chars(emphasis_marks)
+  name = if is_stop_outside {
+    bold
+  } else {
+    try (bold.strip_suffix(".") else bold.strip_suffix(":"))
+  }
+
+  if unicode.words(name).size <= max_plain_heading_words {
+    name.trim_chars(emphasis_marks)
+  } else {
+    none
+  }
 }
 
 // A title comes first, and is either unmarked or the only heading of the top level.

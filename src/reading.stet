@@ -66,18 +66,17 @@ pub fn read_sentence(
 ) -> List<Claim> {
   parts = clauses.split(words)
   all_parsed = parts.map(clause => phrases.parse(sentence, clause.words))
-  has_claims =
-    is_about_figures(words.map(word => word.term)) or noticing.makes_a_claim(sentence, words)
+  is_claiming = has_claims(sentence, words)
   earlier_topic = copy topic
   for at, clause in parts {
     if clause.is_aside { continue }
     named = all_parsed[at].named
-    span = if has_claims { named.span } else { none }
+    span = if is_claiming { named.span } else { none }
     period = named.period else recalled_period(named.strays, setting.period)
     topic = Scope { division: named.division, period, span }.over(topic)
   }
 
-  if not has_claims { return [] }
+  if not is_claiming { return [] }
   later = later_scopes(parts, all_parsed)
   caveat = words.first_where(word => word.term is :caveat)
   looks_back = recalls_a_period(words, all_parsed)
@@ -123,6 +122,10 @@ pub fn read_sentence(
     words: sentence[phrase.start..phrase.end],
     meaning: :unclear(no_measure),
   })
+}
+
+pub fn has_claims(sentence: Str, words: [Word]) -> Bool {
+  is_about_figures(words.map(word => word.term)) or noticing.makes_a_claim(sentence, words)
 }
 
 // The period in "last year was hard", where nothing is compared with it.

@@ -17,7 +17,8 @@ pub type Outline { whole: Setting, open: List<Section> = [], unbroken: List<Sect
 // A sentence that ends in a colon works as a heading for what it introduces, below any real one.
 pub const lead_in_level = 100
 
-// So does the item of a list, for those that are indented further.
+// So does the item of a list, for those that are indented further, and a bold label for the rest
+// of its item or paragraph.
 pub fn item_level(indent: Size) -> Int { lead_in_level + 1 + indent }
 
 pub fn Outline.new(whole: Setting) -> Outline { Outline { whole } }
