@@ -813,3 +813,46 @@ test "a bold label is a heading for the rest of its paragraph" with scenarios {
     }
   })
 }
+
+test "a size with \"higher\" after a comparison with a target is unchecked" with scenarios {
+  sentences: List<Text> = [
+    "Revenue was ahead of budget (4.5% higher).",
+    "EBITDA missed budget, £0.6m lower.",
+  ]
+
+  with_divisions(sentences, () => {
+    expect run_command(arguments) == CommandResult {
+      exit_code: 3,
+      stdout: """
+        r.md:1: UNCHECKED
+          Revenue was ahead of budget (4.5% higher).
+          - "ahead of budget" is confirmed.
+          - "4.5% higher" is unchecked: it may be compared with the budget or with an earlier period.
+
+        r.md:3: UNCHECKED
+          EBITDA missed budget, £0.6m lower.
+          - "missed budget" is confirmed.
+          - "£0.6m lower" is unchecked: it may be compared with the budget or with an earlier period.
+
+        2 sentences with claims: 0 unsupported, 2 unchecked, 0 confirmed.
+
+        """,
+    }
+  })
+}
+
+test "a change beside a comparison with a target is checked if it is clear" with scenarios {
+  sentences: List<Text> = [
+    "Revenue was ahead of budget, up 4.5% on Q2.",
+    "Revenue was ahead of budget and rose 4.5%.",
+    "Revenue was up 4.5%, ahead of budget.",
+    "Revenue was ahead of budget, up 4.5% from £100.0m.",
+    "Revenue was ahead of budget and EBITDA was down 1.6%.",
+  ]
+
+  with_divisions(sentences, () => {
+    expect run_command(arguments) == CommandResult {
+      stdout: "5 sentences with claims: 0 unsupported, 0 unchecked, 5 confirmed.\n",
+    }
+  })
+}
