@@ -2121,3 +2121,36 @@ test "a label with a colon is a part of its own sentence" {
     "**{each("Revenue", "Asia", "Retail", "Outlook", "Q2")}:** {each("up", "sales up")} 4.5%."
   expect reviews(sentence)[0].claims == reviews(sentence.replace("*", ""))[0].claims
 }
+
+test "after any comparison with a target, a size is unchecked unless a verb or a noun has it" {
+  basis = each("budget", "forecast")
+  comparison = each(
+    spellings_where(term => term is :compared(_) | :shortfall).map(words => "{words} @") + [
+      "was on @",
+      "was over @",
+      "was up on @",
+      "was 5.8% higher than @",
+      "rose £3m above @",
+      "beat @ for one straight quarter",
+      "fell more than @",
+      "missed its target, but beat @",
+    ]
+  ).replace("@", basis)
+
+  open = spellings_where(term => term is :adjective(:moved(_)))
+    .flat_map(word => ["{word} 10%", "{word} by £5m (10%)", "about 5.8% {word}"])
+  sizes = open
+    + spellings_where(term => term is :verb(:moved(_))).map(word => "{word} 10%")
+    + ["an increase of 10%", "a 10% rise", "doubled", "up", "up 10% on Q2"]
+  form = each("Revenue #, @.", "Revenue # (@).", "Revenue # and @.").replace("#", comparison)
+  found = ["Revenue @.", form].map(
+    sentence => reviews(
+      sizes.map(size => sentence.replace("@", size)).join("\n\n"),
+      all_targets_table(),
+    ).map(review => review.claims[review.claims.size - 1].finding)
+  )
+  for at, size in sizes {
+    expect (size, found[1][at])
+      == (size, if open.has(size) { either_way(basis) } else { found[0][at] })
+  }
+}
