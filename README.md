@@ -56,6 +56,8 @@ A number after "to" or "at" could be the figure or the gap if it's directly befo
 
 Once a sentence has given the amount of a measure's budget, plan, target or forecast, a later change in that measure is unchecked if it has a size and nothing says what it's compared with. In "revenue was £104.5m against a budget of £102.0m, up 2.5%", it could be up on the budget or on an earlier period. To have it checked, write "up 2.5% on budget", name an earlier period to compare with, or put the change before the budget's amount.
 
+Once a sentence has compared a measure with a target, the same goes for a later size with "up", "down", "higher", "lower", "better", "worse", "stronger" or "weaker", as in "ahead of budget (4.5% higher)". A verb or a noun for a change, as in "and rose 4.5%" or "an increase of 4.5%", is checked against the earlier period.
+
 A record "since" the period just before, such as "the highest since Q2" in Q3, has nothing to beat, and is unchecked whatever the figures.
 
 After a word for a rise or a fall, a size with a minus sign (- or −) claims a fall of that size, so "growth was -5.0%" and "down -5.0%" both mean "fell 5.0%". With "improved", "ahead of", "below" and their like, or a bound such as "more than", it can be read two ways, and is unchecked. "About" isn't such a bound.

@@ -1182,7 +1182,7 @@ test "a change beside a target's amount is checked if something says what it's c
     "Revenue was £55m (Q2: £50m) against a plan of £52m, up #.",
     "Revenue was £55m against a plan of £52m, up #, and churn rose on Q2.",
     "Revenue was £55m against a plan of £52m, up # from £50m.",
-    "Revenue was £55m, ahead of plan, up #.",
+    "Revenue was £55m, ahead of plan, and rose #.",
     "Revenue was up #, against a plan of £52m.",
     "Revenue rose, driven by sales growth of #, against a plan of £52m.",
   )

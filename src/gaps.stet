@@ -92,7 +92,7 @@ fn Parser.follows_open_change(self) -> Bool {
 
 // Reads "more than budget" or "over budget", which starts at `at`. After a change that isn't a
 // rise, "more than" and "in excess of" may be about that change, so the two become one phrase.
-fn Parser.read_excess(edit self, size: Extent?, at: Size) -> Bool {
+fn Parser.read_excess(edit self, size: Extent?, basis: Basis, at: Size) -> Bool {
   if @change_before() is some(change_at)
       and @terms[change_at] is not :verb(:moved(:up)) | :adjective(:moved(:up)) | :multiple(:up, _)
       and @spelling(at) is "more than" | "in excess of" {
@@ -103,7 +103,7 @@ fn Parser.read_excess(edit self, size: Extent?, at: Size) -> Bool {
     }
 
     index = @parsed.phrases.size
-    @add_gap(:excess_change, at + 1, size is none)
+    @add_gap(:excess_change(basis), at + 1, size is none)
     @parsed.phrases[index].start = start
     return true
   }

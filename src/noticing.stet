@@ -31,7 +31,7 @@ fn is_everyday(sentence: Str, words: [Word], phrase: Phrase) -> Bool {
     // As in "the board met last month".
     :change(Change { relation: :met, against: :baseline, .. }) => true
     :change(_) => own.any(word => word.term is :adjective(_))
-    :excess_change | :streak(_, _) => false
+    :excess_change(_) | :streak(_, _) => false
     :level(extent, _) =>
       extent.quantity.notation is :amount("", 0) and is_count_or_date(sentence, own, words.get(end))
   }

@@ -20,7 +20,8 @@ pub data Change {
   extent: Extent? = none,
   against: Counterpart = :baseline,
   is_position: Bool = false,
-  is_ongoing: Bool = false,  // It's worded as "has been falling" is, and not as "has fallen".
+  is_ongoing: Bool = false,    // It's worded as "has been falling" is, and not as "has fallen".
+  is_adjective: Bool = false,  // It's worded as "higher" is, which suits a gap to a target too.
 }
 
 fn Change.lacks_size(self) -> Bool { @extent is none and @relation is :moved(_) }
@@ -28,7 +29,7 @@ fn Change.lacks_size(self) -> Bool { @extent is none and @relation is :moved(_) 
 pub type Form =
   | level(Extent, at: Counterpart?)
   | change(Change)
-  | excess_change  // "fell more than budget", for which the tables have no figure
+  | excess_change(Basis)  // "fell more than budget", for which the tables have no figure
   | streak(Run, Change)
   | place(Placing, Field)
 
@@ -120,7 +121,7 @@ fn Parser.finish(edit self) {
 pub fn uses_baseline(phrase: Phrase) -> Bool {
   phrase.form is :level(_, some(:baseline))
     | :change(Change { against: :baseline, .. })
-    | :excess_change
+    | :excess_change(_)
     | :streak(_, Change { against: :baseline, .. })
     | :place(Placing { is_by_growth: true, .. }, _)
 }
@@ -151,7 +152,7 @@ fn Parser.pass(edit self, phrase: Phrase, end: Size) {
 
       form = Form.change(Change { ..change, extent })
       @parsed.phrases.push(Phrase { form, start: word.start, end: word.end })
-    } else if phrase.form is not :excess_change {
+    } else if phrase.form is not :excess_change(_) {
       @add_stray(word)
     }
   }
@@ -262,7 +263,7 @@ fn Parser.read_change(edit self) -> Bool {
     }
     [:compared(relation), ..] => return @read_comparison(relation, size, at + 1)
     [:shortfall, ..] => return @read_comparison(:moved(:worse), none, at + 1)
-    [:bound(:more_than), :planned(_), ..] => return @read_excess(size, at)
+    [:bound(:more_than), :planned(basis), ..] => return @read_excess(size, basis, at)
     // In "up 5% in Q3 on budget", the budget may be what it's up on.
     [:link(:on), :planned(_), ..] if @change_before() is none =>
       return @read_comparison(:equal, none, at + 1)
@@ -288,7 +289,7 @@ fn Parser.change_at(self, at: Size, relation: Relation, size: Extent?) -> Change
     or word.ends_with("ing")
     or (@terms[at] is :noun(_) and word.ends_with("s"))
     or (at > 0 and @spelling(at - 1) is "been" | "in")
-  Change { relation, extent: size, is_ongoing }
+  Change { relation, extent: size, is_ongoing, is_adjective: @terms[at] is :adjective(_) }
 }
 
 fn percent_extent(bound: Bound, percent: Int) -> Extent {

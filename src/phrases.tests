@@ -7,7 +7,7 @@ fn outline(clause: Str) -> Text {
   found = parsed(clause)
   phrases = found.phrases.map(phrase => {
     kind = match phrase.form {
-      :excess_change => "excess change"
+      :excess_change(_) => "excess change"
       :streak(run, _) => "streak of {run.count}"
       :place(placing, field) => "place {placing.number} of {field}"
       :level(_, at) => if at is some(counterpart) { "level at {counterpart}" } else { "level" }

@@ -41,8 +41,9 @@ data Carried {
   ends_on_change: Bool = false,
 }
 
-// A target whose amount the sentence gives. `start` is a byte offset, as a phrase's is.
-data Target { measure: Measure, basis: Basis, start: Size }
+// A target that the sentence compares with, or gives the amount of. `start` is a byte offset, as a
+// phrase's is.
+data Target { measure: Measure, basis: Basis, start: Size, is_amount: Bool }
 
 // All that one clause's phrases are read with. `rival` is a scope that it may or may not share.
 data Frame {
@@ -82,7 +83,7 @@ pub fn read_sentence(
   looks_back = recalls_a_period(words, all_parsed)
 
   var claims = List<Claim>(), carried = Carried {}
-  var targets = List<Target>(), open_changes = List<(Size, Size)>()
+  var targets = List<Target>(), open_changes = List<(Size, Phrase)>()
   for at, clause in parts {
     parsed = all_parsed[at]
     stated = parsed.named.over(carried.stated)
@@ -94,7 +95,7 @@ pub fn read_sentence(
     earlier_figure = parsed.phrases.last_where(phrase => phrase.form is :level(_, some(:baseline)))
     for phrase in parsed.phrases {
       if frame.target(phrase) is some(target) { targets.push(target) }
-      if is_open_change(phrase, earlier_figure) { open_changes.push((claims.size, phrase.start)) }
+      if is_open_change(phrase, earlier_figure) { open_changes.push((claims.size, phrase)) }
       meaning = frame.meaning(phrase) catch e { Meaning.unclear(e.why) }
       claims.push(Claim { words: sentence[phrase.start..phrase.end], meaning })
     }
@@ -112,7 +113,9 @@ pub fn read_sentence(
   // An aside may have been written before its clause, so this waits until all have been read.
   if not targets.is_empty() and all_parsed.all(parsed => parsed.named.baseline is none) {
     targets.sort_by(target => target.start)
-    for (at, start) in open_changes { doubt_after_target(edit claims[at].meaning, start, targets) }
+    for (at, phrase) in open_changes {
+      doubt_after_target(edit claims[at].meaning, phrase, targets)
+    }
   }
 
   if not claims.is_empty() { return claims }
@@ -155,11 +158,15 @@ fn is_open_change(phrase: Phrase, earlier_figure: read Phrase?) -> Bool {
     and not (earlier_figure is some(figure) and figure.start > phrase.start)
 }
 
-// In "sales were £5m against a budget of £4m, up 25%", it's unclear what they're up on.
-fn doubt_after_target(edit meaning: Meaning, start: Size, targets: [Target]) {
+// In "sales were £5m against a budget of £4m, up 25%", it's unclear what they're up on. So it
+// is in "sales beat budget, up 25%", but not in "sales beat budget and rose 25%".
+fn doubt_after_target(edit meaning: Meaning, phrase: Phrase, targets: [Target]) {
   (:clear(statement) | :doubtful(statement, _)) = meaning else return
+  is_adjective = phrase.form is :change(phrases.Change { is_adjective: true, .. })
   target = targets.last_where(
-    each => each.start < start and each.measure == statement.subject.measure
+    each => each.start < phrase.start
+      and each.measure == statement.subject.measure
+      and (each.is_amount or is_adjective)
   ) else return
   meaning = :unclear("it may be compared with the {target.basis.name} or with an earlier period")
 }
@@ -237,7 +244,7 @@ fn Frame.after_main_clause(self) -> Carried {
       baseline: if named.baseline is none { loose.baseline } else { trailing.baseline },
     },
     ends_on_change: @parsed.phrases.last()?.form
-      is some(:change(_) | :excess_change | :streak(_, _)),
+      is some(:change(_) | :excess_change(_) | :streak(_, _)),
     aside_division: if @parsed.named.division is none { @carried.aside_division } else { none },
   }
 }
@@ -344,9 +351,14 @@ fn Frame.measure(self) -> Measure {
 }
 
 fn Frame.target(self, phrase: Phrase) -> Target? {
-  :level(_, some(:planned(basis))) = phrase.form else return none
+  basis = match phrase.form {
+    :level(_, some(:planned(basis))) | :excess_change(basis) => basis
+    :change(change) | :streak(_, change) if change.against is :planned(basis) => basis
+    else => return none
+  }
+
   measure = @measure() catch _ { return none }
-  Target { measure, basis, start: phrase.start }
+  Target { measure, basis, start: phrase.start, is_amount: phrase.form is :level(_, _) }
 }
 
 fn Frame.division(self) -> Text { @stated.division else @setting.division }
@@ -366,7 +378,7 @@ fn Frame.assertion(self, phrase: Phrase, measure: Measure) -> Assertion {
     :level(extent, some(counterpart)) => :level(extent, @reference(counterpart))
     :place(placing, field) => @place(placing, field, measure)
     :change(change) => :comparison(@comparison(change))
-    :excess_change => fail Unclear { why: phrases.about_a_change }
+    :excess_change(_) => fail Unclear { why: phrases.about_a_change }
     :streak(run, change) =>
       :streak(Streak { run, relation: change.relation, reference: @reference(change.against) })
   }
