@@ -856,3 +856,14 @@ test "a change beside a comparison with a target is checked if it is clear" with
     }
   })
 }
+
+test "a month with FY in a table or in --period stops the run" with scenarios {
+  with_report("Revenue rose 20%.", () => {
+    write_file("t.csv", "measure,Dec FY25,Dec FY26,Jan FY26\nRevenue,10,14,12\n")
+    why = "is a month of a financial year, so give its calendar year instead"
+    expect run_command("r.md -g g.csv -t t.csv -p 'Jan 2026'")
+      == refusal("t.csv, row 1: \"Dec FY25\" {why}")
+    expect run_command("r.md -g g.csv -t t.csv -p 'Jan FY26'")
+      == refusal("--period \"Jan FY26\" {why}")
+  })
+}
