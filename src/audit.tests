@@ -2154,3 +2154,45 @@ test "after any comparison with a target, a size is unchecked unless a verb or a
       == (size, if open.has(size) { either_way(basis) } else { found[0][at] })
   }
 }
+
+fn monthly_verdicts(report: Str) -> List<Verdict> {
+  tables = samples.tables("measure,Oct 2025,Nov 2025,Dec 2025,Jan 2026\nRevenue,8,13,10,12")
+  setting = Setting { division: "Group", period: samples.period("Jan 2026"), baseline: :previous }
+  audit(report, samples.measures(), tables, setting)
+    .flat_map(review => review.claims)
+    .map(each => each.finding.verdict)
+}
+
+test "a month with FY leaves unchecked the claims that it would have dated, and no others" {
+  (form, month, year) = each(
+    ("Revenue rose 20% in @.", "Jan", 26),
+    ("In @, revenue was £12m and rose 20%.", "January", 26),
+    ("Revenue was £12m and rose 20% in @.", "Jan", 26),
+    ("Revenue rose 20% on @.", "Dec", 25),
+    ("Revenue rose 20% from £10m in @.", "Dec", 25),
+    ("Revenue rose 20% (@: £10m).", "Dec", 25),
+    ("Revenue rose, thanks to pricing, against @.", "Dec", 25),
+    ("Revenue rose thanks to pricing compared with @.", "Dec", 25),
+    ("Revenue was the highest since @.", "Nov", 25),
+    ("@ went well. Revenue rose 20%.", "Jan", 26),
+    ("## @\n\n### Highlights\n\nGroup revenue rose 20%.", "Jan", 26),
+    ("## Against @\n\nGroup revenue rose 20%.", "Dec", 25),
+    ("In @:\n\n- Group revenue rose 20%.", "Jan", 26),
+    ("**@.** Group revenue rose 20%.", "Jan", 26),
+  )
+
+  report = "Revenue rose.\n\n{form}\n\n## Results\n\nRevenue rose."
+  dated = monthly_verdicts(report.replace("@", "{month} 20{year}"))
+  expect findings.worst(dated) is :confirmed
+
+  name = each("{month} FY{year}", "FY20{year} {month}", "{month} of FY {year}", "{month}-FY{year}")
+  expect monthly_verdicts(report.replace("@", name))
+    == [Verdict.confirmed] + List.filled(dated.size - 2, Verdict.unchecked) + [Verdict.confirmed]
+}
+
+test "a month with FY doesn't reach a claim that has its own period, or an explanation's clause" {
+  expect monthly_verdicts("In Dec FY26 revenue fell, and in Jan 2026 revenue rose.")
+    == [:unchecked, :confirmed]
+  expect monthly_verdicts("Revenue rose thanks to pricing in Jan FY26.") == [:confirmed]
+  expect verdicts("Revenue rose 4.5% in Q3 FY26 on Q2 FY26.") == [:confirmed]
+}

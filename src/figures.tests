@@ -73,3 +73,27 @@ test "two tables may repeat a figure, but not disagree" {
     message: "B2 has 2, but t0.csv B2 has 1 for the same figure",
   }
 }
+
+test "no month with FY is a column, however it's written, and other periods with FY are" {
+  form = each("# FY26", "# FY2026", "FY26 #", "#-FY26", "FY26-#", "# of FY 26", "# fy'26")
+  month = each("Jan", "May", "Sept.", "December")
+  for heading in [form, "# (FY26)", "# FY25/26"].map(each => each.replace("#", month)) {
+    message = {
+      _ = load(["measure,{heading}\nRevenue,1"])
+      ""
+    } catch mistake {
+      mistake.message
+    }
+
+    expect message.starts_with("\"{heading}\"") and message.contains("calendar")
+  }
+
+  for (heading, period) in [
+    (form.replace("#", "Q4"), "Q4 2026"),
+    (form.replace("#", "H1"), "H1 2026"),
+    ("FY26", "2026"),
+  ] {
+    expect shown(load(["measure,{heading}\nRevenue,1"]), "Revenue", group, :actual, period)
+      is not none
+  }
+}
