@@ -4,7 +4,6 @@
 In each of the first five, a claim can be confirmed from cells that its writer didn't mean.
 - **Should a heading that the checker can't place leave more unchecked?** Today "Sales rose 4.5%" is the group's under a long heading or one with a claim ("Europe, Middle East and North Africa", "Asia is behind"), and under a title such as "Outlook". Leaving these unchecked would do the same under most headlines.
 - **Does the Q1 in "revenue rose thanks to pricing in Q1" date the rise?** No, the explanation is ignored, and the rise is the reported period's. It could be unchecked instead.
-- **Do months ever carry a financial year, as in "Jan FY26"?** They're taken to run from January to December, so the month before it is "Dec FY25". That's wrong if the year starts in April. Such columns could be refused, or an option could give the first month.
 - **Can a measure be kept in basis points?** The unit "bps" is accepted but isn't a rate, so "rose 5 bps" is unsupported of it even if it did. It could be refused, or be a rate of its own.
 - **Is the £12.4m in "at £12.4m below budget by £0.6m" unclear too?** No, it's the figure, since rule 10 gives "to £52m up on budget by 4%" the verdict of "to £52m up 4% on budget". That rule is only about targets, so "at £12.4m below Q2 by £0.2m" is unchecked.
 - **Do "ended at", "finished at" and "came to" count as "at" and "to"?** Yes, before a comparison. So "ended at £0.6m below budget" is unchecked, though "came in £0.6m below budget" gives the gap.
@@ -75,6 +74,7 @@ In each of the first five, a claim can be confirmed from cells that its writer d
 - A target's amount, or a comparison with one, leaves its measure's later sizes unchecked in every division and period that the sentence speaks of. "Doubled" and "halved" count as verbs with a size, and "went up" and "edged higher" are verbs too.
 - After either of those, a figure that follows a change, as in "up 4.5% from £100.0m", says what it's compared with. A heading such as "Year on year" doesn't, and nor does `--against year`.
 - A period without a year is the latest one that has ended by its section's period, so under the heading "Q2 2026", "in Q3" is Q3 2025. FY26 and 2026 are the same label. "Last year" is the same period a year earlier.
+- A month with FY covers the claims that it would date or be compared with, in its clause and in the rest of its paragraph. As a heading's period, it leaves the whole section unchecked. In the title or an explanation it's ignored, as any period is.
 - "For a second quarter", "a Q3 record" and "the third straight Q3" don't name one period, and are unchecked.
 - A sentence that names no division or period is unchecked if its paragraph or list has turned to another one. A claim with no measure can turn it too, as "it was our best year" does, and so can "last quarter" or "last year" if nothing is compared with it.
 - "The division" and "the segment" are never the group, so they're unchecked unless the sentence or a heading names one. "Retail's largest segment" is a part of Retail, and is unchecked.

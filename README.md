@@ -24,6 +24,8 @@ All are UTF-8 ("CSV UTF-8" in Excel), and example/ has one of each.
 - **The glossary** has the columns `measure`, `aliases` (divided by semicolons), `unit` (such as `%`, `£m`, `$000`, `days` or `count`) and `better` (`higher`, `lower` or `neither`).
 - **A table** has a `measure` column and one for each period, such as `Q3 2026`, `Sep 2026`, `H1 2026` or `FY26`. It may have a `division` column, where `Group` is the whole business, and a `basis` column: `actual`, `budget`, `plan`, `target` or `forecast`.
 
+A month needs its calendar year. One with FY, such as `Jan FY26`, stops the run if it's a column or `--period`, and in the report it leaves the claims that it covers unchecked. Quarters, halves and years may have FY.
+
 ## Headings
 A plain heading is a line of up to four words with no #, underline or number. After one that names a division, a plain heading that names none leaves the division in doubt, and so does a longer line that stands alone with no claim and no closing punctuation. So under "Retail" and then "Highlights", a sentence that names no division is unchecked. The doubt about a heading that the tables may lack, such as "Asia", carries on likewise. It lasts until a heading names a division or the group, or one that isn't plain ends the section.
 

@@ -123,7 +123,8 @@ fn period_columns(sheet: sheets.Sheet, others: [Size?]) -> List<(Size, Period)> 
     if others.has(column) { continue }
     if heading.is_empty() and sheet.rows.all(row => row.cells[column].is_empty()) { continue }
     period = periods.parse(heading) else fail sheet.header.mistake(
-      "\"{heading}\" isn't a period, such as Q3 2026, Sep 2026 or FY26"
+      periods.financial_month_mistake(heading)
+        else "\"{heading}\" isn't a period, such as Q3 2026, Sep 2026 or FY26"
     )
     columns.push((column, period))
   }

@@ -57,7 +57,9 @@ fn run(options: Options) -> u8 {
   }
 
   period = periods.parse(options.period) else fail Failure {
-    message: "--period has to be a period such as \"Q3 2026\", \"Sep 2026\" or FY26",
+    message: "--period "
+      + (periods.financial_month_mistake(options.period)
+        else "has to be a period such as \"Q3 2026\", \"Sep 2026\" or FY26"),
   }
 
   measures = glossary.parse(read(options.glossary)) catch sheets.Mistake(mistake) {

@@ -1,4 +1,5 @@
-// Months, quarters, halves and years. A year is only a label, so it may be a financial one.
+// Months, quarters, halves and years. A year is only a label, so it may be a financial one, except
+// for a month's: a financial year needn't start in January.
 import ./tokens
 
 pub table Length | per_year: Int | noun: Str {
@@ -12,7 +13,9 @@ pub table Length | per_year: Int | noun: Str {
 pub data Period { length: Length, number: Int }
 
 // A period as prose names it, which may leave out the year. `position` counts from 1.
-pub data Name { length: Length, position: Int, year: Int? } where 1 <= position <= length.per_year
+// Nothing says which calendar year a financial month, such as "Jan FY26", is in.
+pub data Name { length: Length, position: Int, year: Int?, is_financial_month: Bool = false }
+  where 1 <= position <= length.per_year
 
 const months: List<Text> = [
   "January", "February", "March", "April", "May", "June",
@@ -119,14 +122,21 @@ fn part_at(words: [Text]) -> (Name, Int)? {
 // Reads the longest name at the start of `words`, and returns it with the number of words in it.
 pub fn name_at(words: [Text]) -> (Name, Int)? {
   if year_at(words) is some((year, size)) {
-    if part_at(words[size..]) is some((part, more)) { return (Name { ..part, year }, size + more) }
+    if part_at(words[size..]) is some((part, more)) {
+      return (part.dated(year, words[0]), size + more)
+    }
+
     return (Name { length: :year, position: 1, year }, size)
   }
 
   (part, size) = try part_at(words)
   at = if words[size..] is ["-" | "of", ..] { size + 1 } else { size }
   (year, more) = year_at(words[at..]) else return (part, size)
-  (Name { ..part, year }, at + more)
+  (part.dated(year, words[at]), at + more)
+}
+
+fn Name.dated(self, year: Int, first_word: Str) -> Name {
+  Name { ..self, year, is_financial_month: @length is :month and first_word == "fy" }
 }
 
 // Reads a column's heading or an option, which has to give the year. It takes the short forms of
@@ -139,9 +149,18 @@ pub fn parse(text: Str) -> Period? {
   }
 
   (name, size) = try name_at(words)
+  if name.is_financial_month { return none }
   match words[size..] {
     [] => name.in_year(try name.year)
     [year] | ["-", year] if name.year is none => name.in_year(try short_year(year))
     else => none
   }
+}
+
+// Says what's wrong with a column's heading or an option, if it has both a month and FY.
+pub fn financial_month_mistake(text: Str) -> Text? {
+  words = tokens.words(text)
+  has_month = words.any(word => part_at([word]) is some((Name { length: :month, .. }, _)))
+  if not has_month or not words.has("fy") { return none }
+  "\"{text}\" is a month of a financial year, so give its calendar year instead"
 }

@@ -31,6 +31,7 @@ pub data Claim { words: Text, meaning: Meaning }
 data Unclear { why: Text }
 
 const no_measure = "the measure is unclear: it names none from the glossary"
+const no_calendar_year = "a month with FY could be in either of two calendar years"
 
 // What the clauses so far hand on to the next.
 data Carried {
@@ -326,8 +327,12 @@ fn Frame.meaning(self, phrase: Phrase) -> Meaning {
       and @stated.strays.is_empty()
   }
 
+  // It's never dated by a month with FY. `lag` rules out comparing it with one.
+  claim if succeeds and @stated.period is some(name) { not name.is_financial_month }
+
   measure = @measure()
   if @parsed.conflict is some(why) { fail Unclear { why } }
+  if @stated.period?.is_financial_month == true { fail Unclear { why: no_calendar_year } }
   subject = Subject { measure, division: @division(), period: @period() }
   if @stated.span is some(length) and length != subject.period.length {
     fail Unclear { why: "it speaks of a {length.noun}, and its period is {subject.period}" }
@@ -438,6 +443,7 @@ fn Frame.reference(self, counterpart: Counterpart) -> Reference {
 }
 
 fn Frame.lag(self, baseline: Baseline) -> Int {
+  if baseline is :named(name) and name.is_financial_month { fail Unclear { why: no_calendar_year } }
   period = @period()
   lag(baseline, period)
     else fail Unclear { why: "{period} can only be compared with an earlier {period.length.noun}" }
@@ -455,17 +461,20 @@ fn lag(baseline: Baseline, period: Period) -> Int? {
         count == 1 and length == period.length
       }
       :named(name) => count >= 1
+        and not name.is_financial_month
         and name.fits(period.length, period.number - count)
         and (name.year is not none or count <= per_year)
     }
   }
 
-  // It's only unclear if the baseline is another length of period, or isn't earlier.
+  // It's only unclear if the baseline is another length of period, isn't earlier or is a month with
+  // FY.
   claim if result is none {
     match baseline {
       :previous => false
       :back(length) => length is not :year and length != period.length
       :named(name) => name.length != period.length
+        or name.is_financial_month
         or (name.year is some(year) and year * per_year + name.position > period.number)
     }
   }
@@ -474,6 +483,7 @@ fn lag(baseline: Baseline, period: Period) -> Int? {
     :previous => 1
     :back(:year) => period.length.per_year
     :back(length) => if length == period.length { 1 } else { none }
+    :named(name) if name.is_financial_month => none
     :named(name) => {
       base = name.resolve(period.back(1))
       if base.length == period.length and base.number < period.number {
@@ -513,6 +523,10 @@ fn Frame.doubt(self, phrase: Phrase) -> Text? {
 
   if @rival_division() is some(other) and other != @division() {
     return "it could be about {@division()} or {other}"
+  }
+
+  if @stated.period is none and @rival.period?.is_financial_month == true {
+    return no_calendar_year
   }
 
   if @rival_period() is some(other) and other != @period() {

@@ -122,13 +122,14 @@ fn compares_with_target(words: [Word]) -> Bool {
   false
 }
 
-// Such as "Outlook", "Forecast", "Retail and Online", "Last year", or "Full year" in a quarter's
-// report.
+// Such as "Outlook", "Forecast", "Retail and Online", "Last year", "Jan FY26", or "Full year" in
+// a quarter's report.
 fn is_unclear(heading: Str, words: [Word], named: phrases.Scope, period: periods.Period) -> Bool {
   words.any(word => match word.term {
     :caveat => heading[word.start..word.end] != "?"
     :division(name) => named.division != name
-    :period(name) => named.period != name and named.baseline != :named(name)
+    :period(name) if named.period == name => name.is_financial_month
+    :period(name) => named.baseline != :named(name)
     :earlier(baseline) => named.baseline != baseline
     :planned(_) => named.strays.has(word) and not compares_with_target(words)
     :span(length) => length != period.length
