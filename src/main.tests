@@ -867,3 +867,48 @@ test "a month with FY in a table or in --period stops the run" with scenarios {
       == refusal("--period \"Jan FY26\" {why}")
   })
 }
+
+fn with_spread(sentences: [Text], scene: fn()) {
+  with_report(sentences.join("\n\n"), () => {
+    write_file("g.csv", "measure,aliases,unit,better\nSpread,,bps,higher\n")
+    write_file("t.csv", "measure,Q2 2026,Q3 2026\nSpread,120,125\n")
+    scene()
+  })
+}
+
+test "a measure in basis points is a rate" with scenarios {
+  sentences: List<Text> = [
+    "Spread rose 5bps.",
+    "Spread was 125bps.",
+    "Spread was 1.25%.",
+    "Spread rose 0.05 percentage points.",
+    "Spread rose 4.2%.",
+    "Spread was 125.",
+  ]
+
+  with_spread(sentences, () => {
+    expect run_command(arguments) == CommandResult {
+      stdout: "6 sentences with claims: 0 unsupported, 0 unchecked, 6 confirmed.\n",
+    }
+  })
+}
+
+test "a measure in basis points is printed in them" with scenarios {
+  sentences: List<Text> = ["Spread rose 5%."]
+
+  with_spread(sentences, () => {
+    expect run_command(arguments) == CommandResult {
+      exit_code: 1,
+      stdout: """
+        r.md:1: UNSUPPORTED
+          Spread rose 5%.
+          - "rose 5%" is unsupported: Spread (Group) rose 5 bps (4.2%) from Q2 2026 to Q3 2026; in the sentence's terms, that's 4%.
+              Spread  Group  Q2 2026  120 bps  t.csv B2
+              Spread  Group  Q3 2026  125 bps  t.csv C2
+
+        1 sentence with claims: 1 unsupported, 0 unchecked, 0 confirmed.
+
+        """,
+    }
+  })
+}
