@@ -2196,3 +2196,62 @@ test "a month with FY doesn't reach a claim that has its own period, or an expla
   expect monthly_verdicts("Revenue rose thanks to pricing in Jan FY26.") == [:confirmed]
   expect verdicts("Revenue rose 4.5% in Q3 FY26 on Q2 FY26.") == [:confirmed]
 }
+
+// Each report is checked against a spread with these cells, for two quarters and two divisions.
+fn spread_verdicts(report: Str, unit: Str, cells: [Text]) -> List<Verdict> {
+  measures = glossary.parse("measure,unit,better\nSpread,{unit},higher")
+  rows = "Spread,North,{cells[0]},{cells[1]}\nSpread,South,{cells[1]},{cells[0]}"
+  var tables = Figures.new()
+  tables.add_table("t.csv", "measure,division,Q2 2026,Q3 2026\n{rows}", measures)
+  setting = Setting { division: "North", period: samples.period("Q3 2026"), baseline: :previous }
+  audit(report, measures, tables, setting).map(review => review.verdict())
+}
+
+test "a number with a unit has one verdict, whether its rate is in percent or in basis points" (
+  before: Tenths,
+  now: Tenths,
+) {
+  gap = (now - before).abs()
+  numbers = [
+    "{now}",
+    "{gap}",
+    decimal(now, 2),
+    decimal(gap, 2),
+    decimal(now / 10, 1),
+    decimal(percent_from(before, now), 1),
+  ]
+  sentences = ["was", "was over", "rose", "fell by at least", "grew -"].flat_map(
+    words => numbers.flat_map(
+      number => ["%", "bps", " basis points", "pp", " points", "k", " pounds"].map(
+        unit => "Spread {words} {number}{unit}.".replace("- ", "-")
+      )
+    )
+  )
+
+  report = (sentences + ["North was the fastest-growing division by spread."]).join("\n\n")
+  expect spread_verdicts(report, each("bps", "bp", "basis points"), ["{before}", "{now}"])
+    == spread_verdicts(report, "%", [decimal(before, 2), decimal(now, 2)])
+}
+
+test "a rate's figure and its change are true in basis points only at 100 to the point" (
+  before: Tenths,
+  now: Tenths,
+) {
+  if before == now { return }
+  (verb, gap) = (if now > before { "rose" } else { "fell" }, (now - before).abs())
+  right = [
+    "was {now}bps",
+    "was {decimal(now, 2)}%",
+    "{verb} {gap}bps",
+    "{verb} {decimal(gap, 2)}pp",
+  ]
+  wrong = ["was {now + 1}bps", "was {now}%", "{verb} {gap + 1}bps", "{verb} {gap}pp"]
+  bare = ["was {now}", "{verb} by {gap}", "was {decimal(now, 2)}", "{verb} by {decimal(gap, 2)}"]
+  report = (right[..] + wrong[..] + bare[..]).map(words => "Spread {words}.").join("\n\n")
+
+  with_units = List.filled(4, Verdict.confirmed) + List.filled(4, Verdict.unsupported)
+  expect spread_verdicts(report, "bps", ["{before}", "{now}{each("", "bps")}"])
+    == with_units + [Verdict.confirmed, :confirmed, :unsupported, :unsupported]
+  expect spread_verdicts(report, "%", [decimal(before, 2), decimal(now, 2)])
+    == with_units + List.filled(4, Verdict.unchecked)
+}
