@@ -4,7 +4,6 @@
 In each of the first five, a claim can be confirmed from cells that its writer didn't mean.
 - **Should a heading that the checker can't place leave more unchecked?** Today "Sales rose 4.5%" is the group's under a long heading or one with a claim ("Europe, Middle East and North Africa", "Asia is behind"), and under a title such as "Outlook". Leaving these unchecked would do the same under most headlines.
 - **Does the Q1 in "revenue rose thanks to pricing in Q1" date the rise?** No, the explanation is ignored, and the rise is the reported period's. It could be unchecked instead.
-- **Can a measure be kept in basis points?** The unit "bps" is accepted but isn't a rate, so "rose 5 bps" is unsupported of it even if it did. It could be refused, or be a rate of its own.
 - **Is the £12.4m in "at £12.4m below budget by £0.6m" unclear too?** No, it's the figure, since rule 10 gives "to £52m up on budget by 4%" the verdict of "to £52m up 4% on budget". That rule is only about targets, so "at £12.4m below Q2 by £0.2m" is unchecked.
 - **Do "ended at", "finished at" and "came to" count as "at" and "to"?** Yes, before a comparison. So "ended at £0.6m below budget" is unchecked, though "came in £0.6m below budget" gives the gap.
 
@@ -22,6 +21,7 @@ In each of the first five, a claim can be confirmed from cells that its writer d
 11. "Fell short of" and "fell behind" a target, in any of their forms, get the verdict that "was short of" and "was behind" it get.
 12. A confirmed "highest since" or "lowest since" always beats at least one earlier figure.
 13. Adding a plain subheading such as "Highlights" under a division's heading never gets that division's sentences confirmed from the group.
+14. A number with a unit gets the same verdict whether its rate is kept in percent or in basis points.
 
 ## Other rules
 ### Numbers
@@ -29,6 +29,7 @@ In each of the first five, a claim can be confirmed from cells that its writer d
 - An exact half rounds away from zero.
 - "About 5%" gets no slack. "Nearly 5%" and "just over 5%" have to round to 5, from that side. "Doubled" is "rose 100%", and "halved" is "fell 50%".
 - "Margin rose 2%" is a relative change. Percentage points of a measure that isn't a rate are unsupported.
+- By rule 14, "was 125bps" is checked of a rate that's kept in percent, and "rose 5 points" means percentage points of one that's kept in basis points.
 - A percent change from zero or a loss is unchecked, and so is an amount in another currency, or a bare number for a table in £m. If the figure went the other way, the claim is unsupported all the same.
 - "-0.0%" claims a fall too small to show. A wrong size with a minus sign is put right with one, if the figure fell.
 - In "grew -£2m (4%)", the minus sign covers both sizes. A hyphen that joins a word to a number, as in "up-5%", isn't a minus sign.
@@ -98,6 +99,7 @@ In each of the first five, a claim can be confirmed from cells that its writer d
 - Commas and | divide a glossary's aliases, as semicolons do, so an alias can't hold one.
 - Nothing is summed or derived: the group and each length of period need their own figures. Budget, plan, target and forecast never stand in for each other.
 - A division called "Company", "Consolidated", "Total" or "Overall", or a mix such as "Total Group", is the group.
+- The unit of a rate in basis points is "bps", "bp" or "basis points". Its cells may repeat that, but can't be in percent.
 - A blank, a dash, n/a or tbc is missing. A number in parentheses is negative.
 - A claim with a missing period is unchecked even if the other periods refute it.
 - The run stops at a row that isn't in the glossary, a cell that isn't a figure in its unit, or two tables that disagree.

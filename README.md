@@ -21,7 +21,7 @@ It exits with 0 if every claim that it found is confirmed, 1 if any is unsupport
 All are UTF-8 ("CSV UTF-8" in Excel), and example/ has one of each.
 
 - **The report** is plain text or Markdown. A heading such as "Online" or "Q2 2026" applies to the sentences below it.
-- **The glossary** has the columns `measure`, `aliases` (divided by semicolons), `unit` (such as `%`, `£m`, `$000`, `days` or `count`) and `better` (`higher`, `lower` or `neither`).
+- **The glossary** has the columns `measure`, `aliases` (divided by semicolons), `unit` (such as `%`, `bps`, `£m`, `$000`, `days` or `count`) and `better` (`higher`, `lower` or `neither`). A measure in `%` or `bps` is a rate, with 100 basis points to the percentage point. A bare number is in basis points if its measure is.
 - **A table** has a `measure` column and one for each period, such as `Q3 2026`, `Sep 2026`, `H1 2026` or `FY26`. It may have a `division` column, where `Group` is the whole business, and a `basis` column: `actual`, `budget`, `plan`, `target` or `forecast`.
 
 A month needs its calendar year. One with FY, such as `Jan FY26`, stops the run if it's a column or `--period`, and in the report it leaves the claims that it covers unchecked. Quarters, halves and years may have FY.
@@ -69,7 +69,7 @@ After a word for a rise or a fall, a size with a minus sign (- or −) claims a 
 Once the tables are loaded and a claim has been read, its verdict is proved for any figures. A true claim is confirmed, a false one is unsupported, and it's unchecked only for a reason given here. src/truth.stet states the rules in full.
 
 - **Unchecked.** A claim of any kind is unchecked if a cell that it needs is missing, or if it was found unclear or in doubt. So is one that says "improved", "ahead of", "best" or their like where the glossary says `neither`. Otherwise those words follow the glossary.
-- **Numbers.** A number passes as exact only if the figure rounds to it at the places printed. "More than", "at least" and "less than" are compared without rounding. Amounts are converted exactly between scales such as £k and £m.
+- **Numbers.** A number passes as exact only if the figure rounds to it at the places printed. "More than", "at least" and "less than" are compared without rounding. Amounts are converted exactly between scales such as £k and £m, and rates between percent and basis points.
 - **Plain figures** ("was £5m") are true or false of their one cell, and unchecked in another unit.
 - **Comparisons** are true if their two cells bear out the direction and the size. A size in percent is a share of the base, and in points it's a plain difference. Percentage points of anything but a rate are unsupported. If the direction is right, a size in another unit, or a percent of zero or a loss, is unchecked. No other cell affects a gap to a target.
 - **A size with a minus sign** is confirmed only of a figure that fell by that much, and never of one that rose or stayed level. It's unchecked beside the words that can be read two ways.

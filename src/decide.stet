@@ -3,7 +3,7 @@ import big
 import ./exact { Fraction, Printed, is_less, is_ratio, prints_as }
 import ./glossary { Better }
 import ./statements { Bound, Direction, Relation }
-import ./units { Notation, Unit }
+import ./units { Notation, Rate, Unit }
 
 pub type Side = higher | lower
 
@@ -117,11 +117,37 @@ fn amount_in(notation: Notation, unit: Unit, value: Fraction) -> Fraction? {
   value.shifted(unit_scale - scale)
 }
 
+// A bare number is in basis points too, if its table is.
+spec fn is_in_basis_points(notation: Notation, unit: Unit) -> Bool {
+  (notation, unit) is (:basis_points, :rate(_)) | (:amount("", 0), :rate(:basis_points(_)))
+}
+
+// How many of a rate's own units make a percentage point.
+spec fn per_point(rate: Rate) -> Int {
+  if rate is :percent { 1 } else { 100 }
+}
+
+fn in_points(rate: Rate, value: Fraction) -> Fraction {
+  if rate is :percent { value } else { value.shifted(-2) }
+}
+
+fn in_basis_points(rate: Rate, value: Fraction) -> Fraction {
+  if rate is :percent { value.shifted(2) } else { value }
+}
+
 // Puts a figure from a table in a sentence's notation.
 pub fn level_in(notation: Notation, unit: Unit, value: Fraction) -> Fraction? {
-  // A rate's figure is only ever a percent, and an amount's never is.
-  claim if unit is :rate {
-    result == if notation is :percent { some(value) } else { none }
+  // A rate's figure is only ever in percent or in basis points, and an amount's never is.
+  claim if unit is :rate(_) {
+    (result is not none) == (notation is :percent or is_in_basis_points(notation, unit))
+  }
+
+  claim if unit is :rate(rate) and result is some(level) {
+    is_ratio(
+      level,
+      value.top.value() * (if notation is :percent { 1 } else { 100 }),
+      value.bottom.value() * per_point(rate),
+    )
   }
 
   claim if unit is :amount(_, _) { (result is not none) == is_same_kind(notation, unit) }
@@ -129,8 +155,12 @@ pub fn level_in(notation: Notation, unit: Unit, value: Fraction) -> Fraction? {
     is_same_amount(level, notation, value.top.value(), value.bottom.value(), unit)
   }
 
-  if unit is :rate and notation is :percent { return value }
-  amount_in(notation, unit, value)
+  match (notation, unit) {
+    (:percent, :rate(rate)) => in_points(rate, value)
+    (:basis_points, :rate(rate)) => in_basis_points(rate, value)
+    (:amount("", 0), :rate(:basis_points(_))) => value
+    else => amount_in(notation, unit, value)
+  }
 }
 
 // The distance between two figures, times both their bottoms.
@@ -150,20 +180,31 @@ pub fn change_in(notation: Notation, unit: Unit, now: Fraction, base: Fraction) 
   }
 
   // Points are always a plain difference, and only a rate has percentage or basis points.
-  claim if notation is :percentage_points | :basis_points { succeeds == (unit is :rate) }
-  claim if unit is :rate and notation is :percentage_points | :amount("points", 0) {
-    succeeds and is_ratio(result, scaled_gap(now, base), now.bottom.value() * base.bottom.value())
+  claim if notation is :percentage_points | :basis_points { succeeds == (unit is :rate(_)) }
+  claim if unit is :rate(rate) and notation is :percentage_points | :amount("points", 0) {
+    succeeds
+      and is_ratio(
+        result,
+        scaled_gap(now, base),
+        now.bottom.value() * base.bottom.value() * per_point(rate),
+      )
   }
 
-  claim if unit is :rate and notation is :basis_points {
+  claim if unit is :rate(rate) and is_in_basis_points(notation, unit) {
     succeeds
-      and is_ratio(result, 100 * scaled_gap(now, base), now.bottom.value() * base.bottom.value())
+      and is_ratio(
+        result,
+        100 * scaled_gap(now, base),
+        now.bottom.value() * base.bottom.value() * per_point(rate),
+      )
   }
 
   // An amount is a plain difference too, at the sentence's scale.
   claim if notation is :amount(_, _) {
     succeeds
-      == (is_same_kind(notation, unit) or (unit is :rate and notation is :amount("points", 0)))
+      == (is_same_kind(notation, unit)
+        or is_in_basis_points(notation, unit)
+        or (unit is :rate(_) and notation is :amount("points", 0)))
   }
 
   claim if succeeds and is_same_kind(notation, unit) {
@@ -179,8 +220,9 @@ pub fn change_in(notation: Notation, unit: Unit, now: Fraction, base: Fraction) 
   gap = now.minus(base).abs()
   match (notation, unit) {
     (:percent, _) => gap.percent_of(base) else fail Mismatch.no_base
-    (:percentage_points | :amount("points", 0), :rate) => gap
-    (:basis_points, :rate) => gap.shifted(2)
+    (:percentage_points | :amount("points", 0), :rate(rate)) => in_points(rate, gap)
+    (:basis_points, :rate(rate)) => in_basis_points(rate, gap)
+    (:amount("", 0), :rate(:basis_points(_))) => gap
     (:percentage_points | :basis_points, :amount(_, _)) => fail Mismatch.not_a_rate
     (:amount(_, _), _) => amount_in(notation, unit, gap) else fail Mismatch.other_unit
   }

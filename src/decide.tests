@@ -18,10 +18,10 @@ test "an equal figure meets a target, and doesn't beat it" {
 }
 
 test "from 20% to 22% is 10 percent, 2 points or 200 basis points" {
-  expect change(:percent, :rate, "20", "22") == "10.0"
-  expect change(:percentage_points, :rate, "20", "22") == "2.0"
-  expect change(:amount("points", 0), :rate, "20", "22") == "2.0"
-  expect change(:basis_points, :rate, "20", "22") == "200.0"
+  expect change(:percent, :rate(:percent), "20", "22") == "10.0"
+  expect change(:percentage_points, :rate(:percent), "20", "22") == "2.0"
+  expect change(:amount("points", 0), :rate(:percent), "20", "22") == "2.0"
+  expect change(:basis_points, :rate(:percent), "20", "22") == "200.0"
 }
 
 test "an amount is converted between scales, but not between units" {

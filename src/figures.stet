@@ -160,7 +160,8 @@ fn parse_number(written: Str, unit: Unit) -> Printed? {
   labels: List<Text> = if unit is :amount(label, _) { [label] } else { [] }
   (quantity, size) = try units.quantity_at(inner, labels)
   is_in_unit = match (quantity.notation, unit) {
-    (:percent, :rate) | (:amount("", 0), _) => true
+    (:percent, :rate(:percent)) | (:basis_points, :rate(:basis_points(_))) | (:amount("", 0), _) =>
+      true
     (:amount(label, scale), :amount(unit_label, unit_scale)) => (label.is_empty()
         or units.is_same_label(label, unit_label))
       and (scale == 0 or scale == unit_scale)

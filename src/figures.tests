@@ -97,3 +97,13 @@ test "no month with FY is a column, however it's written, and other periods with
       is not none
   }
 }
+
+test "a rate's cell can't be in the other unit for rates" {
+  (unit, cell) = each(("bps", "1.25%"), ("%", "125bps"))
+  spread = glossary.parse("measure,unit,better\nSpread,{unit},higher")
+  var figures = Figures.new()
+  expect figures.add_table("t.csv", "measure,2026\nSpread,{cell}", spread) fails sheets.Mistake {
+    row: 2,
+    ..,
+  }
+}

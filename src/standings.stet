@@ -262,7 +262,7 @@ fn judge_growth_ranking(
 
   values = values_of(cells) else return Finding.missing(cells)
   if subjects.size == 1 { return Finding.unchecked(no_peers, cells) }
-  if subject.measure.unit is :rate {
+  if subject.measure.unit is :rate(_) {
     return Finding.unchecked("a rate's growth could be in percent or in points", cells)
   }
 

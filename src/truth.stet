@@ -87,7 +87,7 @@ pub spec fn of_comparison(subject: Subject, comparison: Comparison, tables: Figu
   Extent { bound, quantity } = comparison.extent else return :confirmed
 
   unit = subject.measure.unit
-  if quantity.notation is :percentage_points | :basis_points and unit is not :rate {
+  if quantity.notation is :percentage_points | :basis_points and unit is not :rate(_) {
     return :unsupported
   }
 
@@ -242,7 +242,7 @@ pub spec fn of_growth_ranking(
   reference: Reference,
   tables: Figures,
 ) -> Verdict {
-  if subject.measure.unit is :rate { return :unchecked }
+  if subject.measure.unit is :rate(_) { return :unchecked }
   own = growth(subject, reference, tables) else return :unchecked
   verdict = of_scores(subject, place, own, peer_growths(subject, reference, tables))
 

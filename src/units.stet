@@ -3,9 +3,12 @@ import ./exact { Printed }
 import ./tokens
 
 // A label is a currency's symbol, a word such as "days", or empty. A scale is a power of ten.
-pub type Unit = rate | amount(label: Text, scale: Scale)
+pub type Unit = rate(Rate) | amount(label: Text, scale: Scale)
 pub type Notation = percent | percentage_points | basis_points | amount(label: Text, scale: Scale)
 pub type Scale = Int where 0 <= it <= 9
+
+// What a rate's cells are in. The label is the glossary's, such as "bps".
+pub type Rate = percent | basis_points(label: Text)
 
 // `has_minus` tells -0.0% from 0.0%, which have the same number.
 pub data Quantity { number: Printed, notation: Notation, has_minus: Bool = false }
@@ -37,11 +40,13 @@ table currency_of(word: Str) -> Str? {
 pub fn is_currency(label: Str) -> Bool { currency_of(label) is not none }
 pub fn is_same_label(a: Str, b: Str) -> Bool { a.trim_suffix("s") == b.trim_suffix("s") }
 
-// Reads a glossary's unit, such as %, £m, $000, days, "thousand tonnes" or count.
+// Reads a glossary's unit, such as %, bps, £m, $000, days, "thousand tonnes" or count.
 pub fn Unit.parse(text: Str) -> Unit? {
   words = tokens.words(text)
   match proportion_at(words) {
-    some((:percent, size)) if size == words.size => return :rate
+    some((:percent, size)) if size == words.size => return :rate(:percent)
+    some((:basis_points, size)) if size == words.size =>
+      return :rate(:basis_points(words.join(" ")))
     some((:amount(points, _), size)) if size == words.size => return :amount(points, 0)
     else => {}
   }
@@ -63,7 +68,12 @@ pub fn Unit.parse(text: Str) -> Unit? {
 }
 
 pub fn Unit.show(self, number: Printed) -> Text {
-  :amount(label, scale) = self else return "{number}%"
+  (label, scale) = match self {
+    :rate(:percent) => return "{number}%"
+    :rate(:basis_points(word)) => return "{number} {word}"
+    :amount(word, power) => (word, power)
+  }
+
   suffix = match scale {
     3 => "k"
     6 => "m"

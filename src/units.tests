@@ -25,6 +25,7 @@ test "an amount has a label and a scale" {
 
 test "a figure is shown in its unit" {
   expect shown("%", "4.0") == "4.0%"
+  expect shown("BPS", "-4") == "-4 bps" and shown("bp", "4") == "4 bp"
   expect shown("£m", "-4.0") == "-£4.0m"
   expect shown(each("$000", "$'000", "USD thousands"), "1200") == "$1,200k"
   expect shown("€bn", "1.2") == "€1.2bn"
@@ -37,13 +38,27 @@ test "a measure in \"pts\" is in the unit of a sentence's \"3 pts\"" {
   expect Unit.parse("pts") == Unit.amount("points", 0)
 }
 
-test "a figure can be written in any unit that a glossary gives, apart from a rate's differences" {
-  word =
-    each("%", "percent", "per cent", "points", "point", "pts", "pt", "days", "GBP", "euros", "k")
+test "a figure can be written in any unit that a glossary gives, apart from percentage points" {
+  word = each(
+    "%",
+    "percent",
+    "per cent",
+    "bps",
+    "bp",
+    "basis points",
+    "points",
+    "point",
+    "pts",
+    "pt",
+    "days",
+    "GBP",
+    "euros",
+    "k",
+  )
   unit = Unit.parse(word) else panic("a unit")
   (found, _) = quantity_at(tokens.words("3 {word}"), ["days"]) else panic("a quantity")
   expect match (found.notation, unit) {
-    (:percent, :rate) => true
+    (:percent, :rate(:percent)) | (:basis_points, :rate(:basis_points(_))) => true
     (:amount(label, scale), :amount(own_label, own_scale)) =>
       is_same_label(label, own_label) and scale == own_scale
     else => false

@@ -6,13 +6,14 @@ import ./units { Notation, Unit }
 
 pub fn series_name(subject: Subject) -> Text { "{subject.measure.name} ({subject.division})" }
 
-// A change in a rate is given both ways, so that the reader can see which the writer meant.
+// A change in a percentage is given both ways, so that the reader can see which the writer meant.
 fn change_size(unit: Unit, now: Printed, base: Printed) -> Text {
   gap = now.value().minus(base.value()).abs()
   difference = gap.rounded(max(now.places, base.places))
-  size = if unit is :rate { "{difference} percentage points" } else { unit.show(difference) }
+  is_percent = unit is :rate(:percent)
+  size = if is_percent { "{difference} percentage points" } else { unit.show(difference) }
   percent = gap.percent_of(base.value()) else return size
-  "{size} ({percent.rounded(1)}%{if unit is :rate { " in relative terms" } else { "" }})"
+  "{size} ({percent.rounded(1)}%{if is_percent { " in relative terms" } else { "" }})"
 }
 
 pub fn movement(subject: Subject, reference: Reference, now: Printed, base: Printed) -> Text {
