@@ -70,13 +70,14 @@ Once the tables are loaded and a claim has been read, its verdict is proved for 
 
 - **Unchecked.** A claim of any kind is unchecked if a cell that it needs is missing, or if it was found unclear or in doubt. So is one that says "improved", "ahead of", "best" or their like where the glossary says `neither`. Otherwise those words follow the glossary.
 - **Numbers.** A number passes as exact only if the figure rounds to it at the places printed. "More than", "at least" and "less than" are compared without rounding. Amounts are converted exactly between scales such as £k and £m, and rates between percent and basis points.
+- **Rates.** A number with a unit is as true of a figure, or of the size of a change, whether the rate is kept in percent or in basis points.
 - **Plain figures** ("was £5m") are true or false of their one cell, and unchecked in another unit.
 - **Comparisons** are true if their two cells bear out the direction and the size. A size in percent is a share of the base, and in points it's a plain difference. Percentage points of anything but a rate are unsupported. If the direction is right, a size in another unit, or a percent of zero or a loss, is unchecked. No other cell affects a gap to a target.
 - **A size with a minus sign** is confirmed only of a figure that fell by that much, and never of one that rose or stayed level. It's unchecked beside the words that can be read two ways.
 - **Streaks** are true if every step holds. A "third straight" is false of a fourth, and unchecked if its three steps hold and the one before is missing.
 - **Records and rankings** are true if the figure has just that place, with no tie. "Highest since Q1" beats each period after Q1, and not Q1 itself, and if it's confirmed, it beats at least one earlier figure. "Second highest since" is unchecked. A confirmed all-time record beats every earlier figure that was loaded for its measure, division and length of period. A confirmed first place by a figure beats every other division's. A ranking with no other division is unchecked.
 - **Rankings by growth** go by percent change, and are false of a division that didn't grow. They're unchecked for a rate, or if any base is zero or a loss.
-- **The cells** are those of the claim's measure, division, periods and kind of target. Once a clause's words have been recognized, a clear claim keeps their size, direction and kind of target, and "last year", "Q1" and "two years" come to the right periods.
+- **The cells** are those of the claim's measure, division, periods and kind of target. Once a clause's words have been recognized, a clear claim keeps their size, direction and kind of target, and "last year", "Q1" and "two years" come to the right periods. A month with FY, once it's recognized in a clause, is never that period.
 - **The list.** A sentence is confirmed only if all its claims are. Every other sentence that was judged is printed, with each claim that isn't confirmed and its cells, and the exit code follows the verdicts. An unsupported claim's cells are all there, except that a record may leave out figures that it beats.
 
 The proofs cover runs that finish, and don't rule out a crash. Whenever a claim is confirmed or unsupported, it's also checked at run time that none of the cells shown is missing.

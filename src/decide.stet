@@ -1,4 +1,6 @@
 // The decisions behind every verdict, as pure functions on exact numbers.
+part proofs/rates
+
 import big
 import ./exact { Fraction, Printed, is_less, is_ratio, prints_as }
 import ./glossary { Better }
