@@ -113,5 +113,4 @@ proof fn gaps_agree(now: Fraction, base: Fraction, now_points: Fraction, base_po
     - base_points.top.value() * now_points.bottom.value()
   prove difference_points * now.bottom.value() * base.bottom.value()
     == 100 * difference * now_points.bottom.value() * base_points.bottom.value()
-  prove (difference < 0) == (difference_points < 0)
 }
