@@ -75,7 +75,7 @@ fn review_block(
     if not claims.is_empty() { reviews.push(Review { sentence, claims }) }
 
     // A later label counts after a first, which would otherwise cover that one's sentences.
-    if (is_labeled or (index == 0 and block.kind is not :heading(_)))
+    if (index == 0 or is_labeled)
         and document.bold_label(block.sentences[index..]) is some(label)
         and not reading.has_claims(label, known.words(label)) {
       outline.enter(sections.item_level(block.indent), label, known.words(label))
@@ -83,7 +83,10 @@ fn review_block(
     }
   }
 
-  if block.kind is :paragraph { outline.close(sections.item_level(block.indent)) }
+  if is_labeled and block.kind is not :list_item {
+    outline.close(sections.item_level(block.indent))
+  }
+
   reviews
 }
 

@@ -2116,6 +2116,11 @@ test "a label covers the items inside its own, and gives way to a later label" {
   expect divisions_judged("{opening} Sales rose.") == [expected]
 }
 
+test "a label covers the rest of a line that's short enough to be a heading" {
+  expect divisions_judged("Board report\n\n**Asia.** Sales rose\n\nCosts fell.")
+    == [asia_doubt, "Group"]
+}
+
 test "a label with a colon is a part of its own sentence" {
   sentence =
     "**{each("Revenue", "Asia", "Retail", "Outlook", "Q2")}:** {each("up", "sales up")} 4.5%."
