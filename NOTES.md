@@ -1,11 +1,7 @@
 # Notes
 
 ## Open questions
-In each of the first five, a claim can be confirmed from cells that its writer didn't mean.
-- **Should a heading that the checker can't place leave more unchecked?** Today "Sales rose 4.5%" is the group's under a long heading or one with a claim ("Europe, Middle East and North Africa", "Asia is behind"), and under a title such as "Outlook". Leaving these unchecked would do the same under most headlines.
-- **Does the Q1 in "revenue rose thanks to pricing in Q1" date the rise?** No, the explanation is ignored, and the rise is the reported period's. It could be unchecked instead.
-- **Is the £12.4m in "at £12.4m below budget by £0.6m" unclear too?** No, it's the figure, since rule 10 gives "to £52m up on budget by 4%" the verdict of "to £52m up 4% on budget". That rule is only about targets, so "at £12.4m below Q2 by £0.2m" is unchecked.
-- **Do "ended at", "finished at" and "came to" count as "at" and "to"?** Yes, before a comparison. So "ended at £0.6m below budget" is unchecked, though "came in £0.6m below budget" gives the gap.
+- **Is a month under a heading such as "FY26" a month with FY?** Not today. "In December" there is December 2026, which is the wrong one if the year starts in April. It could be unchecked instead.
 
 ## Rules that must always hold
 1. A claim is confirmed only if the figures bear it out, and a sentence only if all its claims are.
@@ -43,6 +39,8 @@ In each of the first five, a claim can be confirmed from cells that its writer d
 - "Higher than budget", "better than budget" and "up on budget" take a gap as "above budget" does. "Exceeding", "beating", "missing", "meeting" and "in line with" take none before them, and nor do "beat" and "flat". So "was £51m beating budget" gives the figure.
 - A bound is unchecked if it could be on the figure or on a difference, as in "under £5m short of budget", "under £5m short of Q2" and "under 5% lower".
 - A number after "to" or "at" is unchecked before "lower" or "down" even if no period is named. With an adverb between, as in "at £12.4m well below budget", it's the figure.
+- "Ended at", "finished at" and "came to" count as "at" and "to" before a comparison, so "ended at £0.6m below budget" is unchecked.
+- By rule 10, the £12.4m in "at £12.4m below budget by £0.6m" is the figure. That rule is only about targets, so "at £12.4m below Q2 by £0.2m" is unchecked.
 - "Growth above 5%", "the rise exceeded 5%" and "a fall of under 5%" bound the change. "A rise above 5%" and "fell under 5%" bound the figure.
 - "5% higher in Q3 than budget" and "up 5% in Q3 on budget" are unchecked, since other words part the size from its target. So are "up 5% in Q3 against a budget of £5m" and "a 5% increase against the budget of £5m", unless a comma, a figure or an earlier period comes between.
 - A comparison doesn't follow a size directly if an adverb comes between, so "grew 4.5% well ahead of budget" claims growth of 4.5%.
@@ -83,7 +81,7 @@ In each of the first five, a claim can be confirmed from cells that its writer d
 - A word such as "not", "expect" or "like-for-like" leaves its whole sentence unchecked, or in a heading its whole section.
 - Under a heading such as "Against budget", a change is unchecked unless it names a target or an earlier period. A heading such as "Budget" or "Forecast" leaves its whole section unchecked, since the figures may be that target's.
 - Under a short heading that may be a division that the tables lack, such as "Asia", a sentence has to name its division.
-- An explanation, such as "driven by pricing", is ignored unless it makes a claim of its own.
+- An explanation, such as "driven by pricing", is ignored unless it makes a claim of its own. So the Q1 in "revenue rose thanks to pricing in Q1" doesn't date the rise.
 - A line of up to four words with no closing punctuation is a heading, and a paragraph that ends in a colon is one for what follows. The title sets only a division, and only if it begins with one. Under a title such as "Retail and Online", a sentence has to name its division.
 - A plain heading that names no division leaves a numbered heading's division in doubt too, until the next number, and a colon's, as far as that would have reached. Its own claim shares the doubt. Under a heading with # or an underline, it keeps that heading's division.
 - A numbered heading is a part of the plain one above it, so it doesn't end the doubt about that one's division.

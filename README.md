@@ -31,6 +31,16 @@ A plain heading is a line of up to four words with no #, underline or number. Af
 
 A bold label that opens a paragraph or a list's item, such as `**Asia.**` or `**Retail**:`, is a heading for the rest of it, and for no later paragraph. It has up to four words, makes no claim, and ends in a full stop or a colon. One with a colon is still part of its own sentence, so `**Revenue:** up 4.5%` is checked.
 
+These headings can still leave a sentence with the wrong division or period, unless it names its own:
+
+- **One that the checker can't place** changes nothing: a long one ("Europe, Middle East and North Africa"), one that says or asks something ("Asia is behind", "What about Asia?"), or an everyday word that's also the name of a division that the tables lack ("Operations").
+- **The title** sets only a division, and only if it begins with one that the tables have. "Acme Retail", "Asia", "Q2 2026" and "Outlook" set nothing.
+- **A line of more than four words** with no #, underline or number never sets a division or a period, and never ends a period. It leaves a division certain if that came from a heading that isn't plain, or if the line has a claim, ends in punctuation or runs straight on into the text below.
+- **A plain heading** ends the period of a plain or numbered one before it. After "Q2 2026" or "Outlook", "Highlights" is about the reported period.
+- **A lesser heading** keeps the division and period of a greater one, as "Summary" does under "## Retail", and "1. Summary" does under "Retail".
+- **A label** doesn't reach a later paragraph, or a list below its paragraph, so `**Asia.**` alone covers nothing. Nor does an item cover a paragraph that's indented under it. Words in italics, or in bold in the middle of a paragraph, aren't a label.
+- **A year with FY** gives a month below it that calendar year, so "in December" under "FY26" is December 2026.
+
 ## The phrases
 src/vocabulary.stet has every word. A claim with a word that the checker can't place, as in "underlying revenue rose" or "revenue rose in Asia", is unchecked.
 
@@ -70,21 +80,22 @@ Once the tables are loaded and a claim has been read, its verdict is proved for 
 
 - **Unchecked.** A claim of any kind is unchecked if a cell that it needs is missing, or if it was found unclear or in doubt. So is one that says "improved", "ahead of", "best" or their like where the glossary says `neither`. Otherwise those words follow the glossary.
 - **Numbers.** A number passes as exact only if the figure rounds to it at the places printed. "More than", "at least" and "less than" are compared without rounding. Amounts are converted exactly between scales such as £k and £m, and rates between percent and basis points.
-- **Rates.** A number with a unit is as true of a figure, or of the size of a change, whether the rate is kept in percent or in basis points.
+- **Rates.** A figure or the size of a change, if it's written with a unit, passes or fails alike whether the rate is kept in percent or in basis points.
 - **Plain figures** ("was £5m") are true or false of their one cell, and unchecked in another unit.
 - **Comparisons** are true if their two cells bear out the direction and the size. A size in percent is a share of the base, and in points it's a plain difference. Percentage points of anything but a rate are unsupported. If the direction is right, a size in another unit, or a percent of zero or a loss, is unchecked. No other cell affects a gap to a target.
 - **A size with a minus sign** is confirmed only of a figure that fell by that much, and never of one that rose or stayed level. It's unchecked beside the words that can be read two ways.
 - **Streaks** are true if every step holds. A "third straight" is false of a fourth, and unchecked if its three steps hold and the one before is missing.
 - **Records and rankings** are true if the figure has just that place, with no tie. "Highest since Q1" beats each period after Q1, and not Q1 itself, and if it's confirmed, it beats at least one earlier figure. "Second highest since" is unchecked. A confirmed all-time record beats every earlier figure that was loaded for its measure, division and length of period. A confirmed first place by a figure beats every other division's. A ranking with no other division is unchecked.
 - **Rankings by growth** go by percent change, and are false of a division that didn't grow. They're unchecked for a rate, or if any base is zero or a loss.
-- **The cells** are those of the claim's measure, division, periods and kind of target. Once a clause's words have been recognized, a clear claim keeps their size, direction and kind of target, and "last year", "Q1" and "two years" come to the right periods. A month with FY, once it's recognized in a clause, is never that period.
+- **The cells** are those of the claim's measure, division, periods and kind of target. Once a clause's words have been recognized, a clear claim keeps their size, direction and kind of target, and "last year", "Q1" and "two years" come to the right periods. Its clause never dates it by a month with FY, and it's never compared with one.
 - **The list.** A sentence is confirmed only if all its claims are. Every other sentence that was judged is printed, with each claim that isn't confirmed and its cells, and the exit code follows the verdicts. An unsupported claim's cells are all there, except that a record may leave out figures that it beats.
 
 The proofs cover runs that finish, and don't rule out a crash. Whenever a claim is confirmed or unsupported, it's also checked at run time that none of the cells shown is missing.
 
 ### Only tested
 - Reading the English: finding the sentences, their claims and their minus signs, what each word means, whether a size is a change, a figure or a gap to a target, which clause or heading a name applies to, and when that's in doubt. So rules 7, 10, 11 and 13 in NOTES.md are only tested, and so is recognizing the wordings of rules 3, 8 and 9. A claim in words that the checker has never met may not be noticed at all.
-- Reading the files and the options, whether two units' labels are the same, and handing each claim that was read to the judge.
+- Recognizing a month with FY, refusing one in a table or an option, and the doubt that one leaves in a heading or a paragraph.
+- Reading the files and the options, which unit a glossary's words name, whether two units' labels are the same, and handing each claim that was read to the judge.
 - The words that say what the cells show, how a figure or a period is written, printing a line that has control characters, and laying the cells out in columns.
 
 NOTES.md has the finer rules and the open questions.
