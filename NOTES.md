@@ -1,7 +1,8 @@
 # Notes
 
 ## Open questions
-- **Is a month under a heading such as "FY26" a month with FY?** Not today. "In December" there is December 2026, which is the wrong one if the year starts in April. It could be unchecked instead.
+- **Should a sentence borrow the earlier period that the one before compares with?** Not today. After "Revenue was £104.5m against £96.0m last year", "It was up 8.9%" is unchecked. A further clause would be confirmed, but rule 15 forbids that, since "Revenue was up 8.9%" is measured from the quarter before.
+- **Should a measure reach through a subheading?** Not today, since only the nearest heading lends one. Under "Revenue" and then "Retail", "Up 2.0%" is unchecked.
 
 ## Rules that must always hold
 1. A claim is confirmed only if the figures bear it out, and a sentence only if all its claims are.
@@ -18,6 +19,9 @@
 12. A confirmed "highest since" or "lowest since" always beats at least one earlier figure.
 13. Adding a plain subheading such as "Highlights" under a division's heading never gets that division's sentences confirmed from the group.
 14. A number with a unit gets the same verdict whether its rate is kept in percent or in basis points.
+15. A sentence that borrows its measure is confirmed only if it would be with its measure, division and period written out.
+16. A claim about several divisions is confirmed only if each one's own figures bear it out.
+17. An unsupported claim stays unsupported when "again", "remain" or "continued to" qualifies it.
 
 ## Other rules
 ### Numbers
@@ -66,14 +70,43 @@
 - "The highest order intake since Q1" isn't noticed if the glossary lacks that measure, since the span doesn't come next.
 - A shortfall with no measure, target, period or amount, as in "hiring has fallen behind schedule", isn't noticed, just as "was behind schedule" isn't.
 - "Growth", "an increase" and "of £5m" are claims even with no measure, so "our growth strategy" and "a donation of £5,000" are listed.
+- "There were five injuries" is a plain figure. "There" has no place after the measure, as in "sales there were £5m", or if the number may be a size, as in "there was a £5m revenue increase".
+- "Our 4.5% target" is "our target of 4.5%". A year isn't such an amount, as in "the 2026 budget", and "our 45-day target" is one only after a comparison.
+- "Ahead of budget on revenue" is about revenue. "On strong sales", "on revenue growth" and "on revenue of £5m" may give a cause, and are unchecked.
+- "Broadly" before "flat", "unchanged" or "in line with" leaves only that claim unchecked.
+
+### Words about the period before
+- "Remain" in any form, "again" and "continued to" leave their claim to be checked without them. Each also claims that the same held in the period before, whatever the size of the change or gap. A figure has to hold as written, so "remains at 4.6%" says that it was 4.6%.
+- If that period refutes it, "again" is unchecked, and the others are unsupported.
+- The extra claim is unchecked beside a record, a comparison with a named period or one "since" a period. There is none beside a streak, "flat", "unchanged" or "held steady". It shares any doubt about its claim.
+- "Continues to", "continue to", "once again" and "yet again" count too.
+- Each qualifies one claim in its own clause. For "remain" and "continued to" that's the next. "Again" prefers a change or a comparison beside it, so "rose again to £5m" repeats the rise, and "rose to £5m again" the figure.
+- "Remained strong" and "the remaining sales" qualify no claim, and leave their clause unchecked.
+
+### Several divisions
+- "All divisions", "all three divisions", "every division" and "each division" make a claim of every division in the tables, without the group. Names with "both", "each" or "all" make it of those named. Names without such a word, or with the group among them, are unchecked.
+- Each division gets a line, in the tables' order. The lines for a word such as "again" follow all those of its claim.
+- The claim is unchecked, on one line, if it has a figure or a size, if its clause says "total" or "overall", if the count is wrong, or if the tables have no divisions. In "rose to £5m in all divisions", the rise is still checked of each.
+- Later clauses share the divisions, as they would share one. "All divisions" doesn't turn its paragraph away from the group, and as a heading it's one that the tables may lack.
+
+### A borrowed measure
+- A sentence that opens with "It", "This", "That" or "They" and names no measure is a further clause of the one just before, in the same paragraph or item. It's listed by itself, and never changes the earlier verdict.
+- The earlier sentence needs claims, all read without doubt and about one measure, division and period. The extra claim of a word such as "again" doesn't count. As with a clause, nothing is handed on after an explanation, or after "revenue growth was 5%".
+- By rule 15, a change is unchecked if only the earlier sentence says what it's compared with, unless that's what it would be compared with anyway.
+- A sentence that opens a paragraph or item, or comes straight after a bold label, takes the measure of its nearest heading or label if it names none and that names just one. A longer line that stands alone ends this, since it may be the nearest heading.
+- The title lends a measure only if it has no other word but a division before it.
+- A heading's measure is in doubt beside an unknown word or an explanation, as in "Deferred revenue" or "Profit rose thanks to:". Under one such as "Revenue growth", a record could be the growth's, and is unchecked.
+- A ranking of divisions never borrows a measure, nor does a clause with a word that the checker can't place.
 
 ### What a sentence is about
-- The measure has to be named in the sentence. The division and period come from the sentence, then its headings, and then are the group and `--period`.
+- The measure has to be named in the sentence, or borrowed. The division and period come from the sentence, then its headings, and then are the group and `--period`.
+- "Now" names `--period`, whatever the heading or the clause before says. A heading such as "Outlook" still leaves its claim in doubt.
 - A change that doesn't say what it's compared with, as in "rose 5%", is from the period before, unless the command is told to use the year before.
 - A target's amount, or a comparison with one, leaves its measure's later sizes unchecked in every division and period that the sentence speaks of. "Doubled" and "halved" count as verbs with a size, and "went up" and "edged higher" are verbs too.
 - After either of those, a figure that follows a change, as in "up 4.5% from £100.0m", says what it's compared with. A heading such as "Year on year" doesn't, and nor does `--against year`.
 - A period without a year is the latest one that has ended by its section's period, so under the heading "Q2 2026", "in Q3" is Q3 2025. FY26 and 2026 are the same label. "Last year" is the same period a year earlier.
 - A month with FY covers the claims that it would date or be compared with, in its clause and in the rest of its paragraph. As a heading's period, it leaves the whole section unchecked. In the title or an explanation it's ignored, as any period is.
+- A month with no year counts as a month with FY anywhere under a heading that has FY, even in a subheading. The title isn't such a heading.
 - "For a second quarter", "a Q3 record" and "the third straight Q3" don't name one period, and are unchecked.
 - A sentence that names no division or period is unchecked if its paragraph or list has turned to another one. A claim with no measure can turn it too, as "it was our best year" does, and so can "last quarter" or "last year" if nothing is compared with it.
 - "The division" and "the segment" are never the group, so they're unchecked unless the sentence or a heading names one. "Retail's largest segment" is a part of Retail, and is unchecked.
