@@ -69,8 +69,9 @@ fn review_block(
 ) -> List<Review> {
   var reviews = List<Review>(), is_labeled = false
   for index, sentence in block.sentences {
-    words = known.words(sentence.text)
-    claims = reading.read_sentence(sentence.text, words, outline.setting(), edit topic)
+    setting = outline.setting()
+    words = setting.dated(known.words(sentence.text))
+    claims = reading.read_sentence(sentence.text, words, setting, edit topic)
       .map(each => Checked { words: each.words, finding: check(each.meaning, tables) })
     if not claims.is_empty() { reviews.push(Review { sentence, claims }) }
 

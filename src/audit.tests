@@ -2260,3 +2260,21 @@ test "a rate's figure and its change are true in basis points only at 100 to the
   expect spread_verdicts(report, "%", [decimal(before, 2), decimal(now, 2)])
     == with_units + List.filled(4, Verdict.unchecked)
 }
+
+test "a month with no year is unchecked under a heading with FY" {
+  heading = each("## FY26\n\n", "## H2 FY 2026\n\n", "## FY26\n\n### Highlights\n\n")
+  (form, month, year) = each(
+    ("Revenue rose 20% in @.", "January", 2026),
+    ("In January 2026, revenue rose 20% on @.", "December", 2025),
+    ("#### @\n\nRevenue rose 20%.", "January", 2026),
+  )
+
+  report = "{heading}{form}\n\n## Results\n\nRevenue rose 20% in January."
+  expect monthly_verdicts(report.replace("@", month)) == [:unchecked, :confirmed]
+  expect monthly_verdicts(report.replace("@", "{month} {year}")) == [:confirmed, :confirmed]
+}
+
+test "FY in the title, or above a quarter, leaves no doubt" {
+  expect monthly_verdicts("# Report for FY26\n\nRevenue rose 20% in January.") == [:confirmed]
+  expect verdicts("## FY26\n\nRevenue rose 4.5% in Q3.") == [:confirmed]
+}

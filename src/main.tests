@@ -912,3 +912,22 @@ test "a measure in basis points is printed in them" with scenarios {
     }
   })
 }
+
+test "a month under a heading with FY needs its year" with scenarios {
+  report = "# Board report\n\n## FY26\n\nRevenue rose 20% in December.\n\n"
+    + "Revenue rose 20% in December 2026.\n"
+  with_report(report, () => {
+    write_file("t.csv", "measure,Nov 2026,Dec 2026\nRevenue,10.0,12.0\n")
+    expect run_command("r.md -g g.csv -t t.csv -p 'Dec 2026'") == CommandResult {
+      exit_code: 3,
+      stdout: """
+        r.md:5: UNCHECKED
+          Revenue rose 20% in December.
+          - "rose 20%" is unchecked: a month with FY could be in either of two calendar years.
+
+        2 sentences with claims: 0 unsupported, 1 unchecked, 1 confirmed.
+
+        """,
+    }
+  })
+}

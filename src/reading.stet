@@ -18,10 +18,23 @@ pub data Setting {
   period: Period,
   baseline: Baseline,
   since: Baseline? = none,
-  rival_division: Text? = none,   // A heading's, whose section may not have ended.
-  unclear_heading: Text? = none,  // Puts every claim in doubt.
-  unknown_heading: Text? = none,  // May name a division that the tables lack.
-  target_heading: Text? = none,   // Compares with a target, as any change below it may.
+  rival_division: Text? = none,     // A heading's, whose section may not have ended.
+  unclear_heading: Text? = none,    // Puts every claim in doubt.
+  unknown_heading: Text? = none,    // May name a division that the tables lack.
+  target_heading: Text? = none,     // Compares with a target, as any change below it may.
+  is_financial_year: Bool = false,  // A heading has FY.
+}
+
+// Under "FY26", "December" is no clearer than "December FY26".
+pub fn Setting.dated(self, take words: List<Word>) -> List<Word> {
+  if not @is_financial_year { return words }
+  for edit word in words {
+    if word.term is :period(name) and name.length is :month and name.year is none {
+      word.term = :period(periods.Name { ..name, is_financial_month: true })
+    }
+  }
+
+  words
 }
 
 // A doubtful claim keeps its likeliest reading, so that its cells can still be shown.

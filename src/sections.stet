@@ -81,7 +81,8 @@ pub fn Outline.enter(edit self, level: Int, heading: Str, words: [Word]) {
 }
 
 // What applies below a heading, where `outer` would apply without it.
-fn below(heading: Str, words: [Word], outer: Setting) -> Setting {
+fn below(heading: Str, written: [Word], outer: Setting) -> Setting {
+  words = outer.dated(written)
   named = phrases.parse(heading, words).named
   period = named.period?.resolve(outer.period) else outer.period
   Setting {
@@ -89,6 +90,7 @@ fn below(heading: Str, words: [Word], outer: Setting) -> Setting {
     period,
     baseline: named.baseline else outer.baseline,
     since: named.since else outer.since,
+    is_financial_year: outer.is_financial_year or tokens.words(heading).has("fy"),
     unknown_heading: if may_name_a_division(heading, words) {
       heading
     } else if named.division is none {
