@@ -2278,3 +2278,49 @@ test "FY in the title, or above a quarter, leaves no doubt" {
   expect monthly_verdicts("# Report for FY26\n\nRevenue rose 20% in January.") == [:confirmed]
   expect verdicts("## FY26\n\nRevenue rose 4.5% in Q3.") == [:confirmed]
 }
+
+// Each claim's words and verdict, in the report's last sentence.
+fn last_claims(report: Str, table: Str = samples.table_text) -> Text {
+  review = reviews(report, table).last() else return ""
+  review.claims.map(each => "{each.words}: {each.finding.verdict}").join("; ")
+}
+
+test "a number after \"there were\" is a plain figure" {
+  form = each(
+    "There were # debtor days.",
+    "In Q3, there are about # debtor days.",
+    "There is a # headcount.",
+    "There was £#m of revenue in the quarter.",
+  )
+
+  table = "measure,Q3 2026\nDebtor days,42\nHeadcount,42\nRevenue,42"
+  expect verdicts(form.replace("#", "42"), table) == [:confirmed]
+  expect verdicts(form.replace("#", "41"), table) == [:unsupported]
+}
+
+test "\"there\" is unchecked where it may be a place, or come before a size" {
+  sentence = each(
+    "Sales there were £104.5m.",
+    "Revenue rose there.",
+    "There, revenue was £104.5m.",
+    "There was a 4% churn reduction.",
+    "There was £104.5m of revenue above budget.",
+  )
+
+  expect verdicts(sentence) == [:unchecked]
+}
+
+test "\"broadly\" leaves only its own claim unchecked" {
+  phrase = each("flat", "unchanged", "in line with Q1", "flat for one straight quarter")
+  expect last_claims("In Q2 headcount of 2,000 was {phrase}.")
+    == "of 2,000: confirmed; {phrase}: confirmed"
+  expect last_claims("In Q2 headcount of 1,999 was broadly {phrase}, and costs were £80m.")
+    == "of 1,999: unsupported; {phrase}: unchecked; were £80m: confirmed"
+  expect last_claims("Costs were £78m, and headcount of 2,010 was broadly {phrase}.")
+    == "were £78m: confirmed; of 2,010: confirmed; {phrase}: unchecked"
+}
+
+test "\"broadly\" before any other word leaves its whole clause unchecked" {
+  expect last_claims("Revenue of £104.5m was broadly ahead of budget.")
+    == "of £104.5m: unchecked; ahead of budget: unchecked"
+}

@@ -33,8 +33,9 @@ pub type Form =
   | streak(Run, Change)
   | place(Placing, Field)
 
-// `start` and `end` are byte offsets in the sentence.
-pub data Phrase { form: Form, start: Size, end: Size }
+// `start` and `end` are byte offsets in the sentence. A hedge is a stray that can only be about
+// this phrase.
+pub data Phrase { form: Form, start: Size, end: Size, hedge: Word? = none }
 
 // Where and when a claim applies, as far as some words have said.
 pub data Scope {
@@ -128,9 +129,20 @@ pub fn uses_baseline(phrase: Phrase) -> Bool {
 
 // Adds a phrase that runs from the current word up to `end`, and moves past it.
 fn Parser.add(edit self, form: Form, end: Size) {
-  phrase = Phrase { form, start: @words[@at].start, end: @words[end - 1].end }
+  hedge = @take_hedge()
+  phrase = Phrase { form, start: @words[@at].start, end: @words[end - 1].end, hedge }
   @parsed.phrases.push(phrase)
   @pass(phrase, end)
+}
+
+// Takes "broadly" back from the clause's strays, if the current word is one such as "flat".
+fn Parser.take_hedge(edit self) -> Word? {
+  is_hedged = @terms[..@at] is [.., :unknown]
+    and @spelling(@at - 1) == "broadly"
+    and @spelling(@at) is "flat" | "unchanged" | "in line with"
+  if not is_hedged { return none }
+  if @is_trailing() { _ = @parsed.trailing.strays.pop() }
+  @parsed.named.strays.pop()
 }
 
 // Moves past a phrase. If it gives a change's size twice, as "£2m (4%)" does, both are claims. Two
@@ -421,6 +433,7 @@ fn Parser.make_streak(edit self, counted: Located<Run>) {
       form: :streak(counted.value, change),
       start: min(phrase.start, counted.start),
       end: max(phrase.end, counted.end),
+      hedge: phrase.hedge,
     }
   } else {
     @parsed.conflict = "it's unclear what the streak is made of"
@@ -502,10 +515,20 @@ fn Parser.read_word(edit self) {
     // "On target for a record" is yet to come.
     :link(:during) if @placing_at(@at + 1) is not none => @add_stray(word)
     :pause | :link(:was | :at | :of | :during) => {}
+    :unknown if @introduces_figure() => {}
     else => @add_stray(word)
   }
 
   @at += 1
+}
+
+// Whether the current word opens "there were five injuries". In "sales there were £5m" it's a
+// place, and in "there was a £5m sales increase" the number is a size.
+fn Parser.introduces_figure(self) -> Bool {
+  if @terms.get(@at + 1) != :link(:was) or @spelling(@at) != "there" { return false }
+  (_, end) = @figure_at(@at + 2) else return false
+  measure_at = @after(end, :link(:of))
+  @terms.get(measure_at) is some(:measure(_)) and not @is_size_of_next(measure_at + 1)
 }
 
 fn Parser.is_trailing(self) -> Bool { not @parsed.phrases.is_empty() or not @placings.is_empty() }

@@ -516,6 +516,7 @@ fn Frame.doubt(self, phrase: Phrase) -> Text? {
   if @caveat is some(word) { return "{@quote([word])} may change what is claimed" }
   strays = @stated.over(@rival).strays
   if not strays.is_empty() { return "the checker can't account for {@quote(strays)}" }
+  if phrase.hedge is some(word) { return "the checker can't account for {@quote([word])}" }
 
   // In "sales rose 5%, the highest ever", it may be the 5% that's highest.
   if phrase.form is :place(_, _) and @parsed.measures.is_empty() and @carried.ends_on_change {
