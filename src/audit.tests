@@ -2324,3 +2324,70 @@ test "\"broadly\" before any other word leaves its whole clause unchecked" {
   expect last_claims("Revenue of £104.5m was broadly ahead of budget.")
     == "of £104.5m: unchecked; ahead of budget: unchecked"
 }
+
+fn findings_of(report: Str, table: Str = samples.table_text) -> List<Finding> {
+  reviews(report, table).flat_map(review => review.claims.map(each => each.finding))
+}
+
+test "an amount before a target is read as one after it" {
+  form = each(
+    "Revenue was above our @.",
+    "Revenue rose 2.5% above the @.",
+    "Revenue rose 2000 above the @.",
+    "Revenue fell short of its @ by £2.5m.",
+    "Revenue was over the @ (2.5%).",
+    "Revenue was 2.5% higher than the @.",
+    "Revenue was £104.5m against a @, up 2.5%.",
+    "Revenue was up 4.5% in Q3 on our @.",
+    "Our @ was beaten.",
+  )
+
+  (amount, target) = (each("£102m", "£103.0m", "4.5%", "102"), each("budget", "forecast"))
+  found = ["{amount} {target}", "{target} of {amount}"].map(
+    words => findings_of(form.replace("@", words)).map(
+      // A target that has no place is quoted with the amount before it.
+      each => (each.verdict, each.cells, each.shows.replace("\"{amount} ", "\""))
+    )
+  )
+  expect found[0] == found[1]
+}
+
+test "an amount before a target is quoted with it" {
+  expect last_claims("Gross margin met our 21% target.")
+    == "met our 21% target: confirmed; 21% target: unsupported"
+}
+
+test "a year or a description before a target isn't its amount" {
+  expect verdicts("We agreed {each("our five-point plan", "the 2027 budget")}.") == []
+  table = "measure,basis,Q3 2026\nHeadcount,actual,2030\nHeadcount,budget,2026"
+  expect verdicts("Headcount was over the 2026 budget.", table) == [:unchecked]
+}
+
+test "a comparison with a target may name its measure after \"on\"" {
+  form = each(
+    "ahead of budget@",
+    "behind budget@",
+    "£2.5m ahead of budget@",
+    "ahead of budget by £2.5m@",
+    "ahead of budget@ by £2.5m",
+    "ahead of the budget of £102m@ by £2.4m",
+    "above budget@ for the second straight quarter",
+  )
+
+  found = findings_of("We were {form.replace("@", " on revenue")}.")
+  expect found == findings_of("Revenue was {form.replace("@", "")}.")
+  expect found.all(finding => finding.verdict is not :unchecked)
+}
+
+test "a measure after \"on\" is unchecked where it may be a cause" {
+  sentence = each(
+    "Profit was £4m, ahead of budget on strong sales.",
+    "Profit was £4m, ahead of budget on revenue of £104.5m.",
+    "Profit was £4m, ahead of budget on sales up 4.5%.",
+    "Profit was £4m, ahead of budget on revenue growth.",
+    "Costs were ahead of budget on revenue.",
+    "Profit was £4m, and rose on revenue.",
+  )
+
+  expect verdicts(sentence) == [:unchecked]
+}

@@ -118,9 +118,24 @@ fn Parser.target_amount(self, target: Size) -> (Form, Size)? {
   (:level(extent, some(:planned(basis))), end)
 }
 
-// Reads the size in "budget by 2%" or "the budget of £5m by 2%", given where the target is.
+// Whether the clause has compared with a target, and hasn't paused just before the current word.
+fn Parser.follows_gap(self) -> Bool {
+  @parsed.phrases.any(phrase => phrase.form is :change(Change { against: :planned(_), .. }))
+    and @terms[@at - 1] is not :pause
+}
+
+// True of "on revenue", but not of a cause, such as "on strong sales" or "on revenue growth".
+fn Parser.introduces_measure(self, at: Size) -> Bool {
+  @terms[at..] is [:link(:on), :measure(_) | :ambiguous(_), ..]
+    and @fillers_before(at + 1).is_empty()
+    and @terms.get(at + 2) is not some(:link(:of) | :noun(_) | :verb(_) | :adjective(_))
+}
+
+// Reads the size in "budget by 2%", "budget on revenue by 2%" or "the budget of £5m by 2%", given
+// where the target is.
 fn Parser.size_after_target(self, target: Size) -> (Extent, Size)? {
-  at = @target_amount(target)?.1 else (target + 1)
+  var at = @target_amount(target)?.1 else (target + 1)
+  if @introduces_measure(at) { at += 2 }
   if @terms.get(at) == :link(:by) { @extent_at(at + 1) } else { none }
 }
 
@@ -136,6 +151,7 @@ fn Parser.add_gap(edit self, form: Form, target: Size, may_end_in_size: Bool) {
 
   if not may_end_in_size { return }
   (extent, end) = @size_after_target(target) else return
+  if @introduces_measure(@at) { @parsed.measures.push(@words[@at + 1]) }
   edit phrase = @parsed.phrases[index]
   if edit phrase.form is :change(change) { change.extent = extent }
   phrase.end = @words[end - 1].end

@@ -75,14 +75,32 @@ pub fn Lexicon.words(self, sentence: Str) -> List<Word> {
 
     (term, size) =
       readings.filter_map(each => each).min_by(((_, length)) => -length) else (Term.unknown, 1)
-    if term is not :filler {
-      words.push(Word { term, start, end: found[at + size - 1].end })
+    end = found[at + size - 1].end
+    if term is :quantity(_)
+        and @name_at(rest[size..]) is some((:planned(basis), 1))
+        and is_target_amount(sentence[start..end], texts[..at], words) {
+      // "4.5% target" is read as "target of 4.5%", and each of those words stands for the whole.
+      for part in [Term.planned(basis), :link(:of), term] {
+        words.push(Word { term: part, start, end: found[at + size].end })
+      }
+
+      at += 1
+    } else if term is not :filler {
+      words.push(Word { term, start, end })
     }
 
     at += size
   }
 
   words
+}
+
+// Whether a number before a target is its amount, as it isn't in "the 2026 budget" or "our
+// five-point plan". `before` and `earlier` have the tokens and the words that come before it.
+fn is_target_amount(number: Str, before: [Text], earlier: [Word]) -> Bool {
+  if periods.parse(number) is not none { return false }
+  earlier.last()?.term is some(:compared(_) | :shortfall | :bound(:more_than) | :link(:against))
+    or (before.last() is some(word) and vocabulary.noun_openers.has(word) and not number.has('-'))
 }
 
 fn Lexicon.name_at(self, texts: [Text]) -> (Term, Int)? {
@@ -123,11 +141,12 @@ fn Lexicon.is_present_shortfall(self, texts: [Text], at: Int, earlier: [Word]) -
 // Whether words such as "above the budget" come first, which make the 2000 in "rose 2000" a size.
 fn Lexicon.compares_with_target(self, texts: [Text]) -> Bool {
   var at = 0, is_compared = false
-  while @name_at(texts[at..]) is some((term, size)) {
+  while (@name_at(texts[at..]) else @quantity_at(texts[at..])) is some((term, size)) {
     match term {
       :compared(_) | :shortfall | :bound(:more_than) | :adjective(_) if not is_compared =>
         is_compared = true
       :filler | :link(:on | :against) => {}
+      :quantity(_) if is_compared => {}
       else => return is_compared and term is :planned(_)
     }
 

@@ -444,6 +444,11 @@ fn Parser.make_streak(edit self, counted: Located<Run>) {
 fn Parser.read_reference(edit self) -> Bool {
   :link(link) = @terms[@at] else return false
   if link is not :on | :from | :against | :since { return false }
+  if @introduces_measure(@at) and @follows_gap() {  // As in "ahead of budget on revenue".
+    @at += 1
+    return true
+  }
+
   if @terms[@at..] is [:link(:against), :planned(basis), :link(:of), ..] {
     (extent, end) = @figure_at(@at + 3) else return false
 
