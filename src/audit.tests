@@ -2391,3 +2391,32 @@ test "a measure after \"on\" is unchecked where it may be a cause" {
 
   expect verdicts(sentence) == [:unchecked]
 }
+
+test "\"now\" names the reported period, whatever came before" {
+  opening = each(
+    "Revenue",
+    "## Q2 2026\n\nRevenue",
+    "## FY25\n\nRevenue",
+    "Q2 was hard. Revenue",
+    "Revenue was £100m in Q2 and",
+    "In Q1 revenue rose, and it",
+    "Annual revenue rose in 2025 and",
+  )
+
+  for (words, expected) in [
+    ("is now £104.5m", Verdict.confirmed),
+    ("is now £100m", Verdict.unsupported),
+    ("now stands at £104.5m", Verdict.confirmed),
+    ("is now over £104m", Verdict.confirmed),
+    ("is now a record £104.5m", Verdict.confirmed),
+    ("is now £2.5m ahead of budget", Verdict.confirmed),
+    ("is now £100m in Q2", Verdict.unchecked),
+  ] {
+    expect (words, findings_of("{opening} {words}.").last()?.verdict) == (words, expected)
+  }
+}
+
+test "a phrase is read and noticed with \"now\" inside it" {
+  expect verdicts(each("Headcount is now 2010.", "Revenue growth is now 4.5%.")) == [:confirmed]
+  expect unnoticed(["Bookings are now £5m.", "Orders are now up."]) == []
+}

@@ -10,6 +10,10 @@ data Piece { opening: List<Word> = [], words: List<Word> = [] }
 
 // Whether these terms assert something, and don't only say where, when or against what.
 pub fn asserts(terms: [Term]) -> Bool {
+  if terms.any(term => term.is_insert()) {
+    return asserts(terms.filter(term => not term.is_insert()))
+  }
+
   for at in 0..terms.size {
     match terms[at..] {
       // On their own, "met" and "meeting" are more likely to be about the board.

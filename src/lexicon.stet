@@ -44,9 +44,36 @@ pub fn Lexicon.new(measures: Glossary, tables: Figures, reported: Period) -> Lex
   Lexicon { terms, prefixes, unit_labels }
 }
 
-// Takes the longest term at each point, and leaves out fillers.
+// A sentence with inserts is read a second time without them, since they may split a phrase.
 pub fn Lexicon.words(self, sentence: Str) -> List<Word> {
-  found = tokens.split(sentence)
+  var found = tokens.split(sentence), inserts = List<Word>()
+  words = @read(sentence, found)
+  for at in 0..words.size {
+    if insert_at(sentence, words, at) is some(term) { inserts.push(Word { ..words[at], term }) }
+  }
+
+  if inserts.is_empty() { return words }
+  for word in inserts {
+    first = found.partition_point(token => token.start < word.start)
+    found[first].text = ""
+  }
+
+  found.retain(token => not token.text.is_empty())
+  (inserts + @read(sentence, found)).sorted_by(word => word.start)
+}
+
+fn spelling(sentence: Str, word: Word) -> Text { tokens.key(sentence[word.start..word.end]) }
+
+fn insert_at(sentence: Str, words: [Word], at: Size) -> Term? {
+  match words[..at + 1] {
+    [.., Word { term: :link(:was), .. }, Word { term: :period(name), .. }]
+      if spelling(sentence, words[at]) == "now" => :now(name)
+    else => none
+  }
+}
+
+// Takes the longest term at each point, and leaves out fillers.
+fn Lexicon.read(self, sentence: Str, found: [tokens.Token]) -> List<Word> {
   var texts = found.map(token => token.text)
   for at, token in found {
     if tokens.may_be_minus(sentence, token) and @quantity_at(texts[at + 1..]) is not none {

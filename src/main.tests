@@ -931,3 +931,79 @@ test "a month under a heading with FY needs its year" with scenarios {
     }
   })
 }
+
+// Five quarters of a business with three divisions.
+fn with_board_pack(report: Str, scene: fn()) {
+  with_report(report, () => {
+    write_file(
+      "g.csv",
+      """
+        measure,aliases,unit,better
+        Revenue,sales,£m,higher
+        EBITDA,,£m,higher
+        Operating costs,costs,£m,lower
+        Churn,,%,lower
+        Injuries,,count,lower
+        """,
+    )
+    write_file(
+      "t.csv",
+      """
+        measure,division,basis,Q3 2025,Q4 2025,Q1 2026,Q2 2026,Q3 2026
+        Revenue,Group,actual,96.0,95.0,98.0,100.0,104.5
+        Revenue,Group,budget,95.0,96.0,99.0,101.0,102.0
+        Revenue,Retail,actual,56.0,55.0,54.0,50.0,51.0
+        Revenue,Retail,budget,55.0,55.0,54.0,53.0,53.0
+        Revenue,Online,actual,12.0,14.0,16.0,20.0,25.0
+        Revenue,Online,budget,12.0,14.0,17.0,19.0,21.0
+        Revenue,Wholesale,actual,28.0,26.0,28.0,30.0,28.5
+        Revenue,Wholesale,budget,28.0,27.0,28.0,29.0,28.0
+        EBITDA,Group,actual,11.4,10.2,11.8,12.6,12.4
+        EBITDA,Group,budget,11.0,11.0,12.0,12.5,13.0
+        Operating costs,Group,actual,24.0,23.0,22.5,22.0,21.4
+        Operating costs,Group,budget,,,,,21.0
+        Churn,Group,actual,5.5,5.2,5.1,5.0,4.6
+        Churn,Group,target,5.0,5.0,5.0,5.0,4.5
+        Churn,Retail,actual,5.0,4.8,4.7,4.6,4.1
+        Churn,Online,actual,7.0,6.8,6.4,6.1,5.8
+        Injuries,Group,actual,6,4,3,3,5
+        """,
+    )
+    scene()
+  })
+}
+
+test "everyday words are checked" with scenarios {
+  report = """
+    Churn was 5.0% in Q2 and is now 4.6%.
+
+    Churn is now above our 4.5% target.
+
+    There were three injuries in the quarter.
+
+    EBITDA of £12.9m was broadly in line with budget.
+    """
+
+  with_board_pack(report, () => {
+    expect run_command(arguments) == CommandResult {
+      exit_code: 1,
+      stdout: """
+        r.md:5: UNSUPPORTED
+          There were three injuries in the quarter.
+          - "were three" is unsupported: Injuries (Group) was 5 in Q3 2026.
+              Injuries  Group  Q3 2026  5  t.csv H18
+
+        r.md:7: UNSUPPORTED
+          EBITDA of £12.9m was broadly in line with budget.
+          - "of £12.9m" is unsupported: EBITDA (Group) was £12.4m in Q3 2026.
+              EBITDA  Group  Q3 2026  £12.4m  t.csv H10
+          - "in line with budget" is unchecked: the checker can't account for "broadly". For reference: EBITDA (Group) was £0.6m (4.6%) below budget in Q3 2026.
+              EBITDA  Group  Q3 2026 budget  £13.0m  t.csv H11
+              EBITDA  Group  Q3 2026         £12.4m  t.csv H10
+
+        4 sentences with claims: 2 unsupported, 0 unchecked, 2 confirmed.
+
+        """,
+    }
+  })
+}

@@ -6,7 +6,8 @@ import ./phrases { Change, Phrase }
 import ./tokens
 import ./vocabulary { Term }
 
-pub fn makes_a_claim(sentence: Str, words: [Word]) -> Bool {
+pub fn makes_a_claim(sentence: Str, all_words: [Word]) -> Bool {
+  words = all_words.filter(word => not word.term.is_insert())
   terms = words.map(word => word.term)
   for at in 0..terms.size {
     match terms[at..] {
@@ -48,7 +49,8 @@ fn says_among_what(terms: [Term]) -> Bool {
 
 // True of "were" and "were slightly", but not of "stood" or "is a", which have the same terms.
 fn is_form_of_be(text: Str) -> Bool {
-  tokens.words(text).all(word => vocabulary.forms_of_be.has(word) or vocabulary.adverbs.has(word))
+  tokens.words(text)
+    .all(word => vocabulary.forms_of_be.has(word) or vocabulary.adverbs.has(word) or word == "now")
 }
 
 // Tells "one of our aims", "to 3 new sites" and "the end of 2027" from a figure that has no unit.

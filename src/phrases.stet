@@ -65,6 +65,7 @@ pub data Parsed {
   named: Scope = Scope {},
   trailing: Scope = Scope {},  // Named after the first phrase, so earlier clauses may share it.
   is_total: Bool = false,
+  says_now: Bool = false,
   is_divisional: Bool = false,  // It says "division" or "segment", which the group isn't.
   has_noun: Bool = false,       // The clause speaks of a change itself, as "growth" does.
   conflict: Text? = none,       // Why no claim can be made of the phrases.
@@ -85,7 +86,8 @@ type Parser {
   parsed: Parsed = Parsed {},
 }
 
-pub fn parse(sentence: Str, words: [Word]) -> Parsed {
+pub fn parse(sentence: Str, all_words: [Word]) -> Parsed {
+  words = all_words.filter(word => not word.term.is_insert())
   terms = words.map(word => word.term)
   var parser = Parser { sentence, words, terms, is_ranking: ranks_divisions(terms) }
   while parser.at < terms.size {
@@ -100,6 +102,10 @@ pub fn parse(sentence: Str, words: [Word]) -> Parsed {
   }
 
   parser.finish()
+  for word in all_words {
+    if word.term is :now(name) { parser.name_now(name) }
+  }
+
   parser.parsed
 }
 
@@ -511,7 +517,10 @@ fn Parser.read_word(edit self) {
       if @owns_what_is_ranked() { @add_stray(word) }
     }
     :division_noun => if @spelling(@at) != "business" { @parsed.is_divisional = true }
-    :period(name) => @name_period(name)
+    :period(name) => {
+      if @spelling(@at) == "now" { @name_now(name) } else { @name_period(name) }
+      if @is_trailing() { @parsed.trailing.period = name }
+    }
     :baseline(baseline) => @name_baseline(baseline)
     :span(length) => @name_span(length)
     :total => @parsed.is_total = true
@@ -558,7 +567,11 @@ fn Parser.name_period(edit self, name: periods.Name) {
   }
 
   @parsed.named.period = name
-  if @is_trailing() { @parsed.trailing.period = name }
+}
+
+fn Parser.name_now(edit self, reported: periods.Name) {
+  @name_period(reported)
+  @parsed.says_now = true
 }
 
 fn Parser.name_span(edit self, length: Length) {

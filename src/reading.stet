@@ -100,7 +100,8 @@ pub fn read_sentence(
   var targets = List<Target>(), open_changes = List<(Size, Phrase)>()
   for at, clause in parts {
     parsed = all_parsed[at]
-    stated = parsed.named.over(carried.stated)
+    var stated = parsed.named.over(carried.stated)
+    if parsed.says_now { stated.span = parsed.named.span }
     rival = later[at].over(earlier_topic)
 
     // In "profit rose, driven by growth in Online", what grew needn't be the profit.

@@ -13,8 +13,9 @@ pub type Term =
   | ambiguous(List<Text>)  // a name that several measures or divisions go by
   | division(Text)
   | period(periods.Name)
+  | now(periods.Name)  // the reported period, inside a phrase such as "is now 5%"
   | span(Length)  // says how long the claim's period is
-  | other_span    // can't be checked, since "a year" may mean "per year", and "half" a fraction
+  | other_span  // can't be checked, since "a year" may mean "per year", and "half" a fraction
   | quantity(Quantity)
   | restated(Quantity)  // in parentheses after another, as in "£2m (4%)"
   | ordinal(Count)
@@ -49,6 +50,9 @@ pub type Term =
   | vague   // claims something that the checker has no test for
   | filler
   | unknown
+
+// Whether the words around it are read as if it weren't there.
+pub fn Term.is_insert(self) -> Bool { self is :now(_) }
 
 pub type Link = was | at | of | to | by | during | on | from | against | since
 
