@@ -93,7 +93,7 @@ fn review_block(
 
 fn check(meaning: Meaning, tables: Figures) -> Finding {
   // A claim that's unclear or in doubt is unchecked, whatever the figures are.
-  claim meaning is :clear(_) or result.verdict is :unchecked
+  claim meaning is :clear(_) | :sufficient(_, _) or result.verdict is :unchecked
 
   // A clear one gets the verdict that it deserves, and keeps the judge's words and cells.
   claim if meaning is :clear(statement) {
@@ -101,10 +101,17 @@ fn check(meaning: Meaning, tables: Figures) -> Finding {
       and result == judge.judge(statement, tables)
   }
 
+  // "Again" is confirmed if the period before bears it out, and is otherwise unchecked.
+  claim if meaning is :sufficient(statement, _) {
+    result.verdict is not :unsupported
+      and (result.verdict is :confirmed) == (truth.of_statement(statement, tables) is :confirmed)
+  }
+
   match meaning {
     :clear(statement) => judge.judge(statement, tables)
-    :doubtful(statement, why) => {
+    :sufficient(statement, why) | :doubtful(statement, why) => {
       likeliest = judge.judge(statement, tables)
+      if meaning is :sufficient(_, _) and likeliest.verdict is not :unsupported { return likeliest }
       Finding.unchecked("{why}. For reference: {likeliest.shows}", likeliest.cells)
     }
     :unclear(why) => Finding.unchecked(why)

@@ -514,7 +514,8 @@ const fragments: List<Text> = [
   "was", "to", "of", "by", "in", "on", "from", "than", "since", "5%", "£2m", "(4%)", "-3", "two",
   "third", "straight", "quarter", "in a row", "record", "highest", "high", "ever", "division",
   "fastest-growing", "ranked", "Q1", "2025", "last year", "over", "and", "but", "driven by", ",",
-  ":", ".", "\n\n", "\n# ", "\n- ", "\n\n**", "**",
+  ":", ".", "\n\n", "\n# ", "\n- ", "\n\n**", "**", "now", "there", "broadly", "flat", "our",
+  "again",
 ]
 
 test "no jumble of known words stops the checker" (picks: List<u8>) {
@@ -2419,4 +2420,81 @@ test "\"now\" names the reported period, whatever came before" {
 test "a phrase is read and noticed with \"now\" inside it" {
   expect verdicts(each("Headcount is now 2010.", "Revenue growth is now 4.5%.")) == [:confirmed]
   expect unnoticed(["Bookings are now £5m.", "Orders are now up."]) == []
+}
+
+const qualified_sentences: List<Text> = [
+  "Revenue fell by 4.5% to £104.5m",
+  "Revenue fell well short of the budget of £102m",
+  "Revenue rose 4.5% ahead of budget",
+  "Revenue was £104.5m against a budget of £102m , up 2.5%",
+  "Costs came in at £1m below budget",
+  "In Q2 , headcount stood at 2010 and costs went up",
+  "Revenue rose for the second quarter in a row",
+  "Retail sales were at an all time high",
+  "Online is the largest division by revenue",
+]
+
+test "\"again\" changes no other claim's finding, wherever it is" {
+  (sentence, again) = (each(qualified_sentences), each("again", "once again", "yet again"))
+  words = sentence.split(' ').list()
+  for at in 0..=words.size {
+    changed = "{words[..at].join(" ")} {again} {words[at..].join(" ")}."
+    others = reviews(changed)[0].claims.filter(each => each.words != again)
+    expect (changed, others.map(each => each.finding)) == (changed, findings_of("{sentence}."))
+  }
+}
+
+test "\"again\" is listed straight after the claim that it qualifies" {
+  (sentence, expected) = each(
+    ("Revenue rose again to £104.5m.", "rose; again; to £104.5m"),
+    ("Again, revenue of £104.5m beat budget.", "of £104.5m; beat budget; Again"),
+    ("Revenue of £104.5m again beat budget.", "of £104.5m; beat budget; again"),
+    ("Revenue rose from £100m again.", "rose; again; from £100m"),
+    ("Revenue rose in Q3 again to £104.5m.", "rose; again; to £104.5m"),
+    ("Revenue rose to £104.5m again.", "rose; to £104.5m; again"),
+    ("Revenue rose 4.5% again beating budget.", "rose 4.5%; beating budget; again"),
+    ("Revenue rose again, and costs fell.", "rose; again; fell"),
+    ("Revenue again rose for the third straight quarter.", "rose for the third straight quarter"),
+    ("Revenue was flat again at £104.5m.", "flat; at £104.5m"),
+  )
+
+  expect reviews(sentence)[0].claims.map(each => each.words).join("; ") == expected
+}
+
+test "\"again\" claims the same of the period before, whatever the size" {
+  (sentence, earlier) = each(
+    ("Revenue again rose 4.5%.", "Revenue rose in Q2."),
+    ("Revenue was again £2.5m ahead of budget.", "Revenue was ahead of budget in Q2."),
+    ("Revenue was again up 9% on last year.", "In Q2 revenue was up on last year."),
+    ("Costs again grew -2.5%.", "Costs fell in Q2."),
+    ("In Q2 headcount was again 2,000.", "In Q1 headcount was 2,000."),
+    ("Retail again ranked first for sales.", "In Q2 Retail ranked first for sales."),
+    ("Costs were again under budget.", "Costs were under budget in Q2."),
+  )
+
+  expect findings_of(sentence)[1..] == findings_of(earlier)
+}
+
+test "\"again\" is unchecked if it's refuted, or beside a record or a named period" {
+  sentence = each(
+    "Retail revenue rose again.",
+    "Revenue was again a record.",
+    "Revenue was again at a three-quarter high.",
+    "Revenue was again up on Q1.",
+    "## Against Q1\n\nRevenue rose again.",
+    "Revenue has risen again since last year.",
+  )
+
+  expect findings_of(sentence).map(finding => finding.verdict) == [:confirmed, :unchecked]
+}
+
+test "\"again\" shares any doubt about its claim" {
+  sentence = each(
+    "Revenue rose again in Asia.",
+    "Bookings rose again.",
+    "Revenue beat budget, up 4.5% again.",
+    "Costs again improved by -£2m.",
+  )
+
+  expect last_claims(sentence).ends_with("unchecked; again: unchecked")
 }

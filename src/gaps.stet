@@ -2,12 +2,12 @@
 part of phrases
 
 fn Parser.spelling(self, at: Size) -> Text {
-  tokens.key(@sentence[@words[at].start..@words[at].end])
+  vocabulary.without_again(@sentence[@words[at].start..@words[at].end]).join(" ")
 }
 
 // The fillers between the word at `at` and the one before it, which the terms leave out.
 fn Parser.fillers_before(self, at: Size) -> List<Text> {
-  tokens.words(@sentence[@words[at - 1].end..@words[at].start])
+  vocabulary.without_again(@sentence[@words[at - 1].end..@words[at].start])
 }
 
 // Whether the word at `at` is one that a number before it can be the size of, as with "2% above"

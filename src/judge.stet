@@ -67,15 +67,6 @@ fn judge_level(subject: Subject, extent: Extent, at: Reference?, tables: Figures
   Finding.decided(holds, shows, [cell])
 }
 
-// "Improved by -2%", "-2% below" and "fell more than -2%" could each mean either direction.
-fn reads_two_ways(comparison: Comparison) -> Bool {
-  extent = comparison.extent else return false
-  extent.quantity.has_minus
-    and (comparison.relation is not :moved(:up | :down)
-      or comparison.is_position
-      or extent.bound is not :exactly)
-}
-
 fn judge_comparison(subject: Subject, comparison: Comparison, tables: Figures) -> Finding {
   spec base_spot = truth.counterpart(comparison.reference, 0)
   claim result.verdict == truth.of_comparison(subject, comparison, tables)
@@ -93,7 +84,7 @@ fn judge_comparison(subject: Subject, comparison: Comparison, tables: Figures) -
   cells = [reference_cell(subject, comparison.reference, tables), own_cell(subject, tables)]
   (some(base), some(now)) = (cells[0].entry, cells[1].entry) else return Finding.missing(cells)
   movement = wording.movement(subject, comparison.reference, now.number, base.number)
-  if reads_two_ways(comparison) {
+  if comparison.reads_two_ways() {
     return Finding.unchecked("{wording.two_ways}; {movement}", cells)
   }
 

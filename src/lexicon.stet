@@ -49,27 +49,32 @@ pub fn Lexicon.words(self, sentence: Str) -> List<Word> {
   var found = tokens.split(sentence), inserts = List<Word>()
   words = @read(sentence, found)
   for at in 0..words.size {
-    if insert_at(sentence, words, at) is some(term) { inserts.push(Word { ..words[at], term }) }
+    if take_insert(words, at, edit found) is some(word) { inserts.push(word) }
   }
 
   if inserts.is_empty() { return words }
-  for word in inserts {
-    first = found.partition_point(token => token.start < word.start)
-    found[first].text = ""
-  }
-
   found.retain(token => not token.text.is_empty())
   (inserts + @read(sentence, found)).sorted_by(word => word.start)
 }
 
-fn spelling(sentence: Str, word: Word) -> Text { tokens.key(sentence[word.start..word.end]) }
-
-fn insert_at(sentence: Str, words: [Word], at: Size) -> Term? {
-  match words[..at + 1] {
-    [.., Word { term: :link(:was), .. }, Word { term: :period(name), .. }]
-      if spelling(sentence, words[at]) == "now" => :now(name)
-    else => none
+// If an insert starts at the word at `at`, returns it and blanks its tokens.
+fn take_insert(words: [Word], at: Size, edit found: List<tokens.Token>) -> Word? {
+  word = words[at]
+  first = found.partition_point(token => token.start < word.start)
+  insert = match word.term {
+    :again => copy word
+    :period(name)
+      if found[first].text == "now"
+        and words[..at].last()?.term is some(:link(:was) | :again) => Word {
+          ..word,
+          term: :now(name),
+        }
+    else => return none
   }
+
+  end = found.partition_point(token => token.start < insert.end)
+  for edit token in found[first..end] { token.text = "" }
+  insert
 }
 
 // Takes the longest term at each point, and leaves out fillers.

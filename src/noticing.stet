@@ -49,7 +49,7 @@ fn says_among_what(terms: [Term]) -> Bool {
 
 // True of "were" and "were slightly", but not of "stood" or "is a", which have the same terms.
 fn is_form_of_be(text: Str) -> Bool {
-  tokens.words(text)
+  vocabulary.without_again(text)
     .all(word => vocabulary.forms_of_be.has(word) or vocabulary.adverbs.has(word) or word == "now")
 }
 

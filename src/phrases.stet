@@ -1,6 +1,6 @@
 // Finds the phrases in one clause. Every word has to have a place, and any that doesn't is a stray,
 // since it may change the meaning, as "in Asia" or "per store" would.
-part gaps, places
+part echoes, gaps, places
 
 import big
 import ./exact { Printed }
@@ -8,7 +8,6 @@ import ./figures { Basis }
 import ./lexicon { Word }
 import ./periods { Length }
 import ./statements { Bound, Count, Direction, Extent, Relation, Run }
-import ./tokens
 import ./units { Quantity }
 import ./vocabulary { Baseline, Term }
 
@@ -35,7 +34,13 @@ pub type Form =
 
 // `start` and `end` are byte offsets in the sentence. A hedge is a stray that can only be about
 // this phrase.
-pub data Phrase { form: Form, start: Size, end: Size, hedge: Word? = none }
+pub data Phrase {
+  form: Form,
+  start: Size,
+  end: Size,
+  hedge: Word? = none,
+  echoes: List<Word> = [],  // Words such as "again", which claim the same of the period before.
+}
 
 // Where and when a claim applies, as far as some words have said.
 pub data Scope {
@@ -103,7 +108,11 @@ pub fn parse(sentence: Str, all_words: [Word]) -> Parsed {
 
   parser.finish()
   for word in all_words {
-    if word.term is :now(name) { parser.name_now(name) }
+    match word.term {
+      :now(name) => parser.name_now(name)
+      :again => parser.attach_echo(word)
+      else => {}
+    }
   }
 
   parser.parsed

@@ -38,7 +38,12 @@ pub fn Setting.dated(self, take words: List<Word>) -> List<Word> {
 }
 
 // A doubtful claim keeps its likeliest reading, so that its cells can still be shown.
-pub type Meaning = clear(Statement) | doubtful(Statement, why: Text) | unclear(why: Text)
+pub type Meaning =
+  | clear(Statement)
+  | sufficient(Statement, why: Text)  // The statement can bear the claim out, but not refute it.
+  | doubtful(Statement, why: Text)
+  | unclear(why: Text)
+
 pub data Claim { words: Text, meaning: Meaning }
 
 data Unclear { why: Text }
@@ -110,9 +115,15 @@ pub fn read_sentence(
     earlier_figure = parsed.phrases.last_where(phrase => phrase.form is :level(_, some(:baseline)))
     for phrase in parsed.phrases {
       if frame.target(phrase) is some(target) { targets.push(target) }
-      if is_open_change(phrase, earlier_figure) { open_changes.push((claims.size, phrase)) }
+      is_open = is_open_change(phrase, earlier_figure)
+      if is_open { open_changes.push((claims.size, phrase)) }
       meaning = frame.meaning(phrase) catch e { Meaning.unclear(e.why) }
       claims.push(Claim { words: sentence[phrase.start..phrase.end], meaning })
+      for word in phrase.echoes {
+        if is_open { open_changes.push((claims.size, phrase)) }
+        echo = echo_of(meaning, word.term, frame.can_move_back(phrase))
+        claims.push(Claim { words: sentence[word.start..word.end], meaning: echo })
+      }
     }
 
     if parsed.phrases.is_empty() and is_claim_like(clause.words.map(word => word.term)) {
@@ -176,7 +187,7 @@ fn is_open_change(phrase: Phrase, earlier_figure: read Phrase?) -> Bool {
 // In "sales were £5m against a budget of £4m, up 25%", it's unclear what they're up on. So it
 // is in "sales beat budget, up 25%", but not in "sales beat budget and rose 25%".
 fn doubt_after_target(edit meaning: Meaning, phrase: Phrase, targets: [Target]) {
-  (:clear(statement) | :doubtful(statement, _)) = meaning else return
+  (:clear(statement) | :sufficient(statement, _) | :doubtful(statement, _)) = meaning else return
   is_adjective = phrase.form is :change(phrases.Change { is_adjective: true, .. })
   target = targets.last_where(
     each => each.start < phrase.start
@@ -354,6 +365,35 @@ fn Frame.meaning(self, phrase: Phrase) -> Meaning {
 
   statement = Statement { subject, assertion: @assertion(phrase, measure) }
   if @doubt(phrase) is some(why) { :doubtful(statement, why) } else { :clear(statement) }
+}
+
+// Whether a phrase says one clear thing of the period before, as a record and "up on Q1" don't.
+fn Frame.can_move_back(self, phrase: Phrase) -> Bool {
+  is_fixed = @baseline() is :named(_) or (@stated.since else @setting.since) == @baseline()
+  phrase.form is not :place(_, :ever | :since(_) | :last(_, _))
+    and not (is_fixed and phrases.uses_baseline(phrase))
+}
+
+// What a word such as "again" adds to a claim: that the same held in the period before.
+fn echo_of(meaning: Meaning, term: Term, can_move_back: Bool) -> Meaning {
+  (:clear(statement) | :doubtful(statement, _)) = meaning else return meaning
+  period = statement.subject.period.back(1)
+  if not can_move_back { return :unclear("it's unclear what it says of {period}") }
+
+  before = Statement {
+    subject: Subject { ..statement.subject, period },
+    assertion: match statement.assertion {
+      :comparison(comparison) => :comparison(comparison.of_any_size())
+      else => statement.assertion
+    },
+  }
+
+  if meaning is :doubtful(_, why) { return :doubtful(before, why) }
+  if term is :again {
+    :sufficient(before, "it may look further back than {period}")
+  } else {
+    :clear(before)
+  }
 }
 
 fn Frame.measure(self) -> Measure {

@@ -19,7 +19,7 @@ fn outline(sentence: Str) -> Text {
 
         "[{subject.division} {subject.measure.name} {subject.period}{reference}]"
       }
-      :doubtful(_, why) | :unclear(why) => "({why})"
+      :sufficient(_, why) | :doubtful(_, why) | :unclear(why) => "({why})"
     })
     .join("")
 }

@@ -38,6 +38,23 @@ pub data Comparison {
 
 pub fn Comparison.has_minus(self) -> Bool { @extent is some(extent) and extent.quantity.has_minus }
 
+// "Improved by -2%", "-2% below" and "fell more than -2%" could each mean either direction.
+pub fn Comparison.reads_two_ways(self) -> Bool {
+  extent = @extent else return false
+  extent.quantity.has_minus
+    and (@relation is not :moved(:up | :down) or @is_position or extent.bound is not :exactly)
+}
+
+// A size with a minus sign claims a fall. One that can be read two ways stays, and so is unchecked.
+pub fn Comparison.of_any_size(self) -> Comparison {
+  if @reads_two_ways() { return self }
+  Comparison {
+    ..self,
+    relation: if @has_minus() { :moved(:down) } else { @relation },
+    extent: none,
+  }
+}
+
 // "The third straight rise" is exact, and so is false of a fourth. "For three quarters in a row"
 // isn't.
 pub data Run { count: Count, is_exact: Bool }

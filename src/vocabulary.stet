@@ -3,6 +3,7 @@ import ./figures { Basis }
 import ./glossary { Measure }
 import ./periods { Length }
 import ./statements { Bound, Count, Direction, Relation }
+import ./tokens
 import ./units { Quantity }
 
 // The earlier period that a change is measured from.
@@ -36,6 +37,7 @@ pub type Term =
   | multiple(Direction, percent: Int)
   | compared(Relation)  // has to be followed by what it's compared with
   | shortfall           // "fell short of", which says no more than "was short of" does
+  | again               // says that a claim held in some earlier period too
   | planned(Basis)
   | earlier(Baseline)  // is a baseline only after a word such as "on"
   | baseline(Baseline)
@@ -52,11 +54,18 @@ pub type Term =
   | unknown
 
 // Whether the words around it are read as if it weren't there.
-pub fn Term.is_insert(self) -> Bool { self is :now(_) }
+pub fn Term.is_insert(self) -> Bool { self is :now(_) | :again }
 
 pub type Link = was | at | of | to | by | during | on | from | against | since
 
 pub const forms_of_be: List<Text> = ["is", "are", "was", "were", "been"]
+
+// The tokens of `text`, as they'd be if it didn't say "again".
+pub fn without_again(text: Str) -> List<Text> {
+  var words = tokens.words(text)
+  if words.has("again") { words.retain(word => word is not "again" | "once" | "yet") }
+  words
+}
 
 pub const adverbs: List<Text> = [
   "also", "however", "meanwhile", "sharply", "slightly", "strongly", "modestly", "marginally",
@@ -118,6 +127,7 @@ pub const entries: List<(Text, Term)> = [
   ("straight, consecutive, successive", :straight),
   ("in a row, running, in succession", :in_a_row),
   ("time, times", :time),
+  ("again, once again, yet again", :again),
 
   ("record, new record, set a record, set a new record, all time record", :record(none)),
   ("record high, new record high, all time high, new all time high", :record(:up)),
