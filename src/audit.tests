@@ -514,8 +514,8 @@ const fragments: List<Text> = [
   "was", "to", "of", "by", "in", "on", "from", "than", "since", "5%", "£2m", "(4%)", "-3", "two",
   "third", "straight", "quarter", "in a row", "record", "highest", "high", "ever", "division",
   "fastest-growing", "ranked", "Q1", "2025", "last year", "over", "and", "but", "driven by", ",",
-  ":", ".", "\n\n", "\n# ", "\n- ", "\n\n**", "**", "now", "there", "broadly", "flat", "our",
-  "again",
+  ":", ".", "\n\n", "\n# ", "\n- ", "\n\n**", "**", "now", "there", "remains", "continued to",
+  "fall", "broadly", "flat", "our", "again",
 ]
 
 test "no jumble of known words stops the checker" (picks: List<u8>) {
@@ -2497,4 +2497,96 @@ test "\"again\" shares any doubt about its claim" {
   )
 
   expect last_claims(sentence).ends_with("unchecked; again: unchecked")
+}
+
+test "a claim with \"remain\" is checked as it is with \"is\"" {
+  verb =
+    each(vocabulary.forms_of_remain + ["has remained", "continues to be", "continued to remain"])
+  for rest in [
+    "£104.5m",
+    "at £100m",
+    "above £104m",
+    "up 4%",
+    "flat",
+    "on budget",
+    "in line with budget",
+    "£2m ahead of budget",
+    "well behind budget",
+    "at a record high",
+    "the highest since Q1",
+    "above budget for the third straight quarter",
+    "broadly flat",
+  ] {
+    expect (rest, findings_of("Revenue {verb} {rest}.")[0])
+      == (rest, findings_of("Revenue is {rest}.")[0])
+  }
+}
+
+test "a claim with \"continued to\" is checked as it is in the past tense" {
+  opening = each("Revenue continued to", "Revenue continues to strongly", "Sales continue to")
+  for (plain, past) in [
+    ("rise", "rose"),
+    ("grow by 4%", "grew by 4%"),
+    ("increase to £5m", "increased to £5m"),
+    ("fall", "fell"),
+    ("decline", "declined"),
+    ("drop", "dropped"),
+    ("shrink", "shrank"),
+    ("improve", "improved"),
+    ("worsen", "worsened"),
+    ("go down", "went down"),
+    ("beat budget", "beat budget"),
+    ("miss budget", "missed budget"),
+    ("meet budget", "met budget"),
+    ("exceed £105m", "exceeded £105m"),
+    ("show growth of 4%", "showed growth of 4%"),
+    ("fall short of budget", "was short of budget"),
+    ("fall £2m behind budget", "was £2m behind budget"),
+  ] {
+    found = findings_of("{opening} {plain}.")[0]
+    expect (plain, found) == (plain, findings_of("Revenue {past}.")[0])
+    expect found.verdict is not :unchecked
+  }
+}
+
+fn model_rise(history: [Figure?], back: Int) -> Verdict {
+  (some(now), some(before)) = (ago(history, back), ago(history, back + 1)) else return :unchecked
+  decided(now > before)
+}
+
+test "words about the period before agree with a plain model, on every short history" {
+  for history in all_histories(3) {
+    (now, before) = (model_rise(history, 0), model_rise(history, 1))
+    again: Verdict = if before is :confirmed { :confirmed } else { :unchecked }
+    report = "Revenue continued to rise. Revenue remains up. Revenue rose again."
+    expect findings_of(report, history_table("Revenue", history)).map(finding => finding.verdict)
+      == [now, before, now, before, now, again]
+  }
+}
+
+test "\"remain\" adds no claim beside \"flat\", and an unchecked one beside a record" {
+  expect last_claims("In Q2 headcount remained unchanged at 2,000.")
+    == "unchanged: confirmed; at 2,000: confirmed"
+  expect last_claims("Headcount remained at 2,010.") == "at 2,010: confirmed; remained: unsupported"
+  expect last_claims("Churn remains at a record low of 4%.")
+    == "record low: confirmed; remains: unchecked; of 4%: confirmed"
+}
+
+test "\"remain\" and \"continued to\" have no place unless they qualify a claim" {
+  sentence = each(
+    "The remaining revenue rose 4.5%.",
+    "Remaining revenue rose 4.5%.",
+    "Revenue remaining was £104.5m.",
+    "Revenue remained strong at £104.5m.",
+    "Revenue of £104.5m remains.",
+    "Revenue continued to trade ahead of budget.",
+  )
+
+  expect verdicts(sentence) == [:unchecked]
+}
+
+test "a claim about the period before is noticed with no measure, and everyday English isn't" {
+  expect unnoticed(["Orders remain down.", "Orders were again up.", "Orders continued to grow."])
+    == []
+  expect verdicts("Safety remains our top priority. We closed the remaining 3 sites.") == []
 }

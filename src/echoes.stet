@@ -1,8 +1,14 @@
-// Finds the phrase that a word such as "again" qualifies.
+// Finds the phrase that a word such as "again" or "remains" qualifies.
 part of phrases
 
 fn Parser.attach_echo(edit self, word: Word) {
-  at = @repeated_phrase(word) else {
+  found = if word.term is :again {
+    @repeated_phrase(word)
+  } else {
+    @parsed.phrases.find_where(phrase => phrase.end > word.end and not phrase.is_reference())
+  }
+
+  at = found else {
     add_in_order(edit @parsed.named.strays, word)
     if @is_trailing() { add_in_order(edit @parsed.trailing.strays, word) }
     return

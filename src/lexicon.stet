@@ -57,7 +57,8 @@ pub fn Lexicon.words(self, sentence: Str) -> List<Word> {
   (inserts + @read(sentence, found)).sorted_by(word => word.start)
 }
 
-// If an insert starts at the word at `at`, returns it and blanks its tokens.
+// If an insert starts at the word at `at`, returns it and blanks its tokens. So that the rest still
+// has a verb, "remains" becomes "is", and "continued to fall" becomes "fell".
 fn take_insert(words: [Word], at: Size, edit found: List<tokens.Token>) -> Word? {
   word = words[at]
   first = found.partition_point(token => token.start < word.start)
@@ -69,12 +70,46 @@ fn take_insert(words: [Word], at: Size, edit found: List<tokens.Token>) -> Word?
           ..word,
           term: :now(name),
         }
+    :unknown if is_remain(words, at, found, first) => {
+      found[first].text = "is"
+      return Word { ..word, term: :still }
+    }
+    :unknown
+        if found[first].text is "continued" | "continues" | "continue"
+          and found.get(first + 1)?.text == "to" => {
+      verb = try past_adverbs(found, first + 2)
+      found[verb].text = try vocabulary.finite_form(found[verb].text)
+      Word { term: :still, start: word.start, end: found[first + 1].end }
+    }
     else => return none
   }
 
   end = found.partition_point(token => token.start < insert.end)
   for edit token in found[first..end] { token.text = "" }
   insert
+}
+
+fn past_adverbs(found: [tokens.Token], start: Size) -> Size? {
+  start + try found[start..].find_where(token => not vocabulary.adverbs.has(token.text))
+}
+
+// Whether a word is a form of "remain" that can qualify a claim, as it can't in "the remaining
+// sales" or "remained strong". It's at `at` among the words, and at `first` among the tokens.
+fn is_remain(words: [Word], at: Size, found: [tokens.Token], first: Size) -> Bool {
+  text = found[first].text
+  if not vocabulary.forms_of_remain.has(text)
+      or (first > 0 and vocabulary.noun_openers.has(found[first - 1].text))
+      or (past_adverbs(found, first + 1) is some(next)
+        and vocabulary.descriptions.has(found[next].text)) {
+    return false
+  }
+
+  text != "remaining" or match words.get(at + 1)?.term else :pause {
+    :compared(_) | :adjective(_) | :verb(:equal) | :link(:at | :on) | :quantity(_) | :bound(_) =>
+      true
+    :superlative(_) | :fastest(_) | :ordinal(_) | :ranked | :unknown => true
+    else => false
+  }
 }
 
 // Takes the longest term at each point, and leaves out fillers.

@@ -1007,3 +1007,52 @@ test "everyday words are checked" with scenarios {
     }
   })
 }
+
+test "words about the period before are claims of their own" with scenarios {
+  report = """
+    Revenue rose again to £104.5m.
+
+    Churn continued to fall.
+
+    Retail remains the largest division by revenue.
+
+    Revenue remained ahead of budget.
+
+    Operating costs remain under budget.
+
+    Retail revenue rose again.
+    """
+
+  with_board_pack(report, () => {
+    expect run_command(arguments) == CommandResult {
+      exit_code: 1,
+      stdout: """
+        r.md:7: UNSUPPORTED
+          Revenue remained ahead of budget.
+          - "ahead of budget" is confirmed.
+          - "remained" is unsupported: Revenue (Group) was £1.0m (1.0%) below budget in Q2 2026, and higher is better.
+              Revenue  Group  Q2 2026 budget  £101.0m  t.csv G3
+              Revenue  Group  Q2 2026         £100.0m  t.csv G2
+
+        r.md:9: UNSUPPORTED
+          Operating costs remain under budget.
+          - "under budget" is unsupported: Operating costs (Group) was £0.4m (1.9%) above budget in Q3 2026.
+              Operating costs  Group  Q3 2026 budget  £21.0m  t.csv H13
+              Operating costs  Group  Q3 2026         £21.4m  t.csv H12
+          - "remain" is unchecked: the tables lack 1 figure that it needs.
+              Operating costs  Group  Q2 2026 budget  missing
+              Operating costs  Group  Q2 2026          £22.0m  t.csv G12
+
+        r.md:11: UNCHECKED
+          Retail revenue rose again.
+          - "rose" is confirmed.
+          - "again" is unchecked: it may look further back than Q2 2026. For reference: Revenue (Retail) fell £4.0m (7.4%) from Q1 2026 to Q2 2026.
+              Revenue  Retail  Q1 2026  £54.0m  t.csv F4
+              Revenue  Retail  Q2 2026  £50.0m  t.csv G4
+
+        6 sentences with claims: 2 unsupported, 1 unchecked, 3 confirmed.
+
+        """,
+    }
+  })
+}

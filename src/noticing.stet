@@ -49,8 +49,12 @@ fn says_among_what(terms: [Term]) -> Bool {
 
 // True of "were" and "were slightly", but not of "stood" or "is a", which have the same terms.
 fn is_form_of_be(text: Str) -> Bool {
-  vocabulary.without_again(text)
-    .all(word => vocabulary.forms_of_be.has(word) or vocabulary.adverbs.has(word) or word == "now")
+  vocabulary.without_again(text).all(
+    word => vocabulary.forms_of_be.has(word)
+      or vocabulary.forms_of_remain.has(word)
+      or vocabulary.adverbs.has(word)
+      or word is "be" | "now"
+  )
 }
 
 // Tells "one of our aims", "to 3 new sites" and "the end of 2027" from a figure that has no unit.

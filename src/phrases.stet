@@ -110,7 +110,7 @@ pub fn parse(sentence: Str, all_words: [Word]) -> Parsed {
   for word in all_words {
     match word.term {
       :now(name) => parser.name_now(name)
-      :again => parser.attach_echo(word)
+      :again | :still => parser.attach_echo(word)
       else => {}
     }
   }
@@ -384,7 +384,7 @@ fn Parser.read_comparison(edit self, relation: Relation, size: Extent?, start: S
 // does. But "a fall below £2m" bounds the figure.
 fn Parser.bounds_a_size(self) -> Bool {
   @terms[..@at] is [.., :link(:was | :of)]
-    or @spelling(@at) is "exceeded" | "exceeding"
+    or @spelling(@at) is "exceed" | "exceeded" | "exceeding"
     or (@at > 0 and @spelling(@at - 1) == "growth")
 }
 

@@ -153,7 +153,7 @@ const everyday_headings: List<Text> = [
 // Sales under "North America" mustn't be taken for the group's because its table was left out.
 fn may_name_a_division(heading: Str, words: [Word]) -> Bool {
   names = words
-    .filter(word => word.term is :unknown | :other_span)
+    .filter(word => word.term is :unknown | :other_span | :again | :still)
     .map(word => tokens.key(heading[word.start..word.end]))
   names.size <= max_name_words
     and names.any(name => not everyday_headings.has(name) and name.bytes.any(b => b.is_letter()))

@@ -38,6 +38,7 @@ pub type Term =
   | compared(Relation)  // has to be followed by what it's compared with
   | shortfall           // "fell short of", which says no more than "was short of" does
   | again               // says that a claim held in some earlier period too
+  | still               // says that it held in the period just before, as "remains" does
   | planned(Basis)
   | earlier(Baseline)  // is a baseline only after a word such as "on"
   | baseline(Baseline)
@@ -54,11 +55,40 @@ pub type Term =
   | unknown
 
 // Whether the words around it are read as if it weren't there.
-pub fn Term.is_insert(self) -> Bool { self is :now(_) | :again }
+pub fn Term.is_insert(self) -> Bool { self is :now(_) | :again | :still }
 
 pub type Link = was | at | of | to | by | during | on | from | against | since
 
 pub const forms_of_be: List<Text> = ["is", "are", "was", "were", "been"]
+pub const forms_of_remain: List<Text> = ["remain", "remains", "remained", "remaining"]
+
+// The form in which the vocabulary has a verb that follows "continued to".
+pub fn finite_form(verb: Str) -> Text? {
+  match verb {
+    "be" => "is"
+    "have" => "has"
+    "rise" => "rose"
+    "grow" => "grew"
+    "fall" => "fell"
+    "shrink" => "shrank"
+    "meet" => "met"
+    "go" => "went"
+    "come" => "came"
+    "hold" => "held"
+    "see" => "saw"
+    "stand" => "stood"
+    "beat" | "hit" | "remain" => verb
+    "dip" | "drop" | "slip" => "{verb}ped"
+    "decline" | "decrease" | "deteriorate" | "edge" | "improve" | "increase" | "plunge" | "surge" =>
+      "{verb}d"
+    "climb" | "contract" | "expand" | "jump" | "soar" | "strengthen" | "weaken" | "worsen" =>
+      "{verb}ed"
+    "exceed" | "match" | "miss" | "outperform" | "underperform" | "rank" | "reach" => "{verb}ed"
+    "deliver" | "post" | "record" | "report" | "show" => "{verb}ed"
+    "double" | "halve" | "reduce" | "treble" | "triple" => "{verb}d"
+    else => none
+  }
+}
 
 // The tokens of `text`, as they'd be if it didn't say "again".
 pub fn without_again(text: Str) -> List<Text> {
@@ -72,11 +102,11 @@ pub const adverbs: List<Text> = [
   "significantly", "comfortably", "well", "pleasingly", "mainly",
 ]
 
+const determiners: List<Text> = ["the", "a", "an", "our", "its", "their"]
+pub const descriptions: List<Text> = ["strong", "sharp", "slight", "modest", "healthy", "solid"]
+
 // The fillers that can only come before a noun.
-pub const noun_openers: List<Text> = [
-  "the", "a", "an", "our", "its", "their", "strong", "sharp", "slight", "modest", "healthy",
-  "solid",
-]
+pub const noun_openers: List<Text> = determiners + descriptions
 
 // The comparisons that take a size before them, as "2% above" does and "2% beating" doesn't.
 pub const gap_words: List<Text> = [
