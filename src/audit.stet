@@ -5,12 +5,14 @@ import ./findings { Finding, Verdict }
 import ./glossary { Glossary }
 import ./judge
 import ./lexicon { Lexicon }
-import ./phrases { Scope }
-import ./reading { Meaning, Setting }
+import ./phrases { Scope, Several }
+import ./reading { Claim, Meaning, Setting }
 import ./sections { Outline }
+import ./statements { Statement, Subject }
 import ./truth
 
-pub data Checked { words: Text, finding: Finding }
+// `division` is given if it's one of several that the words are about.
+pub data Checked { words: Text, finding: Finding, division: Text? = none }
 
 // A sentence that makes at least one claim.
 pub data Review { sentence: Sentence, claims: List<Checked> }
@@ -72,7 +74,7 @@ fn review_block(
     setting = outline.setting()
     words = setting.dated(known.words(sentence.text))
     claims = reading.read_sentence(sentence.text, words, setting, edit topic)
-      .map(each => Checked { words: each.words, finding: check(each.meaning, tables) })
+      .flat_map(each => check_claim(each, tables))
     if not claims.is_empty() { reviews.push(Review { sentence, claims }) }
 
     // A later label counts after a first, which would otherwise cover that one's sentences.
@@ -89,6 +91,49 @@ fn review_block(
   }
 
   reviews
+}
+
+fn check_claim(made: Claim, tables: Figures) -> List<Checked> {
+  words = made.words
+  if made.several is some(several) and made.meaning is not :unclear(_) {
+    divisions = divisions_among(several, tables)
+    if divisions.is_empty() or (several is :all(some(count)) and count != divisions.size) {
+      found = if divisions.is_empty() {
+        "no divisions"
+      } else {
+        divisions.size.with_noun("division", "divisions")
+      }
+
+      return [Checked { words, finding: Finding.unchecked("the tables have {found}") }]
+    }
+
+    return divisions.map(division => Checked {
+      words,
+      finding: check(meaning_for(division, made.meaning), tables),
+      division,
+    })
+  }
+
+  [Checked { words, finding: check(made.meaning, tables) }]
+}
+
+// In the order that the tables first have them.
+fn divisions_among(several: Several, tables: Figures) -> List<Text> {
+  known = tables.divisions.values()
+  if several is :named(names) { known.filter(name => names.has(name)) } else { known }
+}
+
+fn meaning_for(division: Text, meaning: Meaning) -> Meaning {
+  match meaning {
+    :clear(statement) => :clear(statement_for(division, statement))
+    :sufficient(statement, why) => :sufficient(statement_for(division, statement), why)
+    :doubtful(statement, why) => :doubtful(statement_for(division, statement), why)
+    :unclear(_) => meaning
+  }
+}
+
+fn statement_for(division: Text, statement: Statement) -> Statement {
+  Statement { ..statement, subject: Subject { ..statement.subject, division } }
 }
 
 fn check(meaning: Meaning, tables: Figures) -> Finding {

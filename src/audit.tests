@@ -280,7 +280,6 @@ test "a ranking needs a measure, a division and every rival's figure" {
     "Retail had the highest revenue in the division.",
     "Online sales rose 25%, the highest of any division.",
     "Online sales saw their fastest growth ever.",
-    "Revenue rose in all divisions.",
   )
 
   expect verdicts(sentence) == [:unchecked]
@@ -514,8 +513,8 @@ const fragments: List<Text> = [
   "was", "to", "of", "by", "in", "on", "from", "than", "since", "5%", "£2m", "(4%)", "-3", "two",
   "third", "straight", "quarter", "in a row", "record", "highest", "high", "ever", "division",
   "fastest-growing", "ranked", "Q1", "2025", "last year", "over", "and", "but", "driven by", ",",
-  ":", ".", "\n\n", "\n# ", "\n- ", "\n\n**", "**", "now", "there", "remains", "continued to",
-  "fall", "broadly", "flat", "our", "again",
+  ":", ".", "\n\n", "\n# ", "\n- ", "\n\n**", "**", "now", "there", "both", "all", "divisions",
+  "Online", "remains", "continued to", "fall", "broadly", "flat", "our", "again",
 ]
 
 test "no jumble of known words stops the checker" (picks: List<u8>) {
@@ -2589,4 +2588,94 @@ test "a claim about the period before is noticed with no measure, and everyday E
   expect unnoticed(["Orders remain down.", "Orders were again up.", "Orders continued to grow."])
     == []
   expect verdicts("Safety remains our top priority. We closed the remaining 3 sites.") == []
+}
+
+// Each line's division, if it's one of several, and its verdict.
+fn by_division(report: Str, table: Str = samples.table_text) -> Text {
+  reviews(report, table)
+    .flat_map(
+      review => review.claims.map(each => "{each.division else "-"} {each.finding.verdict}")
+    )
+    .join(", ")
+}
+
+test "a claim about every division has a line for each, in the tables' order" {
+  sentence = each(
+    "Revenue rose in all divisions.",
+    "All three divisions grew revenue.",
+    "All 3 of our divisions grew revenue.",
+    "Each of the three divisions grew revenue.",
+    "Every division's revenue was up.",
+    "The revenue of all divisions rose.",
+    "## Retail\n\nRevenue rose in each division.",
+    "Wholesale, Online, and Retail all grew revenue.",
+    "Revenue rose in each of Online, Wholesale and Retail.",
+  )
+
+  expect by_division(sentence) == "Retail confirmed, Online confirmed, Wholesale unsupported"
+}
+
+test "names with \"both\" or \"each\" make a claim of just those" {
+  sentence = each(
+    "Both the Wholesale and Retail divisions grew revenue.",
+    "Revenue rose both in Retail and in Wholesale.",
+    "Retail and Wholesale revenue each rose.",
+    "Sales in Retail and Wholesale were both up.",
+  )
+
+  expect by_division(sentence) == "Retail confirmed, Wholesale unsupported"
+}
+
+test "a claim that may be about a sum or other divisions is unchecked, on one line" {
+  sentence = each(
+    "Retail and Online revenue rose.",
+    "All Retail and Online revenue rose.",
+    "Retail and Online revenue each quarter rose.",
+    "Retail and Online revenue rose in both quarters.",
+    "Both Retail, Online and Wholesale grew revenue.",
+    "Both the Group and Retail grew revenue.",
+    "Retail and Online sales both rose 2%.",
+    "Revenue was above £1m in every division.",
+    "Total revenue rose across all divisions.",
+    "All two divisions grew revenue.",
+    "All other divisions grew revenue.",
+    "All its divisions grew revenue.",
+    "Revenue rose in all divisions but Wholesale.",
+    "Retail revenue rose in all divisions.",
+    "Bookings rose in all divisions.",
+  )
+
+  expect by_division(sentence) == "- unchecked"
+}
+
+test "a claim about every division is unchecked if the tables have none" {
+  expect findings_of("Revenue rose in all divisions.", "measure,Q2 2026,Q3 2026\nRevenue,1,2")
+    == [Finding.unchecked("the tables have no divisions")]
+}
+
+test "several divisions reach other clauses as one does, and don't turn the paragraph" {
+  expect by_division("Costs fell and revenue rose in both Retail and Online.")
+    == "- unchecked, Retail confirmed, Online confirmed"
+  expect by_division(
+    "Retail and Online both grew revenue and reduced costs, but Wholesale sales fell."
+  ) == "Retail confirmed, Online confirmed, Retail unsupported, Online confirmed, - confirmed"
+  expect verdicts("Revenue rose in nearly all divisions. Costs fell.") == [:unchecked, :confirmed]
+  expect by_division("## All divisions\n\nRevenue rose.") == "- unchecked"
+  expect by_division("Retail revenue was the highest of all divisions.") == "- confirmed"
+}
+
+test "each of several divisions gets the finding that it would get alone" (cells: [Figure?; 9]) {
+  names: List<Text> = ["West", "East", "North"]
+  var table = "measure,division,Q1 2026,Q2 2026,Q3 2026\nRevenue,Group,1,2,3"
+  for at, name in names {
+    row = cells[3 * at..3 * at + 3].map(cell => if cell is some(n) { ",{n}" } else { "," })
+    table += "\nRevenue,{name}{row.join("")}"
+  }
+
+  phrase = each("again rose", "continued to fall", "was a record", "rose for two straight quarters")
+  lines = reviews("Revenue {phrase} in all divisions.", table)[0].claims
+  for name in names {
+    expect lines.filter(line => line.division == name).map(line => line.finding)
+      == findings_of("{name} revenue {phrase}.", table)
+  }
 }

@@ -1056,3 +1056,59 @@ test "words about the period before are claims of their own" with scenarios {
     }
   })
 }
+
+test "a claim about several divisions is checked of each" with scenarios {
+  report = """
+    All three divisions grew revenue.
+
+    Revenue rose in both Retail and Online.
+
+    Online and Wholesale were both ahead of budget on revenue.
+
+    Churn fell in every division.
+
+    All four divisions grew revenue.
+
+    Revenue rose 4.5% across all divisions.
+
+    Retail and Online revenue rose.
+    """
+
+  with_board_pack(report, () => {
+    expect run_command(arguments) == CommandResult {
+      exit_code: 1,
+      stdout: """
+        r.md:1: UNSUPPORTED
+          All three divisions grew revenue.
+          - "grew" is confirmed for Retail.
+          - "grew" is confirmed for Online.
+          - "grew" is unsupported: Revenue (Wholesale) fell £1.5m (5.0%) from Q2 2026 to Q3 2026.
+              Revenue  Wholesale  Q2 2026  £30.0m  t.csv G8
+              Revenue  Wholesale  Q3 2026  £28.5m  t.csv H8
+
+        r.md:7: UNCHECKED
+          Churn fell in every division.
+          - "fell" is confirmed for Retail.
+          - "fell" is confirmed for Online.
+          - "fell" is unchecked: the tables lack 2 figures that it needs.
+              Churn  Wholesale  Q2 2026  missing
+              Churn  Wholesale  Q3 2026  missing
+
+        r.md:9: UNCHECKED
+          All four divisions grew revenue.
+          - "grew" is unchecked: the tables have 3 divisions.
+
+        r.md:11: UNCHECKED
+          Revenue rose 4.5% across all divisions.
+          - "rose 4.5%" is unchecked: it could be about each division or their total.
+
+        r.md:13: UNCHECKED
+          Retail and Online revenue rose.
+          - "rose" is unchecked: it names both Retail and Online.
+
+        7 sentences with claims: 1 unsupported, 4 unchecked, 2 confirmed.
+
+        """,
+    }
+  })
+}

@@ -74,7 +74,8 @@ fn claim_text(checked: Checked, shows_all: Bool) -> Text {
 
   finding = checked.finding
   if finding.verdict is :confirmed and not shows_all {
-    return line("  - \"{checked.words}\" is confirmed.")
+    which = if checked.division is some(name) { " for {name}" } else { "" }
+    return line("  - \"{checked.words}\" is confirmed{which}.")
   }
 
   line("  - \"{checked.words}\" is {finding.verdict.name}: {finding.shows}.")

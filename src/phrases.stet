@@ -1,6 +1,6 @@
 // Finds the phrases in one clause. Every word has to have a place, and any that doesn't is a stray,
 // since it may change the meaning, as "in Asia" or "per store" would.
-part echoes, gaps, places
+part echoes, gaps, places, several
 
 import big
 import ./exact { Printed }
@@ -8,6 +8,7 @@ import ./figures { Basis }
 import ./lexicon { Word }
 import ./periods { Length }
 import ./statements { Bound, Count, Direction, Extent, Relation, Run }
+import ./tokens
 import ./units { Quantity }
 import ./vocabulary { Baseline, Term }
 
@@ -45,6 +46,7 @@ pub data Phrase {
 // Where and when a claim applies, as far as some words have said.
 pub data Scope {
   division: Text? = none,
+  several: Several? = none,  // With these, `division` only describes them.
   period: periods.Name? = none,
   span: Length? = none,
   baseline: Baseline? = none,
@@ -56,6 +58,7 @@ pub data Scope {
 pub fn Scope.over(self, other: Scope) -> Scope {
   Scope {
     division: @division else other.division,
+    several: if @division is none { copy other.several } else { @several },
     period: @period else other.period,
     span: @span else other.span,
     baseline: @baseline else other.baseline,
@@ -85,6 +88,7 @@ type Parser {
   terms: [Term],
   is_ranking: Bool,
   at: Size = 0,
+  marker: Size? = none,  // Where the "both", "each" or "all" of a list of divisions is.
   runs: List<Located<Run>> = [],
   placings: List<Located<Placing>> = [],
   fields: List<Located<Field>> = [],
@@ -96,7 +100,8 @@ pub fn parse(sentence: Str, all_words: [Word]) -> Parsed {
   terms = words.map(word => word.term)
   var parser = Parser { sentence, words, terms, is_ranking: ranks_divisions(terms) }
   while parser.at < terms.size {
-    is_read = parser.read_run()
+    is_read = parser.read_several()
+      or parser.read_run()
       or parser.read_placing()
       or parser.read_field()
       or parser.read_level()
@@ -538,7 +543,7 @@ fn Parser.read_word(edit self) {
     // "On target for a record" is yet to come.
     :link(:during) if @placing_at(@at + 1) is not none => @add_stray(word)
     :pause | :link(:was | :at | :of | :during) => {}
-    :unknown if @introduces_figure() => {}
+    :unknown if @marker == @at or @introduces_figure() => {}
     else => @add_stray(word)
   }
 

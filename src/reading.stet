@@ -6,7 +6,7 @@ import ./glossary { Measure }
 import ./lexicon { Word }
 import ./noticing
 import ./periods { Period }
-import ./phrases { Counterpart, Field, Parsed, Phrase, Scope }
+import ./phrases { Counterpart, Field, Parsed, Phrase, Scope, Several }
 import ./statements {
   Assertion, Comparison, Direction, Place, Reach, Reference, Statement, Streak, Subject, Window,
 }
@@ -44,7 +44,8 @@ pub type Meaning =
   | doubtful(Statement, why: Text)
   | unclear(why: Text)
 
-pub data Claim { words: Text, meaning: Meaning }
+// With `several`, each of those divisions takes the place of the meaning's own.
+pub data Claim { words: Text, meaning: Meaning, several: Several? = none }
 
 data Unclear { why: Text }
 
@@ -93,7 +94,7 @@ pub fn read_sentence(
     named = all_parsed[at].named
     span = if is_claiming { named.span } else { none }
     period = named.period else recalled_period(named.strays, setting.period)
-    topic = Scope { division: named.division, period, span }.over(topic)
+    topic = Scope { division: named.last_named(), period, span }.over(topic)
   }
 
   if not is_claiming { return [] }
@@ -113,16 +114,17 @@ pub fn read_sentence(
     if clause.is_aside { carried.measure = none }
     frame = Frame { sentence, parsed, carried, setting, stated, rival, caveat, looks_back }
     earlier_figure = parsed.phrases.last_where(phrase => phrase.form is :level(_, some(:baseline)))
+    several = stated.several
     for phrase in parsed.phrases {
       if frame.target(phrase) is some(target) { targets.push(target) }
       is_open = is_open_change(phrase, earlier_figure)
       if is_open { open_changes.push((claims.size, phrase)) }
       meaning = frame.meaning(phrase) catch e { Meaning.unclear(e.why) }
-      claims.push(Claim { words: sentence[phrase.start..phrase.end], meaning })
+      claims.push(Claim { words: sentence[phrase.start..phrase.end], meaning, several })
       for word in phrase.echoes {
         if is_open { open_changes.push((claims.size, phrase)) }
         echo = echo_of(meaning, word.term, frame.can_move_back(phrase))
-        claims.push(Claim { words: sentence[word.start..word.end], meaning: echo })
+        claims.push(Claim { words: sentence[word.start..word.end], meaning: echo, several })
       }
     }
 
@@ -247,7 +249,7 @@ fn Frame.after_aside(self) -> Carried {
   Carried {
     stated: @carried.stated,
     loose: @carried.loose,
-    aside_division: @parsed.named.division else @carried.aside_division,
+    aside_division: @parsed.named.last_named() else @carried.aside_division,
   }
 }
 
@@ -361,6 +363,12 @@ fn Frame.meaning(self, phrase: Phrase) -> Meaning {
   subject = Subject { measure, division: @division(), period: @period() }
   if @stated.span is some(length) and length != subject.period.length {
     fail Unclear { why: "it speaks of a {length.noun}, and its period is {subject.period}" }
+  }
+
+  if @stated.several is not none
+      and (@parsed.is_total
+        or phrase.form is :level(_, _) | :change(phrases.Change { extent: some(_), .. })) {
+    fail Unclear { why: "it could be about each division or their total" }
   }
 
   statement = Statement { subject, assertion: @assertion(phrase, measure) }

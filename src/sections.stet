@@ -72,7 +72,7 @@ pub fn Outline.enter_title(edit self, level: Int, title: Str, words: [Word]) {
 pub fn Outline.enter(edit self, level: Int, heading: Str, words: [Word]) {
   @open.push(Section { level, setting: below(heading, words, @innermost(@open)) })
   if level == plain_heading_level {
-    names_none = phrases.parse(heading, words).named.division is none
+    names_none = phrases.parse(heading, words).named.last_named() is none
     if names_none and not may_name_a_division(heading, words) { return }
     @unbroken.retain(section => section.level < level)
   }
@@ -86,14 +86,14 @@ fn below(heading: Str, written: [Word], outer: Setting) -> Setting {
   named = phrases.parse(heading, words).named
   period = named.period?.resolve(outer.period) else outer.period
   Setting {
-    division: named.division else outer.division,
+    division: named.last_named() else outer.division,
     period,
     baseline: named.baseline else outer.baseline,
     since: named.since else outer.since,
     is_financial_year: outer.is_financial_year or tokens.words(heading).has("fy"),
     unknown_heading: if may_name_a_division(heading, words) {
       heading
-    } else if named.division is none {
+    } else if named.last_named() is none {
       outer.unknown_heading
     } else {
       none
