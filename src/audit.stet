@@ -6,7 +6,7 @@ import ./glossary { Glossary }
 import ./judge
 import ./lexicon { Lexicon }
 import ./phrases { Scope, Several }
-import ./reading { Claim, Meaning, Setting }
+import ./reading { Claim, Loan, Meaning, Setting }
 import ./sections { Outline }
 import ./statements { Statement, Subject }
 import ./truth
@@ -69,11 +69,12 @@ fn review_block(
   edit outline: Outline,
   edit topic: Scope,
 ) -> List<Review> {
-  var reviews = List<Review>(), is_labeled = false
+  var reviews = List<Review>(), is_labeled = false, offer: Loan? = none
   for index, sentence in block.sentences {
     setting = outline.setting()
+    if block.kind is :heading(_) { offer = none }
     words = setting.dated(known.words(sentence.text))
-    claims = reading.read_sentence(sentence.text, words, setting, edit topic)
+    claims = reading.read_sentence(sentence.text, words, setting, edit topic, edit offer)
       .flat_map(each => check_claim(each, tables))
     if not claims.is_empty() { reviews.push(Review { sentence, claims }) }
 

@@ -173,12 +173,49 @@ fn without_measure(line: Int, sentence: Str, phrase: Str) -> Text {
 test "a record with no measure is listed" with scenarios {
   best = "It was the best quarter since Q1 2025."
   highest = "This is the highest level in two years."
-  with_falling_figures("EBITDA was £12.4m. {best} {highest}\n", () => {
+  with_falling_figures("EBITDA was £12.4m.\n\n{best} {highest}\n", () => {
     expect run_command(arguments) == CommandResult {
       exit_code: 3,
-      stdout: without_measure(1, best, "best quarter since Q1 2025")
-        + without_measure(1, highest, "highest level in two years")
+      stdout: without_measure(3, best, "best quarter since Q1 2025")
+        + without_measure(3, highest, "highest level in two years")
         + "3 sentences with claims: 0 unsupported, 2 unchecked, 1 confirmed.\n",
+    }
+  })
+}
+
+test "a record borrows the measure of the sentence before" with scenarios {
+  report = "EBITDA was £12.4m. It was the best quarter since Q1 2025. "
+    + "This is the highest level in two years.\n"
+  with_falling_figures(report, () => {
+    expect run_command(arguments) == CommandResult {
+      exit_code: 3,
+      stdout: """
+        r.md:1: UNCHECKED
+          It was the best quarter since Q1 2025.
+          - "best quarter since Q1 2025" is unchecked: the tables lack 4 figures that it needs.
+              EBITDA  Group  Q1 2025  missing
+              EBITDA  Group  Q2 2025  missing
+              EBITDA  Group  Q3 2025  missing
+              EBITDA  Group  Q4 2025  missing
+              EBITDA  Group  Q1 2026   £11.8m  t.csv D3
+              EBITDA  Group  Q2 2026   £12.6m  t.csv E3
+              EBITDA  Group  Q3 2026   £12.4m  t.csv F3
+
+        r.md:1: UNCHECKED
+          This is the highest level in two years.
+          - "highest level in two years" is unchecked: the tables lack 5 figures that it needs.
+              EBITDA  Group  Q4 2024  missing
+              EBITDA  Group  Q1 2025  missing
+              EBITDA  Group  Q2 2025  missing
+              EBITDA  Group  Q3 2025  missing
+              EBITDA  Group  Q4 2025  missing
+              EBITDA  Group  Q1 2026   £11.8m  t.csv D3
+              EBITDA  Group  Q2 2026   £12.6m  t.csv E3
+              EBITDA  Group  Q3 2026   £12.4m  t.csv F3
+
+        3 sentences with claims: 0 unsupported, 2 unchecked, 1 confirmed.
+
+        """,
     }
   })
 }
@@ -1107,6 +1144,62 @@ test "a claim about several divisions is checked of each" with scenarios {
           - "rose" is unchecked: it names both Retail and Online.
 
         7 sentences with claims: 1 unsupported, 4 unchecked, 2 confirmed.
+
+        """,
+    }
+  })
+}
+
+test "a sentence that opens with a word such as \"It\" borrows a measure" with scenarios {
+  report = """
+    Revenue for the quarter was £104.5m. This was 4.5% higher than Q2 and £2.5m ahead of budget. It is the third straight quarterly rise.
+
+    In Q2, EBITDA was £12.6m. It was ahead of budget.
+
+    Online sales were £25.0m. They were up 25%. They remain £4.0m ahead of budget.
+    """
+
+  with_board_pack(report, () => {
+    expect run_command(arguments) == CommandResult {
+      stdout: "8 sentences with claims: 0 unsupported, 0 unchecked, 8 confirmed.\n",
+    }
+  })
+}
+
+test "a borrowed measure comes with its doubts, and only from a clear sentence" with scenarios {
+  report = """
+    Retail sales were £51.0m. They were ahead of budget.
+
+    Revenue was £104.5m against a budget of £102.0m. It was up 2.5%.
+
+    Revenue rose and costs fell. This was ahead of budget.
+
+    Revenue was £104.5m. Footfall was weak. It rose 4.5%.
+    """
+
+  with_board_pack(report, () => {
+    expect run_command(arguments) == CommandResult {
+      exit_code: 1,
+      stdout: """
+        r.md:1: UNSUPPORTED
+          They were ahead of budget.
+          - "ahead of budget" is unsupported: Revenue (Retail) was £2.0m (3.8%) below budget in Q3 2026, and higher is better.
+              Revenue  Retail  Q3 2026 budget  £53.0m  t.csv H5
+              Revenue  Retail  Q3 2026         £51.0m  t.csv H4
+
+        r.md:3: UNCHECKED
+          It was up 2.5%.
+          - "up 2.5%" is unchecked: it may be compared with the budget or with an earlier period.
+
+        r.md:5: UNCHECKED
+          This was ahead of budget.
+          - "ahead of budget" is unchecked: the measure is unclear: it names none from the glossary.
+
+        r.md:7: UNCHECKED
+          It rose 4.5%.
+          - "rose 4.5%" is unchecked: the measure is unclear: it names none from the glossary.
+
+        8 sentences with claims: 1 unsupported, 3 unchecked, 4 confirmed.
 
         """,
     }

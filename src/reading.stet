@@ -1,5 +1,7 @@
 // Works out which measure, division and period each phrase of a sentence is about. Where a reader
 // could take it two ways, the claim is in doubt, and so can't be confirmed.
+part borrowing
+
 import ./clauses
 import ./figures { Basis }
 import ./glossary { Measure }
@@ -45,12 +47,13 @@ pub type Meaning =
   | unclear(why: Text)
 
 // With `several`, each of those divisions takes the place of the meaning's own.
-pub data Claim { words: Text, meaning: Meaning, several: Several? = none }
+pub data Claim { words: Text, meaning: Meaning, several: Several? = none, is_echo: Bool = false }
 
 data Unclear { why: Text }
 
 const no_measure = "the measure is unclear: it names none from the glossary"
 const no_calendar_year = "a month with FY could be in either of two calendar years"
+const unclear_baseline = "it's unclear which earlier period it compares with"
 
 // What the clauses so far hand on to the next.
 data Carried {
@@ -59,6 +62,8 @@ data Carried {
   loose: Scope = Scope {},  // The part of `stated` that came after a phrase, and may be its alone.
   aside_division: Text? = none,
   ends_on_change: Bool = false,
+  is_measure_borrowed: Bool = false,
+  is_baseline_borrowed: Bool = false,
 }
 
 // A target that the sentence compares with, or gives the amount of. `start` is a byte offset, as a
@@ -78,16 +83,25 @@ data Frame {
 }
 
 // `topic` is what the paragraph has been about. After "Retail did well", "sales rose" may be
-// Retail's sales or the group's.
+// Retail's sales or the group's. `offer` is what it may borrow, and becomes what it lends.
 pub fn read_sentence(
   sentence: Str,
   words: [Word],
   setting: Setting,
   edit topic: Scope,
+  edit offer: Loan?,
 ) -> List<Claim> {
-  parts = clauses.split(words)
+  if offer is not none and not can_borrow(sentence, words) { offer = none }
+  is_borrowing = offer is not none
+  loan = offer.take() else Loan { carried: Carried {} }
+
+  parts = clauses.split(if is_borrowing { without_they(sentence, words) } else { words })
   all_parsed = parts.map(clause => phrases.parse(sentence, clause.words))
   is_claiming = has_claims(sentence, words)
+    or (is_borrowing
+      and not parts.is_empty()
+      and all_parsed[0].named.strays.is_empty()
+      and clauses.asserts(parts[0].words.map(word => word.term)))
   earlier_topic = copy topic
   for at, clause in parts {
     if clause.is_aside { continue }
@@ -100,10 +114,10 @@ pub fn read_sentence(
   if not is_claiming { return [] }
   later = later_scopes(parts, all_parsed)
   caveat = words.first_where(word => word.term is :caveat)
-  looks_back = recalls_a_period(words, all_parsed)
+  looks_back = recalls_a_period(words, all_parsed, loan)
 
-  var claims = List<Claim>(), carried = Carried {}
-  var targets = List<Target>(), open_changes = List<(Size, Phrase)>()
+  var claims = List<Claim>(), carried = copy loan.carried
+  var targets = copy loan.targets, open_changes = List<(Size, Phrase)>()
   for at, clause in parts {
     parsed = all_parsed[at]
     var stated = parsed.named.over(carried.stated)
@@ -119,12 +133,17 @@ pub fn read_sentence(
       if frame.target(phrase) is some(target) { targets.push(target) }
       is_open = is_open_change(phrase, earlier_figure)
       if is_open { open_changes.push((claims.size, phrase)) }
-      meaning = frame.meaning(phrase) catch e { Meaning.unclear(e.why) }
+      meaning = frame.meaning_alone(phrase) catch e { Meaning.unclear(e.why) }
       claims.push(Claim { words: sentence[phrase.start..phrase.end], meaning, several })
       for word in phrase.echoes {
         if is_open { open_changes.push((claims.size, phrase)) }
         echo = echo_of(meaning, word.term, frame.can_move_back(phrase))
-        claims.push(Claim { words: sentence[word.start..word.end], meaning: echo, several })
+        claims.push(Claim {
+          words: sentence[word.start..word.end],
+          meaning: echo,
+          several,
+          is_echo: true,
+        })
       }
     }
 
@@ -135,17 +154,25 @@ pub fn read_sentence(
       })
     }
 
-    carried = if clause.is_aside { frame.after_aside() } else { frame.after_main_clause() }
+    // For the rest of its sentence, "it saw growth" works as "sales saw growth" would.
+    names_measure = not parsed.measures.is_empty() or (is_borrowing and at == 0 and parts.size > 1)
+    carried = if clause.is_aside {
+      frame.after_aside()
+    } else {
+      frame.after_main_clause(names_measure)
+    }
   }
 
   // An aside may have been written before its clause, so this waits until all have been read.
-  if not targets.is_empty() and all_parsed.all(parsed => parsed.named.baseline is none) {
+  if all_parsed.any(parsed => parsed.named.baseline is not none) { targets.clear() }
+  if not targets.is_empty() {
     targets.sort_by(target => target.start)
     for (at, phrase) in open_changes {
       doubt_after_target(edit claims[at].meaning, phrase, targets)
     }
   }
 
+  offer = loan_after(claims, carried, targets, looks_back)
   if not claims.is_empty() { return claims }
 
   // With no measure before it, a phrase such as "(last year: £96m)" is cut up between clauses.
@@ -172,9 +199,10 @@ fn recalled_period(strays: [Word], now: Period) -> periods.Name? {
 
 // "Since last year" and "(last year: £5m)" name an earlier period, but unlike "year on year", they
 // don't say how each step of a streak is measured.
-fn recalls_a_period(words: [Word], all_parsed: [Parsed]) -> Bool {
+fn recalls_a_period(words: [Word], all_parsed: [Parsed], loan: Loan) -> Bool {
   if words.any(word => word.term is :baseline(_)) { return false }
-  words.any(word => word.term is :link(:since))
+  loan.looks_back
+    or words.any(word => word.term is :link(:since))
     or all_parsed.any(
       parsed => parsed.phrases.any(phrase => phrase.form is :level(_, some(:baseline)))
     )
@@ -254,11 +282,10 @@ fn Frame.after_aside(self) -> Carried {
 }
 
 // In "growth was 5%, ahead of budget", it may be the growth that's ahead.
-fn Frame.after_main_clause(self) -> Carried {
+fn Frame.after_main_clause(self, names_measure: Bool) -> Carried {
   (named, trailing, loose) = (@parsed.named, @parsed.trailing, @carried.loose)
-  is_about_change = @parsed.has_noun
-    and not @parsed.measures.is_empty()
-    and @parsed.phrases.any(phrase => phrase.form is :change(_))
+  is_about_change =
+    @parsed.has_noun and names_measure and @parsed.phrases.any(phrase => phrase.form is :change(_))
   Carried {
     measure: if is_about_change {
       none
@@ -274,6 +301,8 @@ fn Frame.after_main_clause(self) -> Carried {
     ends_on_change: @parsed.phrases.last()?.form
       is some(:change(_) | :excess_change(_) | :streak(_, _)),
     aside_division: if @parsed.named.division is none { @carried.aside_division } else { none },
+    is_measure_borrowed: @is_measure_borrowed(),
+    is_baseline_borrowed: @is_baseline_borrowed(),
   }
 }
 
@@ -358,6 +387,10 @@ fn Frame.meaning(self, phrase: Phrase) -> Meaning {
   claim if succeeds and @stated.period is some(name) { not name.is_financial_month }
 
   measure = @measure()
+  if @is_measure_borrowed() and phrase.form is :place(_, :divisions) {
+    fail Unclear { why: no_measure }
+  }
+
   if @parsed.conflict is some(why) { fail Unclear { why } }
   if @stated.period?.is_financial_month == true { fail Unclear { why: no_calendar_year } }
   subject = Subject { measure, division: @division(), period: @period() }
@@ -603,7 +636,7 @@ fn Frame.doubt(self, phrase: Phrase) -> Text? {
   if phrases.uses_baseline(phrase)
       and @rival_baseline() is some(other)
       and lag(other, @period()) != lag(@baseline(), @period()) {
-    return "it's unclear which earlier period it compares with"
+    return unclear_baseline
   }
 
   if phrases.uses_baseline(phrase)

@@ -2,8 +2,8 @@ import ./samples
 
 fn claims(sentence: Str) -> List<Claim> {
   setting = Setting { division: "Group", period: samples.period("Q3 2026"), baseline: :previous }
-  var topic = Scope {}
-  read_sentence(sentence, samples.known_words().words(sentence), setting, edit topic)
+  var topic = Scope {}, offer: Loan? = none
+  read_sentence(sentence, samples.known_words().words(sentence), setting, edit topic, edit offer)
 }
 
 // Shows what each claim is about, or why that's in doubt.

@@ -1,0 +1,71 @@
+// A sentence that names no measure may borrow one from the sentence before it.
+part of reading
+
+import ./tokens
+
+// What a sentence starts from, if it borrows.
+pub type Loan { carried: Carried, targets: List<Target> = [], looks_back: Bool = false }
+
+fn can_borrow(sentence: Str, words: [Word]) -> Bool {
+  not words.any(word => word.term is :measure(_) | :ambiguous(_))
+    and opening(sentence, words) is some("it" | "this" | "that" | "they")
+}
+
+// The first token, which `words` leave out if it's a filler.
+fn opening(sentence: Str, words: [Word]) -> Text? {
+  tokens.words(sentence[..(try words.first()).end]).first()
+}
+
+// "They" isn't a filler, since it only stands for the measure where that's borrowed.
+fn without_they(sentence: Str, words: [Word]) -> [Word] {
+  if opening(sentence, words) == "they" and words[0].term is :unknown { words[1..] } else { words }
+}
+
+// What a sentence lends to the next, given what its last clause would hand on.
+fn loan_after(claims: [Claim], carried: Carried, targets: [Target], looks_back: Bool) -> Loan? {
+  measure = try carried.measure
+  if not has_one_subject(claims) { return none }
+
+  // Only the latest target, and the latest amount of one, can put a later size in doubt.
+  latest = [targets.find_last_where(target => target.is_amount), targets.find_last_where(_ => true)]
+  Loan {
+    carried: Carried {
+      ..carried,
+      measure,
+      is_measure_borrowed: true,
+      is_baseline_borrowed: carried.stated.baseline is not none,
+    },
+    targets: latest.filter_map(at => Target { ..targets[try at], start: 0 }),
+    looks_back,
+  }
+}
+
+// Whether there are claims, all read without doubt and about one measure, division and period.
+fn has_one_subject(claims: [Claim]) -> Bool {
+  some(:clear(first)) = claims.first()?.meaning else return false
+  claims.all(
+    each => each.is_echo
+      or (each.several is none
+        and each.meaning is :clear(statement)
+        and statement.subject == first.subject)
+  )
+}
+
+// The claim has to hold with only its measure, division and period written out. So it's in doubt if
+// the earlier sentence's baseline makes a difference.
+fn Frame.meaning_alone(self, phrase: Phrase) -> Meaning {
+  meaning = @meaning(phrase)
+  if not @is_baseline_borrowed() { return meaning }
+  :clear(statement) = meaning else return meaning
+  alone = Frame { ..self, stated: Scope { ..@stated, baseline: none, since: none } }
+  is_same = (alone.meaning(phrase) == meaning) catch _ { false }
+  if is_same { meaning } else { :doubtful(statement, unclear_baseline) }
+}
+
+fn Frame.is_measure_borrowed(self) -> Bool {
+  @carried.is_measure_borrowed and @parsed.measures.is_empty()
+}
+
+fn Frame.is_baseline_borrowed(self) -> Bool {
+  @carried.is_baseline_borrowed and @parsed.named.baseline is none
+}
