@@ -9,6 +9,7 @@ import ./phrases { Scope, Several }
 import ./reading { Claim, Loan, Meaning, Setting }
 import ./sections { Outline }
 import ./statements { Statement, Subject }
+import ./tokens
 import ./truth
 
 // `division` is given if it's one of several that the words are about.
@@ -37,6 +38,7 @@ pub fn audit(report: Str, measures: Glossary, tables: Figures, setting: Setting)
     reviews.append(review_block(block, known, tables, edit outline, edit topic))
     if block.lone_line is some(line) and reviews.last()?.sentence.line != line {
       outline.doubt_plain_division()
+      outline.forget_measure()
     }
 
     if block.kind is :heading(level) {
@@ -69,14 +71,16 @@ fn review_block(
   edit outline: Outline,
   edit topic: Scope,
 ) -> List<Review> {
-  var reviews = List<Review>(), is_labeled = false, offer: Loan? = none
+  var reviews = List<Review>(), is_labeled = false, is_opening = true, offer: Loan? = none
   for index, sentence in block.sentences {
     setting = outline.setting()
+    if is_opening { offer = setting.measure?.loan() }
     if block.kind is :heading(_) { offer = none }
     words = setting.dated(known.words(sentence.text))
     claims = reading.read_sentence(sentence.text, words, setting, edit topic, edit offer)
       .flat_map(each => check_claim(each, tables))
     if not claims.is_empty() { reviews.push(Review { sentence, claims }) }
+    is_opening = false
 
     // A later label counts after a first, which would otherwise cover that one's sentences.
     if (index == 0 or is_labeled)
@@ -84,6 +88,7 @@ fn review_block(
         and not reading.has_claims(label, known.words(label)) {
       outline.enter(sections.item_level(block.indent), label, known.words(label))
       is_labeled = true
+      is_opening = tokens.key(sentence.text) == tokens.key(label)
     }
   }
 

@@ -2799,3 +2799,50 @@ test "a ranking, a clause with an unknown word and a sentence that opens otherwi
   expect verdicts("Sales rose. It is our top priority. Sales rose. They met last quarter.")
     == [:confirmed, :confirmed]
 }
+
+test "an opening sentence under a measure's heading is read as if it named the measure" {
+  heading = each(
+    "## Revenue\n\n",
+    "Board report\n\nSales performance\n\n",
+    "# Revenue\n\n",
+    "## Online\n\n### Q2 sales\n\n",
+    "## Revenue against budget\n\nCosts matter.\n\n",
+    "Revenue was as follows:\n\n- ",
+    "- Revenue\n  - ",
+    "**Revenue.** ",
+    "**Costs.** These matter. **Revenue.** ",
+  )
+
+  for rest in borrowers + ["saw growth of 4.5%. This was ahead of budget", "rose. It beat budget"] {
+    expect (rest, findings_of("{heading}It {rest}."))
+      == (rest, findings_of("{heading}Sales {rest}."))
+  }
+}
+
+test "a bare word, or a division's label, borrows a heading's measure" {
+  expect verdicts("## Revenue\n\nFlat.\n\n- **Retail:** up 2%.\n- Online fell.")
+    == [:unsupported, :confirmed, :unsupported]
+}
+
+test "only the nearest heading lends its one measure, and only to an opening sentence" {
+  earlier = each(
+    "## Revenue\n\n### Highlights\n\n",
+    "## Revenue\n\n**Bookings.** ",
+    "## Revenue\n\nOrder intake in each of our markets\n\n",
+    "## Revenue\n\nWe are pleased. ",
+    "## Revenue and costs\n\n",
+    "## Margin\n\n",
+    "**Revenue.** We are pleased.\n\n",
+    "# Acme Sales Ltd\n\n",
+  )
+
+  expect ends_without_measure("{earlier}Retail rose 2%.")
+  expect ends_without_measure("## Revenue\n\nRetail is the largest division.")
+}
+
+test "a heading that may be about something else leaves its measure in doubt" {
+  heading = each("## Deferred revenue", "## Revenue per store", "Revenue benefited, thanks to:")
+  expect verdicts("{heading}\n\n- Retail rose 2%.\n- Retail sales rose 2%.")
+    == [:unchecked, :confirmed]
+  expect verdicts("## Revenue growth\n\nIt was a record.").last() == :unchecked
+}

@@ -1,14 +1,37 @@
-// A sentence that names no measure may borrow one from the sentence before it.
+// A sentence that names no measure may borrow one from the sentence before it, or from its heading.
 part of reading
 
 import ./tokens
 
 // What a sentence starts from, if it borrows.
-pub type Loan { carried: Carried, targets: List<Target> = [], looks_back: Bool = false }
+pub type Loan {
+  carried: Carried,
+  targets: List<Target> = [],
+  looks_back: Bool = false,
+  is_from_heading: Bool = false,
+}
 
-fn can_borrow(sentence: Str, words: [Word]) -> Bool {
+// The one measure that a heading names. It's in doubt in "Deferred revenue", which may be another.
+pub data HeadingMeasure {
+  measure: Measure,
+  doubtful_heading: Text? = none,
+  has_change: Bool = false,
+}
+
+pub fn HeadingMeasure.loan(self) -> Loan {
+  carried = Carried {
+    measure: @measure,
+    is_measure_borrowed: true,
+    doubtful_heading: @doubtful_heading,
+    ends_on_change: @has_change,
+  }
+
+  Loan { carried, is_from_heading: true }
+}
+
+fn Loan.is_open_to(self, sentence: Str, words: [Word]) -> Bool {
   not words.any(word => word.term is :measure(_) | :ambiguous(_))
-    and opening(sentence, words) is some("it" | "this" | "that" | "they")
+    and (@is_from_heading or opening(sentence, words) is some("it" | "this" | "that" | "they"))
 }
 
 // The first token, which `words` leave out if it's a filler.

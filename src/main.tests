@@ -1205,3 +1205,42 @@ test "a borrowed measure comes with its doubts, and only from a clear sentence" 
     }
   })
 }
+
+test "an opening sentence borrows its heading's measure" with scenarios {
+  report = """
+    # Board report
+
+    ## Revenue
+
+    Up 4.5% on Q2.
+
+    Bookings rose 4.5%.
+
+    - Retail rose 2.0%.
+    - Wholesale rose 5.0%.
+
+    ## Churn
+
+    Down 0.4 points.
+    """
+
+  with_board_pack(report, () => {
+    expect run_command(arguments) == CommandResult {
+      exit_code: 1,
+      stdout: """
+        r.md:10: UNSUPPORTED
+          Wholesale rose 5.0%.
+          - "rose 5.0%" is unsupported: Revenue (Wholesale) fell £1.5m (5.0%) from Q2 2026 to Q3 2026.
+              Revenue  Wholesale  Q2 2026  £30.0m  t.csv G8
+              Revenue  Wholesale  Q3 2026  £28.5m  t.csv H8
+
+        r.md:7: UNCHECKED
+          Bookings rose 4.5%.
+          - "rose 4.5%" is unchecked: the measure is unclear: it names none from the glossary.
+
+        5 sentences with claims: 1 unsupported, 1 unchecked, 3 confirmed.
+
+        """,
+    }
+  })
+}

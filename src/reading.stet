@@ -25,6 +25,7 @@ pub data Setting {
   unknown_heading: Text? = none,    // May name a division that the tables lack.
   target_heading: Text? = none,     // Compares with a target, as any change below it may.
   is_financial_year: Bool = false,  // A heading has FY.
+  measure: HeadingMeasure? = none,  // Only the nearest heading gives one.
 }
 
 // Under "FY26", "December" is no clearer than "December FY26".
@@ -64,6 +65,7 @@ data Carried {
   ends_on_change: Bool = false,
   is_measure_borrowed: Bool = false,
   is_baseline_borrowed: Bool = false,
+  doubtful_heading: Text? = none,  // It lent the measure, but may be about something else.
 }
 
 // A target that the sentence compares with, or gives the amount of. `start` is a byte offset, as a
@@ -91,7 +93,7 @@ pub fn read_sentence(
   edit topic: Scope,
   edit offer: Loan?,
 ) -> List<Claim> {
-  if offer is not none and not can_borrow(sentence, words) { offer = none }
+  if offer?.is_open_to(sentence, words) == false { offer = none }
   is_borrowing = offer is not none
   loan = offer.take() else Loan { carried: Carried {} }
 
@@ -155,7 +157,8 @@ pub fn read_sentence(
     }
 
     // For the rest of its sentence, "it saw growth" works as "sales saw growth" would.
-    names_measure = not parsed.measures.is_empty() or (is_borrowing and at == 0 and parts.size > 1)
+    names_measure = not parsed.measures.is_empty()
+      or (is_borrowing and at == 0 and (loan.is_from_heading or parts.size > 1))
     carried = if clause.is_aside {
       frame.after_aside()
     } else {
@@ -303,6 +306,7 @@ fn Frame.after_main_clause(self, names_measure: Bool) -> Carried {
     aside_division: if @parsed.named.division is none { @carried.aside_division } else { none },
     is_measure_borrowed: @is_measure_borrowed(),
     is_baseline_borrowed: @is_baseline_borrowed(),
+    doubtful_heading: @carried.doubtful_heading,
   }
 }
 
@@ -654,6 +658,10 @@ fn Frame.doubt(self, phrase: Phrase) -> Text? {
       and (@stated.since else @setting.since) == @baseline()
       and lag(@baseline(), @period()) != 1 {
     return "it could be about every {@period().length.noun} since then, or only the first and the last"
+  }
+
+  if @is_measure_borrowed() and @carried.doubtful_heading is some(heading) {
+    return "it names no measure, and \"{heading}\" may be about one that the glossary lacks"
   }
 
   none

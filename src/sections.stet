@@ -5,7 +5,7 @@ import ./figures
 import ./lexicon { Word }
 import ./periods
 import ./phrases
-import ./reading { Setting }
+import ./reading { HeadingMeasure, Setting }
 import ./tokens
 
 data Section { level: Int, setting: Setting }
@@ -54,9 +54,20 @@ pub fn Outline.doubt_plain_division(edit self) {
   }
 }
 
+// Such a line may be the nearest heading, too.
+pub fn Outline.forget_measure(edit self) {
+  if edit @open.last() is some(section) { section.setting.measure = none }
+}
+
 // A title tends to have the company's name and the meeting's date, which aren't the claims'.
 pub fn Outline.enter_title(edit self, level: Int, title: Str, words: [Word]) {
-  some(:division(division)) = words.first()?.term else return
+  (division, measure): (Text, HeadingMeasure?) = match words.map(word => word.term) {
+    [:measure(only)] => (@whole.division, HeadingMeasure { measure: only })
+    [:division(name), :measure(only)] => (name, HeadingMeasure { measure: only })
+    [:division(name), ..] => (name, none)
+    else => return
+  }
+
   names_another = division != figures.group
     and words.any(
       word => word.term is :division(name) and name != division and name != figures.group
@@ -64,7 +75,7 @@ pub fn Outline.enter_title(edit self, level: Int, title: Str, words: [Word]) {
 
   // "Retail and Online" together are a division that the tables lack.
   unknown_heading: Text? = if names_another { title } else { none }
-  section = Section { level, setting: Setting { ..@whole, division, unknown_heading } }
+  section = Section { level, setting: Setting { ..@whole, division, unknown_heading, measure } }
   @open.push(section)
   @unbroken.push(section)
 }
@@ -90,6 +101,7 @@ fn below(heading: Str, written: [Word], outer: Setting) -> Setting {
     period,
     baseline: named.baseline else outer.baseline,
     since: named.since else outer.since,
+    measure: only_measure(heading, words),
     is_financial_year: outer.is_financial_year or tokens.words(heading).has("fy"),
     unknown_heading: if may_name_a_division(heading, words) {
       heading
@@ -110,6 +122,19 @@ fn below(heading: Str, written: [Word], outer: Setting) -> Setting {
     } else {
       none
     },
+  }
+}
+
+fn only_measure(heading: Str, words: [Word]) -> HeadingMeasure? {
+  terms = words.map(word => word.term)
+  [:measure(measure)] = terms.filter(term => term is :measure(_) | :ambiguous(_)) else return none
+  is_doubtful = terms.has(:aside)
+    or unknown_names(heading, words)
+      .any(name => is_unusual(name) and not measure_headings.has(name))
+  HeadingMeasure {
+    measure,
+    doubtful_heading: if is_doubtful { heading } else { none },
+    has_change: terms.any(term => term is :noun(_) | :verb(_) | :adjective(_) | :multiple(_, _)),
   }
 }
 
@@ -150,13 +175,24 @@ const everyday_headings: List<Text> = [
   "summary", "trading", "update",
 ]
 
-// Sales under "North America" mustn't be taken for the group's because its table was left out.
-fn may_name_a_division(heading: Str, words: [Word]) -> Bool {
-  names = words
+// Beside a measure, these don't make it another one either.
+const measure_headings: List<Text> = ["breakdown", "follows", "trend", "trends"]
+
+fn unknown_names(heading: Str, words: [Word]) -> List<Text> {
+  words
     .filter(word => word.term is :unknown | :other_span | :again | :still)
     .map(word => tokens.key(heading[word.start..word.end]))
+}
+
+fn is_unusual(name: Text) -> Bool {
+  not everyday_headings.has(name) and name.bytes.any(b => b.is_letter())
+}
+
+// Sales under "North America" mustn't be taken for the group's because its table was left out.
+fn may_name_a_division(heading: Str, words: [Word]) -> Bool {
+  names = unknown_names(heading, words)
   names.size <= max_name_words
-    and names.any(name => not everyday_headings.has(name) and name.bytes.any(b => b.is_letter()))
+    and names.any(is_unusual)
     and not heading.ends_with("?")
     and not clauses.asserts(words.map(word => word.term))
 }
