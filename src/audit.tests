@@ -2577,6 +2577,7 @@ test "\"remain\" and \"continued to\" have no place unless they qualify a claim"
     "Remaining revenue rose 4.5%.",
     "Revenue remaining was £104.5m.",
     "Revenue remained strong at £104.5m.",
+    "Revenue continued to be strong at £104.5m.",
     "Revenue of £104.5m remains.",
     "Revenue continued to trade ahead of budget.",
   )
@@ -2621,9 +2622,15 @@ test "names with \"both\" or \"each\" make a claim of just those" {
     "Revenue rose both in Retail and in Wholesale.",
     "Retail and Wholesale revenue each rose.",
     "Sales in Retail and Wholesale were both up.",
+    "Retail and Wholesale have both now grown revenue.",
   )
 
   expect by_division(sentence) == "Retail confirmed, Wholesale unsupported"
+}
+
+test "a pair of divisions may start a later clause" {
+  expect by_division("Revenue rose 4.5%{each(" and", ",")} both Retail and Wholesale grew.")
+    == "- confirmed, Retail confirmed, Wholesale unsupported"
 }
 
 test "a claim that may be about a sum or other divisions is unchecked, on one line" {

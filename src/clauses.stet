@@ -44,15 +44,19 @@ fn pieces(words: [Word]) -> List<Piece> {
 }
 
 // A piece that asserts nothing goes with the clause before it, or with the one after if it follows
-// a conjunction. It keeps its marks, so that "in Retail and Online" can't pass for one division.
-// An aside always comes after its main clause, even if it was written first.
+// a conjunction or starts "both Retail and Online". It keeps its marks, so that "in Retail and
+// Online" can't pass for one division. An aside always comes after its main clause, even if it was
+// written first.
 pub fn split(words: [Word]) -> List<Clause> {
   var clauses = List<Clause>(), waiting = List<Word>(), waiting_asides = List<Clause>()
   var last_main: Size? = none, is_in_aside = false
   for piece in pieces(words) {
     marks = piece.opening.map(word => word.term)
-    is_assertion = asserts(piece.words.map(word => word.term))
-    is_new_start = marks.has(:conjunction) or (marks.has(:join) and marks.has(:pause))
+    terms = piece.words.map(word => word.term)
+    is_assertion = asserts(terms)
+    is_new_start = marks.has(:conjunction)
+      or (marks.has(:join) and marks.has(:pause))
+      or terms[..] is [:both, :division(_)]
     is_in_aside = marks.has(:aside) or (is_in_aside and marks == [:join] and not is_assertion)
     if is_in_aside {
       aside = Clause { words: piece.words, is_aside: true }

@@ -78,6 +78,7 @@ fn take_insert(words: [Word], at: Size, edit found: List<tokens.Token>) -> Word?
         if found[first].text is "continued" | "continues" | "continue"
           and found.get(first + 1)?.text == "to" => {
       verb = try past_adverbs(found, first + 2)
+      if found[verb].text is "be" | "remain" and is_described(found, verb) { return none }
       found[verb].text = try vocabulary.finite_form(found[verb].text)
       Word { term: :still, start: word.start, end: found[first + 1].end }
     }
@@ -93,14 +94,18 @@ fn past_adverbs(found: [tokens.Token], start: Size) -> Size? {
   start + try found[start..].find_where(token => not vocabulary.adverbs.has(token.text))
 }
 
+// Whether a word such as "strong", which has no test, follows the verb.
+fn is_described(found: [tokens.Token], verb: Size) -> Bool {
+  past_adverbs(found, verb + 1) is some(next) and vocabulary.descriptions.has(found[next].text)
+}
+
 // Whether a word is a form of "remain" that can qualify a claim, as it can't in "the remaining
 // sales" or "remained strong". It's at `at` among the words, and at `first` among the tokens.
 fn is_remain(words: [Word], at: Size, found: [tokens.Token], first: Size) -> Bool {
   text = found[first].text
   if not vocabulary.forms_of_remain.has(text)
       or (first > 0 and vocabulary.noun_openers.has(found[first - 1].text))
-      or (past_adverbs(found, first + 1) is some(next)
-        and vocabulary.descriptions.has(found[next].text)) {
+      or is_described(found, first) {
     return false
   }
 

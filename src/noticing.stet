@@ -63,7 +63,8 @@ fn is_count_or_date(sentence: Str, own: [Word], next: Word?) -> Bool {
   number = own[own.size - 1]
   if own[0].term is :link(:was) and sentence[number.start].is_digit() { return false }
 
-  next?.term is some(:unknown | :link(:of) | :span(_) | :other_span | :time | :division_noun)
+  next?.term
+      is some(:unknown | :both | :link(:of) | :span(_) | :other_span | :time | :division_noun)
     or names_a_period(sentence, number)
     or (next is some(word) and names_a_period(sentence, word))
 }

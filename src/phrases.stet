@@ -543,7 +543,7 @@ fn Parser.read_word(edit self) {
     // "On target for a record" is yet to come.
     :link(:during) if @placing_at(@at + 1) is not none => @add_stray(word)
     :pause | :link(:was | :at | :of | :during) => {}
-    :unknown if @marker == @at or @introduces_figure() => {}
+    :unknown | :both if @marker == @at or @introduces_figure() => {}
     else => @add_stray(word)
   }
 

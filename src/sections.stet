@@ -180,7 +180,7 @@ const measure_headings: List<Text> = ["breakdown", "follows", "trend", "trends"]
 
 fn unknown_names(heading: Str, words: [Word]) -> List<Text> {
   words
-    .filter(word => word.term is :unknown | :other_span | :again | :still)
+    .filter(word => word.term is :unknown | :other_span | :both | :again | :still)
     .map(word => tokens.key(heading[word.start..word.end]))
 }
 

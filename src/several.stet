@@ -25,9 +25,9 @@ fn Parser.read_several(edit self) -> Bool {
   true
 }
 
-// The spelling of a word that the vocabulary lacks, since it only has a place in these phrases.
-fn Parser.unknown_at(self, at: Size) -> Text? {
-  if @terms.get(at) is some(:unknown) { @spelling(at) } else { none }
+// The spelling of a word that has no place outside these phrases.
+fn Parser.spare_word(self, at: Size) -> Text? {
+  if @terms.get(at) is some(:unknown | :both) { @spelling(at) } else { none }
 }
 
 // Reads "every division", "all divisions" or "each of our three divisions", and returns its end.
@@ -38,7 +38,7 @@ fn Parser.every_division(self) -> (Several, Size)? {
     return (:all(none), @at + 1)
   }
 
-  word = try @unknown_at(@at)
+  word = try @spare_word(@at)
   if word is "each" | "every" and @terms.get(@at + 1) is some(:division_noun) {
     return if @spelling(@at + 1) == "division" { (:all(none), @at + 2) } else { none }
   }
@@ -61,7 +61,7 @@ fn Parser.every_division(self) -> (Several, Size)? {
 // Reads "both Retail and Online", or the names in "Retail and Online each grew", and returns its
 // end.
 fn Parser.listed_divisions(edit self) -> (Several, Size)? {
-  is_marked = @unknown_at(@at) is some("both" | "each" | "all")
+  is_marked = @spare_word(@at) is some("both" | "each" | "all")
   start = if is_marked { @after(@after(@at + 1, :link(:of)), :link(:during)) } else { @at }
   (names, end) = try @names_at(start)
   marker = if is_marked { @at } else { try @marker_after(end) }
@@ -89,7 +89,7 @@ fn Parser.names_at(self, start: Size) -> (List<Text>, Size)? {
   }
 
   if not is_joined { return none }
-  (names, if @unknown_at(end) == "divisions" { end + 1 } else { end })
+  (names, if @spare_word(end) == "divisions" { end + 1 } else { end })
 }
 
 // Finds the "both" in "Retail and Online sales both rose", given where the names end. The one in
@@ -98,8 +98,8 @@ fn Parser.marker_after(self, start: Size) -> Size? {
   at = start + try @terms[start..].find_where(
     term => term is not :measure(_) | :ambiguous(_) | :period(_) | :link(:was | :during)
   )
-  is_marker = @unknown_at(at) is some("both" | "each" | "all")
+  is_marker = @spare_word(at) is some("both" | "each" | "all")
     and @terms[at - 1] is not :link(:during)
-    and @terms.get(at + 1) is not some(:span(_) | :period(_))
+    and (@terms.get(at + 1) is not some(:span(_) | :period(_)) or @spelling(at + 1) == "now")
   if is_marker { at } else { none }
 }

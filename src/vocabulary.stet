@@ -31,6 +31,7 @@ pub type Term =
   | ranked
   | division_noun
   | among_divisions
+  | both
   | verb(Relation)
   | adjective(Relation)  // works as a verb does, but is common in other prose too
   | noun(Direction)
@@ -178,6 +179,7 @@ pub const entries: List<(Text, Term)> = [
       + "among the divisions, among our divisions, among divisions",
     :among_divisions,
   ),
+  ("both", :both),
 
   ("above, exceeded, exceeding", :compared(:moved(:up))),
   ("below, under", :compared(:moved(:down))),
