@@ -99,7 +99,58 @@ fn review_block(
   reviews
 }
 
+spec fn covers(several: Several, division: Text) -> Bool {
+  if several is :named(names) { names.has(division) } else { true }
+}
+
+// The verdict that a statement deserves on one division's own figures.
+spec fn deserved(statement: Statement, division: Text, tables: Figures) -> Verdict {
+  subject = Subject {
+    measure: statement.subject.measure,
+    division,
+    period: statement.subject.period,
+  }
+
+  truth.of_statement(Statement { subject, assertion: statement.assertion }, tables)
+}
+
 fn check_claim(made: Claim, tables: Figures) -> List<Checked> {
+  spec known = tables.divisions.values()
+  spec is_miscounted = made.several is some(:all(some(count))) and count != known.size
+
+  // No claim vanishes, and one that's miscounted, unclear or in doubt is unchecked throughout.
+  claim not result.is_empty()
+  claim if is_miscounted or made.meaning is :doubtful(_, _) | :unclear(_) {
+    every line in result { line.finding.verdict is :unchecked }
+  }
+
+  claim if made.several is none {
+    result.size == 1 and result[0].finding == check(made.meaning, tables)
+  }
+
+  // Each of several divisions has a line with the verdict that it deserves.
+  claim if made.several is some(several)
+      and made.meaning is :clear(statement)
+      and not is_miscounted {
+    every division in known {
+      if covers(several, division) {
+        any line in result {
+          line.division == division
+            and line.finding.verdict == deserved(statement, division, tables)
+        }
+      }
+    }
+  }
+
+  // No division's figures are ever hidden behind the others' or the group's.
+  claim if made.several is some(several)
+      and made.meaning is :clear(statement) | :sufficient(statement, _)
+      and result.all(line => line.finding.verdict is :confirmed) {
+    known.size > 0 and every division in known {
+      if covers(several, division) { deserved(statement, division, tables) is :confirmed }
+    }
+  }
+
   words = made.words
   if made.several is some(several) and made.meaning is not :unclear(_) {
     divisions = divisions_among(several, tables)
@@ -113,11 +164,7 @@ fn check_claim(made: Claim, tables: Figures) -> List<Checked> {
       return [Checked { words, finding: Finding.unchecked("the tables have {found}") }]
     }
 
-    return divisions.map(division => Checked {
-      words,
-      finding: check(meaning_for(division, made.meaning), tables),
-      division,
-    })
+    return check_divisions(made, divisions, tables)
   }
 
   [Checked { words, finding: check(made.meaning, tables) }]
@@ -125,8 +172,42 @@ fn check_claim(made: Claim, tables: Figures) -> List<Checked> {
 
 // In the order that the tables first have them.
 fn divisions_among(several: Several, tables: Figures) -> List<Text> {
+  claim every division in tables.divisions.values() {
+    result.has(division) == covers(several, division)
+  }
+
   known = tables.divisions.values()
   if several is :named(names) { known.filter(name => names.has(name)) } else { known }
+}
+
+spec fn is_judged_alone(line: Checked, division: Text, meaning: Meaning, tables: Figures) -> Bool {
+  verdict = line.finding.verdict
+  line.division == division and match meaning {
+    :clear(statement) => verdict == deserved(statement, division, tables)
+    :sufficient(statement, _) if deserved(statement, division, tables) is :confirmed =>
+      verdict is :confirmed
+    else => verdict is :unchecked
+  }
+}
+
+fn check_divisions(made: Claim, divisions: [Text], tables: Figures) -> List<Checked> {
+  claim result.size == divisions.size
+  claim every at, division in divisions {
+    is_judged_alone(result[at], division, made.meaning, tables)
+  }
+
+  var lines = List<Checked>()
+  for at, division in divisions {
+    invariant lines.size == at
+    invariant every done in 0..at {
+      is_judged_alone(lines[done], divisions[done], made.meaning, tables)
+    }
+
+    finding = check(meaning_for(division, made.meaning), tables)
+    lines.push(Checked { words: made.words, finding, division })
+  }
+
+  lines
 }
 
 fn meaning_for(division: Text, meaning: Meaning) -> Meaning {

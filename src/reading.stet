@@ -387,6 +387,15 @@ fn Frame.meaning(self, phrase: Phrase) -> Meaning {
       and @stated.strays.is_empty()
   }
 
+  // A ranking's measure isn't borrowed, and several divisions are given no figure or size.
+  claim if succeeds and result is :clear(Statement { assertion, .. }) {
+    phrase.hedge is none and match assertion {
+      :ranking(_, _) => not (@carried.is_measure_borrowed and @parsed.measures.is_empty())
+      :level(_, _) | :comparison(Comparison { extent: some(_), .. }) => @stated.several is none
+      else => true
+    }
+  }
+
   // It's never dated by a month with FY. `lag` rules out comparing it with one.
   claim if succeeds and @stated.period is some(name) { not name.is_financial_month }
 
@@ -419,8 +428,32 @@ fn Frame.can_move_back(self, phrase: Phrase) -> Bool {
     and not (is_fixed and phrases.uses_baseline(phrase))
 }
 
+// Whether `then` says of the period before what `now` says, but for the size of a change or a gap.
+spec fn is_same_before(now: Statement, then: Statement) -> Bool {
+  then.subject.measure == now.subject.measure
+    and then.subject.division == now.subject.division
+    and then.subject.period.length == now.subject.period.length
+    and then.subject.period.number == now.subject.period.number - 1
+    and match (now.assertion, then.assertion) {
+      (:comparison(a), :comparison(b)) => b.reference == a.reference
+        and if a.has_minus() {
+          b == a or (b.relation is :moved(:down) and b.extent is none)
+        } else {
+          b.relation == a.relation and b.extent is none
+        }
+      else => then.assertion == now.assertion
+    }
+}
+
 // What a word such as "again" adds to a claim: that the same held in the period before.
 fn echo_of(meaning: Meaning, term: Term, can_move_back: Bool) -> Meaning {
+  // It's as clear as the claim that it qualifies, and only "again" can't be refuted.
+  claim (result is :clear(_) | :sufficient(_, _)) == (meaning is :clear(_) and can_move_back)
+    or meaning is :sufficient(_, _)
+  claim if meaning is :clear(now) and result is :clear(then) | :sufficient(then, _) {
+    (result is :sufficient(_, _)) == (term is :again) and is_same_before(now, then)
+  }
+
   (:clear(statement) | :doubtful(statement, _)) = meaning else return meaning
   period = statement.subject.period.back(1)
   if not can_move_back { return :unclear("it's unclear what it says of {period}") }
