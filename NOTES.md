@@ -2,6 +2,7 @@
 
 ## Open questions
 - **Should a sentence borrow the earlier period that the one before compares with?** Not today. After "Revenue was £104.5m against £96.0m last year", "It was up 8.9%" is unchecked. A further clause would be confirmed, but rule 15 forbids that, since "Revenue was up 8.9%" is measured from the quarter before.
+- **Should "growth remains above 4%" need 4% in the period before too?** Not today. The extra claim holds whatever the size, so it's confirmed after growth of 2%.
 - **Should a measure reach through a subheading?** Not today, since only the nearest heading lends one. Under "Revenue" and then "Retail", "Up 2.0%" is unchecked.
 
 ## Rules that must always hold
@@ -115,7 +116,7 @@
 - Under a heading such as "Against budget", a change is unchecked unless it names a target or an earlier period. A heading such as "Budget" or "Forecast" leaves its whole section unchecked, since the figures may be that target's.
 - Under a short heading that may be a division that the tables lack, such as "Asia", a sentence has to name its division.
 - An explanation, such as "driven by pricing", is ignored unless it makes a claim of its own. So the Q1 in "revenue rose thanks to pricing in Q1" doesn't date the rise.
-- A line of up to four words with no closing punctuation is a heading, and a paragraph that ends in a colon is one for what follows. The title sets only a division, and only if it begins with one. Under a title such as "Retail and Online", a sentence has to name its division.
+- A line of up to four words with no closing punctuation is a heading, and a paragraph that ends in a colon is one for what follows. The title sets no period, and a division only if it begins with one. Under a title such as "Retail and Online", a sentence has to name its division.
 - A plain heading that names no division leaves a numbered heading's division in doubt too, until the next number, and a colon's, as far as that would have reached. Its own claim shares the doubt. Under a heading with # or an underline, it keeps that heading's division.
 - A numbered heading is a part of the plain one above it, so it doesn't end the doubt about that one's division.
 - A longer line stands alone if it starts a sentence and ends its paragraph. It leaves a plain heading's division in doubt even if it names one itself, and changes nothing else.

@@ -24,7 +24,7 @@ All are UTF-8 ("CSV UTF-8" in Excel), and example/ has one of each.
 - **The glossary** has the columns `measure`, `aliases` (divided by semicolons), `unit` (such as `%`, `bps`, `£m`, `$000`, `days` or `count`) and `better` (`higher`, `lower` or `neither`). A measure in `%` or `bps` is a rate, with 100 basis points to the percentage point. A bare number is in basis points if its measure is.
 - **A table** has a `measure` column and one for each period, such as `Q3 2026`, `Sep 2026`, `H1 2026` or `FY26`. It may have a `division` column, where `Group` is the whole business, and a `basis` column: `actual`, `budget`, `plan`, `target` or `forecast`.
 
-A month needs its calendar year. One with FY, such as `Jan FY26`, stops the run if it's a column or `--period`, and in the report it leaves the claims that it covers unchecked. Quarters, halves and years may have FY.
+A month needs its calendar year. One with FY, such as `Jan FY26`, stops the run if it's a column or `--period`, and in the report it leaves the claims that it covers unchecked. So does a month with no year under a heading with FY. Quarters, halves and years may have FY.
 
 ## Headings
 A plain heading is a line of up to four words with no #, underline or number. After one that names a division, a plain heading that names none leaves the division in doubt, and so does a longer line that stands alone with no claim and no closing punctuation. So under "Retail" and then "Highlights", a sentence that names no division is unchecked. The doubt about a heading that the tables may lack, such as "Asia", carries on likewise. It lasts until a heading names a division or the group, or one that isn't plain ends the section.
@@ -34,12 +34,11 @@ A bold label that opens a paragraph or a list's item, such as `**Asia.**` or `**
 These headings can still leave a sentence with the wrong division or period, unless it names its own:
 
 - **One that the checker can't place** changes nothing: a long one ("Europe, Middle East and North Africa"), one that says or asks something ("Asia is behind", "What about Asia?"), or an everyday word that's also the name of a division that the tables lack ("Operations").
-- **The title** sets only a division, and only if it begins with one that the tables have. "Acme Retail", "Asia", "Q2 2026" and "Outlook" set nothing.
+- **The title** never sets a period, and sets a division only if it begins with one that the tables have. "Acme Retail", "Asia", "Q2 2026" and "Outlook" set nothing.
 - **A line of more than four words** with no #, underline or number never sets a division or a period, and never ends a period. It leaves a division certain if that came from a heading that isn't plain, or if the line has a claim, ends in punctuation or runs straight on into the text below.
 - **A plain heading** ends the period of a plain or numbered one before it. After "Q2 2026" or "Outlook", "Highlights" is about the reported period.
 - **A lesser heading** keeps the division and period of a greater one, as "Summary" does under "## Retail", and "1. Summary" does under "Retail".
 - **A label** doesn't reach a later paragraph, or a list below its paragraph, so `**Asia.**` alone covers nothing. Nor does an item cover a paragraph that's indented under it. Words in italics, or in bold in the middle of a paragraph, aren't a label.
-- **A year with FY** gives a month below it that calendar year, so "in December" under "FY26" is December 2026.
 
 ## The phrases
 src/vocabulary.stet has every word. A claim with a word that the checker can't place, as in "underlying revenue rose" or "revenue rose in Asia", is unchecked.
@@ -53,10 +52,10 @@ src/vocabulary.stet has every word. A claim with a word that the checker can't p
 | Records | record quarter, all-time low, second-best ever, highest since Q1 2025, a two-year high |
 | Rankings | largest division by revenue, lowest churn of any division, ranked second, fastest-growing division |
 
-Each of these is a claim even if its sentence names no measure, and is then unchecked. But some words are everyday English too. If nothing else in the sentence points to the figures, such as a measure or a division, this is the limit of what's noticed:
+Each of these is a claim even if its sentence names no measure, and is then unchecked unless it borrows one. But some words are everyday English too. If nothing else in the sentence points to the figures, such as a measure or a division, this is the limit of what's noticed:
 
 - "Best", "highest", "largest" and their like are claims if what comes next is a length of period ("quarter"), "division" or a synonym, or a span ("since Q1", "in two years"). So is "ranked" with a place. Words such as "level" and "the" are skipped, but "our top priority" isn't noticed, and nor is "the highest order intake since Q1".
-- "Up", "down", "flat", "higher", "lower" and their like are claims straight after "is", "are", "was", "were" or "been", or with only an adverb from the vocabulary between, such as "slightly". So "the lease is up for renewal" is listed, and "orders were broadly flat" isn't.
+- "Up", "down", "flat", "higher", "lower" and their like are claims straight after "is", "are", "was", "were", "been" or "remain", or with only an adverb from the vocabulary between, such as "slightly". So "the lease is up for renewal" is listed, and "orders were broadly flat" isn't.
 - A number with no unit isn't taken for a figure if it reads as a date or as a count of something else, as in "the end of 2027", "one of our aims" or "to 3 new sites". In digits after a word such as "was", it always is.
 - Words that have no test, such as "stable" and "recovered", aren't noticed, and nor is "met" with a period, as in "the board met last month".
 
@@ -74,6 +73,17 @@ A record "since" the period just before, such as "the highest since Q2" in Q3, h
 
 After a word for a rise or a fall, a size with a minus sign (- or −) claims a fall of that size, so "growth was -5.0%" and "down -5.0%" both mean "fell 5.0%". With "improved", "ahead of", "below" and their like, or a bound such as "more than", it can be read two ways, and is unchecked. "About" isn't such a bound.
 
+## Running commentary
+**A borrowed measure.** A sentence that opens with "It", "This", "That" or "They" and names no measure is read as a further clause of the sentence just before, in the same paragraph or item. That one needs claims, all read without doubt and about one measure, division and period. What a change is compared with isn't borrowed, so after "Revenue was £104.5m against £96m last year", write "It was up 8.9% on last year".
+
+A sentence that opens a paragraph or item and names no measure takes that of its nearest heading or label, if that names just one. So under "Revenue", "Retail rose 2.0%" is checked, and so is "This was ahead of budget", whatever the paragraph above was about. A ranking of divisions never borrows a measure, nor does a clause with a word that the checker can't place.
+
+**The period before.** "Remain", "again" and "continued to" leave their claim to be checked as usual. Each also claims that the same held in the period before, whatever the size, so "remains £4m ahead of budget" says that it was ahead last quarter. If that period refutes it, "again" is unchecked, since it may look further back, and the others are unsupported. This extra claim is unchecked beside a record or a comparison with a named period. There is none beside a streak, "flat" or "unchanged".
+
+**Several divisions.** "All divisions", "all three divisions", "every division" and "each division" make a claim of every division in the tables, and each gets its own line. Names with "both", "each" or "all" make it of those named, but "Retail and Online revenue rose" may mean a sum, and is unchecked. So is a claim with a figure or a size, or with the wrong count.
+
+**Everyday words.** "Now" is the reported period. "There were five injuries" is a plain figure, "our 4.5% target" is "our target of 4.5%", and "ahead of budget on revenue" is about revenue. "Broadly" before "flat", "unchanged" or "in line with" leaves only that claim unchecked.
+
 ## How sure you can be
 ### Proved
 Once the tables are loaded and a claim has been read, its verdict is proved for any figures. A true claim is confirmed, a false one is unsupported, and it's unchecked only for a reason given here. src/truth.stet states the rules in full.
@@ -88,13 +98,15 @@ Once the tables are loaded and a claim has been read, its verdict is proved for 
 - **Records and rankings** are true if the figure has just that place, with no tie. "Highest since Q1" beats each period after Q1, and not Q1 itself, and if it's confirmed, it beats at least one earlier figure. "Second highest since" is unchecked. A confirmed all-time record beats every earlier figure that was loaded for its measure, division and length of period. A confirmed first place by a figure beats every other division's. A ranking with no other division is unchecked.
 - **Rankings by growth** go by percent change, and are false of a division that didn't grow. They're unchecked for a rate, or if any base is zero or a loss.
 - **The cells** are those of the claim's measure, division, periods and kind of target. Once a clause's words have been recognized, a clear claim keeps their size, direction and kind of target, and "last year", "Q1" and "two years" come to the right periods. Its clause never dates it by a month with FY, and it's never compared with one.
+- **The period before.** The extra claim of a word such as "remains" is about the same measure and division, one period earlier, with any size left out. "Again" is confirmed just when that's true, and is never unsupported.
+- **Several divisions.** Each one that a clear claim covers has a line with the verdict that its own figures deserve, so the claim is confirmed only if they all bear it out. It's unchecked if it has a figure or a size, or a count that isn't the tables', and is never confirmed if they have no divisions.
 - **The list.** A sentence is confirmed only if all its claims are. Every other sentence that was judged is printed, with each claim that isn't confirmed and its cells, and the exit code follows the verdicts. An unsupported claim's cells are all there, except that a record may leave out figures that it beats.
 
 The proofs cover runs that finish, and don't rule out a crash. Whenever a claim is confirmed or unsupported, it's also checked at run time that none of the cells shown is missing.
 
 ### Only tested
-- Reading the English: finding the sentences, their claims and their minus signs, what each word means, whether a size is a change, a figure or a gap to a target, which clause or heading a name applies to, and when that's in doubt. So rules 7, 10, 11 and 13 in NOTES.md are only tested, and so is recognizing the wordings of rules 3, 8 and 9. A claim in words that the checker has never met may not be noticed at all.
-- Recognizing a month with FY, refusing one in a table or an option, and the doubt that one leaves in a heading or a paragraph.
+- Reading the English: finding the sentences, their claims and their minus signs, what each word means, whether a size is a change, a figure or a gap to a target, which clause or heading a name applies to, and when that's in doubt. That includes what a sentence borrows, and which claim a word such as "again" qualifies. So rules 7, 10, 11, 13, 15 and 17 in NOTES.md are only tested, and so is recognizing the wordings of rules 3, 8, 9 and 16. A claim in words that the checker has never met may not be noticed at all.
+- Recognizing a month with FY or under a heading with it, refusing one in a table or an option, and the doubt that one leaves in a heading or a paragraph.
 - Reading the files and the options, which unit a glossary's words name, whether two units' labels are the same, and handing each claim that was read to the judge.
 - The words that say what the cells show, how a figure or a period is written, printing a line that has control characters, and laying the cells out in columns.
 

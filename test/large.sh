@@ -37,3 +37,16 @@ test "$code" = 1
 # Every run is longer than three months, and only the last division is the largest.
 echo '8,000 sentences with claims: 3,980 unsupported, 0 unchecked, 4,020 confirmed.' > expected
 tail -n 1 out | diff expected -
+
+# The same tables under running commentary, in which 2,000 sentences speak of every division.
+awk 'BEGIN {
+  for (m = 1; m <= 20; m++) {
+    print "## Metric " m "\n"
+    for (d = 1; d <= 100; d++) {
+      print "Unit " d " continued to rise. It was a record. It again rose in all 100 divisions.\n"
+    }
+  }
+}' > report.md
+
+"$PROGRAM" report.md -g glossary.csv -t figures.csv -p 'Dec 2026' > out
+echo '6,000 sentences with claims: 0 unsupported, 0 unchecked, 6,000 confirmed.' | diff - out
