@@ -77,6 +77,8 @@ fn has_one_subject(claims: [Claim]) -> Bool {
 // The claim has to hold with only its measure, division and period written out. So it's in doubt if
 // the earlier sentence's baseline makes a difference.
 fn Frame.meaning_alone(self, phrase: Phrase) -> Meaning {
+  claim if succeeds and result is :clear(_) { result == @meaning(phrase) }
+
   meaning = @meaning(phrase)
   if not @is_baseline_borrowed() { return meaning }
   :clear(statement) = meaning else return meaning

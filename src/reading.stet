@@ -437,7 +437,7 @@ spec fn is_same_before(now: Statement, then: Statement) -> Bool {
     and match (now.assertion, then.assertion) {
       (:comparison(a), :comparison(b)) => b.reference == a.reference
         and if a.has_minus() {
-          b == a or (b.relation is :moved(:down) and b.extent is none)
+          if a.reads_two_ways() { b == a } else { b.relation is :moved(:down) and b.extent is none }
         } else {
           b.relation == a.relation and b.extent is none
         }
