@@ -43,7 +43,7 @@ awk 'BEGIN {
   for (m = 1; m <= 20; m++) {
     print "## Metric " m "\n"
     for (d = 1; d <= 100; d++) {
-      print "Unit " d " continued to rise. It was a record. It again rose in all 100 divisions.\n"
+      print "Unit " d " had a record month. It continued to rise. It again rose in all 100 divisions.\n"
     }
   }
 }' > report.md
