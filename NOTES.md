@@ -1,9 +1,7 @@
 # Notes
 
 ## Open questions
-- **Should a sentence borrow the earlier period that the one before compares with?** Not today. After "Revenue was £104.5m against £96.0m last year", "It was up 8.9%" is unchecked. A further clause would be confirmed, but rule 15 forbids that, since "Revenue was up 8.9%" is measured from the quarter before.
-- **Should "growth remains above 4%" need 4% in the period before too?** Not today. The extra claim holds whatever the size, so it's confirmed after growth of 2%.
-- **Should a measure reach through a subheading?** Not today, since only the nearest heading lends one. Under "Revenue" and then "Retail", "Up 2.0%" is unchecked.
+- **Should `--reviewed` shorten an unsupported sentence too?** Not today. The ticket shortens every reviewed sentence that isn't confirmed, but rule 6 says that an unsupported one comes with its cells, and new figures can refute a sentence after it was reviewed. So it's printed in full, isn't counted as reviewed, and the run exits with 1.
 
 ## Rules that must always hold
 1. A claim is confirmed only if the figures bear it out, and a sentence only if all its claims are.
@@ -23,6 +21,8 @@
 15. A sentence that borrows its measure is confirmed only if it would be with its measure, division and period written out.
 16. A claim about several divisions is confirmed only if each one's own figures bear it out.
 17. An unsupported claim stays unsupported when "again", "remain" or "continued to" qualifies it.
+18. Reviewing a sentence never gets it confirmed.
+19. A sentence whose words or numbers have been edited since I reviewed it is printed in full.
 
 ## Other rules
 ### Numbers
@@ -78,6 +78,8 @@
 
 ### Words about the period before
 - "Remain" in any form, "again" and "continued to" leave their claim to be checked without them. Each also claims that the same held in the period before, whatever the size of the change or gap. A figure has to hold as written, so "remains at 4.6%" says that it was 4.6%.
+- Where the change is itself the subject, its size has to hold in the period before too, as in "growth remains above 4%", "the increase was again 4.5%" and "growth of 4.5% was again reported". The verb may be left out, as in "with growth again above 4%".
+- The change isn't the subject in "revenue again saw growth of 4.5%" or "£104.5m, again an increase of 4.5%", so those repeat only the rise.
 - If that period refutes it, "again" is unchecked, and the others are unsupported.
 - The extra claim is unchecked beside a record, a comparison with a named period or one "since" a period. There is none beside a streak, "flat", "unchanged" or "held steady". It shares any doubt about its claim.
 - "Continues to", "continue to", "once again" and "yet again" count too.
@@ -93,8 +95,8 @@
 ### A borrowed measure
 - A sentence that opens with "It", "This", "That" or "They" and names no measure is a further clause of the one just before, in the same paragraph or item. It's listed by itself, and never changes the earlier verdict.
 - The earlier sentence needs claims, all read without doubt and about one measure, division and period. The extra claim of a word such as "again" doesn't count. As with a clause, nothing is handed on after an explanation, or after "revenue growth was 5%".
-- By rule 15, a change is unchecked if only the earlier sentence says what it's compared with, unless that's what it would be compared with anyway.
-- A sentence that opens a paragraph or item, or comes straight after a bold label, takes the measure of its nearest heading or label if it names none and that names just one. A longer line that stands alone ends this, since it may be the nearest heading.
+- By rule 15, a change is unchecked if only the earlier sentence says what it's compared with, unless that's what it would be compared with anyway. So after "Revenue was £104.5m against £96.0m last year", "It was up 8.9%" is unchecked.
+- A sentence that opens a paragraph or item, or comes straight after a bold label, takes the measure of its nearest heading or label if it names none and that names just one. A longer line that stands alone ends this, since it may be the nearest heading. So does a subheading: under "Revenue" and then "Retail", "Up 2.0%" is unchecked.
 - The title lends a measure only if it has no other word but a division before it.
 - A heading's measure is in doubt beside an unknown word or an explanation, as in "Deferred revenue" or "Profit rose thanks to:". Under one such as "Revenue growth", a record could be the growth's, and is unchecked.
 - A ranking of divisions never borrows a measure, nor does a clause with a word that the checker can't place.
@@ -126,6 +128,12 @@
 - A heading may have a number, as "2. Retail" does. That's a list's item instead if it follows a colon or item 1. After a heading numbered 1 it may be of any length. Otherwise it has to be short, start with a capital, and not lead straight on to item 3 or an indented line of a list.
 - A list's item is a heading for the items indented below it, if it ends in a colon or is as short as a heading.
 - In the middle of a sentence, a line that starts with "43." carries it on. Only "1." starts a list there.
+
+### Reviewed sentences
+- An unchecked sentence is reviewed, wherever it is, if a line of the `--reviewed` file has exactly its text as printed. It's then printed in short, after the rest of the list and before any confirmed sentences, and doesn't affect the exit code.
+- Case, punctuation, Markdown's marks and the spaces inside a line all count. A control character matches only as the � that's printed for it.
+- Tabs and no-break spaces at either end of a line are ignored as spaces are, and so is a byte-order mark.
+- "2 reviewed by hand." counts each sentence that's printed in short, so one line of the file may count twice. It follows "No claims were found" too.
 
 ### Tables
 - Commas and | divide a glossary's aliases, as semicolons do, so an alias can't hold one.
