@@ -17,6 +17,16 @@ One of the sentences that this lists:
 
 It exits with 0 if every claim that it found is confirmed, 1 if any is unsupported, 3 if some are only unchecked, and 2 if an input can't be used.
 
+## Sentences that you've reviewed
+Once you've been through an unchecked sentence by hand, copy it from the list to a UTF-8 file, one on each line, and pass that file as `--reviewed FILE`. Wherever the report has exactly that text, it's printed in short, after the rest of the list, and doesn't affect the exit code:
+
+    report.md:3: UNCHECKED (reviewed)
+      Headcount was broadly flat.
+
+Spaces at either end of a line are ignored, and so are blank lines and lines that match nothing. A sentence that has been edited is printed in full again. The summary still counts a reviewed sentence as unchecked, and a last line, such as "2 reviewed by hand.", says how many were printed in short.
+
+**An unsupported sentence is always printed in full,** and the run exits with 1, even if it's in the file. The figures may have changed since you reviewed it. The file makes no difference to a confirmed sentence either.
+
 ## The files
 All are UTF-8 ("CSV UTF-8" in Excel), and example/ has one of each.
 

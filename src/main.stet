@@ -9,11 +9,13 @@ import ./glossary
 import ./output
 import ./periods
 import ./reading { Setting }
+import ./reviewed
 import ./sheets
 import ./vocabulary
 
 // Tests the claims in a board report against the figures supplied with it. Exits with 0 if every
 // claim is confirmed, 1 if any is unsupported, 3 if some are only unchecked, and 2 for bad input.
+// An unchecked sentence that you've reviewed doesn't count.
 data Options {
   report: cli.File,              // the commentary, as plain text or Markdown
   glossary: cli.File,            // a CSV file with the columns measure, aliases, unit and better
@@ -21,6 +23,7 @@ data Options {
   period: Text,                  // the period being reported, such as "Q3 2026"
   against: Against = :previous,  // what a change is measured from, where the text doesn't say
   all: Bool,                     // list the confirmed sentences too
+  reviewed: cli.File?,           // sentences, one on each line, to print in short if unchecked
 }
 
 type Tables = List<cli.File> where it.size > 0
@@ -32,7 +35,8 @@ Options is cli.Cli {
   tables as "-t --table FILE",
   period as "-p --period PERIOD",
   against as "--against",
-  all as "-a --all"
+  all as "-a --all",
+  reviewed as "--reviewed FILE"
 }
 
 data Failure { message: Text }
@@ -43,6 +47,8 @@ fn read(file: cli.File) -> Text {
   io.read_text(file.path()) catch e { fail Failure { message: e.unquoted() } }
 }
 
+fn read_reviewed(file: cli.File?) -> Set<Text>? { reviewed.parse(read(try file)) }
+
 fn located(file: cli.File, mistake: sheets.Mistake) -> Failure {
   Failure { message: "{file.text()}, row {mistake.row}: {mistake.message}" }
 }
@@ -51,8 +57,12 @@ fn run(options: Options) -> u8 {
   // What's printed is the whole write-up of the report's reviews, and the exit code is theirs too.
   claim if succeeds {
     any audit.audit(_, _, _, _) returned reviews {
-      io.printed() == output.render(options.report.text(), reviews, options.all).bytes
-        and result == exit_code(reviews)
+      any read_reviewed(file) returned by_hand {
+        file == options.reviewed
+          and io.printed()
+            == output.render(options.report.text(), reviews, options.all, by_hand).bytes
+          and result == exit_code(reviews, by_hand)
+      }
     }
   }
 
@@ -76,19 +86,23 @@ fn run(options: Options) -> u8 {
   baseline = if options.against is :year { vocabulary.Baseline.back(:year) } else { :previous }
   setting = Setting { division: figures.group, period, baseline }
   reviews = audit.audit(read(options.report), measures, tables, setting)
-  io.with_stdout(add => add(output.render(options.report.text(), reviews, options.all))) catch e {
+  by_hand = read_reviewed(options.reviewed)
+  text = output.render(options.report.text(), reviews, options.all, by_hand)
+  io.with_stdout(add => add(text)) catch e {
     fail Failure { message: "the output is incomplete: {e.unquoted()}" }
   }
 
-  exit_code(reviews)
+  exit_code(reviews, by_hand)
 }
 
-fn exit_code(reviews: [Review]) -> u8 {
-  claim (result == 0) == reviews.all(review => review.verdict() is :confirmed)
+fn exit_code(reviews: [Review], by_hand: Set<Text>?) -> u8 {
+  claim (result == 0)
+    == reviews.all(review => review.verdict() is :confirmed or reviewed.is_excused(review, by_hand))
   claim (result == 1) == reviews.any(review => review.verdict() is :unsupported)
   claim result is 0 | 1 | 3
 
-  match findings.worst(reviews.map(review => review.verdict())) {
+  counted = reviews.filter(review => not reviewed.is_excused(review, by_hand))
+  match findings.worst(counted.map(review => review.verdict())) {
     :confirmed => 0
     :unsupported => 1
     :unchecked => 3

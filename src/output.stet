@@ -4,24 +4,43 @@ import unicode
 import ./audit { Checked, Review }
 import ./figures { Cell }
 import ./findings { Verdict }
+import ./reviewed { is_excused }
 
-pub fn render(file: Str, reviews: [Review], shows_all: Bool) -> Text {
-  // Every sentence that isn't confirmed is written up, in one piece.
+pub fn render(file: Str, reviews: [Review], shows_all: Bool, by_hand: Set<Text>?) -> Text {
+  // Every sentence that isn't confirmed is written up, in one piece, and in full unless it's
+  // excused.
   claim every review in reviews {
-    review.verdict() is :confirmed or result.contains(review_text(file, review, shows_all))
+    review.verdict() is :confirmed or result.contains(entry_text(file, review, shows_all, by_hand))
   }
 
   var text = ""
-  for review in listed(reviews, shows_all) {
-    append(edit text, review_text(file, review, shows_all))
+  for review in listed(reviews, shows_all, by_hand) {
+    append(edit text, entry_text(file, review, shows_all, by_hand))
   }
 
   append(edit text, summary(reviews))
+  if by_hand is not none {
+    count = reviews.count(review => is_excused(review, by_hand))
+    append(edit text, "{count.with_commas()} reviewed by hand.\n")
+  }
+
   text
 }
 
-fn heading(file: Str, review: Review) -> Text {
-  line("{file}:{review.sentence.line}: {review.verdict().name.upper_ascii()}")
+fn heading(file: Str, review: Review, note: Str = "") -> Text {
+  line("{file}:{review.sentence.line}: {review.verdict().name.upper_ascii()}{note}")
+}
+
+fn entry_text(file: Str, review: Review, shows_all: Bool, by_hand: Set<Text>?) -> Text {
+  if is_excused(review, by_hand) {
+    short_text(file, review)
+  } else {
+    review_text(file, review, shows_all)
+  }
+}
+
+fn short_text(file: Str, review: Review) -> Text {
+  heading(file, review, " (reviewed)") + line("  {review.sentence.text}") + "\n"
 }
 
 fn review_text(file: Str, review: Review, shows_all: Bool) -> Text {
@@ -44,11 +63,14 @@ fn append(edit text: Text, more: Str) {
   text += more
 }
 
-fn listed(reviews: [Review], shows_all: Bool) -> List<Review> {
+fn listed(reviews: [Review], shows_all: Bool, by_hand: Set<Text>?) -> List<Review> {
   // Only a confirmed sentence is ever left out.
   claim every review in reviews { review.verdict() is :confirmed or result.has(review) }
 
-  var found = with_verdict(reviews, :unsupported) + with_verdict(reviews, :unchecked)
+  unchecked = with_verdict(reviews, :unchecked)
+  var found = with_verdict(reviews, :unsupported)
+    + unchecked.filter(review => not is_excused(review, by_hand))
+    + unchecked.filter(review => is_excused(review, by_hand))
   if shows_all { found += with_verdict(reviews, :confirmed) }
   found
 }

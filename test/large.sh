@@ -50,3 +50,13 @@ awk 'BEGIN {
 
 "$PROGRAM" report.md -g glossary.csv -t figures.csv -p 'Dec 2026' > out
 echo '6,000 sentences with claims: 0 unsupported, 0 unchecked, 6,000 confirmed.' | diff - out
+
+# 8,000 unchecked sentences, of which the even ones are among 100,000 lines that were reviewed.
+awk 'BEGIN { for (n = 1; n <= 8000; n++) print "Bookings rose by " n "%.\n" }' > report.md
+awk 'BEGIN { for (n = 1; n <= 100000; n++) print "  Bookings rose by " 2 * n "%." }' > reviewed.txt
+
+code=0
+"$PROGRAM" report.md -g glossary.csv -t figures.csv -p 'Dec 2026' --reviewed reviewed.txt > out || code=$?
+test "$code" = 3
+test "$(grep -c 'UNCHECKED (reviewed)$' out)" = 4000
+test "$(tail -n 1 out)" = '4,000 reviewed by hand.'
