@@ -88,7 +88,7 @@ After a word for a rise or a fall, a size with a minus sign (- or −) claims a 
 
 A sentence that opens a paragraph or item and names no measure takes that of its nearest heading or label, if that names just one. So under "Revenue", "Retail rose 2.0%" is checked, and so is "This was ahead of budget", whatever the paragraph above was about. A ranking of divisions never borrows a measure, nor does a clause with a word that the checker can't place.
 
-**The period before.** "Remain", "again" and "continued to" leave their claim to be checked as usual. Each also claims that the same held in the period before, whatever the size, so "remains £4m ahead of budget" says that it was ahead last quarter. If that period refutes it, "again" is unchecked, since it may look further back, and the others are unsupported. This extra claim is unchecked beside a record or a comparison with a named period. There is none beside a streak, "flat" or "unchanged".
+**The period before.** "Remain", "again" and "continued to" leave their claim to be checked as usual. Each also claims that the same held in the period before, whatever the size, so "remains £4m ahead of budget" says that it was ahead last quarter. But where the change is itself the subject, as in "growth remains above 4%" and "the increase was again 4.5%", its size has to hold then too. If that period refutes it, "again" is unchecked, since it may look further back, and the others are unsupported. This extra claim is unchecked beside a record or a comparison with a named period. There is none beside a streak, "flat" or "unchanged".
 
 **Several divisions.** "All divisions", "all three divisions", "every division" and "each division" make a claim of every division in the tables, and each gets its own line. Names with "both", "each" or "all" make it of those named, but "Retail and Online revenue rose" may mean a sum, and is unchecked. So is a claim with a figure or a size, or with the wrong count.
 
@@ -108,14 +108,14 @@ Once the tables are loaded and a claim has been read, its verdict is proved for 
 - **Records and rankings** are true if the figure has just that place, with no tie. "Highest since Q1" beats each period after Q1, and not Q1 itself, and if it's confirmed, it beats at least one earlier figure. "Second highest since" is unchecked. A confirmed all-time record beats every earlier figure that was loaded for its measure, division and length of period. A confirmed first place by a figure beats every other division's. A ranking with no other division is unchecked.
 - **Rankings by growth** go by percent change, and are false of a division that didn't grow. They're unchecked for a rate, or if any base is zero or a loss.
 - **The cells** are those of the claim's measure, division, periods and kind of target. Once a clause's words have been recognized, a clear claim keeps their size, direction and kind of target, and "last year", "Q1" and "two years" come to the right periods. Its clause never dates it by a month with FY, and it's never compared with one.
-- **The period before.** The extra claim of a word such as "remains" is about the same measure and division, one period earlier, with any size left out. "Again" is confirmed just when that's true, and is never unsupported.
+- **The period before.** The extra claim of a word such as "remains" is about the same measure and division, one period earlier. It keeps the size if the change was read as the subject, and otherwise leaves it out. "Again" is confirmed just when that's true, and is never unsupported.
 - **Several divisions.** Each one that a clear claim covers has a line with the verdict that its own figures deserve, so the claim is confirmed only if they all bear it out. It's unchecked if it has a figure or a size, or a count that isn't the tables', and is never confirmed if they have no divisions.
 - **The list.** A sentence is confirmed only if all its claims are. Every other sentence that was judged is printed, with each claim that isn't confirmed and its cells, and the exit code follows the verdicts. An unsupported claim's cells are all there, except that a record may leave out figures that it beats.
 
 The proofs cover runs that finish, and don't rule out a crash. Whenever a claim is confirmed or unsupported, it's also checked at run time that none of the cells shown is missing.
 
 ### Only tested
-- Reading the English: finding the sentences, their claims and their minus signs, what each word means, whether a size is a change, a figure or a gap to a target, which clause or heading a name applies to, and when that's in doubt. That includes what a sentence borrows, and which claim a word such as "again" qualifies. So rules 7, 10, 11, 13, 15 and 17 in NOTES.md are only tested, and so is recognizing the wordings of rules 3, 8, 9 and 16. A claim in words that the checker has never met may not be noticed at all.
+- Reading the English: finding the sentences, their claims and their minus signs, what each word means, whether a size is a change, a figure or a gap to a target, which clause or heading a name applies to, and when that's in doubt. That includes what a sentence borrows, which claim a word such as "again" qualifies, and whether a change is the subject. So rules 7, 10, 11, 13, 15 and 17 in NOTES.md are only tested, and so is recognizing the wordings of rules 3, 8, 9 and 16. A claim in words that the checker has never met may not be noticed at all.
 - Recognizing a month with FY or under a heading with it, refusing one in a table or an option, and the doubt that one leaves in a heading or a paragraph.
 - Reading the files and the options, which unit a glossary's words name, whether two units' labels are the same, and handing each claim that was read to the judge.
 - The words that say what the cells show, how a figure or a period is written, printing a line that has control characters, and laying the cells out in columns.

@@ -2474,6 +2474,60 @@ test "\"again\" claims the same of the period before, whatever the size" {
   expect findings_of(sentence)[1..] == findings_of(earlier)
 }
 
+test "where the change is the subject, the period before needs its size too" {
+  (sentence, earlier) = each(
+    ("Revenue growth remains above 4%.", "In Q2 revenue growth was above 4%."),
+    ("Revenue growth remained at 4.5%.", "In Q2 revenue growth was 4.5%."),
+    ("Revenue growth remains below 5%.", "In Q2 revenue growth was below 5%."),
+    ("Revenue growth continued to exceed 2%.", "In Q2 revenue growth exceeded 2%."),
+    ("## Revenue\n\nGrowth remains at least 4%.", "In Q2 revenue growth was at least 4%."),
+    ("Sales rose, with growth remaining at 4.5%.", "In Q2 revenue growth was 4.5%."),
+    ("Sales growth year on year remains above 8%.", "In Q2 sales rose over 8% year on year."),
+    ("The fall in costs remained at £2m.", "In Q2 costs fell by £2m."),
+    ("Costs growth remained at -2.5%.", "In Q2 costs grew -2.5%."),
+    ("The improvement in churn remained at 1 point.", "In Q2 churn improved by 1 point."),
+    ("The increase in Online sales was again 25%.", "In Q2 Online sales rose 25%."),
+  )
+
+  expect findings_of(sentence).last() == findings_of(earlier)[0]
+}
+
+test "\"again\" needs the size wherever it is, if the change is the subject" {
+  sentence = each(
+    "The increase in revenue was again 4.5%.",
+    "Again, revenue growth was 4.5%.",
+    "Revenue growth was 4.5% again.",
+    "Revenue growth again exceeded 4%.",
+    "Revenue growth once again came in at 4.5%.",
+    "Revenue growth of 4.5% was again reported.",
+    "A 4.5% increase in revenue was recorded again.",
+    "Revenue was £104.5m, with growth again above 4%.",
+    "Revenue growth at 4.5% again.",
+  )
+
+  found = findings_of(sentence).last_items(2).map(finding => finding.verdict)
+  expect found == [:confirmed, :unchecked]
+}
+
+test "the period before needs no size where the measure is the subject" {
+  sentence = each(
+    "Revenue rose again by 4.5%.",
+    "Revenue continued to grow by 4.5%.",
+    "Revenue remains up 4.5%.",
+    "Revenue remains £2.5m ahead of budget.",
+    "Revenue again saw growth of 4.5%.",
+    "We saw revenue growth of 4.5% again.",
+    "Revenue again posted a 4.5% increase.",
+    "We continued to deliver revenue growth above 4%.",
+    "Revenue showed growth again, at 4.5%.",
+    "Revenue is in growth again at 4.5%.",
+    "Revenue was £104.5m, again an increase of 4.5%.",
+    "Revenue was £104.5m, an increase of 4.5% again.",
+  )
+
+  expect verdicts(sentence) == [:confirmed]
+}
+
 test "\"again\" is unchecked if it's refuted, or beside a record or a named period" {
   sentence = each(
     "Retail revenue rose again.",
@@ -2560,6 +2614,21 @@ test "words about the period before agree with a plain model, on every short his
     report = "Revenue continued to rise. Revenue remains up. Revenue rose again."
     expect findings_of(report, history_table("Revenue", history)).map(finding => finding.verdict)
       == [now, before, now, before, now, again]
+  }
+}
+
+fn model_rise_of_one(history: [Figure?], back: Int) -> Verdict {
+  (some(now), some(before)) = (ago(history, back), ago(history, back + 1)) else return :unchecked
+  decided(now == before + 1)
+}
+
+test "a change that's the subject agrees with a plain model, on every short history" {
+  for history in all_histories(3) {
+    (now, before) = (model_rise_of_one(history, 0), model_rise_of_one(history, 1))
+    again: Verdict = if before is :confirmed { :confirmed } else { :unchecked }
+    report = "Revenue growth remained at £1m. The increase in revenue was again £1m."
+    expect findings_of(report, history_table("Revenue", history)).map(finding => finding.verdict)
+      == [now, before, now, again]
   }
 }
 

@@ -14,11 +14,38 @@ fn Parser.attach_echo(edit self, word: Word) {
     return
   }
 
+  is_subject = @is_subject(@parsed.phrases[at], word)
+
   // A streak speaks of the period before already, and so do "flat" and "unchanged".
   edit phrase = @parsed.phrases[at]
   if phrase.form is not :streak(_, _) | :change(Change { relation: :equal, is_ongoing: true, .. }) {
     phrase.echoes.push(word)
+    if is_subject { phrase.echoes_size = true }
   }
+}
+
+// Whether a phrase has a change that's the subject of what `echo` repeats. It is in "growth was
+// again 5%", but not in "sales again saw growth of 5%" or "£5m, an increase of 5% again".
+fn Parser.is_subject(self, phrase: Phrase, echo: Word) -> Bool {
+  start = @words.partition_point(word => word.start < phrase.start)
+  end = @words.partition_point(word => word.start < phrase.end)
+  noun = start + (@terms[start..end].find_where(term => term is :noun(_)) else return false)
+  for at in noun + 1..end {
+    if @terms[at] is :link(:was) or @spelling(at) is "exceed" | "exceeded" { return true }
+  }
+
+  // The verb comes later in "growth of 5% was again reported", and "growth again at 5%" has none.
+  echo.start > @words[noun].start
+    and not @follows_verb(noun)
+    and (@terms[end..].has(:link(:was))
+      or @terms[noun..end].any(term => term is :link(:at) | :compared(_)))
+}
+
+// Whether the word at `at` comes after a verb, as "growth" does in "sales saw growth" and "sales
+// are in growth".
+fn Parser.follows_verb(self, at: Size) -> Bool {
+  @terms[..at].has(:link(:was))
+    or (at > 0 and @fillers_before(at).any(word => not vocabulary.noun_openers.has(word)))
 }
 
 fn add_in_order(edit words: List<Word>, word: Word) {

@@ -1491,3 +1491,50 @@ test "a sentence that's copied from the list is reviewed, however the file is sa
     }
   })
 }
+
+test "a change that's the subject needs its size in the period before too" with scenarios {
+  report = """
+    Revenue growth remains above 4%.
+
+    Revenue growth remained at 4.5%.
+
+    Revenue growth was again 4.5%.
+
+    Online revenue growth remained at 25%.
+
+    Revenue rose again by 4.5%.
+
+    Online revenue remains £4m ahead of budget.
+    """
+
+  with_faster_growth(report, () => {
+    expect run_command(arguments) == CommandResult {
+      exit_code: 1,
+      stdout: """
+        r.md:1: UNSUPPORTED
+          Revenue growth remains above 4%.
+          - "growth remains above 4%" is confirmed.
+          - "remains" is unsupported: Revenue (Group) rose £2.0m (2.0%) from Q1 2026 to Q2 2026; in the sentence's terms, that's 2.0%.
+              Revenue  Group  Q1 2026   £98.0m  t.csv D2
+              Revenue  Group  Q2 2026  £100.0m  t.csv E2
+
+        r.md:3: UNSUPPORTED
+          Revenue growth remained at 4.5%.
+          - "growth remained at 4.5%" is confirmed.
+          - "remained" is unsupported: Revenue (Group) rose £2.0m (2.0%) from Q1 2026 to Q2 2026; in the sentence's terms, that's 2.0%.
+              Revenue  Group  Q1 2026   £98.0m  t.csv D2
+              Revenue  Group  Q2 2026  £100.0m  t.csv E2
+
+        r.md:5: UNCHECKED
+          Revenue growth was again 4.5%.
+          - "growth was again 4.5%" is confirmed.
+          - "again" is unchecked: it may look further back than Q2 2026. For reference: Revenue (Group) rose £2.0m (2.0%) from Q1 2026 to Q2 2026; in the sentence's terms, that's 2.0%.
+              Revenue  Group  Q1 2026   £98.0m  t.csv D2
+              Revenue  Group  Q2 2026  £100.0m  t.csv E2
+
+        6 sentences with claims: 2 unsupported, 1 unchecked, 3 confirmed.
+
+        """,
+    }
+  })
+}

@@ -40,7 +40,8 @@ pub data Phrase {
   start: Size,
   end: Size,
   hedge: Word? = none,
-  echoes: List<Word> = [],  // Words such as "again", which claim the same of the period before.
+  echoes: List<Word> = [],    // Words such as "again", which claim the same of the period before.
+  echoes_size: Bool = false,  // They claim its size too, as in "growth remains above 4%".
 }
 
 // Where and when a claim applies, as far as some words have said.

@@ -139,7 +139,7 @@ pub fn read_sentence(
       claims.push(Claim { words: sentence[phrase.start..phrase.end], meaning, several })
       for word in phrase.echoes {
         if is_open { open_changes.push((claims.size, phrase)) }
-        echo = echo_of(meaning, word.term, frame.can_move_back(phrase))
+        echo = echo_of(meaning, word.term, frame.can_move_back(phrase), phrase.echoes_size)
         claims.push(Claim {
           words: sentence[word.start..word.end],
           meaning: echo,
@@ -428,14 +428,15 @@ fn Frame.can_move_back(self, phrase: Phrase) -> Bool {
     and not (is_fixed and phrases.uses_baseline(phrase))
 }
 
-// Whether `then` says of the period before what `now` says, but for the size of a change or a gap.
-spec fn is_same_before(now: Statement, then: Statement) -> Bool {
+// Whether `then` says of the period before what `now` says, with or without the size of a change
+// or a gap.
+spec fn is_same_before(now: Statement, then: Statement, keeps_size: Bool) -> Bool {
   then.subject.measure == now.subject.measure
     and then.subject.division == now.subject.division
     and then.subject.period.length == now.subject.period.length
     and then.subject.period.number == now.subject.period.number - 1
     and match (now.assertion, then.assertion) {
-      (:comparison(a), :comparison(b)) => b.reference == a.reference
+      (:comparison(a), :comparison(b)) if not keeps_size => b.reference == a.reference
         and if a.has_minus() {
           if a.reads_two_ways() { b == a } else { b.relation is :moved(:down) and b.extent is none }
         } else {
@@ -446,12 +447,12 @@ spec fn is_same_before(now: Statement, then: Statement) -> Bool {
 }
 
 // What a word such as "again" adds to a claim: that the same held in the period before.
-fn echo_of(meaning: Meaning, term: Term, can_move_back: Bool) -> Meaning {
+fn echo_of(meaning: Meaning, term: Term, can_move_back: Bool, keeps_size: Bool) -> Meaning {
   // It's as clear as the claim that it qualifies, and only "again" can't be refuted.
   claim (result is :clear(_) | :sufficient(_, _)) == (meaning is :clear(_) and can_move_back)
     or meaning is :sufficient(_, _)
   claim if meaning is :clear(now) and result is :clear(then) | :sufficient(then, _) {
-    (result is :sufficient(_, _)) == (term is :again) and is_same_before(now, then)
+    (result is :sufficient(_, _)) == (term is :again) and is_same_before(now, then, keeps_size)
   }
 
   (:clear(statement) | :doubtful(statement, _)) = meaning else return meaning
@@ -461,7 +462,7 @@ fn echo_of(meaning: Meaning, term: Term, can_move_back: Bool) -> Meaning {
   before = Statement {
     subject: Subject { ..statement.subject, period },
     assertion: match statement.assertion {
-      :comparison(comparison) => :comparison(comparison.of_any_size())
+      :comparison(comparison) if not keeps_size => :comparison(comparison.of_any_size())
       else => statement.assertion
     },
   }
