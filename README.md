@@ -110,7 +110,8 @@ Once the tables are loaded and a claim has been read, its verdict is proved for 
 - **The cells** are those of the claim's measure, division, periods and kind of target. Once a clause's words have been recognized, a clear claim keeps their size, direction and kind of target, and "last year", "Q1" and "two years" come to the right periods. Its clause never dates it by a month with FY, and it's never compared with one.
 - **The period before.** The extra claim of a word such as "remains" is about the same measure and division, one period earlier. It keeps the size if the change was read as the subject, and otherwise leaves it out. "Again" is confirmed just when that's true, and is never unsupported.
 - **Several divisions.** Each one that a clear claim covers has a line with the verdict that its own figures deserve, so the claim is confirmed only if they all bear it out. It's unchecked if it has a figure or a size, or a count that isn't the tables', and is never confirmed if they have no divisions.
-- **The list.** A sentence is confirmed only if all its claims are. Every other sentence that was judged is printed, with each claim that isn't confirmed and its cells, and the exit code follows the verdicts. An unsupported claim's cells are all there, except that a record may leave out figures that it beats.
+- **The list.** A sentence is confirmed only if all its claims are. Every other sentence that was judged is printed. Unless it's shortened as reviewed, it comes with each claim that isn't confirmed and its cells, and its verdict counts toward the exit code. An unsupported claim's cells are all there, except that a record may leave out figures that it beats.
+- **Reviewed sentences.** A sentence is shortened just when it's unchecked and a line of the file, without the spaces at its ends, has exactly its text as printed. So one that's unsupported, or that has been edited to match no line, is printed in full. A shortened sentence is still called unchecked, and the summary line is the same as without the file.
 
 The proofs cover runs that finish, and don't rule out a crash. Whenever a claim is confirmed or unsupported, it's also checked at run time that none of the cells shown is missing.
 
@@ -118,6 +119,6 @@ The proofs cover runs that finish, and don't rule out a crash. Whenever a claim 
 - Reading the English: finding the sentences, their claims and their minus signs, what each word means, whether a size is a change, a figure or a gap to a target, which clause or heading a name applies to, and when that's in doubt. That includes what a sentence borrows, which claim a word such as "again" qualifies, and whether a change is the subject. So rules 7, 10, 11, 13, 15 and 17 in NOTES.md are only tested, and so is recognizing the wordings of rules 3, 8, 9 and 16. A claim in words that the checker has never met may not be noticed at all.
 - Recognizing a month with FY or under a heading with it, refusing one in a table or an option, and the doubt that one leaves in a heading or a paragraph.
 - Reading the files and the options, which unit a glossary's words name, whether two units' labels are the same, and handing each claim that was read to the judge.
-- The words that say what the cells show, how a figure or a period is written, printing a line that has control characters, and laying the cells out in columns.
+- The words that say what the cells show, how a figure or a period is written, printing a line that has control characters, laying the cells out in columns, the order of the list, and the count of sentences reviewed by hand.
 
 NOTES.md has the finer rules and the open questions.

@@ -13,6 +13,9 @@ pub fn render(file: Str, reviews: [Review], shows_all: Bool, by_hand: Set<Text>?
     review.verdict() is :confirmed or result.contains(entry_text(file, review, shows_all, by_hand))
   }
 
+  // The count of each verdict is the same whatever has been reviewed.
+  claim result.contains(summary(reviews))
+
   var text = ""
   for review in listed(reviews, shows_all, by_hand) {
     append(edit text, entry_text(file, review, shows_all, by_hand))
@@ -32,6 +35,23 @@ fn heading(file: Str, review: Review, note: Str = "") -> Text {
 }
 
 fn entry_text(file: Str, review: Review, shows_all: Bool, by_hand: Set<Text>?) -> Text {
+  spec is_full = result == review_text(file, review, shows_all)
+  spec printed = printf.replace_control_chars(review.sentence.text)
+
+  // Reviewing never hides an unsupported sentence's cells, nor those of one that has been edited.
+  claim if review.verdict() is not :unchecked { is_full }
+  claim if not (by_hand is some(sentences) and sentences.has(printed)) { is_full }
+
+  // A sentence that's shortened is still there, and is still called unchecked.
+  claim if review.verdict() is :unchecked
+      and by_hand is some(sentences)
+      and sentences.has(printed) {
+    result
+      == line("{file}:{review.sentence.line}: UNCHECKED (reviewed)")
+        + line("  {review.sentence.text}")
+        + "\n"
+  }
+
   if is_excused(review, by_hand) {
     short_text(file, review)
   } else {
