@@ -101,8 +101,13 @@ fn exit_code(reviews: [Review], by_hand: Set<Text>?) -> u8 {
   claim (result == 1) == reviews.any(review => review.verdict() is :unsupported)
   claim result is 0 | 1 | 3
 
-  counted = reviews.filter(review => not reviewed.is_excused(review, by_hand))
-  match findings.worst(counted.map(review => review.verdict())) {
+  counted = reviews.filter_map(review => if reviewed.is_excused(review, by_hand) {
+    none
+  } else {
+    some(review.verdict())
+  })
+
+  match findings.worst(counted) {
     :confirmed => 0
     :unsupported => 1
     :unchecked => 3

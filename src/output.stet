@@ -87,10 +87,9 @@ fn listed(reviews: [Review], shows_all: Bool, by_hand: Set<Text>?) -> List<Revie
   // Only a confirmed sentence is ever left out.
   claim every review in reviews { review.verdict() is :confirmed or result.has(review) }
 
-  unchecked = with_verdict(reviews, :unchecked)
   var found = with_verdict(reviews, :unsupported)
-    + unchecked.filter(review => not is_excused(review, by_hand))
-    + unchecked.filter(review => is_excused(review, by_hand))
+    + reviews.filter(review => review.verdict() is :unchecked and not is_excused(review, by_hand))
+    + reviews.filter(review => is_excused(review, by_hand))
   if shows_all { found += with_verdict(reviews, :confirmed) }
   found
 }
