@@ -98,6 +98,8 @@ A sentence that opens a paragraph or item and names no measure takes that of its
 ### Proved
 Once the tables are loaded and a claim has been read, its verdict is proved for any figures. A true claim is confirmed, a false one is unsupported, and it's unchecked only for a reason given here. src/truth.stet states the rules in full.
 
+Reading the English is only tested, so a claim that's misread can still get the wrong verdict. Below, a *clear* claim is one that the checker read without doubt, rightly or not.
+
 - **Unchecked.** A claim of any kind is unchecked if a cell that it needs is missing, or if it was found unclear or in doubt. So is one that says "improved", "ahead of", "best" or their like where the glossary says `neither`. Otherwise those words follow the glossary.
 - **Numbers.** A number passes as exact only if the figure rounds to it at the places printed. "More than", "at least" and "less than" are compared without rounding. Amounts are converted exactly between scales such as £k and £m, and rates between percent and basis points.
 - **Rates.** A figure or the size of a change, if it's written with a unit, passes or fails alike whether the rate is kept in percent or in basis points.
@@ -107,9 +109,10 @@ Once the tables are loaded and a claim has been read, its verdict is proved for 
 - **Streaks** are true if every step holds. A "third straight" is false of a fourth, and unchecked if its three steps hold and the one before is missing.
 - **Records and rankings** are true if the figure has just that place, with no tie. "Highest since Q1" beats each period after Q1, and not Q1 itself, and if it's confirmed, it beats at least one earlier figure. "Second highest since" is unchecked. A confirmed all-time record beats every earlier figure that was loaded for its measure, division and length of period. A confirmed first place by a figure beats every other division's. A ranking with no other division is unchecked.
 - **Rankings by growth** go by percent change, and are false of a division that didn't grow. They're unchecked for a rate, or if any base is zero or a loss.
-- **The cells** are those of the claim's measure, division, periods and kind of target. Once a clause's words have been recognized, a clear claim keeps their size, direction and kind of target, and "last year", "Q1" and "two years" come to the right periods. Its clause never dates it by a month with FY, and it's never compared with one.
-- **The period before.** The extra claim of a word such as "remains" is about the same measure and division, one period earlier. It keeps the size if the change was read as the subject, and otherwise leaves it out. "Again" is confirmed just when that's true, and is never unsupported.
-- **Several divisions.** Each one that a clear claim covers has a line with the verdict that its own figures deserve, so the claim is confirmed only if they all bear it out. It's unchecked if it has a figure or a size, or a count that isn't the tables', and is never confirmed if they have no divisions.
+- **The cells** are those of the claim's measure, division, periods and kind of target. A clear claim is judged on the size, direction and target that were found in its phrase.
+- **Periods.** "Last year" is the same period a year earlier, and "two years" covers eight quarters. A claim "in Q1" is about the latest Q1 that has ended by its section's period. But a Q1 that it's compared with is the latest one before the claim's own period, so "higher in Q2 than in Q3" compares with Q3 of the year before. A clear claim never takes a month with FY from its clause, as its own period or the one that it's compared with.
+- **The period before.** What a word such as "remains" adds to a claim is checked for the same measure and division, one period earlier. The size of a change has to hold then too only if the change was read as the subject, as in "growth remains above 4%". Beside a clear claim, "again" is confirmed just when that period bears it out, and is never unsupported.
+- **Several divisions.** Each one that a clear claim covers is judged on its own figures, on its own line, so the claim is confirmed only if they all bear it out. It's unchecked if it has a figure or a size, or miscounts the divisions. It's never confirmed if the tables have none.
 - **The list.** A sentence is confirmed only if all its claims are. Every other sentence that was judged is printed. Unless it's shortened as reviewed, it comes with each claim that isn't confirmed and its cells, and its verdict counts toward the exit code. An unsupported claim's cells are all there, except that a record may leave out figures that it beats.
 - **Reviewed sentences.** A sentence is shortened just when it's unchecked and a line of the file, without the spaces at its ends, has exactly its text as printed. So one that's unsupported, or that has been edited to match no line, is printed in full. A shortened sentence is still called unchecked, and the summary line is the same as without the file.
 
@@ -119,6 +122,6 @@ The proofs cover runs that finish, and don't rule out a crash. Whenever a claim 
 - Reading the English: finding the sentences, their claims and their minus signs, what each word means, whether a size is a change, a figure or a gap to a target, which clause or heading a name applies to, and when that's in doubt. That includes what a sentence borrows, which claim a word such as "again" qualifies, and whether a change is the subject. So rules 7, 10, 11, 13, 15 and 17 in NOTES.md are only tested, and so is recognizing the wordings of rules 3, 8, 9 and 16. A claim in words that the checker has never met may not be noticed at all.
 - Recognizing a month with FY or under a heading with it, refusing one in a table or an option, and the doubt that one leaves in a heading or a paragraph.
 - Reading the files and the options, which unit a glossary's words name, whether two units' labels are the same, and handing each claim that was read to the judge.
-- The words that say what the cells show, how a figure or a period is written, printing a line that has control characters, laying the cells out in columns, the order of the list, and the count of sentences reviewed by hand.
+- The words that say what the cells show, how a figure or a period is written, printing a line that has control characters, laying the cells out in columns, the line number and the verdict above a sentence that's printed in full, the order of the list, and the counts at its end.
 
 NOTES.md has the finer rules and the open questions.
