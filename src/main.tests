@@ -1538,3 +1538,82 @@ test "a change that's the subject needs its size in the period before too" with 
     }
   })
 }
+
+const long_arguments = "report.md -g glossary.csv -t figures.csv -p 'Q3 2026'"
+
+// Q3's revenue rose and beat its budget. Q2's missed its budget, and Wholesale's fell.
+const safety_table = """
+  measure,division,basis,Q1 2026,Q2 2026,Q3 2026
+  Revenue,Group,actual,98.0,100.0,104.5
+  Revenue,Group,budget,99.0,101.0,102.0
+  Revenue,Retail,actual,54.0,50.0,51.0
+  Revenue,Online,actual,16.0,20.0,25.0
+  Revenue,Wholesale,actual,28.0,30.0,28.5
+  Churn,Group,actual,5.7,5.5,4.6
+  Injuries,Group,actual,3,0,5
+  Debtor days,Group,actual,47,45,44
+  """
+
+fn with_safety_figures(report: Str, scene: fn()) {
+  scenarios.run(main, autostart: false, () => {
+    write_file(
+      "glossary.csv",
+      """
+        measure,aliases,unit,better
+        Revenue,sales,£m,higher
+        Churn,,%,lower
+        Injuries,,count,lower
+        Debtor days,,days,lower
+        Profit,,£m,higher
+        """,
+    )
+    write_file("figures.csv", safety_table)
+    write_file("report.md", report)
+    scene()
+  })
+}
+
+test "an opening such as \"As in Q2\" leaves its claim unchecked" with scenarios {
+  report = """
+    As in Q2, revenue was behind budget.
+
+    Although Wholesale was solid, revenue fell.
+
+    As at Q2, revenue was £100.0m.
+
+    Despite a weak Q2, revenue beat budget.
+    """
+
+  with_safety_figures(report, () => {
+    expect run_command("{long_arguments} --all") == CommandResult {
+      exit_code: 3,
+      stdout: """
+        report.md:1: UNCHECKED
+          As in Q2, revenue was behind budget.
+          - "behind budget" is unchecked: the checker can't account for "As". For reference: Revenue (Group) was £1.0m (1.0%) below budget in Q2 2026, and higher is better.
+              Revenue  Group  Q2 2026 budget  £101.0m  figures.csv E3
+              Revenue  Group  Q2 2026         £100.0m  figures.csv E2
+
+        report.md:3: UNCHECKED
+          Although Wholesale was solid, revenue fell.
+          - "fell" is unchecked: the checker can't account for "Although". For reference: Revenue (Wholesale) fell £1.5m (5.0%) from Q2 2026 to Q3 2026.
+              Revenue  Wholesale  Q2 2026  £30.0m  figures.csv E6
+              Revenue  Wholesale  Q3 2026  £28.5m  figures.csv F6
+
+        report.md:5: CONFIRMED
+          As at Q2, revenue was £100.0m.
+          - "was £100.0m" is confirmed: Revenue (Group) was £100.0m in Q2 2026.
+              Revenue  Group  Q2 2026  £100.0m  figures.csv E2
+
+        report.md:7: CONFIRMED
+          Despite a weak Q2, revenue beat budget.
+          - "beat budget" is confirmed: Revenue (Group) was £2.5m (2.5%) above budget in Q3 2026, and higher is better.
+              Revenue  Group  Q3 2026 budget  £102.0m  figures.csv F3
+              Revenue  Group  Q3 2026         £104.5m  figures.csv F2
+
+        4 sentences with claims: 0 unsupported, 2 unchecked, 2 confirmed.
+
+        """,
+    }
+  })
+}
