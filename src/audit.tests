@@ -2922,3 +2922,53 @@ test "a heading that may be about something else leaves its measure in doubt" {
     == [:unchecked, :confirmed]
   expect verdicts("## Revenue growth\n\nIt was a record.").last() == :unchecked
 }
+
+test "an opening that names a period or a division, and makes no claim, works as it does at the end" {
+  remark = each(
+    "in Q2",
+    "Q1 2026 was strong",
+    "the second quarter was solid",
+    "Wholesale was solid",
+    "with Retail",
+    "we reported for Online",
+    "all divisions were healthy",
+  )
+
+  word = each("as", "although", "though", "while", "whilst", "whereas")
+  for before in ["", "But ", "Churn fell; ", "Churn fell, and "] {
+    for made in ["revenue fell", "revenue rose", "costs were £80m", "sales beat budget"] {
+      expect verdicts("{made}, {word} {remark}.") == [:unchecked]
+      expect verdicts("{before}{word} {remark}, {made}.") == [:unchecked]
+    }
+  }
+}
+
+test "\"as in\" and \"as with\" need no comma, and may follow another claim" {
+  remark = each("in Q2", "in Retail", "with Online")
+  expect verdicts("As {remark} revenue rose.") == [:unchecked]
+  expect verdicts("Revenue rose, as {remark}, beating budget.") == [:unchecked]
+}
+
+test "any other opening leaves the claim its period and its division" {
+  sentence = each(
+    "As at Q2, revenue was £100.0m.",
+    "As of Q2, revenue was £100.0m.",
+    "As of Q2 revenue was £100.0m.",
+    "As reported, in Q2, revenue was £100.0m.",
+    "As reported, in Q2 revenue was £100.0m.",
+    "But in Q2, revenue was £100.0m.",
+    "Although it was a solid quarter, Wholesale revenue fell.",
+    "Although Wholesale revenue fell, Group revenue rose.",
+    "While in Q2 revenue was £100.0m, in Q3 it was £104.5m.",
+    "Although both Retail and Online sales rose, Wholesale sales fell.",
+    "Revenue rose, while in Wholesale, revenue fell.",
+    "Revenue rose, while Online was strong, up 25%.",
+  )
+
+  expect verdicts(sentence) == [:confirmed]
+}
+
+test "a list of divisions doesn't end an opening that goes on to make a claim" {
+  expect last_claims("While Retail, Online, and Wholesale sales all rose, Group costs fell.")
+    == "rose: confirmed; rose: confirmed; rose: unsupported; fell: confirmed"
+}
