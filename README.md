@@ -92,6 +92,11 @@ A sentence that opens a paragraph or item and names no measure takes that of its
 
 **Several divisions.** "All divisions", "all three divisions", "every division" and "each division" make a claim of every division in the tables, and each gets its own line. Names with "both", "each" or "all" make it of those named, but "Retail and Online revenue rose" may mean a sum, and is unchecked. So is a claim with a figure or a size, or with the wrong count.
 
+**Openings.** "As in Q2, revenue was behind budget" and "Although Wholesale was solid, revenue fell" are unchecked. That goes for any opening with "as", "although", "though", "while", "whilst" or "whereas" that names a period or a division and makes no claim before its comma. "As at Q2" and "as of Q2" date the claim. The rule can't tell what the writer meant:
+
+- "As for Wholesale, revenue fell" and "While in Q2, revenue missed budget" are unchecked too. Write "In Wholesale" or "In Q2".
+- Any other opening, such as "With Wholesale solid,", still gives the claim its division or period. So does one that lacks its comma, unless it starts as "as in Q2" or "as with Retail" does. In a heading, any opening still gives the section its own.
+
 **Everyday words.** "Now" is the reported period. "There were five injuries" is a plain figure, "our 4.5% target" is "our target of 4.5%", and "ahead of budget on revenue" is about revenue. "Broadly" before "flat", "unchanged" or "in line with" leaves only that claim unchecked.
 
 ## How sure you can be

@@ -1,5 +1,7 @@
 // Divides a sentence into clauses, each of which speaks of one measure.
 import ./lexicon { Word }
+import ./phrases
+import ./tokens
 import ./vocabulary { Term }
 
 // An aside explains a main clause, as "driven by pricing" does.
@@ -47,7 +49,7 @@ fn pieces(words: [Word]) -> List<Piece> {
 // a conjunction or starts "both Retail and Online". It keeps its marks, so that "in Retail and
 // Online" can't pass for one division. An aside always comes after its main clause, even if it was
 // written first.
-pub fn split(words: [Word]) -> List<Clause> {
+pub fn split(sentence: Str, words: [Word]) -> List<Clause> {
   var clauses = List<Clause>(), waiting = List<Word>(), waiting_asides = List<Clause>()
   var last_main: Size? = none, is_in_aside = false
   for piece in pieces(words) {
@@ -66,10 +68,16 @@ pub fn split(words: [Word]) -> List<Clause> {
         clauses.push(aside)
       }
     } else if is_assertion {
-      if not waiting.is_empty() { waiting.extend(piece.opening) }
-      waiting.extend(piece.words)
+      waiting.extend(piece.opening + piece.words)
+      var own = without_opening(waiting)
+      opening = waiting[..waiting.size - own.size]
+      if remark_opener(sentence, opening, own, last_main is not none) is some(word) {
+        own.insert(0, word)
+      }
+
+      waiting.clear()
       last_main = clauses.size
-      clauses.push(Clause { words: without_opening(replace(edit waiting, [])), is_aside: false })
+      clauses.push(Clause { words: own, is_aside: false })
       clauses.append(replace(edit waiting_asides, []))
     } else if last_main is some(at) and waiting.is_empty() and not is_new_start {
       clauses[at].words.extend(piece.opening + piece.words)
@@ -90,4 +98,40 @@ pub fn split(words: [Word]) -> List<Clause> {
 fn without_opening(words: [Word]) -> List<Word> {
   start = words.find_where(word => word.term is not :pause | :join | :conjunction) else words.size
   words[start..]
+}
+
+// The "as" of "as in Q2, sales fell", or the "although" of "although Retail was solid, sales fell".
+// It stays in its clause, where it has no place, so that the remark's period or division can't pass
+// for the claim's. `marks` are those before the clause's `words`.
+fn remark_opener(sentence: Str, marks: [Word], words: [Word], follows_clause: Bool) -> Word? {
+  spellings = marks.map(word => tokens.key(sentence[word.start..word.end]))
+  at = try spellings.find_last_where(spelling => spelling != "with")
+  match spellings[at] {
+    "as" => if words[0].term is :link(:at | :of) { return none }
+    // In "sales rose, while in Retail, they fell", it only joins the two clauses.
+    "although" | "though" | "while" | "whilst" | "whereas" => if follows_clause
+        and marks[..at].all(word => word.term is :pause) {
+      return none
+    }
+    else => return none
+  }
+
+  var remark = up_to_pause(words)
+  if asserts(remark.map(word => word.term)) {
+    // "As in Q2" and "as with Retail" need no comma.
+    is_likeness = spellings[at] == "as" and (at + 1 < marks.size or words[0].term is :link(:during))
+    if not is_likeness { return none }
+    remark = remark.first_items(2)
+  }
+
+  named = phrases.parse(sentence, remark).named
+  if named.division is none and named.period is none { none } else { marks[at] }
+}
+
+// The commas in an opening list of divisions don't count.
+fn up_to_pause(words: [Word]) -> [Word] {
+  list_end = words.find_where(word => word.term is not :division(_) | :pause | :join) else 0
+  start = words[..list_end].find_last_where(word => word.term is :division(_)) else 0
+  size = words[start..].find_where(word => word.term is :pause) else return words
+  words[..start + size]
 }

@@ -2,7 +2,7 @@ import ./samples
 
 fn outline(sentence: Str) -> Text {
   words = samples.known_words().words(sentence)
-  split(words)
+  split(sentence, words)
     .map(clause => {
       text = clause.words.map(word => sentence[word.start..word.end]).join(" ")
       if clause.is_aside { "({text})" } else { "[{text}]" }
@@ -44,7 +44,9 @@ table Sample  | term: Term {
 
 test "every word but the marks is in exactly one clause" (drawn: List<Sample>) {
   words = List.filled_by(drawn.size, at => Word { term: drawn[at].term, start: at, end: at })
-  kept = split(words).flat_map(clause => clause.words).sorted_by(word => word.start)
+  kept = split(" ".repeat(words.size), words)
+    .flat_map(clause => clause.words)
+    .sorted_by(word => word.start)
   expect kept.filter(word => word.term is :verb(_) | :unknown)
     == words.filter(word => word.term is :verb(_) | :unknown)
 }

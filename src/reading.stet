@@ -97,7 +97,7 @@ pub fn read_sentence(
   is_borrowing = offer is not none
   loan = offer.take() else Loan { carried: Carried {} }
 
-  parts = clauses.split(if is_borrowing { without_they(sentence, words) } else { words })
+  parts = clauses.split(sentence, if is_borrowing { without_they(sentence, words) } else { words })
   all_parsed = parts.map(clause => phrases.parse(sentence, clause.words))
   is_claiming = has_claims(sentence, words)
     or (is_borrowing
