@@ -1617,3 +1617,85 @@ test "an opening such as \"As in Q2\" leaves its claim unchecked" with scenarios
     }
   })
 }
+
+test "a heading's explanation doesn't give its section a division or a period" with scenarios {
+  report = """
+    # Board report
+
+    ## Revenue up despite Wholesale
+
+    Revenue fell 5.0%.
+
+    ## Revenue up, led by Online
+
+    Revenue rose 4.5%.
+
+    ## Revenue up despite a weak Q2
+
+    Revenue was behind budget.
+
+    ## Retail
+
+    ### Revenue up despite Online
+
+    Revenue rose 2.0%.
+    """
+
+  with_safety_figures(report, () => {
+    expect run_command("{long_arguments} --all") == CommandResult {
+      exit_code: 1,
+      stdout: """
+        report.md:5: UNSUPPORTED
+          Revenue fell 5.0%.
+          - "fell 5.0%" is unsupported: Revenue (Group) rose £4.5m (4.5%) from Q2 2026 to Q3 2026.
+              Revenue  Group  Q2 2026  £100.0m  figures.csv E2
+              Revenue  Group  Q3 2026  £104.5m  figures.csv F2
+
+        report.md:13: UNSUPPORTED
+          Revenue was behind budget.
+          - "behind budget" is unsupported: Revenue (Group) was £2.5m (2.5%) above budget in Q3 2026, and higher is better.
+              Revenue  Group  Q3 2026 budget  £102.0m  figures.csv F3
+              Revenue  Group  Q3 2026         £104.5m  figures.csv F2
+
+        report.md:3: CONFIRMED
+          Revenue up despite Wholesale
+          - "up" is confirmed: Revenue (Group) rose £4.5m (4.5%) from Q2 2026 to Q3 2026.
+              Revenue  Group  Q2 2026  £100.0m  figures.csv E2
+              Revenue  Group  Q3 2026  £104.5m  figures.csv F2
+
+        report.md:7: CONFIRMED
+          Revenue up, led by Online
+          - "up" is confirmed: Revenue (Group) rose £4.5m (4.5%) from Q2 2026 to Q3 2026.
+              Revenue  Group  Q2 2026  £100.0m  figures.csv E2
+              Revenue  Group  Q3 2026  £104.5m  figures.csv F2
+
+        report.md:9: CONFIRMED
+          Revenue rose 4.5%.
+          - "rose 4.5%" is confirmed: Revenue (Group) rose £4.5m (4.5%) from Q2 2026 to Q3 2026.
+              Revenue  Group  Q2 2026  £100.0m  figures.csv E2
+              Revenue  Group  Q3 2026  £104.5m  figures.csv F2
+
+        report.md:11: CONFIRMED
+          Revenue up despite a weak Q2
+          - "up" is confirmed: Revenue (Group) rose £4.5m (4.5%) from Q2 2026 to Q3 2026.
+              Revenue  Group  Q2 2026  £100.0m  figures.csv E2
+              Revenue  Group  Q3 2026  £104.5m  figures.csv F2
+
+        report.md:17: CONFIRMED
+          Revenue up despite Online
+          - "up" is confirmed: Revenue (Retail) rose £1.0m (2.0%) from Q2 2026 to Q3 2026.
+              Revenue  Retail  Q2 2026  £50.0m  figures.csv E4
+              Revenue  Retail  Q3 2026  £51.0m  figures.csv F4
+
+        report.md:19: CONFIRMED
+          Revenue rose 2.0%.
+          - "rose 2.0%" is confirmed: Revenue (Retail) rose £1.0m (2.0%) from Q2 2026 to Q3 2026.
+              Revenue  Retail  Q2 2026  £50.0m  figures.csv E4
+              Revenue  Retail  Q3 2026  £51.0m  figures.csv F4
+
+        8 sentences with claims: 2 unsupported, 0 unchecked, 6 confirmed.
+
+        """,
+    }
+  })
+}
