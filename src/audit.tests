@@ -2972,3 +2972,69 @@ test "a list of divisions doesn't end an opening that goes on to make a claim" {
   expect last_claims("While Retail, Online, and Wholesale sales all rose, Group costs fell.")
     == "rose: confirmed; rose: confirmed; rose: unsupported; fell: confirmed"
 }
+
+// The verdicts below a heading, on sentences that tell each division and period from the others.
+fn section_verdicts(heading: Str) -> List<Verdict> {
+  section = """
+    - Sales were £104.5m.
+    - Sales were £51.0m.
+    - Sales were £28.5m.
+    - Sales were £100.0m.
+    - Sales rose 4.5%.
+    """
+
+  verdicts("{heading}\n{section}").last_items(5)
+}
+
+test "no division or period in a heading's explanation changes a verdict in its section" {
+  form = each(
+    "# Board report\n\n## Revenue up@",
+    "# Board report\n\n## Retail@",
+    "# Board report\n\n## Q2 2026@",
+    "## Retail\n\n### Summary@",
+    "Board report\n\nAsia\n\nProgress@\n---",
+    "Revenue rose@:",
+    "# Group results@",
+  )
+
+  opener = each(" despite", ", led by", " (driven by a strong")
+  for name in [
+    "Wholesale",
+    "Group",
+    "Asia",
+    "both Retail and Online",
+    "Retail, Online and Wholesale",
+    "all divisions",
+    "Q2",
+    "Q3 2025 in Online",
+    "Jan FY26",
+    "last year",
+    "growth on Q1",
+    "growth year on year",
+    "the full year",
+  ] {
+    expect section_verdicts(form.replace("@", "{opener} {name}"))
+      == section_verdicts(form.replace("@", ""))
+  }
+}
+
+test "a heading's own division and period count on either side of its explanation" {
+  heading = each(
+    "Retail in Q2, despite Wholesale",
+    "Despite Wholesale, Retail in Q2",
+    "Despite Q1 in Wholesale, Retail: Q2",
+    "Retail, despite Wholesale: Q2 2026",
+  )
+
+  expect verdicts("## {heading}\n\nSales were £50.0m.") == [:confirmed]
+}
+
+test "a plain heading's explanation doesn't settle the division" {
+  expect divisions_judged("Board report\n\nRetail\n\nProgress despite Online\n\nSales rose.")
+    == [retail_doubt]
+}
+
+test "FY in a heading's explanation leaves a month below it clear" {
+  expect monthly_verdicts("## Summary, despite FY25\n\nRevenue rose in December.")
+    == monthly_verdicts("## Summary\n\nRevenue rose in December.")
+}
