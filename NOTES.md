@@ -23,6 +23,7 @@
 17. An unsupported claim stays unsupported when "again", "remain" or "continued to" qualifies it.
 18. Reviewing a sentence never gets it confirmed.
 19. A sentence whose words or numbers have been edited since I reviewed it is printed in full.
+20. Changing the division or period in a heading's explanation never changes a verdict in its section.
 
 ## Other rules
 ### Numbers
@@ -119,6 +120,7 @@
 - Under a heading such as "Against budget", a change is unchecked unless it names a target or an earlier period. A heading such as "Budget" or "Forecast" leaves its whole section unchecked, since the figures may be that target's.
 - Under a short heading that may be a division that the tables lack, such as "Asia", a sentence has to name its division.
 - An explanation, such as "driven by pricing", is ignored unless it makes a claim of its own. So the Q1 in "revenue rose thanks to pricing in Q1" doesn't date the rise.
+- A heading's explanation ends where a sentence's does, but takes in a list of divisions that closes the heading, as in "Up, led by Retail, Online and Wholesale". A word such as "outlook" in it still counts. The explanation in a label, or in a paragraph that ends in a colon, sets nothing either.
 - A line of up to four words with no closing punctuation is a heading, and a paragraph that ends in a colon is one for what follows. The title sets no period, and a division only if it begins with one. Under a title such as "Retail and Online", a sentence has to name its division.
 - A plain heading that names no division leaves a numbered heading's division in doubt too, until the next number, and a colon's, as far as that would have reached. Its own claim shares the doubt. Under a heading with # or an underline, it keeps that heading's division.
 - A numbered heading is a part of the plain one above it, so it doesn't end the doubt about that one's division.

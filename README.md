@@ -41,6 +41,8 @@ A plain heading is a line of up to four words with no #, underline or number. Af
 
 A bold label that opens a paragraph or a list's item, such as `**Asia.**` or `**Retail**:`, is a heading for the rest of it, and for no later paragraph. It has up to four words, makes no claim, and ends in a full stop or a colon. One with a colon is still part of its own sentence, so `**Revenue:** up 4.5%` is checked.
 
+A division or a period in a heading's explanation sets nothing. So the section under "## Revenue up despite Wholesale" isn't about Wholesale, and nor is the one under "## Revenue up, led by Online" about Online.
+
 These headings can still leave a sentence with the wrong division or period, unless it names its own:
 
 - **One that the checker can't place** changes nothing: a long one ("Europe, Middle East and North Africa"), one that says or asks something ("Asia is behind", "What about Asia?"), or an everyday word that's also the name of a division that the tables lack ("Operations").

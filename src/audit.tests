@@ -3013,8 +3013,14 @@ test "no division or period in a heading's explanation changes a verdict in its 
     "growth year on year",
     "the full year",
   ] {
-    expect section_verdicts(form.replace("@", "{opener} {name}"))
-      == section_verdicts(form.replace("@", ""))
+    // A sentence's explanation ends at its comma, and the names after that turn its paragraph.
+    expected = if form.ends_with(":") and name.has(',') {
+      List.filled(5, Verdict.unchecked)
+    } else {
+      section_verdicts(form.replace("@", ""))
+    }
+
+    expect section_verdicts(form.replace("@", "{opener} {name}")) == expected
   }
 }
 

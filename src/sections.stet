@@ -7,6 +7,7 @@ import ./periods
 import ./phrases
 import ./reading { HeadingMeasure, Setting }
 import ./tokens
+import ./vocabulary { Term }
 
 data Section { level: Int, setting: Setting }
 
@@ -80,7 +81,8 @@ pub fn Outline.enter_title(edit self, level: Int, title: Str, words: [Word]) {
   @unbroken.push(section)
 }
 
-pub fn Outline.enter(edit self, level: Int, heading: Str, words: [Word]) {
+pub fn Outline.enter(edit self, level: Int, heading: Str, written: [Word]) {
+  words = without_explaining_names(heading, written)
   @open.push(Section { level, setting: below(heading, words, @innermost(@open)) })
   if level == plain_heading_level {
     names_none = phrases.parse(heading, words).named.last_named() is none
@@ -89,6 +91,29 @@ pub fn Outline.enter(edit self, level: Int, heading: Str, words: [Word]) {
   }
 
   @unbroken.push(Section { level, setting: below(heading, words, @innermost(@unbroken)) })
+}
+
+// Leaves out whatever could name a division or a period in an explanation, such as "despite Asia".
+// Its other words stay, since "despite the outlook" may still change what is claimed.
+fn without_explaining_names(heading: Str, words: [Word]) -> List<Word> {
+  asides = clauses.split(heading, words).filter(clause => clause.is_aside)
+  var explaining = Set.of(asides.flat_map(aside => aside.words.map(word => word.start)))
+  last = words.find_last_where(word => explaining.has(word.start)) else return words
+
+  // A comma ends an explanation, unless it's in a closing list: "up, led by Retail, Online and…".
+  rest = words[last + 1..]
+  is_list = words[last].term is :division(_)
+    and words[0].term is not :aside
+    and heading[words[last].end..].starts_with(",")
+    and rest.all(word => word.term is :division(_) | :join | :pause)
+  if is_list { explaining.extend(rest.map(word => word.start)) }
+
+  words.filter(word => not (explaining.has(word.start) and may_be_name(word.term)))
+}
+
+fn may_be_name(term: Term) -> Bool {
+  term is :division(_) | :among_divisions | :both | :unknown
+    or term is :period(_) | :now(_) | :earlier(_) | :baseline(_) | :span(_) | :other_span
 }
 
 // What applies below a heading, where `outer` would apply without it.
@@ -102,7 +127,8 @@ fn below(heading: Str, written: [Word], outer: Setting) -> Setting {
     baseline: named.baseline else outer.baseline,
     since: named.since else outer.since,
     measure: only_measure(heading, words),
-    is_financial_year: outer.is_financial_year or tokens.words(heading).has("fy"),
+    is_financial_year: outer.is_financial_year
+      or words.any(word => tokens.words(heading[word.start..word.end]).has("fy")),
     unknown_heading: if may_name_a_division(heading, words) {
       heading
     } else if named.last_named() is none {
