@@ -115,7 +115,7 @@
 - A sentence that names no division or period is unchecked if its paragraph or list has turned to another one. A claim with no measure can turn it too, as "it was our best year" does, and so can "last quarter" or "last year" if nothing is compared with it.
 - "The division" and "the segment" are never the group, so they're unchecked unless the sentence or a heading names one. "Retail's largest segment" is a part of Retail, and is unchecked.
 - Words that end one clause leave its neighbors unchecked if they might apply to them too, as in "sales rose and costs fell in Retail".
-- An opening such as "as in Q2" or "although Retail was solid" counts at the start of a later clause too. But in "sales rose, while in Retail, they fell", the word only joins two clauses, and Retail is the second one's division. "As" never only joins them.
+- An opening such as "as in Q2" or "although Retail was solid" counts at the start of a later clause too. But in "sales rose, while in Retail, costs fell" and "sales rose, while Online was strong, up 25%", the word only joins two clauses, and the name is the second one's. "As" never only joins them.
 - A word such as "not", "expect" or "like-for-like" leaves its whole sentence unchecked, or in a heading its whole section.
 - Under a heading such as "Against budget", a change is unchecked unless it names a target or an earlier period. A heading such as "Budget" or "Forecast" leaves its whole section unchecked, since the figures may be that target's.
 - Under a short heading that may be a division that the tables lack, such as "Asia", a sentence has to name its division.

@@ -2949,6 +2949,10 @@ test "\"as in\" and \"as with\" need no comma, and may follow another claim" {
   expect verdicts("Revenue rose, as {remark}, beating budget.") == [:unchecked]
 }
 
+test "a later clause's opening counts after a bare comma too" {
+  expect verdicts("Churn fell, although Wholesale was solid, revenue fell.") == [:unchecked]
+}
+
 test "any other opening leaves the claim its period and its division" {
   sentence = each(
     "As at Q2, revenue was £100.0m.",

@@ -108,9 +108,8 @@ fn remark_opener(sentence: Str, marks: [Word], words: [Word], follows_clause: Bo
   at = try spellings.find_last_where(spelling => spelling != "with")
   match spellings[at] {
     "as" => if words[0].term is :link(:at | :of) { return none }
-    // In "sales rose, while in Retail, they fell", it only joins the two clauses.
     "although" | "though" | "while" | "whilst" | "whereas" => if follows_clause
-        and marks[..at].all(word => word.term is :pause) {
+        and only_joins(marks[..at], words) {
       return none
     }
     else => return none
@@ -126,6 +125,14 @@ fn remark_opener(sentence: Str, marks: [Word], words: [Word], follows_clause: Bo
 
   named = phrases.parse(sentence, remark).named
   if named.division is none and named.period is none { none } else { marks[at] }
+}
+
+// Whether a conjunction only joins `words` to the clause before, as in "sales rose, while in
+// Retail, costs fell" and "sales rose, while Online was strong, up 25%". `before` has the marks
+// before it.
+fn only_joins(before: [Word], words: [Word]) -> Bool {
+  before.all(word => word.term is :pause)
+    and (words[0].term is :link(:during) or not words.any(word => word.term is :measure(_)))
 }
 
 // The commas in an opening list of divisions don't count.
