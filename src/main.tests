@@ -1699,3 +1699,42 @@ test "a heading's explanation doesn't give its section a division or a period" w
     }
   })
 }
+
+test "a clause in the present tense isn't confirmed from an earlier clause's period"
+    with scenarios {
+  report = """
+    In Q2 revenue missed budget, and it remains behind budget.
+
+    In Q2, revenue missed budget. It is behind budget.
+
+    In Q2, revenue missed budget. It is now ahead of budget.
+
+    In Q3, revenue rose and is ahead of budget.
+    """
+
+  with_safety_figures(report, () => {
+    expect run_command(long_arguments) == CommandResult {
+      exit_code: 3,
+      stdout: """
+        report.md:1: UNCHECKED
+          In Q2 revenue missed budget, and it remains behind budget.
+          - "missed budget" is confirmed.
+          - "behind budget" is unchecked: it could be about Q2 2026 or Q3 2026. For reference: Revenue (Group) was £1.0m (1.0%) below budget in Q2 2026, and higher is better.
+              Revenue  Group  Q2 2026 budget  £101.0m  figures.csv E3
+              Revenue  Group  Q2 2026         £100.0m  figures.csv E2
+          - "remains" is unchecked: it could be about Q2 2026 or Q3 2026. For reference: Revenue (Group) was £1.0m (1.0%) below budget in Q1 2026, and higher is better.
+              Revenue  Group  Q1 2026 budget  £99.0m  figures.csv D3
+              Revenue  Group  Q1 2026         £98.0m  figures.csv D2
+
+        report.md:3: UNCHECKED
+          It is behind budget.
+          - "behind budget" is unchecked: it could be about Q2 2026 or Q3 2026. For reference: Revenue (Group) was £1.0m (1.0%) below budget in Q2 2026, and higher is better.
+              Revenue  Group  Q2 2026 budget  £101.0m  figures.csv E3
+              Revenue  Group  Q2 2026         £100.0m  figures.csv E2
+
+        6 sentences with claims: 0 unsupported, 2 unchecked, 4 confirmed.
+
+        """,
+    }
+  })
+}
