@@ -3048,3 +3048,48 @@ test "FY in a heading's explanation leaves a month below it clear" {
   expect monthly_verdicts("## Summary, despite FY25\n\nRevenue rose in December.")
     == monthly_verdicts("## Summary\n\nRevenue rose in December.")
 }
+
+// Each is true of Q1, when revenue missed its budget and costs fell, and has @ for its verb.
+const tensed_clauses: List<(Text, Text, Text)> = [
+  ("it @ £98.0m", "is", "was"),
+  ("it @ behind budget", "remains", "remained"),
+  ("it @ missed budget again", "has", "had"),
+  ("it @, however, risen", "has", "had"),
+  ("it @, despite pricing, risen", "has", "had"),
+  ("it @ to miss budget", "continues", "continued"),
+  ("it @ been £98.0m, thanks to pricing", "has", "had"),
+  ("costs @ £82m", "are", "were"),
+  ("costs @ fallen", "have", "had"),
+  ("costs @ down", "remain", "remained"),
+  ("costs @ to fall", "continue", "continued"),
+  ("profit rose because costs @ down", "are", "were"),
+]
+
+test "the present tense takes its period from its own clause or its section, and from nowhere else" {
+  (form, present, past) = each(tensed_clauses)
+  (now, then) = (form.replace("@", present), form.replace("@", past))
+  for link in [", and ", " but ", "; ", ". "] {
+    if link == ". " and not form.starts_with("it") { continue }
+    report = "In Q1 revenue missed budget{link}@."
+    with_clause = [then, now].map(clause => report.replace("@", clause).replace(". it", ". It"))
+
+    expect verdicts(with_clause[0]).last() == :confirmed
+    expect verdicts(with_clause[1]).last() == :unchecked
+    expect verdicts("## Q1 2026\n\n{with_clause[1]}").last() == :confirmed
+    expect findings_of(with_clause[1])[0].verdict == :confirmed
+  }
+}
+
+test "the present tense doesn't put a clause's own period in doubt, or another clause's" {
+  sentence = each(
+    "In Q1, revenue is behind budget.",
+    "In Q1 revenue missed budget, and it is now ahead of budget.",
+    "In Q1 revenue missed budget, and it is above budget in Q3.",
+    "In Q3 revenue rose, and it is ahead of budget.",
+    "In Q1 revenue is behind budget, and costs fell.",
+    "In Q1 revenue missed budget, and costs fell because wages are capped.",
+    "In Q1 revenue missed budget, because demand has cooled, and costs fell.",
+  )
+
+  expect verdicts(sentence) == [:confirmed]
+}
