@@ -99,6 +99,12 @@ A sentence that opens a paragraph or item and names no measure takes that of its
 - "As for Wholesale, revenue fell" and "While in Q2, revenue missed budget" are unchecked too. Write "In Wholesale" or "In Q2".
 - Any other opening, such as "With Wholesale solid,", still gives the claim its division or period. So does one that lacks its comma, unless it starts as "as in Q2" or "as with Retail" does. In a heading, any opening still gives the section its own.
 
+**The present tense.** A clause with "is", "are", "has", "have", "remain(s)" or "continue(s)" is unchecked if its period comes only from an earlier clause or sentence, and isn't its section's. So the second half of "In Q2 revenue missed budget, and it remains behind budget" is unchecked. Write "is now", or name the period. The rule goes by those words alone:
+
+- It holds even if the writer meant the earlier period, as in "In Q2 revenue was £100m, which is below budget".
+- A clause with any other verb or none, such as "remained", "stands at", "it's" or "up 2%", still takes the earlier period.
+- "In Q2, revenue is behind budget" names its own period, and is checked of Q2.
+
 **Everyday words.** "Now" is the reported period. "There were five injuries" is a plain figure, "our 4.5% target" is "our target of 4.5%", and "ahead of budget on revenue" is about revenue. "Broadly" before "flat", "unchanged" or "in line with" leaves only that claim unchecked.
 
 ## How sure you can be
@@ -117,7 +123,7 @@ Reading the English is only tested, so a claim that's misread can still get the 
 - **Records and rankings** are true if the figure has just that place, with no tie. "Highest since Q1" beats each period after Q1, and not Q1 itself, and if it's confirmed, it beats at least one earlier figure. "Second highest since" is unchecked. A confirmed all-time record beats every earlier figure that was loaded for its measure, division and length of period. A confirmed first place by a figure beats every other division's. A ranking with no other division is unchecked.
 - **Rankings by growth** go by percent change, and are false of a division that didn't grow. They're unchecked for a rate, or if any base is zero or a loss.
 - **The cells** are those of the claim's measure, division, periods and kind of target. A clear claim is judged on the size, direction and target that were found in its phrase.
-- **Periods.** "Last year" is the same period a year earlier, and "two years" covers eight quarters. A claim "in Q1" is about the latest Q1 that has ended by its section's period. But a Q1 that it's compared with is the latest one before the claim's own period, so "higher in Q2 than in Q3" compares with Q3 of the year before. A clear claim never takes a month with FY from its clause, as its own period or the one that it's compared with.
+- **Periods.** "Last year" is the same period a year earlier, and "two years" covers eight quarters. A claim "in Q1" is about the latest Q1 that has ended by its section's period. But a Q1 that it's compared with is the latest one before the claim's own period, so "higher in Q2 than in Q3" compares with Q3 of the year before. A clear claim never takes a month with FY from its clause, as its own period or the one that it's compared with. A clear claim in a clause that was read as being in the present tense is about its section's period, unless that clause names another.
 - **The period before.** What a word such as "remains" adds to a claim is checked for the same measure and division, one period earlier. The size of a change has to hold then too only if the change was read as the subject, as in "growth remains above 4%". Beside a clear claim, "again" is confirmed just when that period bears it out, and is never unsupported.
 - **Several divisions.** Each one that a clear claim covers is judged on its own figures, on its own line, so the claim is confirmed only if they all bear it out. It's unchecked if it has a figure or a size, or miscounts the divisions. It's never confirmed if the tables have none.
 - **The list.** A sentence is confirmed only if all its claims are. Every other sentence that was judged is printed. Unless it's shortened as reviewed, it comes with each claim that isn't confirmed and its cells, and its verdict counts toward the exit code. An unsupported claim's cells are all there, except that a record may leave out figures that it beats.
@@ -126,7 +132,7 @@ Reading the English is only tested, so a claim that's misread can still get the 
 The proofs cover runs that finish, and don't rule out a crash. Whenever a claim is confirmed or unsupported, it's also checked at run time that none of the cells shown is missing.
 
 ### Only tested
-- Reading the English: finding the sentences, their claims and their minus signs, what each word means, whether a size is a change, a figure or a gap to a target, which clause or heading a name applies to, and when that's in doubt. That includes what a sentence borrows, which claim a word such as "again" qualifies, and whether a change is the subject. So rules 7, 10, 11, 13, 15 and 17 in NOTES.md are only tested, and so is recognizing the wordings of rules 3, 8, 9 and 16. A claim in words that the checker has never met may not be noticed at all.
+- Reading the English: finding the sentences, their claims and their minus signs, what each word means, whether a size is a change, a figure or a gap to a target, which clause or heading a name applies to, and when that's in doubt. That includes what a sentence borrows, which claim a word such as "again" qualifies, whether a change is the subject, and whether a clause is in the present tense. So rules 7, 10, 11, 13, 15, 17 and 20 in NOTES.md are only tested, and so is recognizing the wordings of rules 3, 8, 9 and 16. A claim in words that the checker has never met may not be noticed at all.
 - Recognizing a month with FY or under a heading with it, refusing one in a table or an option, and the doubt that one leaves in a heading or a paragraph.
 - Reading the files and the options, which unit a glossary's words name, whether two units' labels are the same, and handing each claim that was read to the judge.
 - The words that say what the cells show, how a figure or a period is written, printing a line that has control characters, laying the cells out in columns, the line number and the verdict above a sentence that's printed in full, the order of the list, and the counts at its end.

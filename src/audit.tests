@@ -3055,7 +3055,7 @@ const tensed_clauses: List<(Text, Text, Text)> = [
   ("it @ behind budget", "remains", "remained"),
   ("it @ missed budget again", "has", "had"),
   ("it @, however, risen", "has", "had"),
-  ("it @, despite pricing, risen", "has", "had"),
+  ("costs @, despite wages, fallen", "have", "had"),
   ("it @ to miss budget", "continues", "continued"),
   ("it @ been £98.0m, thanks to pricing", "has", "had"),
   ("costs @ £82m", "are", "were"),

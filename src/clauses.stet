@@ -4,11 +4,17 @@ import ./phrases
 import ./tokens
 import ./vocabulary { Term }
 
-// An aside explains a main clause, as "driven by pricing" does.
-pub data Clause { words: List<Word>, is_aside: Bool }
+// An aside explains a main clause, as "driven by pricing" does. A clause is in the present if it
+// has a verb such as "is" or "has", which may be a filler, and so not among its words.
+pub data Clause { words: List<Word>, is_aside: Bool, is_present: Bool = false }
 
 // The words up to the next comma or conjunction. `opening` has those marks that came before it.
-data Piece { opening: List<Word> = [], words: List<Word> = [] }
+data Piece {
+  opening: List<Word> = [],
+  words: List<Word> = [],
+  is_present: Bool = false,
+  follows_present: Bool = false,  // The verb is before a mark, as in "has, despite pricing, risen".
+}
 
 // Whether these terms assert something, and don't only say where, when or against what.
 pub fn asserts(terms: [Term]) -> Bool {
@@ -33,13 +39,18 @@ pub fn asserts(terms: [Term]) -> Bool {
   false
 }
 
-fn pieces(words: [Word]) -> List<Piece> {
-  var found: List<Piece> = [Piece {}]
+fn pieces(sentence: Str, words: [Word]) -> List<Piece> {
+  verbs = tokens.split(sentence).filter(token => vocabulary.present_verbs.has(token.text))
+  var found: List<Piece> = [Piece {}], verbs_passed = 0
   for word in words {
     is_mark = word.term is :pause | :join | :conjunction | :aside
     if is_mark and not found[found.size - 1].words.is_empty() { found.push(Piece {}) }
     edit last = found[found.size - 1]
     if is_mark { last.opening.push(word) } else { last.words.push(word) }
+    while verbs.get(verbs_passed) is some(verb) and verb.start < word.end {
+      if is_mark { last.follows_present = true } else { last.is_present = true }
+      verbs_passed += 1
+    }
   }
 
   found.filter(piece => not piece.words.is_empty())
@@ -51,8 +62,8 @@ fn pieces(words: [Word]) -> List<Piece> {
 // written first.
 pub fn split(sentence: Str, words: [Word]) -> List<Clause> {
   var clauses = List<Clause>(), waiting = List<Word>(), waiting_asides = List<Clause>()
-  var last_main: Size? = none, is_in_aside = false
-  for piece in pieces(words) {
+  var last_main: Size? = none, is_in_aside = false, is_present = false
+  for piece in pieces(sentence, words) {
     marks = piece.opening.map(word => word.term)
     terms = piece.words.map(word => word.term)
     is_assertion = asserts(terms)
@@ -60,8 +71,9 @@ pub fn split(sentence: Str, words: [Word]) -> List<Clause> {
       or (marks.has(:join) and marks.has(:pause))
       or terms[..] is [:both, :division(_)]
     is_in_aside = marks.has(:aside) or (is_in_aside and marks == [:join] and not is_assertion)
+    is_present = is_present or piece.follows_present or (piece.is_present and not is_in_aside)
     if is_in_aside {
-      aside = Clause { words: piece.words, is_aside: true }
+      aside = Clause { words: piece.words, is_aside: true, is_present: piece.is_present }
       if last_main is none or not waiting.is_empty() {
         waiting_asides.push(aside)
       } else {
@@ -77,10 +89,16 @@ pub fn split(sentence: Str, words: [Word]) -> List<Clause> {
 
       waiting.clear()
       last_main = clauses.size
-      clauses.push(Clause { words: own, is_aside: false })
+      clauses.push(Clause {
+        words: own,
+        is_aside: false,
+        is_present: replace(edit is_present, false),
+      })
+
       clauses.append(replace(edit waiting_asides, []))
     } else if last_main is some(at) and waiting.is_empty() and not is_new_start {
       clauses[at].words.extend(piece.opening + piece.words)
+      if replace(edit is_present, false) { clauses[at].is_present = true }
     } else {
       waiting.extend(piece.opening + piece.words)
     }
@@ -89,7 +107,7 @@ pub fn split(sentence: Str, words: [Word]) -> List<Clause> {
   if last_main is some(at) {
     clauses[at].words.append(waiting)
   } else if not waiting.is_empty() {
-    clauses.push(Clause { words: without_opening(waiting), is_aside: false })
+    clauses.push(Clause { words: without_opening(waiting), is_aside: false, is_present })
   }
 
   clauses + waiting_asides

@@ -82,6 +82,7 @@ data Frame {
   rival: Scope,
   caveat: read Word?,
   looks_back: Bool,
+  is_present: Bool,
 }
 
 // `topic` is what the paragraph has been about. After "Retail did well", "sales rose" may be
@@ -128,7 +129,19 @@ pub fn read_sentence(
 
     // In "profit rose, driven by growth in Online", what grew needn't be the profit.
     if clause.is_aside { carried.measure = none }
-    frame = Frame { sentence, parsed, carried, setting, stated, rival, caveat, looks_back }
+    is_present = clause.is_present
+    frame = Frame {
+      sentence,
+      parsed,
+      carried,
+      setting,
+      stated,
+      rival,
+      caveat,
+      looks_back,
+      is_present,
+    }
+
     earlier_figure = parsed.phrases.last_where(phrase => phrase.form is :level(_, some(:baseline)))
     several = stated.several
     for phrase in parsed.phrases {
@@ -394,6 +407,11 @@ fn Frame.meaning(self, phrase: Phrase) -> Meaning {
       :level(_, _) | :comparison(Comparison { extent: some(_), .. }) => @stated.several is none
       else => true
     }
+  }
+
+  // In the present tense, it's about its section's period unless its own clause names one.
+  claim if succeeds and result is :clear(Statement { subject, .. }) {
+    not @is_present or @parsed.named.period is not none or subject.period == @setting.period
   }
 
   // It's never dated by a month with FY. `lag` rules out comparing it with one.
@@ -716,10 +734,11 @@ fn Frame.rival_division(self) -> Text? {
   if @division() == @setting.division { @setting.rival_division } else { @setting.division }
 }
 
-// In "sales, which fell in Q2, rose 2%", Q2 doesn't reach the rise.
+// In "sales, which fell in Q2, rose 2%", Q2 doesn't reach the rise. Nor does it in "in Q2 sales
+// fell, but they have risen".
 fn Frame.rival_period(self) -> Period? {
   if @stated.period is none { return @rival.period?.resolve(@setting.period) }
-  if @parsed.named.period is none and @carried.loose.period is not none {
+  if @parsed.named.period is none and (@carried.loose.period is not none or @is_present) {
     @setting.period
   } else {
     none

@@ -63,6 +63,11 @@ pub type Link = was | at | of | to | by | during | on | from | against | since
 pub const forms_of_be: List<Text> = ["is", "are", "was", "were", "been"]
 pub const forms_of_remain: List<Text> = ["remain", "remains", "remained", "remaining"]
 
+// These speak of the section's period, whichever one the clause before was about.
+pub const present_verbs: List<Text> = [
+  "is", "are", "has", "have", "remain", "remains", "continue", "continues",
+]
+
 // The form in which the vocabulary has a verb that follows "continued to".
 pub fn finite_form(verb: Str) -> Text? {
   match verb {
