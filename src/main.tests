@@ -1738,3 +1738,55 @@ test "a clause in the present tense isn't confirmed from an earlier clause's per
     }
   })
 }
+
+test "a mistyped figure, \"no injuries\" and \"compares with\" are all listed" with scenarios {
+  report = """
+    Churn was .5%.
+
+    Revenue was £140,5m.
+
+    There were no injuries in the quarter.
+
+    There were no injuries in Q2.
+
+    Revenue was £104.5m. This compares with £90m in Q2.
+    """
+
+  with_safety_figures(report, () => {
+    expect run_command("{long_arguments} --all") == CommandResult {
+      exit_code: 1,
+      stdout: """
+        report.md:5: UNSUPPORTED
+          There were no injuries in the quarter.
+          - "were no" is unsupported: Injuries (Group) was 5 in Q3 2026.
+              Injuries  Group  Q3 2026  5  figures.csv F8
+
+        report.md:9: UNSUPPORTED
+          This compares with £90m in Q2.
+          - "compares with £90m" is unsupported: Revenue (Group) was £100.0m in Q2 2026; in the sentence's terms, that's £100m.
+              Revenue  Group  Q2 2026  £100.0m  figures.csv E2
+
+        report.md:1: UNCHECKED
+          Churn was .5%.
+          - "Churn was .5%" is unchecked: this isn't a phrase that the checker knows.
+
+        report.md:3: UNCHECKED
+          Revenue was £140,5m.
+          - "Revenue was £140,5m" is unchecked: this isn't a phrase that the checker knows.
+
+        report.md:7: CONFIRMED
+          There were no injuries in Q2.
+          - "were no" is confirmed: Injuries (Group) was 0 in Q2 2026.
+              Injuries  Group  Q2 2026  0  figures.csv E8
+
+        report.md:9: CONFIRMED
+          Revenue was £104.5m.
+          - "was £104.5m" is confirmed: Revenue (Group) was £104.5m in Q3 2026.
+              Revenue  Group  Q3 2026  £104.5m  figures.csv F2
+
+        6 sentences with claims: 2 unsupported, 2 unchecked, 2 confirmed.
+
+        """,
+    }
+  })
+}
