@@ -3093,3 +3093,72 @@ test "the present tense doesn't put a clause's own period in doubt, or another c
 
   expect verdicts(sentence) == [:confirmed]
 }
+
+// Each way to add a point or a comma to a number, or to put the other in the place of one.
+fn mistyped(number: Str) -> List<Text> {
+  var found: List<Text> = [number.trim_prefix("0")]
+  for at in 0..=number.size {
+    for mark in [".", ","] {
+      found.push("{number[..at]}{mark}{number[at..]}")
+      if number.get(at) is some('.' | ',') { found.push("{number[..at]}{mark}{number[at + 1..]}") }
+    }
+  }
+
+  found
+}
+
+// None of these is true with any of the test's figures in the place of @.
+const figure_forms: List<Text> = [
+  "Revenue was @.",
+  "Churn was about @ in Q2.",
+  "Headcount: @.",
+  "There were @ debtor days.",
+  "Revenue rose by @.",
+  "Revenue rose 4.5% (@).",
+  "Churn was\n@.",
+  "Bookings were @.",
+  "Bookings were @ overseas.",
+  "We made a donation of @.",
+  "Bookings (last year: @).",
+  "Our @ target stands.",
+  "Revenue rose, and churn was @.",
+  "Revenue rose because churn was @.",
+  "Revenue rose, driven by a donation of @.",
+  "Revenue was £104.5m. It compared with @ in Q2.",
+  "## Revenue\n\nRetail was @.",
+  "Bookings up @ overseas.",
+  "Bookings went to @ overseas.",
+  "@ churn.",
+]
+
+fn is_listed(report: Str) -> Bool { verdicts(report).any(verdict => verdict is not :confirmed) }
+
+test "mistyping a point or a comma in a figure never takes its sentence off the list" {
+  (figure, number) =
+    each(("@%", "0.7"), ("£@m", "140.5"), ("-$@", "1,234.5"), ("@", "12,340"), ("@pp", "7.5"))
+
+  forms = figure_forms
+    .map(form => form.replace("@", figure))
+    .filter(form => is_listed(form.replace("@", number)))
+  expect forms.size >= 15
+
+  reports = forms.flat_map(form => mistyped(number).map(typed => form.replace("@", typed)))
+  expect reports.filter(report => not is_listed(report)) == []
+}
+
+test "a figure whose digits can't be read is unchecked, and never taken for another" {
+  number = each(".5", ",5", "4,0", "4..0", "4,,0", "4.0.0", "0,004", "4.0,", "4".repeat(5001))
+  for form in ["Churn was @%.", "Churn fell to @%.", "Revenue rose because churn was @%."] {
+    expect verdicts(form.replace("@", number)) == [:unchecked]
+  }
+}
+
+test "a section's number or a date isn't a mistyped figure" {
+  sentence = each(
+    "### 3.2.1 Revenue",
+    "Revenue was reviewed on 15.10.2026.",
+    "See notes 1,2 and version 1.2.3.",
+  )
+
+  expect verdicts(sentence) == []
+}
