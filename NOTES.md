@@ -24,6 +24,7 @@
 18. Reviewing a sentence never gets it confirmed.
 19. A sentence whose words or numbers have been edited since I reviewed it is printed in full.
 20. Changing the division or period in a heading's explanation never changes a verdict in its section.
+21. Mistyping a point or comma in a figure never makes its sentence vanish, within the limit that README.md gives.
 
 ## Other rules
 ### Numbers
@@ -38,7 +39,8 @@
 - A hyphen with a space after it is a dash, but a true minus sign before a quantity, as in "− 5%", always counts.
 - A plain negative figure with a word such as "about" or "nearly" is unchecked.
 - A number of periods or divisions isn't a size or a figure, so "headcount rose over two quarters" is unchecked.
-- A figure with more than 5,000 digits isn't read as a number.
+- A figure's digits can't be read if it has more than 5,000, or a point or comma out of place. Its sentence is noticed wherever it would be with digits that can, and its clause is unchecked.
+- A date such as 15.10.2026 isn't such a figure, and nor is a section's number such as 3.2.1 at the start of its line.
 
 ### Phrases
 - "Above", "below", "over", "under" and "exceeded" are literal. "Ahead of", "behind", "beat", "missed" and "met" follow the glossary.

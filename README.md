@@ -71,6 +71,8 @@ Each of these is a claim even if its sentence names no measure, and is then unch
 - A number with no unit isn't taken for a figure if it reads as a date or as a count of something else, as in "the end of 2027", "one of our aims" or "to 3 new sites". In digits after a word such as "was", it always is.
 - Words that have no test, such as "stable" and "recovered", aren't noticed, and nor is "met" with a period, as in "the board met last month".
 
+A figure whose digits can't be read, such as ".5%" or "£140,5m", leaves its claim unchecked. But a slip that leaves a year, as "2040" for "2,040" does, is read as that year unless it follows a word such as "was". A point or comma with a space after it is the sentence's own punctuation.
+
 "Fell", "fallen", "falling", "falls" or "fall" before "short of" or "behind" is one claim, and says nothing of the period before. An adverb from the vocabulary may follow the verb, as in "fell well short of budget", and isn't tested. "Fell sharply, well short of budget", "fell below budget" and "dropped behind budget" claim a fall too.
 
 A size straight before a comparison with a budget, plan, target or forecast is the gap to it, even after a word for a change. So "fell £0.6m short of budget" is one claim, as "fell short of budget by £0.6m" is, and "rose 2.5% above budget" is two: that it rose, and that it's 2.5% above budget. A comma keeps them apart. "Grew 4.5%, ahead of budget" claims growth of 4.5%, but without its comma it claims a gap of 4.5%. Words such as "beating" and "in line with" take no size before them. "More than budget" and "in excess of budget" count only after a word for a rise. After any other change, as in "costs fell more than budget", they may be about the change itself, and are unchecked.
@@ -132,7 +134,7 @@ Reading the English is only tested, so a claim that's misread can still get the 
 The proofs cover runs that finish, and don't rule out a crash. Whenever a claim is confirmed or unsupported, it's also checked at run time that none of the cells shown is missing.
 
 ### Only tested
-- Reading the English: finding the sentences, their claims and their minus signs, what each word means, whether a size is a change, a figure or a gap to a target, which clause or heading a name applies to, and when that's in doubt. That includes what a sentence borrows, which claim a word such as "again" qualifies, whether a change is the subject, and whether a clause is in the present tense. So rules 7, 10, 11, 13, 15, 17 and 20 in NOTES.md are only tested, and so is recognizing the wordings of rules 3, 8, 9 and 16. A claim in words that the checker has never met may not be noticed at all.
+- Reading the English: finding the sentences, their claims and their minus signs, what each word means, whether a size is a change, a figure or a gap to a target, which clause or heading a name applies to, and when that's in doubt. That includes what a sentence borrows, which claim a word such as "again" qualifies, whether a change is the subject, and whether a clause is in the present tense. So rules 7, 10, 11, 13, 15, 17, 20 and 21 in NOTES.md are only tested, and so is recognizing the wordings of rules 3, 8, 9 and 16. A claim in words that the checker has never met may not be noticed at all.
 - Recognizing a month with FY or under a heading with it, refusing one in a table or an option, and the doubt that one leaves in a heading or a paragraph.
 - Reading the files and the options, which unit a glossary's words name, whether two units' labels are the same, and handing each claim that was read to the judge.
 - The words that say what the cells show, how a figure or a period is written, printing a line that has control characters, laying the cells out in columns, the line number and the verdict above a sentence that's printed in full, the order of the list, and the counts at its end.

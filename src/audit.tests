@@ -3129,6 +3129,7 @@ const figure_forms: List<Text> = [
   "Bookings up @ overseas.",
   "Bookings went to @ overseas.",
   "@ churn.",
+  "## Headcount\n\nUp by @.",
 ]
 
 fn is_listed(report: Str) -> Bool { verdicts(report).any(verdict => verdict is not :confirmed) }
@@ -3142,7 +3143,9 @@ test "mistyping a point or a comma in a figure never takes its sentence off the 
     .filter(form => is_listed(form.replace("@", number)))
   expect forms.size >= 15
 
-  reports = forms.flat_map(form => mistyped(number).map(typed => form.replace("@", typed)))
+  // A comma after a figure that has no unit is the sentence's own.
+  slips = mistyped(number).filter(typed => not figure.replace("@", typed).ends_with(","))
+  reports = forms.flat_map(form => slips.map(typed => form.replace("@", typed)))
   expect reports.filter(report => not is_listed(report)) == []
 }
 
@@ -3161,4 +3164,9 @@ test "a section's number or a date isn't a mistyped figure" {
   )
 
   expect verdicts(sentence) == []
+}
+
+test "a name may have digits that aren't a figure" {
+  table = "measure,division,Q3 2026\nRevenue,\"Zones 1,2\",5"
+  expect verdicts("Zones 1,2 revenue was £5m.", table) == [:confirmed]
 }

@@ -18,8 +18,8 @@ data Piece {
 
 // Whether these terms assert something, and don't only say where, when or against what.
 pub fn asserts(terms: [Term]) -> Bool {
-  if terms.any(term => term.is_insert()) {
-    return asserts(terms.filter(term => not term.is_insert()))
+  if terms.any(term => term.is_insert() or term is :unreadable(_)) {
+    return asserts(terms.filter(term => not term.is_insert()).map(term => term.mended()))
   }
 
   for at in 0..terms.size {

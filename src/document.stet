@@ -218,11 +218,13 @@ fn lone_line(draft: Draft, abbreviations: Set<Text>) -> Int? {
   if is_apart and is_long and not ends_in_punctuation(last.text) { last.line } else { none }
 }
 
+const number_marks = ascii_set(".,")
+
 fn stands_alone(words: [Str], next_word: Str) -> Bool {
   not words.any(word => word.has('%'))
     and not ends_in_punctuation(words[words.size - 1])
     and not starts_in_lower_case(next_word)
-    and not (next_word.get(0) is some(b) and b.is_digit())
+    and not (next_word.trim_start_chars(number_marks).get(0) is some(b) and b.is_digit())
 }
 
 fn without_closers(word: Str) -> Str {

@@ -46,7 +46,7 @@ pub fn Lexicon.new(measures: Glossary, tables: Figures, reported: Period) -> Lex
 
 // A sentence with inserts is read a second time without them, since they may split a phrase.
 pub fn Lexicon.words(self, sentence: Str) -> List<Word> {
-  var found = tokens.split(sentence), inserts = List<Word>()
+  var found = @tokens_of(sentence), inserts = List<Word>()
   words = @read(sentence, found)
   for at in 0..words.size {
     if take_insert(words, at, edit found) is some(word) { inserts.push(word) }
@@ -55,6 +55,38 @@ pub fn Lexicon.words(self, sentence: Str) -> List<Word> {
   if inserts.is_empty() { return words }
   found.retain(token => not token.text.is_empty())
   (inserts + @read(sentence, found)).sorted_by(word => word.start)
+}
+
+// A comma that's squeezed between a number and its unit, as in "4.5,%", is a part of the number.
+fn Lexicon.tokens_of(self, sentence: Str) -> List<tokens.Token> {
+  var found = List<tokens.Token>()
+  for token in take tokens.split(sentence) {
+    if found[..] is [.., number, comma]
+        and sentence[number.end..token.start] == ","
+        and tokens.is_number(number.text)
+        and @quantity_at([number.text, token.text]) is some((_, 2)) {
+      joined = tokens.Token { text: "{number.text},", start: number.start, end: comma.end }
+      found.truncate(found.size - 2)
+      found.push(joined)
+    }
+
+    found.push(token)
+  }
+
+  found
+}
+
+pub fn mended(words: [Word]) -> List<Word> {
+  words.map(word => Word { ..word, term: word.term.mended() })
+}
+
+// True of a date such as 15.10.2026, and of a section's number such as 3.2.1 that opens its line.
+fn is_date_or_section(written: Str, is_first: Bool) -> Bool {
+  parts = written.split('.').list()
+  parts.all(part => part.parse_digits(10) is not none) and match parts.map(part => part.size) {
+    [1 | 2, 1 | 2, 4] => true
+    else => is_first and parts.size > 2 and parts.all(part => part.size <= 2)
+  }
 }
 
 // If an insert starts at the word at `at`, returns it and blanks its tokens. So that the rest still
@@ -145,10 +177,12 @@ fn Lexicon.read(self, sentence: Str, found: [tokens.Token]) -> List<Word> {
       @quantity_at(rest),
     ]
 
-    (term, size) =
+    (reading, size) =
       readings.filter_map(each => each).min_by(((_, length)) => -length) else (Term.unknown, 1)
     end = found[at + size - 1].end
-    if term is :quantity(_)
+    is_reference = reading is :unreadable(_) and is_date_or_section(sentence[start..end], at == 0)
+    term = if is_reference { Term.unknown } else { reading }
+    if term is :quantity(_) | :unreadable(_)
         and @name_at(rest[size..]) is some((:planned(basis), 1))
         and is_target_amount(sentence[start..end], texts[..at], words) {
       // "4.5% target" is read as "target of 4.5%", and each of those words stands for the whole.
@@ -229,8 +263,12 @@ fn Lexicon.compares_with_target(self, texts: [Text]) -> Bool {
 }
 
 fn Lexicon.quantity_at(self, texts: [Text]) -> (Term, Int)? {
-  (quantity, size) = try units.quantity_at(texts, @unit_labels)
-  (:quantity(quantity), size)
+  if units.quantity_at(texts, @unit_labels) is some((quantity, size)) {
+    return (:quantity(quantity), size)
+  }
+
+  (quantity, size) = try units.quantity_at(texts, @unit_labels, takes_any_digits: true)
+  (:unreadable(quantity), size)
 }
 
 fn Lexicon.restated_at(self, texts: [Text]) -> (Term, Int)? {

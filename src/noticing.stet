@@ -61,7 +61,7 @@ fn is_form_of_be(text: Str) -> Bool {
 // `own` has the phrase's words, which end with the number.
 fn is_count_or_date(sentence: Str, own: [Word], next: Word?) -> Bool {
   number = own[own.size - 1]
-  if own[0].term is :link(:was) and sentence[number.start].is_digit() { return false }
+  if own[0].term is :link(:was) and sentence[number.start] is '0'..='9' | '.' | ',' { return false }
 
   next?.term
       is some(:unknown | :both | :link(:of) | :span(_) | :other_span | :time | :division_noun)

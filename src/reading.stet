@@ -103,7 +103,7 @@ pub fn read_sentence(
   is_claiming = has_claims(sentence, words)
     or (is_borrowing
       and not parts.is_empty()
-      and all_parsed[0].named.strays.is_empty()
+      and phrases.parse(sentence, lexicon.mended(parts[0].words)).named.strays.is_empty()
       and clauses.asserts(parts[0].words.map(word => word.term)))
   earlier_topic = copy topic
   for at, clause in parts {
@@ -162,7 +162,7 @@ pub fn read_sentence(
       }
     }
 
-    if parsed.phrases.is_empty() and is_claim_like(clause.words.map(word => word.term)) {
+    if parsed.phrases.is_empty() and has_unknown_phrase(sentence, clause.words) {
       claims.push(Claim {
         words: sentence[clause.words[0].start..clause.words[clause.words.size - 1].end],
         meaning: :unclear("this isn't a phrase that the checker knows"),
@@ -192,14 +192,22 @@ pub fn read_sentence(
   if not claims.is_empty() { return claims }
 
   // With no measure before it, a phrase such as "(last year: £96m)" is cut up between clauses.
-  phrases.parse(sentence, words).phrases.map(phrase => Claim {
+  phrases.parse(sentence, lexicon.mended(words)).phrases.map(phrase => Claim {
     words: sentence[phrase.start..phrase.end],
     meaning: :unclear(no_measure),
   })
 }
 
-pub fn has_claims(sentence: Str, words: [Word]) -> Bool {
+pub fn has_claims(sentence: Str, written: [Word]) -> Bool {
+  words = lexicon.mended(written)
   is_about_figures(words.map(word => word.term)) or noticing.makes_a_claim(sentence, words)
+}
+
+// Whether a clause in which no phrase was found claims something all the same.
+fn has_unknown_phrase(sentence: Str, written: [Word]) -> Bool {
+  words = lexicon.mended(written)
+  is_claim_like(words.map(word => word.term))
+    or (words != written and not phrases.parse(sentence, words).phrases.is_empty())
 }
 
 // The period in "last year was hard", where nothing is compared with it.

@@ -60,15 +60,27 @@ pub fn split(source: Str) -> List<Token> {
   tokens
 }
 
+// A number keeps its points and commas even if they're mistyped, as in ".5" and "1,,200", so that
+// no part of it is taken for the whole.
+fn leads_to_digit(chars: [Char]) -> Bool {
+  chars is ['0'..='9', ..] | ['.' | ',', '0'..='9', ..] | ['.' | ',', '.' | ',', '0'..='9', ..]
+}
+
+fn starts_number(chars: [Char], at: Int) -> Bool {
+  before = chars[at - 1]
+  is_punctuation = is_word_char(before) or (chars[at] == ',' and before is '%' | ')')
+  chars[at].is_digit() or (leads_to_digit(chars[at..]) and not is_punctuation)
+}
+
+pub fn is_number(text: Str) -> Bool { text.bytes.any(b => b.is_digit()) }
+
 fn token_end(chars: [Char], start: Int) -> Int {
-  (before, first, second) = (chars[start - 1], chars[start], chars[start + 1])
+  (first, second) = (chars[start], chars[start + 1])
   var end = start + 1
   if is_word_char(first) {
     while is_word_char(chars[end]) { end += 1 }
-  } else if first.is_digit() or (first == '.' and second.is_digit() and not is_word_char(before)) {
-    while chars[end].is_digit() or (chars[end] is '.' | ',' and chars[end + 1].is_digit()) {
-      end += 1
-    }
+  } else if starts_number(chars, start) {
+    while leads_to_digit(chars[end..]) { end += 1 }
   } else if first is '\'' | '’' and second is 's' | 'S' and not is_word_char(chars[end + 1]) {
     end += 1  // A possessive is dropped along with its apostrophe.
   }

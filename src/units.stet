@@ -118,7 +118,12 @@ fn proportion_at(words: [Text]) -> (Notation, Int)? {
 
 // Reads a quantity at the start of `words`, and returns it with the number of words that it takes.
 // `labels` are the words, such as "days", that count as part of a quantity if they follow it.
-pub fn quantity_at(words: [Text], labels: [Text]) -> (Quantity, Int)? {
+// With `takes_any_digits`, it only finds the unit and the sign, and 1 stands in for the digits.
+pub fn quantity_at(
+  words: [Text],
+  labels: [Text],
+  takes_any_digits: Bool = false,
+) -> (Quantity, Int)? {
   var at = 0, is_negative = false, label = ""
   if words is ["-", ..] {
     is_negative = true
@@ -135,7 +140,8 @@ pub fn quantity_at(words: [Text], labels: [Text]) -> (Quantity, Int)? {
     at += 1
   }
 
-  unsigned = try number_of(try words.get(at))
+  digits = try words.get(at)
+  unsigned = try number_of(if takes_any_digits and tokens.is_number(digits) { "1" } else { digits })
   number = if is_negative { unsigned.negated() } else { unsigned }
   at += 1
 

@@ -18,7 +18,8 @@ pub type Term =
   | span(Length)  // says how long the claim's period is
   | other_span  // can't be checked, since "a year" may mean "per year", and "half" a fraction
   | quantity(Quantity)
-  | restated(Quantity)  // in parentheses after another, as in "£2m (4%)"
+  | restated(Quantity)    // in parentheses after another, as in "£2m (4%)"
+  | unreadable(Quantity)  // has no place, as "£140,5m" hasn't, and holds a stand-in for its digits
   | ordinal(Count)
   | straight  // comes before the period, as in "third straight quarter"
   | in_a_row
@@ -57,6 +58,11 @@ pub type Term =
 
 // Whether the words around it are read as if it weren't there.
 pub fn Term.is_insert(self) -> Bool { self is :now(_) | :again | :still }
+
+// What the term would be if its digits could be read. That decides whether a sentence is noticed.
+pub fn Term.mended(self) -> Term {
+  if self is :unreadable(quantity) { :quantity(quantity) } else { self }
+}
 
 pub type Link = was | at | of | to | by | during | on | from | against | since
 
