@@ -3170,3 +3170,52 @@ test "a name may have digits that aren't a figure" {
   table = "measure,division,Q3 2026\nRevenue,\"Zones 1,2\",5"
   expect verdicts("Zones 1,2 revenue was £5m.", table) == [:confirmed]
 }
+
+test "\"no\" directly before a measure is read as \"zero\" is, if nothing else is claimed" {
+  form = each(
+    "There were # @.",
+    "There was # @ in Q2.",
+    "In Retail, there were # @ this quarter.",
+    "There were # @ despite the storms.",
+    "There are now # @.",
+    "There were again # @.",
+    "We had # @.",
+    "# @ were reported.",
+    "There were # @. It was down on Q2.",
+    "**# @.** Sales rose.",
+  )
+
+  table =
+    "measure,division,Q2 2026,Q3 2026\nHeadcount,Group,0,5\nHeadcount,Retail,1,0\nRevenue,Group,1,2"
+  for measure in ["headcount", "sales", "margin"] {
+    report = form.replace("@", measure)
+    expected = verdicts(report.replace("#", "zero"), table)
+    expect not expected.is_empty() and verdicts(report.replace("#", "no"), table) == expected
+  }
+}
+
+test "\"no\" isn't a number anywhere else" {
+  expect verdicts(each("There were no surprises.", "No, sales are a matter for the CFO.")) == []
+  expect last_claims("Costs fell, with no sales.") == "fell: unchecked"
+  expect last_claims("Costs fell, thanks to no churn.") == "fell: confirmed"
+  expect last_claims("There was no revenue growth.") == "growth: unchecked"
+}
+
+test "a number in an explanation isn't another claim beside \"no\"" {
+  table = "measure,Q3 2026\nHeadcount,5"
+  expect verdicts("There was no headcount despite 3 storms.", table) == [:unsupported]
+}
+
+test "every form of \"compare\" is read as \"compared with\" is" {
+  verb = each("compares with", "compares to", "compare with", "compare to")
+  for form in [
+    "Revenue was £104.5m. This # £90m in Q2.",
+    "Revenue was £104.5m. This # £100m in Q2.",
+    "Sales were £104.5m. They # £96m last year.",
+    "Revenue was £104.5m, which # a budget of £102m.",
+    "Revenue of £104.5m # £90m in Q1.",
+    "Bookings # £5m.",
+  ] {
+    expect findings_of(form.replace("#", verb)) == findings_of(form.replace("#", "compared with"))
+  }
+}
