@@ -75,6 +75,7 @@
 - A shortfall with no measure, target, period or amount, as in "hiring has fallen behind schedule", isn't noticed, just as "was behind schedule" isn't.
 - "Growth", "an increase" and "of £5m" are claims even with no measure, so "our growth strategy" and "a donation of £5,000" are listed.
 - "There were five injuries" is a plain figure. "There" has no place after the measure, as in "sales there were £5m", or if the number may be a size, as in "there was a £5m revenue increase".
+- "No" is read just as "zero" would be, so "we had no injuries" is unchecked, and so is "there was no revenue" for a table in £m. "No reported injuries" isn't noticed.
 - "Our 4.5% target" is "our target of 4.5%". A year isn't such an amount, as in "the 2026 budget", and "our 45-day target" is one only after a comparison.
 - "Ahead of budget on revenue" is about revenue. "On strong sales", "on revenue growth" and "on revenue of £5m" may give a cause, and are unchecked.
 - "Broadly" before "flat", "unchanged" or "in line with" leaves only that claim unchecked.

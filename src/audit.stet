@@ -85,7 +85,7 @@ fn review_block(
     // A later label counts after a first, which would otherwise cover that one's sentences.
     if (index == 0 or is_labeled)
         and document.bold_label(block.sentences[index..]) is some(label)
-        and not reading.has_claims(label, known.words(label)) {
+        and not reading.has_claims(label, lexicon.no_as_zero(label, known.words(label))) {
       outline.enter(sections.item_level(block.indent), label, known.words(label))
       is_labeled = true
       is_opening = tokens.key(sentence.text) == tokens.key(label)

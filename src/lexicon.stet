@@ -80,6 +80,21 @@ pub fn mended(words: [Word]) -> List<Word> {
   words.map(word => Word { ..word, term: word.term.mended() })
 }
 
+// Reads each "no" that's directly before a measure as "zero".
+pub fn no_as_zero(sentence: Str, written: [Word]) -> List<Word> {
+  var words = copy written
+  for at in 1..words.size {
+    before = words[at - 1]
+    if before.term is :unknown
+        and words[at].term is :measure(_) | :ambiguous(_)
+        and tokens.key(sentence[before.start..words[at].start]) == "no" {
+      words[at - 1].term = :quantity(units.zero())
+    }
+  }
+
+  words
+}
+
 // True of a date such as 15.10.2026, and of a section's number such as 3.2.1 that opens its line.
 fn is_date_or_section(written: Str, is_first: Bool) -> Bool {
   parts = written.split('.').list()

@@ -94,6 +94,25 @@ pub fn read_sentence(
   edit topic: Scope,
   edit offer: Loan?,
 ) -> List<Claim> {
+  // "No injuries" is "zero injuries", but only if the sentence has no other claim.
+  with_zero = lexicon.no_as_zero(sentence, words)
+  if with_zero != words {
+    var trial_topic = copy topic, trial_offer = copy offer
+    if read_words(sentence, words, setting, edit trial_topic, edit trial_offer).is_empty() {
+      return read_words(sentence, with_zero, setting, edit topic, edit offer)
+    }
+  }
+
+  read_words(sentence, words, setting, edit topic, edit offer)
+}
+
+fn read_words(
+  sentence: Str,
+  words: [Word],
+  setting: Setting,
+  edit topic: Scope,
+  edit offer: Loan?,
+) -> List<Claim> {
   if offer?.is_open_to(sentence, words) == false { offer = none }
   is_borrowing = offer is not none
   loan = offer.take() else Loan { carried: Carried {} }

@@ -1,5 +1,5 @@
 // What a measure is counted in, and how a sentence or a cell writes a quantity of it.
-import ./exact { Printed }
+import ./exact { Fraction, Printed }
 import ./tokens
 
 // A label is a currency's symbol, a word such as "days", or empty. A scale is a power of ten.
@@ -19,6 +19,10 @@ pub fn Quantity.unsigned(self) -> Printed {
 
 pub fn Quantity.with_minus(self) -> Quantity {
   Quantity { number: @unsigned().negated(), notation: @notation, has_minus: true }
+}
+
+pub fn zero() -> Quantity {
+  Quantity { number: Fraction.whole(0).rounded(0), notation: :amount("", 0) }
 }
 
 table scale_of(word: Str) -> Scale? {
