@@ -107,7 +107,7 @@ A sentence that opens a paragraph or item and names no measure takes that of its
 - A clause with any other verb or none, such as "remained", "stands at", "it's" or "up 2%", still takes the earlier period.
 - "In Q2, revenue is behind budget" names its own period, and is checked of Q2.
 
-**Everyday words.** "Now" is the reported period. "There were five injuries" is a plain figure, and so is "there were no injuries": where a sentence has no other claim, "no" directly before a measure means "zero". "Our 4.5% target" is "our target of 4.5%", and "ahead of budget on revenue" is about revenue. "Broadly" before "flat", "unchanged" or "in line with" leaves only that claim unchecked.
+**Everyday words.** "Now" is the reported period. "There were five injuries" is a plain figure, and so is "there were no injuries": where a sentence has no other claim, "no" directly before a measure means "zero". "Our 4.5% target" is "our target of 4.5%", and "ahead of budget on revenue" is about revenue. "Compares with" is read as "compared with" is. "Broadly" before "flat", "unchanged" or "in line with" leaves only that claim unchecked.
 
 ## How sure you can be
 ### Proved

@@ -249,7 +249,11 @@ pub const entries: List<(Text, Term)> = [
   ("in, for, during, across", :link(:during)),
   ("on", :link(:on)),
   ("from", :link(:from)),
-  ("against, versus, vs, than, compared with, compared to, relative to", :link(:against)),
+  (
+    "against, versus, vs, than, relative to, compared with, compared to, compares with, "
+      + "compares to, compare with, compare to",
+    :link(:against),
+  ),
   ("since", :link(:since)),
 
   ("group, company, consolidated", :division(figures.group)),
