@@ -1790,3 +1790,47 @@ test "a mistyped figure, \"no injuries\" and \"compares with\" are all listed" w
     }
   })
 }
+
+test "a division's name is a heading however the next line starts, and so is a line with a %"
+    with scenarios {
+  report = """
+    Board report
+
+    Retail
+    Revenue rose 2.0%.
+
+    Online
+    3 new sites opened.
+
+    Revenue was £51.0m.
+
+    Wholesale
+    eBay became a customer.
+
+    Revenue was £28.5m.
+
+    Online (+25%)
+
+    Revenue was £28.5m.
+    """
+
+  with_safety_figures(report, () => {
+    expect run_command(long_arguments) == CommandResult {
+      exit_code: 1,
+      stdout: """
+        report.md:9: UNSUPPORTED
+          Revenue was £51.0m.
+          - "was £51.0m" is unsupported: Revenue (Online) was £25.0m in Q3 2026.
+              Revenue  Online  Q3 2026  £25.0m  figures.csv F5
+
+        report.md:18: UNSUPPORTED
+          Revenue was £28.5m.
+          - "was £28.5m" is unsupported: Revenue (Online) was £25.0m in Q3 2026.
+              Revenue  Online  Q3 2026  £25.0m  figures.csv F5
+
+        4 sentences with claims: 2 unsupported, 0 unchecked, 2 confirmed.
+
+        """,
+    }
+  })
+}
