@@ -3219,3 +3219,45 @@ test "every form of \"compare\" is read as \"compared with\" is" {
     expect findings_of(form.replace("#", verb)) == findings_of(form.replace("#", "compared with"))
   }
 }
+
+const far_flung_table = """
+  measure,division,Q2 2026,Q3 2026
+  Revenue,Group,1,2
+  Revenue,Retail,1,2
+  Revenue,Online,1,2
+  Revenue,U.S.,1,2
+  Revenue,"Europe, Middle East and North Africa",1,2
+  """
+
+test "a division's name on a paragraph's first line is its heading, whatever is on the next" {
+  name = each("Online", "Group", "U.S.", "Europe, Middle East and North Africa")
+  style = each("@", "**@**", "> @ ")
+  for next in [
+    "", "3 sites opened.", "1. Sites opened.", "2026 began well.", "eBay joined.", "- one",
+  ] {
+    report = "Board report\n\nRetail\n\n{style.replace("@", name)}\n{next}\n\nSales rose."
+    finding = findings_of(report, far_flung_table)[0]
+    expect finding.verdict is :confirmed and finding.cells[0].series.division == name
+  }
+}
+
+test "a division's name isn't a heading if it's in a paragraph, or has more with it" {
+  opening = each("Hiring went well.\nOnline\nsites", "Online's\nsites", "Online sites\nin Leeds")
+  expect divisions_judged("Board report\n\nRetail\n\n{opening} opened.\n\nOnline.\n\nSales rose.")
+    == ["Retail"]
+}
+
+test "a % in a heading makes no more difference than any other unit" {
+  form = each(Style.all).form
+  words = each("Online (+25@)", "Asia (+25@)", "Online (100@ owned)", "Highlights (2@)")
+  for layout in ["Board report\n\nRetail\n\n#\n\nSales rose.", "1. Retail\n\n#\n\nSales rose."] {
+    (with_percent, without) = (words.replace("@", "%"), words.replace("@", ""))
+    expect divisions_judged(layout.replace("#", form.replace("@", with_percent)))
+        .map(why => why.replace("%", ""))
+      == divisions_judged(layout.replace("#", form.replace("@", without)))
+  }
+}
+
+test "an item with a % may label those inside it" {
+  expect divisions_judged("- Online (+25%)\n  - Sales rose.") == ["Online"]
+}
