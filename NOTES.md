@@ -125,6 +125,8 @@
 - An explanation, such as "driven by pricing", is ignored unless it makes a claim of its own. So the Q1 in "revenue rose thanks to pricing in Q1" doesn't date the rise.
 - A heading's explanation ends where a sentence's does, but takes in a list of divisions that closes the heading, as in "Up, led by Retail, Online and Wholesale". A word such as "outlook" in it still counts. The explanation in a label, or in a paragraph that ends in a colon, sets nothing either.
 - A line of up to four words with no closing punctuation is a heading, and a paragraph that ends in a colon is one for what follows. The title sets no period, and a division only if it begins with one. Under a title such as "Retail and Online", a sentence has to name its division.
+- "Group", "Company" or "Consolidated" alone on a paragraph's first line is a heading, as a division's name is. "Retail." and "Retail's" aren't just the name.
+- A % makes no difference to a numbered heading or an item's label either.
 - A plain heading that names no division leaves a numbered heading's division in doubt too, until the next number, and a colon's, as far as that would have reached. Its own claim shares the doubt. Under a heading with # or an underline, it keeps that heading's division.
 - A numbered heading is a part of the plain one above it, so it doesn't end the doubt about that one's division.
 - A longer line stands alone if it starts a sentence and ends its paragraph. It leaves a plain heading's division in doubt even if it names one itself, and changes nothing else.

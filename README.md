@@ -37,7 +37,9 @@ All are UTF-8 ("CSV UTF-8" in Excel), and example/ has one of each.
 A month needs its calendar year. One with FY, such as `Jan FY26`, stops the run if it's a column or `--period`, and in the report it leaves the claims that it covers unchecked. So does a month with no year under a heading with FY. Quarters, halves and years may have FY.
 
 ## Headings
-A plain heading is a line of up to four words with no #, underline or number. After one that names a division, a plain heading that names none leaves the division in doubt, and so does a longer line that stands alone with no claim and no closing punctuation. So under "Retail" and then "Highlights", a sentence that names no division is unchecked. The doubt about a heading that the tables may lack, such as "Asia", carries on likewise. It lasts until a heading names a division or the group, or one that isn't plain ends the section.
+A plain heading is a line of up to four words with no #, underline, list number or closing punctuation, such as "Highlights" or "Online (+25%)", unless the next line starts in lower case or with a digit. A division's name alone on a paragraph's first line is one whatever its length, and however the next line starts. After one that names a division, a plain heading that names none leaves the division in doubt, and so does a longer line that stands alone with no claim and no closing punctuation. So under "Retail" and then "Highlights", a sentence that names no division is unchecked. The doubt about a heading that the tables may lack, such as "Asia", carries on likewise. It lasts until a heading names a division or the group, or one that isn't plain ends the section.
+
+That can take in a line that wasn't meant as a heading. If a paragraph wraps straight after its first word, "Retail", what follows is Retail's until the next heading. A short line with no full stop, such as "Online rose 25%", is a heading too. It's read by itself, even if its sentence goes on below with a capital, and it may end the plain heading above it. Keep such a sentence on one line, with its full stop.
 
 A bold label that opens a paragraph or a list's item, such as `**Asia.**` or `**Retail**:`, is a heading for the rest of it, and for no later paragraph. It has up to four words, makes no claim, and ends in a full stop or a colon. One with a colon is still part of its own sentence, so `**Revenue:** up 4.5%` is checked.
 
@@ -45,9 +47,10 @@ A division or a period in a heading's explanation sets nothing. So the section u
 
 These headings can still leave a sentence with the wrong division or period, unless it names its own:
 
-- **One that the checker can't place** changes nothing: a long one ("Europe, Middle East and North Africa"), one that says or asks something ("Asia is behind", "What about Asia?"), or an everyday word that's also the name of a division that the tables lack ("Operations").
+- **One that the checker can't place** changes nothing: a long one that the tables lack ("Europe, Middle East and North Africa"), one that says or asks something ("Asia is behind", "What about Asia?"), or an everyday word that's also the name of a division that the tables lack ("Operations").
 - **The title** never sets a period, and sets a division only if it begins with one that the tables have. "Acme Retail", "Asia", "Q2 2026" and "Outlook" set nothing.
-- **A line of more than four words** with no #, underline or number never sets a division or a period, and never ends a period. It leaves a division certain if that came from a heading that isn't plain, or if the line has a claim, ends in punctuation or runs straight on into the text below.
+- **A line of more than four words** with no #, underline or number never sets a division or a period, and never ends a period, unless it's just a division's name. It leaves a division certain if that came from a heading that isn't plain, or if the line has a claim, ends in punctuation or runs straight on into the text below.
+- **A short line** is missed above one that starts in lower case or with a digit, unless it's just a division's name and starts its paragraph. So "Online review", "Q2 2026" and "Asia" set nothing above "3 new sites opened". Leave a blank line below them.
 - **A plain heading** ends the period of a plain or numbered one before it. After "Q2 2026" or "Outlook", "Highlights" is about the reported period.
 - **A lesser heading** keeps the division and period of a greater one, as "Summary" does under "## Retail", and "1. Summary" does under "Retail".
 - **A label** doesn't reach a later paragraph, or a list below its paragraph, so `**Asia.**` alone covers nothing. Nor does an item cover a paragraph that's indented under it. Words in italics, or in bold in the middle of a paragraph, aren't a label.

@@ -20,7 +20,8 @@ pub data Review { sentence: Sentence, claims: List<Checked> }
 
 pub fn audit(report: Str, measures: Glossary, tables: Figures, setting: Setting) -> List<Review> {
   known = Lexicon.new(measures, tables, setting.period)
-  blocks = document.parse(report, measures.spellings + tables.divisions.values())
+  names = measures.spellings + tables.divisions.values()
+  blocks = document.parse(report, names, known.division_keys())
   var reviews = List<Review>(), outline = Outline.new(setting), topic = Scope {}
   var is_led_in = false
   for at, block in blocks {

@@ -3226,11 +3226,12 @@ const far_flung_table = """
   Revenue,Retail,1,2
   Revenue,Online,1,2
   Revenue,U.S.,1,2
+  Revenue,Children's,1,2
   Revenue,"Europe, Middle East and North Africa",1,2
   """
 
 test "a division's name on a paragraph's first line is its heading, whatever is on the next" {
-  name = each("Online", "Group", "U.S.", "Europe, Middle East and North Africa")
+  name = each("Online", "Group", "U.S.", "Children's", "Europe, Middle East and North Africa")
   style = each("@", "**@**", "> @ ")
   for next in [
     "", "3 sites opened.", "1. Sites opened.", "2026 began well.", "eBay joined.", "- one",

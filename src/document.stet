@@ -1,5 +1,6 @@
 // Divides a report, in plain text or Markdown, into headings, paragraphs and their sentences.
 import unicode
+import ./tokens
 
 pub type Kind = heading(level: Int) | paragraph | list_item
 pub data Sentence { line: Int, text: Text }
@@ -16,8 +17,10 @@ data Word { line: Int, text: Str }
 data Draft { kind: Kind, indent: Size, number: Int?, words: List<Word> }
 
 // `names` are the business's own, such as "Op. Profit", whose full stops don't end a sentence.
-pub fn parse(text: Str, names: [Text] = []) -> List<Block> {
+// `divisions` has the key of each name that a division goes by.
+pub fn parse(text: Str, names: [Text] = [], divisions: [Text] = []) -> List<Block> {
   abbreviations = abbreviations_in(names)
+  division_keys = Set.of(divisions)
   written = text.trim_prefix("\u{feff}").lines()
   lines = written.map(line => words_of(line))
   var drafts = List<Draft>(), is_open = false, next_section: Int? = none
@@ -47,7 +50,8 @@ pub fn parse(text: Str, names: [Text] = []) -> List<Block> {
       :paragraph
     } else if underlined_level(words, next_line) is some(level) {
       :heading(level)
-    } else if is_plain_heading(words, next_line.first() else "") {
+    } else if is_plain_heading(words, next_line.first() else "")
+        or (not is_open and is_name_alone(words, division_keys, names, abbreviations)) {
       :heading(plain_heading_level)
     } else {
       :paragraph
@@ -205,6 +209,21 @@ fn is_plain_heading(words: [Str], next_word: Str) -> Bool {
   words.size <= max_plain_heading_words and stands_alone(words, next_word)
 }
 
+// "Retail." and "Retail's" have the same key as "Retail", but aren't its name, as "Children's" may
+// be.
+fn is_name_alone(words: [Str], keys: Set<Text>, names: [Text], abbreviations: Set<Text>) -> Bool {
+  last = words[words.size - 1]
+  if ends_sentence(last, abbreviations) { return false }
+  key = tokens.key(words.join(" "))
+  keys.has(key)
+    and (not is_possessive(last)
+      or names.any(name => is_possessive(name) and tokens.key(name) == key))
+}
+
+fn is_possessive(text: Str) -> Bool {
+  ["'s", "’s"].any(end => without_closers(text).ends_with(end))
+}
+
 fn lone_line(draft: Draft, abbreviations: Set<Text>) -> Int? {
   last = try draft.words.last()
   start = draft.words.partition_point(word => word.line < last.line)
@@ -221,8 +240,7 @@ fn lone_line(draft: Draft, abbreviations: Set<Text>) -> Int? {
 const number_marks = ascii_set(".,")
 
 fn stands_alone(words: [Str], next_word: Str) -> Bool {
-  not words.any(word => word.has('%'))
-    and not ends_in_punctuation(words[words.size - 1])
+  not ends_in_punctuation(words[words.size - 1])
     and not starts_in_lower_case(next_word)
     and not (next_word.trim_start_chars(number_marks).get(0) is some(b) and b.is_digit())
 }

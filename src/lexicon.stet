@@ -44,6 +44,11 @@ pub fn Lexicon.new(measures: Glossary, tables: Figures, reported: Period) -> Lex
   Lexicon { terms, prefixes, unit_labels }
 }
 
+// The key of each name that a division or the group goes by.
+pub fn Lexicon.division_keys(self) -> List<Text> {
+  @terms.filter_map((key, term) => if term is :division(_) { key } else { none })
+}
+
 // A sentence with inserts is read a second time without them, since they may split a phrase.
 pub fn Lexicon.words(self, sentence: Str) -> List<Word> {
   var found = @tokens_of(sentence), inserts = List<Word>()
