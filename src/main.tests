@@ -1834,3 +1834,45 @@ test "a division's name is a heading however the next line starts, and so is a l
     }
   })
 }
+
+test "a title that only begins with a division's name leaves the division in doubt" with scenarios {
+  report = """
+    # Retail Holdings plc board report
+
+    Revenue rose 2.0%.
+
+    Group revenue rose 4.5%.
+
+    ## Online
+
+    Revenue rose 25%.
+    """
+
+  with_safety_figures(report, () => {
+    expect run_command("{long_arguments} --all") == CommandResult {
+      exit_code: 3,
+      stdout: """
+        report.md:3: UNCHECKED
+          Revenue rose 2.0%.
+          - "rose 2.0%" is unchecked: it names no division, and "Retail Holdings plc board report" may be one that the tables lack. For reference: Revenue (Retail) rose £1.0m (2.0%) from Q2 2026 to Q3 2026.
+              Revenue  Retail  Q2 2026  £50.0m  figures.csv E4
+              Revenue  Retail  Q3 2026  £51.0m  figures.csv F4
+
+        report.md:5: CONFIRMED
+          Group revenue rose 4.5%.
+          - "rose 4.5%" is confirmed: Revenue (Group) rose £4.5m (4.5%) from Q2 2026 to Q3 2026.
+              Revenue  Group  Q2 2026  £100.0m  figures.csv E2
+              Revenue  Group  Q3 2026  £104.5m  figures.csv F2
+
+        report.md:9: CONFIRMED
+          Revenue rose 25%.
+          - "rose 25%" is confirmed: Revenue (Online) rose £5.0m (25.0%) from Q2 2026 to Q3 2026.
+              Revenue  Online  Q2 2026  £20.0m  figures.csv E5
+              Revenue  Online  Q3 2026  £25.0m  figures.csv F5
+
+        3 sentences with claims: 0 unsupported, 1 unchecked, 2 confirmed.
+
+        """,
+    }
+  })
+}
