@@ -3262,3 +3262,42 @@ test "a % in a heading makes no more difference than any other unit" {
 test "an item with a % may label those inside it" {
   expect divisions_judged("- Online (+25%)\n  - Sales rose.") == ["Online"]
 }
+
+const everyday_titles: List<Text> = [
+  "",
+  "board report",
+  "trading update",
+  "board pack",
+  "revenue and costs",
+  "Q3 2026",
+  "division: quarterly results",
+  "report for the third quarter of 2026",
+  "(+2%)",
+  "— board meeting, 15th October 2026",
+  "report, 15.10.2026",
+  "review of last quarter",
+]
+
+const other_titles: List<Text> = [
+  "Holdings", "plc", "Ltd", "Group", "Company", "Europe", "Growth", "Best", "First", "Target",
+  "drives", "rose", "outlook", "versus", "despite Retail", "led by Online", "and Online",
+]
+
+test "a title sets its first division just when the rest is periods, measures and everyday words" {
+  rest = each(everyday_titles)
+  expect divisions_judged("# Retail {rest}\n\n## Summary\n\nSales rose.").last() == "Retail"
+
+  for word in other_titles {
+    for title in ["Retail {word} {rest}", "Retail {rest}: {word}"] {
+      spaced = title.words().list().join(" ")
+      expect divisions_judged("# {title}\n\n## Summary\n\nSales rose. Online sales rose.")
+          .last_items(2)
+        == ["it names no division, and \"{spaced}\" may be one that the tables lack", "Online"]
+    }
+  }
+}
+
+test "a title that begins with the group, or with no division, leaves no doubt" {
+  title = each("Group Holdings plc", "Company accounts", "Acme Retail plc")
+  expect divisions_judged("# {title}\n\nSales rose.") == ["Group"]
+}
