@@ -124,7 +124,8 @@
 - Under a short heading that may be a division that the tables lack, such as "Asia", a sentence has to name its division.
 - An explanation, such as "driven by pricing", is ignored unless it makes a claim of its own. So the Q1 in "revenue rose thanks to pricing in Q1" doesn't date the rise.
 - A heading's explanation ends where a sentence's does, but takes in a list of divisions that closes the heading, as in "Up, led by Retail, Online and Wholesale". A word such as "outlook" in it still counts. The explanation in a label, or in a paragraph that ends in a colon, sets nothing either.
-- A line of up to four words with no closing punctuation is a heading, and a paragraph that ends in a colon is one for what follows. The title sets no period, and a division only if it begins with one. Under a title such as "Retail and Online", a sentence has to name its division.
+- A line of up to four words with no closing punctuation is a heading, and a paragraph that ends in a colon is one for what follows.
+- "Group" after a division in the title isn't an everyday word, so "Retail Group" leaves the division in doubt, and so does an explanation. A title that begins with the group leaves none.
 - "Group", "Company" or "Consolidated" alone on a paragraph's first line is a heading, as a division's name is. "Retail." and "Retail's" aren't just the name.
 - A % makes no difference to a numbered heading or an item's label either.
 - A plain heading that names no division leaves a numbered heading's division in doubt too, until the next number, and a colon's, as far as that would have reached. Its own claim shares the doubt. Under a heading with # or an underline, it keeps that heading's division.

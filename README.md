@@ -43,12 +43,14 @@ That can take in a line that wasn't meant as a heading. If a paragraph wraps str
 
 A bold label that opens a paragraph or a list's item, such as `**Asia.**` or `**Retail**:`, is a heading for the rest of it, and for no later paragraph. It has up to four words, makes no claim, and ends in a full stop or a colon. One with a colon is still part of its own sentence, so `**Revenue:** up 4.5%` is checked.
 
+A title that begins with a division sets it only if the rest is periods, measures, numbers and everyday words, such as "board report" or "trading update". src/sections.stet lists those. Under any other, such as "Retail Holdings plc board report" or "Retail and Online", a sentence is unchecked unless it or a heading names its division or the group. That holds even if the report is all Retail's, as under "Retail deep dive", so put "## Retail" below such a title.
+
 A division or a period in a heading's explanation sets nothing. So the section under "## Revenue up despite Wholesale" isn't about Wholesale, and nor is the one under "## Revenue up, led by Online" about Online.
 
 These headings can still leave a sentence with the wrong division or period, unless it names its own:
 
 - **One that the checker can't place** changes nothing: a long one that the tables lack ("Europe, Middle East and North Africa"), one that says or asks something ("Asia is behind", "What about Asia?"), or an everyday word that's also the name of a division that the tables lack ("Operations").
-- **The title** never sets a period, and sets a division only if it begins with one that the tables have. "Acme Retail", "Asia", "Q2 2026" and "Outlook" set nothing.
+- **The title** never sets a period, and sets a division only if it begins with one that the tables have. "Acme Retail", "Asia", "Q2 2026" and "Outlook" set nothing. A company that's called just "Retail" or "Retail Trading" is taken for that division.
 - **A line of more than four words** with no #, underline or number never sets a division or a period, and never ends a period, unless it's just a division's name. It leaves a division certain if that came from a heading that isn't plain, or if the line has a claim, ends in punctuation or runs straight on into the text below.
 - **A short line** is missed above one that starts in lower case or with a digit, unless it's just a division's name and starts its paragraph. So "Online review", "Q2 2026" and "Asia" set nothing above "3 new sites opened". Leave a blank line below them.
 - **A plain heading** ends the period of a plain or numbered one before it. After "Q2 2026" or "Outlook", "Highlights" is about the reported period.

@@ -1903,7 +1903,7 @@ test "a title gives its first division only if it names no other" {
 
   own = verdicts("{first} sales rose 2%.")[0]
   expect verdicts("{title}\n\nSales rose 2%.\n\nOnline sales rose 25%.")
-    == [if second == first or second == "Group" { own } else { :unchecked }, :confirmed]
+    == [if second == first { own } else { :unchecked }, :confirmed]
 }
 
 test "a \"Consolidated\" row isn't ranked as a division" {
@@ -3263,7 +3263,7 @@ test "an item with a % may label those inside it" {
   expect divisions_judged("- Online (+25%)\n  - Sales rose.") == ["Online"]
 }
 
-const everyday_titles: List<Text> = [
+const plain_titles: List<Text> = [
   "",
   "board report",
   "trading update",
@@ -3284,7 +3284,7 @@ const other_titles: List<Text> = [
 ]
 
 test "a title sets its first division just when the rest is periods, measures and everyday words" {
-  rest = each(everyday_titles)
+  rest = each(plain_titles)
   expect divisions_judged("# Retail {rest}\n\n## Summary\n\nSales rose.").last() == "Retail"
 
   for word in other_titles {

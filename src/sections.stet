@@ -69,16 +69,24 @@ pub fn Outline.enter_title(edit self, level: Int, title: Str, words: [Word]) {
     else => return
   }
 
-  names_another = division != figures.group
-    and words.any(
-      word => word.term is :division(name) and name != division and name != figures.group
-    )
-
-  // "Retail and Online" together are a division that the tables lack.
-  unknown_heading: Text? = if names_another { title } else { none }
+  // "Retail Holdings plc" and "Retail and Online" may be divisions that the tables lack.
+  is_clear = division == figures.group or words.all(word => suits_title(title, word, division))
+  unknown_heading: Text? = if is_clear { none } else { title }
   section = Section { level, setting: Setting { ..@whole, division, unknown_heading, measure } }
   @open.push(section)
   @unbroken.push(section)
+}
+
+// Whether a word leaves a title about just this division, as a date, a measure and "report" do.
+fn suits_title(title: Str, word: Word, division: Str) -> Bool {
+  key = tokens.key(title[word.start..word.end])
+  match word.term {
+    :division(name) => name == division
+    :period(_) | :span(_) | :other_span | :earlier(_) | :baseline(_) => true
+    :measure(_) | :ambiguous(_) | :total | :division_noun => true
+    :join | :link(:during | :of | :to | :on | :at) => true
+    else => tokens.is_number(key) or not is_unusual(key) or everyday_titles.has(key)
+  }
 }
 
 pub fn Outline.enter(edit self, level: Int, heading: Str, written: [Word]) {
@@ -199,6 +207,11 @@ const everyday_headings: List<Text> = [
   "kpis", "metrics", "operating", "operational", "operations", "overview", "people", "performance",
   "points", "profitability", "progress", "report", "results", "review", "short", "statement",
   "summary", "trading", "update",
+]
+
+// These are everyday words in a title too.
+const everyday_titles: List<Text> = [
+  "draft", "ended", "ending", "meeting", "pack", "paper", "papers",
 ]
 
 // Beside a measure, these don't make it another one either.
