@@ -1876,3 +1876,42 @@ test "a title that only begins with a division's name leaves the division in dou
     }
   })
 }
+
+test "a hyphen between a currency's code and its digits is a minus sign" with scenarios {
+  report = """
+    Revenue growth was GBP-4.5m.
+
+    Wholesale revenue growth was GBP-1.5m.
+
+    Profit rose.
+    """
+
+  with_safety_figures(report, () => {
+    write_file("figures.csv", "{safety_table}\nProfit,Group,actual,1.0,(2.0),GBP-5.0")
+    expect run_command("{long_arguments} --all") == CommandResult {
+      exit_code: 1,
+      stdout: """
+        report.md:1: UNSUPPORTED
+          Revenue growth was GBP-4.5m.
+          - "growth was GBP-4.5m" is unsupported: Revenue (Group) rose £4.5m (4.5%) from Q2 2026 to Q3 2026.
+              Revenue  Group  Q2 2026  £100.0m  figures.csv E2
+              Revenue  Group  Q3 2026  £104.5m  figures.csv F2
+
+        report.md:5: UNSUPPORTED
+          Profit rose.
+          - "rose" is unsupported: Profit (Group) fell £3.0m from Q2 2026 to Q3 2026.
+              Profit  Group  Q2 2026  -£2.0m  figures.csv E10
+              Profit  Group  Q3 2026  -£5.0m  figures.csv F10
+
+        report.md:3: CONFIRMED
+          Wholesale revenue growth was GBP-1.5m.
+          - "growth was GBP-1.5m" is confirmed: Revenue (Wholesale) fell £1.5m (5.0%) from Q2 2026 to Q3 2026.
+              Revenue  Wholesale  Q2 2026  £30.0m  figures.csv E6
+              Revenue  Wholesale  Q3 2026  £28.5m  figures.csv F6
+
+        3 sentences with claims: 2 unsupported, 0 unchecked, 1 confirmed.
+
+        """,
+    }
+  })
+}
