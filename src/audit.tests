@@ -3301,3 +3301,50 @@ test "a title that begins with the group, or with no division, leaves no doubt" 
   title = each("Group Holdings plc", "Company accounts", "Acme Retail plc")
   expect divisions_judged("# {title}\n\nSales rose.") == ["Group"]
 }
+
+// Each way to write an amount with a sign or without, with @ for its currency and # for its digits.
+fn amount_forms() -> List<Text> {
+  var forms: List<Text> = ["@#", "@ #", "(@#)", "@.#", "@,#", "@-.#", "**@**-#"]
+  for dash in ["-", "‐", "‑", "–", "−"] {
+    for form in ["@~#", "@ ~#", "@~ #", "~@#", "~@ #", "~ @#", "~@~#", "@~**#**"] {
+      forms.push(form.replace("~", dash))
+    }
+  }
+
+  forms
+}
+
+// The verdicts on some sentences, and on a cell, with an amount in each.
+fn amount_verdicts(amount: Str, unit: Str) -> List<Verdict> {
+  measures = glossary.parse("measure,unit,better\nProfit,{unit}m,higher\nLoss,{unit}m,lower")
+  var tables = Figures.new()
+  tables.add_table("t.csv", "measure,Q2 2026,Q3 2026\nProfit,0,-4", measures)
+
+  // A cell that's refused is missing, and so leaves the last sentence unchecked.
+  tables.add_table("u.csv", "measure,Q2 2026,Q3 2026\nLoss,0,\"{amount}\"", measures) catch _ {}
+
+  // A dash may come straight after a word, but a code can't.
+  joined = if amount[0].is_letter() or amount.starts_with(unit) { " " } else { "" }
+  report = [
+    "Profit was @m.",
+    "Profit growth was @m.",
+    "Profit was up{joined}@m.",
+    "It was 5% (@m).",
+  ]
+    .map(form => form.replace("@", amount))
+    .join("\n\n")
+  setting = Setting { division: "Group", period: samples.period("Q3 2026"), baseline: :previous }
+  audit("{report}\n\nLoss fell.", measures, tables, setting).map(review => review.verdict())
+}
+
+test "an amount gets the same verdict with a currency's code as with its symbol" {
+  (code, symbol) =
+    each(("GBP", "£"), ("gbp", "£"), ("USD", "$"), ("EUR", "€"), ("JPY", "¥"), ("INR", "₹"))
+  expect amount_forms()
+      .map(form => form.replace("#", "4"))
+      .filter(
+        form => amount_verdicts(form.replace("@", code), symbol)
+          != amount_verdicts(form.replace("@", symbol), symbol)
+      )
+    == []
+}
