@@ -25,6 +25,7 @@
 19. A sentence whose words or numbers have been edited since I reviewed it is printed in full.
 20. Changing the division or period in a heading's explanation never changes a verdict in its section.
 21. Mistyping a point or comma in a figure never makes its sentence vanish, within the limit that README.md gives.
+22. An amount gets the same verdict with "GBP" as with "£".
 
 ## Other rules
 ### Numbers
@@ -36,6 +37,7 @@
 - A percent change from zero or a loss is unchecked, and so is an amount in another currency, or a bare number for a table in £m. If the figure went the other way, the claim is unsupported all the same.
 - "-0.0%" claims a fall too small to show. A wrong size with a minus sign is put right with one, if the figure fell.
 - In "grew -£2m (4%)", the minus sign covers both sizes. A hyphen that joins a word to a number, as in "up-5%", isn't a minus sign.
+- By rule 22, a hyphen on either side of an amount's code is a minus sign, as in "GBP-4.5m" and "-GBP4.5m", in a cell too. The codes are GBP, USD, EUR, JPY and INR.
 - A hyphen with a space after it is a dash, but a true minus sign before a quantity, as in "− 5%", always counts.
 - A plain negative figure with a word such as "about" or "nearly" is unchecked.
 - A number of periods or divisions isn't a size or a figure, so "headcount rose over two quarters" is unchecked.

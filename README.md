@@ -90,7 +90,7 @@ Once a sentence has compared a measure with a target, the same goes for a later 
 
 A record "since" the period just before, such as "the highest since Q2" in Q3, has nothing to beat, and is unchecked whatever the figures.
 
-After a word for a rise or a fall, a size with a minus sign (- or −) claims a fall of that size, so "growth was -5.0%" and "down -5.0%" both mean "fell 5.0%". With "improved", "ahead of", "below" and their like, or a bound such as "more than", it can be read two ways, and is unchecked. "About" isn't such a bound.
+After a word for a rise or a fall, a size with a minus sign (- or −) claims a fall of that size, so "growth was -5.0%" and "down -5.0%" both mean "fell 5.0%". "GBP-4.5m" has one, as "£-4.5m" does. With "improved", "ahead of", "below" and their like, or a bound such as "more than", it can be read two ways, and is unchecked. "About" isn't such a bound.
 
 ## Running commentary
 **A borrowed measure.** A sentence that opens with "It", "This", "That" or "They" and names no measure is read as a further clause of the sentence just before, in the same paragraph or item. That one needs claims, all read without doubt and about one measure, division and period. What a change is compared with isn't borrowed, so after "Revenue was £104.5m against £96m last year", write "It was up 8.9% on last year".
@@ -139,7 +139,7 @@ Reading the English is only tested, so a claim that's misread can still get the 
 The proofs cover runs that finish, and don't rule out a crash. Whenever a claim is confirmed or unsupported, it's also checked at run time that none of the cells shown is missing.
 
 ### Only tested
-- Reading the English: finding the sentences, their claims and their minus signs, what each word means, whether a size is a change, a figure or a gap to a target, which clause or heading a name applies to, and when that's in doubt. That includes what a sentence borrows, which claim a word such as "again" qualifies, whether a change is the subject, and whether a clause is in the present tense. So rules 7, 10, 11, 13, 15, 17, 20 and 21 in NOTES.md are only tested, and so is recognizing the wordings of rules 3, 8, 9 and 16. A claim in words that the checker has never met may not be noticed at all.
+- Reading the English: finding the sentences, their claims and their minus signs, what each word means, whether a size is a change, a figure or a gap to a target, which clause or heading a name applies to, and when that's in doubt. That includes what a sentence borrows, which claim a word such as "again" qualifies, whether a change is the subject, and whether a clause is in the present tense. So rules 7, 10, 11, 13, 15, 17 and 20 to 22 in NOTES.md are only tested, and so is recognizing the wordings of rules 3, 8, 9 and 16. A claim in words that the checker has never met may not be noticed at all.
 - Recognizing a month with FY or under a heading with it, refusing one in a table or an option, and the doubt that one leaves in a heading or a paragraph.
 - Reading the files and the options, which unit a glossary's words name, whether two units' labels are the same, and handing each claim that was read to the judge.
 - The words that say what the cells show, how a figure or a period is written, printing a line that has control characters, laying the cells out in columns, the line number and the verdict above a sentence that's printed in full, the order of the list, and the counts at its end.

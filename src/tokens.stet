@@ -10,6 +10,21 @@ pub const dash = "—"
 
 pub fn is_currency(c: Char) -> Bool { c is '$' | '£' | '€' | '¥' | '₹' }
 
+const currency_codes: List<Text> = ["gbp", "usd", "eur", "jpy", "inr"]
+const code_size = 3
+
+// True of "GBP 5m" and "GBP-5m", but not of "GBP-denominated".
+fn starts_coded_amount(text: Str) -> Bool {
+  if not currency_codes.any(code => text.first_bytes(code_size).equals_no_case_ascii(code)) {
+    return false
+  }
+
+  rest =
+    unicode.split_prefix_where(text[code_size..], c => is_silent(c) or is_hyphen(c) or c == ',').1
+  rest.get(0) is some(b) and b.is_digit()
+}
+
+fn is_hyphen(c: Char) -> Bool { c is '-' | '‐' | '‑' | '–' | '−' }
 fn is_word_char(c: Char) -> Bool { unicode.is_letter(c) or c is '\u{300}'..='\u{36f}' }
 
 // Spaces, quotes, full stops and Markdown's emphasis say nothing about a claim.
@@ -37,9 +52,14 @@ pub fn may_be_minus(source: Str, token: Token) -> Bool {
 // Letters and digits go in separate tokens, so "Q3" and "12m" have two each.
 pub fn split(source: Str) -> List<Token> {
   // The spaces at each end let every character look at its neighbors.
-  var chars: List<Char> = [' '], offsets: List<Size> = [0]
+  var chars: List<Char> = [' '], offsets: List<Size> = [0], code_end = 0
   for (offset, c) in unicode.char_indices(source) {
-    chars.push(c)
+    if offset < code_end { continue }
+
+    // To its neighbors, an amount's code is one character, and no different from a symbol.
+    is_code = not is_word_char(chars[chars.size - 1]) and starts_coded_amount(source[offset..])
+    if is_code { code_end = offset + code_size }
+    chars.push(if is_code { '£' } else { c })
     offsets.push(offset)
   }
 
@@ -94,7 +114,7 @@ fn token_text(written: Str, before: Char, first: Char, after: Char) -> Text? {
 
   match first {
     '−' if after.is_digit() => "-"  // A true minus sign never joins a word to a number.
-    '-' | '‐' | '‑' | '–' | '−' => try dash_token(before, after)
+    _ if is_hyphen(first) => try dash_token(before, after)
     '&' => "and"
     // In capitals these are names, and in lower case they are everyday words.
     _ if written == "IT" or written == "US" => written
@@ -112,6 +132,7 @@ expect key("Retail’s Q3 sales rose **4.5%** to £1,200.5m.")
 
 expect key("Year-on-year, a 2-point fall") == "year on year , a 2 point fall"
 expect key("was -£2m or −3% - or 5-6%") == "was - £ 2 m or - 3 % — or 5 - 6 %"
+expect key("GBP-5m, GBP-based") == "gbp - 5 m , gbp based"
 expect key("rose .5%") == "rose .5 %"
 expect key("R&D") == key("r and d") and key("Café") == key("CAFE\u{301}")
 expect key("IT") != key("It")

@@ -57,7 +57,7 @@ pub fn Unit.parse(text: Str) -> Unit? {
 
   var label = "", scale: Scale = 0
   for word in words {
-    if word == "count" or word == "number" { continue }
+    if word is "count" | "number" or (word == "-" and is_currency(label)) { continue }
     if (if word == "000" { 3 } else { scale_of(word) }) is some(found) {
       if scale != 0 { return none }
       scale = found

@@ -27,7 +27,7 @@ test "a figure is shown in its unit" {
   expect shown("%", "4.0") == "4.0%"
   expect shown("BPS", "-4") == "-4 bps" and shown("bp", "4") == "4 bp"
   expect shown("£m", "-4.0") == "-£4.0m"
-  expect shown(each("$000", "$'000", "USD thousands"), "1200") == "$1,200k"
+  expect shown(each("$000", "$'000", "USD thousands", "USD-000"), "1200") == "$1,200k"
   expect shown("€bn", "1.2") == "€1.2bn"
   expect shown("thousand tonnes", "3") == "3k tonnes"
   expect shown(each("", "count"), "3") == "3"
