@@ -1915,3 +1915,33 @@ test "a hyphen between a currency's code and its digits is a minus sign" with sc
     }
   })
 }
+
+test "one point and one day are singular" with scenarios {
+  report = """
+    Debtor days fell 2 days.
+
+    Churn fell 2 points.
+    """
+
+  with_safety_figures(report, () => {
+    expect run_command(long_arguments) == CommandResult {
+      exit_code: 1,
+      stdout: """
+        report.md:1: UNSUPPORTED
+          Debtor days fell 2 days.
+          - "fell 2 days" is unsupported: Debtor days (Group) fell 1 day (2.2%) from Q2 2026 to Q3 2026; in the sentence's terms, that's 1 day.
+              Debtor days  Group  Q2 2026  45 days  figures.csv E9
+              Debtor days  Group  Q3 2026  44 days  figures.csv F9
+
+        report.md:3: UNSUPPORTED
+          Churn fell 2 points.
+          - "fell 2 points" is unsupported: Churn (Group) fell 0.9 percentage points (16.4% in relative terms) from Q2 2026 to Q3 2026; in the sentence's terms, that's 1 point.
+              Churn  Group  Q2 2026  5.5%  figures.csv E7
+              Churn  Group  Q3 2026  4.6%  figures.csv F7
+
+        2 sentences with claims: 2 unsupported, 0 unchecked, 0 confirmed.
+
+        """,
+    }
+  })
+}
