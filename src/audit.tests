@@ -3348,3 +3348,29 @@ test "an amount gets the same verdict with a currency's code as with its symbol"
       )
     == []
 }
+
+test "points and days are singular just after \"1\", and every other unit stays as it is" {
+  (unit, size, one, many) = each(
+    ("days", "9 days", "1 day", "days"),
+    ("points", "9 points", "1 point", "points"),
+    ("pts", "9 pts", "1 point", "points"),
+    ("%", "9pp", "1 percentage point", "percentage points"),
+    ("basis points", "9bps", "1 basis point", "basis points"),
+    ("tonnes", "9 tonnes", "1 tonnes", "tonnes"),
+  )
+
+  measures = glossary.parse("measure,unit,better\nScore,{unit},higher")
+  setting = Setting { division: "Group", period: samples.period("Q3 2026"), baseline: :previous }
+  for (gap, written) in [
+    ("1", one),
+    ("1.0", "1.0 {many}"),
+    ("2", "2 {many}"),
+    ("11", "11 {many}"),
+  ] {
+    var tables = Figures.new()
+    tables.add_table("t.csv", "measure,Q2 2026,Q3 2026\nScore,0,{gap}", measures)
+    report = "Score rose {if gap == "1.0" { size.replace("9", "9.0") } else { size }}."
+    expect audit(report, measures, tables, setting)[0].claims[0].finding.shows
+      == "Score (Group) rose {written} from Q2 2026 to Q3 2026; in the sentence's terms, that's {written}"
+  }
+}

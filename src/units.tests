@@ -64,3 +64,9 @@ test "a figure can be written in any unit that a glossary gives, apart from perc
     else => false
   }
 }
+
+test "only a bare 1 takes a singular, and only of points or days" {
+  expect shown("days", "1") == "1 day" and shown("basis points", "1") == "1 basis point"
+  expect shown("days", "-1") == "-1 days" and shown("thousand days", "1") == "1k days"
+  expect shown("bps", "1") == "1 bps" and shown("holidays", "1") == "1 holidays"
+}
