@@ -3374,3 +3374,7 @@ test "points and days are singular just after \"1\", and every other unit stays 
       == "Score (Group) rose {written} from Q2 2026 to Q3 2026; in the sentence's terms, that's {written}"
   }
 }
+
+test "-1 takes a plural in the sentence's terms too" {
+  expect shows("Churn fell -2 points.").ends_with("that's -1 points")
+}

@@ -74,7 +74,7 @@ pub fn Unit.parse(text: Str) -> Unit? {
 pub fn Unit.show(self, number: Printed) -> Text {
   (label, scale) = match self {
     :rate(:percent) => return "{number}%"
-    :rate(:basis_points(word)) => return "{number} {word}"
+    :rate(:basis_points(word)) => return counted("{number}", word)
     :amount(word, power) => (word, power)
   }
 
@@ -85,12 +85,18 @@ pub fn Unit.show(self, number: Printed) -> Text {
     else => ""
   }
 
-  if not is_currency(label) { return "{number}{suffix} {label}".trim() }
+  if not is_currency(label) { return counted("{number}{suffix}", label) }
   if number.digits.negative {
     "-{label}{number.negated()}{suffix}"
   } else {
     "{label}{number}{suffix}"
   }
+}
+
+// Only these words are known to be plurals. Any other stays as the glossary has it.
+pub fn counted(number: Str, label: Str) -> Text {
+  is_singular = number == "1" and label is "days" | "points" | "percentage points" | "basis points"
+  "{number} {if is_singular { label.trim_suffix("s") } else { label }}".trim()
 }
 
 const small_numbers: List<Text> = [

@@ -11,7 +11,7 @@ fn change_size(unit: Unit, now: Printed, base: Printed) -> Text {
   gap = now.value().minus(base.value()).abs()
   difference = gap.rounded(max(now.places, base.places))
   is_percent = unit is :rate(:percent)
-  size = if is_percent { "{difference} percentage points" } else { unit.show(difference) }
+  size = if is_percent { quantity(difference, :percentage_points) } else { unit.show(difference) }
   percent = gap.percent_of(base.value()) else return size
   "{size} ({percent.rounded(1)}%{if is_percent { " in relative terms" } else { "" }})"
 }
@@ -109,14 +109,22 @@ pub fn as_printed(actual: Fraction, extent: Extent, sign: Str = "") -> Text {
     while actual.rounded(places).value().compare(claimed.value()) == 0 { places += 1 }
   }
 
-  "in the sentence's terms, that's {sign}{quantity(actual.rounded(places), extent.quantity.notation)}"
+  // The sign goes on the number if it can, so that -1 isn't followed by a singular.
+  size = actual.rounded(places)
+  (mark, number) = if sign == "-" and size.negated().digits.negative {
+    ("", size.negated())
+  } else {
+    (sign, size)
+  }
+
+  "in the sentence's terms, that's {mark}{quantity(number, extent.quantity.notation)}"
 }
 
 fn quantity(number: Printed, notation: Notation) -> Text {
   match notation {
     :percent => "{number}%"
-    :percentage_points => "{number} percentage points"
-    :basis_points => "{number} basis points"
+    :percentage_points => units.counted("{number}", "percentage points")
+    :basis_points => units.counted("{number}", "basis points")
     :amount(label, scale) => Unit.amount(label, scale).show(number)
   }
 }
