@@ -1,7 +1,7 @@
 # Notes
 
 ## Open questions
-- **Should `--reviewed` shorten an unsupported sentence too?** Not today. The ticket shortens every reviewed sentence that isn't confirmed, but rule 6 says that an unsupported one comes with its cells, and new figures can refute a sentence after it was reviewed. So it's printed in full, isn't counted as reviewed, and the run exits with 1.
+None.
 
 ## Rules that must always hold
 1. A claim is confirmed only if the figures bear it out, and a sentence only if all its claims are.
@@ -143,6 +143,7 @@
 
 ### Reviewed sentences
 - An unchecked sentence is reviewed, wherever it is, if a line of the `--reviewed` file has exactly its text as printed. It's then printed in short, after the rest of the list and before any confirmed sentences, and doesn't affect the exit code.
+- An unsupported sentence is never shortened, and isn't counted as reviewed.
 - Case, punctuation, Markdown's marks and the spaces inside a line all count. A control character matches only as the � that's printed for it.
 - Tabs and no-break spaces at either end of a line are ignored as spaces are, and so is a byte-order mark.
 - "2 reviewed by hand." counts each sentence that's printed in short, so one line of the file may count twice. It follows "No claims were found" too.

@@ -114,6 +114,19 @@ A sentence that opens a paragraph or item and names no measure takes that of its
 
 **Everyday words.** "Now" is the reported period. "There were five injuries" is a plain figure, and so is "there were no injuries": where a sentence has no other claim, "no" directly before a measure means "zero". "Our 4.5% target" is "our target of 4.5%", and "ahead of budget on revenue" is about revenue. "Compares with" is read as "compared with" is. "Broadly" before "flat", "unchanged" or "in line with" leaves only that claim unchecked.
 
+## Known limits
+Each of these can get a false sentence confirmed, and comes with a wording that's checked rightly.
+
+- **A later quarter with no year,** as in "higher in Q2 than in Q3", is taken from the year before. Put the later one first: "lower in Q3 than in Q2".
+- **A bound on growth** is checked against the figure if a period or a division comes between, as in "with growth this quarter above £10m". Write "revenue growth was above £10m this quarter".
+- **Figures in brackets after an explanation,** as in "revenue rose, led by Online (from £20m to £25m)", are checked against the main clause's division. Write "Online revenue rose from £20m to £25m".
+- **An alias with a division or "group" in it,** such as "group revenue", hides that name, so the section's division is used. Write "revenue for the Group rose 4.5%", or drop the alias.
+- **A table's row of up to four words** in the report, such as `|Wholesale|28.5|` or `Wholesale -5.0%`, may become a heading and set the division. Write `| Wholesale | 28.5 |`, with spaces.
+- **A two-digit year in a heading,** as in "Q3 '25" or "Sep-25", is dropped. Write "Q3 2025" or "Sep 2025".
+- **A plain heading straight after a list's item with no full stop** is missed. Leave a blank line above it, or write "## Online".
+- **An earlier period's record,** as in "up on Q4's record high", is checked of this period. Write "Revenue was up on Q4. In Q4, revenue was a record high."
+- **"A$104.5m"** passes for US dollars. Write "AUD 104.5m", which is unchecked against a table in those.
+
 ## How sure you can be
 ### Proved
 Once the tables are loaded and a claim has been read, its verdict is proved for any figures. A true claim is confirmed, a false one is unsupported, and it's unchecked only for a reason given here. src/truth.stet states the rules in full.
@@ -144,4 +157,4 @@ The proofs cover runs that finish, and don't rule out a crash. Whenever a claim 
 - Reading the files and the options, which unit a glossary's words name, whether two units' labels are the same, and handing each claim that was read to the judge.
 - The words that say what the cells show, how a figure or a period is written, printing a line that has control characters, laying the cells out in columns, the line number and the verdict above a sentence that's printed in full, the order of the list, and the counts at its end.
 
-NOTES.md has the finer rules and the open questions.
+NOTES.md has the finer rules.
