@@ -42,7 +42,7 @@ None.
 - A plain negative figure with a word such as "about" or "nearly" is unchecked.
 - A number of periods or divisions isn't a size or a figure, so "headcount rose over two quarters" is unchecked.
 - A figure's digits can't be read if it has more than 5,000, or a point or comma out of place. Its sentence is noticed wherever it would be with digits that can, and its clause is unchecked.
-- A date such as 15.10.2026 isn't such a figure, and nor is a section's number such as 3.2.1 at the start of its line.
+- A date such as 15.10.2026 isn't such a figure, and nor is a section's number such as 3.2.1 at the start of a line with no full stop.
 - The list says "1 day", "1 point", "1 percentage point" and "1 basis point", but "1.0 days" and "-1 days". Other units are printed as the glossary has them.
 
 ### Phrases

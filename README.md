@@ -45,7 +45,7 @@ A bold label that opens a paragraph or a list's item, such as `**Asia.**` or `**
 
 A title that begins with a division sets it only if the rest is periods, measures, numbers and everyday words, such as "board report" or "trading update". src/sections.stet lists those. Under any other, such as "Retail Holdings plc board report" or "Retail and Online", a sentence is unchecked unless it or a heading names its division or the group. That holds even if the report is all Retail's, as under "Retail deep dive", so put "## Retail" below such a title.
 
-A division or a period in a heading's explanation sets nothing. So the section under "## Revenue up despite Wholesale" isn't about Wholesale, and nor is the one under "## Revenue up, led by Online" about Online.
+A division or a period in a heading's explanation sets nothing. So the section under "## Revenue up despite Wholesale" isn't about Wholesale, and nor is the one under "## Revenue up, led by Online" about Online. The explanation's words still count toward a plain heading's four.
 
 These headings can still leave a sentence with the wrong division or period, unless it names its own:
 
@@ -76,7 +76,7 @@ Each of these is a claim even if its sentence names no measure, and is then unch
 - A number with no unit isn't taken for a figure if it reads as a date or as a count of something else, as in "the end of 2027", "one of our aims" or "to 3 new sites". In digits after a word such as "was", it always is.
 - Words that have no test, such as "stable" and "recovered", aren't noticed, and nor is "met" with a period, as in "the board met last month".
 
-A figure whose digits can't be read, such as ".5%" or "£140,5m", leaves its claim unchecked. But a slip that leaves a year, as "2040" for "2,040" does, is read as that year unless it follows a word such as "was". A point or comma with a space after it is the sentence's own punctuation.
+A figure whose digits can't be read, such as ".5%" or "£140,5m", leaves its claim unchecked. But a slip that leaves a year, as "2040" for "2,040" does, is read as that year unless it follows a word such as "was". One that leaves a date (15.10.2026), or a heading's number (3.2.1), is taken for that. A point or comma with a space after it is the sentence's own punctuation.
 
 "Fell", "fallen", "falling", "falls" or "fall" before "short of" or "behind" is one claim, and says nothing of the period before. An adverb from the vocabulary may follow the verb, as in "fell well short of budget", and isn't tested. "Fell sharply, well short of budget", "fell below budget" and "dropped behind budget" claim a fall too.
 

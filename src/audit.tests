@@ -3135,8 +3135,14 @@ const figure_forms: List<Text> = [
 fn is_listed(report: Str) -> Bool { verdicts(report).any(verdict => verdict is not :confirmed) }
 
 test "mistyping a point or a comma in a figure never takes its sentence off the list" {
-  (figure, number) =
-    each(("@%", "0.7"), ("£@m", "140.5"), ("-$@", "1,234.5"), ("@", "12,340"), ("@pp", "7.5"))
+  (figure, number) = each(
+    ("@%", "0.7"),
+    ("£@m", "140.5"),
+    ("-$@", "1,234.5"),
+    ("@", "12,340"),
+    ("@pp", "7.5"),
+    ("@", "33.5"),
+  )
 
   forms = figure_forms
     .map(form => form.replace("@", figure))

@@ -100,12 +100,12 @@ pub fn no_as_zero(sentence: Str, written: [Word]) -> List<Word> {
   words
 }
 
-// True of a date such as 15.10.2026, and of a section's number such as 3.2.1 that opens its line.
-fn is_date_or_section(written: Str, is_first: Bool) -> Bool {
+// True of a date such as 15.10.2026, and of a section's number such as 3.2.1.
+fn is_date_or_section(written: Str, opens_heading: Bool) -> Bool {
   parts = written.split('.').list()
   parts.all(part => part.parse_digits(10) is not none) and match parts.map(part => part.size) {
     [1 | 2, 1 | 2, 4] => true
-    else => is_first and parts.size > 2 and parts.all(part => part.size <= 2)
+    else => opens_heading and parts.size > 2 and parts.all(part => part.size <= 2)
   }
 }
 
@@ -200,7 +200,8 @@ fn Lexicon.read(self, sentence: Str, found: [tokens.Token]) -> List<Word> {
     (reading, size) =
       readings.filter_map(each => each).min_by(((_, length)) => -length) else (Term.unknown, 1)
     end = found[at + size - 1].end
-    is_reference = reading is :unreadable(_) and is_date_or_section(sentence[start..end], at == 0)
+    is_reference = reading is :unreadable(_)
+      and is_date_or_section(sentence[start..end], at == 0 and not sentence.ends_with("."))
     term = if is_reference { Term.unknown } else { reading }
     if term is :quantity(_) | :unreadable(_)
         and @name_at(rest[size..]) is some((:planned(basis), 1))
