@@ -39,15 +39,31 @@ pub fn asserts(terms: [Term]) -> Bool {
   false
 }
 
+const letters = ascii_set_where(c => c is 'a'..='z' | 'A'..='Z')
+
+fn present_verb_starts(sentence: [u8]) -> List<Size> {
+  var starts = List<Size>(), at: Size = 0
+  while at < sentence.size {
+    end = sentence.skip(at, letters)
+    if vocabulary.present_verbs.any(verb => sentence[at..end].equals_no_case_ascii(verb)) {
+      starts.push(at)
+    }
+
+    at = end + 1
+  }
+
+  starts
+}
+
 fn pieces(sentence: Str, words: [Word]) -> List<Piece> {
-  verbs = tokens.split(sentence).filter(token => vocabulary.present_verbs.has(token.text))
+  verbs = present_verb_starts(sentence)
   var found: List<Piece> = [Piece {}], verbs_passed = 0
   for word in words {
     is_mark = word.term is :pause | :join | :conjunction | :aside
     if is_mark and not found[found.size - 1].words.is_empty() { found.push(Piece {}) }
     edit last = found[found.size - 1]
     if is_mark { last.opening.push(word) } else { last.words.push(word) }
-    while verbs.get(verbs_passed) is some(verb) and verb.start < word.end {
+    while verbs.get(verbs_passed) is some(start) and start < word.end {
       if is_mark { last.follows_present = true } else { last.is_present = true }
       verbs_passed += 1
     }
@@ -80,7 +96,8 @@ pub fn split(sentence: Str, words: [Word]) -> List<Clause> {
         clauses.push(aside)
       }
     } else if is_assertion {
-      waiting.extend(piece.opening + piece.words)
+      waiting.extend(piece.opening)
+      waiting.extend(piece.words)
       var own = without_opening(waiting)
       opening = waiting[..waiting.size - own.size]
       if remark_opener(sentence, opening, own, last_main is not none) is some(word) {

@@ -81,22 +81,26 @@ fn Lexicon.tokens_of(self, sentence: Str) -> List<tokens.Token> {
   found
 }
 
+pub fn has_unreadable(words: [Word]) -> Bool { words.any(word => word.term is :unreadable(_)) }
+
 pub fn mended(words: [Word]) -> List<Word> {
   words.map(word => Word { ..word, term: word.term.mended() })
 }
 
-// Reads each "no" that's directly before a measure as "zero".
-pub fn no_as_zero(sentence: Str, written: [Word]) -> List<Word> {
-  var words = copy written
-  for at in 1..words.size {
-    before = words[at - 1]
-    if before.term is :unknown
-        and words[at].term is :measure(_) | :ambiguous(_)
-        and tokens.key(sentence[before.start..words[at].start]) == "no" {
-      words[at - 1].term = :quantity(units.zero())
+// The words with "zero" for each "no" that's directly before a measure, or none if there is none.
+pub fn no_as_zero(sentence: Str, written: [Word]) -> List<Word>? {
+  var places = List<Size>()
+  for at in 1..written.size {
+    if written[at - 1].term is :unknown
+        and written[at].term is :measure(_) | :ambiguous(_)
+        and tokens.key(sentence[written[at - 1].start..written[at].start]) == "no" {
+      places.push(at - 1)
     }
   }
 
+  if places.is_empty() { return none }
+  var words = copy written
+  for at in places { words[at].term = :quantity(units.zero()) }
   words
 }
 

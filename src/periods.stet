@@ -110,7 +110,7 @@ fn part_at(words: [Text]) -> (Name, Int)? {
     ["h", digit, ..] => (try numbered(:half, digit), 2)
     [word, ..] if word.size >= 3 => {
       index = try months.find_where(
-        month => month.lower_ascii().starts_with(word)
+        month => month.starts_with_no_case_ascii(word)
           and (word.size == 3 or word.size == month.size or word == "sept")
       )
       (Name { length: :month, position: index + 1, year: none }, 1)

@@ -95,8 +95,7 @@ pub fn read_sentence(
   edit offer: Loan?,
 ) -> List<Claim> {
   // "No injuries" is "zero injuries", but only if the sentence has no other claim.
-  with_zero = lexicon.no_as_zero(sentence, words)
-  if with_zero != words {
+  if lexicon.no_as_zero(sentence, words) is some(with_zero) {
     var trial_topic = copy topic, trial_offer = copy offer
     if read_words(sentence, words, setting, edit trial_topic, edit trial_offer).is_empty() {
       return read_words(sentence, with_zero, setting, edit topic, edit offer)
@@ -217,8 +216,8 @@ fn read_words(
   })
 }
 
-pub fn has_claims(sentence: Str, written: [Word]) -> Bool {
-  words = lexicon.mended(written)
+pub fn has_claims(sentence: Str, words: [Word]) -> Bool {
+  if lexicon.has_unreadable(words) { return has_claims(sentence, lexicon.mended(words)) }
   is_about_figures(words.map(word => word.term)) or noticing.makes_a_claim(sentence, words)
 }
 
@@ -226,7 +225,7 @@ pub fn has_claims(sentence: Str, written: [Word]) -> Bool {
 fn has_unknown_phrase(sentence: Str, written: [Word]) -> Bool {
   words = lexicon.mended(written)
   is_claim_like(words.map(word => word.term))
-    or (words != written and not phrases.parse(sentence, words).phrases.is_empty())
+    or (lexicon.has_unreadable(written) and not phrases.parse(sentence, words).phrases.is_empty())
 }
 
 // The period in "last year was hard", where nothing is compared with it.

@@ -15,13 +15,14 @@ const code_size = 3
 
 // True of "GBP 5m" and "GBP-5m", but not of "GBP-denominated".
 fn starts_coded_amount(text: Str) -> Bool {
-  if not currency_codes.any(code => text.first_bytes(code_size).equals_no_case_ascii(code)) {
-    return false
-  }
+  code = text.first_bytes(code_size)
+  if not currency_codes.any(known => code.equals_no_case_ascii(known)) { return false }
 
-  rest =
-    unicode.split_prefix_where(text[code_size..], c => is_silent(c) or is_hyphen(c) or c == ',').1
-  rest.get(0) is some(b) and b.is_digit()
+  rest = unicode.split_prefix_where(
+    text[code_size..],
+    each => is_silent(each) or is_hyphen(each) or each == ',',
+  ).1
+  rest.get(0) is some(next) and next.is_digit()
 }
 
 fn is_hyphen(c: Char) -> Bool { c is '-' | '‐' | '‑' | '–' | '−' }
@@ -57,7 +58,8 @@ pub fn split(source: Str) -> List<Token> {
     if offset < code_end { continue }
 
     // To its neighbors, an amount's code is one character, and no different from a symbol.
-    is_code = not is_word_char(chars[chars.size - 1]) and starts_coded_amount(source[offset..])
+    starts_word = is_word_char(c) and not is_word_char(chars[chars.size - 1])
+    is_code = starts_word and starts_coded_amount(source[offset..])
     if is_code { code_end = offset + code_size }
     chars.push(if is_code { '£' } else { c })
     offsets.push(offset)
