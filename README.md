@@ -125,7 +125,7 @@ Each of these can get a false sentence confirmed, and comes with a wording that'
 - **A two-digit year in a heading,** as in "Q3 '25" or "Sep-25", is dropped. Write "Q3 2025" or "Sep 2025".
 - **A plain heading straight after a list's item with no full stop** is missed. Leave a blank line above it, or write "## Online".
 - **An earlier period's record,** as in "up on Q4's record high", is checked of this period. Write "Revenue was up on Q4. In Q4, revenue was a record high."
-- **"A$104.5m"** passes for US dollars. Write "AUD 104.5m", which is unchecked against a table in those.
+- **"A$104.5m"** passes for US dollars. Write "AUD 104.5m", which is left unchecked.
 
 ## How sure you can be
 ### Proved
