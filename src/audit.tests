@@ -3,9 +3,13 @@ import ./samples
 import ./sheets
 import ./vocabulary
 
-fn reviews(report: Str, table: Str = samples.table_text) -> List<Review> {
-  setting = Setting { division: "Group", period: samples.period("Q3 2026"), baseline: :previous }
-  audit(report, samples.measures(), samples.tables(table), setting)
+fn reviews(
+  report: Str,
+  table: Str = samples.table_text,
+  measures: Glossary = samples.measures(),
+  setting: Setting = samples.setting(),
+) -> List<Review> {
+  audit(report, measures, samples.tables(table, measures), setting)
 }
 
 fn verdicts(report: Str, table: Str = samples.table_text) -> List<Verdict> {
@@ -201,9 +205,8 @@ test "a record goes back to the first column of any table, even a blank one" {
   (cell, expected) =
     each(("1", Verdict.confirmed), ("2", Verdict.unsupported), ("", Verdict.unchecked))
   tables.add_table("u.csv", "measure,Q1 2026,2020\nRevenue,{cell},9", samples.measures())
-  setting = Setting { division: "Group", period: samples.period("Q3 2026"), baseline: :previous }
-  expect audit("Revenue was a record.", samples.measures(), tables, setting)[0].verdict()
-    == expected
+  found = audit("Revenue was a record.", samples.measures(), tables, samples.setting())
+  expect found[0].verdict() == expected
 }
 
 test "a record that's unclear or has gaps is unchecked" {
@@ -1359,14 +1362,7 @@ const scoped_forms: List<Text> = [
 test "a comparison uses the cells that its words name, in any calendar" {
   calendar = each(Calendar.all)
   headings: List<Text> = calendar.headings.split(',').map(heading => copy heading)
-  tables = samples.tables(grid_table(headings))
   last = headings.size - 1
-  setting = Setting {
-    division: "Group",
-    period: samples.period(headings[last]),
-    baseline: :previous,
-  }
-
   (m, d, now) = each((0, 0, last), (1, 1, last - 1), (0, 2, last - 1))
   bases: List<(Text, figures.Basis, Int)> = [
     ("up", :actual, now - 1),
@@ -1385,7 +1381,7 @@ test "a comparison uses the cells that its words name, in any calendar" {
     .replace("<P>", headings[now])
     .replace("<M>", grid_measures[m])
   report = bases.map(base => form.replace("<C>", base.0)).join("\n\n")
-  found = audit(report, samples.measures(), tables, setting)
+  found = reviews(report, grid_table(headings), setting: samples.setting(headings[last]))
   expect found.size == bases.size
   for at, (words, basis, column) in bases {
     shown = found[at].claims
@@ -1399,8 +1395,8 @@ test "a comparison uses the cells that its words name, in any calendar" {
 test "a record since the period just before is unchecked, however that period is named" {
   calendar = each(Calendar.all)
   headings: List<Text> = calendar.headings.split(',').map(heading => copy heading)
-  now = samples.period(headings[headings.size - 1])
-  setting = Setting { division: "Group", period: now, baseline: :previous }
+  setting = samples.setting(headings[headings.size - 1])
+  now = setting.period
   start = each("{calendar.previous}", "the previous period", "{now.back(1)}")
   form = each(
     "Revenue was the highest since #.",
@@ -1410,8 +1406,7 @@ test "a record since the period just before is unchecked, however that period is
     "Underlying revenue was the highest since #.",
   )
 
-  tables = samples.tables(grid_table(headings))
-  found = audit(form.replace("#", start), samples.measures(), tables, setting)[0].claims
+  found = reviews(form.replace("#", start), grid_table(headings), setting: setting)[0].claims
   expect found.map(each => each.finding)
     == [Finding.unchecked("no {now.length.noun} lies between {now.back(1)} and {now}")]
 }
@@ -1724,15 +1719,12 @@ test "a full stop inside one of the business's names makes no difference" {
   )
 
   measures =
-    glossary.parse("measure,aliases,unit,better\nProfit,,£m,higher\n{measure},{alias},£m,higher")
-  var tables = Figures.new()
+    samples.measures("measure,aliases,unit,better\nProfit,,£m,higher\n{measure},{alias},£m,higher")
   rows = "Profit,Group,1,2\n{measure},Group,2,1\nProfit,{division},2,1"
-  tables.add_table("t.csv", "measure,division,Q2 2026,Q3 2026\n{rows}", measures)
-  setting = Setting { division: "Group", period: samples.period("Q3 2026"), baseline: :previous }
 
   name = each(measure, alias, "{division} profit")
   report = each("@ rose.", "**@** rose.", "Profit rose, and @ fell.").replace("@", name)
-  found = audit(report, measures, tables, setting)
+  found = reviews(report, "measure,division,Q2 2026,Q3 2026\n{rows}", measures)
   expect found.map(review => (review.sentence.text, review.verdict()))
     == [(report, decided(report.ends_with("fell.")))]
 }
@@ -2160,10 +2152,10 @@ test "after any comparison with a target, a size is unchecked unless a verb or a
   }
 }
 
+// The verdict on each claim, in a report for January 2026.
 fn monthly_verdicts(report: Str) -> List<Verdict> {
-  tables = samples.tables("measure,Oct 2025,Nov 2025,Dec 2025,Jan 2026\nRevenue,8,13,10,12")
-  setting = Setting { division: "Group", period: samples.period("Jan 2026"), baseline: :previous }
-  audit(report, samples.measures(), tables, setting)
+  table = "measure,Oct 2025,Nov 2025,Dec 2025,Jan 2026\nRevenue,8,13,10,12"
+  reviews(report, table, setting: samples.setting("Jan 2026"))
     .flat_map(review => review.claims)
     .map(each => each.finding.verdict)
 }
@@ -2204,12 +2196,11 @@ test "a month with FY doesn't reach a claim that has its own period, or an expla
 
 // Each report is checked against a spread with these cells, for two quarters and two divisions.
 fn spread_verdicts(report: Str, unit: Str, cells: [Text]) -> List<Verdict> {
-  measures = glossary.parse("measure,unit,better\nSpread,{unit},higher")
+  measures = samples.measures("measure,unit,better\nSpread,{unit},higher")
   rows = "Spread,North,{cells[0]},{cells[1]}\nSpread,South,{cells[1]},{cells[0]}"
-  var tables = Figures.new()
-  tables.add_table("t.csv", "measure,division,Q2 2026,Q3 2026\n{rows}", measures)
-  setting = Setting { division: "North", period: samples.period("Q3 2026"), baseline: :previous }
-  audit(report, measures, tables, setting).map(review => review.verdict())
+  table = "measure,division,Q2 2026,Q3 2026\n{rows}"
+  reviews(report, table, measures, samples.setting(division: "North"))
+    .map(review => review.verdict())
 }
 
 test "a number with a unit has one verdict, whether its rate is in percent or in basis points" (
@@ -3322,12 +3313,8 @@ fn amount_forms() -> List<Text> {
 
 // The verdicts on some sentences, and on a cell, with an amount in each.
 fn amount_verdicts(amount: Str, unit: Str) -> List<Verdict> {
-  measures = glossary.parse("measure,unit,better\nProfit,{unit}m,higher\nLoss,{unit}m,lower")
-  var tables = Figures.new()
-  tables.add_table("t.csv", "measure,Q2 2026,Q3 2026\nProfit,0,-4", measures)
-
-  // A cell that's refused is missing, and so leaves the last sentence unchecked.
-  tables.add_table("u.csv", "measure,Q2 2026,Q3 2026\nLoss,0,\"{amount}\"", measures) catch _ {}
+  measures = samples.measures("measure,unit,better\nProfit,{unit}m,higher\nLoss,{unit}m,lower")
+  table = "measure,Q2 2026,Q3 2026\nProfit,0,-4\nLoss,0,"
 
   // A dash may come straight after a word, but a code can't.
   joined = if amount[0].is_letter() or amount.starts_with(unit) { " " } else { "" }
@@ -3336,11 +3323,17 @@ fn amount_verdicts(amount: Str, unit: Str) -> List<Verdict> {
     "Profit growth was @m.",
     "Profit was up{joined}@m.",
     "It was 5% (@m).",
+    "Loss fell.",
   ]
     .map(form => form.replace("@", amount))
     .join("\n\n")
-  setting = Setting { division: "Group", period: samples.period("Q3 2026"), baseline: :previous }
-  audit("{report}\n\nLoss fell.", measures, tables, setting).map(review => review.verdict())
+
+  // A cell that's refused is left blank, and so leaves the last sentence unchecked.
+  found = reviews(report, "{table}\"{amount}\"", measures) catch sheets.Mistake(_) {
+    reviews(report, table, measures)
+  }
+
+  found.map(review => review.verdict())
 }
 
 test "an amount gets the same verdict with a currency's code as with its symbol" {
@@ -3365,18 +3358,16 @@ test "points and days are singular just after \"1\", and every other unit stays 
     ("tonnes", "9 tonnes", "1 tonnes", "tonnes"),
   )
 
-  measures = glossary.parse("measure,unit,better\nScore,{unit},higher")
-  setting = Setting { division: "Group", period: samples.period("Q3 2026"), baseline: :previous }
+  measures = samples.measures("measure,unit,better\nScore,{unit},higher")
   for (gap, written) in [
     ("1", one),
     ("1.0", "1.0 {many}"),
     ("2", "2 {many}"),
     ("11", "11 {many}"),
   ] {
-    var tables = Figures.new()
-    tables.add_table("t.csv", "measure,Q2 2026,Q3 2026\nScore,0,{gap}", measures)
+    table = "measure,Q2 2026,Q3 2026\nScore,0,{gap}"
     report = "Score rose {if gap == "1.0" { size.replace("9", "9.0") } else { size }}."
-    expect audit(report, measures, tables, setting)[0].claims[0].finding.shows
+    expect reviews(report, table, measures)[0].claims[0].finding.shows
       == "Score (Group) rose {written} from Q2 2026 to Q3 2026; in the sentence's terms, that's {written}"
   }
 }
@@ -3401,11 +3392,9 @@ test "each wording that the README gives for a known limit is checked rightly" {
 }
 
 test "so are those for an alias with \"group\" in it, and for Australian dollars" {
-  measures = glossary.parse("measure,aliases,unit,better\nRevenue,group revenue,USD m,higher")
-  var tables = Figures.new()
-  tables.add_table("t.csv", "measure,division,Q3 2026\nRevenue,Group,5\nRevenue,Retail,2", measures)
-  setting = Setting { division: "Group", period: samples.period("Q3 2026"), baseline: :previous }
+  measures = samples.measures("measure,aliases,unit,better\nRevenue,group revenue,USD m,higher")
+  table = "measure,division,Q3 2026\nRevenue,Group,5\nRevenue,Retail,2"
   report = "## Retail\n\nRevenue for the Group was $2m.\n\nRevenue was AUD 2m."
-  expect audit(report, measures, tables, setting).map(review => review.verdict())
+  expect reviews(report, table, measures).map(review => review.verdict())
     == [:unsupported, :unchecked]
 }

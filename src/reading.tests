@@ -1,7 +1,7 @@
 import ./samples
 
 fn claims(sentence: Str) -> List<Claim> {
-  setting = Setting { division: "Group", period: samples.period("Q3 2026"), baseline: :previous }
+  setting = samples.setting()
   var topic = Scope {}, offer: Loan? = none
   read_sentence(sentence, samples.known_words().words(sentence), setting, edit topic, edit offer)
 }

@@ -3,6 +3,7 @@ import ./figures { Figures }
 import ./glossary { Glossary }
 import ./lexicon { Lexicon }
 import ./periods { Period }
+import ./reading { Setting }
 
 pub const glossary_text = """
   measure,aliases,unit,better
@@ -40,12 +41,16 @@ pub const table_text = """
   NPS,Group,actual,,,,,30,33
   """
 
-pub fn measures() -> Glossary { glossary.parse(glossary_text) }
+pub fn measures(text: Str = glossary_text) -> Glossary { glossary.parse(text) }
 pub fn period(text: Str) -> Period { periods.parse(text) else panic("not a period") }
 
-pub fn tables(text: Str = table_text) -> Figures {
+pub fn setting(reported: Str = "Q3 2026", division: Str = "Group") -> Setting {
+  Setting { division, period: period(reported), baseline: :previous }
+}
+
+pub fn tables(text: Str = table_text, known: Glossary = measures()) -> Figures {
   var loaded = Figures.new()
-  loaded.add_table("t.csv", text, measures())
+  loaded.add_table("t.csv", text, known)
   loaded
 }
 
