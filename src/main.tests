@@ -1,17 +1,22 @@
 // These tests run the real main on a simulated machine.
 import server/scenarios { CommandResult, run_command, start_command, write_file }
-import ./samples
+import ./tests/packs { Pack }
 
 const arguments = "r.md -g g.csv -t t.csv -p 'Q3 2026'"
 
-fn with_report(report: Str, scene: fn()) {
+// Puts a report and a pack's files where `arguments` looks for them.
+fn with_pack(pack: Pack, report: Str, scene: fn()) {
   scenarios.run(main, autostart: false, () => {
-    write_file("g.csv", samples.glossary_text)
-    write_file("t.csv", samples.table_text)
+    write_file("g.csv", pack.glossary)
+    write_file("t.csv", pack.table)
     write_file("r.md", report)
     scene()
   })
 }
+
+fn with_report(report: Str, scene: fn()) { with_pack(packs.sample, report, scene) }
+
+fn paragraphs(sentences: [Text]) -> Text { sentences.join("\n\n") }
 
 test "an unsupported sentence comes first, beside its cells" with scenarios {
   with_report("Margin rose. Costs fell.\n\nRetail sales rose 3% to £51m.", () => {
@@ -138,33 +143,6 @@ test "the README's example" with scenarios {
   })
 }
 
-// A business whose revenue, EBITDA and churn all fell in the quarter.
-fn with_falling_figures(report: Str, scene: fn()) {
-  with_report(report, () => {
-    write_file(
-      "g.csv",
-      """
-        measure,aliases,unit,better
-        Revenue,sales,£m,higher
-        EBITDA,,£m,higher
-        Churn,,%,lower
-        """,
-    )
-    write_file(
-      "t.csv",
-      """
-        measure,division,basis,Q1 2026,Q2 2026,Q3 2026
-        Revenue,Group,actual,28.0,30.0,28.5
-        EBITDA,Group,actual,11.8,12.6,12.4
-        Churn,Group,actual,5.1,5.0,4.6
-        Revenue,Retail,actual,20.0,20.0,18.0
-        Revenue,Online,actual,8.0,10.0,10.5
-        """,
-    )
-    scene()
-  })
-}
-
 fn without_measure(line: Int, sentence: Str, phrase: Str) -> Text {
   "r.md:{line}: UNCHECKED\n  {sentence}\n"
     + "  - \"{phrase}\" is unchecked: the measure is unclear: it names none from the glossary.\n\n"
@@ -173,7 +151,7 @@ fn without_measure(line: Int, sentence: Str, phrase: Str) -> Text {
 test "a record with no measure is listed" with scenarios {
   best = "It was the best quarter since Q1 2025."
   highest = "This is the highest level in two years."
-  with_falling_figures("EBITDA was £12.4m.\n\n{best} {highest}\n", () => {
+  with_pack(packs.all_falling, "EBITDA was £12.4m.\n\n{best} {highest}\n", () => {
     expect run_command(arguments) == CommandResult {
       exit_code: 3,
       stdout: without_measure(3, best, "best quarter since Q1 2025")
@@ -186,7 +164,7 @@ test "a record with no measure is listed" with scenarios {
 test "a record borrows the measure of the sentence before" with scenarios {
   report = "EBITDA was £12.4m. It was the best quarter since Q1 2025. "
     + "This is the highest level in two years.\n"
-  with_falling_figures(report, () => {
+  with_pack(packs.all_falling, report, () => {
     expect run_command(arguments) == CommandResult {
       exit_code: 3,
       stdout: """
@@ -222,7 +200,7 @@ test "a record borrows the measure of the sentence before" with scenarios {
 
 test "a ranking with no measure is listed" with scenarios {
   report = "# Board report\n\n## Online\n\nSales rose 5%. It is our largest division.\n\nIt ranked first.\n"
-  with_falling_figures(report, () => {
+  with_pack(packs.all_falling, report, () => {
     expect run_command(arguments) == CommandResult {
       exit_code: 3,
       stdout: without_measure(5, "It is our largest division.", "largest division")
@@ -234,7 +212,7 @@ test "a ranking with no measure is listed" with scenarios {
 
 test "an everyday word that makes a claim is listed" with scenarios {
   report = "This was our strongest quarter.\n\nBookings were flat.\n\nOrders were down.\n"
-  with_falling_figures(report, () => {
+  with_pack(packs.all_falling, report, () => {
     expect run_command(arguments) == CommandResult {
       exit_code: 3,
       stdout: without_measure(1, "This was our strongest quarter.", "strongest")
@@ -248,7 +226,7 @@ test "an everyday word that makes a claim is listed" with scenarios {
 test "an everyday word that makes no claim isn't listed" with scenarios {
   report = "Safety is our top priority. We did our best. The board signed up to the code. "
     + "The largest risk is cyber. We moved to a flat structure. EBITDA was £12.4m.\n"
-  with_falling_figures(report, () => {
+  with_pack(packs.all_falling, report, () => {
     expect run_command(arguments) == CommandResult {
       stdout: "1 sentence with claims: 0 unsupported, 0 unchecked, 1 confirmed.\n",
     }
@@ -258,7 +236,7 @@ test "an everyday word that makes no claim isn't listed" with scenarios {
 test "a fall that's written with a minus sign is confirmed" with scenarios {
   report = "Revenue growth was -5.0%.\n\nRevenue grew −5.0%.\n\nRevenue was down -5.0%.\n\n"
     + "EBITDA fell by -£0.2m.\n\nChurn fell -0.4 points.\n"
-  with_falling_figures(report, () => {
+  with_pack(packs.all_falling, report, () => {
     expect run_command(arguments) == CommandResult {
       stdout: "5 sentences with claims: 0 unsupported, 0 unchecked, 5 confirmed.\n",
     }
@@ -268,7 +246,7 @@ test "a fall that's written with a minus sign is confirmed" with scenarios {
 test "a wrong size with a minus sign is put right with one" with scenarios {
   report =
     "Revenue growth was -4.0%.\n\nOnline revenue growth was -5.0%.\n\nChurn was down -0.4%.\n"
-  with_falling_figures(report, () => {
+  with_pack(packs.all_falling, report, () => {
     expect run_command(arguments) == CommandResult {
       exit_code: 1,
       stdout: """
@@ -297,47 +275,13 @@ test "a wrong size with a minus sign is put right with one" with scenarios {
   })
 }
 
-// A business whose gaps to budget all differ from its changes. Each sentence is a paragraph.
-fn with_budgets(sentences: [Text], scene: fn()) {
-  with_report(sentences.join("\n\n"), () => {
-    write_file(
-      "g.csv",
-      """
-        measure,aliases,unit,better
-        Revenue,sales,£m,higher
-        EBITDA,,£m,higher
-        Operating costs,costs,£m,lower
-        Gross margin,,%,higher
-        Customer churn,churn,%,lower
-        """,
-    )
-    write_file(
-      "t.csv",
-      """
-        measure,basis,Q3 2025,Q2 2026,Q3 2026
-        Revenue,actual,96.0,100.0,104.5
-        Revenue,budget,95.0,101.0,102.0
-        EBITDA,actual,11.4,12.6,12.4
-        EBITDA,budget,11.0,12.5,13.0
-        Operating costs,actual,24.0,22.0,21.4
-        Operating costs,budget,24.0,22.0,21.0
-        Gross margin,actual,31.0,30.0,32.0
-        Gross margin,budget,31.0,31.0,31.5
-        Customer churn,actual,5.5,5.0,4.6
-        Customer churn,target,5.0,5.0,4.5
-        """,
-    )
-    scene()
-  })
-}
-
 test "a size inside a shortfall is the gap to budget" with scenarios {
   sentences: List<Text> = [
     "EBITDA fell £0.6m short of budget.",
     "EBITDA fell £0.2m short of budget.",
   ]
 
-  with_budgets(sentences, () => {
+  with_pack(packs.gaps_unlike_changes, paragraphs(sentences), () => {
     expect run_command("{arguments} --all") == CommandResult {
       exit_code: 1,
       stdout: """
@@ -367,7 +311,7 @@ test "a size just before a comparison is its gap, unless a comma divides them" w
     "Revenue grew 4.5%, ahead of budget.",
   ]
 
-  with_budgets(sentences, () => {
+  with_pack(packs.gaps_unlike_changes, paragraphs(sentences), () => {
     expect run_command(arguments) == CommandResult {
       exit_code: 1,
       stdout: """
@@ -397,7 +341,7 @@ test "a gap may be in any notation, and other comparisons take no size" with sce
     "Revenue rose 8.9% above last year.",
   ]
 
-  with_budgets(sentences, () => {
+  with_pack(packs.gaps_unlike_changes, paragraphs(sentences), () => {
     expect run_command(arguments) == CommandResult {
       stdout: "8 sentences with claims: 0 unsupported, 0 unchecked, 8 confirmed.\n",
     }
@@ -411,7 +355,7 @@ test "the word for a change is a claim of its own, beside the gap" with scenario
     "Revenue rose £2.5m above forecast.",
   ]
 
-  with_budgets(sentences, () => {
+  with_pack(packs.gaps_unlike_changes, paragraphs(sentences), () => {
     expect run_command(arguments) == CommandResult {
       exit_code: 1,
       stdout: """
@@ -446,7 +390,7 @@ test "the word for a change is a claim of its own, beside the gap" with scenario
 test "a fall of more than budget is one unchecked claim" with scenarios {
   sentences: List<Text> = ["Costs fell more than budget.", "Costs fell £0.4m more than budget."]
 
-  with_budgets(sentences, () => {
+  with_pack(packs.gaps_unlike_changes, paragraphs(sentences), () => {
     expect run_command(arguments) == CommandResult {
       exit_code: 3,
       stdout: """
@@ -471,7 +415,7 @@ test "a change after the budget's amount is left to the reader" with scenarios {
     "Revenue of £104.5m (budget: £102.0m) was up 4.5%.",
   ]
 
-  with_budgets(sentences, () => {
+  with_pack(packs.gaps_unlike_changes, paragraphs(sentences), () => {
     expect run_command("{arguments} --all") == CommandResult {
       exit_code: 3,
       stdout: """
@@ -506,38 +450,17 @@ test "a change beside the budget's amount is checked if its comparison is clear"
     "Revenue was £104.5m against a budget of £102.0m, and costs fell 2.7%.",
   ]
 
-  with_budgets(sentences, () => {
+  with_pack(packs.gaps_unlike_changes, paragraphs(sentences), () => {
     expect run_command(arguments) == CommandResult {
       stdout: "4 sentences with claims: 0 unsupported, 0 unchecked, 4 confirmed.\n",
     }
   })
 }
 
-// Revenue rose and EBITDA fell, and both are short of budget. Each sentence is a paragraph.
-fn with_shortfalls(sentences: [Text], scene: fn()) {
-  with_budgets(sentences, () => {
-    write_file(
-      "t.csv",
-      """
-        measure,basis,Q1 2026,Q2 2026,Q3 2026
-        Revenue,actual,54.0,50.0,51.0
-        Revenue,budget,54.0,53.0,53.0
-        EBITDA,actual,11.8,12.6,12.4
-        EBITDA,budget,12.0,12.5,13.0
-        Operating costs,actual,22.5,22.0,21.4
-        Operating costs,budget,23.0,22.0,21.0
-        Gross margin,actual,31.0,33.0,32.0
-        Gross margin,budget,31.0,31.0,31.5
-        """,
-    )
-    scene()
-  })
-}
-
 test "a figure that rose can fall well short of budget" with scenarios {
   sentences: List<Text> = ["Revenue rose 2.0% but fell well short of budget."]
 
-  with_shortfalls(sentences, () => {
+  with_pack(packs.short_of_budget, paragraphs(sentences), () => {
     expect run_command("{arguments} --all") == CommandResult {
       stdout: """
         r.md:1: CONFIRMED
@@ -566,7 +489,7 @@ test "every form of falling short takes sizes, bounds and streaks" with scenario
     "Revenue has fallen short of budget for the second consecutive quarter.",
   ]
 
-  with_shortfalls(sentences, () => {
+  with_pack(packs.short_of_budget, paragraphs(sentences), () => {
     expect run_command(arguments) == CommandResult {
       stdout: "6 sentences with claims: 0 unsupported, 0 unchecked, 6 confirmed.\n",
     }
@@ -579,7 +502,7 @@ test "a false shortfall is one claim, quoted from its verb" with scenarios {
     "Revenue has fallen £1.0m short of budget.",
   ]
 
-  with_shortfalls(sentences, () => {
+  with_pack(packs.short_of_budget, paragraphs(sentences), () => {
     expect run_command(arguments) == CommandResult {
       exit_code: 1,
       stdout: """
@@ -608,7 +531,7 @@ test "a comma or another comparison leaves the fall as a claim of its own" with 
     "Revenue fell below budget.",
   ]
 
-  with_shortfalls(sentences, () => {
+  with_pack(packs.short_of_budget, paragraphs(sentences), () => {
     expect run_command(arguments) == CommandResult {
       exit_code: 1,
       stdout: """
@@ -641,7 +564,7 @@ test "a number after \"at\" or \"to\" that may be the gap is left to the reader"
     "EBITDA came in £0.6m below budget.",
   ]
 
-  with_shortfalls(sentences, () => {
+  with_pack(packs.short_of_budget, paragraphs(sentences), () => {
     expect run_command(arguments) == CommandResult {
       exit_code: 3,
       stdout: """
@@ -671,7 +594,7 @@ test "a number that may be the change from an earlier period is left to the read
     "Gross margin fell to 32.0% beating budget.",
   ]
 
-  with_shortfalls(sentences, () => {
+  with_pack(packs.short_of_budget, paragraphs(sentences), () => {
     expect run_command(arguments) == CommandResult {
       exit_code: 3,
       stdout: """
@@ -700,7 +623,7 @@ test "a record since the period just before is unchecked, with no cells" with sc
     "Revenue was the highest since Q1.",
   ]
 
-  with_shortfalls(sentences, () => {
+  with_pack(packs.short_of_budget, paragraphs(sentences), () => {
     expect run_command(arguments) == CommandResult {
       exit_code: 3,
       stdout: """
@@ -726,7 +649,7 @@ test "a fall in excess of budget is one unchecked claim" with scenarios {
     "Gross margin was 0.5 points in excess of budget.",
   ]
 
-  with_shortfalls(sentences, () => {
+  with_pack(packs.short_of_budget, paragraphs(sentences), () => {
     expect run_command(arguments) == CommandResult {
       exit_code: 3,
       stdout: """
@@ -738,24 +661,6 @@ test "a fall in excess of budget is one unchecked claim" with scenarios {
 
         """,
     }
-  })
-}
-
-fn with_divisions(sentences: [Text], scene: fn()) {
-  with_budgets(sentences, () => {
-    write_file(
-      "t.csv",
-      """
-        measure,division,basis,Q2 2026,Q3 2026
-        Revenue,Group,actual,100.0,104.5
-        Revenue,Group,budget,101.0,102.0
-        Revenue,Retail,actual,50.0,51.0
-        Revenue,Online,actual,50.0,53.5
-        EBITDA,Group,actual,12.6,12.4
-        EBITDA,Group,budget,12.5,13.0
-        """,
-    )
-    scene()
   })
 }
 
@@ -773,7 +678,7 @@ test "a plain subheading leaves the division above it in doubt" with scenarios {
     "Sales rose 4.5%.",
   ]
 
-  with_divisions(sentences, () => {
+  with_pack(packs.two_divisions, paragraphs(sentences), () => {
     expect run_command(arguments) == CommandResult {
       exit_code: 3,
       stdout: """
@@ -802,7 +707,7 @@ test "the doubt follows a longer line too, and carries on from \"Asia\"" with sc
     "Sales were £51.0m.",
   ]
 
-  with_divisions(sentences, () => {
+  with_pack(packs.two_divisions, paragraphs(sentences), () => {
     expect run_command(arguments) == CommandResult {
       exit_code: 3,
       stdout: """
@@ -834,7 +739,7 @@ test "a bold label is a heading for the rest of its paragraph" with scenarios {
     "- **Online:** Sales rose 7.0%. Sales were £53.5m.",
   ]
 
-  with_divisions(sentences, () => {
+  with_pack(packs.two_divisions, paragraphs(sentences), () => {
     expect run_command(arguments) == CommandResult {
       exit_code: 3,
       stdout: """
@@ -857,7 +762,7 @@ test "a size with \"higher\" after a comparison with a target is unchecked" with
     "EBITDA missed budget, £0.6m lower.",
   ]
 
-  with_divisions(sentences, () => {
+  with_pack(packs.two_divisions, paragraphs(sentences), () => {
     expect run_command(arguments) == CommandResult {
       exit_code: 3,
       stdout: """
@@ -887,7 +792,7 @@ test "a change beside a comparison with a target is checked if it is clear" with
     "Revenue was ahead of budget and EBITDA was down 1.6%.",
   ]
 
-  with_divisions(sentences, () => {
+  with_pack(packs.two_divisions, paragraphs(sentences), () => {
     expect run_command(arguments) == CommandResult {
       stdout: "5 sentences with claims: 0 unsupported, 0 unchecked, 5 confirmed.\n",
     }
@@ -905,14 +810,6 @@ test "a month with FY in a table or in --period stops the run" with scenarios {
   })
 }
 
-fn with_spread(sentences: [Text], scene: fn()) {
-  with_report(sentences.join("\n\n"), () => {
-    write_file("g.csv", "measure,aliases,unit,better\nSpread,,bps,higher\n")
-    write_file("t.csv", "measure,Q2 2026,Q3 2026\nSpread,120,125\n")
-    scene()
-  })
-}
-
 test "a measure in basis points is a rate" with scenarios {
   sentences: List<Text> = [
     "Spread rose 5bps.",
@@ -923,7 +820,7 @@ test "a measure in basis points is a rate" with scenarios {
     "Spread was 125.",
   ]
 
-  with_spread(sentences, () => {
+  with_pack(packs.basis_points, paragraphs(sentences), () => {
     expect run_command(arguments) == CommandResult {
       stdout: "6 sentences with claims: 0 unsupported, 0 unchecked, 6 confirmed.\n",
     }
@@ -933,7 +830,7 @@ test "a measure in basis points is a rate" with scenarios {
 test "a measure in basis points is printed in them" with scenarios {
   sentences: List<Text> = ["Spread rose 5%."]
 
-  with_spread(sentences, () => {
+  with_pack(packs.basis_points, paragraphs(sentences), () => {
     expect run_command(arguments) == CommandResult {
       exit_code: 1,
       stdout: """
@@ -969,47 +866,6 @@ test "a month under a heading with FY needs its year" with scenarios {
   })
 }
 
-// Five quarters of a business with three divisions.
-fn with_board_pack(report: Str, scene: fn()) {
-  with_report(report, () => {
-    write_file(
-      "g.csv",
-      """
-        measure,aliases,unit,better
-        Revenue,sales,£m,higher
-        EBITDA,,£m,higher
-        Operating costs,costs,£m,lower
-        Churn,,%,lower
-        Injuries,,count,lower
-        """,
-    )
-    write_file(
-      "t.csv",
-      """
-        measure,division,basis,Q3 2025,Q4 2025,Q1 2026,Q2 2026,Q3 2026
-        Revenue,Group,actual,96.0,95.0,98.0,100.0,104.5
-        Revenue,Group,budget,95.0,96.0,99.0,101.0,102.0
-        Revenue,Retail,actual,56.0,55.0,54.0,50.0,51.0
-        Revenue,Retail,budget,55.0,55.0,54.0,53.0,53.0
-        Revenue,Online,actual,12.0,14.0,16.0,20.0,25.0
-        Revenue,Online,budget,12.0,14.0,17.0,19.0,21.0
-        Revenue,Wholesale,actual,28.0,26.0,28.0,30.0,28.5
-        Revenue,Wholesale,budget,28.0,27.0,28.0,29.0,28.0
-        EBITDA,Group,actual,11.4,10.2,11.8,12.6,12.4
-        EBITDA,Group,budget,11.0,11.0,12.0,12.5,13.0
-        Operating costs,Group,actual,24.0,23.0,22.5,22.0,21.4
-        Operating costs,Group,budget,,,,,21.0
-        Churn,Group,actual,5.5,5.2,5.1,5.0,4.6
-        Churn,Group,target,5.0,5.0,5.0,5.0,4.5
-        Churn,Retail,actual,5.0,4.8,4.7,4.6,4.1
-        Churn,Online,actual,7.0,6.8,6.4,6.1,5.8
-        Injuries,Group,actual,6,4,3,3,5
-        """,
-    )
-    scene()
-  })
-}
-
 test "everyday words are checked" with scenarios {
   report = """
     Churn was 5.0% in Q2 and is now 4.6%.
@@ -1021,7 +877,7 @@ test "everyday words are checked" with scenarios {
     EBITDA of £12.9m was broadly in line with budget.
     """
 
-  with_board_pack(report, () => {
+  with_pack(packs.divisions_with_budgets, report, () => {
     expect run_command(arguments) == CommandResult {
       exit_code: 1,
       stdout: """
@@ -1060,7 +916,7 @@ test "words about the period before are claims of their own" with scenarios {
     Retail revenue rose again.
     """
 
-  with_board_pack(report, () => {
+  with_pack(packs.divisions_with_budgets, report, () => {
     expect run_command(arguments) == CommandResult {
       exit_code: 1,
       stdout: """
@@ -1111,7 +967,7 @@ test "a claim about several divisions is checked of each" with scenarios {
     Retail and Online revenue rose.
     """
 
-  with_board_pack(report, () => {
+  with_pack(packs.divisions_with_budgets, report, () => {
     expect run_command(arguments) == CommandResult {
       exit_code: 1,
       stdout: """
@@ -1159,7 +1015,7 @@ test "a sentence that opens with a word such as \"It\" borrows a measure" with s
     Online sales were £25.0m. They were up 25%. They remain £4.0m ahead of budget.
     """
 
-  with_board_pack(report, () => {
+  with_pack(packs.divisions_with_budgets, report, () => {
     expect run_command(arguments) == CommandResult {
       stdout: "8 sentences with claims: 0 unsupported, 0 unchecked, 8 confirmed.\n",
     }
@@ -1177,7 +1033,7 @@ test "a borrowed measure comes with its doubts, and only from a clear sentence" 
     Revenue was £104.5m. Footfall was weak. It rose 4.5%.
     """
 
-  with_board_pack(report, () => {
+  with_pack(packs.divisions_with_budgets, report, () => {
     expect run_command(arguments) == CommandResult {
       exit_code: 1,
       stdout: """
@@ -1224,7 +1080,7 @@ test "an opening sentence borrows its heading's measure" with scenarios {
     Down 0.4 points.
     """
 
-  with_board_pack(report, () => {
+  with_pack(packs.divisions_with_budgets, report, () => {
     expect run_command(arguments) == CommandResult {
       exit_code: 1,
       stdout: """
@@ -1242,33 +1098,6 @@ test "an opening sentence borrows its heading's measure" with scenarios {
 
         """,
     }
-  })
-}
-
-// A business whose revenue grew 2.0% and then 4.5%, and Online's 25% twice.
-fn with_faster_growth(report: Str, scene: fn()) {
-  with_report(report, () => {
-    write_file(
-      "g.csv",
-      """
-        measure,aliases,unit,better
-        Revenue,sales,£m,higher
-        Headcount,,count,neither
-        """,
-    )
-    write_file(
-      "t.csv",
-      """
-        measure,division,basis,Q1 2026,Q2 2026,Q3 2026
-        Revenue,Group,actual,98.0,100.0,104.5
-        Revenue,Group,budget,99.0,101.0,102.0
-        Revenue,Retail,actual,54.0,50.0,51.0
-        Revenue,Online,actual,16.0,20.0,25.0
-        Revenue,Online,budget,17.0,19.0,21.0
-        Headcount,Group,actual,2000,2000,2004
-        """,
-    )
-    scene()
   })
 }
 
@@ -1290,7 +1119,7 @@ test "reviewed sentences are printed in short, after the rest of the list" with 
     Revenue rose 4.5%.
     """
 
-  with_faster_growth(report, () => {
+  with_pack(packs.two_rises, report, () => {
     lines = "Year-to-date revenue was £302.5m.\nHeadcount was broadly flat.\n"
     expect run_reviewed(lines) == CommandResult {
       exit_code: 1,
@@ -1327,7 +1156,7 @@ test "reviewed sentences don't affect the exit code" with scenarios {
     - Headcount was broadly flat.
     """
 
-  with_faster_growth(report, () => {
+  with_pack(packs.two_rises, report, () => {
     lines = "  Bookings rose 6% in the quarter.  \n\nCash collection improved.\n  Headcount was broadly flat."
     expect run_reviewed(lines) == CommandResult {
       stdout: """
@@ -1354,7 +1183,7 @@ test "only a line with a sentence's exact text reviews it" with scenarios {
     Cash collection improved sharply.
     """
 
-  with_faster_growth(report, () => {
+  with_pack(packs.two_rises, report, () => {
     lines = "Bookings rose 6%.\nOrders were up\ncash collection improved sharply.\n"
     expect run_reviewed(lines) == CommandResult {
       exit_code: 3,
@@ -1392,7 +1221,7 @@ test "a sentence is reviewed wherever it is, unless it's confirmed" with scenari
     Orders were up. Bookings rose 6%.
     """
 
-  with_faster_growth(report, () => {
+  with_pack(packs.two_rises, report, () => {
     lines = "Revenue rose 2.0%.\nOrders were up.\nOrders were up.\n"
     expect run_reviewed(lines, "--all") == CommandResult {
       exit_code: 3,
@@ -1427,13 +1256,13 @@ test "the count is given even if nothing was reviewed" with scenarios {
     ("The board met.\n", "No claims were found, so nothing was checked."),
   )
 
-  with_faster_growth(report, () => {
+  with_pack(packs.two_rises, report, () => {
     expect run_reviewed("") == CommandResult { stdout: "{summary}\n0 reviewed by hand.\n" }
   })
 }
 
 test "a file of reviewed sentences that can't be read stops the run" with scenarios {
-  with_faster_growth("Revenue rose 4.5%.\n", () => {
+  with_pack(packs.two_rises, "Revenue rose 4.5%.\n", () => {
     expect run_command("{arguments} --reviewed v.txt") == refusal("v.txt: no such file or folder")
 
     write_file("v.txt", [u8(0xa3), '5', 'm'])
@@ -1444,7 +1273,7 @@ test "a file of reviewed sentences that can't be read stops the run" with scenar
 
 test "a reviewed sentence is printed in full once new figures refute it" with scenarios {
   sentence = "Retail revenue beat budget."
-  with_faster_growth(sentence, () => {
+  with_pack(packs.two_rises, sentence, () => {
     expect run_reviewed(sentence).exit_code == 0
 
     write_file("u.csv", "measure,division,basis,Q3 2026\nRevenue,Retail,budget,53.0\n")
@@ -1467,7 +1296,7 @@ test "a sentence that was edited after its review is printed in full" with scena
     "Bookings rose 6%.",
   )
 
-  with_faster_growth(edited, () => {
+  with_pack(packs.two_rises, edited, () => {
     stdout = run_command(arguments).stdout + "0 reviewed by hand.\n"
     expect run_reviewed("Bookings rose 6% to £5m.\n") == CommandResult { exit_code: 3, stdout }
   })
@@ -1482,7 +1311,7 @@ test "a sentence that's copied from the list is reviewed, however the file is sa
   )
 
   (before, after) = each(("", ""), ("\u{feff}", "\r\n"), ("\r\n\t\u{a0}", "\u{a0} \t\n\n"))
-  with_faster_growth(report, () => {
+  with_pack(packs.two_rises, report, () => {
     in_full = run_command(arguments).stdout
     copied = in_full.lines()[1]
     expect run_reviewed("{before}{copied}{after}") == CommandResult {
@@ -1507,7 +1336,7 @@ test "a change that's the subject needs its size in the period before too" with 
     Online revenue remains £4m ahead of budget.
     """
 
-  with_faster_growth(report, () => {
+  with_pack(packs.two_rises, report, () => {
     expect run_command(arguments) == CommandResult {
       exit_code: 1,
       stdout: """
@@ -1539,40 +1368,6 @@ test "a change that's the subject needs its size in the period before too" with 
   })
 }
 
-const long_arguments = "report.md -g glossary.csv -t figures.csv -p 'Q3 2026'"
-
-// Q3's revenue rose and beat its budget. Q2's missed its budget, and Wholesale's fell.
-const safety_table = """
-  measure,division,basis,Q1 2026,Q2 2026,Q3 2026
-  Revenue,Group,actual,98.0,100.0,104.5
-  Revenue,Group,budget,99.0,101.0,102.0
-  Revenue,Retail,actual,54.0,50.0,51.0
-  Revenue,Online,actual,16.0,20.0,25.0
-  Revenue,Wholesale,actual,28.0,30.0,28.5
-  Churn,Group,actual,5.7,5.5,4.6
-  Injuries,Group,actual,3,0,5
-  Debtor days,Group,actual,47,45,44
-  """
-
-fn with_safety_figures(report: Str, scene: fn()) {
-  scenarios.run(main, autostart: false, () => {
-    write_file(
-      "glossary.csv",
-      """
-        measure,aliases,unit,better
-        Revenue,sales,£m,higher
-        Churn,,%,lower
-        Injuries,,count,lower
-        Debtor days,,days,lower
-        Profit,,£m,higher
-        """,
-    )
-    write_file("figures.csv", safety_table)
-    write_file("report.md", report)
-    scene()
-  })
-}
-
 test "an opening such as \"As in Q2\" leaves its claim unchecked" with scenarios {
   report = """
     As in Q2, revenue was behind budget.
@@ -1584,32 +1379,32 @@ test "an opening such as \"As in Q2\" leaves its claim unchecked" with scenarios
     Despite a weak Q2, revenue beat budget.
     """
 
-  with_safety_figures(report, () => {
-    expect run_command("{long_arguments} --all") == CommandResult {
+  with_pack(packs.missed_then_beat_budget, report, () => {
+    expect run_command("{arguments} --all") == CommandResult {
       exit_code: 3,
       stdout: """
-        report.md:1: UNCHECKED
+        r.md:1: UNCHECKED
           As in Q2, revenue was behind budget.
           - "behind budget" is unchecked: the checker can't account for "As". For reference: Revenue (Group) was £1.0m (1.0%) below budget in Q2 2026, and higher is better.
-              Revenue  Group  Q2 2026 budget  £101.0m  figures.csv E3
-              Revenue  Group  Q2 2026         £100.0m  figures.csv E2
+              Revenue  Group  Q2 2026 budget  £101.0m  t.csv E3
+              Revenue  Group  Q2 2026         £100.0m  t.csv E2
 
-        report.md:3: UNCHECKED
+        r.md:3: UNCHECKED
           Although Wholesale was solid, revenue fell.
           - "fell" is unchecked: the checker can't account for "Although". For reference: Revenue (Wholesale) fell £1.5m (5.0%) from Q2 2026 to Q3 2026.
-              Revenue  Wholesale  Q2 2026  £30.0m  figures.csv E6
-              Revenue  Wholesale  Q3 2026  £28.5m  figures.csv F6
+              Revenue  Wholesale  Q2 2026  £30.0m  t.csv E6
+              Revenue  Wholesale  Q3 2026  £28.5m  t.csv F6
 
-        report.md:5: CONFIRMED
+        r.md:5: CONFIRMED
           As at Q2, revenue was £100.0m.
           - "was £100.0m" is confirmed: Revenue (Group) was £100.0m in Q2 2026.
-              Revenue  Group  Q2 2026  £100.0m  figures.csv E2
+              Revenue  Group  Q2 2026  £100.0m  t.csv E2
 
-        report.md:7: CONFIRMED
+        r.md:7: CONFIRMED
           Despite a weak Q2, revenue beat budget.
           - "beat budget" is confirmed: Revenue (Group) was £2.5m (2.5%) above budget in Q3 2026, and higher is better.
-              Revenue  Group  Q3 2026 budget  £102.0m  figures.csv F3
-              Revenue  Group  Q3 2026         £104.5m  figures.csv F2
+              Revenue  Group  Q3 2026 budget  £102.0m  t.csv F3
+              Revenue  Group  Q3 2026         £104.5m  t.csv F2
 
         4 sentences with claims: 0 unsupported, 2 unchecked, 2 confirmed.
 
@@ -1641,57 +1436,57 @@ test "a heading's explanation doesn't give its section a division or a period" w
     Revenue rose 2.0%.
     """
 
-  with_safety_figures(report, () => {
-    expect run_command("{long_arguments} --all") == CommandResult {
+  with_pack(packs.missed_then_beat_budget, report, () => {
+    expect run_command("{arguments} --all") == CommandResult {
       exit_code: 1,
       stdout: """
-        report.md:5: UNSUPPORTED
+        r.md:5: UNSUPPORTED
           Revenue fell 5.0%.
           - "fell 5.0%" is unsupported: Revenue (Group) rose £4.5m (4.5%) from Q2 2026 to Q3 2026.
-              Revenue  Group  Q2 2026  £100.0m  figures.csv E2
-              Revenue  Group  Q3 2026  £104.5m  figures.csv F2
+              Revenue  Group  Q2 2026  £100.0m  t.csv E2
+              Revenue  Group  Q3 2026  £104.5m  t.csv F2
 
-        report.md:13: UNSUPPORTED
+        r.md:13: UNSUPPORTED
           Revenue was behind budget.
           - "behind budget" is unsupported: Revenue (Group) was £2.5m (2.5%) above budget in Q3 2026, and higher is better.
-              Revenue  Group  Q3 2026 budget  £102.0m  figures.csv F3
-              Revenue  Group  Q3 2026         £104.5m  figures.csv F2
+              Revenue  Group  Q3 2026 budget  £102.0m  t.csv F3
+              Revenue  Group  Q3 2026         £104.5m  t.csv F2
 
-        report.md:3: CONFIRMED
+        r.md:3: CONFIRMED
           Revenue up despite Wholesale
           - "up" is confirmed: Revenue (Group) rose £4.5m (4.5%) from Q2 2026 to Q3 2026.
-              Revenue  Group  Q2 2026  £100.0m  figures.csv E2
-              Revenue  Group  Q3 2026  £104.5m  figures.csv F2
+              Revenue  Group  Q2 2026  £100.0m  t.csv E2
+              Revenue  Group  Q3 2026  £104.5m  t.csv F2
 
-        report.md:7: CONFIRMED
+        r.md:7: CONFIRMED
           Revenue up, led by Online
           - "up" is confirmed: Revenue (Group) rose £4.5m (4.5%) from Q2 2026 to Q3 2026.
-              Revenue  Group  Q2 2026  £100.0m  figures.csv E2
-              Revenue  Group  Q3 2026  £104.5m  figures.csv F2
+              Revenue  Group  Q2 2026  £100.0m  t.csv E2
+              Revenue  Group  Q3 2026  £104.5m  t.csv F2
 
-        report.md:9: CONFIRMED
+        r.md:9: CONFIRMED
           Revenue rose 4.5%.
           - "rose 4.5%" is confirmed: Revenue (Group) rose £4.5m (4.5%) from Q2 2026 to Q3 2026.
-              Revenue  Group  Q2 2026  £100.0m  figures.csv E2
-              Revenue  Group  Q3 2026  £104.5m  figures.csv F2
+              Revenue  Group  Q2 2026  £100.0m  t.csv E2
+              Revenue  Group  Q3 2026  £104.5m  t.csv F2
 
-        report.md:11: CONFIRMED
+        r.md:11: CONFIRMED
           Revenue up despite a weak Q2
           - "up" is confirmed: Revenue (Group) rose £4.5m (4.5%) from Q2 2026 to Q3 2026.
-              Revenue  Group  Q2 2026  £100.0m  figures.csv E2
-              Revenue  Group  Q3 2026  £104.5m  figures.csv F2
+              Revenue  Group  Q2 2026  £100.0m  t.csv E2
+              Revenue  Group  Q3 2026  £104.5m  t.csv F2
 
-        report.md:17: CONFIRMED
+        r.md:17: CONFIRMED
           Revenue up despite Online
           - "up" is confirmed: Revenue (Retail) rose £1.0m (2.0%) from Q2 2026 to Q3 2026.
-              Revenue  Retail  Q2 2026  £50.0m  figures.csv E4
-              Revenue  Retail  Q3 2026  £51.0m  figures.csv F4
+              Revenue  Retail  Q2 2026  £50.0m  t.csv E4
+              Revenue  Retail  Q3 2026  £51.0m  t.csv F4
 
-        report.md:19: CONFIRMED
+        r.md:19: CONFIRMED
           Revenue rose 2.0%.
           - "rose 2.0%" is confirmed: Revenue (Retail) rose £1.0m (2.0%) from Q2 2026 to Q3 2026.
-              Revenue  Retail  Q2 2026  £50.0m  figures.csv E4
-              Revenue  Retail  Q3 2026  £51.0m  figures.csv F4
+              Revenue  Retail  Q2 2026  £50.0m  t.csv E4
+              Revenue  Retail  Q3 2026  £51.0m  t.csv F4
 
         8 sentences with claims: 2 unsupported, 0 unchecked, 6 confirmed.
 
@@ -1712,25 +1507,25 @@ test "a clause in the present tense isn't confirmed from an earlier clause's per
     In Q3, revenue rose and is ahead of budget.
     """
 
-  with_safety_figures(report, () => {
-    expect run_command(long_arguments) == CommandResult {
+  with_pack(packs.missed_then_beat_budget, report, () => {
+    expect run_command(arguments) == CommandResult {
       exit_code: 3,
       stdout: """
-        report.md:1: UNCHECKED
+        r.md:1: UNCHECKED
           In Q2 revenue missed budget, and it remains behind budget.
           - "missed budget" is confirmed.
           - "behind budget" is unchecked: it could be about Q2 2026 or Q3 2026. For reference: Revenue (Group) was £1.0m (1.0%) below budget in Q2 2026, and higher is better.
-              Revenue  Group  Q2 2026 budget  £101.0m  figures.csv E3
-              Revenue  Group  Q2 2026         £100.0m  figures.csv E2
+              Revenue  Group  Q2 2026 budget  £101.0m  t.csv E3
+              Revenue  Group  Q2 2026         £100.0m  t.csv E2
           - "remains" is unchecked: it could be about Q2 2026 or Q3 2026. For reference: Revenue (Group) was £1.0m (1.0%) below budget in Q1 2026, and higher is better.
-              Revenue  Group  Q1 2026 budget  £99.0m  figures.csv D3
-              Revenue  Group  Q1 2026         £98.0m  figures.csv D2
+              Revenue  Group  Q1 2026 budget  £99.0m  t.csv D3
+              Revenue  Group  Q1 2026         £98.0m  t.csv D2
 
-        report.md:3: UNCHECKED
+        r.md:3: UNCHECKED
           It is behind budget.
           - "behind budget" is unchecked: it could be about Q2 2026 or Q3 2026. For reference: Revenue (Group) was £1.0m (1.0%) below budget in Q2 2026, and higher is better.
-              Revenue  Group  Q2 2026 budget  £101.0m  figures.csv E3
-              Revenue  Group  Q2 2026         £100.0m  figures.csv E2
+              Revenue  Group  Q2 2026 budget  £101.0m  t.csv E3
+              Revenue  Group  Q2 2026         £100.0m  t.csv E2
 
         6 sentences with claims: 0 unsupported, 2 unchecked, 4 confirmed.
 
@@ -1752,37 +1547,37 @@ test "a mistyped figure, \"no injuries\" and \"compares with\" are all listed" w
     Revenue was £104.5m. This compares with £90m in Q2.
     """
 
-  with_safety_figures(report, () => {
-    expect run_command("{long_arguments} --all") == CommandResult {
+  with_pack(packs.missed_then_beat_budget, report, () => {
+    expect run_command("{arguments} --all") == CommandResult {
       exit_code: 1,
       stdout: """
-        report.md:5: UNSUPPORTED
+        r.md:5: UNSUPPORTED
           There were no injuries in the quarter.
           - "were no" is unsupported: Injuries (Group) was 5 in Q3 2026.
-              Injuries  Group  Q3 2026  5  figures.csv F8
+              Injuries  Group  Q3 2026  5  t.csv F8
 
-        report.md:9: UNSUPPORTED
+        r.md:9: UNSUPPORTED
           This compares with £90m in Q2.
           - "compares with £90m" is unsupported: Revenue (Group) was £100.0m in Q2 2026; in the sentence's terms, that's £100m.
-              Revenue  Group  Q2 2026  £100.0m  figures.csv E2
+              Revenue  Group  Q2 2026  £100.0m  t.csv E2
 
-        report.md:1: UNCHECKED
+        r.md:1: UNCHECKED
           Churn was .5%.
           - "Churn was .5%" is unchecked: this isn't a phrase that the checker knows.
 
-        report.md:3: UNCHECKED
+        r.md:3: UNCHECKED
           Revenue was £140,5m.
           - "Revenue was £140,5m" is unchecked: this isn't a phrase that the checker knows.
 
-        report.md:7: CONFIRMED
+        r.md:7: CONFIRMED
           There were no injuries in Q2.
           - "were no" is confirmed: Injuries (Group) was 0 in Q2 2026.
-              Injuries  Group  Q2 2026  0  figures.csv E8
+              Injuries  Group  Q2 2026  0  t.csv E8
 
-        report.md:9: CONFIRMED
+        r.md:9: CONFIRMED
           Revenue was £104.5m.
           - "was £104.5m" is confirmed: Revenue (Group) was £104.5m in Q3 2026.
-              Revenue  Group  Q3 2026  £104.5m  figures.csv F2
+              Revenue  Group  Q3 2026  £104.5m  t.csv F2
 
         6 sentences with claims: 2 unsupported, 2 unchecked, 2 confirmed.
 
@@ -1814,19 +1609,19 @@ test "a division's name is a heading however the next line starts, and so is a l
     Revenue was £28.5m.
     """
 
-  with_safety_figures(report, () => {
-    expect run_command(long_arguments) == CommandResult {
+  with_pack(packs.missed_then_beat_budget, report, () => {
+    expect run_command(arguments) == CommandResult {
       exit_code: 1,
       stdout: """
-        report.md:9: UNSUPPORTED
+        r.md:9: UNSUPPORTED
           Revenue was £51.0m.
           - "was £51.0m" is unsupported: Revenue (Online) was £25.0m in Q3 2026.
-              Revenue  Online  Q3 2026  £25.0m  figures.csv F5
+              Revenue  Online  Q3 2026  £25.0m  t.csv F5
 
-        report.md:18: UNSUPPORTED
+        r.md:18: UNSUPPORTED
           Revenue was £28.5m.
           - "was £28.5m" is unsupported: Revenue (Online) was £25.0m in Q3 2026.
-              Revenue  Online  Q3 2026  £25.0m  figures.csv F5
+              Revenue  Online  Q3 2026  £25.0m  t.csv F5
 
         4 sentences with claims: 2 unsupported, 0 unchecked, 2 confirmed.
 
@@ -1848,27 +1643,27 @@ test "a title that only begins with a division's name leaves the division in dou
     Revenue rose 25%.
     """
 
-  with_safety_figures(report, () => {
-    expect run_command("{long_arguments} --all") == CommandResult {
+  with_pack(packs.missed_then_beat_budget, report, () => {
+    expect run_command("{arguments} --all") == CommandResult {
       exit_code: 3,
       stdout: """
-        report.md:3: UNCHECKED
+        r.md:3: UNCHECKED
           Revenue rose 2.0%.
           - "rose 2.0%" is unchecked: it names no division, and "Retail Holdings plc board report" may be one that the tables lack. For reference: Revenue (Retail) rose £1.0m (2.0%) from Q2 2026 to Q3 2026.
-              Revenue  Retail  Q2 2026  £50.0m  figures.csv E4
-              Revenue  Retail  Q3 2026  £51.0m  figures.csv F4
+              Revenue  Retail  Q2 2026  £50.0m  t.csv E4
+              Revenue  Retail  Q3 2026  £51.0m  t.csv F4
 
-        report.md:5: CONFIRMED
+        r.md:5: CONFIRMED
           Group revenue rose 4.5%.
           - "rose 4.5%" is confirmed: Revenue (Group) rose £4.5m (4.5%) from Q2 2026 to Q3 2026.
-              Revenue  Group  Q2 2026  £100.0m  figures.csv E2
-              Revenue  Group  Q3 2026  £104.5m  figures.csv F2
+              Revenue  Group  Q2 2026  £100.0m  t.csv E2
+              Revenue  Group  Q3 2026  £104.5m  t.csv F2
 
-        report.md:9: CONFIRMED
+        r.md:9: CONFIRMED
           Revenue rose 25%.
           - "rose 25%" is confirmed: Revenue (Online) rose £5.0m (25.0%) from Q2 2026 to Q3 2026.
-              Revenue  Online  Q2 2026  £20.0m  figures.csv E5
-              Revenue  Online  Q3 2026  £25.0m  figures.csv F5
+              Revenue  Online  Q2 2026  £20.0m  t.csv E5
+              Revenue  Online  Q3 2026  £25.0m  t.csv F5
 
         3 sentences with claims: 0 unsupported, 1 unchecked, 2 confirmed.
 
@@ -1886,28 +1681,29 @@ test "a hyphen between a currency's code and its digits is a minus sign" with sc
     Profit rose.
     """
 
-  with_safety_figures(report, () => {
-    write_file("figures.csv", "{safety_table}\nProfit,Group,actual,1.0,(2.0),GBP-5.0")
-    expect run_command("{long_arguments} --all") == CommandResult {
+  pack = packs.missed_then_beat_budget
+  with_pack(pack, report, () => {
+    write_file("t.csv", "{pack.table}\nProfit,Group,actual,1.0,(2.0),GBP-5.0")
+    expect run_command("{arguments} --all") == CommandResult {
       exit_code: 1,
       stdout: """
-        report.md:1: UNSUPPORTED
+        r.md:1: UNSUPPORTED
           Revenue growth was GBP-4.5m.
           - "growth was GBP-4.5m" is unsupported: Revenue (Group) rose £4.5m (4.5%) from Q2 2026 to Q3 2026.
-              Revenue  Group  Q2 2026  £100.0m  figures.csv E2
-              Revenue  Group  Q3 2026  £104.5m  figures.csv F2
+              Revenue  Group  Q2 2026  £100.0m  t.csv E2
+              Revenue  Group  Q3 2026  £104.5m  t.csv F2
 
-        report.md:5: UNSUPPORTED
+        r.md:5: UNSUPPORTED
           Profit rose.
           - "rose" is unsupported: Profit (Group) fell £3.0m from Q2 2026 to Q3 2026.
-              Profit  Group  Q2 2026  -£2.0m  figures.csv E10
-              Profit  Group  Q3 2026  -£5.0m  figures.csv F10
+              Profit  Group  Q2 2026  -£2.0m  t.csv E10
+              Profit  Group  Q3 2026  -£5.0m  t.csv F10
 
-        report.md:3: CONFIRMED
+        r.md:3: CONFIRMED
           Wholesale revenue growth was GBP-1.5m.
           - "growth was GBP-1.5m" is confirmed: Revenue (Wholesale) fell £1.5m (5.0%) from Q2 2026 to Q3 2026.
-              Revenue  Wholesale  Q2 2026  £30.0m  figures.csv E6
-              Revenue  Wholesale  Q3 2026  £28.5m  figures.csv F6
+              Revenue  Wholesale  Q2 2026  £30.0m  t.csv E6
+              Revenue  Wholesale  Q3 2026  £28.5m  t.csv F6
 
         3 sentences with claims: 2 unsupported, 0 unchecked, 1 confirmed.
 
@@ -1923,21 +1719,21 @@ test "one point and one day are singular" with scenarios {
     Churn fell 2 points.
     """
 
-  with_safety_figures(report, () => {
-    expect run_command(long_arguments) == CommandResult {
+  with_pack(packs.missed_then_beat_budget, report, () => {
+    expect run_command(arguments) == CommandResult {
       exit_code: 1,
       stdout: """
-        report.md:1: UNSUPPORTED
+        r.md:1: UNSUPPORTED
           Debtor days fell 2 days.
           - "fell 2 days" is unsupported: Debtor days (Group) fell 1 day (2.2%) from Q2 2026 to Q3 2026; in the sentence's terms, that's 1 day.
-              Debtor days  Group  Q2 2026  45 days  figures.csv E9
-              Debtor days  Group  Q3 2026  44 days  figures.csv F9
+              Debtor days  Group  Q2 2026  45 days  t.csv E9
+              Debtor days  Group  Q3 2026  44 days  t.csv F9
 
-        report.md:3: UNSUPPORTED
+        r.md:3: UNSUPPORTED
           Churn fell 2 points.
           - "fell 2 points" is unsupported: Churn (Group) fell 0.9 percentage points (16.4% in relative terms) from Q2 2026 to Q3 2026; in the sentence's terms, that's 1 point.
-              Churn  Group  Q2 2026  5.5%  figures.csv E7
-              Churn  Group  Q3 2026  4.6%  figures.csv F7
+              Churn  Group  Q2 2026  5.5%  t.csv E7
+              Churn  Group  Q3 2026  4.6%  t.csv F7
 
         2 sentences with claims: 2 unsupported, 0 unchecked, 0 confirmed.
 
