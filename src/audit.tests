@@ -1,7 +1,7 @@
 // Whole sentences, checked against the sample tables for Q3 2026.
 import ./samples
 import ./sheets
-import ./vocabulary
+import ./vocabulary { spellings_where }
 
 fn reviews(
   report: Str,
@@ -836,12 +836,6 @@ test "a size before a target is true only of the gap to it, whatever came before
   }
 
   expect misjudged(cases, gap_table(before, now, planned, basis)) == []
-}
-
-fn spellings_where(is_wanted: fn(vocabulary.Term) -> Bool) -> List<Text> {
-  vocabulary.entries
-    .filter(((_, term)) => is_wanted(term))
-    .flat_map(((spellings, _)) => spellings.split(',').map(spelling => "{spelling.trim()}"))
 }
 
 fn change_words() -> List<Text> {

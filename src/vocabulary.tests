@@ -1,7 +1,7 @@
 // What each word means, written out again from English. Other tests take their words from the
 // vocabulary, and so wouldn't notice one that was put in the wrong entry.
 
-fn spelled(is_wanted: fn(Term) -> Bool) -> List<Text> {
+pub fn spellings_where(is_wanted: fn(Term) -> Bool) -> List<Text> {
   entries
     .filter(((_, term)) => is_wanted(term))
     .flat_map(((spellings, _)) => spellings.split(',').map(spelling => "{spelling.trim()}"))
@@ -21,7 +21,7 @@ fn direction_of(term: Term) -> Direction? {
 }
 
 test "these words, and no others, mean higher or lower whatever the glossary says" {
-  expect spelled(term => direction_of(term) == :up) == list("""
+  expect spellings_where(term => direction_of(term) == :up) == list("""
     above, all time high, biggest, climbed, doubled, edged higher, edged up, exceeded, exceeding,
     expanded, fastest growing, fastest growth, grew, growing, grown, growth, high, higher,
     highest, increase, increased, increases, increasing, jump, jumped, largest, new all time high,
@@ -29,7 +29,7 @@ test "these words, and no others, mean higher or lower whatever the glossary say
     tripled, up, went up
     """)
 
-  expect spelled(term => direction_of(term) == :down) == list("""
+  expect spellings_where(term => direction_of(term) == :down) == list("""
     all time low, below, came down, contracted, decline, declined, declines, declining, decrease,
     decreased, decreases, decreasing, dipped, down, drop, dropped, drops, edged down, edged lower,
     fall, fallen, falling, falls, fell, halved, low, lower, lowest, new all time low,
@@ -39,26 +39,26 @@ test "these words, and no others, mean higher or lower whatever the glossary say
 }
 
 test "these words, and no others, follow the glossary" {
-  expect spelled(term => direction_of(term) == :better) == list("""
+  expect spellings_where(term => direction_of(term) == :better) == list("""
     ahead of, beat, beating, best, best performing, better, favorable to, favourable to, improved,
     improvement, improvements, improving, outperformed, strengthened, stronger, strongest, top,
     top performing
     """)
 
-  expect spelled(term => direction_of(term) == :worse) == list("""
+  expect spellings_where(term => direction_of(term) == :worse) == list("""
     adverse to, behind, deteriorated, deterioration, missed, missing, short of, underperformed,
     weakened, weaker, weakest, worse, worsened, worsening, worst, worst performing
     """)
 
-  expect spelled(term => term is :shortfall) == list("""
+  expect spellings_where(term => term is :shortfall) == list("""
     fallen behind, fallen short of, falling behind, falling short of, fell behind, fell short of
     """)
 
-  expect spelled(term => term is :compared(:met)) == list("meeting, met")
+  expect spellings_where(term => term is :compared(:met)) == list("meeting, met")
 }
 
 test "these words, and no others, need equal figures" {
-  expect spelled(term => term is :verb(:equal) | :adjective(:equal) | :compared(:equal))
+  expect spellings_where(term => term is :verb(:equal) | :adjective(:equal) | :compared(:equal))
     == list("equal to, flat, held steady, in line with, level with, matched, unchanged")
 }
 
@@ -75,5 +75,5 @@ test "each bound and each multiple has its own words" {
     (Term.multiple(:down, 50), "halved"),
   )
 
-  expect spelled(each => each == term) == list(words)
+  expect spellings_where(each => each == term) == list(words)
 }
