@@ -2,21 +2,17 @@
 import ./samples
 import ./sheets
 import ./vocabulary { spellings_where }
-
-fn reviews(
-  report: Str,
-  table: Str = samples.table_text,
-  measures: Glossary = samples.measures(),
-  setting: Setting = samples.setting(),
-) -> List<Review> {
-  audit(report, measures, samples.tables(table, measures), setting)
+import ./tests/helpers/checking {
+  asia_doubt, decided, divisions_judged, findings_of, last_claims, misjudged, retail_doubt, reviews,
+  shows, unnoticed, verdicts,
 }
-
-fn verdicts(report: Str, table: Str = samples.table_text) -> List<Verdict> {
-  reviews(report, table).map(review => review.verdict())
+import ./tests/helpers/tables {
+  Calendar, Figure, Places, Tenths, ago, all_histories, all_targets_table, decimal, gap_table,
+  gap_tables, grid_divisions, grid_figure, grid_measures, grid_table, history_table, percent_from,
 }
-
-fn shows(sentence: Str) -> Text { reviews(sentence)[0].claims[0].finding.shows }
+import ./tests/helpers/wordings {
+  change_words, changed_by_moving, sized_comparisons, true_sentences,
+}
 
 test "streaks that the figures bear out" {
   sentence = each(
@@ -63,32 +59,6 @@ test "a streak needs all its periods, and the one that shows where it began" {
   )
 
   expect verdicts(sentence) == [:unchecked]
-}
-
-// Few values, so that ties are common.
-type Figure = Int where 1 <= it <= 3
-
-// A table of one row, whose last figure is for Q3 2026.
-fn history_table(measure: Str, history: [Figure?]) -> Text {
-  last = samples.period("Q3 2026")
-  headings = List.filled_by(history.size, at => ",{last.back(history.size - 1 - at)}")
-  cells = history.map(figure => if figure is some(n) { ",{n}" } else { "," })
-  "measure{headings.join("")}\n{measure}{cells.join("")}"
-}
-
-// The figure from `back` quarters ago.
-fn ago(history: [Figure?], back: Int) -> Int? { try try history.get(history.size - 1 - back) }
-
-// Every history of up to `longest` quarters, with gaps.
-fn all_histories(longest: Int) -> List<List<Figure?>> {
-  var histories: List<List<Figure?>> = [[]], at = 0
-  choices: List<Figure?> = [none, 1, 2, 3]
-  while histories[at].size < longest {
-    for choice in choices { histories.push(histories[at] + [choice]) }
-    at += 1
-  }
-
-  histories
 }
 
 fn model_streak(history: [Figure?], count: Int) -> Verdict {
@@ -440,14 +410,6 @@ test "a claim that the checker has no test for is listed" {
   expect verdicts(sentence) == [:unchecked]
 }
 
-type Tenths = Int where 1 <= it <= 2000
-type Places = Int where 0 <= it <= 2
-
-fn decimal(digits: Int, places: Int) -> Text {
-  scale = 10.pow(places)
-  if places == 0 { "{digits}" } else { "{digits / scale}.{(digits % scale).zero_pad(places)}" }
-}
-
 test "only the rounded size is confirmed, in percent and in points" (
   before: Tenths,
   now: Tenths,
@@ -464,15 +426,6 @@ test "only the rounded size is confirmed, in percent and in points" (
     }
   }
 }
-
-const true_sentences: List<Text> = [
-  "Revenue rose 4.5% to a record £104.5m",
-  "In Q3 , Online sales were up 25% and costs fell",
-  "Revenue posted its third straight rise",
-  "Costs were £1m ahead of budget",
-  "Online was the fastest-growing division by revenue",
-  "Retail had the highest sales of any division",
-]
 
 test "a word that the checker doesn't know stops a confirmation, wherever it is" {
   for sentence in true_sentences {
@@ -529,15 +482,6 @@ test "no text stops the checker" (report: Text, row: Text) {
   _ = reviews(report, "{samples.table_text}\nProfit,Retail,actual,{row}") catch sheets.Mistake(_) {
     reviews(report)
   }
-}
-
-// Those of the sentences that aren't listed for their unclear measure.
-fn unnoticed(sentences: [Text]) -> List<Text> {
-  why = "the measure is unclear: it names none from the glossary"
-  listed = reviews(sentences.join("\n\n"))
-    .filter(review => review.claims.any(each => each.finding.shows == why))
-    .map(review => review.sentence.text)
-  sentences.filter(sentence => not listed.has(sentence))
 }
 
 const readme: [u8] = embed "../README.md"
@@ -780,36 +724,6 @@ test "a plain negative figure isn't a fall" {
   expect verdicts("In Q2 profit was {each("about", "nearly")} -£2m.") == [:unchecked]
 }
 
-// Tables for Revenue, where higher is better, and Churn, where lower is, with the same figures.
-fn gap_table(before: Tenths, now: Tenths, planned: Tenths, basis: Str = "budget") -> Text {
-  rows = ["Revenue", "Churn"].map(
-    name => "\n{name},actual,{decimal(before, 1)},{decimal(now, 1)}"
-      + "\n{name},{basis},,{decimal(planned, 1)}"
-  )
-  "measure,basis,Q2 2026,Q3 2026{rows.join("")}"
-}
-
-// Those of the sentences whose verdict isn't the one beside them.
-fn misjudged(cases: [(Text, Verdict)], table: Str) -> List<Text> {
-  found = verdicts(cases.map(((sentence, _)) => sentence).join("\n\n"), table)
-  expect found.size == cases.size
-  var wrong = List<Text>()
-  for at, (sentence, expected) in cases {
-    if found[at] != expected { wrong.push("{sentence} is {found[at]}") }
-  }
-
-  wrong
-}
-
-fn decided(is_true: Bool) -> Verdict {
-  if is_true { :confirmed } else { :unsupported }
-}
-
-// The distance from `base` to `now`, rounded to tenths of a percent.
-fn percent_from(base: Tenths, now: Tenths) -> Int {
-  (2000 * (now - base).abs() + base) / (2 * base)
-}
-
 test "a size before a target is true only of the gap to it, whatever came before" (
   before: Tenths,
   now: Tenths,
@@ -836,32 +750,6 @@ test "a size before a target is true only of the gap to it, whatever came before
   }
 
   expect misjudged(cases, gap_table(before, now, planned, basis)) == []
-}
-
-fn change_words() -> List<Text> {
-  spellings_where(term => term is :verb(:moved(_)) | :adjective(:moved(_)))
-}
-
-const sized_comparisons: List<Text> = [
-  "short of", "behind", "below", "under", "ahead of", "above", "over", "more than", "in excess of",
-  "favourable to", "favorable to", "adverse to", "higher than", "lower than", "better than",
-  "worse than", "up on", "down against",
-]
-
-// Revenue rose or fell, to above or below its budget. The gap is always £2m, which is 4%.
-fn gap_tables() -> List<Text> {
-  [(400, 520), (600, 520), (400, 480), (600, 480)].map(
-    ((before, now)) => gap_table(before, now, 500)
-  )
-}
-
-// `form` has # for the size, and @ where it goes once it's moved.
-fn changed_by_moving(forms: [Text], size: Str, table: Str) -> List<Text> {
-  moved = forms.map(form => form.replace(" by #", "").replace(" #", "").replace("@", " by {size}"))
-  expected = verdicts(moved.join("\n\n"), table)
-  cases =
-    List.filled_by(forms.size, at => (forms[at].replace("#", size).replace("@", ""), expected[at]))
-  misjudged(cases, table)
 }
 
 test "moving a gap to the end keeps the verdict, after every word for a change" {
@@ -1110,16 +998,6 @@ table Named | word: Str {
 
 type Step = gives(Named, figures.Basis) | changes(Named)
 
-// In each measure the figure rose from 50 to 55, and each kind of target was 52.
-fn all_targets_table() -> Text {
-  rows = ["Revenue", "Churn"].flat_map(
-    name => figures.Basis.all.map(
-      basis => "\n{name},{basis.name},50,{if basis is :actual { 55 } else { 52 }}"
-    )
-  )
-  "measure,basis,Q2 2026,Q3 2026{rows.join("")}"
-}
-
 test "a sized change is open to doubt just after its own measure's target" (steps: List<Step>) {
   var clauses = List<Text>(), expected = List<Finding?>(), last = Map<Bool, Text>()
   for step in steps {
@@ -1312,36 +1190,6 @@ test "a gap that other words part from its target isn't confirmed from the perio
   between = each("in Q3", "for the Group", "in the quarter")
   expect verdicts("Revenue {change} {between} {ending}.", table) == [:unchecked]
   expect verdicts("Revenue {change} {between}, on budget.", table) == [:confirmed]
-}
-
-const grid_divisions: List<Text> = ["Group", "Retail", "Online"]
-const grid_measures: List<Text> = ["Revenue", "Costs"]
-
-// Each cell has its own number, so one that's shown can be told from all the rest.
-fn grid_figure(measure: Int, division: Int, basis: figures.Basis, column: Int) -> Int {
-  10_000 * (measure + 1) + 1000 * division + 100 * Int(basis) + column
-}
-
-// The headings are oldest first, but the table has them the other way round.
-fn grid_table(headings: [Text]) -> Text {
-  var text = "basis,{headings.reversed().join(",")},division,measure"
-  for m, measure in grid_measures {
-    for d, division in grid_divisions {
-      for basis in figures.Basis.all {
-        cells = List.filled_by(headings.size, column => "{grid_figure(m, d, basis, column)}")
-        text += "\n{basis.name},{cells.reversed().join(",")},{division},{measure}"
-      }
-    }
-  }
-
-  text
-}
-
-table Calendar | per_year: Int | previous: Str  | headings: Str {
-  quarters     | 4             | "last quarter" | "Q1 2025,Q2 2025,Q3 2025,Q4 2025,Q1 2026,Q2 2026"
-  halves       | 2             | "prior period" | "H2 2024,H1 2025,H2 2025,H1 2026"
-  years        | 1             | "last year"    | "FY23,FY24,FY25,FY26"
-  months       | 12            | "last month"   | "Dec 2024,Jan 2025,Feb 2025,Mar 2025,Apr 2025,May 2025,Jun 2025,Jul 2025,Aug 2025,Sep 2025,Oct 2025,Nov 2025,Dec 2025,Jan 2026"
 }
 
 // D, P, M and C stand for the division, the period, the measure and the comparison.
@@ -1924,20 +1772,6 @@ test "a numbered line's division never reaches past its section or its list" {
   expect verdicts("{report}\n\nSales rose 4.5%.").last() == :confirmed
 }
 
-// The division whose cells each sentence is judged on, or else why it's unchecked.
-fn divisions_judged(report: Str) -> List<Text> {
-  reviews(report).map(review => {
-    finding = review.claims[0].finding
-    if finding.verdict is :unchecked {
-      "{finding.shows.cut_text(". For reference").0}"
-    } else {
-      finding.cells[0].series.division
-    }
-  })
-}
-
-const asia_doubt = "it names no division, and \"Asia\" may be one that the tables lack"
-
 table Line   | text: Str {
   retail     | "Retail"
   online     | "Online"
@@ -2001,8 +1835,6 @@ test "adding a plain subheading never gets a sentence judged on another division
     expect judged == without[at] or judged.starts_with("it ")
   }
 }
-
-const retail_doubt = "it could be about Group or Retail"
 
 test "the doubt about a division reaches as far as its section would have" {
   (report, expected) = each(
@@ -2264,12 +2096,6 @@ test "FY in the title, or above a quarter, leaves no doubt" {
   expect verdicts("## FY26\n\nRevenue rose 4.5% in Q3.") == [:confirmed]
 }
 
-// Each claim's words and verdict, in the report's last sentence.
-fn last_claims(report: Str, table: Str = samples.table_text) -> Text {
-  review = reviews(report, table).last() else return ""
-  review.claims.map(each => "{each.words}: {each.finding.verdict}").join("; ")
-}
-
 test "a number after \"there were\" is a plain figure" {
   form = each(
     "There were # debtor days.",
@@ -2308,10 +2134,6 @@ test "\"broadly\" leaves only its own claim unchecked" {
 test "\"broadly\" before any other word leaves its whole clause unchecked" {
   expect last_claims("Revenue of £104.5m was broadly ahead of budget.")
     == "of £104.5m: unchecked; ahead of budget: unchecked"
-}
-
-fn findings_of(report: Str, table: Str = samples.table_text) -> List<Finding> {
-  reviews(report, table).flat_map(review => review.claims.map(each => each.finding))
 }
 
 test "an amount before a target is read as one after it" {

@@ -1,11 +1,11 @@
 // These tests run the real main on a simulated machine.
 import server/scenarios { CommandResult, run_command, start_command, write_file }
-import ./tests/packs { Pack }
+import ./tests/helpers/packs { Pack }
 
-const arguments = "r.md -g g.csv -t t.csv -p 'Q3 2026'"
+pub const arguments = "r.md -g g.csv -t t.csv -p 'Q3 2026'"
 
 // Puts a report and a pack's files where `arguments` looks for them.
-fn with_pack(pack: Pack, report: Str, scene: fn()) {
+pub fn with_pack(pack: Pack, report: Str, scene: fn()) {
   scenarios.run(main, autostart: false, () => {
     write_file("g.csv", pack.glossary)
     write_file("t.csv", pack.table)
@@ -14,9 +14,13 @@ fn with_pack(pack: Pack, report: Str, scene: fn()) {
   })
 }
 
-fn with_report(report: Str, scene: fn()) { with_pack(packs.sample, report, scene) }
+pub fn with_report(report: Str, scene: fn()) { with_pack(packs.sample, report, scene) }
 
-fn paragraphs(sentences: [Text]) -> Text { sentences.join("\n\n") }
+pub fn paragraphs(sentences: [Text]) -> Text { sentences.join("\n\n") }
+
+pub fn refusal(message: Str) -> CommandResult {
+  CommandResult { exit_code: 2, stderr: "claimcheck: {message}\n" }
+}
 
 test "an unsupported sentence comes first, beside its cells" with scenarios {
   with_report("Margin rose. Costs fell.\n\nRetail sales rose 3% to £51m.", () => {
@@ -96,10 +100,6 @@ test "escape codes in a report don't reach the terminal" with scenarios {
   })
 }
 
-fn refusal(message: Str) -> CommandResult {
-  CommandResult { exit_code: 2, stderr: "claimcheck: {message}\n" }
-}
-
 test "bad input stops the run, and is located" with scenarios {
   with_report("Costs fell.", () => {
     write_file("u.csv", "measure,Q3 2026\nCapex,1\n")
@@ -122,7 +122,9 @@ test "a reader that goes away ends the tool with 141" with scenarios {
 }
 
 const example_report: [u8] = embed "../example/report.md"
+
 const example_glossary: [u8] = embed "../example/glossary.csv"
+
 const example_figures: [u8] = embed "../example/figures.csv"
 
 test "the README's example" with scenarios {
