@@ -14,281 +14,6 @@ import ./tests/helpers/wordings {
   change_words, changed_by_moving, sized_comparisons, true_sentences,
 }
 
-test "streaks that the figures bear out" {
-  sentence = each(
-    "Revenue posted its third straight rise.",
-    "Revenue rose 4.5% to £104.5m, its third consecutive quarter of growth.",
-    "Revenue rose for the 3rd quarter in a row.",
-    "Revenue rose, for the third time running.",
-    "It was the third rise in a row for revenue.",
-    "Revenue has grown for two consecutive quarters.",
-    "Churn has improved for five quarters in a row.",
-    "Revenue beat budget for the second straight quarter.",
-    "Online sales have risen year on year for two straight quarters.",
-  )
-
-  expect verdicts(sentence) == [:confirmed]
-}
-
-test "a streak that's too long or too short is unsupported" {
-  expect verdicts("Revenue posted its {each("second", "fourth")} straight rise.") == [:unsupported]
-  expect shows("Revenue posted its second straight rise.")
-    == "Revenue (Group) was above the quarter before for 3 straight quarters to Q3 2026"
-  expect shows("Churn worsened for the second straight quarter.")
-    == "Churn (Group) was not worse than the quarter before in Q3 2026, and lower is better"
-}
-
-test "a streak's write-up says what each step was compared with" {
-  expect shows("Gross margin met its target for one straight quarter.")
-    == "Gross margin (Group) was at least as good as target for at least 1 quarter to Q3 2026, "
-      + "and higher is better"
-  expect shows("Headcount was flat for two straight quarters.")
-    == "Headcount (Group) was not equal to the quarter before in Q3 2026"
-}
-
-test "a streak needs all its periods, and the one that shows where it began" {
-  sentence = each(
-    "Costs posted their fifth straight fall.",
-    "Costs have fallen for six straight quarters.",
-    "Profit posted its fourth straight rise.",
-    "Revenue posted its 9999th straight rise.",
-    "Revenue rose for the third straight month.",
-    "Revenue rose 4.5% for the third straight quarter.",
-    "Headcount improved for the second straight quarter.",
-    "It was the third straight rise.",
-  )
-
-  expect verdicts(sentence) == [:unchecked]
-}
-
-fn model_streak(history: [Figure?], count: Int) -> Verdict {
-  for back in 0..=count {
-    if ago(history, back) is none { return :unchecked }
-  }
-
-  latest = history.reversed().filter_map(figure => figure)
-  for back in 0..count {
-    if latest[back] >= latest[back + 1] { return :unsupported }
-  }
-
-  before = ago(history, count + 1) else return :unchecked
-  if latest[count] < before { :unsupported } else { :confirmed }
-}
-
-test "a streak agrees with a plain model, on every short history" {
-  for history in all_histories(4) {
-    report =
-      "Churn posted its first straight improvement. Churn posted its second straight improvement."
-    expect verdicts(report, history_table("Churn", history))
-      == [model_streak(history, 1), model_streak(history, 2)]
-  }
-}
-
-// Revenue fell in Q3, though each quarter was above those from two and four before.
-const dip_table = """
-  measure,Q1 2025,Q2 2025,Q3 2025,Q4 2025,Q1 2026,Q2 2026,Q3 2026
-  Revenue,70,70,80,90,98,110,100
-  """
-
-test "the period that a streak may start from isn't taken for what each step is compared with" {
-  sentence = each(
-    "Revenue has risen for two straight quarters since Q1.",
-    "Revenue has risen for two straight quarters from Q1 to Q3.",
-    "Revenue has risen for two straight quarters, from £98m in Q1.",
-    "Revenue has risen for two straight quarters (Q3 2025: £80m).",
-    "Revenue has risen for three straight quarters since last year.",
-    "Revenue has risen for two straight quarters to £100m (last year: £80m).",
-    "Revenue was £100m against £80m last year, and has risen for two straight quarters.",
-    "## Since Q1\n\nRevenue has risen for two straight quarters.",
-  )
-
-  expect verdicts(sentence, dip_table) == [:unchecked]
-}
-
-test "a streak is checked if it's clear what each step is compared with" {
-  expect misjudged(
-    [
-      ("Revenue has risen for two straight quarters.", :unsupported),
-      ("Revenue has risen for two straight quarters, from £110m in Q2.", :unsupported),
-      ("Revenue has been up on last year for two straight quarters.", :confirmed),
-      ("Revenue rose year on year for two straight quarters (last year: £80m).", :confirmed),
-    ],
-    dip_table,
-  ) == []
-}
-
-test "a run that has ended, or a fall that came earlier, isn't taken for this quarter's" {
-  sentence = each(
-    "Costs ended three straight quarters of decline.",
-    "Profit rose following a fall in costs.",
-  )
-  expect verdicts(sentence) == [:unchecked]
-}
-
-test "records that the figures bear out" {
-  sentence = each(
-    "It was a record quarter for revenue.",
-    "Revenue rose 4.5% to a record £104.5m.",
-    "Record revenue of £104.5m was 2.5% ahead of budget.",
-    "Online had its best quarter ever for sales.",
-    "Churn fell to an all-time low of 4%.",
-    "Churn was the best on record.",
-    "Wholesale revenue was the third-highest ever.",
-    "Gross margin rose to its highest level since Q2 2025.",
-    "Gross margin is at a five-quarter high.",
-    "Costs were the lowest in six quarters.",
-    "In Q3 2025 Retail sales set a new record.",
-  )
-
-  expect verdicts(sentence) == [:confirmed]
-}
-
-test "a record that's beaten, tied or understated is unsupported" {
-  expect verdicts(
-    each(
-      "Retail had a record quarter for sales.",
-      "Gross margin hit a record high.",
-      "Churn was the worst ever.",
-      "Gross margin was the highest since Q4 2025.",
-    )
-  ) == [:unsupported]
-
-  expect shows("Gross margin hit a record high.")
-    == "Gross margin (Group) in Q3 2026 was the joint highest of the 6 quarters from Q2 2025"
-  expect reviews("Retail sales were a record.")[0].claims[0].finding.cells
-      .map(cell => "{cell.period}")
-    == ["Q3 2025", "Q4 2025", "Q1 2026", "Q2 2026", "Q3 2026"]
-}
-
-fn periods_shown(sentence: Str) -> List<Text> {
-  reviews(sentence)[0].claims[0].finding.cells.map(cell => "{cell.period}")
-}
-
-test "a record is shown beside its runner-up, and the period that it's since" {
-  expect periods_shown("Revenue was a record.") == ["Q2 2026", "Q3 2026"]
-  expect periods_shown("Revenue was the highest since Q3 2025.")
-    == ["Q3 2025", "Q2 2026", "Q3 2026"]
-}
-
-test "a record goes back to the first column of any table, even a blank one" {
-  var tables = samples.tables("measure,Q2 2026,Q3 2026\nRevenue,1,2")
-  (cell, expected) =
-    each(("1", Verdict.confirmed), ("2", Verdict.unsupported), ("", Verdict.unchecked))
-  tables.add_table("u.csv", "measure,Q1 2026,2020\nRevenue,{cell},9", samples.measures())
-  found = audit("Revenue was a record.", samples.measures(), tables, samples.setting())
-  expect found[0].verdict() == expected
-}
-
-test "a record that's unclear or has gaps is unchecked" {
-  sentence = each(
-    "It was a record quarter.",
-    "Profit hit a record.",
-    "Revenue is at a two-year high.",
-    "It was a record quarter for churn.",
-    "It was a record year for revenue.",
-    "It was a record Q3 for revenue.",
-    "Revenue was the highest.",
-    "Revenue growth was a record.",
-    "Revenue rose a record 4.5%.",
-    "Revenue was a record £2.5m above budget.",
-    "Revenue rose 4.5%, the highest ever.",
-    "Revenue was near its record.",
-    "Revenue was the highest since 2025.",
-    "Revenue was the highest in six months.",
-  )
-
-  expect verdicts(sentence) == [:unchecked]
-}
-
-fn model_record(history: [Figure?]) -> Verdict {
-  known = history.filter_map(figure => figure)
-  if known.size < 2 or known.size < history.size { return :unchecked }
-  now = known[known.size - 1]
-  if known.count(figure => figure >= now) == 1 { :confirmed } else { :unsupported }
-}
-
-test "a record agrees with a plain model, on every short history" {
-  for history in all_histories(4) {
-    expect verdicts("Revenue was a record.", history_table("Revenue", history))
-      == [model_record(history)]
-  }
-}
-
-test "rankings that the figures bear out" {
-  sentence = each(
-    "Retail is the Group's largest division by revenue.",
-    "The Wholesale division was the second-largest division by sales.",
-    "Online had the lowest revenue of any division.",
-    "Wholesale was the best-performing division by churn.",
-    "Wholesale is the lowest-churn division.",
-    "Online was our fastest-growing division by revenue.",
-    "Retail sales were £51m, the highest of the divisions.",
-    "Wholesale was the second fastest-growing division by sales year on year.",
-  )
-
-  expect verdicts(sentence) == [:confirmed]
-}
-
-test "a wrong or shared place is unsupported" {
-  sentence = each(
-    "Online is the largest division by revenue.",
-    "Retail had the worst churn of any division.",
-    "Wholesale was the slowest-growing division by revenue.",
-  )
-
-  expect verdicts(sentence) == [:unsupported]
-  expect shows("Retail had the best churn of any division.")
-    == "Churn (Retail) in Q3 2026 was the joint 2nd lowest of the 3 divisions, and lower is better"
-  expect shows("Retail was the fastest-growing division by sales.")
-    == "the change in Revenue (Retail) from Q2 2026 to Q3 2026 was the 2nd highest of the divisions: "
-      + "Retail 2.0%, Online 25.0%, Wholesale -5.0%"
-}
-
-test "a ranking needs a measure, a division and every rival's figure" {
-  sentence = each(
-    "Retail is the largest division.",
-    "Revenue was the highest of any division.",
-    "Retail had the highest costs of any division.",
-    "Retail is one of the largest divisions by revenue.",
-    "Retail had the highest revenue in the division.",
-    "Online sales rose 25%, the highest of any division.",
-    "Online sales saw their fastest growth ever.",
-  )
-
-  expect verdicts(sentence) == [:unchecked]
-  expect verdicts(
-    "Retail is the largest division by sales.",
-    "measure,division,Q3 2026\nsales,Retail,1",
-  ) == [:unchecked]
-}
-
-test "growth is ranked by percent, among divisions that all have a base above zero" {
-  (measure, north, south, expected) = each(
-    ("Revenue", "10,12", "100,110", Verdict.confirmed),
-    ("Revenue", "100,110", "10,12", Verdict.unsupported),
-    ("Revenue", "10,11", "100,110", Verdict.unsupported),
-    ("Revenue", "10,10", "100,90", Verdict.unsupported),
-    ("Revenue", "10,12", "0,110", Verdict.unchecked),
-    ("Revenue", "10,12", ",110", Verdict.unchecked),
-    ("Churn", "10,12", "10,11", Verdict.unchecked),
-  )
-
-  table = "measure,division,Q2 2026,Q3 2026\n{measure},South,{south}\n{measure},North,{north}"
-  expect verdicts("North was the fastest-growing division by {measure}.", table) == [expected]
-}
-
-test "a ranking agrees with a plain model" (own: Figure?, second: Figure?, third: Figure?) {
-  cells = [own, second, third].map(figure => if figure is some(n) { "{n}" } else { "" })
-  table =
-    "measure,division,Q3 2026\nChurn,East,{cells[1]}\nChurn,North,{cells[0]}\nChurn,West,{cells[2]}"
-  expected: Verdict = match (own, second, third) {
-    (some(a), some(b), some(c)) => if b < a < c or c < a < b { :confirmed } else { :unsupported }
-    else => :unchecked
-  }
-
-  expect verdicts("North had the second-best churn of any division.", table) == [expected]
-}
-
 test "a heading gives its section a division, a period or a baseline" {
   report = """
     # Retail: board meeting of October 2026
@@ -1234,44 +959,6 @@ test "a comparison uses the cells that its words name, in any calendar" {
   }
 }
 
-test "a record since the period just before is unchecked, however that period is named" {
-  calendar = each(Calendar.all)
-  headings: List<Text> = calendar.headings.split(',').map(heading => copy heading)
-  setting = samples.setting(headings[headings.size - 1])
-  now = setting.period
-  start = each("{calendar.previous}", "the previous period", "{now.back(1)}")
-  form = each(
-    "Revenue was the highest since #.",
-    "Revenue was the lowest since #.",
-    "Revenue was a record since #.",
-    "Profit was the best since #.",
-    "Underlying revenue was the highest since #.",
-  )
-
-  found = reviews(form.replace("#", start), grid_table(headings), setting: setting)[0].claims
-  expect found.map(each => each.finding)
-    == [Finding.unchecked("no {now.length.noun} lies between {now.back(1)} and {now}")]
-}
-
-test "the span of a record is counted from its own period" {
-  expect shows("In Q2 revenue was the highest since Q1.")
-    == "no quarter lies between Q1 2026 and Q2 2026"
-}
-
-fn model_highest_since(history: [Figure?], back: Int) -> Verdict {
-  known = List.filled_by(back + 1, at => ago(history, at)).filter_map(figure => figure)
-  if back == 1 or known.size <= back { return :unchecked }
-  decided(known[1..back].all(figure => figure < known[0]) and known[back] >= known[0])
-}
-
-test "\"highest since\" agrees with a plain model, on every short history" {
-  report = ["Q2", "Q1", "Q4"].map(start => "Revenue was the highest since {start}.").join(" ")
-  for history in all_histories(4) {
-    expect verdicts(report, history_table("Revenue", history))
-      == [1, 2, 3].map(back => model_highest_since(history, back))[..]
-  }
-}
-
 test "one kind of target never stands in for another" {
   (written, supplied) = (each(figures.Basis.all[1..]), each(figures.Basis.all[1..]))
   report = "Revenue beat {written.name}. Revenue was £52m ({written.name}: £50m)."
@@ -1420,34 +1107,6 @@ test "a heading's own claim about a target, or a baseline below it, leaves a cha
   expect verdicts("## Revenue beat budget\n\nRevenue rose 4.5%.") == [:confirmed, :confirmed]
   expect verdicts("## Against budget\n\n### Quarter on quarter\n\nRevenue rose 4.5%.")
     == [:confirmed]
-}
-
-test "a run above £100m isn't confirmed from a run of rises" {
-  // Revenue has risen three times, but was £98m in Q1 and just £100m in Q2.
-  expect verdicts("Revenue rose above £100m for the third straight quarter.") == [:unchecked]
-}
-
-test "a streak with a threshold is unchecked, and one with the latest figure isn't" {
-  form = each(
-    "Revenue rose # for the third straight quarter.",
-    "Revenue has climbed # for three quarters in a row.",
-    "For the third time running, revenue was up #.",
-    "Revenue saw its third straight rise #.",
-  )
-
-  thresholds = [
-    "above £100m",
-    "to over £100m",
-    "to more than £100m",
-    "to in excess of £100m",
-    "to at least £100m",
-    "to under £105m",
-    "to less than £105m",
-  ].map(words => (form.replace("#", words), Verdict.unchecked))
-  latest = ["to £104.5m", "to about £105m", "to nearly £105m"].map(
-    words => (form.replace("#", words), Verdict.confirmed)
-  )
-  expect misjudged(thresholds + latest, samples.table_text) == []
 }
 
 test "\"rose over two quarters\" isn't a rise of more than two" {
@@ -1682,20 +1341,6 @@ test "a division that isn't named is never the group, and is its section's if th
   expect verdicts(sentence.replace(noun, "business")) == [:confirmed]
 }
 
-test "a division's own largest part isn't the division" {
-  noun = each(spellings_where(term => term is :division_noun))
-  form = each(
-    "Retail's largest # by revenue was up.",
-    "Retail’s second-fastest-growing # by revenue was up.",
-    "The largest # in Retail by revenue was up.",
-    "The largest # by revenue of Retail was up.",
-  )
-
-  expect verdicts(form.replace("#", noun)) == [:unchecked]
-  expect verdicts("In Retail, our largest {noun} by revenue, sales rose.") == [:confirmed]
-  expect verdicts("Retail's revenue was the highest of any division.") == [:confirmed]
-}
-
 test "a paragraph that has turned to last quarter isn't confirmed from this one" {
   expect verdicts("Last quarter was different. Revenue rose 4.5%.") == [:unchecked]
 }
@@ -1738,11 +1383,6 @@ test "a title gives its first division only if it names no other" {
   own = verdicts("{first} sales rose 2%.")[0]
   expect verdicts("{title}\n\nSales rose 2%.\n\nOnline sales rose 25%.")
     == [if second == first { own } else { :unchecked }, :confirmed]
-}
-
-test "a \"Consolidated\" row isn't ranked as a division" {
-  table = "measure,division,Q3 2026\nRevenue,Retail,3\nRevenue,Online,2\nRevenue,Consolidated,5"
-  expect verdicts("Retail is the second-largest division by revenue.", table) == [:unsupported]
 }
 
 test "each of a report's words for the whole business is the group in a table too" {

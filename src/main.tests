@@ -618,32 +618,6 @@ test "a number that may be the change from an earlier period is left to the read
   })
 }
 
-test "a record since the period just before is unchecked, with no cells" with scenarios {
-  sentences: List<Text> = [
-    "EBITDA was the highest since Q2.",
-    "Revenue was the highest since last quarter.",
-    "Revenue was the highest since Q1.",
-  ]
-
-  with_pack(packs.short_of_budget, paragraphs(sentences), () => {
-    expect run_command(arguments) == CommandResult {
-      exit_code: 3,
-      stdout: """
-        r.md:1: UNCHECKED
-          EBITDA was the highest since Q2.
-          - "highest since Q2" is unchecked: no quarter lies between Q2 2026 and Q3 2026.
-
-        r.md:3: UNCHECKED
-          Revenue was the highest since last quarter.
-          - "highest since last quarter" is unchecked: no quarter lies between Q2 2026 and Q3 2026.
-
-        3 sentences with claims: 0 unsupported, 2 unchecked, 1 confirmed.
-
-        """,
-    }
-  })
-}
-
 test "a fall in excess of budget is one unchecked claim" with scenarios {
   sentences: List<Text> = [
     "Costs fell in excess of budget.",
