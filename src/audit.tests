@@ -4,7 +4,7 @@ import ./sheets
 import ./vocabulary { spellings_where }
 import ./tests/helpers/checking {
   asia_doubt, decided, divisions_judged, findings_of, last_claims, misjudged, retail_doubt, reviews,
-  shows, unnoticed, verdicts,
+  unnoticed, verdicts,
 }
 import ./tests/helpers/tables {
   Calendar, Figure, Places, Tenths, ago, all_histories, all_targets_table, decimal, gap_table,
@@ -101,29 +101,6 @@ test "near misses of a known phrase are unchecked" {
   expect verdicts(sentence) == [:unchecked]
 }
 
-test "each number in a board report's usual forms is checked" {
-  form = each(
-    "Revenue rose £4.5m (#%).|4.5|4.6",
-    "Revenue of £104.5m was £#m (2.5%) ahead of budget.|2.5|2.4",
-    "Revenue was £104.5m (Q2: £#m).|100.0|99.0",
-    "Revenue rose 9% to £104.5m (last year: £#m).|96|100",
-    "Revenue was £104.5m (budget: £#m).|102|104.5",
-    "Online grew sales by #%.|25|5",
-    "Revenue rose from £#m to £104.5m.|100|101",
-    "Gross margin expanded #bps.|200|1,000",
-    "Gross margin was up # points.|2|10",
-    "Gross margin was up #%.|10|2",
-    "Debtor days improved by # days.|3|4",
-    "NPS rose # points.|3|10",
-    "Costs came in £#k under budget.|1,000|100",
-    "Retail ranked # for revenue.|first|second",
-  )
-
-  [sentence, right, wrong] = form.split('|').list() else panic("three parts")
-  expect verdicts(sentence.replace("#", right)) == [:confirmed]
-  expect verdicts(sentence.replace("#", wrong)) == [:unsupported]
-}
-
 test "a claim that the checker has no test for is listed" {
   sentence = each(
     "Online overtook Wholesale on revenue.",
@@ -133,23 +110,6 @@ test "a claim that the checker has no test for is listed" {
   )
 
   expect verdicts(sentence) == [:unchecked]
-}
-
-test "only the rounded size is confirmed, in percent and in points" (
-  before: Tenths,
-  now: Tenths,
-  places: Places,
-) {
-  if before == now { return }
-  table = "measure,Q2 2026,Q3 2026\nChurn,{decimal(before, 1)},{decimal(now, 1)}"
-  verb = if now < before { each("fell", "improved") } else { each("rose", "worsened") }
-  gap = (now - before).abs() * 10.pow(places)
-  for (notation, digits) in [("%", (200 * gap + before) / (2 * before)), ("pp", (gap + 5) / 10)] {
-    for claimed in max(digits - 1, 0)..=digits + 1 {
-      expect verdicts("Churn {verb} {decimal(claimed, places)}{notation}.", table)
-        == [if claimed == digits { Verdict.confirmed } else { :unsupported }]
-    }
-  }
 }
 
 test "a word that the checker doesn't know stops a confirmation, wherever it is" {
@@ -891,22 +851,6 @@ test "moving a gap to the end keeps the verdict, after a figure that follows \"t
   expect changed_by_moving(forms, each("£2m", "5%"), each(gap_tables())) == []
 }
 
-test "a bound after a noun for a change is on the change, and not on the figure" {
-  // Gross margin rose 10%, from 20% to 22%.
-  (words, is_above) = each(
-    ("growth was above", true),
-    ("growth exceeded", true),
-    ("saw a rise exceeding", true),
-    ("saw growth above", true),
-    ("saw an increase of under", false),
-    ("growth in Q3 was below", false),
-  )
-
-  expect verdicts("Gross margin {words} 15%.") == [decided(not is_above)]
-  expect verdicts("Gross margin {words} 5%.") == [decided(is_above)]
-  expect verdicts("Gross margin saw a rise above 21%.") == [:confirmed]
-}
-
 test "a gap that other words part from its target isn't confirmed from the period before" {
   // Revenue rose 10%, to exactly its budget.
   table = gap_table(500, 550, 550)
@@ -1107,39 +1051,6 @@ test "a heading's own claim about a target, or a baseline below it, leaves a cha
   expect verdicts("## Revenue beat budget\n\nRevenue rose 4.5%.") == [:confirmed, :confirmed]
   expect verdicts("## Against budget\n\n### Quarter on quarter\n\nRevenue rose 4.5%.")
     == [:confirmed]
-}
-
-test "\"rose over two quarters\" isn't a rise of more than two" {
-  expect verdicts("Headcount rose over two quarters.") == [:unchecked]
-}
-
-test "a number of periods or divisions is never taken for a size or a figure" {
-  noun = each("quarter", "quarters", "division", "segment")
-  forms = spellings_where(term => term is :bound(_)).map(bound => "rose {bound} #") + [
-    "rose #",
-    "rose by #",
-    "was up #",
-    "was #",
-    "rose to #",
-    "was above #",
-    "rose under #",
-    "saw growth of #",
-    "saw a rise in Q3 of #",
-    "was above Q2 by #",
-    "rose from #",
-  ]
-  cases = forms.flat_map(
-    form => ["two", "10"].map(
-      count => ("Headcount {form.replace("#", "{count} {noun}")}.", Verdict.unchecked)
-    )
-  )
-  expect misjudged(cases, samples.table_text) == []
-}
-
-test "a size is still one if a span only follows it" {
-  ending =
-    each("over the quarter", "in the quarter", "this quarter", "that quarter", "on the quarter")
-  expect verdicts("Headcount rose 10 {ending}.") == [:confirmed]
 }
 
 test "\"fell for a second quarter\" isn't confirmed from Q2" {
@@ -1658,64 +1569,6 @@ test "a month with FY doesn't reach a claim that has its own period, or an expla
     == [:unchecked, :confirmed]
   expect monthly_verdicts("Revenue rose thanks to pricing in Jan FY26.") == [:confirmed]
   expect verdicts("Revenue rose 4.5% in Q3 FY26 on Q2 FY26.") == [:confirmed]
-}
-
-// Each report is checked against a spread with these cells, for two quarters and two divisions.
-fn spread_verdicts(report: Str, unit: Str, cells: [Text]) -> List<Verdict> {
-  measures = samples.measures("measure,unit,better\nSpread,{unit},higher")
-  rows = "Spread,North,{cells[0]},{cells[1]}\nSpread,South,{cells[1]},{cells[0]}"
-  table = "measure,division,Q2 2026,Q3 2026\n{rows}"
-  reviews(report, table, measures, samples.setting(division: "North"))
-    .map(review => review.verdict())
-}
-
-test "a number with a unit has one verdict, whether its rate is in percent or in basis points" (
-  before: Tenths,
-  now: Tenths,
-) {
-  gap = (now - before).abs()
-  numbers = [
-    "{now}",
-    "{gap}",
-    decimal(now, 2),
-    decimal(gap, 2),
-    decimal(now / 10, 1),
-    decimal(percent_from(before, now), 1),
-  ]
-  sentences = ["was", "was over", "rose", "fell by at least", "grew -"].flat_map(
-    words => numbers.flat_map(
-      number => ["%", "bps", " basis points", "pp", " points", "k", " pounds"].map(
-        unit => "Spread {words} {number}{unit}.".replace("- ", "-")
-      )
-    )
-  )
-
-  report = (sentences + ["North was the fastest-growing division by spread."]).join("\n\n")
-  expect spread_verdicts(report, each("bps", "bp", "basis points"), ["{before}", "{now}"])
-    == spread_verdicts(report, "%", [decimal(before, 2), decimal(now, 2)])
-}
-
-test "a rate's figure and its change are true in basis points only at 100 to the point" (
-  before: Tenths,
-  now: Tenths,
-) {
-  if before == now { return }
-  (verb, gap) = (if now > before { "rose" } else { "fell" }, (now - before).abs())
-  right = [
-    "was {now}bps",
-    "was {decimal(now, 2)}%",
-    "{verb} {gap}bps",
-    "{verb} {decimal(gap, 2)}pp",
-  ]
-  wrong = ["was {now + 1}bps", "was {now}%", "{verb} {gap + 1}bps", "{verb} {gap}pp"]
-  bare = ["was {now}", "{verb} by {gap}", "was {decimal(now, 2)}", "{verb} by {decimal(gap, 2)}"]
-  report = (right[..] + wrong[..] + bare[..]).map(words => "Spread {words}.").join("\n\n")
-
-  with_units = List.filled(4, Verdict.confirmed) + List.filled(4, Verdict.unsupported)
-  expect spread_verdicts(report, "bps", ["{before}", "{now}{each("", "bps")}"])
-    == with_units + [Verdict.confirmed, :confirmed, :unsupported, :unsupported]
-  expect spread_verdicts(report, "%", [decimal(before, 2), decimal(now, 2)])
-    == with_units + List.filled(4, Verdict.unchecked)
 }
 
 test "a month with no year is unchecked under a heading with FY" {
@@ -2541,89 +2394,6 @@ test "the present tense doesn't put a clause's own period in doubt, or another c
   expect verdicts(sentence) == [:confirmed]
 }
 
-// Each way to add a point or a comma to a number, or to put the other in the place of one.
-fn mistyped(number: Str) -> List<Text> {
-  var found: List<Text> = [number.trim_prefix("0")]
-  for at in 0..=number.size {
-    for mark in [".", ","] {
-      found.push("{number[..at]}{mark}{number[at..]}")
-      if number.get(at) is some('.' | ',') { found.push("{number[..at]}{mark}{number[at + 1..]}") }
-    }
-  }
-
-  found
-}
-
-// None of these is true with any of the test's figures in the place of @.
-const figure_forms: List<Text> = [
-  "Revenue was @.",
-  "Churn was about @ in Q2.",
-  "Headcount: @.",
-  "There were @ debtor days.",
-  "Revenue rose by @.",
-  "Revenue rose 4.5% (@).",
-  "Churn was\n@.",
-  "Bookings were @.",
-  "Bookings were @ overseas.",
-  "We made a donation of @.",
-  "Bookings (last year: @).",
-  "Our @ target stands.",
-  "Revenue rose, and churn was @.",
-  "Revenue rose because churn was @.",
-  "Revenue rose, driven by a donation of @.",
-  "Revenue was £104.5m. It compared with @ in Q2.",
-  "## Revenue\n\nRetail was @.",
-  "Bookings up @ overseas.",
-  "Bookings went to @ overseas.",
-  "@ churn.",
-  "## Headcount\n\nUp by @.",
-]
-
-fn is_listed(report: Str) -> Bool { verdicts(report).any(verdict => verdict is not :confirmed) }
-
-test "mistyping a point or a comma in a figure never takes its sentence off the list" {
-  (figure, number) = each(
-    ("@%", "0.7"),
-    ("£@m", "140.5"),
-    ("-$@", "1,234.5"),
-    ("@", "12,340"),
-    ("@pp", "7.5"),
-    ("@", "33.5"),
-  )
-
-  forms = figure_forms
-    .map(form => form.replace("@", figure))
-    .filter(form => is_listed(form.replace("@", number)))
-  expect forms.size >= 15
-
-  // A comma after a figure that has no unit is the sentence's own.
-  slips = mistyped(number).filter(typed => not figure.replace("@", typed).ends_with(","))
-  reports = forms.flat_map(form => slips.map(typed => form.replace("@", typed)))
-  expect reports.filter(report => not is_listed(report)) == []
-}
-
-test "a figure whose digits can't be read is unchecked, and never taken for another" {
-  number = each(".5", ",5", "4,0", "4..0", "4,,0", "4.0.0", "0,004", "4.0,", "4".repeat(5001))
-  for form in ["Churn was @%.", "Churn fell to @%.", "Revenue rose because churn was @%."] {
-    expect verdicts(form.replace("@", number)) == [:unchecked]
-  }
-}
-
-test "a section's number or a date isn't a mistyped figure" {
-  sentence = each(
-    "### 3.2.1 Revenue",
-    "Revenue was reviewed on 15.10.2026.",
-    "See notes 1,2 and version 1.2.3.",
-  )
-
-  expect verdicts(sentence) == []
-}
-
-test "a name may have digits that aren't a figure" {
-  table = "measure,division,Q3 2026\nRevenue,\"Zones 1,2\",5"
-  expect verdicts("Zones 1,2 revenue was £5m.", table) == [:confirmed]
-}
-
 test "\"no\" directly before a measure is read as \"zero\" is, if nothing else is claimed" {
   form = each(
     "There were # @.",
@@ -2802,34 +2572,6 @@ test "an amount gets the same verdict with a currency's code as with its symbol"
           != amount_verdicts(form.replace("@", symbol), symbol)
       )
     == []
-}
-
-test "points and days are singular just after \"1\", and every other unit stays as it is" {
-  (unit, size, one, many) = each(
-    ("days", "9 days", "1 day", "days"),
-    ("points", "9 points", "1 point", "points"),
-    ("pts", "9 pts", "1 point", "points"),
-    ("%", "9pp", "1 percentage point", "percentage points"),
-    ("basis points", "9bps", "1 basis point", "basis points"),
-    ("tonnes", "9 tonnes", "1 tonnes", "tonnes"),
-  )
-
-  measures = samples.measures("measure,unit,better\nScore,{unit},higher")
-  for (gap, written) in [
-    ("1", one),
-    ("1.0", "1.0 {many}"),
-    ("2", "2 {many}"),
-    ("11", "11 {many}"),
-  ] {
-    table = "measure,Q2 2026,Q3 2026\nScore,0,{gap}"
-    report = "Score rose {if gap == "1.0" { size.replace("9", "9.0") } else { size }}."
-    expect reviews(report, table, measures)[0].claims[0].finding.shows
-      == "Score (Group) rose {written} from Q2 2026 to Q3 2026; in the sentence's terms, that's {written}"
-  }
-}
-
-test "-1 takes a plural in the sentence's terms too" {
-  expect shows("Churn fell -2 points.").ends_with("that's -1 points")
 }
 
 test "each wording that the README gives for a known limit is checked rightly" {

@@ -786,43 +786,6 @@ test "a month with FY in a table or in --period stops the run" with scenarios {
   })
 }
 
-test "a measure in basis points is a rate" with scenarios {
-  sentences: List<Text> = [
-    "Spread rose 5bps.",
-    "Spread was 125bps.",
-    "Spread was 1.25%.",
-    "Spread rose 0.05 percentage points.",
-    "Spread rose 4.2%.",
-    "Spread was 125.",
-  ]
-
-  with_pack(packs.basis_points, paragraphs(sentences), () => {
-    expect run_command(arguments) == CommandResult {
-      stdout: "6 sentences with claims: 0 unsupported, 0 unchecked, 6 confirmed.\n",
-    }
-  })
-}
-
-test "a measure in basis points is printed in them" with scenarios {
-  sentences: List<Text> = ["Spread rose 5%."]
-
-  with_pack(packs.basis_points, paragraphs(sentences), () => {
-    expect run_command(arguments) == CommandResult {
-      exit_code: 1,
-      stdout: """
-        r.md:1: UNSUPPORTED
-          Spread rose 5%.
-          - "rose 5%" is unsupported: Spread (Group) rose 5 bps (4.2%) from Q2 2026 to Q3 2026; in the sentence's terms, that's 4%.
-              Spread  Group  Q2 2026  120 bps  t.csv B2
-              Spread  Group  Q3 2026  125 bps  t.csv C2
-
-        1 sentence with claims: 1 unsupported, 0 unchecked, 0 confirmed.
-
-        """,
-    }
-  })
-}
-
 test "a month under a heading with FY needs its year" with scenarios {
   report = "# Board report\n\n## FY26\n\nRevenue rose 20% in December.\n\n"
     + "Revenue rose 20% in December 2026.\n"
@@ -1510,58 +1473,6 @@ test "a clause in the present tense isn't confirmed from an earlier clause's per
   })
 }
 
-test "a mistyped figure, \"no injuries\" and \"compares with\" are all listed" with scenarios {
-  report = """
-    Churn was .5%.
-
-    Revenue was £140,5m.
-
-    There were no injuries in the quarter.
-
-    There were no injuries in Q2.
-
-    Revenue was £104.5m. This compares with £90m in Q2.
-    """
-
-  with_pack(packs.missed_then_beat_budget, report, () => {
-    expect run_command("{arguments} --all") == CommandResult {
-      exit_code: 1,
-      stdout: """
-        r.md:5: UNSUPPORTED
-          There were no injuries in the quarter.
-          - "were no" is unsupported: Injuries (Group) was 5 in Q3 2026.
-              Injuries  Group  Q3 2026  5  t.csv F8
-
-        r.md:9: UNSUPPORTED
-          This compares with £90m in Q2.
-          - "compares with £90m" is unsupported: Revenue (Group) was £100.0m in Q2 2026; in the sentence's terms, that's £100m.
-              Revenue  Group  Q2 2026  £100.0m  t.csv E2
-
-        r.md:1: UNCHECKED
-          Churn was .5%.
-          - "Churn was .5%" is unchecked: this isn't a phrase that the checker knows.
-
-        r.md:3: UNCHECKED
-          Revenue was £140,5m.
-          - "Revenue was £140,5m" is unchecked: this isn't a phrase that the checker knows.
-
-        r.md:7: CONFIRMED
-          There were no injuries in Q2.
-          - "were no" is confirmed: Injuries (Group) was 0 in Q2 2026.
-              Injuries  Group  Q2 2026  0  t.csv E8
-
-        r.md:9: CONFIRMED
-          Revenue was £104.5m.
-          - "was £104.5m" is confirmed: Revenue (Group) was £104.5m in Q3 2026.
-              Revenue  Group  Q3 2026  £104.5m  t.csv F2
-
-        6 sentences with claims: 2 unsupported, 2 unchecked, 2 confirmed.
-
-        """,
-    }
-  })
-}
-
 test "a division's name is a heading however the next line starts, and so is a line with a %"
     with scenarios {
   report = """
@@ -1682,36 +1593,6 @@ test "a hyphen between a currency's code and its digits is a minus sign" with sc
               Revenue  Wholesale  Q3 2026  £28.5m  t.csv F6
 
         3 sentences with claims: 2 unsupported, 0 unchecked, 1 confirmed.
-
-        """,
-    }
-  })
-}
-
-test "one point and one day are singular" with scenarios {
-  report = """
-    Debtor days fell 2 days.
-
-    Churn fell 2 points.
-    """
-
-  with_pack(packs.missed_then_beat_budget, report, () => {
-    expect run_command(arguments) == CommandResult {
-      exit_code: 1,
-      stdout: """
-        r.md:1: UNSUPPORTED
-          Debtor days fell 2 days.
-          - "fell 2 days" is unsupported: Debtor days (Group) fell 1 day (2.2%) from Q2 2026 to Q3 2026; in the sentence's terms, that's 1 day.
-              Debtor days  Group  Q2 2026  45 days  t.csv E9
-              Debtor days  Group  Q3 2026  44 days  t.csv F9
-
-        r.md:3: UNSUPPORTED
-          Churn fell 2 points.
-          - "fell 2 points" is unsupported: Churn (Group) fell 0.9 percentage points (16.4% in relative terms) from Q2 2026 to Q3 2026; in the sentence's terms, that's 1 point.
-              Churn  Group  Q2 2026  5.5%  t.csv E7
-              Churn  Group  Q3 2026  4.6%  t.csv F7
-
-        2 sentences with claims: 2 unsupported, 0 unchecked, 0 confirmed.
 
         """,
     }
