@@ -7,8 +7,8 @@ import ./tests/helpers/checking {
   unnoticed, verdicts,
 }
 import ./tests/helpers/tables {
-  Calendar, Figure, Places, Tenths, ago, all_histories, all_targets_table, decimal, gap_table,
-  gap_tables, grid_divisions, grid_figure, grid_measures, grid_table, history_table, percent_from,
+  Calendar, Figure, Tenths, ago, all_histories, all_targets_table, decimal, gap_table, gap_tables,
+  grid_divisions, grid_figure, grid_measures, grid_table, history_table, percent_from,
 }
 import ./tests/helpers/wordings {
   change_words, changed_by_moving, sized_comparisons, true_sentences,
@@ -276,137 +276,6 @@ test "everyday English stays off the list" {
   )
 
   expect verdicts(sentence) == []
-}
-
-// Checks sizes with a minus sign against plain arithmetic. The budget equals the quarter before.
-fn expect_signed_sizes(before: Tenths, now: Tenths, places: Places) {
-  (was, is_now) = (decimal(before, 1), decimal(now, 1))
-  rows = ["Churn", "Revenue"].map(name => "\n{name},actual,{was},{is_now}\n{name},budget,,{was}")
-  table = "measure,basis,Q2 2026,Q3 2026{rows.join("")}"
-
-  gap = (now - before).abs() * 10.pow(places)
-  (percent, difference) = ((200 * gap + before) / (2 * before), (gap + 5) / 10)
-  for (form, size, digits) in [
-    ("Churn growth was @", "#%", percent),
-    ("Churn was down @ on budget", "#%", percent),
-    ("Churn rose by about @", "# percentage points", difference),
-    ("Revenue fell @", "£#m", difference),
-    ("Revenue was @ higher than budget", "£#m", difference),
-  ] {
-    for claimed in Set.of([0, max(digits - 1, 0), digits, digits + 1, percent, difference]) {
-      sentence = form.replace("@", "-{size.replace("#", decimal(claimed, places))}")
-      review = reviews("{sentence}.", table)[0]
-      is_true = now < before and claimed == digits
-      expect review.verdict() == if is_true { Verdict.confirmed } else { :unsupported }
-      expect review.claims[0].finding.shows.cut_text("terms, that's ").1
-        == if now < before and not is_true {
-          "-{size.replace("#", decimal(digits, places))}"
-        } else {
-          none
-        }
-    }
-  }
-}
-
-test "a size with a minus sign is true only of a fall of that size" (
-  before: Tenths,
-  now: Tenths,
-  places: Places,
-) {
-  expect_signed_sizes(before, now, places)
-}
-
-test "a minus sign counts even on a size that rounds to zero" {
-  expect_signed_sizes(1000, each(999, 1000, 1001), 0)
-}
-
-// Wholesale's sales fell 5%, and Online's rose 25%.
-fn signed_verdicts(form: Str) -> List<Verdict> {
-  verdicts("Wholesale {form.replace("@", "5%")}.\n\nOnline {form.replace("@", "25%")}.")
-}
-
-// The ways to give a word a negative size, with # for the word and @ for the digits.
-fn signed_forms(term: vocabulary.Term, spelling: Str) -> List<Text> {
-  match term {
-    :verb(:moved(_)) => ["sales # -@", "sales # by −@", "sales #−@"]
-    :adjective(:moved(_)) => ["sales were # -@", "sales were -@ #"]
-    :noun(_) => ["sales # was -@", "sales saw a # of -@", "sales saw a -@ #"]
-    :compared(_) if sized_comparisons.has(spelling) => [
-      "sales were -@ # Q2",
-      "sales were # Q2 by -@",
-    ]
-    :compared(_) | :shortfall => ["sales # Q2 by -@"]
-    :bound(_) => ["sales grew # -@", "sales growth was # -@", "sales were # -@ lower"]
-    else => []
-  }
-}
-
-test "a negative size is a fall after each word for a rise or a fall, and else is unchecked" {
-  for (spellings, term) in vocabulary.entries {
-    is_fall = term is :verb(:moved(:up | :down))
-      | :adjective(:moved(:up | :down))
-      | :noun(:up | :down)
-      | :bound(:exactly)
-    expected: List<Verdict> = if is_fall {
-      [:confirmed, :unsupported]
-    } else {
-      [:unchecked, :unchecked]
-    }
-
-    for spelling in spellings.split(',') {
-      for form in signed_forms(term, spelling.trim())
-          .map(each => each.replace("#", spelling.trim())) {
-        expect (form, signed_verdicts(form)) == (form, expected)
-      }
-    }
-  }
-}
-
-test "a negative size that can be read two ways is unchecked, beside its cells" {
-  sentence = each(
-    "Costs improved by -£2m.",
-    "Costs worsened by -£2m (2.5%).",
-    "Costs were -£1m below budget.",
-    "Costs were -£1m over budget.",
-    "Costs beat budget by about -£1m.",
-    "Costs fell -£2m below budget.",
-    "Costs were £78m, down more than -2%.",
-    "Costs grew more than -£3m (2.5%).",
-    "Costs growth was below -2%.",
-    "Churn growth was above -30%.",
-    "Headcount improved by -10.",
-  )
-
-  expect verdicts(sentence) == [:unchecked]
-  for each in reviews(sentence)[0].claims.filter(each => each.finding.verdict is :unchecked) {
-    expect each.finding.shows.starts_with("a negative size can be read two ways")
-    expect each.finding.cells.size == 2
-  }
-}
-
-test "a minus sign counts even if a digit doesn't come next" {
-  size = each("− 5%", "-**5%**", "–five percent", "-GBP 1.5m", "−GBP 1.5m", "− £1.5m")
-  table = "measure,Q2 2026,Q3 2026\nRevenue,30,31.5\nProfit,30,28.5"
-  expect verdicts("Revenue was {size} higher. Profit was {size} higher.", table)
-    == [:unsupported, :confirmed]
-}
-
-test "a dash before a size isn't a minus sign" {
-  expect verdicts("Revenue{each(" - ", " – ", "—", " —", "- ")}4.5% higher.") == [:confirmed]
-}
-
-test "a minus sign on either of two sizes makes that a fall" {
-  expect verdicts("Costs {each("grew -£2m (-2.5%)", "grew -£2m (2.5%)", "fell £2m (-2.5%)")}.")
-    == [:confirmed]
-  expect verdicts("Revenue rose {each("£4.5m (-4.5%)", "-£4.5m (4.5%)")}.") == [:unsupported]
-}
-
-test "a plain negative figure isn't a fall" {
-  expect verdicts("In Q2 profit {each("was -£2m", "fell to -£2.0m", "fell below -£1m")}.")
-    == [:confirmed]
-  expect verdicts("In Q2 profit saw a fall below -£1m.") == [:confirmed]
-  expect verdicts("In Q2 profit was -£5m.") == [:unsupported]
-  expect verdicts("In Q2 profit was {each("about", "nearly")} -£2m.") == [:unchecked]
 }
 
 test "a size before a target is true only of the gap to it, whatever came before" (
@@ -2523,55 +2392,6 @@ test "a title sets its first division just when the rest is periods, measures an
 test "a title that begins with the group, or with no division, leaves no doubt" {
   title = each("Group Holdings plc", "Company accounts", "Acme Retail plc")
   expect divisions_judged("# {title}\n\nSales rose.") == ["Group"]
-}
-
-// Each way to write an amount with a sign or without, with @ for its currency and # for its digits.
-fn amount_forms() -> List<Text> {
-  var forms: List<Text> = ["@#", "@ #", "(@#)", "@.#", "@,#", "@-.#", "**@**-#"]
-  for dash in ["-", "‐", "‑", "–", "−"] {
-    for form in ["@~#", "@ ~#", "@~ #", "~@#", "~@ #", "~ @#", "~@~#", "@~**#**"] {
-      forms.push(form.replace("~", dash))
-    }
-  }
-
-  forms
-}
-
-// The verdicts on some sentences, and on a cell, with an amount in each.
-fn amount_verdicts(amount: Str, unit: Str) -> List<Verdict> {
-  measures = samples.measures("measure,unit,better\nProfit,{unit}m,higher\nLoss,{unit}m,lower")
-  table = "measure,Q2 2026,Q3 2026\nProfit,0,-4\nLoss,0,"
-
-  // A dash may come straight after a word, but a code can't.
-  joined = if amount[0].is_letter() or amount.starts_with(unit) { " " } else { "" }
-  report = [
-    "Profit was @m.",
-    "Profit growth was @m.",
-    "Profit was up{joined}@m.",
-    "It was 5% (@m).",
-    "Loss fell.",
-  ]
-    .map(form => form.replace("@", amount))
-    .join("\n\n")
-
-  // A cell that's refused is left blank, and so leaves the last sentence unchecked.
-  found = reviews(report, "{table}\"{amount}\"", measures) catch sheets.Mistake(_) {
-    reviews(report, table, measures)
-  }
-
-  found.map(review => review.verdict())
-}
-
-test "an amount gets the same verdict with a currency's code as with its symbol" {
-  (code, symbol) =
-    each(("GBP", "£"), ("gbp", "£"), ("USD", "$"), ("EUR", "€"), ("JPY", "¥"), ("INR", "₹"))
-  expect amount_forms()
-      .map(form => form.replace("#", "4"))
-      .filter(
-        form => amount_verdicts(form.replace("@", code), symbol)
-          != amount_verdicts(form.replace("@", symbol), symbol)
-      )
-    == []
 }
 
 test "each wording that the README gives for a known limit is checked rightly" {

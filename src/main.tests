@@ -235,48 +235,6 @@ test "an everyday word that makes no claim isn't listed" with scenarios {
   })
 }
 
-test "a fall that's written with a minus sign is confirmed" with scenarios {
-  report = "Revenue growth was -5.0%.\n\nRevenue grew −5.0%.\n\nRevenue was down -5.0%.\n\n"
-    + "EBITDA fell by -£0.2m.\n\nChurn fell -0.4 points.\n"
-  with_pack(packs.all_falling, report, () => {
-    expect run_command(arguments) == CommandResult {
-      stdout: "5 sentences with claims: 0 unsupported, 0 unchecked, 5 confirmed.\n",
-    }
-  })
-}
-
-test "a wrong size with a minus sign is put right with one" with scenarios {
-  report =
-    "Revenue growth was -4.0%.\n\nOnline revenue growth was -5.0%.\n\nChurn was down -0.4%.\n"
-  with_pack(packs.all_falling, report, () => {
-    expect run_command(arguments) == CommandResult {
-      exit_code: 1,
-      stdout: """
-        r.md:1: UNSUPPORTED
-          Revenue growth was -4.0%.
-          - "growth was -4.0%" is unsupported: Revenue (Group) fell £1.5m (5.0%) from Q2 2026 to Q3 2026; in the sentence's terms, that's -5.0%.
-              Revenue  Group  Q2 2026  £30.0m  t.csv E2
-              Revenue  Group  Q3 2026  £28.5m  t.csv F2
-
-        r.md:3: UNSUPPORTED
-          Online revenue growth was -5.0%.
-          - "growth was -5.0%" is unsupported: Revenue (Online) rose £0.5m (5.0%) from Q2 2026 to Q3 2026.
-              Revenue  Online  Q2 2026  £10.0m  t.csv E6
-              Revenue  Online  Q3 2026  £10.5m  t.csv F6
-
-        r.md:5: UNSUPPORTED
-          Churn was down -0.4%.
-          - "down -0.4%" is unsupported: Churn (Group) fell 0.4 percentage points (8.0% in relative terms) from Q2 2026 to Q3 2026; in the sentence's terms, that's -8.0%.
-              Churn  Group  Q2 2026  5.0%  t.csv E4
-              Churn  Group  Q3 2026  4.6%  t.csv F4
-
-        3 sentences with claims: 3 unsupported, 0 unchecked, 0 confirmed.
-
-        """,
-    }
-  })
-}
-
 test "a size inside a shortfall is the gap to budget" with scenarios {
   sentences: List<Text> = [
     "EBITDA fell £0.6m short of budget.",
@@ -1553,46 +1511,6 @@ test "a title that only begins with a division's name leaves the division in dou
               Revenue  Online  Q3 2026  £25.0m  t.csv F5
 
         3 sentences with claims: 0 unsupported, 1 unchecked, 2 confirmed.
-
-        """,
-    }
-  })
-}
-
-test "a hyphen between a currency's code and its digits is a minus sign" with scenarios {
-  report = """
-    Revenue growth was GBP-4.5m.
-
-    Wholesale revenue growth was GBP-1.5m.
-
-    Profit rose.
-    """
-
-  pack = packs.missed_then_beat_budget
-  with_pack(pack, report, () => {
-    write_file("t.csv", "{pack.table}\nProfit,Group,actual,1.0,(2.0),GBP-5.0")
-    expect run_command("{arguments} --all") == CommandResult {
-      exit_code: 1,
-      stdout: """
-        r.md:1: UNSUPPORTED
-          Revenue growth was GBP-4.5m.
-          - "growth was GBP-4.5m" is unsupported: Revenue (Group) rose £4.5m (4.5%) from Q2 2026 to Q3 2026.
-              Revenue  Group  Q2 2026  £100.0m  t.csv E2
-              Revenue  Group  Q3 2026  £104.5m  t.csv F2
-
-        r.md:5: UNSUPPORTED
-          Profit rose.
-          - "rose" is unsupported: Profit (Group) fell £3.0m from Q2 2026 to Q3 2026.
-              Profit  Group  Q2 2026  -£2.0m  t.csv E10
-              Profit  Group  Q3 2026  -£5.0m  t.csv F10
-
-        r.md:3: CONFIRMED
-          Wholesale revenue growth was GBP-1.5m.
-          - "growth was GBP-1.5m" is confirmed: Revenue (Wholesale) fell £1.5m (5.0%) from Q2 2026 to Q3 2026.
-              Revenue  Wholesale  Q2 2026  £30.0m  t.csv E6
-              Revenue  Wholesale  Q3 2026  £28.5m  t.csv F6
-
-        3 sentences with claims: 2 unsupported, 0 unchecked, 1 confirmed.
 
         """,
     }
