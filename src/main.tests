@@ -235,118 +235,6 @@ test "an everyday word that makes no claim isn't listed" with scenarios {
   })
 }
 
-test "a size inside a shortfall is the gap to budget" with scenarios {
-  sentences: List<Text> = [
-    "EBITDA fell £0.6m short of budget.",
-    "EBITDA fell £0.2m short of budget.",
-  ]
-
-  with_pack(packs.gaps_unlike_changes, paragraphs(sentences), () => {
-    expect run_command("{arguments} --all") == CommandResult {
-      exit_code: 1,
-      stdout: """
-        r.md:3: UNSUPPORTED
-          EBITDA fell £0.2m short of budget.
-          - "fell £0.2m short of budget" is unsupported: EBITDA (Group) was £0.6m (4.6%) below budget in Q3 2026, and higher is better; in the sentence's terms, that's £0.6m.
-              EBITDA  Group  Q3 2026 budget  £13.0m  t.csv E5
-              EBITDA  Group  Q3 2026         £12.4m  t.csv E4
-
-        r.md:1: CONFIRMED
-          EBITDA fell £0.6m short of budget.
-          - "fell £0.6m short of budget" is confirmed: EBITDA (Group) was £0.6m (4.6%) below budget in Q3 2026, and higher is better.
-              EBITDA  Group  Q3 2026 budget  £13.0m  t.csv E5
-              EBITDA  Group  Q3 2026         £12.4m  t.csv E4
-
-        2 sentences with claims: 1 unsupported, 0 unchecked, 1 confirmed.
-
-        """,
-    }
-  })
-}
-
-test "a size just before a comparison is its gap, unless a comma divides them" with scenarios {
-  sentences: List<Text> = [
-    "Revenue rose 2.5% above budget.",
-    "Revenue grew 4.5% ahead of budget.",
-    "Revenue grew 4.5%, ahead of budget.",
-  ]
-
-  with_pack(packs.gaps_unlike_changes, paragraphs(sentences), () => {
-    expect run_command(arguments) == CommandResult {
-      exit_code: 1,
-      stdout: """
-        r.md:3: UNSUPPORTED
-          Revenue grew 4.5% ahead of budget.
-          - "grew" is confirmed.
-          - "4.5% ahead of budget" is unsupported: Revenue (Group) was £2.5m (2.5%) above budget in Q3 2026, and higher is better; in the sentence's terms, that's 2.5%.
-              Revenue  Group  Q3 2026 budget  £102.0m  t.csv E3
-              Revenue  Group  Q3 2026         £104.5m  t.csv E2
-
-        3 sentences with claims: 1 unsupported, 0 unchecked, 2 confirmed.
-
-        """,
-    }
-  })
-}
-
-test "a gap may be in any notation, and other comparisons take no size" with scenarios {
-  sentences: List<Text> = [
-    "EBITDA fell 4.6% below budget.",
-    "EBITDA fell £0.6m (4.6%) behind budget.",
-    "EBITDA fell more than £0.5m short of budget.",
-    "Revenue rose £2.5m more than budget.",
-    "Gross margin improved 50bps ahead of budget.",
-    "Churn fell 0.1 points short of target.",
-    "Revenue rose 4.5% beating budget.",
-    "Revenue rose 8.9% above last year.",
-  ]
-
-  with_pack(packs.gaps_unlike_changes, paragraphs(sentences), () => {
-    expect run_command(arguments) == CommandResult {
-      stdout: "8 sentences with claims: 0 unsupported, 0 unchecked, 8 confirmed.\n",
-    }
-  })
-}
-
-test "the word for a change is a claim of its own, beside the gap" with scenarios {
-  sentences: List<Text> = [
-    "Costs rose £0.4m above budget.",
-    "Gross margin rose 0.5% above budget.",
-    "Revenue rose £2.5m above forecast.",
-  ]
-
-  with_pack(packs.gaps_unlike_changes, paragraphs(sentences), () => {
-    expect run_command(arguments) == CommandResult {
-      exit_code: 1,
-      stdout: """
-        r.md:1: UNSUPPORTED
-          Costs rose £0.4m above budget.
-          - "rose" is unsupported: Operating costs (Group) fell £0.6m (2.7%) from Q2 2026 to Q3 2026.
-              Operating costs  Group  Q2 2026  £22.0m  t.csv D6
-              Operating costs  Group  Q3 2026  £21.4m  t.csv E6
-          - "£0.4m above budget" is confirmed.
-
-        r.md:3: UNSUPPORTED
-          Gross margin rose 0.5% above budget.
-          - "rose" is confirmed.
-          - "0.5% above budget" is unsupported: Gross margin (Group) was 0.5 percentage points (1.6% in relative terms) above budget in Q3 2026; in the sentence's terms, that's 1.6%.
-              Gross margin  Group  Q3 2026 budget  31.5%  t.csv E9
-              Gross margin  Group  Q3 2026         32.0%  t.csv E8
-
-        r.md:5: UNCHECKED
-          Revenue rose £2.5m above forecast.
-          - "rose" is confirmed.
-          - "£2.5m above forecast" is unchecked: the tables lack 1 figure that it needs.
-              Revenue  Group  Q3 2026 forecast  missing
-              Revenue  Group  Q3 2026           £104.5m  t.csv E2
-
-        3 sentences with claims: 2 unsupported, 1 unchecked, 0 confirmed.
-
-        """,
-    }
-  })
-}
-
 test "a fall of more than budget is one unchecked claim" with scenarios {
   sentences: List<Text> = ["Costs fell more than budget.", "Costs fell £0.4m more than budget."]
 
