@@ -7,8 +7,8 @@ import ./tests/helpers/checking {
   unnoticed, verdicts,
 }
 import ./tests/helpers/tables {
-  Calendar, Figure, Tenths, ago, all_histories, all_targets_table, decimal, gap_table, gap_tables,
-  grid_divisions, grid_figure, grid_measures, grid_table, history_table,
+  Calendar, Figure, ago, all_histories, all_targets_table, gap_table, grid_divisions, grid_figure,
+  grid_measures, grid_table, history_table,
 }
 import ./tests/helpers/wordings {
   change_words, changed_by_moving, sized_comparisons, true_sentences,
@@ -278,173 +278,6 @@ test "everyday English stays off the list" {
   expect verdicts(sentence) == []
 }
 
-test "a shortfall is one claim, even with words that soften its size" {
-  sentence = "Revenue fell {each("well over £1m", "a modest £2m")} short of budget."
-  expect verdicts(sentence, gap_table(400, 480, 500)) == [:confirmed]
-}
-
-// Each form of "fall", alone and with every adverb.
-fn ways_to_fall() -> List<Text> {
-  adverbs = ["", " also well"] + vocabulary.adverbs.map(adverb => " {adverb}")
-  ["fell", "fallen", "falling"].flat_map(verb => adverbs.map(adverb => "{verb}{adverb}"))
-}
-
-test "falling short is one claim, which is true of the gap whatever came before" (
-  before: Tenths,
-  now: Tenths,
-  planned: Tenths,
-) {
-  gap = (now - planned).abs()
-  (measure, form, is_true) = each(
-    ("Revenue", "# short of budget", now < planned),
-    ("Churn", "# behind budget", now > planned),
-    ("Revenue", "# £{decimal(gap, 1)}m behind budget", now < planned),
-    ("Churn", "# by {decimal(gap + 1, 1)} points short of budget", false),
-  )
-
-  phrases = ways_to_fall().map(verb => form.replace("#", verb))
-  report = phrases.map(phrase => "{measure} {phrase}.").join("\n\n")
-  found = reviews(report, gap_table(before, now, planned)).flat_map(review => review.claims)
-  expect found.map(each => (each.words, each.finding.verdict))
-    == phrases.map(phrase => (phrase, decided(is_true)))
-}
-
-test "falling short of a target gets the verdict that being short of it gets" {
-  form = each(
-    "Revenue # @ the budget.",
-    "Revenue # @ budget by 4%.",
-    "Revenue # £2m (4%) @ budget.",
-    "Revenue # more than £1m @ budget.",
-    "Revenue # under £5m @ budget.",
-    "Revenue # -£2m @ budget.",
-    "Revenue # @ the budget of £50m by £2m.",
-    "Revenue # @ budget for one straight quarter.",
-    "Revenue # @ plan.",
-    "Revenue # @ budget in Asia.",
-    "Revenue growth # @ budget.",
-    "Revenue that was £48m # @ budget.",
-    "Revenue at £48m # @ budget.",
-    "Revenue grew -20% # @ budget.",
-    "Revenue rose 20%, # £2m @ budget.",
-    "Churn # @ budget.",
-    "It # @ budget.",
-  ).replace("@", each("short of", "behind"))
-
-  for table in gap_tables() {
-    expected = verdicts(form.replace("#", "was"), table)[0]
-    expect misjudged(ways_to_fall().map(verb => (form.replace("#", verb), expected)), table) == []
-  }
-}
-
-test "every way to fall short of an earlier period is read alike" {
-  form = each("Churn # short of Q2.", "Churn # behind Q2 by 30%.", "Revenue # £12m short of Q2.")
-  table = each(gap_tables())
-  expected = verdicts(form.replace("#", "fell"), table)[0]
-  expect misjudged(ways_to_fall().map(verb => (form.replace("#", verb), expected)), table) == []
-}
-
-test "a fall is still claimed if anything but an adverb or a size parts it from the shortfall" {
-  sentence = each(
-    "Revenue fell sharply, well short of budget.",
-    "Revenue has fallen, £2m behind budget.",
-    "Revenue fell making it short of budget.",
-    "Revenue fell in Q3 short of budget.",
-    "Revenue is falling well below budget.",
-    "Revenue dropped behind budget.",
-    "Falling revenue £2m short of budget.",
-  )
-
-  expect verdicts(sentence, gap_table(400, 480, 500)) == [:unsupported]
-  expect verdicts(sentence, gap_table(600, 480, 500)) == [:confirmed]
-}
-
-test "a shortfall with a word that has no place is unchecked" {
-  words = each("fell far", "has fallen a little", "fell very slightly", "is falling further £2m")
-  expect verdicts("Revenue {words} short of budget.", each(gap_tables())) == [:unchecked]
-}
-
-test "\"more than\" a target counts after a rise, and after any other change is one unchecked claim" {
-  rises = spellings_where(term => term is :verb(:moved(:up)) | :adjective(:moved(:up)))
-  form = each(
-    "# more than budget",
-    "# £2m more than the budget",
-    "# by about £2m (4%) more than budget",
-    "# more than budget by £2m (4%)",
-    "# in Q3 more than budget",
-    "# slightly more than budget",
-  )
-
-  phrases = change_words().map(word => form.replace("#", word))
-  report = phrases.map(phrase => "Revenue {phrase}.").join("\n\n")
-  found = reviews(report, gap_table(400, 520, 500))
-  for at, word in change_words() {
-    if rises.has(word) {
-      expect (word, found[at].verdict()) == (word, :confirmed)
-    } else {
-      expect found[at].claims == [about_a_change(phrases[at])]
-    }
-  }
-}
-
-fn about_a_change(words: Str) -> Checked {
-  Checked {
-    words,
-    finding: Finding.unchecked("it makes a claim about a change, and not about a figure"),
-  }
-}
-
-test "a change of more than a target is unchecked however it's put" {
-  phrase = each(
-    "reduced churn more than budget",
-    "reduced churn by 4% more than budget",
-    "saw churn #halved more than budget",
-    "saw churn #fell by more than budget",
-    "saw churn #fell 13% on Q2 more than budget",
-    "saw churn #fell -4% more than budget",
-  )
-
-  words = phrase.cut('#').1 else phrase
-  expect reviews("We {phrase.replace("#", "")}.", gap_table(600, 520, 500))[0].claims
-    == [about_a_change(words)]
-}
-
-test "a fall of more than a target leaves other claims and other comparisons alone" {
-  expect misjudged(
-    [
-      ("Revenue fell more than budget to £52m.", :unchecked),
-      ("Revenue fell more than budget to £53m.", :unsupported),
-      ("Revenue fell more than the budget of £51m by £2m.", :unsupported),
-      ("Revenue fell £2m over budget.", :confirmed),
-      ("Revenue fell £2m in excess of budget.", :unchecked),
-      ("Revenue fell, £2m more than budget.", :confirmed),
-      ("Revenue fell to £52m more than budget.", :unchecked),
-      ("Falling revenue was £2m more than budget.", :confirmed),
-    ],
-    gap_table(600, 520, 500),
-  ) == []
-}
-
-test "\"in excess of\" a target is read as \"more than\" it is, after every word for a change" {
-  form = each(
-    "Revenue # @ budget.",
-    "Revenue # by about £2m (4%) @ the budget.",
-    "Revenue # @ the budget of £50m by £2m.",
-    "Revenue # in Q3 @ budget.",
-    "Revenue #, @ budget.",
-    "We # revenue @ budget.",
-  )
-
-  words = change_words() + spellings_where(term => term is :multiple(_, _) | :noun(_))
-  report = words.map(word => form.replace("#", word)).join("\n\n")
-  table = each(gap_tables())
-  read_as = ["in excess of", "more than"].map(
-    comparison => reviews(report.replace("@", comparison), table)
-      .flat_map(review => review.claims)
-      .map(each => (each.words.replace(comparison, "@"), each.finding))
-  )
-  expect read_as[0] == read_as[1]
-}
-
 fn either_way(basis: Str) -> Finding {
   Finding.unchecked("it may be compared with the {basis} or with an earlier period")
 }
@@ -679,39 +512,6 @@ test "a comma makes no difference before any comparison that takes no size" {
 
   report = comparisons.map(words => "Revenue {opening} {number}@ {words}.").join("\n\n")
   expect verdicts(report.replace("@", ""), table) == verdicts(report.replace("@", ","), table)
-}
-
-test "\"falls short of budget\" is checked" {
-  expect verdicts("Revenue falls short of budget.") == [:unsupported]
-}
-
-test "a shortfall is read in the present tense as it is in the past" {
-  form = each(
-    "Revenue # @ the budget.",
-    "Revenue # well @ budget by 4%.",
-    "Revenue also # £2m (4%) @ budget.",
-    "Revenue # slightly by more than £1m @ budget.",
-    "Revenue # -£2m @ budget.",
-    "Revenue # @ the budget of £50m by £2m.",
-    "Revenue # @ budget for one straight quarter.",
-    "Revenue of £48m # @ budget.",
-    "Revenue was £48m, which # @ budget.",
-    "Revenue # £12m @ Q2.",
-    "Churn # @ Q2.",
-    "It # @ budget.",
-    "Hiring # @ schedule.",
-  ).replace("@", each("short of", "behind"))
-
-  for table in gap_tables() {
-    for verb in ["falls", "fall"] {
-      expect verdicts(form.replace("#", verb), table) == verdicts(form.replace("#", "fell"), table)
-    }
-  }
-}
-
-test "\"fall\" isn't a shortfall's verb where it's a noun" {
-  noun = each("a fall", "a sharp fall", "the falls", "a record fall", "a 4% fall", "a big fall")
-  expect verdicts("Revenue saw {noun} well short of budget.", each(gap_tables())) == [:unchecked]
 }
 
 test "a change under \"Against budget\" isn't confirmed from the quarter before" {

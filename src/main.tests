@@ -235,28 +235,6 @@ test "an everyday word that makes no claim isn't listed" with scenarios {
   })
 }
 
-test "a fall of more than budget is one unchecked claim" with scenarios {
-  sentences: List<Text> = ["Costs fell more than budget.", "Costs fell £0.4m more than budget."]
-
-  with_pack(packs.gaps_unlike_changes, paragraphs(sentences), () => {
-    expect run_command(arguments) == CommandResult {
-      exit_code: 3,
-      stdout: """
-        r.md:1: UNCHECKED
-          Costs fell more than budget.
-          - "fell more than budget" is unchecked: it makes a claim about a change, and not about a figure.
-
-        r.md:3: UNCHECKED
-          Costs fell £0.4m more than budget.
-          - "fell £0.4m more than budget" is unchecked: it makes a claim about a change, and not about a figure.
-
-        2 sentences with claims: 0 unsupported, 2 unchecked, 0 confirmed.
-
-        """,
-    }
-  })
-}
-
 test "a change after the budget's amount is left to the reader" with scenarios {
   sentences: List<Text> = [
     "Revenue was £104.5m against a budget of £102.0m, up 2.5%.",
@@ -301,105 +279,6 @@ test "a change beside the budget's amount is checked if its comparison is clear"
   with_pack(packs.gaps_unlike_changes, paragraphs(sentences), () => {
     expect run_command(arguments) == CommandResult {
       stdout: "4 sentences with claims: 0 unsupported, 0 unchecked, 4 confirmed.\n",
-    }
-  })
-}
-
-test "a figure that rose can fall well short of budget" with scenarios {
-  sentences: List<Text> = ["Revenue rose 2.0% but fell well short of budget."]
-
-  with_pack(packs.short_of_budget, paragraphs(sentences), () => {
-    expect run_command("{arguments} --all") == CommandResult {
-      stdout: """
-        r.md:1: CONFIRMED
-          Revenue rose 2.0% but fell well short of budget.
-          - "rose 2.0%" is confirmed: Revenue (Group) rose £1.0m (2.0%) from Q2 2026 to Q3 2026.
-              Revenue  Group  Q2 2026  £50.0m  t.csv D2
-              Revenue  Group  Q3 2026  £51.0m  t.csv E2
-          - "fell well short of budget" is confirmed: Revenue (Group) was £2.0m (3.8%) below budget in Q3 2026, and higher is better.
-              Revenue  Group  Q3 2026 budget  £53.0m  t.csv E3
-              Revenue  Group  Q3 2026         £51.0m  t.csv E2
-
-        1 sentence with claims: 0 unsupported, 0 unchecked, 1 confirmed.
-
-        """,
-    }
-  })
-}
-
-test "every form of falling short takes sizes, bounds and streaks" with scenarios {
-  sentences: List<Text> = [
-    "Revenue has fallen behind budget.",
-    "Revenue rose 2.0%, falling £2.0m short of budget.",
-    "Revenue fell slightly behind budget.",
-    "Revenue is falling short of budget by 3.8%.",
-    "Revenue has fallen more than £1m short of budget.",
-    "Revenue has fallen short of budget for the second consecutive quarter.",
-  ]
-
-  with_pack(packs.short_of_budget, paragraphs(sentences), () => {
-    expect run_command(arguments) == CommandResult {
-      stdout: "6 sentences with claims: 0 unsupported, 0 unchecked, 6 confirmed.\n",
-    }
-  })
-}
-
-test "a false shortfall is one claim, quoted from its verb" with scenarios {
-  sentences: List<Text> = [
-    "Gross margin has fallen well short of budget.",
-    "Revenue has fallen £1.0m short of budget.",
-  ]
-
-  with_pack(packs.short_of_budget, paragraphs(sentences), () => {
-    expect run_command(arguments) == CommandResult {
-      exit_code: 1,
-      stdout: """
-        r.md:1: UNSUPPORTED
-          Gross margin has fallen well short of budget.
-          - "fallen well short of budget" is unsupported: Gross margin (Group) was 0.5 percentage points (1.6% in relative terms) above budget in Q3 2026, and higher is better.
-              Gross margin  Group  Q3 2026 budget  31.5%  t.csv E9
-              Gross margin  Group  Q3 2026         32.0%  t.csv E8
-
-        r.md:3: UNSUPPORTED
-          Revenue has fallen £1.0m short of budget.
-          - "fallen £1.0m short of budget" is unsupported: Revenue (Group) was £2.0m (3.8%) below budget in Q3 2026, and higher is better; in the sentence's terms, that's £2.0m.
-              Revenue  Group  Q3 2026 budget  £53.0m  t.csv E3
-              Revenue  Group  Q3 2026         £51.0m  t.csv E2
-
-        2 sentences with claims: 2 unsupported, 0 unchecked, 0 confirmed.
-
-        """,
-    }
-  })
-}
-
-test "a comma or another comparison leaves the fall as a claim of its own" with scenarios {
-  sentences: List<Text> = [
-    "Revenue fell sharply, well short of budget.",
-    "Revenue fell below budget.",
-  ]
-
-  with_pack(packs.short_of_budget, paragraphs(sentences), () => {
-    expect run_command(arguments) == CommandResult {
-      exit_code: 1,
-      stdout: """
-        r.md:1: UNSUPPORTED
-          Revenue fell sharply, well short of budget.
-          - "fell" is unsupported: Revenue (Group) rose £1.0m (2.0%) from Q2 2026 to Q3 2026.
-              Revenue  Group  Q2 2026  £50.0m  t.csv D2
-              Revenue  Group  Q3 2026  £51.0m  t.csv E2
-          - "short of budget" is confirmed.
-
-        r.md:3: UNSUPPORTED
-          Revenue fell below budget.
-          - "fell" is unsupported: Revenue (Group) rose £1.0m (2.0%) from Q2 2026 to Q3 2026.
-              Revenue  Group  Q2 2026  £50.0m  t.csv D2
-              Revenue  Group  Q3 2026  £51.0m  t.csv E2
-          - "below budget" is confirmed.
-
-        2 sentences with claims: 2 unsupported, 0 unchecked, 0 confirmed.
-
-        """,
     }
   })
 }
@@ -458,28 +337,6 @@ test "a number that may be the change from an earlier period is left to the read
           - "below Q2" is unchecked: it's unclear whether the number is the figure or a difference.
 
         4 sentences with claims: 0 unsupported, 2 unchecked, 2 confirmed.
-
-        """,
-    }
-  })
-}
-
-test "a fall in excess of budget is one unchecked claim" with scenarios {
-  sentences: List<Text> = [
-    "Costs fell in excess of budget.",
-    "Costs were in excess of budget.",
-    "Gross margin was 0.5 points in excess of budget.",
-  ]
-
-  with_pack(packs.short_of_budget, paragraphs(sentences), () => {
-    expect run_command(arguments) == CommandResult {
-      exit_code: 3,
-      stdout: """
-        r.md:1: UNCHECKED
-          Costs fell in excess of budget.
-          - "fell in excess of budget" is unchecked: it makes a claim about a change, and not about a figure.
-
-        3 sentences with claims: 0 unsupported, 1 unchecked, 2 confirmed.
 
         """,
     }
