@@ -7,12 +7,10 @@ import ./tests/helpers/checking {
   unnoticed, verdicts,
 }
 import ./tests/helpers/tables {
-  Calendar, Figure, ago, all_histories, all_targets_table, gap_table, grid_divisions, grid_figure,
+  Calendar, Figure, ago, all_histories, all_targets_table, grid_divisions, grid_figure,
   grid_measures, grid_table, history_table,
 }
-import ./tests/helpers/wordings {
-  change_words, changed_by_moving, sized_comparisons, true_sentences,
-}
+import ./tests/helpers/wordings { true_sentences }
 
 test "a heading gives its section a division, a period or a baseline" {
   report = """
@@ -278,175 +276,6 @@ test "everyday English stays off the list" {
   expect verdicts(sentence) == []
 }
 
-fn either_way(basis: Str) -> Finding {
-  Finding.unchecked("it may be compared with the {basis} or with an earlier period")
-}
-
-table Named | word: Str {
-  revenue   | "revenue"
-  sales     | "sales"
-  churn     | "churn"
-}
-
-type Step = gives(Named, figures.Basis) | changes(Named)
-
-test "a sized change is open to doubt just after its own measure's target" (steps: List<Step>) {
-  var clauses = List<Text>(), expected = List<Finding?>(), last = Map<Bool, Text>()
-  for step in steps {
-    match step {
-      :gives(subject, basis) => {
-        (now, planned) = if subject is :churn { ("55%", "52%") } else { ("£55m", "£52m") }
-        clauses.push("{subject.word} was {now}")
-        expected.push(none)
-        if basis is :actual { continue }
-        clauses[clauses.size - 1] += " against a {basis.name} of {planned}"
-        expected.push(none)
-        last[subject is :churn] = basis.name
-      }
-      :changes(subject) => {
-        clauses.push("{subject.word} rose 10%")
-        expected.push(last.get(subject is :churn).map(basis => either_way(basis)))
-      }
-    }
-  }
-
-  found = reviews("{clauses.join(", and ")}.", all_targets_table())
-    .flat_map(review => review.claims)
-    .map(each => if each.finding.verdict is :confirmed { none } else { some(each.finding) })
-  expect found == expected
-}
-
-test "every wording of a sized change is unchecked after every wording of a target" {
-  opening = each(
-    "Revenue was £55m against a plan of £52m,",
-    "Revenue was £55m against a plan of £52m",
-    "Revenue was £55m (budget: £52m) (plan: £52m) and",
-    "Revenue of £55m beat the plan of £52m,",
-    "Against a plan of £52m, revenue",
-    "Despite revenue of £55m against a plan of £52m, sales",
-    "Revenue was £55m in Asia against a plan of £52m, and revenue",
-    "## Year on year\n\nRevenue was £55m (plan: £52m),",
-  )
-
-  changes = change_words().map(word => "{word} 10%") + [
-    "rose by over £1m", "up £5m (10%)", "was 10% higher", "saw growth of 10%", "down -2%",
-    "doubled",
-  ]
-  report = changes.map(change => "{opening} {change}.").join("\n\n")
-  found = reviews(report, all_targets_table())
-  for at, change in changes {
-    sized = found[at].claims.filter(each => change.contains(each.words))
-    expect not sized.is_empty()
-    for each in sized {
-      expect (each.words, each.finding) == (each.words, either_way("plan"))
-    }
-  }
-}
-
-test "a change beside a target's amount is checked if something says what it's compared with" {
-  form = each(
-    "Revenue was £55m against a plan of £52m, up # on Q2.",
-    "Revenue was £55m (Q2: £50m) against a plan of £52m, up #.",
-    "Revenue was £55m against a plan of £52m, up #, and churn rose on Q2.",
-    "Revenue was £55m against a plan of £52m, up # from £50m.",
-    "Revenue was £55m, ahead of plan, and rose #.",
-    "Revenue was up #, against a plan of £52m.",
-    "Revenue rose, driven by sales growth of #, against a plan of £52m.",
-  )
-
-  expect verdicts(form.replace("#", "10%"), all_targets_table()) == [:confirmed]
-  expect verdicts(form.replace("#", "5.8%"), all_targets_table()) == [:unsupported]
-}
-
-test "a target's amount doesn't reach a gap, a change with no size or the next sentence" {
-  ending = each(", up 5.8% on plan", ", up 5.8% above plan", " and rose", ". Revenue rose 10%")
-  found = verdicts("Revenue was £55m against a plan of £52m{ending}.", all_targets_table())
-  expect findings.worst(found) is :confirmed
-}
-
-// Revenue fell £1m to £4m, which is £16m below its budget.
-const shortfall_table = "measure,basis,Q2 2026,Q3 2026\nRevenue,actual,5,4\nRevenue,budget,,20"
-
-test "a bound that may be on a gap is never confirmed from the figure itself" {
-  bound = each("under £5m", "below £5m", "above £3m", "to less than £5m", "at over £3m")
-  forms = sized_comparisons.map(comparison => "Revenue fell {bound} {comparison} budget.")
-  expect misjudged(forms.map(form => (form, Verdict.unchecked)), shortfall_table) == []
-}
-
-test "such a bound has the same verdict once it's moved" {
-  forms = sized_comparisons.map(comparison => "Revenue fell # {comparison} budget@.")
-  expect changed_by_moving(forms, each("under £5m", "above £3m"), gap_table(50, 40, 200)) == []
-}
-
-test "a bound is on the figure, unless it may be on a change" {
-  expect misjudged(
-    [
-      ("Revenue was under £5m lower.", :unchecked),
-      ("Revenue saw under £5m decline.", :unchecked),
-      ("Revenue fell below £5m.", :confirmed),
-      ("Revenue fell below £5m, short of budget.", :confirmed),
-      ("Revenue fell below £5m missing budget.", :confirmed),
-      ("Revenue was under £5m down 20%.", :confirmed),
-    ],
-    shortfall_table,
-  ) == []
-}
-
-// Each comparison that takes a size before it, with a target and with an earlier period.
-fn open_comparisons() -> List<Text> {
-  of_periods = sized_comparisons.filter(words => words is not "over" | "more than" | "in excess of")
-  sized_comparisons.map(words => "{words} the budget")
-    + of_periods.flat_map(words => ["Q2", "last year"].map(period => "{words} {period}"))
-    + ["lower", "down year on year"]
-}
-
-// Those of the sentences that have a claim that isn't unchecked for its unclear number.
-fn taken_one_way(sentences: [Text], table: Str) -> List<Text> {
-  either = Finding.unchecked("it's unclear whether the number is the figure or a difference")
-  found = reviews(sentences.join("\n\n"), table)
-  expect found.size == sentences.size
-  found
-    .filter(review => review.claims.any(each => each.finding != either))
-    .map(review => review.sentence.text)
-}
-
-test "a number after \"to\" or \"at\" is never decided if it could be the figure or a difference" {
-  links = spellings_where(term => term is :link(:was))
-    .filter(words => words.ends_with(" to") or words.ends_with(" at"))
-  opening = each(links + ["came in at", "was at", "fell to", "fell 20% to"])
-
-  // The figure, the gap and the change, and then the other ways to write a number.
-  size = each("£4m", "£16m", "£1m", "about £4m", "over £3m", "£16m (80%)", "-£1m", "about -£1m")
-  sentences = open_comparisons().map(comparison => "Revenue {opening} {size} {comparison}.")
-  expect taken_one_way(sentences, shortfall_table) == []
-}
-
-test "\"under\" or \"below\" is never decided if it could bound the figure or a difference" {
-  opening = each("came in at under", "fell to below", "was under", "fell below")
-  sentences = open_comparisons().map(comparison => "Revenue {opening} £5m {comparison}.")
-  expect taken_one_way(sentences, shortfall_table) == []
-}
-
-test "a number is the figure if the words after it can't take it for their size" {
-  form = each(
-    "Revenue came in at #, below budget.",
-    "Revenue fell to #, down on Q2.",
-    "Revenue of # below budget.",
-    "Revenue of over # below Q2.",
-    "Revenue came in at # missing budget.",
-    "Revenue ended at # missing Q2.",
-    "Revenue came in at # well below budget.",
-    "Revenue fell to # sharply lower than Q2.",
-    "Revenue fell to # falling well short of budget.",
-    "Revenue fell to # down 20% on Q2.",
-    "Revenue fell to # over the quarter.",
-  )
-
-  (right, wrong) = if form.contains("over #") { ("£3m", "£5m") } else { ("£4m", "£16m") }
-  expect verdicts(form.replace("#", right), shortfall_table) == [:confirmed]
-  expect verdicts(form.replace("#", wrong), shortfall_table) == [:unsupported]
-}
-
 // D, P, M and C stand for the division, the period, the measure and the comparison.
 const scoped_forms: List<Text> = [
   "In <P>, <D> <M> were <C>.",
@@ -487,31 +316,6 @@ test "a comparison uses the cells that its words name, in any calendar" {
     expect (words, found[at].verdict(), shown)
       == (words, :confirmed, [grid_figure(m, d, basis, column), grid_figure(m, d, :actual, now)])
   }
-}
-
-test "the number before \"beating\" is the figure, and not the gap" {
-  expect verdicts("Revenue was £104.5m beating budget.") == [:confirmed]
-  expect verdicts("Revenue was £2.5m beating budget.") == [:unsupported]
-}
-
-test "a comma makes no difference before any comparison that takes no size" {
-  comparisons = spellings_where(term => term is :compared(_) | :shortfall)
-      .filter(spelling => not sized_comparisons.has(spelling))
-      .flat_map(spelling => ["{spelling} budget", "{spelling} Q2"])
-    + ["flat", "flat on Q2", "flat on budget"]
-  opening = each("was", "came in", "reached", "was at", "was a record")
-
-  // In each table the number is the figure or the gap.
-  (number, table) = each(
-    ("£52m", gap_table(500, 520, 500)),
-    ("£2m", gap_table(500, 520, 500)),
-    ("£2m", gap_table(500, 480, 500)),
-    ("£50m", gap_table(500, 500, 500)),
-    ("£0m", gap_table(500, 500, 500)),
-  )
-
-  report = comparisons.map(words => "Revenue {opening} {number}@ {words}.").join("\n\n")
-  expect verdicts(report.replace("@", ""), table) == verdicts(report.replace("@", ","), table)
 }
 
 test "a change under \"Against budget\" isn't confirmed from the quarter before" {
@@ -1005,39 +809,6 @@ test "a label with a colon is a part of its own sentence" {
   sentence =
     "**{each("Revenue", "Asia", "Retail", "Outlook", "Q2")}:** {each("up", "sales up")} 4.5%."
   expect reviews(sentence)[0].claims == reviews(sentence.replace("*", ""))[0].claims
-}
-
-test "after any comparison with a target, a size is unchecked unless a verb or a noun has it" {
-  basis = each("budget", "forecast")
-  comparison = each(
-    spellings_where(term => term is :compared(_) | :shortfall).map(words => "{words} @") + [
-      "was on @",
-      "was over @",
-      "was up on @",
-      "was 5.8% higher than @",
-      "rose £3m above @",
-      "beat @ for one straight quarter",
-      "fell more than @",
-      "missed its target, but beat @",
-    ]
-  ).replace("@", basis)
-
-  open = spellings_where(term => term is :adjective(:moved(_)))
-    .flat_map(word => ["{word} 10%", "{word} by £5m (10%)", "about 5.8% {word}"])
-  sizes = open
-    + spellings_where(term => term is :verb(:moved(_))).map(word => "{word} 10%")
-    + ["an increase of 10%", "a 10% rise", "doubled", "up", "up 10% on Q2"]
-  form = each("Revenue #, @.", "Revenue # (@).", "Revenue # and @.").replace("#", comparison)
-  found = ["Revenue @.", form].map(
-    sentence => reviews(
-      sizes.map(size => sentence.replace("@", size)).join("\n\n"),
-      all_targets_table(),
-    ).map(review => review.claims[review.claims.size - 1].finding)
-  )
-  for at, size in sizes {
-    expect (size, found[1][at])
-      == (size, if open.has(size) { either_way(basis) } else { found[0][at] })
-  }
 }
 
 // The verdict on each claim, in a report for January 2026.

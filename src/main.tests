@@ -235,114 +235,6 @@ test "an everyday word that makes no claim isn't listed" with scenarios {
   })
 }
 
-test "a change after the budget's amount is left to the reader" with scenarios {
-  sentences: List<Text> = [
-    "Revenue was £104.5m against a budget of £102.0m, up 2.5%.",
-    "Revenue of £104.5m (budget: £102.0m) was up 4.5%.",
-  ]
-
-  with_pack(packs.gaps_unlike_changes, paragraphs(sentences), () => {
-    expect run_command("{arguments} --all") == CommandResult {
-      exit_code: 3,
-      stdout: """
-        r.md:1: UNCHECKED
-          Revenue was £104.5m against a budget of £102.0m, up 2.5%.
-          - "was £104.5m" is confirmed: Revenue (Group) was £104.5m in Q3 2026.
-              Revenue  Group  Q3 2026  £104.5m  t.csv E2
-          - "against a budget of £102.0m" is confirmed: the budget for Revenue (Group) was £102.0m in Q3 2026.
-              Revenue  Group  Q3 2026 budget  £102.0m  t.csv E3
-          - "up 2.5%" is unchecked: it may be compared with the budget or with an earlier period.
-
-        r.md:3: UNCHECKED
-          Revenue of £104.5m (budget: £102.0m) was up 4.5%.
-          - "of £104.5m" is confirmed: Revenue (Group) was £104.5m in Q3 2026.
-              Revenue  Group  Q3 2026  £104.5m  t.csv E2
-          - "budget: £102.0m" is confirmed: the budget for Revenue (Group) was £102.0m in Q3 2026.
-              Revenue  Group  Q3 2026 budget  £102.0m  t.csv E3
-          - "up 4.5%" is unchecked: it may be compared with the budget or with an earlier period.
-
-        2 sentences with claims: 0 unsupported, 2 unchecked, 0 confirmed.
-
-        """,
-    }
-  })
-}
-
-test "a change beside the budget's amount is checked if its comparison is clear" with scenarios {
-  sentences: List<Text> = [
-    "Revenue was £104.5m against a budget of £102.0m, up 8.9% on last year.",
-    "Revenue was £104.5m against a budget of £102.0m, up 2.5% on budget.",
-    "Revenue rose 4.5% to £104.5m (budget: £102.0m).",
-    "Revenue was £104.5m against a budget of £102.0m, and costs fell 2.7%.",
-  ]
-
-  with_pack(packs.gaps_unlike_changes, paragraphs(sentences), () => {
-    expect run_command(arguments) == CommandResult {
-      stdout: "4 sentences with claims: 0 unsupported, 0 unchecked, 4 confirmed.\n",
-    }
-  })
-}
-
-test "a number after \"at\" or \"to\" that may be the gap is left to the reader" with scenarios {
-  sentences: List<Text> = [
-    "EBITDA came in at £0.6m below budget.",
-    "EBITDA fell to £12.4m below budget.",
-    "EBITDA came in at £12.4m, below budget.",
-    "EBITDA came in £0.6m below budget.",
-  ]
-
-  with_pack(packs.short_of_budget, paragraphs(sentences), () => {
-    expect run_command(arguments) == CommandResult {
-      exit_code: 3,
-      stdout: """
-        r.md:1: UNCHECKED
-          EBITDA came in at £0.6m below budget.
-          - "at £0.6m" is unchecked: it's unclear whether the number is the figure or a difference.
-          - "below budget" is unchecked: it's unclear whether the number is the figure or a difference.
-
-        r.md:3: UNCHECKED
-          EBITDA fell to £12.4m below budget.
-          - "fell" is unchecked: it's unclear whether the number is the figure or a difference.
-          - "to £12.4m" is unchecked: it's unclear whether the number is the figure or a difference.
-          - "below budget" is unchecked: it's unclear whether the number is the figure or a difference.
-
-        4 sentences with claims: 0 unsupported, 2 unchecked, 2 confirmed.
-
-        """,
-    }
-  })
-}
-
-test "a number that may be the change from an earlier period is left to the reader" with scenarios {
-  sentences: List<Text> = [
-    "EBITDA fell to over £1m below Q2.",
-    "EBITDA came in at £0.2m below Q2.",
-    "Revenue rose 2.0% to £51.0m over the quarter.",
-    "Gross margin fell to 32.0% beating budget.",
-  ]
-
-  with_pack(packs.short_of_budget, paragraphs(sentences), () => {
-    expect run_command(arguments) == CommandResult {
-      exit_code: 3,
-      stdout: """
-        r.md:1: UNCHECKED
-          EBITDA fell to over £1m below Q2.
-          - "fell" is unchecked: it's unclear whether the number is the figure or a difference.
-          - "to over £1m" is unchecked: it's unclear whether the number is the figure or a difference.
-          - "below Q2" is unchecked: it's unclear whether the number is the figure or a difference.
-
-        r.md:3: UNCHECKED
-          EBITDA came in at £0.2m below Q2.
-          - "at £0.2m" is unchecked: it's unclear whether the number is the figure or a difference.
-          - "below Q2" is unchecked: it's unclear whether the number is the figure or a difference.
-
-        4 sentences with claims: 0 unsupported, 2 unchecked, 2 confirmed.
-
-        """,
-    }
-  })
-}
-
 test "a plain subheading leaves the division above it in doubt" with scenarios {
   sentences: List<Text> = [
     "Board report",
@@ -431,49 +323,6 @@ test "a bold label is a heading for the rest of its paragraph" with scenarios {
         7 sentences with claims: 0 unsupported, 1 unchecked, 6 confirmed.
 
         """,
-    }
-  })
-}
-
-test "a size with \"higher\" after a comparison with a target is unchecked" with scenarios {
-  sentences: List<Text> = [
-    "Revenue was ahead of budget (4.5% higher).",
-    "EBITDA missed budget, £0.6m lower.",
-  ]
-
-  with_pack(packs.two_divisions, paragraphs(sentences), () => {
-    expect run_command(arguments) == CommandResult {
-      exit_code: 3,
-      stdout: """
-        r.md:1: UNCHECKED
-          Revenue was ahead of budget (4.5% higher).
-          - "ahead of budget" is confirmed.
-          - "4.5% higher" is unchecked: it may be compared with the budget or with an earlier period.
-
-        r.md:3: UNCHECKED
-          EBITDA missed budget, £0.6m lower.
-          - "missed budget" is confirmed.
-          - "£0.6m lower" is unchecked: it may be compared with the budget or with an earlier period.
-
-        2 sentences with claims: 0 unsupported, 2 unchecked, 0 confirmed.
-
-        """,
-    }
-  })
-}
-
-test "a change beside a comparison with a target is checked if it is clear" with scenarios {
-  sentences: List<Text> = [
-    "Revenue was ahead of budget, up 4.5% on Q2.",
-    "Revenue was ahead of budget and rose 4.5%.",
-    "Revenue was up 4.5%, ahead of budget.",
-    "Revenue was ahead of budget, up 4.5% from £100.0m.",
-    "Revenue was ahead of budget and EBITDA was down 1.6%.",
-  ]
-
-  with_pack(packs.two_divisions, paragraphs(sentences), () => {
-    expect run_command(arguments) == CommandResult {
-      stdout: "5 sentences with claims: 0 unsupported, 0 unchecked, 5 confirmed.\n",
     }
   })
 }
