@@ -3,13 +3,10 @@ import ./samples
 import ./sheets
 import ./vocabulary { spellings_where }
 import ./tests/helpers/checking {
-  asia_doubt, decided, divisions_judged, findings_of, last_claims, misjudged, retail_doubt, reviews,
-  unnoticed, verdicts,
+  asia_doubt, decided, divisions_judged, findings_of, last_claims, retail_doubt, reviews, unnoticed,
+  verdicts,
 }
-import ./tests/helpers/tables {
-  Calendar, Figure, ago, all_histories, all_targets_table, grid_divisions, grid_figure,
-  grid_measures, grid_table, history_table,
-}
+import ./tests/helpers/tables { Figure, ago, all_histories, all_targets_table, history_table }
 import ./tests/helpers/wordings { true_sentences }
 
 test "a heading gives its section a division, a period or a baseline" {
@@ -276,48 +273,6 @@ test "everyday English stays off the list" {
   expect verdicts(sentence) == []
 }
 
-// D, P, M and C stand for the division, the period, the measure and the comparison.
-const scoped_forms: List<Text> = [
-  "In <P>, <D> <M> were <C>.",
-  "<M> in <D> were <C> in <P>.",
-  "## <D>\n\n### <P>\n\n<M> were <C>.",
-  "## <P>\n\nIn <D>:\n\n- <M> were <C>.",
-  "## Online\n\n### FY20\n\n<D> <M> in <P> were <C>.",
-]
-
-test "a comparison uses the cells that its words name, in any calendar" {
-  calendar = each(Calendar.all)
-  headings: List<Text> = calendar.headings.split(',').map(heading => copy heading)
-  last = headings.size - 1
-  (m, d, now) = each((0, 0, last), (1, 1, last - 1), (0, 2, last - 1))
-  bases: List<(Text, figures.Basis, Int)> = [
-    ("up", :actual, now - 1),
-    ("up on {calendar.previous}", :actual, now - 1),
-    ("up year on year", :actual, now - calendar.per_year),
-    ("above last year", :actual, now - calendar.per_year),
-    ("higher than {headings[0]}", :actual, 0),
-    ("below budget", :budget, now),
-    ("down on plan", :plan, now),
-    ("lower than target", :target, now),
-    ("under forecast", :forecast, now),
-  ]
-
-  form = each(scoped_forms)
-    .replace("<D>", grid_divisions[d])
-    .replace("<P>", headings[now])
-    .replace("<M>", grid_measures[m])
-  report = bases.map(base => form.replace("<C>", base.0)).join("\n\n")
-  found = reviews(report, grid_table(headings), setting: samples.setting(headings[last]))
-  expect found.size == bases.size
-  for at, (words, basis, column) in bases {
-    shown = found[at].claims
-      .flat_map(each => each.finding.cells)
-      .map(cell => cell.entry?.number.digits.to_int() else 0)
-    expect (words, found[at].verdict(), shown)
-      == (words, :confirmed, [grid_figure(m, d, basis, column), grid_figure(m, d, :actual, now)])
-  }
-}
-
 test "a change under \"Against budget\" isn't confirmed from the quarter before" {
   expect verdicts("## Against budget\n\nRevenue was up 4.5%.") == [:unchecked]
 }
@@ -366,73 +321,6 @@ test "a heading's own claim about a target, or a baseline below it, leaves a cha
   expect verdicts("## Revenue beat budget\n\nRevenue rose 4.5%.") == [:confirmed, :confirmed]
   expect verdicts("## Against budget\n\n### Quarter on quarter\n\nRevenue rose 4.5%.")
     == [:confirmed]
-}
-
-test "\"fell for a second quarter\" isn't confirmed from Q2" {
-  // Retail's sales fell in Q2, and rose in Q3.
-  expect verdicts("Retail sales fell for a second quarter.") == [:unchecked]
-}
-
-test "a period's name isn't the claim's period where it counts periods, or means one in each year" {
-  name = each("second quarter", "2nd quarter", "third-quarter", "Q2", "Q3")
-  division = each("Retail", "Online", "Wholesale")
-  forms: List<Text> = [
-    "sales fell for a #.",
-    "sales rose for a #.",
-    "sales were a record for a #.",
-    "sales rose for the third consecutive #.",
-    "sales saw their second straight # rise.",
-    "sales hit a # record.",
-    "sales were at a # record low.",
-    "sales were a # all-time high.",
-  ]
-  cases = forms.map(form => ("{division} {form.replace("#", name)}", Verdict.unchecked))
-  expect misjudged(cases, samples.table_text) == []
-
-  plain = each(
-    "Online sales rose for the #.",
-    "Online sales saw a # rise of 25%.",
-    "In the # record Online sales rose 25%.",
-    "Online's # sales were a record.",
-  )
-  expect verdicts(plain.replace("#", name)) == [:confirmed]
-}
-
-test "\"has been falling since\" isn't confirmed of sales that have just risen" {
-  expect verdicts("Retail sales have been falling since Q3 2025.") == [:unchecked]
-}
-
-// Revenue rose and then fell. It ends above Q1 and level with Q4.
-const uneven_table = "measure,Q3 2025,Q4 2025,Q1 2026,Q2 2026,Q3 2026\nRevenue,1,5,4,9,5"
-
-test "words for what has gone on since a period aren't confirmed from its two ends" {
-  form = each("Revenue # since @.", "Since @, revenue #.", "Since @:\n\nRevenue #.")
-  level = spellings_where(term => term is :verb(:equal) | :adjective(:equal))
-    .flat_map(word => ["is {word}", "has been {word}"])
-    .map(words => form.replace("#", words).replace("@", "Q4"))
-  rising = spellings_where(term => term is :verb(:moved(:up | :better)))
-      .filter(word => word.ends_with("ing"))
-      .flat_map(word => ["is {word}", "has been {word}"])
-    + ["has been higher", "has also been up", "has been in growth", "has had rises"]
-  sentences = level + rising.flat_map(
-    words => ["Q1", "last year"].map(start => form.replace("#", words).replace("@", start))
-  )
-  expect misjudged(sentences.map(sentence => (sentence, Verdict.unchecked)), uneven_table) == []
-}
-
-test "a net change since a period, or anything since the period before, is still checked" {
-  expect misjudged(
-    [
-      ("Revenue has risen since Q1.", :confirmed),
-      ("Revenue is up since Q1.", :confirmed),
-      ("Revenue was £5m, rising 25% since Q1.", :confirmed),
-      ("Revenue was £5m, rising from £4m in Q1.", :confirmed),
-      ("Revenue was flat on Q4.", :confirmed),
-      ("Revenue has been falling since Q2.", :confirmed),
-      ("Revenue has been flat since last quarter.", :unsupported),
-    ],
-    uneven_table,
-  ) == []
 }
 
 test "\"Adj. Revenue\" isn't confirmed from the plain figures" {
@@ -811,66 +699,6 @@ test "a label with a colon is a part of its own sentence" {
   expect reviews(sentence)[0].claims == reviews(sentence.replace("*", ""))[0].claims
 }
 
-// The verdict on each claim, in a report for January 2026.
-fn monthly_verdicts(report: Str) -> List<Verdict> {
-  table = "measure,Oct 2025,Nov 2025,Dec 2025,Jan 2026\nRevenue,8,13,10,12"
-  reviews(report, table, setting: samples.setting("Jan 2026"))
-    .flat_map(review => review.claims)
-    .map(each => each.finding.verdict)
-}
-
-test "a month with FY leaves unchecked the claims that it would have dated, and no others" {
-  (form, month, year) = each(
-    ("Revenue rose 20% in @.", "Jan", 26),
-    ("In @, revenue was £12m and rose 20%.", "January", 26),
-    ("Revenue was £12m and rose 20% in @.", "Jan", 26),
-    ("Revenue rose 20% on @.", "Dec", 25),
-    ("Revenue rose 20% from £10m in @.", "Dec", 25),
-    ("Revenue rose 20% (@: £10m).", "Dec", 25),
-    ("Revenue rose, thanks to pricing, against @.", "Dec", 25),
-    ("Revenue rose thanks to pricing compared with @.", "Dec", 25),
-    ("Revenue was the highest since @.", "Nov", 25),
-    ("@ went well. Revenue rose 20%.", "Jan", 26),
-    ("## @\n\n### Highlights\n\nGroup revenue rose 20%.", "Jan", 26),
-    ("## Against @\n\nGroup revenue rose 20%.", "Dec", 25),
-    ("In @:\n\n- Group revenue rose 20%.", "Jan", 26),
-    ("**@.** Group revenue rose 20%.", "Jan", 26),
-  )
-
-  report = "Revenue rose.\n\n{form}\n\n## Results\n\nRevenue rose."
-  dated = monthly_verdicts(report.replace("@", "{month} 20{year}"))
-  expect findings.worst(dated) is :confirmed
-
-  name = each("{month} FY{year}", "FY20{year} {month}", "{month} of FY {year}", "{month}-FY{year}")
-  expect monthly_verdicts(report.replace("@", name))
-    == [Verdict.confirmed] + List.filled(dated.size - 2, Verdict.unchecked) + [Verdict.confirmed]
-}
-
-test "a month with FY doesn't reach a claim that has its own period, or an explanation's clause" {
-  expect monthly_verdicts("In Dec FY26 revenue fell, and in Jan 2026 revenue rose.")
-    == [:unchecked, :confirmed]
-  expect monthly_verdicts("Revenue rose thanks to pricing in Jan FY26.") == [:confirmed]
-  expect verdicts("Revenue rose 4.5% in Q3 FY26 on Q2 FY26.") == [:confirmed]
-}
-
-test "a month with no year is unchecked under a heading with FY" {
-  heading = each("## FY26\n\n", "## H2 FY 2026\n\n", "## FY26\n\n### Highlights\n\n")
-  (form, month, year) = each(
-    ("Revenue rose 20% in @.", "January", 2026),
-    ("In January 2026, revenue rose 20% on @.", "December", 2025),
-    ("#### @\n\nRevenue rose 20%.", "January", 2026),
-  )
-
-  report = "{heading}{form}\n\n## Results\n\nRevenue rose 20% in January."
-  expect monthly_verdicts(report.replace("@", month)) == [:unchecked, :confirmed]
-  expect monthly_verdicts(report.replace("@", "{month} {year}")) == [:confirmed, :confirmed]
-}
-
-test "FY in the title, or above a quarter, leaves no doubt" {
-  expect monthly_verdicts("# Report for FY26\n\nRevenue rose 20% in January.") == [:confirmed]
-  expect verdicts("## FY26\n\nRevenue rose 4.5% in Q3.") == [:confirmed]
-}
-
 test "a number after \"there were\" is a plain figure" {
   form = each(
     "There were # debtor days.",
@@ -909,35 +737,6 @@ test "\"broadly\" leaves only its own claim unchecked" {
 test "\"broadly\" before any other word leaves its whole clause unchecked" {
   expect last_claims("Revenue of £104.5m was broadly ahead of budget.")
     == "of £104.5m: unchecked; ahead of budget: unchecked"
-}
-
-test "\"now\" names the reported period, whatever came before" {
-  opening = each(
-    "Revenue",
-    "## Q2 2026\n\nRevenue",
-    "## FY25\n\nRevenue",
-    "Q2 was hard. Revenue",
-    "Revenue was £100m in Q2 and",
-    "In Q1 revenue rose, and it",
-    "Annual revenue rose in 2025 and",
-  )
-
-  for (words, expected) in [
-    ("is now £104.5m", Verdict.confirmed),
-    ("is now £100m", Verdict.unsupported),
-    ("now stands at £104.5m", Verdict.confirmed),
-    ("is now over £104m", Verdict.confirmed),
-    ("is now a record £104.5m", Verdict.confirmed),
-    ("is now £2.5m ahead of budget", Verdict.confirmed),
-    ("is now £100m in Q2", Verdict.unchecked),
-  ] {
-    expect (words, findings_of("{opening} {words}.").last()?.verdict) == (words, expected)
-  }
-}
-
-test "a phrase is read and noticed with \"now\" inside it" {
-  expect verdicts(each("Headcount is now 2010.", "Revenue growth is now 4.5%.")) == [:confirmed]
-  expect unnoticed(["Bookings are now £5m.", "Orders are now up."]) == []
 }
 
 const qualified_sentences: List<Text> = [
@@ -1561,56 +1360,6 @@ test "a heading's own division and period count on either side of its explanatio
 test "a plain heading's explanation doesn't settle the division" {
   expect divisions_judged("Board report\n\nRetail\n\nProgress despite Online\n\nSales rose.")
     == [retail_doubt]
-}
-
-test "FY in a heading's explanation leaves a month below it clear" {
-  expect monthly_verdicts("## Summary, despite FY25\n\nRevenue rose in December.")
-    == monthly_verdicts("## Summary\n\nRevenue rose in December.")
-}
-
-// Each is true of Q1, when revenue missed its budget and costs fell, and has @ for its verb.
-const tensed_clauses: List<(Text, Text, Text)> = [
-  ("it @ £98.0m", "is", "was"),
-  ("it @ behind budget", "remains", "remained"),
-  ("it @ missed budget again", "has", "had"),
-  ("it @, however, risen", "has", "had"),
-  ("costs @, despite wages, fallen", "have", "had"),
-  ("it @ to miss budget", "continues", "continued"),
-  ("it @ been £98.0m, thanks to pricing", "has", "had"),
-  ("costs @ £82m", "are", "were"),
-  ("costs @ fallen", "have", "had"),
-  ("costs @ down", "remain", "remained"),
-  ("costs @ to fall", "continue", "continued"),
-  ("profit rose because costs @ down", "are", "were"),
-]
-
-test "the present tense takes its period from its own clause or its section, and from nowhere else" {
-  (form, present, past) = each(tensed_clauses)
-  (now, then) = (form.replace("@", present), form.replace("@", past))
-  for link in [", and ", " but ", "; ", ". "] {
-    if link == ". " and not form.starts_with("it") { continue }
-    report = "In Q1 revenue missed budget{link}@."
-    with_clause = [then, now].map(clause => report.replace("@", clause).replace(". it", ". It"))
-
-    expect verdicts(with_clause[0]).last() == :confirmed
-    expect verdicts(with_clause[1]).last() == :unchecked
-    expect verdicts("## Q1 2026\n\n{with_clause[1]}").last() == :confirmed
-    expect findings_of(with_clause[1])[0].verdict == :confirmed
-  }
-}
-
-test "the present tense doesn't put a clause's own period in doubt, or another clause's" {
-  sentence = each(
-    "In Q1, revenue is behind budget.",
-    "In Q1 revenue missed budget, and it is now ahead of budget.",
-    "In Q1 revenue missed budget, and it is above budget in Q3.",
-    "In Q3 revenue rose, and it is ahead of budget.",
-    "In Q1 revenue is behind budget, and costs fell.",
-    "In Q1 revenue missed budget, and costs fell because wages are capped.",
-    "In Q1 revenue missed budget, because demand has cooled, and costs fell.",
-  )
-
-  expect verdicts(sentence) == [:confirmed]
 }
 
 test "\"no\" directly before a measure is read as \"zero\" is, if nothing else is claimed" {

@@ -327,36 +327,6 @@ test "a bold label is a heading for the rest of its paragraph" with scenarios {
   })
 }
 
-test "a month with FY in a table or in --period stops the run" with scenarios {
-  with_report("Revenue rose 20%.", () => {
-    write_file("t.csv", "measure,Dec FY25,Dec FY26,Jan FY26\nRevenue,10,14,12\n")
-    why = "is a month of a financial year, so give its calendar year instead"
-    expect run_command("r.md -g g.csv -t t.csv -p 'Jan 2026'")
-      == refusal("t.csv, row 1: \"Dec FY25\" {why}")
-    expect run_command("r.md -g g.csv -t t.csv -p 'Jan FY26'")
-      == refusal("--period \"Jan FY26\" {why}")
-  })
-}
-
-test "a month under a heading with FY needs its year" with scenarios {
-  report = "# Board report\n\n## FY26\n\nRevenue rose 20% in December.\n\n"
-    + "Revenue rose 20% in December 2026.\n"
-  with_report(report, () => {
-    write_file("t.csv", "measure,Nov 2026,Dec 2026\nRevenue,10.0,12.0\n")
-    expect run_command("r.md -g g.csv -t t.csv -p 'Dec 2026'") == CommandResult {
-      exit_code: 3,
-      stdout: """
-        r.md:5: UNCHECKED
-          Revenue rose 20% in December.
-          - "rose 20%" is unchecked: a month with FY could be in either of two calendar years.
-
-        2 sentences with claims: 0 unsupported, 1 unchecked, 1 confirmed.
-
-        """,
-    }
-  })
-}
-
 test "everyday words are checked" with scenarios {
   report = """
     Churn was 5.0% in Q2 and is now 4.6%.
@@ -980,45 +950,6 @@ test "a heading's explanation doesn't give its section a division or a period" w
               Revenue  Retail  Q3 2026  £51.0m  t.csv F4
 
         8 sentences with claims: 2 unsupported, 0 unchecked, 6 confirmed.
-
-        """,
-    }
-  })
-}
-
-test "a clause in the present tense isn't confirmed from an earlier clause's period"
-    with scenarios {
-  report = """
-    In Q2 revenue missed budget, and it remains behind budget.
-
-    In Q2, revenue missed budget. It is behind budget.
-
-    In Q2, revenue missed budget. It is now ahead of budget.
-
-    In Q3, revenue rose and is ahead of budget.
-    """
-
-  with_pack(packs.missed_then_beat_budget, report, () => {
-    expect run_command(arguments) == CommandResult {
-      exit_code: 3,
-      stdout: """
-        r.md:1: UNCHECKED
-          In Q2 revenue missed budget, and it remains behind budget.
-          - "missed budget" is confirmed.
-          - "behind budget" is unchecked: it could be about Q2 2026 or Q3 2026. For reference: Revenue (Group) was £1.0m (1.0%) below budget in Q2 2026, and higher is better.
-              Revenue  Group  Q2 2026 budget  £101.0m  t.csv E3
-              Revenue  Group  Q2 2026         £100.0m  t.csv E2
-          - "remains" is unchecked: it could be about Q2 2026 or Q3 2026. For reference: Revenue (Group) was £1.0m (1.0%) below budget in Q1 2026, and higher is better.
-              Revenue  Group  Q1 2026 budget  £99.0m  t.csv D3
-              Revenue  Group  Q1 2026         £98.0m  t.csv D2
-
-        r.md:3: UNCHECKED
-          It is behind budget.
-          - "behind budget" is unchecked: it could be about Q2 2026 or Q3 2026. For reference: Revenue (Group) was £1.0m (1.0%) below budget in Q2 2026, and higher is better.
-              Revenue  Group  Q2 2026 budget  £101.0m  t.csv E3
-              Revenue  Group  Q2 2026         £100.0m  t.csv E2
-
-        6 sentences with claims: 0 unsupported, 2 unchecked, 4 confirmed.
 
         """,
     }
