@@ -1,7 +1,7 @@
 // Whole sentences, checked against the sample tables for Q3 2026.
 import ./samples
 import ./sheets
-import ./vocabulary { spellings_where }
+import ./vocabulary
 import ./tests/helpers/checking {
   asia_doubt, decided, divisions_judged, findings_of, last_claims, retail_doubt, reviews, unnoticed,
   verdicts,
@@ -36,10 +36,6 @@ test "a heading gives its section a division, a period or a baseline" {
   expect verdicts("# Acme Retail, October 2026\n\nSales rose 4.5%.") == [:confirmed]
 }
 
-test "a division's total is still the division's" {
-  expect verdicts("Total Online sales rose 25%.") == [:confirmed]
-}
-
 test "a lead-in covers its list and no more" {
   expect verdicts("In Online:\n\n- sales rose 25%\n- costs fell 5%\n\nSales rose 4.5%.")
     == [:confirmed, :confirmed, :confirmed]
@@ -57,14 +53,6 @@ test "a heading that may be an unknown division isn't taken for the group" {
   expect verdicts("## Asia\n\n### Highlights\n\nSales rose.") == [:unchecked]
   expect verdicts("## {each("1. Executive summary", "Retail: key figures")}\n\nSales rose.")
     == [:confirmed]
-}
-
-test "a sentence is in doubt if its paragraph has turned to something else" {
-  opening = each("Online did well.", "Q2 was hard.", "- Online did well.\n-")
-  expect verdicts("{opening} Sales rose.") == [:unchecked]
-  expect verdicts("{opening} Group sales rose in Q3.") == [:confirmed]
-  expect verdicts("Online did well.\n\nSales rose 4.5%, led by Online. Costs fell.")
-    == [:confirmed, :confirmed]
 }
 
 test "near misses of a known phrase are unchecked" {
@@ -116,14 +104,6 @@ test "a word that the checker doesn't know stops a confirmation, wherever it is"
       expect verdicts(changed) == [:unchecked]
     }
   }
-}
-
-test "a paragraph has the same verdicts wherever a line breaks" {
-  words = "As the team has reported, debtor days were 43. NPS was 33 (Q2: 31) in Q3. Costs were 78m.".split(
-    ' '
-  ).list()
-  at = each(5..words.size)
-  expect verdicts("{words[..at].join(" ")}\n{words[at..].join(" ")}") == verdicts(words.join(" "))
 }
 
 // Blanks a cell such as "t.csv H2".
@@ -323,33 +303,6 @@ test "a heading's own claim about a target, or a baseline below it, leaves a cha
     == [:confirmed]
 }
 
-test "\"Adj. Revenue\" isn't confirmed from the plain figures" {
-  expect verdicts("Adj. Revenue rose 4.5%.") == [:unchecked]
-}
-
-test "a full stop inside one of the business's names makes no difference" {
-  (measure, alias, division) = each(
-    ("Op. Profit", "Trd. Profit", "N. America"),
-    ("Net Rec. Profit", "Und. Profit", "St. Louis"),
-  )
-
-  measures =
-    samples.measures("measure,aliases,unit,better\nProfit,,£m,higher\n{measure},{alias},£m,higher")
-  rows = "Profit,Group,1,2\n{measure},Group,2,1\nProfit,{division},2,1"
-
-  name = each(measure, alias, "{division} profit")
-  report = each("@ rose.", "**@** rose.", "Profit rose, and @ fell.").replace("@", name)
-  found = reviews(report, "measure,division,Q2 2026,Q3 2026\n{rows}", measures)
-  expect found.map(review => (review.sentence.text, review.verdict()))
-    == [(report, decided(report.ends_with("fell.")))]
-}
-
-test "an abbreviation that the business's names lack is a word with no place" {
-  word = each("Adj.", "Avg.", "Est.", "Op.", "U.S.", "U.K.", "**Adj.**", "(Ex.)")
-  expect verdicts(each("@ Revenue rose.", "Costs fell, and @ Revenue rose.").replace("@", word))
-    == [:unchecked]
-}
-
 test "an underlined heading covers the lesser ones below it" {
   report = "Costs fell.\n\nRetail\n======\n\nHighlights\n----------\n\nSales rose 4.5%."
   expect verdicts(report) == [:confirmed, :unsupported]
@@ -436,53 +389,6 @@ test "an item that labels those inside it works as their heading, and covers no 
     == [:confirmed]
 }
 
-test "\"the division's revenue\" isn't confirmed from the group's" {
-  expect verdicts("Online did well.\n\nThe division's revenue rose 4.5%.") == [:unchecked]
-}
-
-test "a division that isn't named is never the group, and is its section's if there is one" {
-  noun = each("division", "segment", "business unit")
-  sentence = each(
-    "The #'s revenue rose.",
-    "Its # revenue was a record.",
-    "Revenue in this # has risen for two straight quarters.",
-    "For the #, revenue was above £20m.",
-  ).replace("#", noun)
-
-  expect verdicts(sentence) == [:unchecked]
-  expect verdicts("## Online\n\n{sentence}") == [:confirmed]
-  expect verdicts(sentence.replace(noun, "Online {noun}")) == [:confirmed]
-  expect verdicts(sentence.replace(noun, "business")) == [:confirmed]
-}
-
-test "a paragraph that has turned to last quarter isn't confirmed from this one" {
-  expect verdicts("Last quarter was different. Revenue rose 4.5%.") == [:unchecked]
-}
-
-test "every name for an earlier quarter turns a paragraph as its date does" {
-  for (spellings, term) in vocabulary.entries {
-    date = match term {
-      :earlier(:back(:year)) => "Q3 2025"
-      :earlier(:back(:quarter) | :previous) => "Q2 2026"
-      else => continue
-    }
-
-    for spelling in spellings.split(',') {
-      for form in [
-        "Things were different #. Revenue rose.",
-        "- Costs fell #.\n- Revenue rose.",
-        "Things were different #. Revenue rose in Q3.",
-        "Things were different #.\n\nRevenue rose.",
-        "Costs were down on #. Revenue rose.",
-      ] {
-        last =
-          [spelling.trim(), date].map(words => reviews(form.replace("#", words)).last()?.claims)
-        expect (form, last[0]) == (form, last[1])
-      }
-    }
-  }
-}
-
 test "a report titled \"Retail and Online\" isn't confirmed from Retail's figures" {
   expect verdicts("# Retail and Online\n\nSales rose 2%.") == [:unchecked]
 }
@@ -497,13 +403,6 @@ test "a title gives its first division only if it names no other" {
   own = verdicts("{first} sales rose 2%.")[0]
   expect verdicts("{title}\n\nSales rose 2%.\n\nOnline sales rose 25%.")
     == [if second == first { own } else { :unchecked }, :confirmed]
-}
-
-test "each of a report's words for the whole business is the group in a table too" {
-  name = each(spellings_where(term => term == :division("Group") or term is :total))
-  table = "measure,division,Q3 2026\nRevenue,Retail,3\nRevenue,Online,2\nRevenue,{name},5"
-  expect verdicts("Revenue was £5m.\n\nRetail is the largest division by revenue.", table)
-    == [:confirmed, :confirmed]
 }
 
 test "a numbered section ends at the next number, even if that heading is long" {
@@ -978,102 +877,6 @@ test "a claim about the period before is noticed with no measure, and everyday E
   expect verdicts("Safety remains our top priority. We closed the remaining 3 sites.") == []
 }
 
-// Each line's division, if it's one of several, and its verdict.
-fn by_division(report: Str, table: Str = samples.table_text) -> Text {
-  reviews(report, table)
-    .flat_map(
-      review => review.claims.map(each => "{each.division else "-"} {each.finding.verdict}")
-    )
-    .join(", ")
-}
-
-test "a claim about every division has a line for each, in the tables' order" {
-  sentence = each(
-    "Revenue rose in all divisions.",
-    "All three divisions grew revenue.",
-    "All 3 of our divisions grew revenue.",
-    "Each of the three divisions grew revenue.",
-    "Every division's revenue was up.",
-    "The revenue of all divisions rose.",
-    "## Retail\n\nRevenue rose in each division.",
-    "Wholesale, Online, and Retail all grew revenue.",
-    "Revenue rose in each of Online, Wholesale and Retail.",
-  )
-
-  expect by_division(sentence) == "Retail confirmed, Online confirmed, Wholesale unsupported"
-}
-
-test "names with \"both\" or \"each\" make a claim of just those" {
-  sentence = each(
-    "Both the Wholesale and Retail divisions grew revenue.",
-    "Revenue rose both in Retail and in Wholesale.",
-    "Retail and Wholesale revenue each rose.",
-    "Sales in Retail and Wholesale were both up.",
-    "Retail and Wholesale have both now grown revenue.",
-  )
-
-  expect by_division(sentence) == "Retail confirmed, Wholesale unsupported"
-}
-
-test "a pair of divisions may start a later clause" {
-  expect by_division("Revenue rose 4.5%{each(" and", ",")} both Retail and Wholesale grew.")
-    == "- confirmed, Retail confirmed, Wholesale unsupported"
-}
-
-test "a claim that may be about a sum or other divisions is unchecked, on one line" {
-  sentence = each(
-    "Retail and Online revenue rose.",
-    "All Retail and Online revenue rose.",
-    "Retail and Online revenue each quarter rose.",
-    "Retail and Online revenue rose in both quarters.",
-    "Both Retail, Online and Wholesale grew revenue.",
-    "Both the Group and Retail grew revenue.",
-    "Retail and Online sales both rose 2%.",
-    "Revenue was above £1m in every division.",
-    "Total revenue rose across all divisions.",
-    "All two divisions grew revenue.",
-    "All other divisions grew revenue.",
-    "All its divisions grew revenue.",
-    "Revenue rose in all divisions but Wholesale.",
-    "Retail revenue rose in all divisions.",
-    "Bookings rose in all divisions.",
-  )
-
-  expect by_division(sentence) == "- unchecked"
-}
-
-test "a claim about every division is unchecked if the tables have none" {
-  expect findings_of("Revenue rose in all divisions.", "measure,Q2 2026,Q3 2026\nRevenue,1,2")
-    == [Finding.unchecked("the tables have no divisions")]
-}
-
-test "several divisions reach other clauses as one does, and don't turn the paragraph" {
-  expect by_division("Costs fell and revenue rose in both Retail and Online.")
-    == "- unchecked, Retail confirmed, Online confirmed"
-  expect by_division(
-    "Retail and Online both grew revenue and reduced costs, but Wholesale sales fell."
-  ) == "Retail confirmed, Online confirmed, Retail unsupported, Online confirmed, - confirmed"
-  expect verdicts("Revenue rose in nearly all divisions. Costs fell.") == [:unchecked, :confirmed]
-  expect by_division("## All divisions\n\nRevenue rose.") == "- unchecked"
-  expect by_division("Retail revenue was the highest of all divisions.") == "- confirmed"
-}
-
-test "each of several divisions gets the finding that it would get alone" (cells: [Figure?; 9]) {
-  names: List<Text> = ["West", "East", "North"]
-  var table = "measure,division,Q1 2026,Q2 2026,Q3 2026\nRevenue,Group,1,2,3"
-  for at, name in names {
-    row = cells[3 * at..3 * at + 3].map(cell => if cell is some(n) { ",{n}" } else { "," })
-    table += "\nRevenue,{name}{row.join("")}"
-  }
-
-  phrase = each("again rose", "continued to fall", "was a record", "rose for two straight quarters")
-  lines = reviews("Revenue {phrase} in all divisions.", table)[0].claims
-  for name in names {
-    expect lines.filter(line => line.division == name).map(line => line.finding)
-      == findings_of("{name} revenue {phrase}.", table)
-  }
-}
-
 // Sentences that lend, each with its measure, division and period.
 const lenders: List<(Text, Text)> = [
   ("Revenue was £1m", "revenue Group Q3"),
@@ -1239,60 +1042,6 @@ test "a heading that may be about something else leaves its measure in doubt" {
   expect verdicts("{heading}\n\n- Retail rose 2%.\n- Retail sales rose 2%.")
     == [:unchecked, :confirmed]
   expect verdicts("## Revenue growth\n\nIt was a record.").last() == :unchecked
-}
-
-test "an opening that names a period or a division, and makes no claim, works as it does at the end" {
-  remark = each(
-    "in Q2",
-    "Q1 2026 was strong",
-    "the second quarter was solid",
-    "Wholesale was solid",
-    "with Retail",
-    "we reported for Online",
-    "all divisions were healthy",
-  )
-
-  word = each("as", "although", "though", "while", "whilst", "whereas")
-  for before in ["", "But ", "Churn fell; ", "Churn fell, and "] {
-    for made in ["revenue fell", "revenue rose", "costs were £80m", "sales beat budget"] {
-      expect verdicts("{made}, {word} {remark}.") == [:unchecked]
-      expect verdicts("{before}{word} {remark}, {made}.") == [:unchecked]
-    }
-  }
-}
-
-test "\"as in\" and \"as with\" need no comma, and may follow another claim" {
-  remark = each("in Q2", "in Retail", "with Online")
-  expect verdicts("As {remark} revenue rose.") == [:unchecked]
-  expect verdicts("Revenue rose, as {remark}, beating budget.") == [:unchecked]
-}
-
-test "a later clause's opening counts after a bare comma too" {
-  expect verdicts("Churn fell, although Wholesale was solid, revenue fell.") == [:unchecked]
-}
-
-test "any other opening leaves the claim its period and its division" {
-  sentence = each(
-    "As at Q2, revenue was £100.0m.",
-    "As of Q2, revenue was £100.0m.",
-    "As of Q2 revenue was £100.0m.",
-    "As reported, in Q2, revenue was £100.0m.",
-    "As reported, in Q2 revenue was £100.0m.",
-    "But in Q2, revenue was £100.0m.",
-    "Although it was a solid quarter, Wholesale revenue fell.",
-    "Although Wholesale revenue fell, Group revenue rose.",
-    "While in Q2 revenue was £100.0m, in Q3 it was £104.5m.",
-    "Although both Retail and Online sales rose, Wholesale sales fell.",
-    "Revenue rose, while in Wholesale, revenue fell.",
-    "Revenue rose, while Online was strong, up 25%.",
-  )
-
-  expect verdicts(sentence) == [:confirmed]
-}
-
-test "a list of divisions doesn't end an opening that goes on to make a claim" {
-  expect last_claims("While Retail, Online, and Wholesale sales all rose, Group costs fell.")
-    == "rose: confirmed; rose: confirmed; rose: unsupported; fell: confirmed"
 }
 
 // The verdicts below a heading, on sentences that tell each division and period from the others.

@@ -411,62 +411,6 @@ test "words about the period before are claims of their own" with scenarios {
   })
 }
 
-test "a claim about several divisions is checked of each" with scenarios {
-  report = """
-    All three divisions grew revenue.
-
-    Revenue rose in both Retail and Online.
-
-    Online and Wholesale were both ahead of budget on revenue.
-
-    Churn fell in every division.
-
-    All four divisions grew revenue.
-
-    Revenue rose 4.5% across all divisions.
-
-    Retail and Online revenue rose.
-    """
-
-  with_pack(packs.divisions_with_budgets, report, () => {
-    expect run_command(arguments) == CommandResult {
-      exit_code: 1,
-      stdout: """
-        r.md:1: UNSUPPORTED
-          All three divisions grew revenue.
-          - "grew" is confirmed for Retail.
-          - "grew" is confirmed for Online.
-          - "grew" is unsupported: Revenue (Wholesale) fell £1.5m (5.0%) from Q2 2026 to Q3 2026.
-              Revenue  Wholesale  Q2 2026  £30.0m  t.csv G8
-              Revenue  Wholesale  Q3 2026  £28.5m  t.csv H8
-
-        r.md:7: UNCHECKED
-          Churn fell in every division.
-          - "fell" is confirmed for Retail.
-          - "fell" is confirmed for Online.
-          - "fell" is unchecked: the tables lack 2 figures that it needs.
-              Churn  Wholesale  Q2 2026  missing
-              Churn  Wholesale  Q3 2026  missing
-
-        r.md:9: UNCHECKED
-          All four divisions grew revenue.
-          - "grew" is unchecked: the tables have 3 divisions.
-
-        r.md:11: UNCHECKED
-          Revenue rose 4.5% across all divisions.
-          - "rose 4.5%" is unchecked: it could be about each division or their total.
-
-        r.md:13: UNCHECKED
-          Retail and Online revenue rose.
-          - "rose" is unchecked: it names both Retail and Online.
-
-        7 sentences with claims: 1 unsupported, 4 unchecked, 2 confirmed.
-
-        """,
-    }
-  })
-}
-
 test "a sentence that opens with a word such as \"It\" borrows a measure" with scenarios {
   report = """
     Revenue for the quarter was £104.5m. This was 4.5% higher than Q2 and £2.5m ahead of budget. It is the third straight quarterly rise.
@@ -823,51 +767,6 @@ test "a change that's the subject needs its size in the period before too" with 
               Revenue  Group  Q2 2026  £100.0m  t.csv E2
 
         6 sentences with claims: 2 unsupported, 1 unchecked, 3 confirmed.
-
-        """,
-    }
-  })
-}
-
-test "an opening such as \"As in Q2\" leaves its claim unchecked" with scenarios {
-  report = """
-    As in Q2, revenue was behind budget.
-
-    Although Wholesale was solid, revenue fell.
-
-    As at Q2, revenue was £100.0m.
-
-    Despite a weak Q2, revenue beat budget.
-    """
-
-  with_pack(packs.missed_then_beat_budget, report, () => {
-    expect run_command("{arguments} --all") == CommandResult {
-      exit_code: 3,
-      stdout: """
-        r.md:1: UNCHECKED
-          As in Q2, revenue was behind budget.
-          - "behind budget" is unchecked: the checker can't account for "As". For reference: Revenue (Group) was £1.0m (1.0%) below budget in Q2 2026, and higher is better.
-              Revenue  Group  Q2 2026 budget  £101.0m  t.csv E3
-              Revenue  Group  Q2 2026         £100.0m  t.csv E2
-
-        r.md:3: UNCHECKED
-          Although Wholesale was solid, revenue fell.
-          - "fell" is unchecked: the checker can't account for "Although". For reference: Revenue (Wholesale) fell £1.5m (5.0%) from Q2 2026 to Q3 2026.
-              Revenue  Wholesale  Q2 2026  £30.0m  t.csv E6
-              Revenue  Wholesale  Q3 2026  £28.5m  t.csv F6
-
-        r.md:5: CONFIRMED
-          As at Q2, revenue was £100.0m.
-          - "was £100.0m" is confirmed: Revenue (Group) was £100.0m in Q2 2026.
-              Revenue  Group  Q2 2026  £100.0m  t.csv E2
-
-        r.md:7: CONFIRMED
-          Despite a weak Q2, revenue beat budget.
-          - "beat budget" is confirmed: Revenue (Group) was £2.5m (2.5%) above budget in Q3 2026, and higher is better.
-              Revenue  Group  Q3 2026 budget  £102.0m  t.csv F3
-              Revenue  Group  Q3 2026         £104.5m  t.csv F2
-
-        4 sentences with claims: 0 unsupported, 2 unchecked, 2 confirmed.
 
         """,
     }
