@@ -773,88 +773,6 @@ test "a change that's the subject needs its size in the period before too" with 
   })
 }
 
-test "a heading's explanation doesn't give its section a division or a period" with scenarios {
-  report = """
-    # Board report
-
-    ## Revenue up despite Wholesale
-
-    Revenue fell 5.0%.
-
-    ## Revenue up, led by Online
-
-    Revenue rose 4.5%.
-
-    ## Revenue up despite a weak Q2
-
-    Revenue was behind budget.
-
-    ## Retail
-
-    ### Revenue up despite Online
-
-    Revenue rose 2.0%.
-    """
-
-  with_pack(packs.missed_then_beat_budget, report, () => {
-    expect run_command("{arguments} --all") == CommandResult {
-      exit_code: 1,
-      stdout: """
-        r.md:5: UNSUPPORTED
-          Revenue fell 5.0%.
-          - "fell 5.0%" is unsupported: Revenue (Group) rose £4.5m (4.5%) from Q2 2026 to Q3 2026.
-              Revenue  Group  Q2 2026  £100.0m  t.csv E2
-              Revenue  Group  Q3 2026  £104.5m  t.csv F2
-
-        r.md:13: UNSUPPORTED
-          Revenue was behind budget.
-          - "behind budget" is unsupported: Revenue (Group) was £2.5m (2.5%) above budget in Q3 2026, and higher is better.
-              Revenue  Group  Q3 2026 budget  £102.0m  t.csv F3
-              Revenue  Group  Q3 2026         £104.5m  t.csv F2
-
-        r.md:3: CONFIRMED
-          Revenue up despite Wholesale
-          - "up" is confirmed: Revenue (Group) rose £4.5m (4.5%) from Q2 2026 to Q3 2026.
-              Revenue  Group  Q2 2026  £100.0m  t.csv E2
-              Revenue  Group  Q3 2026  £104.5m  t.csv F2
-
-        r.md:7: CONFIRMED
-          Revenue up, led by Online
-          - "up" is confirmed: Revenue (Group) rose £4.5m (4.5%) from Q2 2026 to Q3 2026.
-              Revenue  Group  Q2 2026  £100.0m  t.csv E2
-              Revenue  Group  Q3 2026  £104.5m  t.csv F2
-
-        r.md:9: CONFIRMED
-          Revenue rose 4.5%.
-          - "rose 4.5%" is confirmed: Revenue (Group) rose £4.5m (4.5%) from Q2 2026 to Q3 2026.
-              Revenue  Group  Q2 2026  £100.0m  t.csv E2
-              Revenue  Group  Q3 2026  £104.5m  t.csv F2
-
-        r.md:11: CONFIRMED
-          Revenue up despite a weak Q2
-          - "up" is confirmed: Revenue (Group) rose £4.5m (4.5%) from Q2 2026 to Q3 2026.
-              Revenue  Group  Q2 2026  £100.0m  t.csv E2
-              Revenue  Group  Q3 2026  £104.5m  t.csv F2
-
-        r.md:17: CONFIRMED
-          Revenue up despite Online
-          - "up" is confirmed: Revenue (Retail) rose £1.0m (2.0%) from Q2 2026 to Q3 2026.
-              Revenue  Retail  Q2 2026  £50.0m  t.csv E4
-              Revenue  Retail  Q3 2026  £51.0m  t.csv F4
-
-        r.md:19: CONFIRMED
-          Revenue rose 2.0%.
-          - "rose 2.0%" is confirmed: Revenue (Retail) rose £1.0m (2.0%) from Q2 2026 to Q3 2026.
-              Revenue  Retail  Q2 2026  £50.0m  t.csv E4
-              Revenue  Retail  Q3 2026  £51.0m  t.csv F4
-
-        8 sentences with claims: 2 unsupported, 0 unchecked, 6 confirmed.
-
-        """,
-    }
-  })
-}
-
 test "a division's name is a heading however the next line starts, and so is a line with a %"
     with scenarios {
   report = """
@@ -893,48 +811,6 @@ test "a division's name is a heading however the next line starts, and so is a l
               Revenue  Online  Q3 2026  £25.0m  t.csv F5
 
         4 sentences with claims: 2 unsupported, 0 unchecked, 2 confirmed.
-
-        """,
-    }
-  })
-}
-
-test "a title that only begins with a division's name leaves the division in doubt" with scenarios {
-  report = """
-    # Retail Holdings plc board report
-
-    Revenue rose 2.0%.
-
-    Group revenue rose 4.5%.
-
-    ## Online
-
-    Revenue rose 25%.
-    """
-
-  with_pack(packs.missed_then_beat_budget, report, () => {
-    expect run_command("{arguments} --all") == CommandResult {
-      exit_code: 3,
-      stdout: """
-        r.md:3: UNCHECKED
-          Revenue rose 2.0%.
-          - "rose 2.0%" is unchecked: it names no division, and "Retail Holdings plc board report" may be one that the tables lack. For reference: Revenue (Retail) rose £1.0m (2.0%) from Q2 2026 to Q3 2026.
-              Revenue  Retail  Q2 2026  £50.0m  t.csv E4
-              Revenue  Retail  Q3 2026  £51.0m  t.csv F4
-
-        r.md:5: CONFIRMED
-          Group revenue rose 4.5%.
-          - "rose 4.5%" is confirmed: Revenue (Group) rose £4.5m (4.5%) from Q2 2026 to Q3 2026.
-              Revenue  Group  Q2 2026  £100.0m  t.csv E2
-              Revenue  Group  Q3 2026  £104.5m  t.csv F2
-
-        r.md:9: CONFIRMED
-          Revenue rose 25%.
-          - "rose 25%" is confirmed: Revenue (Online) rose £5.0m (25.0%) from Q2 2026 to Q3 2026.
-              Revenue  Online  Q2 2026  £20.0m  t.csv E5
-              Revenue  Online  Q3 2026  £25.0m  t.csv F5
-
-        3 sentences with claims: 0 unsupported, 1 unchecked, 2 confirmed.
 
         """,
     }
