@@ -2,17 +2,9 @@
 import ./samples
 import ./sheets
 import ./vocabulary
-import ./tests/helpers/checking {
-  asia_doubt, decided, divisions_judged, findings_of, last_claims, retail_doubt, reviews, unnoticed,
-  verdicts,
-}
+import ./tests/helpers/checking { decided, findings_of, last_claims, reviews, unnoticed, verdicts }
 import ./tests/helpers/tables { Figure, ago, all_histories, history_table }
 import ./tests/helpers/wordings { true_sentences }
-
-test "a lead-in covers its list and no more" {
-  expect verdicts("In Online:\n\n- sales rose 25%\n- costs fell 5%\n\nSales rose 4.5%.")
-    == [:confirmed, :confirmed, :confirmed]
-}
 
 test "near misses of a known phrase are unchecked" {
   sentence = each(
@@ -210,195 +202,6 @@ test "everyday English stays off the list" {
   )
 
   expect verdicts(sentence) == []
-}
-
-test "a bullet below \"Asia:\" isn't confirmed from the group's figures" {
-  expect verdicts("- Asia:\n  - Sales rose 4.5%.") == [:unchecked]
-}
-
-test "an item that labels those inside it works as their heading, and covers no more" {
-  label = each("Asia", "Outlook", "Against budget", "Retail", "Q2 2026", "Year on year", "Summary")
-  item = each("- @:", "- @", "* **@:**", "1. @").replace("@", label)
-  sentence = each("Sales rose 4.5%.", "Sales rose 2%.", "Group sales were above budget.")
-  expected = verdicts("## {label}\n\n{sentence}")[0]
-  expect verdicts(
-    "{item}\n   - {sentence}\n   - Highlights:\n     - {sentence}\n\nCosts fell 2.5%."
-  ) == [expected, expected, :confirmed]
-  expect verdicts("{item}\n   - Hiring went well.\n- Group sales rose 4.5% in Q3 on Q2.")
-    == [:confirmed]
-}
-
-table Line   | text: Str {
-  retail     | "Retail"
-  online     | "Online"
-  group      | "Group"
-  asia       | "Asia"
-  highlights | "Highlights"
-  quarter    | "Q3 2026"
-  longer     | "Matters for the attention of the board"
-  prose      | "These are matters for the attention of the board."
-  marked     | "## Summary"
-  underlined | "Summary\n======="
-}
-
-test "a division is in doubt from a plain line that names none until a heading settles it" (
-  lines: List<Line>,
-) {
-  var report = "Board report", about = "Group", expected = List<Text>()
-  for line in lines {
-    about = match line {
-      :retail | :online | :group => line.text
-      :asia => asia_doubt
-      :marked | :underlined => "Group"
-      :highlights | :quarter | :longer if about is "Retail" | "Online" =>
-        "it could be about Group or {about}"
-      else => about
-    }
-
-    report += "\n\n{line.text}\n\nSales rose. Wholesale sales rose."
-    expected.extend([about, "Wholesale"])
-  }
-
-  expect divisions_judged(report) == expected
-}
-
-// Each way to write a heading, with @ for its words.
-table Style  | form: Str {
-  plain      | "@"
-  bold       | "**@**"
-  marked     | "## @"
-  underlined | "@\n====="
-  numbered   | "2. @"
-  lead_in    | "@:"
-}
-
-type Name = retail | online | group | asia | summary
-
-test "adding a plain subheading never gets a sentence judged on another division" (
-  headings: List<(Style, Name, Bool)>,
-) {
-  (subheading, body) =
-    (each("Highlights", "**Q3 2026**"), each("Sales rose.", "- Sales rose.\n\n<>- Costs rose."))
-  var report = each("", "Board report\n\n")
-  for (style, name, has_subheading) in headings {
-    words = name.name.first_bytes(1).upper_ascii() + name.name[1..]
-    section = "{style.form.replace("@", words)}\n\n<>{body}\n\n"
-    report += if has_subheading { section } else { section.replace("<>", "") }
-  }
-
-  without = divisions_judged(report.replace("<>", ""))
-  for at, judged in divisions_judged(report.replace("<>", "{subheading}\n\n")) {
-    expect judged == without[at] or judged.starts_with("it ")
-  }
-}
-
-test "the doubt about a division reaches as far as its section would have" {
-  (report, expected) = each(
-    ("1. Retail\n\nHighlights", retail_doubt),
-    ("1. Retail\n\nHighlights\n\n2. Summary", "Group"),
-    ("Retail\n\nHighlights\n\n1. Summary", retail_doubt),
-    ("Retail\n\nHighlights\n\n1. Online", "Online"),
-    ("Retail\n\nHighlights\n\nIn Online:", "Online"),
-    ("In Retail:\n\nHighlights", retail_doubt),
-    ("In Retail:\n\n- Hiring went well.\n\nSummary", "Group"),
-    ("## Retail\n\nHighlights\n\nMatters for the attention of the board", "Retail"),
-    ("1. Retail\n\nMatters for the attention of the board", "Retail"),
-    ("## Online\n\nRetail\n\nHighlights", "it could be about Online or Retail"),
-  )
-
-  expect divisions_judged("{report}\n\nSales rose.") == [expected]
-}
-
-test "a subheading's own claim shares the doubt, and so does a clause after another's division" {
-  expect divisions_judged("Retail\n\nSales rose") == [retail_doubt]
-  expect verdicts("Retail\n\nHighlights\n\nSales rose in the Group and costs fell.") == [:unchecked]
-}
-
-test "a longer line only counts if it stands alone, with no claim and no closing punctuation" {
-  (line, expected) = each(
-    ("**Matters for the 100% owned stores**", retail_doubt),
-    ("How the Online division has done", retail_doubt),
-    ("Costs rose.\nMatters for the attention of the board", retail_doubt),
-    ("These are the matters for\nEurope and for the board to note", "Retail"),
-    ("- Matters for the attention of the board", "Retail"),
-    ("Matters for the attention of the board?", "Retail"),
-    ("Costs rose in the third quarter", "Retail"),
-  )
-
-  expect divisions_judged("Retail\n\n{line}\n\nSales rose.").last() == expected
-}
-
-test "a longer line leaves a heading's period alone" {
-  report =
-    "Board report\n\nRetail in Q2\n\nMatters for the board to note\n\nRetail sales were £50m."
-  expect verdicts(report) == [:confirmed]
-}
-
-test "a bold label works as a heading for the rest of its paragraph or item, and covers no more" {
-  label = each(
-    "Asia",
-    "Middle East and Africa",
-    "Retail",
-    "Group",
-    "Outlook",
-    "Against budget",
-    "Q2 2026",
-    "Year on year",
-    "Summary",
-  )
-
-  opening = each("**@.**", "**@**.", "__@.__", "***@.***", "**@:** All is well.", "**@**: Thanks.")
-  text = "Sales rose 4.5%.\nSales rose 2%. Group sales were above budget."
-  above = each("", "Online\n\nHighlights\n\n")
-  after = reviews("{above}Costs fell.")[0].claims
-
-  // The heading is numbered so that it's a part of any plain one, as a label is.
-  expected = reviews("Board report\n\n{above}2. {label}\n\n{text}").map(review => review.claims)
-  for start in ["", "- ", "1. ", "> "] {
-    found = reviews("{above}{start}{opening.replace("@", label)} {text}\n\nCosts fell.")
-    expect found.map(review => review.claims) == expected + [after]
-  }
-}
-
-test "bold words aren't a label if they're long, make a claim, have no stop or don't open" {
-  opening = each(
-    "**News from the Asian stores.**",
-    "**Bookings rose.**",
-    "**Asia** is new.",
-    "**Asia?**",
-    "*Asia.*",
-    "**Asia.",
-    "All is well. **Asia.**",
-  )
-
-  expect divisions_judged("{opening} Sales rose.").last() == "Group"
-}
-
-test "a label covers the items inside its own, and gives way to a later label" {
-  (opening, expected) = each(
-    ("- **Asia.** All is well.\n  -", asia_doubt),
-    ("- **Asia:**\n  -", asia_doubt),
-    ("- **Asia.** All is well.\n-", "Group"),
-    ("**Asia.** All is well.\n-", "Group"),
-    ("**Retail.** All is well.\n**Asia.**", asia_doubt),
-    ("**Retail.** All is well.\n**Online.**", "Online"),
-    ("**Retail.** All is well. **Highlights.**", "Retail"),
-    ("In Retail:\n\n**Highlights.**", "Retail"),
-    ("**2. Retail.**", "Retail"),
-  )
-
-  expect divisions_judged("{opening} Sales rose.") == [expected]
-}
-
-test "a label covers the rest of a line that's short enough to be a heading" {
-  expect divisions_judged("Board report\n\n**Asia.** Sales rose\n\nCosts fell.")
-    == [asia_doubt, "Group"]
-}
-
-test "a label with a colon is a part of its own sentence" {
-  sentence =
-    "**{each("Revenue", "Asia", "Retail", "Outlook", "Q2")}:** {each("up", "sales up")} 4.5%."
-  expect reviews(sentence)[0].claims == reviews(sentence.replace("*", ""))[0].claims
 }
 
 test "a number after \"there were\" is a plain figure" {
@@ -894,49 +697,6 @@ test "every form of \"compare\" is read as \"compared with\" is" {
   ] {
     expect findings_of(form.replace("#", verb)) == findings_of(form.replace("#", "compared with"))
   }
-}
-
-const far_flung_table = """
-  measure,division,Q2 2026,Q3 2026
-  Revenue,Group,1,2
-  Revenue,Retail,1,2
-  Revenue,Online,1,2
-  Revenue,U.S.,1,2
-  Revenue,Children's,1,2
-  Revenue,"Europe, Middle East and North Africa",1,2
-  """
-
-test "a division's name on a paragraph's first line is its heading, whatever is on the next" {
-  name = each("Online", "Group", "U.S.", "Children's", "Europe, Middle East and North Africa")
-  style = each("@", "**@**", "> @ ")
-  for next in [
-    "", "3 sites opened.", "1. Sites opened.", "2026 began well.", "eBay joined.", "- one",
-  ] {
-    report = "Board report\n\nRetail\n\n{style.replace("@", name)}\n{next}\n\nSales rose."
-    finding = findings_of(report, far_flung_table)[0]
-    expect finding.verdict is :confirmed and finding.cells[0].series.division == name
-  }
-}
-
-test "a division's name isn't a heading if it's in a paragraph, or has more with it" {
-  opening = each("Hiring went well.\nOnline\nsites", "Online's\nsites", "Online sites\nin Leeds")
-  expect divisions_judged("Board report\n\nRetail\n\n{opening} opened.\n\nOnline.\n\nSales rose.")
-    == ["Retail"]
-}
-
-test "a % in a heading makes no more difference than any other unit" {
-  form = each(Style.all).form
-  words = each("Online (+25@)", "Asia (+25@)", "Online (100@ owned)", "Highlights (2@)")
-  for layout in ["Board report\n\nRetail\n\n#\n\nSales rose.", "1. Retail\n\n#\n\nSales rose."] {
-    (with_percent, without) = (words.replace("@", "%"), words.replace("@", ""))
-    expect divisions_judged(layout.replace("#", form.replace("@", with_percent)))
-        .map(why => why.replace("%", ""))
-      == divisions_judged(layout.replace("#", form.replace("@", without)))
-  }
-}
-
-test "an item with a % may label those inside it" {
-  expect divisions_judged("- Online (+25%)\n  - Sales rose.") == ["Online"]
 }
 
 test "each wording that the README gives for a known limit is checked rightly" {

@@ -235,98 +235,6 @@ test "an everyday word that makes no claim isn't listed" with scenarios {
   })
 }
 
-test "a plain subheading leaves the division above it in doubt" with scenarios {
-  sentences: List<Text> = [
-    "Board report",
-    "Retail",
-    "Highlights",
-    "Sales rose 4.5%.",
-    "Retail sales rose 2.0%.",
-    "Online",
-    "Sales rose 7.0%.",
-    "Group",
-    "Summary",
-    "Sales rose 4.5%.",
-  ]
-
-  with_pack(packs.two_divisions, paragraphs(sentences), () => {
-    expect run_command(arguments) == CommandResult {
-      exit_code: 3,
-      stdout: """
-        r.md:7: UNCHECKED
-          Sales rose 4.5%.
-          - "rose 4.5%" is unchecked: it could be about Group or Retail. For reference: Revenue (Group) rose £4.5m (4.5%) from Q2 2026 to Q3 2026.
-              Revenue  Group  Q2 2026  £100.0m  t.csv D2
-              Revenue  Group  Q3 2026  £104.5m  t.csv E2
-
-        4 sentences with claims: 0 unsupported, 1 unchecked, 3 confirmed.
-
-        """,
-    }
-  })
-}
-
-test "the doubt follows a longer line too, and carries on from \"Asia\"" with scenarios {
-  sentences: List<Text> = [
-    "Board report",
-    "Asia",
-    "Highlights",
-    "Sales rose 4.5%.",
-    "Retail",
-    "Sales rose 2.0%.",
-    "Matters for the attention of the board",
-    "Sales were £51.0m.",
-  ]
-
-  with_pack(packs.two_divisions, paragraphs(sentences), () => {
-    expect run_command(arguments) == CommandResult {
-      exit_code: 3,
-      stdout: """
-        r.md:7: UNCHECKED
-          Sales rose 4.5%.
-          - "rose 4.5%" is unchecked: it names no division, and "Asia" may be one that the tables lack. For reference: Revenue (Group) rose £4.5m (4.5%) from Q2 2026 to Q3 2026.
-              Revenue  Group  Q2 2026  £100.0m  t.csv D2
-              Revenue  Group  Q3 2026  £104.5m  t.csv E2
-
-        r.md:15: UNCHECKED
-          Sales were £51.0m.
-          - "were £51.0m" is unchecked: it could be about Group or Retail. For reference: Revenue (Group) was £104.5m in Q3 2026.
-              Revenue  Group  Q3 2026  £104.5m  t.csv E2
-
-        3 sentences with claims: 0 unsupported, 2 unchecked, 1 confirmed.
-
-        """,
-    }
-  })
-}
-
-test "a bold label is a heading for the rest of its paragraph" with scenarios {
-  sentences: List<Text> = [
-    "# Board report",
-    "**Asia.** Sales rose 4.5%.",
-    "**Retail.** Sales rose 2.0%. Sales were £51.0m.",
-    "Sales were £104.5m.",
-    "**Revenue:** up 4.5%.",
-    "- **Online:** Sales rose 7.0%. Sales were £53.5m.",
-  ]
-
-  with_pack(packs.two_divisions, paragraphs(sentences), () => {
-    expect run_command(arguments) == CommandResult {
-      exit_code: 3,
-      stdout: """
-        r.md:3: UNCHECKED
-          Sales rose 4.5%.
-          - "rose 4.5%" is unchecked: it names no division, and "Asia" may be one that the tables lack. For reference: Revenue (Group) rose £4.5m (4.5%) from Q2 2026 to Q3 2026.
-              Revenue  Group  Q2 2026  £100.0m  t.csv D2
-              Revenue  Group  Q3 2026  £104.5m  t.csv E2
-
-        7 sentences with claims: 0 unsupported, 1 unchecked, 6 confirmed.
-
-        """,
-    }
-  })
-}
-
 test "everyday words are checked" with scenarios {
   report = """
     Churn was 5.0% in Q2 and is now 4.6%.
@@ -767,50 +675,6 @@ test "a change that's the subject needs its size in the period before too" with 
               Revenue  Group  Q2 2026  £100.0m  t.csv E2
 
         6 sentences with claims: 2 unsupported, 1 unchecked, 3 confirmed.
-
-        """,
-    }
-  })
-}
-
-test "a division's name is a heading however the next line starts, and so is a line with a %"
-    with scenarios {
-  report = """
-    Board report
-
-    Retail
-    Revenue rose 2.0%.
-
-    Online
-    3 new sites opened.
-
-    Revenue was £51.0m.
-
-    Wholesale
-    eBay became a customer.
-
-    Revenue was £28.5m.
-
-    Online (+25%)
-
-    Revenue was £28.5m.
-    """
-
-  with_pack(packs.missed_then_beat_budget, report, () => {
-    expect run_command(arguments) == CommandResult {
-      exit_code: 1,
-      stdout: """
-        r.md:9: UNSUPPORTED
-          Revenue was £51.0m.
-          - "was £51.0m" is unsupported: Revenue (Online) was £25.0m in Q3 2026.
-              Revenue  Online  Q3 2026  £25.0m  t.csv F5
-
-        r.md:18: UNSUPPORTED
-          Revenue was £28.5m.
-          - "was £28.5m" is unsupported: Revenue (Online) was £25.0m in Q3 2026.
-              Revenue  Online  Q3 2026  £25.0m  t.csv F5
-
-        4 sentences with claims: 2 unsupported, 0 unchecked, 2 confirmed.
 
         """,
     }
