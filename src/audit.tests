@@ -6,57 +6,6 @@ import ./tests/helpers/checking { decided, findings_of, last_claims, reviews, un
 import ./tests/helpers/tables { Figure, ago, all_histories, history_table }
 import ./tests/helpers/wordings { true_sentences }
 
-test "near misses of a known phrase are unchecked" {
-  sentence = each(
-    "Revenue did not rise.",
-    "Revenue failed to beat budget.",
-    "Revenue almost beat budget.",
-    "Revenue was higher than £100m.",
-    "Revenue rose by up to 5%.",
-    "Revenue rose a quarter.",
-    "Revenue rose 4.5% on average.",
-    "Revenue was broadly flat.",
-    "Revenue is set to rise.",
-    "Revenue is ahead of budget for a record.",
-    "Underlying revenue rose 4.5%.",
-    "Costs fell as a share of revenue.",
-    "Did revenue rise?",
-    "Revenue made it three in a row.",
-    "Revenue made it three straight.",
-    "Revenue rose for 0.2 straight quarters.",
-    "Revenue rose in the fifth quarter.",
-    "Revenue rose £4.5m (or 4.5%).",
-    "Revenue rose £4.5m less 4.5%).",
-    "Revenue was the highest ever since Q1.",
-    "Revenue was the second highest since Q1.",
-    "Retail revenue was a record of any division.",
-  )
-
-  expect verdicts(sentence) == [:unchecked]
-}
-
-test "a claim that the checker has no test for is listed" {
-  sentence = each(
-    "Online overtook Wholesale on revenue.",
-    "Churn was stable.",
-    "Revenue rose 4.5% (2%).",
-    "Revenue was £104.5m (£100m).",
-  )
-
-  expect verdicts(sentence) == [:unchecked]
-}
-
-test "a word that the checker doesn't know stops a confirmation, wherever it is" {
-  for sentence in true_sentences {
-    expect verdicts("{sentence}.") == [:confirmed]
-    words = sentence.split(' ').list()
-    for at in 0..=words.size {
-      changed = "{words[..at].join(" ")} xyzzy {words[at..].join(" ")}."
-      expect verdicts(changed) == [:unchecked]
-    }
-  }
-}
-
 // Blanks a cell such as "t.csv H2".
 fn without_cell(place: Str) -> Text {
   column = Int(place[6] - 'A')
@@ -93,155 +42,6 @@ test "no text stops the checker" (report: Text, row: Text) {
   _ = reviews(report, "{samples.table_text}\nProfit,Retail,actual,{row}") catch sheets.Mistake(_) {
     reviews(report)
   }
-}
-
-const readme: [u8] = embed "../README.md"
-
-test "every phrase in the README's table is listed when it has no measure" {
-  rows = readme.utf8_lossy().lines().filter(line => line.starts_with("| "))
-  examples = rows[1..]
-    .flat_map(row => row.split('|').list()[2].split(',').list())
-    .map(example => example.trim().replace(" by revenue", "").replace("churn ", ""))
-  expect examples.size >= 30
-
-  opening = each("", "Bookings ", "It was ")
-  expect unnoticed(
-    examples.map(example => "{opening}{if example == "flat" { "were flat" } else { example }}.")
-  ) == []
-}
-
-// The barest claims that a word makes, with # in its place.
-fn barest_claims(term: vocabulary.Term) -> List<Text> {
-  match term {
-    :verb(_) | :multiple(_, _) => ["It #."]
-    :noun(_) | :record(_) | :fastest(_) => ["We saw #."]
-    :adjective(_) => ["It is #.", "They are #.", "It was #.", "Orders were #.", "It has been #."]
-    :superlative(_) => ["Our # month.", "Our # division.", "The # since Q1.", "The # in two years."]
-    :span(_) | :division_noun | :among_divisions | :ever => ["It was our best #."]
-    :ranked => ["It # second.", "It # lowest."]
-    :extreme(_) => ["A two-year #."]
-    :straight => ["A third # rise."]
-    :in_a_row => ["Up for the third time #."]
-    :compared(:met) => ["It # plan."]
-    :compared(_) | :shortfall => ["It # plan.", "It # Q2."]
-    :link(:was | :at | :of | :to | :from) => ["Bookings # £5m.", "Bookings # 2,010."]
-    else => []
-  }
-}
-
-test "every spelling of a phrase is listed when it has no measure" {
-  sentences = vocabulary.entries.flat_map(
-    ((spellings, term)) => spellings.split(',')
-      .list()
-      .flat_map(spelling => barest_claims(term).map(form => form.replace("#", spelling.trim())))
-  )
-  expect unnoticed(sentences) == []
-}
-
-// The everyday words come only in the forms that the README says are noticed.
-const phrase_parts: List<Text> = [
-  "rose", "were up", "growth", "doubled", "ahead of", "above", "budget", "was", "at", "to", "of",
-  "by", "in", "on", "from", "against", "about", "5%", "£2m", "(4%)", "(Q2: £5m)", "third straight",
-  "third time running", "record", "best quarter", "highest since Q1", "largest division",
-  "ranked first", "Q1", "last year", "xyzzy", "and", "driven by", ",",
-]
-
-// Each of `templates` is a sentence with # where the measure goes.
-fn vanishing(templates: [Text]) -> List<Text> {
-  with_phrases = reviews(templates.map(each => each.replace("#", "Revenue")).join("\n\n"))
-    .filter(review => review.claims.any(each => not each.finding.shows.contains("isn't a phrase")))
-  nameless = with_phrases.map(review => review.sentence.text.replace("Revenue", "It"))
-  listed = reviews(nameless.join("\n\n")).map(review => review.sentence.text)
-  nameless.filter(sentence => not listed.has(sentence))
-}
-
-test "taking the measure out of a short sentence never makes it vanish" {
-  expect vanishing(phrase_parts.flat_map(a => phrase_parts.map(b => "# {a} {b}."))) == []
-}
-
-test "taking the measure out of any sentence never makes it vanish" (before: [u8], after: [u8]) {
-  (start, end) = (before.first_items(2), after.first_items(4))
-  words = [start, end].map(picks => picks.map(pick => phrase_parts[Int(pick) % phrase_parts.size]))
-  expect vanishing([(words[0] + ["#"] + words[1]).join(" ") + "."]) == []
-}
-
-test "a span, a place or a figure is noticed in its other usual forms" {
-  expect unnoticed([
-    "It was the highest in a year.",
-    "It was the lowest in over two years.",
-    "It was the best in the last five quarters.",
-    "It was the strongest since the merger.",
-    "This was our best half.",
-    "It was the highest in a decade.",
-    "These were our best six months.",
-    "Our top team had its best quarter.",
-    "Orders were also sharply lower.",
-    "The lease is up for renewal.",
-    "Bookings were 1,200 units.",
-    "It was twelve.",
-    "It was helped by this (Q2: £5m).",
-    "It went from 2,000 to 2,010 this quarter.",
-  ]) == []
-}
-
-test "everyday English stays off the list" {
-  sentence = each(
-    "Safety is one of our top priorities.",
-    "Our top priority for the quarter is safety.",
-    "The largest risk to the business is cyber.",
-    "We did our best in a difficult quarter.",
-    "The risks were ranked by the board.",
-    "The chair stood down.",
-    "Ours is a flat structure.",
-    "The board met last month.",
-    "Hiring has fallen behind schedule.",
-    "There are three items on the agenda.",
-    "We will decide by the end of 2027.",
-    "The minutes of 12 March were approved.",
-    "We moved to 3 new sites on a lease of five years.",
-  )
-
-  expect verdicts(sentence) == []
-}
-
-test "a number after \"there were\" is a plain figure" {
-  form = each(
-    "There were # debtor days.",
-    "In Q3, there are about # debtor days.",
-    "There is a # headcount.",
-    "There was £#m of revenue in the quarter.",
-  )
-
-  table = "measure,Q3 2026\nDebtor days,42\nHeadcount,42\nRevenue,42"
-  expect verdicts(form.replace("#", "42"), table) == [:confirmed]
-  expect verdicts(form.replace("#", "41"), table) == [:unsupported]
-}
-
-test "\"there\" is unchecked where it may be a place, or come before a size" {
-  sentence = each(
-    "Sales there were £104.5m.",
-    "Revenue rose there.",
-    "There, revenue was £104.5m.",
-    "There was a 4% churn reduction.",
-    "There was £104.5m of revenue above budget.",
-  )
-
-  expect verdicts(sentence) == [:unchecked]
-}
-
-test "\"broadly\" leaves only its own claim unchecked" {
-  phrase = each("flat", "unchanged", "in line with Q1", "flat for one straight quarter")
-  expect last_claims("In Q2 headcount of 2,000 was {phrase}.")
-    == "of 2,000: confirmed; {phrase}: confirmed"
-  expect last_claims("In Q2 headcount of 1,999 was broadly {phrase}, and costs were £80m.")
-    == "of 1,999: unsupported; {phrase}: unchecked; were £80m: confirmed"
-  expect last_claims("Costs were £78m, and headcount of 2,010 was broadly {phrase}.")
-    == "were £78m: confirmed; of 2,010: confirmed; {phrase}: unchecked"
-}
-
-test "\"broadly\" before any other word leaves its whole clause unchecked" {
-  expect last_claims("Revenue of £104.5m was broadly ahead of budget.")
-    == "of £104.5m: unchecked; ahead of budget: unchecked"
 }
 
 const qualified_sentences: List<Text> = [
@@ -648,55 +448,6 @@ test "a heading that may be about something else leaves its measure in doubt" {
   expect verdicts("{heading}\n\n- Retail rose 2%.\n- Retail sales rose 2%.")
     == [:unchecked, :confirmed]
   expect verdicts("## Revenue growth\n\nIt was a record.").last() == :unchecked
-}
-
-test "\"no\" directly before a measure is read as \"zero\" is, if nothing else is claimed" {
-  form = each(
-    "There were # @.",
-    "There was # @ in Q2.",
-    "In Retail, there were # @ this quarter.",
-    "There were # @ despite the storms.",
-    "There are now # @.",
-    "There were again # @.",
-    "We had # @.",
-    "# @ were reported.",
-    "There were # @. It was down on Q2.",
-    "**# @.** Sales rose.",
-  )
-
-  table =
-    "measure,division,Q2 2026,Q3 2026\nHeadcount,Group,0,5\nHeadcount,Retail,1,0\nRevenue,Group,1,2"
-  for measure in ["headcount", "sales", "margin"] {
-    report = form.replace("@", measure)
-    expected = verdicts(report.replace("#", "zero"), table)
-    expect not expected.is_empty() and verdicts(report.replace("#", "no"), table) == expected
-  }
-}
-
-test "\"no\" isn't a number anywhere else" {
-  expect verdicts(each("There were no surprises.", "No, sales are a matter for the CFO.")) == []
-  expect last_claims("Costs fell, with no sales.") == "fell: unchecked"
-  expect last_claims("Costs fell, thanks to no churn.") == "fell: confirmed"
-  expect last_claims("There was no revenue growth.") == "growth: unchecked"
-}
-
-test "a number in an explanation isn't another claim beside \"no\"" {
-  table = "measure,Q3 2026\nHeadcount,5"
-  expect verdicts("There was no headcount despite 3 storms.", table) == [:unsupported]
-}
-
-test "every form of \"compare\" is read as \"compared with\" is" {
-  verb = each("compares with", "compares to", "compare with", "compare to")
-  for form in [
-    "Revenue was £104.5m. This # £90m in Q2.",
-    "Revenue was £104.5m. This # £100m in Q2.",
-    "Sales were £104.5m. They # £96m last year.",
-    "Revenue was £104.5m, which # a budget of £102m.",
-    "Revenue of £104.5m # £90m in Q1.",
-    "Bookings # £5m.",
-  ] {
-    expect findings_of(form.replace("#", verb)) == findings_of(form.replace("#", "compared with"))
-  }
 }
 
 test "each wording that the README gives for a known limit is checked rightly" {

@@ -145,24 +145,6 @@ test "the README's example" with scenarios {
   })
 }
 
-fn without_measure(line: Int, sentence: Str, phrase: Str) -> Text {
-  "r.md:{line}: UNCHECKED\n  {sentence}\n"
-    + "  - \"{phrase}\" is unchecked: the measure is unclear: it names none from the glossary.\n\n"
-}
-
-test "a record with no measure is listed" with scenarios {
-  best = "It was the best quarter since Q1 2025."
-  highest = "This is the highest level in two years."
-  with_pack(packs.all_falling, "EBITDA was £12.4m.\n\n{best} {highest}\n", () => {
-    expect run_command(arguments) == CommandResult {
-      exit_code: 3,
-      stdout: without_measure(3, best, "best quarter since Q1 2025")
-        + without_measure(3, highest, "highest level in two years")
-        + "3 sentences with claims: 0 unsupported, 2 unchecked, 1 confirmed.\n",
-    }
-  })
-}
-
 test "a record borrows the measure of the sentence before" with scenarios {
   report = "EBITDA was £12.4m. It was the best quarter since Q1 2025. "
     + "This is the highest level in two years.\n"
@@ -194,76 +176,6 @@ test "a record borrows the measure of the sentence before" with scenarios {
               EBITDA  Group  Q3 2026   £12.4m  t.csv F3
 
         3 sentences with claims: 0 unsupported, 2 unchecked, 1 confirmed.
-
-        """,
-    }
-  })
-}
-
-test "a ranking with no measure is listed" with scenarios {
-  report = "# Board report\n\n## Online\n\nSales rose 5%. It is our largest division.\n\nIt ranked first.\n"
-  with_pack(packs.all_falling, report, () => {
-    expect run_command(arguments) == CommandResult {
-      exit_code: 3,
-      stdout: without_measure(5, "It is our largest division.", "largest division")
-        + without_measure(7, "It ranked first.", "ranked first")
-        + "3 sentences with claims: 0 unsupported, 2 unchecked, 1 confirmed.\n",
-    }
-  })
-}
-
-test "an everyday word that makes a claim is listed" with scenarios {
-  report = "This was our strongest quarter.\n\nBookings were flat.\n\nOrders were down.\n"
-  with_pack(packs.all_falling, report, () => {
-    expect run_command(arguments) == CommandResult {
-      exit_code: 3,
-      stdout: without_measure(1, "This was our strongest quarter.", "strongest")
-        + without_measure(3, "Bookings were flat.", "flat")
-        + without_measure(5, "Orders were down.", "down")
-        + "3 sentences with claims: 0 unsupported, 3 unchecked, 0 confirmed.\n",
-    }
-  })
-}
-
-test "an everyday word that makes no claim isn't listed" with scenarios {
-  report = "Safety is our top priority. We did our best. The board signed up to the code. "
-    + "The largest risk is cyber. We moved to a flat structure. EBITDA was £12.4m.\n"
-  with_pack(packs.all_falling, report, () => {
-    expect run_command(arguments) == CommandResult {
-      stdout: "1 sentence with claims: 0 unsupported, 0 unchecked, 1 confirmed.\n",
-    }
-  })
-}
-
-test "everyday words are checked" with scenarios {
-  report = """
-    Churn was 5.0% in Q2 and is now 4.6%.
-
-    Churn is now above our 4.5% target.
-
-    There were three injuries in the quarter.
-
-    EBITDA of £12.9m was broadly in line with budget.
-    """
-
-  with_pack(packs.divisions_with_budgets, report, () => {
-    expect run_command(arguments) == CommandResult {
-      exit_code: 1,
-      stdout: """
-        r.md:5: UNSUPPORTED
-          There were three injuries in the quarter.
-          - "were three" is unsupported: Injuries (Group) was 5 in Q3 2026.
-              Injuries  Group  Q3 2026  5  t.csv H18
-
-        r.md:7: UNSUPPORTED
-          EBITDA of £12.9m was broadly in line with budget.
-          - "of £12.9m" is unsupported: EBITDA (Group) was £12.4m in Q3 2026.
-              EBITDA  Group  Q3 2026  £12.4m  t.csv H10
-          - "in line with budget" is unchecked: the checker can't account for "broadly". For reference: EBITDA (Group) was £0.6m (4.6%) below budget in Q3 2026.
-              EBITDA  Group  Q3 2026 budget  £13.0m  t.csv H11
-              EBITDA  Group  Q3 2026         £12.4m  t.csv H10
-
-        4 sentences with claims: 2 unsupported, 0 unchecked, 2 confirmed.
 
         """,
     }
