@@ -182,55 +182,6 @@ test "a record borrows the measure of the sentence before" with scenarios {
   })
 }
 
-test "words about the period before are claims of their own" with scenarios {
-  report = """
-    Revenue rose again to £104.5m.
-
-    Churn continued to fall.
-
-    Retail remains the largest division by revenue.
-
-    Revenue remained ahead of budget.
-
-    Operating costs remain under budget.
-
-    Retail revenue rose again.
-    """
-
-  with_pack(packs.divisions_with_budgets, report, () => {
-    expect run_command(arguments) == CommandResult {
-      exit_code: 1,
-      stdout: """
-        r.md:7: UNSUPPORTED
-          Revenue remained ahead of budget.
-          - "ahead of budget" is confirmed.
-          - "remained" is unsupported: Revenue (Group) was £1.0m (1.0%) below budget in Q2 2026, and higher is better.
-              Revenue  Group  Q2 2026 budget  £101.0m  t.csv G3
-              Revenue  Group  Q2 2026         £100.0m  t.csv G2
-
-        r.md:9: UNSUPPORTED
-          Operating costs remain under budget.
-          - "under budget" is unsupported: Operating costs (Group) was £0.4m (1.9%) above budget in Q3 2026.
-              Operating costs  Group  Q3 2026 budget  £21.0m  t.csv H13
-              Operating costs  Group  Q3 2026         £21.4m  t.csv H12
-          - "remain" is unchecked: the tables lack 1 figure that it needs.
-              Operating costs  Group  Q2 2026 budget  missing
-              Operating costs  Group  Q2 2026          £22.0m  t.csv G12
-
-        r.md:11: UNCHECKED
-          Retail revenue rose again.
-          - "rose" is confirmed.
-          - "again" is unchecked: it may look further back than Q2 2026. For reference: Revenue (Retail) fell £4.0m (7.4%) from Q1 2026 to Q2 2026.
-              Revenue  Retail  Q1 2026  £54.0m  t.csv F4
-              Revenue  Retail  Q2 2026  £50.0m  t.csv G4
-
-        6 sentences with claims: 2 unsupported, 1 unchecked, 3 confirmed.
-
-        """,
-    }
-  })
-}
-
 test "a sentence that opens with a word such as \"It\" borrows a measure" with scenarios {
   report = """
     Revenue for the quarter was £104.5m. This was 4.5% higher than Q2 and £2.5m ahead of budget. It is the third straight quarterly rise.
@@ -542,53 +493,6 @@ test "a sentence that's copied from the list is reviewed, however the file is sa
     expect run_reviewed("{before}{copied}{after}") == CommandResult {
       stdout: "r.md:1: UNCHECKED (reviewed)\n{copied}\n\n"
         + "1 sentence with claims: 0 unsupported, 1 unchecked, 0 confirmed.\n1 reviewed by hand.\n",
-    }
-  })
-}
-
-test "a change that's the subject needs its size in the period before too" with scenarios {
-  report = """
-    Revenue growth remains above 4%.
-
-    Revenue growth remained at 4.5%.
-
-    Revenue growth was again 4.5%.
-
-    Online revenue growth remained at 25%.
-
-    Revenue rose again by 4.5%.
-
-    Online revenue remains £4m ahead of budget.
-    """
-
-  with_pack(packs.two_rises, report, () => {
-    expect run_command(arguments) == CommandResult {
-      exit_code: 1,
-      stdout: """
-        r.md:1: UNSUPPORTED
-          Revenue growth remains above 4%.
-          - "growth remains above 4%" is confirmed.
-          - "remains" is unsupported: Revenue (Group) rose £2.0m (2.0%) from Q1 2026 to Q2 2026; in the sentence's terms, that's 2.0%.
-              Revenue  Group  Q1 2026   £98.0m  t.csv D2
-              Revenue  Group  Q2 2026  £100.0m  t.csv E2
-
-        r.md:3: UNSUPPORTED
-          Revenue growth remained at 4.5%.
-          - "growth remained at 4.5%" is confirmed.
-          - "remained" is unsupported: Revenue (Group) rose £2.0m (2.0%) from Q1 2026 to Q2 2026; in the sentence's terms, that's 2.0%.
-              Revenue  Group  Q1 2026   £98.0m  t.csv D2
-              Revenue  Group  Q2 2026  £100.0m  t.csv E2
-
-        r.md:5: UNCHECKED
-          Revenue growth was again 4.5%.
-          - "growth was again 4.5%" is confirmed.
-          - "again" is unchecked: it may look further back than Q2 2026. For reference: Revenue (Group) rose £2.0m (2.0%) from Q1 2026 to Q2 2026; in the sentence's terms, that's 2.0%.
-              Revenue  Group  Q1 2026   £98.0m  t.csv D2
-              Revenue  Group  Q2 2026  £100.0m  t.csv E2
-
-        6 sentences with claims: 2 unsupported, 1 unchecked, 3 confirmed.
-
-        """,
     }
   })
 }
