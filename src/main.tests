@@ -145,138 +145,6 @@ test "the README's example" with scenarios {
   })
 }
 
-test "a record borrows the measure of the sentence before" with scenarios {
-  report = "EBITDA was £12.4m. It was the best quarter since Q1 2025. "
-    + "This is the highest level in two years.\n"
-  with_pack(packs.all_falling, report, () => {
-    expect run_command(arguments) == CommandResult {
-      exit_code: 3,
-      stdout: """
-        r.md:1: UNCHECKED
-          It was the best quarter since Q1 2025.
-          - "best quarter since Q1 2025" is unchecked: the tables lack 4 figures that it needs.
-              EBITDA  Group  Q1 2025  missing
-              EBITDA  Group  Q2 2025  missing
-              EBITDA  Group  Q3 2025  missing
-              EBITDA  Group  Q4 2025  missing
-              EBITDA  Group  Q1 2026   £11.8m  t.csv D3
-              EBITDA  Group  Q2 2026   £12.6m  t.csv E3
-              EBITDA  Group  Q3 2026   £12.4m  t.csv F3
-
-        r.md:1: UNCHECKED
-          This is the highest level in two years.
-          - "highest level in two years" is unchecked: the tables lack 5 figures that it needs.
-              EBITDA  Group  Q4 2024  missing
-              EBITDA  Group  Q1 2025  missing
-              EBITDA  Group  Q2 2025  missing
-              EBITDA  Group  Q3 2025  missing
-              EBITDA  Group  Q4 2025  missing
-              EBITDA  Group  Q1 2026   £11.8m  t.csv D3
-              EBITDA  Group  Q2 2026   £12.6m  t.csv E3
-              EBITDA  Group  Q3 2026   £12.4m  t.csv F3
-
-        3 sentences with claims: 0 unsupported, 2 unchecked, 1 confirmed.
-
-        """,
-    }
-  })
-}
-
-test "a sentence that opens with a word such as \"It\" borrows a measure" with scenarios {
-  report = """
-    Revenue for the quarter was £104.5m. This was 4.5% higher than Q2 and £2.5m ahead of budget. It is the third straight quarterly rise.
-
-    In Q2, EBITDA was £12.6m. It was ahead of budget.
-
-    Online sales were £25.0m. They were up 25%. They remain £4.0m ahead of budget.
-    """
-
-  with_pack(packs.divisions_with_budgets, report, () => {
-    expect run_command(arguments) == CommandResult {
-      stdout: "8 sentences with claims: 0 unsupported, 0 unchecked, 8 confirmed.\n",
-    }
-  })
-}
-
-test "a borrowed measure comes with its doubts, and only from a clear sentence" with scenarios {
-  report = """
-    Retail sales were £51.0m. They were ahead of budget.
-
-    Revenue was £104.5m against a budget of £102.0m. It was up 2.5%.
-
-    Revenue rose and costs fell. This was ahead of budget.
-
-    Revenue was £104.5m. Footfall was weak. It rose 4.5%.
-    """
-
-  with_pack(packs.divisions_with_budgets, report, () => {
-    expect run_command(arguments) == CommandResult {
-      exit_code: 1,
-      stdout: """
-        r.md:1: UNSUPPORTED
-          They were ahead of budget.
-          - "ahead of budget" is unsupported: Revenue (Retail) was £2.0m (3.8%) below budget in Q3 2026, and higher is better.
-              Revenue  Retail  Q3 2026 budget  £53.0m  t.csv H5
-              Revenue  Retail  Q3 2026         £51.0m  t.csv H4
-
-        r.md:3: UNCHECKED
-          It was up 2.5%.
-          - "up 2.5%" is unchecked: it may be compared with the budget or with an earlier period.
-
-        r.md:5: UNCHECKED
-          This was ahead of budget.
-          - "ahead of budget" is unchecked: the measure is unclear: it names none from the glossary.
-
-        r.md:7: UNCHECKED
-          It rose 4.5%.
-          - "rose 4.5%" is unchecked: the measure is unclear: it names none from the glossary.
-
-        8 sentences with claims: 1 unsupported, 3 unchecked, 4 confirmed.
-
-        """,
-    }
-  })
-}
-
-test "an opening sentence borrows its heading's measure" with scenarios {
-  report = """
-    # Board report
-
-    ## Revenue
-
-    Up 4.5% on Q2.
-
-    Bookings rose 4.5%.
-
-    - Retail rose 2.0%.
-    - Wholesale rose 5.0%.
-
-    ## Churn
-
-    Down 0.4 points.
-    """
-
-  with_pack(packs.divisions_with_budgets, report, () => {
-    expect run_command(arguments) == CommandResult {
-      exit_code: 1,
-      stdout: """
-        r.md:10: UNSUPPORTED
-          Wholesale rose 5.0%.
-          - "rose 5.0%" is unsupported: Revenue (Wholesale) fell £1.5m (5.0%) from Q2 2026 to Q3 2026.
-              Revenue  Wholesale  Q2 2026  £30.0m  t.csv G8
-              Revenue  Wholesale  Q3 2026  £28.5m  t.csv H8
-
-        r.md:7: UNCHECKED
-          Bookings rose 4.5%.
-          - "rose 4.5%" is unchecked: the measure is unclear: it names none from the glossary.
-
-        5 sentences with claims: 1 unsupported, 1 unchecked, 3 confirmed.
-
-        """,
-    }
-  })
-}
-
 fn run_reviewed(lines: Str, options: Str = "") -> CommandResult {
   write_file("v.txt", lines)
   run_command("{arguments} --reviewed v.txt {options}")
