@@ -145,3 +145,92 @@ test "the README's example" with scenarios {
       ]
   })
 }
+
+test "each unchecked claim comes with its reason" with scenarios {
+  report = """
+    Churn improved.
+
+    Headcount improved.
+
+    Margin rose.
+
+    Profit rose 175%.
+
+    Underlying revenue rose 4.5%.
+    """
+
+  with_pack(packs.runs_and_records, report, () => {
+    expect run_command(arguments) == CommandResult {
+      exit_code: 3,
+      stdout: """
+        r.md:3: UNCHECKED
+          Headcount improved.
+          - "improved" is unchecked: the glossary doesn't say whether higher or lower Headcount is better.
+              Headcount  Group  Q2 2026  2,000  t.csv G8
+              Headcount  Group  Q3 2026  2,040  t.csv H8
+
+        r.md:5: UNCHECKED
+          Margin rose.
+          - "rose" is unchecked: the measure is unclear: "Margin" could be Gross margin or Net margin.
+
+        r.md:7: UNCHECKED
+          Profit rose 175%.
+          - "rose 175%" is unchecked: a percent change needs a base above zero; Profit (Group) rose £0.7m from Q2 2026 to Q3 2026.
+              Profit  Group  Q2 2026  -£0.4m  t.csv G9
+              Profit  Group  Q3 2026   £0.3m  t.csv H9
+
+        r.md:9: UNCHECKED
+          Underlying revenue rose 4.5%.
+          - "rose 4.5%" is unchecked: "Underlying" may change what is claimed. For reference: Revenue (Group) rose £4.5m (4.5%) from Q2 2026 to Q3 2026.
+              Revenue  Group  Q2 2026  £100.0m  t.csv G2
+              Revenue  Group  Q3 2026  £104.5m  t.csv H2
+
+        5 sentences with claims: 0 unsupported, 4 unchecked, 1 confirmed.
+
+        """,
+    }
+  })
+}
+
+test "months may be in several tables, and be compared with the year before" with scenarios {
+  pack = Pack {
+    glossary: "measure,unit,better\nRevenue,$000,higher\n",
+    table: "measure,Sep-25,Aug-26,Sep-26\nRevenue,2000,2400,2500\n",
+  }
+
+  report = """
+    Revenue rose 25% to $2.5m.
+
+    Revenue rose 4.2%.
+
+    Revenue rose 4.2% month on month.
+
+    Revenue was $100k behind plan.
+    """
+
+  with_pack(pack, report, () => {
+    write_file("u.csv", "measure,basis,Sep 2026\nRevenue,plan,2600\n")
+    expect run_command("r.md -g g.csv -t t.csv -t u.csv -p 'Sep 2026' --against year")
+      == CommandResult {
+        exit_code: 1,
+        stdout: """
+          r.md:3: UNSUPPORTED
+            Revenue rose 4.2%.
+            - "rose 4.2%" is unsupported: Revenue (Group) rose $500k (25.0%) from Sep 2025 to Sep 2026; in the sentence's terms, that's 25.0%.
+                Revenue  Group  Sep 2025  $2,000k  t.csv B2
+                Revenue  Group  Sep 2026  $2,500k  t.csv D2
+
+          4 sentences with claims: 1 unsupported, 0 unchecked, 3 confirmed.
+
+          """,
+      }
+  })
+}
+
+test "two tables that disagree stop the run" with scenarios {
+  with_pack(packs.runs_and_records, "Revenue rose 4.5%.\n", () => {
+    write_file("u.csv", "measure,Q3 2026\nSales,104.6\n")
+    expect run_command("{arguments} -t u.csv")
+      == refusal("u.csv, row 2: B2 has 104.6, but t.csv H2 has 104.5 for the same figure")
+  })
+}

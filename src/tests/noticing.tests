@@ -166,3 +166,10 @@ test "an everyday word that makes no claim isn't listed" with scenarios {
     }
   })
 }
+
+test "a report of everyday English has no claims, and exits with 0" with scenarios {
+  with_pack(packs.runs_and_records, "The board met twice.\n\nSafety is our top priority.\n", () => {
+    expect run_command(arguments)
+      == CommandResult { stdout: "No claims were found, so nothing was checked.\n" }
+  })
+}

@@ -1,7 +1,10 @@
 // Rankings, such as "largest division by revenue".
+import server/scenarios { CommandResult, run_command }
 import /src/findings { Verdict }
+import /src/main { arguments, with_pack }
 import /src/vocabulary { spellings_where }
 import ./helpers/checking { shows, verdicts }
+import ./helpers/packs
 import ./helpers/tables { Figure }
 
 test "rankings that the figures bear out" {
@@ -96,4 +99,41 @@ test "a division's own largest part isn't the division" {
 test "a \"Consolidated\" row isn't ranked as a division" {
   table = "measure,division,Q3 2026\nRevenue,Retail,3\nRevenue,Online,2\nRevenue,Consolidated,5"
   expect verdicts("Retail is the second-largest division by revenue.", table) == [:unsupported]
+}
+
+test "a wrong place is listed beside every division's cells" with scenarios {
+  report = """
+    Online was the second largest division by revenue.
+
+    Retail was the fastest-growing division by revenue.
+
+    Online was the fastest-growing division by revenue.
+    """
+
+  with_pack(packs.runs_and_records, report, () => {
+    expect run_command(arguments) == CommandResult {
+      exit_code: 1,
+      stdout: """
+        r.md:1: UNSUPPORTED
+          Online was the second largest division by revenue.
+          - "second largest division" is unsupported: Revenue (Online) in Q3 2026 was the 3rd highest of the 3 divisions.
+              Revenue  Online     Q3 2026  £25.0m  t.csv H4
+              Revenue  Retail     Q3 2026  £51.0m  t.csv H3
+              Revenue  Wholesale  Q3 2026  £28.5m  t.csv H5
+
+        r.md:3: UNSUPPORTED
+          Retail was the fastest-growing division by revenue.
+          - "fastest-growing division" is unsupported: the change in Revenue (Retail) from Q2 2026 to Q3 2026 was the 2nd highest of the divisions: Retail 2.0%, Online 25.0%, Wholesale -5.0%.
+              Revenue  Retail     Q2 2026  £50.0m  t.csv G3
+              Revenue  Retail     Q3 2026  £51.0m  t.csv H3
+              Revenue  Online     Q2 2026  £20.0m  t.csv G4
+              Revenue  Online     Q3 2026  £25.0m  t.csv H4
+              Revenue  Wholesale  Q2 2026  £30.0m  t.csv G5
+              Revenue  Wholesale  Q3 2026  £28.5m  t.csv H5
+
+        3 sentences with claims: 2 unsupported, 0 unchecked, 1 confirmed.
+
+        """,
+    }
+  })
 }

@@ -160,3 +160,45 @@ test "a record since the period just before is unchecked, with no cells" with sc
     }
   })
 }
+
+test "a record is listed if it's tied, understated or could be a high or a low" with scenarios {
+  report = """
+    It was a record quarter for revenue.
+
+    Gross margin was a record high.
+
+    It was a record quarter for churn.
+
+    Churn was a record low.
+
+    Revenue was the highest since Q1.
+    """
+
+  with_pack(packs.runs_and_records, report, () => {
+    expect run_command(arguments) == CommandResult {
+      exit_code: 1,
+      stdout: """
+        r.md:3: UNSUPPORTED
+          Gross margin was a record high.
+          - "record high" is unsupported: Gross margin (Group) in Q3 2026 was the joint highest of the 5 quarters from Q3 2025.
+              Gross margin  Group  Q3 2025  31.0%  t.csv D6
+              Gross margin  Group  Q4 2025  32.0%  t.csv E6
+              Gross margin  Group  Q3 2026  32.0%  t.csv H6
+
+        r.md:9: UNSUPPORTED
+          Revenue was the highest since Q1.
+          - "highest since Q1" is unsupported: Revenue (Group) in Q3 2026 was the highest of the 3 quarters from Q1 2026; it passed Q1 2026 too.
+              Revenue  Group  Q1 2026   £98.0m  t.csv F2
+              Revenue  Group  Q2 2026  £100.0m  t.csv G2
+              Revenue  Group  Q3 2026  £104.5m  t.csv H2
+
+        r.md:5: UNCHECKED
+          It was a record quarter for churn.
+          - "record" is unchecked: lower Churn is better, so it could be a record high or a record low.
+
+        5 sentences with claims: 2 unsupported, 1 unchecked, 2 confirmed.
+
+        """,
+    }
+  })
+}

@@ -1,7 +1,10 @@
 // Streaks, such as "third straight rise".
+import server/scenarios { CommandResult, run_command }
 import /src/findings { Verdict }
+import /src/main { arguments, with_pack }
 import /src/samples
 import ./helpers/checking { misjudged, shows, verdicts }
+import ./helpers/packs
 import ./helpers/tables { Figure, ago, all_histories, history_table }
 
 test "streaks that the figures bear out" {
@@ -141,4 +144,45 @@ test "a streak with a threshold is unchecked, and one with the latest figure isn
     words => (form.replace("#", words), Verdict.confirmed)
   )
   expect misjudged(thresholds + latest, samples.table_text) == []
+}
+
+test "a streak is listed beside its whole run, or the period that would show where it began"
+    with scenarios {
+  report = """
+    Revenue posted its third straight rise.
+
+    Revenue posted its second straight rise.
+
+    Churn posted its fourth straight fall.
+
+    Churn fell for three quarters in a row.
+    """
+
+  with_pack(packs.runs_and_records, report, () => {
+    expect run_command(arguments) == CommandResult {
+      exit_code: 1,
+      stdout: """
+        r.md:3: UNSUPPORTED
+          Revenue posted its second straight rise.
+          - "second straight rise" is unsupported: Revenue (Group) was above the quarter before for 3 straight quarters to Q3 2026.
+              Revenue  Group  Q4 2025   £95.0m  t.csv E2
+              Revenue  Group  Q1 2026   £98.0m  t.csv F2
+              Revenue  Group  Q2 2026  £100.0m  t.csv G2
+              Revenue  Group  Q3 2026  £104.5m  t.csv H2
+
+        r.md:5: UNCHECKED
+          Churn posted its fourth straight fall.
+          - "fourth straight fall" is unchecked: Churn (Group) was below the quarter before for at least 4 straight quarters to Q3 2026, and the tables don't show where the run began.
+              Churn  Group  Q2 2025  missing
+              Churn  Group  Q3 2025     5.5%  t.csv D7
+              Churn  Group  Q4 2025     5.2%  t.csv E7
+              Churn  Group  Q1 2026     5.1%  t.csv F7
+              Churn  Group  Q2 2026     5.0%  t.csv G7
+              Churn  Group  Q3 2026     4.6%  t.csv H7
+
+        4 sentences with claims: 1 unsupported, 1 unchecked, 2 confirmed.
+
+        """,
+    }
+  })
 }

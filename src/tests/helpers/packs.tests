@@ -156,3 +156,27 @@ pub const missed_then_beat_budget = Pack {
     Debtor days,Group,actual,47,45,44
     """,
 }
+
+// Five quarters in which revenue rose three times and churn fell four, with no targets.
+pub const runs_and_records = Pack {
+  glossary: """
+    measure,aliases,unit,better
+    Revenue,sales,£m,higher
+    Gross margin,margin,%,higher
+    Net margin,margin,%,higher
+    Churn,,%,lower
+    Headcount,,count,neither
+    Profit,,£m,higher
+    """,
+  table: """
+    measure,division,basis,Q3 2025,Q4 2025,Q1 2026,Q2 2026,Q3 2026
+    Revenue,Group,actual,96.0,95.0,98.0,100.0,104.5
+    Revenue,Retail,actual,56.0,55.0,54.0,50.0,51.0
+    Revenue,Online,actual,12.0,14.0,16.0,20.0,25.0
+    Revenue,Wholesale,actual,28.0,26.0,28.0,30.0,28.5
+    Gross margin,Group,actual,31.0,32.0,30.2,30.0,32.0
+    Churn,Group,actual,5.5,5.2,5.1,5.0,4.6
+    Headcount,Group,actual,1950,1980,2000,2000,2040
+    Profit,Group,actual,1.0,0.5,0.2,(0.4),0.3
+    """,
+}
