@@ -4,7 +4,8 @@ import ./figures { Figures }
 import ./findings { Finding, Verdict }
 import ./glossary { Glossary }
 import ./judge
-import ./lexicon { Lexicon, Word }
+import ./lexicon { Lexicon }
+import ./noticing
 import ./phrases { Scope, Several }
 import ./reading { Claim, Loan, Meaning, Setting }
 import ./sections { Outline }
@@ -86,7 +87,7 @@ fn review_block(
     // A later label counts after a first, which would otherwise cover that one's sentences.
     if (index == 0 or is_labeled)
         and document.bold_label(block.sentences[index..]) is some(label)
-        and not label_has_claims(label, known.words(label)) {
+        and not noticing.label_has_claims(label, known.words(label)) {
       outline.enter(sections.item_level(block.indent), label, known.words(label))
       is_labeled = true
       is_opening = tokens.key(sentence.text) == tokens.key(label)
@@ -98,10 +99,6 @@ fn review_block(
   }
 
   reviews
-}
-
-fn label_has_claims(label: Str, words: [Word]) -> Bool {
-  reading.has_claims(label, words) or lexicon.no_as_zero(label, words) is not none
 }
 
 spec fn covers(several: Several, division: Text) -> Bool {

@@ -81,12 +81,6 @@ fn Lexicon.tokens_of(self, sentence: Str) -> List<tokens.Token> {
   found
 }
 
-pub fn has_unreadable(words: [Word]) -> Bool { words.any(word => word.term is :unreadable(_)) }
-
-pub fn mended(words: [Word]) -> List<Word> {
-  words.map(word => Word { ..word, term: word.term.mended() })
-}
-
 // The words with "zero" for each "no" that's directly before a measure, or none if there is none.
 pub fn no_as_zero(sentence: Str, written: [Word]) -> List<Word>? {
   var places = List<Size>()

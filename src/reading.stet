@@ -118,11 +118,10 @@ fn read_words(
 
   parts = clauses.split(sentence, if is_borrowing { without_they(sentence, words) } else { words })
   all_parsed = parts.map(clause => phrases.parse(sentence, clause.words))
-  is_claiming = has_claims(sentence, words)
+  is_claiming = noticing.has_claims(sentence, words)
     or (is_borrowing
-      and not parts.is_empty()
-      and phrases.parse(sentence, lexicon.mended(parts[0].words)).named.strays.is_empty()
-      and clauses.asserts(parts[0].words.map(word => word.term)))
+      and parts.first() is some(first)
+      and noticing.claims_if_lent(sentence, first.words))
   earlier_topic = copy topic
   for at, clause in parts {
     if clause.is_aside { continue }
@@ -180,7 +179,7 @@ fn read_words(
       }
     }
 
-    if parsed.phrases.is_empty() and has_unknown_phrase(sentence, clause.words) {
+    if parsed.phrases.is_empty() and noticing.has_unknown_phrase(sentence, clause.words) {
       claims.push(Claim {
         words: sentence[clause.words[0].start..clause.words[clause.words.size - 1].end],
         meaning: :unclear("this isn't a phrase that the checker knows"),
@@ -208,24 +207,10 @@ fn read_words(
 
   offer = loan_after(claims, carried, targets, looks_back)
   if not claims.is_empty() { return claims }
-
-  // With no measure before it, a phrase such as "(last year: £96m)" is cut up between clauses.
-  phrases.parse(sentence, lexicon.mended(words)).phrases.map(phrase => Claim {
+  noticing.phrases_across_clauses(sentence, words).map(phrase => Claim {
     words: sentence[phrase.start..phrase.end],
     meaning: :unclear(no_measure),
   })
-}
-
-pub fn has_claims(sentence: Str, words: [Word]) -> Bool {
-  if lexicon.has_unreadable(words) { return has_claims(sentence, lexicon.mended(words)) }
-  is_about_figures(words.map(word => word.term)) or noticing.makes_a_claim(sentence, words)
-}
-
-// Whether a clause in which no phrase was found claims something all the same.
-fn has_unknown_phrase(sentence: Str, written: [Word]) -> Bool {
-  words = lexicon.mended(written)
-  is_claim_like(words.map(word => word.term))
-    or (lexicon.has_unreadable(written) and not phrases.parse(sentence, words).phrases.is_empty())
 }
 
 // The period in "last year was hard", where nothing is compared with it.
@@ -267,34 +252,6 @@ fn doubt_after_target(edit meaning: Meaning, phrase: Phrase, targets: [Target]) 
       and (each.is_amount or is_adjective)
   ) else return
   meaning = :unclear("it may be compared with the {target.basis.name} or with an earlier period")
-}
-
-fn is_claim_like(terms: [Term]) -> Bool {
-  clauses.asserts(terms)
-    or terms.has(:in_a_row)
-    or terms.has(:straight)
-    or (terms.any(term => term is :measure(_) | :ambiguous(_))
-      and terms.any(term => term is :quantity(_) | :planned(_)))
-}
-
-// Words such as "up" and "behind" are everywhere, but make a claim if something else in the
-// sentence points to the figures.
-fn is_about_figures(terms: [Term]) -> Bool {
-  is_claim_like(terms) and terms.any(term => match term {
-    :measure(_) | :ambiguous(_) | :planned(_) | :earlier(_) | :baseline(_) => true
-    :verb(_)
-      | :multiple(_, _)
-      | :straight
-      | :record(_)
-      | :ever
-      | :extreme(_)
-      | :fastest(_)
-      | :among_divisions => true
-    :in_a_row => terms.any(other => other is :span(_) | :noun(_))
-    :division(name) => name != figures.group
-    :quantity(quantity) => quantity.notation is not :amount("", 0)
-    else => false
-  })
 }
 
 // In "sales rose and costs fell in Retail", the last words may be meant for both clauses.
