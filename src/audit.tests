@@ -1,7 +1,7 @@
 // What holds of any report. The tests of each subject are in tests/.
 import ./samples
 import ./sheets
-import ./tests/helpers/checking { reviews, verdicts }
+import ./tests/helpers/checking { findings_of, reviews, verdicts }
 import ./tests/helpers/wordings { true_sentences }
 
 // Blanks a cell such as "t.csv H2".
@@ -20,6 +20,19 @@ test "blanking any cell behind a confirmed sentence leaves it unchecked" {
       expect verdicts("{sentence}.", without_cell(place)) == [:unchecked]
     }
   }
+}
+
+test "of several doubts, the one that's given is a heading's, a word's, and so on in order" {
+  // Each report has the doubts of all those below it, and one more.
+  (report, why) = each(
+    ("## Asia\n\n### Outlook\n\nQ2 was hard. Sales rose abroad and costs fell yoy.", "\"Outlook\""),
+    ("## Asia\n\nQ2 was hard. Sales rose abroad and costs fell yoy.", "account for \"abroad\""),
+    ("## Asia\n\nQ2 was hard. Sales rose and costs fell yoy.", "it names no division"),
+    ("Q2 was hard. Sales rose and costs fell yoy.", "it could be about Q3 2026 or Q2 2026"),
+    ("Sales rose and costs fell yoy.", "it's unclear which earlier period"),
+  )
+
+  expect findings_of(report)[0].shows.contains(why)
 }
 
 const fragments: List<Text> = [
