@@ -7,9 +7,9 @@ import ./judge
 import ./lexicon { Lexicon }
 import ./noticing
 import ./phrases { Scope, Several }
-import ./reading { Claim, Loan, Meaning, Setting }
+import ./reading { Claim, Loan, Setting }
 import ./sections { Outline }
-import ./statements { Statement, Subject }
+import ./statements { Meaning, Statement, Subject }
 import ./tokens
 import ./truth
 

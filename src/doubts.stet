@@ -102,7 +102,7 @@ fn Frame.baseline_doubt(self, phrase: Phrase) -> Text? {
   }
 
   if phrase.form is :change(phrases.Change { is_ongoing: true, extent: none, .. })
-      and (@stated.since else @setting.since) == @baseline()
+      and @is_since_baseline()
       and lag(@baseline(), @period()) != 1 {
     return "it could be about every {@period().length.noun} since then, or only the first and the last"
   }

@@ -1,5 +1,7 @@
-// Finds the phrase that a word such as "again" or "remains" qualifies.
+// Finds the phrase that a word such as "again" or "remains" qualifies, and what it adds to that.
 part of phrases
+
+import ./statements { Meaning, Statement, Subject }
 
 fn Parser.attach_echo(edit self, word: Word) {
   found = if word.term is :again {
@@ -74,3 +76,56 @@ fn Parser.repeated_phrase(self, again: Word) -> Size? {
 }
 
 fn Phrase.is_figure(self) -> Bool { @form is :level(_, _) }
+
+// Whether a phrase says one clear thing of the period before, as a record and "up on Q1" don't.
+pub fn Phrase.can_move_back(self, has_fixed_baseline: Bool) -> Bool {
+  @form is not :place(_, :ever | :since(_) | :last(_, _))
+    and not (has_fixed_baseline and uses_baseline(self))
+}
+
+// Whether `then` says of the period before what `now` says, with or without the size of a change
+// or a gap.
+spec fn is_same_before(now: Statement, then: Statement, keeps_size: Bool) -> Bool {
+  then.subject.measure == now.subject.measure
+    and then.subject.division == now.subject.division
+    and then.subject.period.length == now.subject.period.length
+    and then.subject.period.number == now.subject.period.number - 1
+    and match (now.assertion, then.assertion) {
+      (:comparison(a), :comparison(b)) if not keeps_size => b.reference == a.reference
+        and if a.has_minus() {
+          if a.reads_two_ways() { b == a } else { b.relation is :moved(:down) and b.extent is none }
+        } else {
+          b.relation == a.relation and b.extent is none
+        }
+      else => then.assertion == now.assertion
+    }
+}
+
+// What a word such as "again" adds to a claim: that the same held in the period before.
+pub fn echo_of(meaning: Meaning, term: Term, can_move_back: Bool, keeps_size: Bool) -> Meaning {
+  // It's as clear as the claim that it qualifies, and only "again" can't be refuted.
+  claim (result is :clear(_) | :sufficient(_, _)) == (meaning is :clear(_) and can_move_back)
+    or meaning is :sufficient(_, _)
+  claim if meaning is :clear(now) and result is :clear(then) | :sufficient(then, _) {
+    (result is :sufficient(_, _)) == (term is :again) and is_same_before(now, then, keeps_size)
+  }
+
+  (:clear(statement) | :doubtful(statement, _)) = meaning else return meaning
+  period = statement.subject.period.back(1)
+  if not can_move_back { return :unclear("it's unclear what it says of {period}") }
+
+  before = Statement {
+    subject: Subject { ..statement.subject, period },
+    assertion: match statement.assertion {
+      :comparison(comparison) if not keeps_size => :comparison(comparison.of_any_size())
+      else => statement.assertion
+    },
+  }
+
+  if meaning is :doubtful(_, why) { return :doubtful(before, why) }
+  if term is :again {
+    :sufficient(before, "it may look further back than {period}")
+  } else {
+    :clear(before)
+  }
+}

@@ -10,7 +10,8 @@ import ./noticing
 import ./periods { Period }
 import ./phrases { Counterpart, Field, Parsed, Phrase, Scope, Several }
 import ./statements {
-  Assertion, Comparison, Direction, Place, Reach, Reference, Statement, Streak, Subject, Window,
+  Assertion, Comparison, Direction, Meaning, Place, Reach, Reference, Statement, Streak, Subject,
+  Window,
 }
 import ./vocabulary { Baseline, Term }
 
@@ -39,13 +40,6 @@ pub fn Setting.dated(self, take words: List<Word>) -> List<Word> {
 
   words
 }
-
-// A doubtful claim keeps its likeliest reading, so that its cells can still be shown.
-pub type Meaning =
-  | clear(Statement)
-  | sufficient(Statement, why: Text)  // The statement can bear the claim out, but not refute it.
-  | doubtful(Statement, why: Text)
-  | unclear(why: Text)
 
 // With `several`, each of those divisions takes the place of the meaning's own.
 pub data Claim { words: Text, meaning: Meaning, several: Several? = none, is_echo: Bool = false }
@@ -169,7 +163,8 @@ fn read_words(
       claims.push(Claim { words: sentence[phrase.start..phrase.end], meaning, several })
       for word in phrase.echoes {
         if is_open { open_changes.push((claims.size, phrase)) }
-        echo = echo_of(meaning, word.term, frame.can_move_back(phrase), phrase.echoes_size)
+        can_move_back = phrase.can_move_back(frame.has_fixed_baseline())
+        echo = phrases.echo_of(meaning, word.term, can_move_back, phrase.echoes_size)
         claims.push(Claim {
           words: sentence[word.start..word.end],
           meaning: echo,
@@ -422,59 +417,10 @@ fn Frame.meaning(self, phrase: Phrase) -> Meaning {
   if @doubt(phrase) is some(why) { :doubtful(statement, why) } else { :clear(statement) }
 }
 
-// Whether a phrase says one clear thing of the period before, as a record and "up on Q1" don't.
-fn Frame.can_move_back(self, phrase: Phrase) -> Bool {
-  is_fixed = @baseline() is :named(_) or (@stated.since else @setting.since) == @baseline()
-  phrase.form is not :place(_, :ever | :since(_) | :last(_, _))
-    and not (is_fixed and phrases.uses_baseline(phrase))
-}
+// Whether it's compared with one particular period, as "up on Q1" and "since last year" are.
+fn Frame.has_fixed_baseline(self) -> Bool { @baseline() is :named(_) or @is_since_baseline() }
 
-// Whether `then` says of the period before what `now` says, with or without the size of a change
-// or a gap.
-spec fn is_same_before(now: Statement, then: Statement, keeps_size: Bool) -> Bool {
-  then.subject.measure == now.subject.measure
-    and then.subject.division == now.subject.division
-    and then.subject.period.length == now.subject.period.length
-    and then.subject.period.number == now.subject.period.number - 1
-    and match (now.assertion, then.assertion) {
-      (:comparison(a), :comparison(b)) if not keeps_size => b.reference == a.reference
-        and if a.has_minus() {
-          if a.reads_two_ways() { b == a } else { b.relation is :moved(:down) and b.extent is none }
-        } else {
-          b.relation == a.relation and b.extent is none
-        }
-      else => then.assertion == now.assertion
-    }
-}
-
-// What a word such as "again" adds to a claim: that the same held in the period before.
-fn echo_of(meaning: Meaning, term: Term, can_move_back: Bool, keeps_size: Bool) -> Meaning {
-  // It's as clear as the claim that it qualifies, and only "again" can't be refuted.
-  claim (result is :clear(_) | :sufficient(_, _)) == (meaning is :clear(_) and can_move_back)
-    or meaning is :sufficient(_, _)
-  claim if meaning is :clear(now) and result is :clear(then) | :sufficient(then, _) {
-    (result is :sufficient(_, _)) == (term is :again) and is_same_before(now, then, keeps_size)
-  }
-
-  (:clear(statement) | :doubtful(statement, _)) = meaning else return meaning
-  period = statement.subject.period.back(1)
-  if not can_move_back { return :unclear("it's unclear what it says of {period}") }
-
-  before = Statement {
-    subject: Subject { ..statement.subject, period },
-    assertion: match statement.assertion {
-      :comparison(comparison) if not keeps_size => :comparison(comparison.of_any_size())
-      else => statement.assertion
-    },
-  }
-
-  if meaning is :doubtful(_, why) { return :doubtful(before, why) }
-  if term is :again {
-    :sufficient(before, "it may look further back than {period}")
-  } else {
-    :clear(before)
-  }
-}
+fn Frame.is_since_baseline(self) -> Bool { (@stated.since else @setting.since) == @baseline() }
 
 fn Frame.measure(self) -> Measure {
   match @parsed.measures.map(word => word.term) {

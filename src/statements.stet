@@ -7,6 +7,13 @@ import ./units { Quantity }
 pub data Subject { measure: Measure, division: Text, period: Period }
 pub data Statement { subject: Subject, assertion: Assertion }
 
+// A doubtful claim keeps its likeliest reading, so that its cells can still be shown.
+pub type Meaning =
+  | clear(Statement)
+  | sufficient(Statement, why: Text)  // The statement can bear the claim out, but not refute it.
+  | doubtful(Statement, why: Text)
+  | unclear(why: Text)
+
 pub type Assertion =
   | level(Extent, at: Reference?)            // "was £12m". With a reference, "from £11m"
   | comparison(Comparison)                   // "rose 5%", "ahead of budget"
