@@ -7,7 +7,7 @@ import ./judge
 import ./lexicon { Lexicon }
 import ./noticing
 import ./phrases { Scope, Several }
-import ./reading { Claim, Loan, Setting }
+import ./reading { Claim, Context, Setting }
 import ./sections { Outline }
 import ./statements { Meaning, Statement, Subject }
 import ./tokens
@@ -23,7 +23,7 @@ pub fn audit(report: Str, measures: Glossary, tables: Figures, setting: Setting)
   known = Lexicon.new(measures, tables, setting.period)
   names = measures.spellings + tables.divisions.values()
   blocks = document.parse(report, names, known.division_keys())
-  var reviews = List<Review>(), outline = Outline.new(setting), topic = Scope {}
+  var reviews = List<Review>(), outline = Outline.new(setting), context = Context {}
   var is_led_in = false
   for at, block in blocks {
     match block.kind {
@@ -34,10 +34,10 @@ pub fn audit(report: Str, measures: Glossary, tables: Figures, setting: Setting)
     }
 
     if block.kind is :heading(_) or (block.kind is :paragraph and not is_led_in) {
-      topic = Scope {}
+      context.topic = Scope {}
     }
 
-    reviews.append(review_block(block, known, tables, edit outline, edit topic))
+    reviews.append(review_block(block, known, tables, edit outline, edit context))
     if block.lone_line is some(line) and reviews.last()?.sentence.line != line {
       outline.doubt_plain_division()
       outline.forget_measure()
@@ -51,7 +51,7 @@ pub fn audit(report: Str, measures: Glossary, tables: Figures, setting: Setting)
         outline.enter(level, heading, known.words(heading))
       }
 
-      topic = Scope {}
+      context.topic = Scope {}
     } else if block.lead_in() is some(lead_in) {
       outline.close(sections.lead_in_level)
       outline.enter(sections.lead_in_level, lead_in, known.words(lead_in))
@@ -71,15 +71,15 @@ fn review_block(
   known: Lexicon,
   tables: Figures,
   edit outline: Outline,
-  edit topic: Scope,
+  edit context: Context,
 ) -> List<Review> {
-  var reviews = List<Review>(), is_labeled = false, is_opening = true, offer: Loan? = none
+  var reviews = List<Review>(), is_labeled = false, is_opening = true
   for index, sentence in block.sentences {
     setting = outline.setting()
-    if is_opening { offer = setting.measure?.loan() }
-    if block.kind is :heading(_) { offer = none }
+    if is_opening { context.offer = setting.measure?.loan() }
+    if block.kind is :heading(_) { context.offer = none }
     words = setting.dated(known.words(sentence.text))
-    claims = reading.read_sentence(sentence.text, words, setting, edit topic, edit offer)
+    claims = reading.read_sentence(sentence.text, words, setting, edit context)
       .flat_map(each => check_claim(each, tables))
     if not claims.is_empty() { reviews.push(Review { sentence, claims }) }
     is_opening = false

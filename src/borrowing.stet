@@ -29,6 +29,14 @@ pub fn HeadingMeasure.loan(self) -> Loan {
   Loan { carried, is_from_heading: true }
 }
 
+// What a sentence takes of an offer. One that borrows nothing starts from an empty loan.
+fn loan_to(sentence: Str, words: [Word], take offer: Loan?) -> Loan {
+  if offer?.is_open_to(sentence, words) == false { offer = none }
+  offer else Loan { carried: Carried {} }
+}
+
+fn Loan.has_measure(self) -> Bool { @carried.measure is not none }
+
 fn Loan.is_open_to(self, sentence: Str, words: [Word]) -> Bool {
   not words.any(word => word.term is :measure(_) | :ambiguous(_))
     and (@is_from_heading or opening(sentence, words) is some("it" | "this" | "that" | "they"))
@@ -44,10 +52,12 @@ fn without_they(sentence: Str, words: [Word]) -> [Word] {
   if opening(sentence, words) == "they" and words[0].term is :unknown { words[1..] } else { words }
 }
 
-// What a sentence lends to the next, given what its last clause would hand on.
-fn loan_after(claims: [Claim], carried: Carried, targets: [Target], looks_back: Bool) -> Loan? {
-  measure = try carried.measure
+// What a sentence lends to the next, which is what its last clause would hand on to another.
+fn loan_after(frames: [Frame], claims: [Claim], targets: [Target]) -> Loan? {
   if not has_one_subject(claims) { return none }
+  last = frames[frames.size - 1]
+  carried = last.handed_on()
+  measure = try carried.measure
 
   // Only the latest target, and the latest amount of one, can put a later size in doubt.
   latest = [targets.find_last_where(target => target.is_amount), targets.find_last_where(_ => true)]
@@ -59,7 +69,7 @@ fn loan_after(claims: [Claim], carried: Carried, targets: [Target], looks_back: 
       is_baseline_borrowed: carried.stated.baseline is not none,
     },
     targets: latest.filter_map(at => Target { ..targets[try at], start: 0 }),
-    looks_back,
+    looks_back: last.looks_back,
   }
 }
 

@@ -80,7 +80,7 @@ fn Frame.period_doubt(self) -> Text? {
 // fell, but they have risen".
 fn Frame.rival_period(self) -> Period? {
   if @stated.period is none { return @rival.period?.resolve(@setting.period) }
-  if @parsed.named.period is none and (@carried.loose.period is not none or @is_present) {
+  if @parsed.named.period is none and (@carried.loose.period is not none or @clause.is_present) {
     @setting.period
   } else {
     none

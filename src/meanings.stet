@@ -91,7 +91,7 @@ fn Frame.meaning(self, phrase: Phrase) -> Meaning {
 
   // In the present tense, it's about its section's period unless its own clause names one.
   claim if succeeds and result is :clear(Statement { subject, .. }) {
-    not @is_present or @parsed.named.period is not none or subject.period == @setting.period
+    not @clause.is_present or @parsed.named.period is not none or subject.period == @setting.period
   }
 
   // It's never dated by a month with FY. `lag` rules out comparing it with one.

@@ -22,7 +22,12 @@ fn Mended.new(sentence: Str, written: [Word]) -> Mended {
 fn Mended.terms(self) -> List<Term> { @words.map(word => word.term) }
 fn Mended.parsed(self) -> Parsed { phrases.parse(@sentence, @words) }
 
-pub fn has_claims(sentence: Str, written: [Word]) -> Bool {
+// `borrower` has the words of the clause that is lent a measure, and is empty if none is.
+pub fn is_noticed(sentence: Str, written: [Word], borrower: [Word]) -> Bool {
+  has_claims(sentence, written) or claims_if_lent(sentence, borrower)
+}
+
+fn has_claims(sentence: Str, written: [Word]) -> Bool {
   mended = Mended(sentence, written)
   is_about_figures(mended.terms()) or mended.has_phrase()
 }
@@ -32,10 +37,10 @@ pub fn label_has_claims(label: Str, written: [Word]) -> Bool {
   has_claims(label, written) or lexicon.no_as_zero(label, written) is not none
 }
 
-// Whether a sentence's first clause is a claim once it's lent a measure, as a bare "Flat" is.
-pub fn claims_if_lent(sentence: Str, clause: [Word]) -> Bool {
+// Whether a clause is a claim once it's lent a measure, as a bare "Flat" is.
+fn claims_if_lent(sentence: Str, clause: [Word]) -> Bool {
   mended = Mended(sentence, clause)
-  mended.parsed().named.strays.is_empty() and clauses.asserts(mended.terms())
+  clauses.asserts(mended.terms()) and mended.parsed().named.strays.is_empty()
 }
 
 // Whether a clause in which no phrase was found claims something all the same.

@@ -2,8 +2,8 @@ import ./samples
 
 fn claims(sentence: Str) -> List<Claim> {
   setting = samples.setting()
-  var topic = Scope {}, offer: Loan? = none
-  read_sentence(sentence, samples.known_words().words(sentence), setting, edit topic, edit offer)
+  var context = Context {}
+  read_sentence(sentence, samples.known_words().words(sentence), setting, edit context)
 }
 
 // Shows what each claim is about, or why that's in doubt.
