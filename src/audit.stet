@@ -1,16 +1,14 @@
 // Checks a whole report, a sentence at a time.
-import ./document { Block, Sentence }
+import ./document { Sentence }
 import ./figures { Figures }
 import ./findings { Finding, Verdict }
 import ./glossary { Glossary }
 import ./judge
 import ./lexicon { Lexicon }
-import ./noticing
-import ./phrases { Scope, Several }
+import ./phrases { Several }
 import ./reading { Claim, Context, Setting }
 import ./sections { Outline }
 import ./statements { Meaning, Statement, Subject }
-import ./tokens
 import ./truth
 
 // `division` is given if it's one of several that the words are about.
@@ -24,78 +22,18 @@ pub fn audit(report: Str, measures: Glossary, tables: Figures, setting: Setting)
   names = measures.spellings + tables.divisions.values()
   blocks = document.parse(report, names, known.division_keys())
   var reviews = List<Review>(), outline = Outline.new(setting), context = Context {}
-  var is_led_in = false
   for at, block in blocks {
-    match block.kind {
-      :heading(_) if block.is_plain_heading() => outline.close_plain()
-      :heading(level) => outline.close(level)
-      :list_item => outline.close(sections.item_level(block.indent))
-      :paragraph => if not is_led_in { outline.close(sections.lead_in_level) }
+    outline.begin_block(block, edit context)
+    for index, sentence in block.sentences {
+      section = outline.setting()
+      words = section.dated(known.words(sentence.text))
+      claims = reading.read_sentence(sentence.text, words, section, edit context)
+        .flat_map(each => check_claim(each, tables))
+      if not claims.is_empty() { reviews.push(Review { sentence, claims }) }
+      outline.end_sentence(block, index, known, edit context)
     }
 
-    if block.kind is :heading(_) or (block.kind is :paragraph and not is_led_in) {
-      context.topic = Scope {}
-    }
-
-    reviews.append(review_block(block, known, tables, edit outline, edit context))
-    if block.lone_line is some(line) and reviews.last()?.sentence.line != line {
-      outline.doubt_plain_division()
-      outline.forget_measure()
-    }
-
-    if block.kind is :heading(level) {
-      heading = block.text()
-      if document.is_title(blocks, at) {
-        outline.enter_title(level, heading, known.words(heading))
-      } else {
-        outline.enter(level, heading, known.words(heading))
-      }
-
-      context.topic = Scope {}
-    } else if block.lead_in() is some(lead_in) {
-      outline.close(sections.lead_in_level)
-      outline.enter(sections.lead_in_level, lead_in, known.words(lead_in))
-    } else if document.label(blocks, at) is some(label) {
-      outline.enter(sections.item_level(block.indent), label, known.words(label))
-    }
-
-    is_led_in = block.lead_in() is not none or (is_led_in and block.is_plain_heading())
-  }
-
-  reviews
-}
-
-// Reviews each sentence of a block, under any bold label that it opens with.
-fn review_block(
-  block: Block,
-  known: Lexicon,
-  tables: Figures,
-  edit outline: Outline,
-  edit context: Context,
-) -> List<Review> {
-  var reviews = List<Review>(), is_labeled = false, is_opening = true
-  for index, sentence in block.sentences {
-    setting = outline.setting()
-    if is_opening { context.offer = setting.measure?.loan() }
-    if block.kind is :heading(_) { context.offer = none }
-    words = setting.dated(known.words(sentence.text))
-    claims = reading.read_sentence(sentence.text, words, setting, edit context)
-      .flat_map(each => check_claim(each, tables))
-    if not claims.is_empty() { reviews.push(Review { sentence, claims }) }
-    is_opening = false
-
-    // A later label counts after a first, which would otherwise cover that one's sentences.
-    if (index == 0 or is_labeled)
-        and document.bold_label(block.sentences[index..]) is some(label)
-        and not noticing.label_has_claims(label, known.words(label)) {
-      outline.enter(sections.item_level(block.indent), label, known.words(label))
-      is_labeled = true
-      is_opening = tokens.key(sentence.text) == tokens.key(label)
-    }
-  }
-
-  if is_labeled and block.kind is not :list_item {
-    outline.close(sections.item_level(block.indent))
+    outline.end_block(blocks, at, known, last_claim_line: reviews.last()?.sentence.line)
   }
 
   reviews

@@ -76,6 +76,7 @@ pub fn parse(text: Str, names: [Text] = [], divisions: [Text] = []) -> List<Bloc
   })
 }
 
+pub fn Block.is_heading(self) -> Bool { @kind is :heading(_) }
 pub fn Block.is_plain_heading(self) -> Bool { @kind == :heading(plain_heading_level) }
 
 pub fn Block.text(self) -> Text { @sentences.map(sentence => sentence.text).join(" ") }

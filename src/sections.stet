@@ -1,11 +1,12 @@
 // Follows a report's headings, which may give a division, a period or a baseline to all below them.
 import ./clauses
-import ./document { plain_heading_level }
+import ./document { Block, plain_heading_level }
 import ./figures
-import ./lexicon { Word }
+import ./lexicon { Lexicon, Word }
+import ./noticing
 import ./periods
-import ./phrases
-import ./reading { HeadingMeasure, Setting }
+import ./phrases { Scope }
+import ./reading { Context, HeadingMeasure, Loan, Setting }
 import ./tokens
 import ./vocabulary { Term }
 
@@ -13,14 +14,21 @@ data Section { level: Int, setting: Setting }
 
 // Plain text has no levels, so "Highlights" after "Retail" may end that section or be a part of it.
 // `open` has the sections if such lines end them, and `unbroken` has them if none does.
-pub type Outline { whole: Setting, open: List<Section> = [], unbroken: List<Section> = [] }
+pub type Outline {
+  whole: Setting,
+  open: List<Section> = [],
+  unbroken: List<Section> = [],
+  follows_heading: Bool = false,
+  is_led_in: Bool = false,   // The block comes after a colon, with at most plain headings between.
+  is_labeled: Bool = false,  // The block opened with a bold label.
+}
 
 // A sentence that ends in a colon works as a heading for what it introduces, below any real one.
-pub const lead_in_level = 100
+const lead_in_level = 100
 
 // So does the item of a list, for those that are indented further, and a bold label for the rest
 // of its item or paragraph.
-pub fn item_level(indent: Size) -> Int { lead_in_level + 1 + indent }
+fn item_level(indent: Size) -> Int { lead_in_level + 1 + indent }
 
 pub fn Outline.new(whole: Setting) -> Outline { Outline { whole } }
 fn Outline.innermost(self, sections: [Section]) -> Setting { sections.last()?.setting else @whole }
@@ -35,19 +43,96 @@ pub fn Outline.setting(self) -> Setting {
   }
 }
 
+// Ends the sections that this block ends, and settles what its first sentence starts from.
+pub fn Outline.begin_block(edit self, block: Block, edit context: Context) {
+  match block.kind {
+    :heading(_) if block.is_plain_heading() => @close_plain()
+    :heading(level) => @close(level)
+    :list_item => @close(item_level(block.indent))
+    :paragraph => if not @is_led_in { @close(lead_in_level) }
+  }
+
+  // A list goes on with the topic of the text above it, and so does what a colon leads in to.
+  goes_on = block.kind is :list_item or (block.kind is :paragraph and @is_led_in)
+  if @follows_heading or not goes_on { context.topic = Scope {} }
+  context.offer = @opening_offer(block)
+  @is_labeled = false
+}
+
+// The nearest heading or label lends its measure to a sentence that opens the text below it.
+fn Outline.opening_offer(self, block: Block) -> Loan? {
+  if block.is_heading() { none } else { @innermost(@open).measure?.loan() }
+}
+
+// Enters any bold label that the sentence at `index` opens with.
+pub fn Outline.end_sentence(
+  edit self,
+  block: Block,
+  index: Size,
+  known: Lexicon,
+  edit context: Context,
+) {
+  // The sentences of a heading lend nothing to each other.
+  if block.is_heading() { context.offer = none }
+
+  // A later label counts after a first, which would otherwise cover that one's sentences.
+  if index > 0 and not @is_labeled { return }
+  label = document.bold_label(block.sentences[index..]) else return
+  words = known.words(label)
+  if noticing.label_has_claims(label, words) { return }
+
+  @enter(item_level(block.indent), label, words)
+  @is_labeled = true
+  is_label_alone = tokens.key(block.sentences[index].text) == tokens.key(label)
+  if is_label_alone { context.offer = @opening_offer(block) }
+}
+
+// Enters the section that the block at `at` is a heading for, if it works as one.
+// `last_claim_line` is where the latest sentence with a claim began.
+pub fn Outline.end_block(
+  edit self,
+  blocks: [Block],
+  at: Size,
+  known: Lexicon,
+  last_claim_line: Int?,
+) {
+  block = blocks[at]
+  if @is_labeled and block.kind is not :list_item { @close(item_level(block.indent)) }
+  if block.lone_line is some(line) and last_claim_line != line {
+    @doubt_plain_division()
+    @forget_measure()
+  }
+
+  lead_in = block.lead_in()
+  if block.kind is :heading(level) {
+    heading = block.text()
+    if document.is_title(blocks, at) {
+      @enter_title(level, heading, known.words(heading))
+    } else {
+      @enter(level, heading, known.words(heading))
+    }
+  } else if lead_in is some(text) {
+    @close(lead_in_level)
+    @enter(lead_in_level, text, known.words(text))
+  } else if document.label(blocks, at) is some(label) {
+    @enter(item_level(block.indent), label, known.words(label))
+  }
+
+  @follows_heading = block.is_heading()
+  @is_led_in = lead_in is not none or (@is_led_in and block.is_plain_heading())
+}
+
 // Ends the sections at this level and below.
-pub fn Outline.close(edit self, level: Int) {
+fn Outline.close(edit self, level: Int) {
   @open.retain(section => section.level < level)
   @unbroken.retain(section => section.level < level)
 }
 
 // Ends the sections that a plain heading may end.
-pub fn Outline.close_plain(edit self) {
-  @open.retain(section => section.level < plain_heading_level)
-}
+fn Outline.close_plain(edit self) { @open.retain(section => section.level < plain_heading_level) }
 
 // A line that's too long for a heading may still end the division that a plain one gave.
-pub fn Outline.doubt_plain_division(edit self) {
+fn Outline.doubt_plain_division(edit self) {
   at = @open.find_where(section => section.level == plain_heading_level) else return
   (given, outer) = (@open[at].setting.division, @innermost(@open[..at]).division)
   for edit section in @open[at..] {
@@ -56,12 +141,12 @@ pub fn Outline.doubt_plain_division(edit self) {
 }
 
 // Such a line may be the nearest heading, too.
-pub fn Outline.forget_measure(edit self) {
+fn Outline.forget_measure(edit self) {
   if edit @open.last() is some(section) { section.setting.measure = none }
 }
 
 // A title tends to have the company's name and the meeting's date, which aren't the claims'.
-pub fn Outline.enter_title(edit self, level: Int, title: Str, words: [Word]) {
+fn Outline.enter_title(edit self, level: Int, title: Str, words: [Word]) {
   (division, measure): (Text, HeadingMeasure?) = match words.map(word => word.term) {
     [:measure(only)] => (@whole.division, HeadingMeasure { measure: only })
     [:division(name), :measure(only)] => (name, HeadingMeasure { measure: only })
@@ -89,7 +174,7 @@ fn suits_title(title: Str, word: Word, division: Str) -> Bool {
   }
 }
 
-pub fn Outline.enter(edit self, level: Int, heading: Str, written: [Word]) {
+fn Outline.enter(edit self, level: Int, heading: Str, written: [Word]) {
   words = without_explaining_names(heading, written)
   @open.push(Section { level, setting: below(heading, words, @innermost(@open)) })
   if level == plain_heading_level {
@@ -185,7 +270,7 @@ fn compares_with_target(words: [Word]) -> Bool {
 
 // Such as "Outlook", "Forecast", "Retail and Online", "Last year", "Jan FY26", or "Full year" in
 // a quarter's report.
-fn is_unclear(heading: Str, words: [Word], named: phrases.Scope, period: periods.Period) -> Bool {
+fn is_unclear(heading: Str, words: [Word], named: Scope, period: periods.Period) -> Bool {
   words.any(word => match word.term {
     :caveat => heading[word.start..word.end] != "?"
     :division(name) => named.division != name
