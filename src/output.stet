@@ -1,7 +1,8 @@
 // Writes up the reviews for the chief of staff, the unsupported sentences first.
 import printf
 import unicode
-import ./audit { Checked, Review }
+import ./audit { Review }
+import ./checks { Checked }
 import ./figures { Cell }
 import ./findings { Verdict }
 import ./reviewed { is_excused }

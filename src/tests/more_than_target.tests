@@ -1,6 +1,6 @@
 // "More than budget" and "in excess of budget" after a word for a change.
 import server/scenarios { CommandResult, run_command }
-import /src/audit { Checked }
+import /src/checks { Checked }
 import /src/findings { Finding }
 import /src/main { arguments, paragraphs, with_pack }
 import /src/vocabulary { spellings_where }
