@@ -39,17 +39,21 @@ fn Loan.has_measure(self) -> Bool { @carried.measure is not none }
 
 fn Loan.is_open_to(self, sentence: Str, words: [Word]) -> Bool {
   not words.any(word => word.term is :measure(_) | :ambiguous(_))
-    and (@is_from_heading or opening(sentence, words) is some("it" | "this" | "that" | "they"))
+    and (@is_from_heading or opens_with_pronoun(sentence, words))
 }
 
-// The first token, which `words` leave out if it's a filler.
-fn opening(sentence: Str, words: [Word]) -> Text? {
-  tokens.words(sentence[..(try words.first()).end]).first()
+// It goes by the first token, since `words` leave out a filler such as "it".
+fn opens_with_pronoun(sentence: Str, words: [Word]) -> Bool {
+  first = words.first() else return false
+  tokens.words(sentence[..first.end]).first() is some(token) and vocabulary.pronouns.has(token)
 }
 
-// "They" isn't a filler, since it only stands for the measure where that's borrowed.
+// "They" isn't a filler, since it only stands for the measure where it opens a sentence that
+// borrows.
 fn without_they(sentence: Str, words: [Word]) -> [Word] {
-  if opening(sentence, words) == "they" and words[0].term is :unknown { words[1..] } else { words }
+  is_opening = words.first()?.term is some(:spare(:they))
+    and tokens.split(sentence[..words[0].start]).is_empty()
+  if is_opening { words[1..] } else { words }
 }
 
 // What a sentence lends to the next, which is what its last clause would hand on to another.

@@ -20,8 +20,7 @@ pub fn Lexicon.new(measures: Glossary, tables: Figures, reported: Period) -> Lex
     for spelling in spellings.split(',') { terms[tokens.key(spelling)] = term }
   }
 
-  noun = reported.length.noun
-  for spelling in ["now", "this period", "this {noun}", "current {noun}", "latest {noun}"] {
+  for spelling in vocabulary.names_of_now(reported.length) {
     terms[tokens.key(spelling)] = :period(reported.name())
   }
 
@@ -85,9 +84,9 @@ fn Lexicon.tokens_of(self, sentence: Str) -> List<tokens.Token> {
 pub fn no_as_zero(sentence: Str, written: [Word]) -> List<Word>? {
   var places = List<Size>()
   for at in 1..written.size {
-    if written[at - 1].term is :unknown
+    if written[at - 1].term is :spare(:no)
         and written[at].term is :measure(_) | :ambiguous(_)
-        and tokens.key(sentence[written[at - 1].start..written[at].start]) == "no" {
+        and tokens.split(sentence[written[at - 1].start..written[at].start]).size == 1 {
       places.push(at - 1)
     }
   }
@@ -120,13 +119,11 @@ fn take_insert(words: [Word], at: Size, edit found: List<tokens.Token>) -> Word?
           ..word,
           term: :now(name),
         }
-    :unknown if is_remain(words, at, found, first) => {
+    :spare(:remain) if is_remain(words, at, found, first) => {
       found[first].text = "is"
       return Word { ..word, term: :still }
     }
-    :unknown
-        if found[first].text is "continued" | "continues" | "continue"
-          and found.get(first + 1)?.text == "to" => {
+    :spare(:continued) if found.get(first + 1)?.text == "to" => {
       verb = try past_adverbs(found, first + 2)
       if found[verb].text is "be" | "remain" and is_described(found, verb) { return none }
       found[verb].text = try vocabulary.finite_form(found[verb].text)
@@ -149,20 +146,18 @@ fn is_described(found: [tokens.Token], verb: Size) -> Bool {
   past_adverbs(found, verb + 1) is some(next) and vocabulary.descriptions.has(found[next].text)
 }
 
-// Whether a word is a form of "remain" that can qualify a claim, as it can't in "the remaining
+// Whether a form of "remain" can qualify a claim, as it can't in "the remaining
 // sales" or "remained strong". It's at `at` among the words, and at `first` among the tokens.
 fn is_remain(words: [Word], at: Size, found: [tokens.Token], first: Size) -> Bool {
-  text = found[first].text
-  if not vocabulary.forms_of_remain.has(text)
-      or (first > 0 and vocabulary.noun_openers.has(found[first - 1].text))
+  if (first > 0 and vocabulary.noun_openers.has(found[first - 1].text))
       or is_described(found, first) {
     return false
   }
 
-  text != "remaining" or match words.get(at + 1)?.term else :pause {
+  found[first].text != "remaining" or match words.get(at + 1)?.term else :pause {
     :compared(_) | :adjective(_) | :verb(:equal) | :link(:at | :on) | :quantity(_) | :bound(_) =>
       true
-    :superlative(_) | :fastest(_) | :ordinal(_) | :ranked | :unknown => true
+    :superlative(_) | :fastest(_) | :ordinal(_) | :ranked | :spare(_) | :unknown => true
     else => false
   }
 }

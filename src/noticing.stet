@@ -123,7 +123,8 @@ fn says_among_what(terms: [Term]) -> Bool {
     | [:quantity(_), :span(_), ..]
     | [:link(:during), :other_span, ..]
     | [:link(:during), :quantity(_), :span(_) | :other_span, ..]
-    | [:link(:during), :bound(_) | :unknown, :quantity(_), :span(_), ..]  // "in the last two years"
+    // As in "in the last two years".
+    | [:link(:during), :bound(_) | :spare(_) | :unknown, :quantity(_), :span(_), ..]
 }
 
 // True of "were" and "were slightly", but not of "stood" or "is a", which have the same terms.
@@ -142,8 +143,9 @@ fn is_count_or_date(sentence: Str, own: [Word], next: Word?) -> Bool {
   number = own[own.size - 1]
   if own[0].term is :link(:was) and sentence[number.start] is '0'..='9' | '.' | ',' { return false }
 
-  next?.term
-      is some(:unknown | :both | :link(:of) | :span(_) | :other_span | :time | :division_noun)
+  next?.term is some(
+    :unknown | :spare(_) | :both | :link(:of) | :span(_) | :other_span | :time | :division_noun
+  )
     or names_a_period(sentence, number)
     or (next is some(word) and names_a_period(sentence, word))
 }

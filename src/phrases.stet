@@ -106,6 +106,7 @@ pub fn parse(sentence: Str, all_words: [Word]) -> Parsed {
       or parser.read_placing()
       or parser.read_field()
       or parser.read_level()
+      or parser.read_hedged_change()
       or parser.read_change()
       or parser.read_reference()
       or parser.read_comparative()
@@ -150,20 +151,9 @@ pub fn uses_baseline(phrase: Phrase) -> Bool {
 
 // Adds a phrase that runs from the current word up to `end`, and moves past it.
 fn Parser.add(edit self, form: Form, end: Size) {
-  hedge = @take_hedge()
-  phrase = Phrase { form, start: @words[@at].start, end: @words[end - 1].end, hedge }
+  phrase = Phrase { form, start: @words[@at].start, end: @words[end - 1].end }
   @parsed.phrases.push(phrase)
   @pass(phrase, end)
-}
-
-// Takes "broadly" back from the clause's strays, if the current word is one such as "flat".
-fn Parser.take_hedge(edit self) -> Word? {
-  is_hedged = @terms[..@at] is [.., :unknown]
-    and @spelling(@at - 1) == "broadly"
-    and @spelling(@at) is "flat" | "unchanged" | "in line with"
-  if not is_hedged { return none }
-  if @is_trailing() { _ = @parsed.trailing.strays.pop() }
-  @parsed.named.strays.pop()
 }
 
 // Moves past a phrase. If it gives a change's size twice, as "£2m (4%)" does, both are claims. Two
@@ -280,6 +270,18 @@ fn Parser.is_size_of_next(self, at: Size) -> Bool {
     [:compared(_) | :noun(_), ..] | [:bound(:more_than), :planned(_), ..] => true
     else => false
   }
+}
+
+// Reads "broadly flat". The hedge goes with that phrase, and is a stray if there's none.
+fn Parser.read_hedged_change(edit self) -> Bool {
+  is_hedged =
+    @terms[@at..] is [:spare(:hedge), _, ..] and vocabulary.hedged_words.has(@spelling(@at + 1))
+  if not is_hedged { return false }
+
+  (hedge, index) = (@words[@at], @parsed.phrases.size)
+  @at += 1
+  if @read_change() { @parsed.phrases[index].hedge = hedge } else { @add_stray(hedge) }
+  true
 }
 
 fn Parser.read_change(edit self) -> Bool {
@@ -544,17 +546,18 @@ fn Parser.read_word(edit self) {
     // "On target for a record" is yet to come.
     :link(:during) if @placing_at(@at + 1) is not none => @add_stray(word)
     :pause | :link(:was | :at | :of | :during) => {}
-    :unknown | :both if @marker == @at or @introduces_figure() => {}
+    :both | :spare(:all | :each) if @marker == @at => {}
+    :spare(:there) if @introduces_figure() => {}
     else => @add_stray(word)
   }
 
   @at += 1
 }
 
-// Whether the current word opens "there were five injuries". In "sales there were £5m" it's a
+// Whether "there" opens "there were five injuries". In "sales there were £5m" it's a
 // place, and in "there was a £5m sales increase" the number is a size.
 fn Parser.introduces_figure(self) -> Bool {
-  if @terms.get(@at + 1) != :link(:was) or @spelling(@at) != "there" { return false }
+  if @terms.get(@at + 1) != :link(:was) { return false }
   (_, end) = @figure_at(@at + 2) else return false
   measure_at = @after(end, :link(:of))
   @terms.get(measure_at) is some(:measure(_)) and not @is_size_of_next(measure_at + 1)

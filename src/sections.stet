@@ -205,7 +205,7 @@ fn without_explaining_names(heading: Str, words: [Word]) -> List<Word> {
 }
 
 fn may_be_name(term: Term) -> Bool {
-  term is :division(_) | :among_divisions | :both | :unknown
+  term is :division(_) | :among_divisions | :both | :spare(_) | :unknown
     or term is :period(_) | :now(_) | :earlier(_) | :baseline(_) | :span(_) | :other_span
 }
 
@@ -304,7 +304,7 @@ const measure_headings: List<Text> = ["breakdown", "follows", "trend", "trends"]
 
 fn unknown_names(heading: Str, words: [Word]) -> List<Text> {
   words
-    .filter(word => word.term is :unknown | :other_span | :both | :again | :still)
+    .filter(word => word.term is :unknown | :spare(_) | :other_span | :both | :again | :still)
     .map(word => tokens.key(heading[word.start..word.end]))
 }
 

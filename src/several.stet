@@ -25,10 +25,8 @@ fn Parser.read_several(edit self) -> Bool {
   true
 }
 
-// The spelling of a word that has no place outside these phrases.
-fn Parser.spare_word(self, at: Size) -> Text? {
-  if @terms.get(at) is some(:unknown | :both) { @spelling(at) } else { none }
-}
+// Whether the word at `at` can make a claim of each name in a list.
+fn Parser.is_marker(self, at: Size) -> Bool { @terms.get(at) is some(:both | :spare(:all | :each)) }
 
 // Reads "every division", "all divisions" or "each of our three divisions", and returns its end.
 fn Parser.every_division(self) -> (Several, Size)? {
@@ -38,12 +36,12 @@ fn Parser.every_division(self) -> (Several, Size)? {
     return (:all(none), @at + 1)
   }
 
-  word = try @spare_word(@at)
-  if word is "each" | "every" and @terms.get(@at + 1) is some(:division_noun) {
+  :spare(word) = @terms[@at] else return none
+  if word is :each | :every and @terms.get(@at + 1) is some(:division_noun) {
     return if @spelling(@at + 1) == "division" { (:all(none), @at + 2) } else { none }
   }
 
-  if word is not "all" | "each" { return none }
+  if word is not :all | :each { return none }
   var at = @after(@at + 1, :link(:of)), count: Int? = none
   if @terms.get(at) is some(:quantity(quantity)) {
     count = try count_of(quantity)
@@ -52,7 +50,7 @@ fn Parser.every_division(self) -> (Several, Size)? {
 
   // "All its divisions" may be the parts of one.
   written = tokens.words(@sentence[@words[@at].start..(try @words.get(at)).end])
-  is_whole = @terms[at] is :unknown | :among_divisions
+  is_whole = @terms[at] is :spare(:divisions) | :among_divisions
     and written.last() == "divisions"
     and not written.any(each => each is "its" | "their")
   if is_whole { (:all(count), at + 1) } else { none }
@@ -61,14 +59,14 @@ fn Parser.every_division(self) -> (Several, Size)? {
 // Reads "both Retail and Online", or the names in "Retail and Online each grew", and returns its
 // end.
 fn Parser.listed_divisions(edit self) -> (Several, Size)? {
-  is_marked = @spare_word(@at) is some("both" | "each" | "all")
+  is_marked = @is_marker(@at)
   start = if is_marked { @after(@after(@at + 1, :link(:of)), :link(:during)) } else { @at }
   (names, end) = try @names_at(start)
   marker = if is_marked { @at } else { try @marker_after(end) }
-  if @spelling(marker) == "both" and names.size > 2 { return none }
+  if @terms[marker] is :both and names.size > 2 { return none }
 
   // "All Retail and Online sales" are a sum.
-  if is_marked and @spelling(marker) == "all" and @terms.get(end) is some(:measure(_)) {
+  if is_marked and @terms[marker] is :spare(:all) and @terms.get(end) is some(:measure(_)) {
     return none
   }
 
@@ -89,7 +87,7 @@ fn Parser.names_at(self, start: Size) -> (List<Text>, Size)? {
   }
 
   if not is_joined { return none }
-  (names, if @spare_word(end) == "divisions" { end + 1 } else { end })
+  (names, @after(end, :spare(:divisions)))
 }
 
 // Finds the "both" in "Retail and Online sales both rose", given where the names end. The one in
@@ -98,8 +96,8 @@ fn Parser.marker_after(self, start: Size) -> Size? {
   at = start + try @terms[start..].find_where(
     term => term is not :measure(_) | :ambiguous(_) | :period(_) | :link(:was | :during)
   )
-  is_marker = @spare_word(at) is some("both" | "each" | "all")
+  is_about_names = @is_marker(at)
     and @terms[at - 1] is not :link(:during)
     and (@terms.get(at + 1) is not some(:span(_) | :period(_)) or @spelling(at + 1) == "now")
-  if is_marker { at } else { none }
+  if is_about_names { at } else { none }
 }

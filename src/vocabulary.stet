@@ -1,4 +1,6 @@
-// The fixed set of words that the checker knows, and what each does in a sentence.
+// The fixed set of words that the checker knows, and what each does in a sentence. To add a word,
+// give it a place in `entries`, which turns it into a term. A list above those picks out some of
+// their words for one rule. Numbers, units and the names of periods are read elsewhere.
 import ./figures { Basis }
 import ./glossary { Measure }
 import ./periods { Length }
@@ -54,7 +56,21 @@ pub type Term =
   | caveat  // means that the tables may not be what the sentence speaks of
   | vague   // claims something that the checker has no test for
   | filler
+  | spare(Spare)
   | unknown
+
+// A word that one rule has a use for. Anywhere else it's treated as an unknown word is.
+pub type Spare =
+  | hedge      // "broadly flat"
+  | there      // "there were five injuries"
+  | no         // "no injuries"
+  | they       // stands for a measure, where that's borrowed
+  | all        // "all three divisions"
+  | each       // "each of the divisions"
+  | every      // "every division"
+  | divisions  // "the Retail and Online divisions"
+  | remain     // becomes `still` before a claim
+  | continued  // becomes `still` before "to" and a verb
 
 // Whether the words around it are read as if it weren't there.
 pub fn Term.is_insert(self) -> Bool { self is :now(_) | :again | :still }
@@ -68,6 +84,12 @@ pub type Link = was | at | of | to | by | during | on | from | against | since
 
 pub const forms_of_be: List<Text> = ["is", "are", "was", "were", "been"]
 pub const forms_of_remain: List<Text> = ["remain", "remains", "remained", "remaining"]
+
+// A sentence that opens with one of these may borrow the measure of the one before.
+pub const pronouns: List<Text> = ["it", "this", "that", "they"]
+
+// The claims that "broadly" can be about, without putting the rest of their clause in doubt.
+pub const hedged_words: List<Text> = ["flat", "unchanged", "in line with"]
 
 // These speak of the section's period, whichever one the clause before was about.
 pub const present_verbs: List<Text> = [
@@ -137,6 +159,12 @@ pub const shortfall_words: List<Text> = ["short of", "behind"]
 const shortfalls: List<Text> =
   forms_of_fall.flat_map(verb => shortfall_words.map(words => "{verb} {words}"))
 
+// The names of the period being reported, which depend on its length.
+pub fn names_of_now(length: Length) -> List<Text> {
+  noun = length.noun
+  ["now", "this period", "this {noun}", "current {noun}", "latest {noun}"]
+}
+
 // Commas divide each entry's spellings. A word may only be a filler if dropping it can't change
 // which figure is meant. That rules out "new", "net", "almost" and "broadly", among others.
 pub const entries: List<(Text, Term)> = [
@@ -170,6 +198,8 @@ pub const entries: List<(Text, Term)> = [
   ("in a row, running, in succession", :in_a_row),
   ("time, times", :time),
   ("again, once again, yet again", :again),
+  (forms_of_remain.join(", "), :spare(:remain)),
+  ("continue, continues, continued", :spare(:continued)),
 
   ("record, new record, set a record, set a new record, all time record", :record(none)),
   ("record high, new record high, all time high, new all time high", :record(:up)),
@@ -191,6 +221,10 @@ pub const entries: List<(Text, Term)> = [
     :among_divisions,
   ),
   ("both", :both),
+  ("all", :spare(:all)),
+  ("each", :spare(:each)),
+  ("every", :spare(:every)),
+  ("divisions", :spare(:divisions)),
 
   ("above, exceeded, exceeding", :compared(:moved(:up))),
   ("below, under", :compared(:moved(:down))),
@@ -273,6 +307,10 @@ pub const entries: List<(Text, Term)> = [
       + "year to date, ytd, annualised, annualized",
     :caveat,
   ),
+  ("broadly", :spare(:hedge)),
+  ("there", :spare(:there)),
+  ("no", :spare(:no)),
+  ("they", :spare(:they)),
   (adverbs.join(", "), :filler),
   (noun_openers.join(", "), :filler),
   (

@@ -79,6 +79,11 @@ test "\"broadly\" before any other word leaves its whole clause unchecked" {
     == "of £104.5m: unchecked; ahead of budget: unchecked"
 }
 
+test "so does \"broadly\" before a comparison that has nothing to compare with" {
+  expect last_claims("Revenue of £104.5m was broadly in line with hopes.")
+    == "of £104.5m: unchecked"
+}
+
 test "every form of \"compare\" is read as \"compared with\" is" {
   verb = each("compares with", "compares to", "compare with", "compare to")
   for form in [

@@ -1,4 +1,5 @@
 // Words and phrases that the checker has no place or no test for.
+import /src/vocabulary { spellings_where }
 import ./helpers/checking { verdicts }
 import ./helpers/wordings { true_sentences }
 
@@ -50,5 +51,24 @@ test "a word that the checker doesn't know stops a confirmation, wherever it is"
       changed = "{words[..at].join(" ")} xyzzy {words[at..].join(" ")}."
       expect verdicts(changed) == [:unchecked]
     }
+  }
+}
+
+test "a word that one rule has a use for is like an unknown one anywhere else" {
+  form = each(
+    "Revenue rose #.",
+    "It was the best in # two years.",
+    "We moved to 3 #.",
+    "Revenue rose, remaining # above budget.",
+    "## Retail #\n\nSales rose.",
+    "## Summary despite #\n\nSales rose.",
+  )
+
+  // "Remain" is left out, since it's read as a verb in most places.
+  for word in spellings_where(term => term is :spare(_) and term is not :spare(:remain)) {
+    // "Divisions" is one of the everyday words that a heading may have.
+    unknown = if word == "divisions" { "highlights" } else { "xyzzy" }
+    expect (word, verdicts(form.replace(" #", " {word}")))
+      == (word, verdicts(form.replace(" #", " {unknown}")))
   }
 }
