@@ -1,7 +1,6 @@
 // Divides a sentence into clauses, each of which speaks of one measure.
 import ./lexicon { Word }
 import ./phrases
-import ./tokens
 import ./vocabulary { Term }
 
 // An aside explains a main clause, as "driven by pricing" does. A clause is in the present if it
@@ -59,7 +58,7 @@ fn pieces(sentence: Str, words: [Word]) -> List<Piece> {
   verbs = present_verb_starts(sentence)
   var found: List<Piece> = [Piece {}], verbs_passed = 0
   for word in words {
-    is_mark = word.term is :pause | :join | :conjunction | :aside
+    is_mark = word.term is :pause | :join | :conjunction(_) | :aside
     if is_mark and not found[found.size - 1].words.is_empty() { found.push(Piece {}) }
     edit last = found[found.size - 1]
     if is_mark { last.opening.push(word) } else { last.words.push(word) }
@@ -83,7 +82,7 @@ pub fn split(sentence: Str, words: [Word]) -> List<Clause> {
     marks = piece.opening.map(word => word.term)
     terms = piece.words.map(word => word.term)
     is_assertion = asserts(terms)
-    is_new_start = marks.has(:conjunction)
+    is_new_start = marks.any(mark => mark is :conjunction(_))
       or (marks.has(:join) and marks.has(:pause))
       or terms[..] is [:both, :division(_)]
     is_in_aside = marks.has(:aside) or (is_in_aside and marks == [:join] and not is_assertion)
@@ -131,7 +130,8 @@ pub fn split(sentence: Str, words: [Word]) -> List<Clause> {
 }
 
 fn without_opening(words: [Word]) -> List<Word> {
-  start = words.find_where(word => word.term is not :pause | :join | :conjunction) else words.size
+  start =
+    words.find_where(word => word.term is not :pause | :join | :conjunction(_)) else words.size
   words[start..]
 }
 
@@ -139,21 +139,18 @@ fn without_opening(words: [Word]) -> List<Word> {
 // It stays in its clause, where it has no place, so that the remark's period or division can't pass
 // for the claim's. `marks` are those before the clause's `words`.
 fn remark_opener(sentence: Str, marks: [Word], words: [Word], follows_clause: Bool) -> Word? {
-  spellings = marks.map(word => tokens.key(sentence[word.start..word.end]))
-  at = try spellings.find_last_where(spelling => spelling != "with")
-  match spellings[at] {
-    "as" => if words[0].term is :link(:at | :of) { return none }
-    "although" | "though" | "while" | "whilst" | "whereas" => if follows_clause
-        and only_joins(marks[..at], words) {
-      return none
-    }
+  at = try marks.find_last_where(word => word.term is not :conjunction(:addition))
+  match marks[at].term {
+    :conjunction(:likeness) => if words[0].term is :link(:at | :of) { return none }
+    :conjunction(:contrast) => if follows_clause and only_joins(marks[..at], words) { return none }
     else => return none
   }
 
   var remark = up_to_pause(words)
   if asserts(remark.map(word => word.term)) {
     // "As in Q2" and "as with Retail" need no comma.
-    is_likeness = spellings[at] == "as" and (at + 1 < marks.size or words[0].term is :link(:during))
+    is_likeness = marks[at].term is :conjunction(:likeness)
+      and (at + 1 < marks.size or words[0].term is :link(:during))
     if not is_likeness { return none }
     remark = remark.first_items(2)
   }

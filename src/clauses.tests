@@ -38,7 +38,7 @@ table Sample  | term: Term {
   other       | :unknown
   pause       | :pause
   join        | :join
-  conjunction | :conjunction
+  conjunction | :conjunction(:plain)
   aside       | :aside
 }
 

@@ -51,7 +51,7 @@ pub type Term =
   | total
   | pause
   | join  // "and", which may join clauses or the items of a list
-  | conjunction
+  | conjunction(Conjunction)
   | aside   // starts an explanation
   | caveat  // means that the tables may not be what the sentence speaks of
   | vague   // claims something that the checker has no test for
@@ -79,6 +79,10 @@ pub fn Term.is_insert(self) -> Bool { self is :now(_) | :again | :still }
 pub fn Term.mended(self) -> Term {
   if self is :unreadable(quantity) { :quantity(quantity) } else { self }
 }
+
+// A contrast or a likeness may open a remark, as in "although Retail was solid" and "as in Q2". An
+// addition may come after either, as in "as with Retail".
+pub type Conjunction = plain | contrast | likeness | addition
 
 pub type Link = was | at | of | to | by | during | on | from | against | since
 
@@ -294,7 +298,10 @@ pub const entries: List<(Text, Term)> = [
   ("total, overall", :total),
   ("(, ), :, —", :pause),
   ("and", :join),
-  (";, but, while, whilst, whereas, although, though, yet, as, with", :conjunction),
+  (";, but, yet", :conjunction(:plain)),
+  ("while, whilst, whereas, although, though", :conjunction(:contrast)),
+  ("as", :conjunction(:likeness)),
+  ("with", :conjunction(:addition)),
   (
     "driven by, led by, helped by, supported by, boosted by, hurt by, thanks to, due to, owing to, "
       + "because, because of, reflecting, despite, as a result of, on the back of",
