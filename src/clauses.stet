@@ -38,33 +38,15 @@ pub fn asserts(terms: [Term]) -> Bool {
   false
 }
 
-const letters = ascii_set_where(c => c is 'a'..='z' | 'A'..='Z')
-
-fn present_verb_starts(sentence: [u8]) -> List<Size> {
-  var starts = List<Size>(), at: Size = 0
-  while at < sentence.size {
-    end = sentence.skip(at, letters)
-    if vocabulary.present_verbs.any(verb => sentence[at..end].equals_no_case_ascii(verb)) {
-      starts.push(at)
-    }
-
-    at = end + 1
-  }
-
-  starts
-}
-
-fn pieces(sentence: Str, words: [Word]) -> List<Piece> {
-  verbs = present_verb_starts(sentence)
-  var found: List<Piece> = [Piece {}], verbs_passed = 0
+fn pieces(words: [Word]) -> List<Piece> {
+  var found: List<Piece> = [Piece {}]
   for word in words {
     is_mark = word.term is :pause | :join | :conjunction(_) | :aside
     if is_mark and not found[found.size - 1].words.is_empty() { found.push(Piece {}) }
     edit last = found[found.size - 1]
     if is_mark { last.opening.push(word) } else { last.words.push(word) }
-    while verbs.get(verbs_passed) is some(start) and start < word.end {
+    if word.has_present_verb {
       if is_mark { last.follows_present = true } else { last.is_present = true }
-      verbs_passed += 1
     }
   }
 
@@ -78,7 +60,7 @@ fn pieces(sentence: Str, words: [Word]) -> List<Piece> {
 pub fn split(sentence: Str, words: [Word]) -> List<Clause> {
   var clauses = List<Clause>(), waiting = List<Word>(), waiting_asides = List<Clause>()
   var last_main: Size? = none, is_in_aside = false, is_present = false
-  for piece in pieces(sentence, words) {
+  for piece in pieces(words) {
     marks = piece.opening.map(word => word.term)
     terms = piece.words.map(word => word.term)
     is_assertion = asserts(terms)

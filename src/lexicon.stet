@@ -8,7 +8,12 @@ import ./units
 import ./vocabulary { Term }
 
 // `start` and `end` are byte offsets in the sentence.
-pub data Word { term: Term, start: Size, end: Size }
+pub data Word {
+  term: Term,
+  start: Size,
+  end: Size,
+  has_present_verb: Bool = false,  // It's one such as "is", or follows a filler such as "has".
+}
 
 // `prefixes` has each key's first token, its first two, and so on.
 pub type Lexicon { terms: Map<Text, Term>, prefixes: Set<Text>, unit_labels: List<Text> }
@@ -48,9 +53,42 @@ pub fn Lexicon.division_keys(self) -> List<Text> {
   @terms.filter_map((key, term) => if term is :division(_) { key } else { none })
 }
 
-// A sentence with inserts is read a second time without them, since they may split a phrase.
 pub fn Lexicon.words(self, sentence: Str) -> List<Word> {
-  var found = @tokens_of(sentence), inserts = List<Word>()
+  found = @tokens_of(sentence)
+  verbs = present_verbs_in(sentence, found)
+  var words = @read_with_inserts(sentence, found), verbs_passed = 0
+  for edit word in words {
+    while verbs.get(verbs_passed) is some(verb) and verb.start < word.end {
+      word.has_present_verb = true
+      verbs_passed += 1
+    }
+  }
+
+  words
+}
+
+fn present_verbs_in(sentence: Str, found: [tokens.Token]) -> List<tokens.Token> {
+  var verbs = List<tokens.Token>(), previous_end: Size = 0
+  for token in found {
+    if is_present_verb(token.text, sentence[previous_end..token.end]) { verbs.push(token) }
+    previous_end = token.end
+  }
+
+  verbs
+}
+
+// `written` runs from the end of the token before. A letter outside ASCII divides a word here, so
+// "réis" counts as "is", which can only add doubt.
+fn is_present_verb(token: Text, written: Str) -> Bool {
+  if written.is_ascii() { return vocabulary.present_verbs.has(token) }
+  written.bytes
+    .split_where(byte => not byte.is_letter())
+    .any(letters => vocabulary.present_verbs.any(verb => letters.equals_no_case_ascii(verb)))
+}
+
+// A sentence with inserts is read a second time without them, since they may split a phrase.
+fn Lexicon.read_with_inserts(self, sentence: Str, take found: List<tokens.Token>) -> List<Word> {
+  var inserts = List<Word>()
   words = @read(sentence, found)
   for at in 0..words.size {
     if take_insert(words, at, edit found) is some(word) { inserts.push(word) }

@@ -35,3 +35,17 @@ test "no spelling is in the vocabulary twice" {
   )
   expect Set.of(keys).size == keys.size and not keys.has("")
 }
+
+test "a present verb marks its own word, or the next if it's a filler" {
+  (sentence, expected) = each(
+    ("Sales ARE up", "ARE"),
+    ("Sales have also risen", "risen"),
+    ("Sales continue to rise", "continue to"),
+    ("Churn has, despite this, risen", ","),
+    ("This rose, and its sales were up", ""),
+    ("Sales in réis rose", "réis"),
+  )
+
+  marked = samples.known_words().words(sentence).filter(word => word.has_present_verb)
+  expect marked.map(word => sentence[word.start..word.end]).join("|") == expected
+}

@@ -13,10 +13,7 @@ import ./vocabulary { Term }
 type Mended { sentence: Str, words: List<Word> }
 
 fn Mended.new(sentence: Str, written: [Word]) -> Mended {
-  Mended {
-    sentence,
-    words: written.map(word => Word { term: word.term.mended(), start: word.start, end: word.end }),
-  }
+  Mended { sentence, words: written.map(word => Word { ..word, term: word.term.mended() }) }
 }
 
 fn Mended.terms(self) -> List<Term> { @words.map(word => word.term) }
