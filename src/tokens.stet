@@ -1,6 +1,7 @@
 // Splits text into words, numbers and symbols. The report, the glossary and the tables all go
 // through here, so a name matches whatever its case, spacing and hyphens.
 import unicode
+import ./currencies { code_size }
 
 // `text` is in lower case. `start` and `end` are byte offsets in the source.
 pub data Token { text: Text, start: Size, end: Size }
@@ -8,15 +9,9 @@ pub data Token { text: Text, start: Size, end: Size }
 // The token for any dash that divides a sentence. A minus sign or a range's dash is "-".
 pub const dash = "—"
 
-pub fn is_currency(c: Char) -> Bool { c is '$' | '£' | '€' | '¥' | '₹' }
-
-const currency_codes: List<Text> = ["gbp", "usd", "eur", "jpy", "inr"]
-const code_size = 3
-
 // True of "GBP 5m" and "GBP-5m", but not of "GBP-denominated".
 fn starts_coded_amount(text: Str) -> Bool {
-  code = text.first_bytes(code_size)
-  if not currency_codes.any(known => code.equals_no_case_ascii(known)) { return false }
+  if not currencies.is_code(text.first_bytes(code_size)) { return false }
 
   rest = unicode.split_prefix_where(
     text[code_size..],
@@ -40,7 +35,7 @@ fn is_silent(c: Char) -> Bool {
 fn dash_token(before: Char, after: Char) -> Str? {
   if is_word_char(before) and (is_word_char(after) or after.is_digit()) { return none }
   if before.is_digit() and is_word_char(after) { return none }
-  if after.is_digit() or is_currency(after) { "-" } else { dash }
+  if after.is_digit() or currencies.is_symbol(after) { "-" } else { dash }
 }
 
 // Whether a dash is a minus sign if a quantity follows it, as in "− 5%", "-**5%**" and "-GBP 5m".

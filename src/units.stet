@@ -1,4 +1,5 @@
 // What a measure is counted in, and how a sentence or a cell writes a quantity of it.
+import ./currencies
 import ./exact { Fraction, Printed }
 import ./tokens
 
@@ -32,16 +33,7 @@ table scale_of(word: Str) -> Scale? {
   else                                   => none
 }
 
-table currency_of(word: Str) -> Str? {
-  "£" or "gbp" or "pounds"  => "£"
-  "$" or "usd" or "dollars" => "$"
-  "€" or "eur" or "euros"   => "€"
-  "¥" or "jpy" or "yen"     => "¥"
-  "₹" or "inr" or "rupees"  => "₹"
-  else                      => none
-}
-
-pub fn is_currency(label: Str) -> Bool { currency_of(label) is not none }
+pub fn is_currency(label: Str) -> Bool { currencies.symbol_of(label) is not none }
 pub fn is_same_label(a: Str, b: Str) -> Bool { a.trim_suffix("s") == b.trim_suffix("s") }
 
 // Reads a glossary's unit, such as %, bps, £m, $000, days, "thousand tonnes" or count.
@@ -62,7 +54,7 @@ pub fn Unit.parse(text: Str) -> Unit? {
       if scale != 0 { return none }
       scale = found
     } else if label.is_empty() and (is_currency(word) or word.bytes.all(b => b.is_letter())) {
-      label = currency_of(word) else word
+      label = currencies.symbol_of(word) else word
     } else {
       return none
     }
@@ -140,7 +132,7 @@ pub fn quantity_at(
     at += 1
   }
 
-  if currency_of(try words.get(at)) is some(currency) {
+  if currencies.symbol_of(try words.get(at)) is some(currency) {
     label = currency
     at += 1
   }
@@ -168,7 +160,7 @@ pub fn quantity_at(
   if label.is_empty()
       and words.get(at) is some(word)
       and (is_currency(word) or labels.any(known => is_same_label(known, word))) {
-    label = currency_of(word) else word
+    label = currencies.symbol_of(word) else word
     at += 1
   }
 
