@@ -9,6 +9,11 @@ import ./units { Unit }
 // The division that stands for the whole business. Its figures are supplied, and never summed.
 pub const group = "Group"
 
+// A row is the group's if its division has only these words. In a report, "total" may be a
+// division's too, so the vocabulary gives each list its own term.
+pub const group_words: List<Text> = ["group", "company", "consolidated"]
+pub const total_words: List<Text> = ["total", "overall"]
+
 pub type Basis = actual | budget | plan | target | forecast
 pub data Series { measure: Text, division: Text, basis: Basis }
 
@@ -110,9 +115,7 @@ fn Figures.add_division(edit self, row: sheets.Row, column: Size) -> Text {
     fail row.mistake("the division is blank. For the whole business, write {group}")
   }
 
-  if key.words().all(word => word is "group" | "company" | "consolidated" | "total" | "overall") {
-    return group
-  }
+  if key.words().all(word => group_words.has(word) or total_words.has(word)) { return group }
 
   @divisions.get_or_insert(key, row.cells[column])
 }

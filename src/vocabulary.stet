@@ -294,8 +294,8 @@ pub const entries: List<(Text, Term)> = [
   ),
   ("since", :link(:since)),
 
-  ("group, company, consolidated", :division(figures.group)),
-  ("total, overall", :total),
+  (figures.group_words.join(", "), :division(figures.group)),
+  (figures.total_words.join(", "), :total),
   ("(, ), :, —", :pause),
   ("and", :join),
   (";, but, yet", :conjunction(:plain)),

@@ -62,6 +62,11 @@ test "these words, and no others, need equal figures" {
     == list("equal to, flat, held steady, in line with, level with, matched, unchanged")
 }
 
+test "these words, and no others, are for the whole business" {
+  expect spellings_where(term => term == :division("Group")) == list("company, consolidated, group")
+  expect spellings_where(term => term is :total) == list("overall, total")
+}
+
 test "each bound and each multiple has its own words" {
   (term, words) = each(
     (Term.bound(:exactly), "about, approx, approximately, around, roughly, some, ~"),
