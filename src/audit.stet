@@ -13,8 +13,10 @@ pub data Review { sentence: Sentence, claims: List<Checked> }
 
 pub fn audit(report: Str, measures: Glossary, tables: Figures, setting: Setting) -> List<Review> {
   known = Lexicon.new(measures, tables, setting.period)
-  names = measures.spellings + tables.divisions.values()
-  blocks = document.parse(report, names, known.division_keys())
+  names = (measures.spellings + tables.divisions.values() + figures.group_words).map(
+    text => document.Name { text, is_division: known.is_division(text) }
+  )
+  blocks = document.parse(report, names)
   var reviews = List<Review>(), outline = Outline.new(setting), context = Context {}
   for at, block in blocks {
     outline.begin_block(block, edit context)

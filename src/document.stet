@@ -16,11 +16,14 @@ const max_plain_heading_words = 4
 data Word { line: Int, text: Str }
 data Draft { kind: Kind, indent: Size, number: Int?, words: List<Word> }
 
-// `names` are the business's own, such as "Op. Profit", whose full stops don't end a sentence.
-// `divisions` has the key of each name that a division goes by.
-pub fn parse(text: Str, names: [Text] = [], divisions: [Text] = []) -> List<Block> {
+// One of the business's own names, as it's written. A full stop inside one, as in "Op. Profit",
+// doesn't end a sentence, and a division's may be a heading.
+pub data Name { text: Text, is_division: Bool }
+
+pub fn parse(text: Str, names: [Name] = []) -> List<Block> {
   abbreviations = abbreviations_in(names)
-  division_keys = Set.of(divisions)
+  divisions =
+    Map.of(names.filter(name => name.is_division), name => (tokens.key(name.text), name.text))
   written = text.trim_prefix("\u{feff}").lines()
   lines = written.map(line => words_of(line))
   var drafts = List<Draft>(), is_open = false, next_section: Int? = none
@@ -51,7 +54,7 @@ pub fn parse(text: Str, names: [Text] = [], divisions: [Text] = []) -> List<Bloc
     } else if underlined_level(words, next_line) is some(level) {
       :heading(level)
     } else if is_plain_heading(words, next_line.first() else "")
-        or (not is_open and is_name_alone(words, division_keys, names, abbreviations)) {
+        or (not is_open and is_name_alone(words, divisions, abbreviations)) {
       :heading(plain_heading_level)
     } else {
       :paragraph
@@ -211,14 +214,12 @@ fn is_plain_heading(words: [Str], next_word: Str) -> Bool {
 }
 
 // "Retail." and "Retail's" have the same key as "Retail", but aren't its name, as "Children's" may
-// be.
-fn is_name_alone(words: [Str], keys: Set<Text>, names: [Text], abbreviations: Set<Text>) -> Bool {
+// be. `divisions` goes from each key to its name.
+fn is_name_alone(words: [Str], divisions: Map<Text, Text>, abbreviations: Set<Text>) -> Bool {
   last = words[words.size - 1]
   if ends_sentence(last, abbreviations) { return false }
-  key = tokens.key(words.join(" "))
-  keys.has(key)
-    and (not is_possessive(last)
-      or names.any(name => is_possessive(name) and tokens.key(name) == key))
+  name = divisions.get(tokens.key(words.join(" "))) else return false
+  is_possessive(name) or not is_possessive(last)
 }
 
 fn is_possessive(text: Str) -> Bool {
@@ -267,10 +268,10 @@ const common_abbreviations: List<Text> = [
 ]
 
 // The common ones, and each word that has a full stop in the middle of a name.
-fn abbreviations_in(names: [Text]) -> Set<Text> {
+fn abbreviations_in(names: [Name]) -> Set<Text> {
   var found = Set.of(common_abbreviations)
   for name in names {
-    words = unicode.words(name)
+    words = unicode.words(name.text)
     for at in 1..words.size {
       if before_full_stop(words[at - 1]) is some(stem) { found.add(unicode.lower(stem)) }
     }

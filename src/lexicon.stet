@@ -48,9 +48,9 @@ pub fn Lexicon.new(measures: Glossary, tables: Figures, reported: Period) -> Lex
   Lexicon { terms, prefixes, unit_labels }
 }
 
-// The key of each name that a division or the group goes by.
-pub fn Lexicon.division_keys(self) -> List<Text> {
-  @terms.filter_map((key, term) => if term is :division(_) { key } else { none })
+// Whether a name stands for a division or the group, and for no measure as well.
+pub fn Lexicon.is_division(self, name: Str) -> Bool {
+  @terms.get(tokens.key(name)) is some(:division(_))
 }
 
 pub fn Lexicon.words(self, sentence: Str) -> List<Word> {
