@@ -109,8 +109,8 @@ fn judge_comparison(subject: Subject, comparison: Comparison, tables: Figures) -
     return Finding.decided(true, shows, cells)
   }
 
-  sign = if comparison.has_minus() { "-" } else { "" }
-  Finding.decided(false, "{shows}; {wording.as_printed(size, extent, sign)}", cells)
+  correction = wording.as_printed(size, extent, is_fall: comparison.has_minus())
+  Finding.decided(false, "{shows}; {correction}", cells)
 }
 
 // A gap to a target has the same verdict whatever the earlier periods, or any other cells, hold.

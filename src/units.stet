@@ -64,12 +64,25 @@ pub fn Unit.parse(text: Str) -> Unit? {
 }
 
 pub fn Unit.show(self, number: Printed) -> Text {
-  (label, scale) = match self {
-    :rate(:percent) => return "{number}%"
-    :rate(:basis_points(word)) => return counted("{number}", word)
-    :amount(word, power) => (word, power)
+  match self {
+    :rate(:percent) => "{number}%"
+    :rate(:basis_points(word)) => counted("{number}", word)
+    :amount(label, scale) => amount_text("{number}", label, scale)
   }
+}
 
+// A minus sign is shown even on a zero.
+pub fn Quantity.show(self) -> Text {
+  number = if @has_minus { "-{@unsigned()}" } else { "{@number}" }
+  match @notation {
+    :percent => "{number}%"
+    :percentage_points => counted(number, "percentage points")
+    :basis_points => counted(number, "basis points")
+    :amount(label, scale) => amount_text(number, label, scale)
+  }
+}
+
+fn amount_text(number: Str, label: Str, scale: Scale) -> Text {
   suffix = match scale {
     3 => "k"
     6 => "m"
@@ -78,15 +91,15 @@ pub fn Unit.show(self, number: Printed) -> Text {
   }
 
   if not is_currency(label) { return counted("{number}{suffix}", label) }
-  if number.digits.negative {
-    "-{label}{number.negated()}{suffix}"
+  if number.strip_prefix("-") is some(digits) {
+    "-{label}{digits}{suffix}"
   } else {
     "{label}{number}{suffix}"
   }
 }
 
 // Only these words are known to be plurals. Any other stays as the glossary has it.
-pub fn counted(number: Str, label: Str) -> Text {
+fn counted(number: Str, label: Str) -> Text {
   is_singular = number == "1" and label is "days" | "points" | "percentage points" | "basis points"
   "{number} {if is_singular { label.trim_suffix("s") } else { label }}".trim()
 }

@@ -2,7 +2,7 @@
 import ./decide
 import ./exact { Fraction, Printed }
 import ./statements { Direction, Extent, Reference, Relation, Streak, Subject }
-import ./units { Notation, Unit }
+import ./units { Quantity, Unit }
 
 pub fn series_name(subject: Subject) -> Text { "{subject.measure.name} ({subject.division})" }
 
@@ -11,7 +11,12 @@ fn change_size(unit: Unit, now: Printed, base: Printed) -> Text {
   gap = now.value().minus(base.value()).abs()
   difference = gap.rounded(max(now.places, base.places))
   is_percent = unit is :rate(:percent)
-  size = if is_percent { quantity(difference, :percentage_points) } else { unit.show(difference) }
+  size = if is_percent {
+    Quantity { number: difference, notation: :percentage_points }.show()
+  } else {
+    unit.show(difference)
+  }
+
   percent = gap.percent_of(base.value()) else return size
   "{size} ({percent.rounded(1)}%{if is_percent { " in relative terms" } else { "" }})"
 }
@@ -100,8 +105,8 @@ pub fn mismatch(subject: Subject, reason: decide.Mismatch) -> Text {
 }
 
 // Gives the number that the sentence should have. Beside a bound, such as "at least 5%", it gets
-// enough places to show which side it's on. `sign` goes before a size, even one that rounds to 0.
-pub fn as_printed(actual: Fraction, extent: Extent, sign: Str = "") -> Text {
+// enough places to show which side it's on. With `is_fall`, a size gets a minus sign.
+pub fn as_printed(actual: Fraction, extent: Extent, is_fall: Bool = false) -> Text {
   claimed = extent.quantity.number
   var places = claimed.places
   if extent.bound is not :exactly and actual.compare(claimed.value()) != 0 {
@@ -109,24 +114,9 @@ pub fn as_printed(actual: Fraction, extent: Extent, sign: Str = "") -> Text {
     while actual.rounded(places).value().compare(claimed.value()) == 0 { places += 1 }
   }
 
-  // The sign goes on the number if it can, so that -1 isn't followed by a singular.
-  size = actual.rounded(places)
-  (mark, number) = if sign == "-" and size.negated().digits.negative {
-    ("", size.negated())
-  } else {
-    (sign, size)
-  }
-
-  "in the sentence's terms, that's {mark}{quantity(number, extent.quantity.notation)}"
-}
-
-fn quantity(number: Printed, notation: Notation) -> Text {
-  match notation {
-    :percent => "{number}%"
-    :percentage_points => units.counted("{number}", "percentage points")
-    :basis_points => units.counted("{number}", "basis points")
-    :amount(label, scale) => Unit.amount(label, scale).show(number)
-  }
+  found = Quantity { number: actual.rounded(places), notation: extent.quantity.notation }
+  signed = if is_fall { found.with_minus() } else { found }
+  "in the sentence's terms, that's {signed.show()}"
 }
 
 fn ordinal(n: Int) -> Text {
