@@ -18,13 +18,11 @@ pub fn is_symbol(c: Char) -> Bool { Currency.all.any(currency => currency.symbol
 
 // The symbol of the currency that a token stands for.
 pub fn symbol_of(token: Str) -> Str? {
-  for currency in Currency.all {
-    if token == currency.symbol or token == currency.code or token == currency.word {
-      return currency.symbol
-    }
-  }
-
-  none
+  // Each cell that's read or printed comes through here, and most have no currency.
+  if token.is_empty() or token[0].is_digit() { return none }
+  Currency.all.first_where(
+    each => token == each.symbol or token == each.code or token == each.word
+  )?.symbol
 }
 
 expect Currency.all.all(currency => currency.code.size == code_size)

@@ -90,6 +90,7 @@ fn amount_text(number: Str, label: Str, scale: Scale) -> Text {
     else => ""
   }
 
+  if label.is_empty() { return "{number}{suffix}" }
   if not is_currency(label) { return counted("{number}{suffix}", label) }
   if number.strip_prefix("-") is some(digits) {
     "-{label}{digits}{suffix}"
@@ -101,7 +102,7 @@ fn amount_text(number: Str, label: Str, scale: Scale) -> Text {
 // Only these words are known to be plurals. Any other stays as the glossary has it.
 fn counted(number: Str, label: Str) -> Text {
   is_singular = number == "1" and label is "days" | "points" | "percentage points" | "basis points"
-  "{number} {if is_singular { label.trim_suffix("s") } else { label }}".trim()
+  "{number} {if is_singular { label.trim_suffix("s") } else { label }}"
 }
 
 const small_numbers: List<Text> = [
