@@ -56,12 +56,10 @@ fn without_they(sentence: Str, words: [Word]) -> [Word] {
   if is_opening { words[1..] } else { words }
 }
 
-// What a sentence lends to the next, which is what its last clause would hand on to another.
-fn loan_after(frames: [Frame], claims: [Claim], targets: [Target]) -> Loan? {
-  if not has_one_subject(claims) { return none }
-  last = frames[frames.size - 1]
-  carried = last.handed_on()
+// What a sentence lends to the next, given what its last clause would hand on.
+fn loan_after(claims: [Claim], carried: Carried, targets: [Target], looks_back: Bool) -> Loan? {
   measure = try carried.measure
+  if not has_one_subject(claims) { return none }
 
   // Only the latest target, and the latest amount of one, can put a later size in doubt.
   latest = [targets.find_last_where(target => target.is_amount), targets.find_last_where(_ => true)]
@@ -73,7 +71,7 @@ fn loan_after(frames: [Frame], claims: [Claim], targets: [Target]) -> Loan? {
       is_baseline_borrowed: carried.stated.baseline is not none,
     },
     targets: latest.filter_map(at => Target { ..targets[try at], start: 0 }),
-    looks_back: last.looks_back,
+    looks_back,
   }
 }
 

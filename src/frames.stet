@@ -27,46 +27,60 @@ data Carried {
   doubtful_heading: Text? = none,  // It lent the measure, but may be about something else.
 }
 
-// `topic` is what the paragraph was about before this sentence.
-fn frames_of(
+// What the frames of one sentence are made from. Those are made one at a time, since each copies
+// the strays of its neighbors, and a sentence may have thousands of both.
+data Framer {
+  sentence: Str,
+  parts: [Part],
+  setting: read Setting,
+  topic: read Scope,  // What the paragraph was about before this sentence.
+  later: List<Scope>,
+  caveat: Word?,
+  looks_back: Bool,
+  opens_with_measure: Bool,
+}
+
+fn Framer.new(
   sentence: Str,
   words: [Word],
   parts: [Part],
   setting: Setting,
   loan: Loan,
   topic: Scope,
-) -> List<Frame> {
-  later = later_scopes(parts)
-  caveat = words.first_where(word => word.term is :caveat)
-  looks_back = recalls_a_period(words, parts, loan)
-
-  // For the rest of its sentence, "it saw growth" works as "sales saw growth" would.
-  opens_with_measure = loan.has_measure() and (loan.is_from_heading or parts.size > 1)
-
-  var frames = List<Frame>()
-  for at, part in parts {
-    var carried = frames.last()?.handed_on() else loan.carried
-
-    // In "profit rose, driven by growth in Online", what grew needn't be the profit.
-    if part.clause.is_aside { carried.measure = none }
-
-    var stated = part.parsed.named.over(carried.stated)
-    if part.parsed.says_now { stated.span = part.parsed.named.span }
-    frames.push(Frame {
-      sentence,
-      clause: part.clause,
-      parsed: part.parsed,
-      setting,
-      carried,
-      stated,
-      rival: later[at].over(topic),
-      caveat,
-      looks_back,
-      names_measure: not part.parsed.measures.is_empty() or (at == 0 and opens_with_measure),
-    })
+) -> Framer {
+  Framer {
+    sentence,
+    parts,
+    setting,
+    topic,
+    later: later_scopes(parts),
+    caveat: words.first_where(word => word.term is :caveat),
+    looks_back: recalls_a_period(words, parts, loan),
+    // For the rest of its sentence, "it saw growth" works as "sales saw growth" would.
+    opens_with_measure: loan.has_measure() and (loan.is_from_heading or parts.size > 1),
   }
+}
 
-  frames
+fn Framer.frame(self, at: Size, take carried: Carried) -> Frame {
+  part = @parts[at]
+
+  // In "profit rose, driven by growth in Online", what grew needn't be the profit.
+  if part.clause.is_aside { carried.measure = none }
+
+  var stated = part.parsed.named.over(carried.stated)
+  if part.parsed.says_now { stated.span = part.parsed.named.span }
+  Frame {
+    sentence: @sentence,
+    clause: part.clause,
+    parsed: part.parsed,
+    setting: @setting,
+    carried,
+    stated,
+    rival: @later[at].over(@topic),
+    caveat: @caveat,
+    looks_back: @looks_back,
+    names_measure: not part.parsed.measures.is_empty() or (at == 0 and @opens_with_measure),
+  }
 }
 
 // In "sales rose and costs fell in Retail", the last words may be meant for both clauses.

@@ -59,6 +59,9 @@ pub data Context {
 // A clause, and what the parser found in it.
 data Part { clause: Clause, parsed: Parsed }
 
+// A claim that has yet to be set against its sentence's targets.
+data Draft { made: Claim, open_change: OpenChange? = none }
+
 pub fn read_sentence(
   sentence: Str,
   words: [Word],
@@ -95,14 +98,9 @@ fn read_words(
     return []
   }
 
-  frames = frames_of(sentence, words, parts, setting, loan, context.topic)
-  targets = targets_of(frames, loan)
-  claims = frames.flat_map(frame => frame.claims(targets))
-  context = Context {
-    topic: topic_after(context.topic, parts, setting.period, has_claims: true),
-    offer: loan_after(frames, claims, targets),
-  }
-
+  (claims, offer) = read_clauses(Framer(sentence, words, parts, setting, loan, context.topic), loan)
+  context.topic = topic_after(context.topic, parts, setting.period, has_claims: true)
+  context.offer = offer
   if not claims.is_empty() { return claims }
   noticing.phrases_across_clauses(sentence, words).map(phrase => Claim {
     words: sentence[phrase.start..phrase.end],
@@ -120,42 +118,50 @@ fn parts_of(sentence: Str, words: [Word]) -> List<Part> {
   parts
 }
 
+// Returns the sentence's claims, and what it lends to the next.
+fn read_clauses(framer: Framer, loan: Loan) -> (List<Claim>, Loan?) {
+  var drafts = List<Draft>(), mentioned = copy loan.targets, carried = copy loan.carried
+  for at in 0..framer.parts.size {
+    frame = framer.frame(at, carried)
+    drafts.append(frame.drafts())
+    mentioned.append(frame.targets())
+    carried = frame.handed_on()
+  }
+
+  targets = possible_bases(mentioned, framer.parts)
+  claims = after_targets(drafts, targets)
+  offer = loan_after(claims, carried, targets, framer.looks_back)
+  (claims, offer)
+}
+
 // Each phrase's claim is followed by those of the words, such as "again", that qualify it.
-fn Frame.claims(self, targets: [Target]) -> List<Claim> {
+fn Frame.drafts(self) -> List<Draft> {
   words = @clause.words
   if @parsed.phrases.is_empty() and noticing.has_unknown_phrase(@sentence, words) {
     meaning = Meaning.unclear("this isn't a phrase that the checker knows")
-    return [Claim { words: @sentence[words[0].start..words[words.size - 1].end], meaning }]
+    text = @sentence[words[0].start..words[words.size - 1].end]
+    return [Draft { made: Claim { words: text, meaning } }]
   }
 
-  var claims = List<Claim>()
+  earlier_figure = @parsed.phrases.last_where(is_earlier_figure)
+  var drafts = List<Draft>()
   for phrase in @parsed.phrases {
     meaning = @meaning_alone(phrase) catch e { Meaning.unclear(e.why) }
-    echoes = phrase.echoes.map(word => @echo_claim(word, phrase, meaning, targets))
-    claims.push(Claim {
-      words: @sentence[phrase.start..phrase.end],
-      meaning: @after_targets(meaning, phrase, targets),
-      several: @stated.several,
-    })
-
-    claims.append(echoes)
+    open_change = OpenChange.of(phrase, earlier_figure)
+    echoes = phrase.echoes.map(word => Draft { made: @echo(word, phrase, meaning), open_change })
+    made = Claim { words: @sentence[phrase.start..phrase.end], meaning, several: @stated.several }
+    drafts.push(Draft { made, open_change })
+    drafts.append(echoes)
   }
 
-  claims
+  drafts
 }
 
-fn Frame.echo_claim(
-  self,
-  word: Word,
-  phrase: Phrase,
-  meaning: Meaning,
-  targets: [Target],
-) -> Claim {
+fn Frame.echo(self, word: Word, phrase: Phrase, meaning: Meaning) -> Claim {
   can_move_back = phrase.can_move_back(@has_fixed_baseline())
-  echo = phrases.echo_of(meaning, word.term, can_move_back, phrase.echoes_size)
   Claim {
     words: @sentence[word.start..word.end],
-    meaning: @after_targets(echo, phrase, targets),
+    meaning: phrases.echo_of(meaning, word.term, can_move_back, phrase.echoes_size),
     several: @stated.several,
     is_echo: true,
   }

@@ -5,19 +5,22 @@ part of reading
 // phrase's is.
 data Target { measure: Measure, basis: Basis, start: Size, is_amount: Bool }
 
-// The targets that a change may be measured from, in the order that they were written. There are
-// none if the sentence names an earlier period to compare with.
-fn targets_of(frames: [Frame], loan: Loan) -> List<Target> {
-  if frames.any(frame => frame.parsed.named.baseline is not none) { return [] }
-  var targets = copy loan.targets
-  for frame in frames {
-    targets.append(frame.parsed.phrases.filter_map(phrase => frame.target(phrase)))
-  }
+// A change that has a size, and neither a target nor a figure such as "from £5m" after it.
+data OpenChange { start: Size, is_adjective: Bool }
 
-  // An aside is read after its clause, even if it was written first.
-  targets.sort_by(target => target.start)
-  targets
+fn OpenChange.of(phrase: Phrase, earlier_figure: read Phrase?) -> OpenChange? {
+  :change(change) = phrase.form else return none
+  is_open = change.extent is not none
+    and change.against is :baseline
+    and not (earlier_figure is some(figure) and figure.start > phrase.start)
+  if is_open {
+    OpenChange { start: phrase.start, is_adjective: change.is_adjective }
+  } else {
+    none
+  }
 }
+
+fn Frame.targets(self) -> List<Target> { @parsed.phrases.filter_map(phrase => @target(phrase)) }
 
 fn Frame.target(self, phrase: Phrase) -> Target? {
   basis = match phrase.form {
@@ -30,24 +33,40 @@ fn Frame.target(self, phrase: Phrase) -> Target? {
   Target { measure, basis, start: phrase.start, is_amount: phrase.form is :level(_, _) }
 }
 
-// Whether a change has a size, and neither a target nor a figure such as "from £5m" after it.
-fn Frame.is_open_change(self, phrase: Phrase) -> Bool {
-  phrase.form is :change(phrases.Change { extent: some(_), against: :baseline, .. })
-    and not (@parsed.phrases.last_where(is_earlier_figure) is some(figure)
-      and figure.start > phrase.start)
+// The targets that a change may be measured from, in the order that they were written. There are
+// none if the sentence names an earlier period to compare with.
+fn possible_bases(take targets: List<Target>, parts: [Part]) -> List<Target> {
+  if parts.any(part => part.parsed.named.baseline is not none) { return [] }
+  targets.sort_by(target => target.start)
+  targets
+}
+
+// This needs all of a sentence's targets, since an aside is read after its clause even if it was
+// written first.
+fn after_targets(take drafts: List<Draft>, targets: [Target]) -> List<Claim> {
+  var claims = List<Claim>()
+  for draft in take drafts {
+    target = draft.rival_target(targets)
+    var made = take draft.made
+    if target is some(basis) {
+      made.meaning = :unclear("it may be compared with the {basis.name} or with an earlier period")
+    }
+
+    claims.push(made)
+  }
+
+  claims
 }
 
 // In "sales were £5m against a budget of £4m, up 25%", it's unclear what they're up on. So it
 // is in "sales beat budget, up 25%", but not in "sales beat budget and rose 25%".
-fn Frame.after_targets(self, take meaning: Meaning, phrase: Phrase, targets: [Target]) -> Meaning {
-  if targets.is_empty() or not @is_open_change(phrase) { return meaning }
+fn Draft.rival_target(self, targets: [Target]) -> Basis? {
+  change = try @open_change
   (:clear(statement) | :sufficient(statement, _) | :doubtful(statement, _)) =
-    meaning else return meaning
-  is_adjective = phrase.form is :change(phrases.Change { is_adjective: true, .. })
-  target = targets.last_where(
-    each => each.start < phrase.start
+    @made.meaning else return none
+  targets.last_where(
+    each => each.start < change.start
       and each.measure == statement.subject.measure
-      and (each.is_amount or is_adjective)
-  ) else return meaning
-  :unclear("it may be compared with the {target.basis.name} or with an earlier period")
+      and (each.is_amount or change.is_adjective)
+  )?.basis
 }
