@@ -39,23 +39,11 @@ A month needs its calendar year. One with FY, such as `Jan FY26`, stops the run 
 ## Headings
 A plain heading is a line of up to four words with no #, underline, list number or closing punctuation, such as "Highlights" or "Online (+25%)", unless the next line starts in lower case or with a digit. A division's name alone on a paragraph's first line is one whatever its length, and however the next line starts. After one that names a division, a plain heading that names none leaves the division in doubt, and so does a longer line that stands alone with no claim and no closing punctuation. So under "Retail" and then "Highlights", a sentence that names no division is unchecked. The doubt about a heading that the tables may lack, such as "Asia", carries on likewise. It lasts until a heading names a division or the group, or one that isn't plain ends the section.
 
-That can take in a line that wasn't meant as a heading. If a paragraph wraps straight after its first word, "Retail", what follows is Retail's until the next heading. A short line with no full stop, such as "Online rose 25%", is a heading too. It's read by itself, even if its sentence goes on below with a capital, and it may end the plain heading above it. Keep such a sentence on one line, with its full stop.
-
 A bold label that opens a paragraph or a list's item, such as `**Asia.**` or `**Retail**:`, is a heading for the rest of it, and for no later paragraph. It has up to four words, makes no claim, and ends in a full stop or a colon. One with a colon is still part of its own sentence, so `**Revenue:** up 4.5%` is checked.
 
 A title that begins with a division sets it only if the rest is periods, measures, numbers and everyday words, such as "board report" or "trading update". src/sections.stet lists those. Under any other, such as "Retail Holdings plc board report" or "Retail and Online", a sentence is unchecked unless it or a heading names its division or the group. That holds even if the report is all Retail's, as under "Retail deep dive", so put "## Retail" below such a title.
 
 A division or a period in a heading's explanation sets nothing. So the section under "## Revenue up despite Wholesale" isn't about Wholesale, and nor is the one under "## Revenue up, led by Online" about Online. The explanation's words still count toward a plain heading's four.
-
-These headings can still leave a sentence with the wrong division or period, unless it names its own:
-
-- **One that the checker can't place** changes nothing: a long one that the tables lack ("Europe, Middle East and North Africa"), one that says or asks something ("Asia is behind", "What about Asia?"), or an everyday word that's also the name of a division that the tables lack ("Operations").
-- **The title** never sets a period, and sets a division only if it begins with one that the tables have. "Acme Retail", "Asia", "Q2 2026" and "Outlook" set nothing. A company that's called just "Retail" or "Retail Trading" is taken for that division.
-- **A line of more than four words** with no #, underline or number never sets a division or a period, and never ends a period, unless it's just a division's name. It leaves a division certain if that came from a heading that isn't plain, or if the line has a claim, ends in punctuation or runs straight on into the text below.
-- **A short line** is missed above one that starts in lower case or with a digit, unless it's just a division's name and starts its paragraph. So "Online review", "Q2 2026" and "Asia" set nothing above "3 new sites opened". Leave a blank line below them.
-- **A plain heading** ends the period of a plain or numbered one before it. After "Q2 2026" or "Outlook", "Highlights" is about the reported period.
-- **A lesser heading** keeps the division and period of a greater one, as "Summary" does under "## Retail", and "1. Summary" does under "Retail".
-- **A label** doesn't reach a later paragraph, or a list below its paragraph, so `**Asia.**` alone covers nothing. Nor does an item cover a paragraph that's indented under it. Words in italics, or in bold in the middle of a paragraph, aren't a label.
 
 ## The phrases
 src/vocabulary.stet has every word. A claim with a word that the checker can't place, as in "underlying revenue rose" or "revenue rose in Asia", is unchecked.
@@ -69,14 +57,7 @@ src/vocabulary.stet has every word. A claim with a word that the checker can't p
 | Records | record quarter, all-time low, second-best ever, highest since Q1 2025, a two-year high |
 | Rankings | largest division by revenue, lowest churn of any division, ranked second, fastest-growing division |
 
-Each of these is a claim even if its sentence names no measure, and is then unchecked unless it borrows one. But some words are everyday English too. If nothing else in the sentence points to the figures, such as a measure or a division, this is the limit of what's noticed:
-
-- "Best", "highest", "largest" and their like are claims if what comes next is a length of period ("quarter"), "division" or a synonym, or a span ("since Q1", "in two years"). So is "ranked" with a place. Words such as "level" and "the" are skipped, but "our top priority" isn't noticed, and nor is "the highest order intake since Q1".
-- "Up", "down", "flat", "higher", "lower" and their like are claims straight after "is", "are", "was", "were", "been" or "remain", or with only an adverb from the vocabulary between, such as "slightly". So "the lease is up for renewal" is listed, and "orders were broadly flat" isn't.
-- A number with no unit isn't taken for a figure if it reads as a date or as a count of something else, as in "the end of 2027", "one of our aims" or "to 3 new sites". In digits after a word such as "was", it always is.
-- Words that have no test, such as "stable" and "recovered", aren't noticed, and nor is "met" with a period, as in "the board met last month".
-
-A figure whose digits can't be read, such as ".5%" or "£140,5m", leaves its claim unchecked. But a slip that leaves a year, as "2040" for "2,040" does, is read as that year unless it follows a word such as "was". One that leaves a date (15.10.2026), or a heading's number (3.2.1), is taken for that. A point or comma with a space after it is the sentence's own punctuation.
+Each of these is a claim even if its sentence names no measure, and is then unchecked unless it borrows one. A figure whose digits can't be read, such as ".5%" or "£140,5m", leaves its claim unchecked.
 
 "Fell", "fallen", "falling", "falls" or "fall" before "short of" or "behind" is one claim, and says nothing of the period before. An adverb from the vocabulary may follow the verb, as in "fell well short of budget", and isn't tested. "Fell sharply, well short of budget", "fell below budget" and "dropped behind budget" claim a fall too.
 
@@ -104,28 +85,13 @@ A sentence that opens a paragraph or item and names no measure takes that of its
 **Openings.** "As in Q2, revenue was behind budget" and "Although Wholesale was solid, revenue fell" are unchecked. That goes for any opening with "as", "although", "though", "while", "whilst" or "whereas" that names a period or a division and makes no claim before its comma. "As at Q2" and "as of Q2" date the claim. The rule can't tell what the writer meant:
 
 - "As for Wholesale, revenue fell" and "While in Q2, revenue missed budget" are unchecked too. Write "In Wholesale" or "In Q2".
-- Any other opening, such as "With Wholesale solid,", still gives the claim its division or period. So does one that lacks its comma, unless it starts as "as in Q2" or "as with Retail" does. In a heading, any opening still gives the section its own.
 
 **The present tense.** A clause with "is", "are", "has", "have", "remain(s)" or "continue(s)" is unchecked if its period comes only from an earlier clause or sentence, and isn't its section's. So the second half of "In Q2 revenue missed budget, and it remains behind budget" is unchecked. Write "is now", or name the period. The rule goes by those words alone:
 
 - It holds even if the writer meant the earlier period, as in "In Q2 revenue was £100m, which is below budget".
-- A clause with any other verb or none, such as "remained", "stands at", "it's" or "up 2%", still takes the earlier period.
 - "In Q2, revenue is behind budget" names its own period, and is checked of Q2.
 
 **Everyday words.** "Now" is the reported period. "There were five injuries" is a plain figure, and so is "there were no injuries": where a sentence has no other claim, "no" directly before a measure means "zero". "Our 4.5% target" is "our target of 4.5%", and "ahead of budget on revenue" is about revenue. "Compares with" is read as "compared with" is. "Broadly" before "flat", "unchanged" or "in line with" leaves only that claim unchecked.
-
-## Known limits
-Each of these can get a false sentence confirmed, and comes with a wording that's checked rightly.
-
-- **A later quarter with no year,** as in "higher in Q2 than in Q3", is taken from the year before. Put the later one first: "lower in Q3 than in Q2".
-- **A bound on growth** is checked against the figure if a period or a division comes between, as in "with growth this quarter above £10m". Write "revenue growth was above £10m this quarter".
-- **Figures in brackets after an explanation,** as in "revenue rose, led by Online (from £20m to £25m)", are checked against the main clause's division. Write "Online revenue rose from £20m to £25m".
-- **An alias with a division or "group" in it,** such as "group revenue", hides that name, so the section's division is used. Write "revenue for the Group rose 4.5%", or drop the alias.
-- **A table's row of up to four words** in the report, such as `|Wholesale|28.5|` or `Wholesale -5.0%`, may become a heading and set the division. Write `| Wholesale | 28.5 |`, with spaces.
-- **A two-digit year in a heading,** as in "Q3 '25" or "Sep-25", is dropped. Write "Q3 2025" or "Sep 2025".
-- **A plain heading straight after a list's item with no full stop** is missed. Leave a blank line above it, or write "## Online".
-- **An earlier period's record,** as in "up on Q4's record high", is checked of this period. Write "Revenue was up on Q4. In Q4, revenue was a record high."
-- **"A$104.5m"** passes for US dollars. Write "AUD 104.5m", which is left unchecked.
 
 ## How sure you can be
 ### Proved
@@ -158,3 +124,58 @@ The proofs cover runs that finish, and don't rule out a crash. Whenever a claim 
 - The words that say what the cells show, how a figure or a period is written, printing a line that has control characters, laying the cells out in columns, the line number and the verdict above a sentence that's printed in full, the order of the list, and the counts at its end.
 
 NOTES.md has the finer rules.
+
+## Known limits
+The checker reads a fixed set of English, so it can miss a claim or misread one. A misread sentence may be confirmed although it's false.
+
+### Sentences that are left off the list
+A report in which no claim is found exits with 0, even if it's an empty file. So a nightly job should also look for "No claims were found".
+
+- **A first line of up to four words may be taken for a heading.** If "Revenue was" is alone on a line above "£140.5m.", the sentence isn't listed. Keep it on one line.
+- **A claim in words that the checker has never met may not be noticed.** "It has now beaten budget" isn't, and nor are "Headcount was thirty" and "No reported injuries". Write "It is now ahead of budget".
+- **A slip in a figure may leave something else.** One that leaves a year, as in "Headcount: 2040", is read as that year unless it follows a word such as "was". One that leaves a date (15.10.2026), or a section's number (3.2.1) at the start of a line with no full stop, is taken for that. A point or comma with a space after it is the sentence's own punctuation.
+
+Some of the checker's words are everyday English too. These limits apply if nothing else in the sentence, such as a measure or a division, points to the figures:
+
+- **"Best", "highest", "largest" and their like** are claims only if a length of period, a word for a division or a span ("since Q1", "in two years") comes next. "Ranked" needs a place. Words such as "level" and "the" are skipped, but "the highest order intake since Q1" isn't noticed.
+- **"Up", "down", "flat", "higher" and their like** are claims only straight after "is", "are", "was", "were", "been" or "remain", or with a known adverb such as "slightly" between. So "orders were broadly flat" isn't noticed.
+- **A number with no unit** isn't a figure if it reads as a date or a count of something else, as in "to 3 new sites". In digits after a word such as "was", it always is.
+- **Words that have no test,** such as "stable" and "recovered", aren't noticed. Nor are "met last month" and "fallen behind schedule".
+
+### Headings that leave the wrong division or period
+A sentence that names its own division and period is safe from these.
+
+- **A heading that the checker can't place changes nothing.** It may be a long one that the tables lack ("Europe, Middle East and North Africa"), one that says or asks something ("Asia is behind"), or an everyday word for a division that the tables lack ("Operations").
+- **The title never sets a period,** and sets a division only if it begins with one that the tables have. So "Acme Retail", "Asia", "Q2 2026" and "Outlook" set nothing. A company that's called just "Retail" or "Retail Trading" is taken for that division.
+- **A line of more than four words** with no #, underline or number never sets a division or a period, and never ends a period, unless it's just a division's name. It leaves the division above it certain if that came from a heading that isn't plain, or if the line has a claim, ends in punctuation or runs on into the text below.
+- **A short line is missed** above one that starts in lower case or with a digit, unless it's just a division's name and starts its paragraph. It's also missed straight after a list's item with no full stop. Leave a blank line on each side, or write "## Online".
+- **A short line may be taken for a heading by mistake.** That happens to "Online rose 25%" with no full stop, and to a paragraph that wraps straight after its first word, "Retail". It also happens to a table's row such as `|Wholesale|28.5|` or `Wholesale -5.0%`, so write `| Wholesale | 28.5 |`, with spaces.
+- **A plain heading ends the period** of a plain or numbered one before it. After "Q2 2026" or "Outlook", "Highlights" is about the reported period.
+- **A lesser heading keeps the division and period** of a greater one, as "Summary" does under "## Retail", and "1. Summary" does under "Retail".
+- **A colon or a label doesn't reach far.** "Retail:" or `**Retail:**` on its own line covers only the next paragraph, and any list. `**Asia.**` doesn't reach a later paragraph or a list below its own, and an item doesn't reach a paragraph that's indented under it. Words in italics, or in bold in the middle of a paragraph, aren't a label.
+- **A two-digit year is dropped,** as in "Q3 '25" or "Sep-25". Write "Q3 2025" or "Sep 2025".
+- **A heading inside a Markdown comment still counts.**
+
+### Sentences that are misread
+- **A later quarter with no year,** as in "higher in Q2 than in Q3", is taken from the year before. Put the later one first: "lower in Q3 than in Q2".
+- **A quarter or a month with no year** is placed as if the financial year were the calendar year. With `--period "Sep 2026"`, "in Q2" is Q2 FY26 even if Q2 FY27 has just ended. Write the year.
+- **An opening may give its division or period to the claim,** as "With Wholesale solid, revenue fell" does. So does one with "although" or its like that lacks its comma, and any opening in a heading, such as "## As in Q2, revenue rose".
+- **A clause takes an earlier clause's period** unless it has one of the present verbs above. So after "In Q2", "it remained", "it stands at", "it's" and "up 2%" are checked of Q2.
+- **"Its" and "their" are ignored.** After "Revenue rose, led by Online", "Its sales rose 4.5%" is checked of the group, and so is "Their revenue rose" after a sentence about a rival.
+- **"It" and "this" stand for the measure,** and never for its change or its gap. After "Costs were £0.4m above budget", "This was down on Q2" is checked of costs. Under "Revenue growth", "It was above £10m" is checked of revenue.
+- **A bound on a change may be checked against the figure,** as in "with growth this quarter above £10m" and "with the reduction above £10m". Write "revenue growth was above £10m this quarter".
+- **"Rose above" and "fell below" don't claim that the line was crossed.** "Churn fell below 6%" is confirmed even if it was never that high.
+- **A size after an explanation is ignored,** as the 9% is in "costs fell due to savings by 9%".
+- **Figures in brackets after an explanation,** as in "revenue rose, led by Online (from £20m to £25m)", are checked against the main clause's division. Write "Online revenue rose from £20m to £25m".
+- **An earlier period's record,** as in "up on Q4's record high", is checked of this period. Write "Revenue was up on Q4. In Q4, revenue was a record high."
+- **A record in a past period needn't stand today.** "Q2 is our best quarter ever" is confirmed even if Q3 is higher.
+- **"Again" and "continued to" repeat only one claim.** "Continued to rise and beat budget" says nothing of the last period's budget, and "revenue growth of 4.5% again" says nothing of its size.
+- **A gap with "under" can change a listed sentence's verdict when it's moved.** "Costs were under £3m above budget and rose" is unsupported if costs fell, but with "above budget by under £3m" it's unchecked.
+- **"A$104.5m" passes for US dollars.** Write "AUD 104.5m", which is left unchecked.
+
+### Glossaries, tables and reviewed sentences
+- **An alias with a division or "group" in it,** such as "group revenue", hides that name, so the section's division is used. Write "revenue for the Group rose 4.5%", or drop the alias.
+- **A division with an everyday name** is found wherever that word is. If one is called Business, then "across the business" and "## Business review" are about it.
+- **A "Grand Total" row is a division,** and is ranked with the others. Call it "Group" or "Total".
+- **A cell of £500 in a table in £m** is read as £500m.
+- **A reviewed sentence stays short when its figures change,** as long as it's still unchecked.

@@ -13,6 +13,8 @@ test "each wording that the README gives for a known limit is checked rightly" {
     ("Report\n\nRetail\n- Two stores opened\n\nOnline\n\nSales were £51m.", Verdict.unsupported),
     ("Report\n\nRetail\n- Two stores opened\n## Online\n\nSales were £51m.", Verdict.unsupported),
     ("Revenue was up on Q4. In Q4, revenue was a record high.", Verdict.unsupported),
+    ("Revenue was £140.5m.", Verdict.unsupported),
+    ("Revenue was £104.5m. It is now ahead of budget.", Verdict.confirmed),
   )
 
   expect verdicts(report).last() == verdict
@@ -24,4 +26,47 @@ test "so are those for an alias with \"group\" in it, and for Australian dollars
   report = "## Retail\n\nRevenue for the Group was $2m.\n\nRevenue was AUD 2m."
   expect reviews(report, table, measures).map(review => review.verdict())
     == [:unsupported, :unchecked]
+}
+
+// If one of these fails because a limit has been lifted, take its line out of the README.
+test "each claim that the README says is left off the list is" {
+  report = each(
+    "Revenue was\n£140.5m.",
+    "It has now beaten budget.",
+    "Headcount was thirty.",
+    "No reported churn.",
+    "Headcount: 2040.",
+    "We had the highest order intake since Q1.",
+    "Orders were broadly flat.",
+    "Orders were stable.",
+  )
+
+  expect verdicts(report) == []
+}
+
+test "each sentence that the README says is misread is confirmed" {
+  report = each(
+    "Retail:\n\nAll is well.\n\nRevenue was £104.5m.",
+    "## Online\n\n<!--\n## Retail\n-->\n\nRevenue was £51.0m.",
+    "With Wholesale solid, revenue fell.",
+    "Revenue rose, led by Online. Its sales rose 4.5%.",
+    "# Report\n\n## Revenue growth\n\nIt was above £10m.",
+    "Costs fell, with the reduction above £10m.",
+    "Churn fell below 7%.",
+    "Costs fell due to savings by 9%.",
+    "Q2 is our best quarter ever for revenue.",
+    "Revenue growth of 4.5% again.",
+  )
+
+  expect verdicts(report).last() == :confirmed
+}
+
+test "so is each that rests on a misread row or cell" {
+  (report, rows) = each(
+    ("Retail ranked second for revenue.", "Revenue,Retail,3\nRevenue,Grand Total,5"),
+    ("Across the business, revenue was £3m.", "Revenue,Business,3\nRevenue,Group,5"),
+    ("Revenue was £500m.", "Revenue,Group,£500"),
+  )
+
+  expect verdicts(report, "measure,division,Q3 2026\n{rows}") == [:confirmed]
 }
