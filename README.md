@@ -1,103 +1,62 @@
 # Board Report Claims Checker
 
-Tests phrases such as "record quarter", "ahead of budget" and "third straight rise" against the figures supplied with a board report. It lists each sentence that is **unsupported**, beside its cells and what they show, and then each that is **unchecked**, with the reason.
+The figures in a board report are refreshed until the last night, while the commentary often stays as it was first written. This command finds phrases such as "record quarter", "ahead of budget" and "third straight rise" in the commentary, and tests each against the figures.
+
+A sentence is **confirmed** if the figures bear out all its claims, and **unsupported** if they refute one. Otherwise it's **unchecked**, because a figure is missing or the wording is unclear, and you have to check it by hand.
+
+## Checking a report
+These commands build the checker and run it on the files in example/:
 
     stet build
     tmp/main example/report.md --glossary example/glossary.csv --table example/figures.csv --period "Q3 2026"
 
-One of the sentences that this lists:
+It lists the unsupported sentences, each beside its cells and what they show, and then the unchecked ones, each with its reason. The list begins and ends like this:
 
     example/report.md:6: UNSUPPORTED
       Operating costs were ahead of budget.
       - "ahead of budget" is unsupported: Operating costs (Group) was £0.4m (1.9%) above budget in Q3 2026, and lower is better.
           Operating costs  Group  Q3 2026 budget  £21.0m  example/figures.csv H8
           Operating costs  Group  Q3 2026         £21.4m  example/figures.csv H7
+    …
+    7 sentences with claims: 2 unsupported, 1 unchecked, 4 confirmed.
 
-`--period` is the period being reported. Repeat `--table` for more files. A change is measured from the period before, unless the text says otherwise or you pass `--against year`. `--all` lists the confirmed sentences too.
+`--period` is the period being reported. Repeat `--table` if the figures are in several files. A change is measured from the period before, unless the text says otherwise or you pass `--against year`. `--all` lists the confirmed sentences too, and `--reviewed` shortens those that you've [already been through](#sentences-that-youve-reviewed).
 
-It exits with 0 if every claim that it found is confirmed, 1 if any is unsupported, 3 if some are only unchecked, and 2 if an input can't be used.
+The command exits with 0 if every claim that it found is confirmed, 1 if any is unsupported, 3 if some are only unchecked, and 2 if an input can't be used.
 
-## Sentences that you've reviewed
-Once you've been through an unchecked sentence by hand, copy it from the list to a UTF-8 file, one on each line, and pass that file as `--reviewed FILE`. Wherever the report has exactly that text, it's printed in short, after the rest of the list, and doesn't affect the exit code:
+## The three files
+Save each file as UTF-8, which Excel calls "CSV UTF-8".
 
-    report.md:3: UNCHECKED (reviewed)
-      Headcount was broadly flat.
+**The report** is plain text or Markdown. A heading such as "Online" or "Q2 2026" applies to the sentences below it.
 
-Spaces at either end of a line are ignored, and so are blank lines and lines that match nothing. A sentence that has been edited is printed in full again. The summary still counts a reviewed sentence as unchecked, and a last line, such as "2 reviewed by hand.", says how many were printed in short.
+    ## Online
 
-**An unsupported sentence is always printed in full,** and the run exits with 1, even if it's in the file. The figures may have changed since you reviewed it. The file makes no difference to a confirmed sentence either.
+    Online was the fastest-growing division by revenue. Sales more than doubled
+    year on year. Churn fell to a record low.
 
-## The files
-All are UTF-8 ("CSV UTF-8" in Excel), and example/ has one of each.
+**The glossary** has a row for each measure, with any other names that it goes by.
 
-- **The report** is plain text or Markdown. A heading such as "Online" or "Q2 2026" applies to the sentences below it.
-- **The glossary** has the columns `measure`, `aliases` (divided by semicolons), `unit` (such as `%`, `bps`, `£m`, `$000`, `days` or `count`) and `better` (`higher`, `lower` or `neither`). A measure in `%` or `bps` is a rate, with 100 basis points to the percentage point. A bare number is in basis points if its measure is.
-- **A table** has a `measure` column and one for each period, such as `Q3 2026`, `Sep 2026`, `H1 2026` or `FY26`. It may have a `division` column, where `Group` is the whole business, and a `basis` column: `actual`, `budget`, `plan`, `target` or `forecast`.
+    measure,aliases,unit,better
+    Revenue,sales; turnover,£m,higher
+    Customer churn,churn,%,lower
+    Headcount,,count,neither
 
-A month needs its calendar year. One with FY, such as `Jan FY26`, stops the run if it's a column or `--period`, and in the report it leaves the claims that it covers unchecked. So does a month with no year under a heading with FY. Quarters, halves and years may have FY.
+Other units include `bps`, `$000` and `days`. A measure in `%` or `bps` is a rate, with 100 basis points to the percentage point. The `better` column decides what words such as "improved" and "ahead of" mean.
 
-## Headings
-A plain heading is a line of up to four words with no #, underline, list number or closing punctuation, such as "Highlights" or "Online (+25%)", unless the next line starts in lower case or with a digit. A division's name alone on a paragraph's first line is one whatever its length, and however the next line starts. After one that names a division, a plain heading that names none leaves the division in doubt, and so does a longer line that stands alone with no claim and no closing punctuation. So under "Retail" and then "Highlights", a sentence that names no division is unchecked. The doubt about a heading that the tables may lack, such as "Asia", carries on likewise. It lasts until a heading names a division or the group, or one that isn't plain ends the section.
+**A table** has a `measure` column, and a column for each period.
 
-A bold label that opens a paragraph or a list's item, such as `**Asia.**` or `**Retail**:`, is a heading for the rest of it, and for no later paragraph. It has up to four words, makes no claim, and ends in a full stop or a colon. One with a colon is still part of its own sentence, so `**Revenue:** up 4.5%` is checked.
+    measure,division,basis,Q3 2025,Q4 2025,Q1 2026,Q2 2026,Q3 2026
+    Revenue,Group,actual,96.0,95.0,98.0,100.0,104.5
+    Revenue,Group,budget,95.0,96.0,99.0,101.0,102.0
+    Revenue,Online,actual,12.0,14.0,16.0,20.0,25.0
 
-A title that begins with a division sets it only if the rest is periods, measures, numbers and everyday words, such as "board report" or "trading update". src/sections.stet lists those. Under any other, such as "Retail Holdings plc board report" or "Retail and Online", a sentence is unchecked unless it or a heading names its division or the group. That holds even if the report is all Retail's, as under "Retail deep dive", so put "## Retail" below such a title.
+You can leave out `division` and `basis`. `Group` is the whole business, and a basis is `actual`, `budget`, `plan`, `target` or `forecast`. A period is written like `Q3 2026`, `Sep 2026`, `H1 2026` or `FY26`. A month needs its calendar year, so `Jan FY26` stops the run if it's a column or `--period`.
 
-A division or a period in a heading's explanation sets nothing. So the section under "## Revenue up despite Wholesale" isn't about Wholesale, and nor is the one under "## Revenue up, led by Online" about Online. The explanation's words still count toward a plain heading's four.
+## What is proved, and what is only tested
+Once the tables are loaded and a claim has been read, its verdict is proved for any figures. Reading the English is only tested, so a claim that's misread can still get the wrong verdict, and one in unfamiliar words may be missed. The [known limits](#known-limits) say where that happens.
 
-## The phrases
-src/vocabulary.stet has every word. A claim with a word that the checker can't place, as in "underlying revenue rose" or "revenue rose in Asia", is unchecked.
-
-| Kind | For example |
-|-|-|
-| Growth | rose 4.5%, fell by £2m, up 2 points on last year, improved, growth of at least 5%, flat, more than doubled |
-| Figures | was £104.5m, to 32%, from £100m in Q2, (last year: £96m), against a budget of £102m |
-| Targets | ahead of budget, 2% behind plan, fell £0.6m short of budget, has fallen well behind plan, beat forecast by £1m, under budget, met its target, in line with budget |
-| Streaks | third straight rise, fell for two quarters in a row, beat budget for the second consecutive quarter |
-| Records | record quarter, all-time low, second-best ever, highest since Q1 2025, a two-year high |
-| Rankings | largest division by revenue, lowest churn of any division, ranked second, fastest-growing division |
-
-Each of these is a claim even if its sentence names no measure, and is then unchecked unless it borrows one. A figure whose digits can't be read, such as ".5%" or "£140,5m", leaves its claim unchecked.
-
-"Fell", "fallen", "falling", "falls" or "fall" before "short of" or "behind" is one claim, and says nothing of the period before. An adverb from the vocabulary may follow the verb, as in "fell well short of budget", and isn't tested. "Fell sharply, well short of budget", "fell below budget" and "dropped behind budget" claim a fall too.
-
-A size straight before a comparison with a budget, plan, target or forecast is the gap to it, even after a word for a change. So "fell £0.6m short of budget" is one claim, as "fell short of budget by £0.6m" is, and "rose 2.5% above budget" is two: that it rose, and that it's 2.5% above budget. A comma keeps them apart. "Grew 4.5%, ahead of budget" claims growth of 4.5%, but without its comma it claims a gap of 4.5%. Words such as "beating" and "in line with" take no size before them. "More than budget" and "in excess of budget" count only after a word for a rise. After any other change, as in "costs fell more than budget", they may be about the change itself, and are unchecked.
-
-A number after "to" or "at" could be the figure or the gap if it's directly before a comparison that takes a size, whether with a target or an earlier period. So "came in at £0.6m below budget" and "fell to over £1m below Q2" are unchecked, with the rest of their clause, and so is a bound that could be on either, as in "under £1m short of budget". The number is the figure if a comma follows it, after "of", before words such as "beating", and if the gap to a target comes later, after "by". To have it checked, write "came in at £12.4m, below budget" or "came in £0.6m below budget".
-
-Once a sentence has given the amount of a measure's budget, plan, target or forecast, a later change in that measure is unchecked if it has a size and nothing says what it's compared with. In "revenue was £104.5m against a budget of £102.0m, up 2.5%", it could be up on the budget or on an earlier period. To have it checked, write "up 2.5% on budget", name an earlier period to compare with, or put the change before the budget's amount.
-
-Once a sentence has compared a measure with a target, the same goes for a later size with "up", "down", "higher", "lower", "better", "worse", "stronger" or "weaker", as in "ahead of budget (4.5% higher)". A verb or a noun for a change, as in "and rose 4.5%" or "an increase of 4.5%", is checked against the earlier period.
-
-A record "since" the period just before, such as "the highest since Q2" in Q3, has nothing to beat, and is unchecked whatever the figures.
-
-After a word for a rise or a fall, a size with a minus sign (- or −) claims a fall of that size, so "growth was -5.0%" and "down -5.0%" both mean "fell 5.0%". "GBP-4.5m" has one, as "£-4.5m" does. With "improved", "ahead of", "below" and their like, or a bound such as "more than", it can be read two ways, and is unchecked. "About" isn't such a bound.
-
-## Running commentary
-**A borrowed measure.** A sentence that opens with "It", "This", "That" or "They" and names no measure is read as a further clause of the sentence just before, in the same paragraph or item. That one needs claims, all read without doubt and about one measure, division and period. What a change is compared with isn't borrowed, so after "Revenue was £104.5m against £96m last year", write "It was up 8.9% on last year".
-
-A sentence that opens a paragraph or item and names no measure takes that of its nearest heading or label, if that names just one. So under "Revenue", "Retail rose 2.0%" is checked, and so is "This was ahead of budget", whatever the paragraph above was about. A ranking of divisions never borrows a measure, nor does a clause with a word that the checker can't place.
-
-**The period before.** "Remain", "again" and "continued to" leave their claim to be checked as usual. Each also claims that the same held in the period before, whatever the size, so "remains £4m ahead of budget" says that it was ahead last quarter. But where the change is itself the subject, as in "growth remains above 4%" and "the increase was again 4.5%", its size has to hold then too. If that period refutes it, "again" is unchecked, since it may look further back, and the others are unsupported. This extra claim is unchecked beside a record or a comparison with a named period. There is none beside a streak, "flat" or "unchanged".
-
-**Several divisions.** "All divisions", "all three divisions", "every division" and "each division" make a claim of every division in the tables, and each gets its own line. Names with "both", "each" or "all" make it of those named, but "Retail and Online revenue rose" may mean a sum, and is unchecked. So is a claim with a figure or a size, or with the wrong count.
-
-**Openings.** "As in Q2, revenue was behind budget" and "Although Wholesale was solid, revenue fell" are unchecked. That goes for any opening with "as", "although", "though", "while", "whilst" or "whereas" that names a period or a division and makes no claim before its comma. "As at Q2" and "as of Q2" date the claim. The rule can't tell what the writer meant:
-
-- "As for Wholesale, revenue fell" and "While in Q2, revenue missed budget" are unchecked too. Write "In Wholesale" or "In Q2".
-
-**The present tense.** A clause with "is", "are", "has", "have", "remain(s)" or "continue(s)" is unchecked if its period comes only from an earlier clause or sentence, and isn't its section's. So the second half of "In Q2 revenue missed budget, and it remains behind budget" is unchecked. Write "is now", or name the period. The rule goes by those words alone:
-
-- It holds even if the writer meant the earlier period, as in "In Q2 revenue was £100m, which is below budget".
-- "In Q2, revenue is behind budget" names its own period, and is checked of Q2.
-
-**Everyday words.** "Now" is the reported period. "There were five injuries" is a plain figure, and so is "there were no injuries": where a sentence has no other claim, "no" directly before a measure means "zero". "Our 4.5% target" is "our target of 4.5%", and "ahead of budget on revenue" is about revenue. "Compares with" is read as "compared with" is. "Broadly" before "flat", "unchanged" or "in line with" leaves only that claim unchecked.
-
-## How sure you can be
 ### Proved
-Once the tables are loaded and a claim has been read, its verdict is proved for any figures. A true claim is confirmed, a false one is unsupported, and it's unchecked only for a reason given here. src/truth.stet states the rules in full.
-
-Reading the English is only tested, so a claim that's misread can still get the wrong verdict. Below, a *clear* claim is one that the checker read without doubt, rightly or not.
+A true claim is confirmed, a false one is unsupported, and it's unchecked only for a reason given here. src/truth.stet states the rules in full. Below, a *clear* claim is one that the checker read without doubt, rightly or not.
 
 - **Unchecked.** A claim of any kind is unchecked if a cell that it needs is missing, or if it was found unclear or in doubt. So is one that says "improved", "ahead of", "best" or their like where the glossary says `neither`. Otherwise those words follow the glossary.
 - **Numbers.** A number passes as exact only if the figure rounds to it at the places printed. "More than", "at least" and "less than" are compared without rounding. Amounts are converted exactly between scales such as £k and £m, and rates between percent and basis points.
@@ -118,12 +77,67 @@ Reading the English is only tested, so a claim that's misread can still get the 
 The proofs cover runs that finish, and don't rule out a crash. Whenever a claim is confirmed or unsupported, it's also checked at run time that none of the cells shown is missing.
 
 ### Only tested
-- Reading the English: finding the sentences, their claims and their minus signs, what each word means, whether a size is a change, a figure or a gap to a target, which clause or heading a name applies to, and when that's in doubt. That includes what a sentence borrows, which claim a word such as "again" qualifies, whether a change is the subject, and whether a clause is in the present tense. So rules 7, 10, 11, 13, 15, 17 and 20 to 22 in NOTES.md are only tested, and so is recognizing the wordings of rules 3, 8, 9 and 16. A claim in words that the checker has never met may not be noticed at all.
-- Recognizing a month with FY or under a heading with it, refusing one in a table or an option, and the doubt that one leaves in a heading or a paragraph.
-- Reading the files and the options, which unit a glossary's words name, whether two units' labels are the same, and handing each claim that was read to the judge.
-- The words that say what the cells show, how a figure or a period is written, printing a line that has control characters, laying the cells out in columns, the line number and the verdict above a sentence that's printed in full, the order of the list, and the counts at its end.
+- Reading the English is only tested. That means finding the sentences, their claims and their minus signs, what each word means, whether a size is a change, a figure or a gap to a target, which clause or heading a name applies to, and when that's in doubt. It includes what a sentence borrows, which claim a word such as "again" qualifies, whether a change is the subject, and whether a clause is in the present tense.
+- Months with FY are only tested: recognizing one, refusing one in a table or an option, and the doubt that one leaves in a heading or a paragraph.
+- Reading the files and the options is only tested. So is which unit a glossary's words name, whether two units' labels are the same, and handing each claim that was read to the judge.
+- Much of the printing is only tested: the words that say what the cells show, how a figure or a period is written, a line that has control characters, the cells' columns, the line number and the verdict above a sentence that's printed in full, the order of the list, and the counts at its end.
 
-NOTES.md has the finer rules.
+Of the rules in NOTES.md, that leaves 7, 10, 12, 13, 15 and 16 only tested. So are moving a size in rule 9, "GBP" in rule 14, and recognizing the wordings of rules 1, 3, 8 and 9.
+
+## The phrases
+The checker knows these kinds of phrase, and src/vocabulary.stet lists the words that they're made of.
+
+| Kind | For example |
+|-|-|
+| Growth | rose 4.5%, fell by £2m, up 2 points on last year, improved, growth of at least 5%, flat, more than doubled |
+| Figures | was £104.5m, to 32%, from £100m in Q2, (last year: £96m), against a budget of £102m |
+| Targets | ahead of budget, 2% behind plan, fell £0.6m short of budget, has fallen well behind plan, beat forecast by £1m, under budget, met its target, in line with budget |
+| Streaks | third straight rise, fell for two quarters in a row, beat budget for the second consecutive quarter |
+| Records | record quarter, all-time low, second-best ever, highest since Q1 2025, a two-year high |
+| Rankings | largest division by revenue, lowest churn of any division, ranked second, fastest-growing division |
+
+Each of these is a claim even if its sentence names no measure, and is then unchecked unless it borrows one. A claim is also unchecked beside a word that the checker can't place, as in "underlying revenue rose" or "revenue rose in Asia", or a figure that it can't read, such as "£140,5m".
+
+**A size straight before a comparison with a target is the gap to it.** A target is a budget, plan, target or forecast. So "grew 4.5% ahead of budget" claims growth, and a gap of 4.5%. With a comma, "grew 4.5%, ahead of budget" claims growth of 4.5%. "Fell £0.6m short of budget" claims only the gap, and says nothing of the period before.
+
+**A size with a minus sign claims a fall,** so "growth was -5.0%" and "down -5.0%" both mean "fell 5.0%".
+
+**A wording that can be read two ways is unchecked.** These are the usual ones:
+
+- In "came in at £0.6m below budget", the number could be the figure or the gap. Write "came in at £12.4m, below budget" or "came in £0.6m below budget".
+- In "revenue was £104.5m against a budget of £102.0m, up 2.5%" and "ahead of budget (4.5% higher)", the change could be from the budget or from an earlier period. Write "up 2.5% on budget", name the earlier period, or put the change first.
+- "As in Q2, revenue fell" and "Although Wholesale was solid, revenue fell" may not be about Q2 or Wholesale. If they are, write "In Q2" or "In Wholesale".
+- In "In Q2 revenue missed budget, and it remains behind budget", the second half could be about Q2 or the reported period. That goes for "is", "are", "has", "have", "remain(s)" and "continue(s)". Write "is now", or name the period.
+
+## Running commentary
+**A sentence may borrow its measure.** One that opens with "It", "This", "That" or "They" and names no measure is read as a further clause of the sentence just before, in the same paragraph or item. That one needs claims, all read without doubt and about one measure, division and period. What a change is compared with isn't borrowed, so after "Revenue was £104.5m against £96m last year", write "It was up 8.9% on last year".
+
+A sentence that opens a paragraph or item and names no measure takes that of its nearest heading or label, if that names just one. So under "Revenue", "Retail rose 2.0%" is checked. A ranking of divisions never borrows a measure, nor does a clause with a word that the checker can't place.
+
+**"Remain", "again" and "continued to" add a claim** that the same held in the period before, whatever the size. So "remains £4m ahead of budget" also says that it was ahead last quarter. But where the change is itself the subject, as in "growth remains above 4%", its size has to hold then too. If that period refutes it, "again" is unchecked, since it may look further back, and the others are unsupported.
+
+**A claim may be about several divisions.** "All divisions", "all three divisions", "every division" and "each division" make it of every division in the tables, and each gets its own line. Names with "both", "each" or "all" make it of those named, but "Retail and Online revenue rose" may mean a sum, and is unchecked. So is a claim with a figure or a size, or with the wrong count.
+
+## Headings
+A sentence that names no division or period takes them from its headings, or else is about the group in the reported period. The surest headings have Markdown's # or an underline.
+
+**A plain heading** is a line of up to four words with no #, underline, list number or closing punctuation, such as "Highlights" or "Online (+25%)". It has no level, so after a plain "Retail", "Highlights" may end that section or be a part of it. A sentence below it is then unchecked unless it names its division. So is one under a heading such as "Asia", which may be a division that the tables lack.
+
+**A bold label** that opens a paragraph or a list's item, such as `**Retail.**` or `**Retail**:`, is a heading for the rest of it. It has up to four words, and makes no claim.
+
+**A title** that begins with a division sets it only if the rest is periods, measures, numbers and everyday words, such as "board report". src/sections.stet lists those. Under any other, such as "Retail Holdings plc" or "Retail deep dive", a sentence is unchecked unless it or a heading names its division or the group. So put "## Retail" below such a title.
+
+**An explanation** in a heading sets nothing, so the section under "## Revenue up despite Wholesale" isn't about Wholesale.
+
+## Sentences that you've reviewed
+Once you've been through an unchecked sentence by hand, copy it from the list to a UTF-8 file, one on each line, and pass that file as `--reviewed FILE`. Wherever the report has exactly that text, it's printed in short, after the rest of the list, and doesn't affect the exit code:
+
+    report.md:3: UNCHECKED (reviewed)
+      Headcount was broadly flat.
+
+Spaces at either end of a line are ignored, and so are blank lines and lines that match nothing. A sentence that has been edited is printed in full again. The summary still counts a reviewed sentence as unchecked, and a last line, such as "2 reviewed by hand.", says how many were printed in short.
+
+**An unsupported sentence is always printed in full,** and the run exits with 1, even if it's in the file. The file makes no difference to a confirmed sentence either.
 
 ## Known limits
 The checker reads a fixed set of English, so it can miss a claim or misread one. A misread sentence may be confirmed although it's false.
@@ -179,3 +193,6 @@ A sentence that names its own division and period is safe from these.
 - **A "Grand Total" row is a division,** and is ranked with the others. Call it "Group" or "Total".
 - **A cell of £500 in a table in £m** is read as £500m.
 - **A reviewed sentence stays short when its figures change,** as long as it's still unchecked.
+
+## For the next programmer
+NOTES.md has the rules that must always hold, and the finer ones that this page leaves out. src/audit.stet is the place to start reading. The tests of each subject are in a file of that name in src/tests/, and those of one module are beside it. Run `stet test` as you work. The checks that a change has to pass are in .ci/run.

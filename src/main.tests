@@ -122,6 +122,7 @@ test "a reader that goes away ends the tool with 141" with scenarios {
   })
 }
 
+const readme: [u8] = embed "../README.md"
 const example_report: [u8] = embed "../example/report.md"
 
 const example_glossary: [u8] = embed "../example/glossary.csv"
@@ -143,6 +144,33 @@ test "the README's example" with scenarios {
         "r.md:12: UNCHECKED",
         "7 sentences with claims: 2 unsupported, 1 unchecked, 4 confirmed.",
       ]
+  })
+}
+
+// The lines that the README sets as code, from one heading up to the next.
+fn readme_code(heading: Str) -> List<Text> {
+  section = readme.utf8_lossy().cut_text("\n## {heading}\n").1 else panic("no such heading")
+  section.cut_text("\n## ").0.lines().filter_map(line => copy try line.strip_prefix("    "))
+}
+
+test "the README's command prints what it shows, from files that have the lines it shows"
+    with scenarios {
+  files: List<(Text, List<u8>)> = [
+    ("example/report.md", example_report),
+    ("example/glossary.csv", example_glossary),
+    ("example/figures.csv", example_figures),
+  ]
+
+  for line in readme_code("The three files") {
+    expect files.any(((_, text)) => text.contains("{line}\n"))
+  }
+
+  code = readme_code("Checking a report")
+  (start, some(end)) = code[2..].join("\n").cut_text("…") else panic("the list has no gap")
+  with_report("", () => {
+    for (path, text) in files { write_file(path, text) }
+    stdout = run_command(code[1].trim_prefix("tmp/main ")).stdout
+    expect stdout.starts_with(start) and stdout.ends_with("{end}\n")
   })
 }
 
