@@ -51,8 +51,8 @@ fn opens_with_pronoun(sentence: Str, words: [Word]) -> Bool {
 // "They" isn't a filler, since it only stands for the measure where it opens a sentence that
 // borrows.
 fn without_they(sentence: Str, words: [Word]) -> [Word] {
-  is_opening = words.first()?.term is some(:spare(:they))
-    and tokens.split(sentence[..words[0].start]).is_empty()
+  is_opening =
+    words.first()?.term is some(:spare(:they)) and tokens.split(sentence[..words[0].end]).size == 1
   if is_opening { words[1..] } else { words }
 }
 
